@@ -1,0 +1,32 @@
+# Notes
+
+## Open questions
+- **Can one household end an agreement by itself?** The brief says that a revision needs both, and ending is the largest revision there is. So ending needs both too, unless one of them moves out.
+- **When does a household want to practice?** The brief's three marks don't say. The app picks daytime hours that the neighbor doesn't mind, and either household can propose others.
+- **Does the tower skip a floor number,** as some skip the 4th? It's taken not to, so 403 is directly above 303.
+
+## Rules that always hold
+Who may do what:
+- A visitor can only join and sign in. Someone who has no unit yet can only tell the office where they live.
+- Only a manager assigns a resident to a unit, moves them out, or changes the tower. Nobody lives in two units, or in one that the tower doesn't have.
+- Nobody joins a household unless a manager has assigned them to its unit and one of its members has let them in. So a manager can't get in to read its agreements.
+- Only a household's own members change its hours, and any of them can answer for it.
+
+Trades:
+- A proposal joins only two units that are directly above and below each other.
+- A proposal gives each household the same number of hours.
+- A proposal uses only hours that the giving household has offered.
+- No trade has a household both keep quiet and practice in the same hour.
+- Nobody accepts for another household.
+- An agreement begins, changes or ends only when both households have accepted the same terms. The one exception is that it ends when either moves out.
+
+Who sees what:
+- An agreement, its proposals and its history are visible only to its two households. That leaves out managers, the neighbor on the other side, and whoever moves in next.
+- A household's hours, names and introduction are visible only to itself and the households directly above and below. Managers also see who lives where.
+
+## Other rules
+- Hours repeat every week, start on the hour, and are in Seoul's time on any device.
+- An hour can be both "could keep quiet" and one of the other two marks. It can't be both "need quiet" and "noise is fine".
+- Changing your hours never changes an agreement. If you stop offering an hour that's in an open proposal, the proposal lapses.
+- Two households have one open proposal at a time. Making one counts as accepting it, and replaces the one before.
+- When the last member of a household moves out, its hours and agreements are erased.
