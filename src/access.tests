@@ -1,8 +1,10 @@
 import server/access_test { Customer }
 import server/scenarios { anonymous }
 import server/two_worlds
+import ../share/tower { Unit }
 import ./account { joined, signed_in }
 import ./main { play }
+import ./office { as_listed, housemate, moved_in }
 import ./people { invited }
 import ./residents
 
@@ -28,8 +30,8 @@ test "only staff can tell what a member's email address is" with scenarios {
     _ = worlds.secretly_either(
       owner: admin,
       outsiders: [bo, anonymous()],
-      () => admin.post_call(Server.people.invite("Ann", "ann@example.com", :member)),
-      () => admin.post_call(Server.people.invite("Ann", "amy@example.com", :member)),
+      () => admin.post_call(Server.people.invite("Ann", "ann@example.com", :resident)),
+      () => admin.post_call(Server.people.invite("Ann", "amy@example.com", :resident)),
     )
   })
 }
@@ -43,16 +45,19 @@ const only_for_admins = """
 // This is called for each of two users, on one server. If the test can't make an export work, it
 // prints a line to add here, and a release waits for that.
 fn set_up_users(name: Str) -> Customer {
-  (user, signed_out, admin) = (joined(name), joined("old-{name}"), signed_in("admin"))
+  unit: Unit = if name == access_test.names[0] { 301 } else { 902 }
+  moved_in(name, unit).send(Server.account.change_password("a-password", "a-password"))
+  (user, signed_out, admin) = (signed_in(name), joined("old-{name}"), signed_in("admin"))
+  signed_out.send(Server.residents.ask_for(unit))
   expect signed_out.post("/_calls/sign_out", "").status() == 204
-  user.send(Server.residents.ask_for(1203))
-  ((clerk, _), (leaver, leaver_id)) =
-    (invited("clerk-{name}", :staff), invited("left-{name}", :staff))
+  (clerk, _) = invited("clerk-{name}", :manager)
+  leaver = housemate("left-{name}", user)
+  _ = moved_in("new-{name}", unit)
   Customer {
     people: [user],
-    staff: [copy admin, copy clerk],  // They may see every user's data.
-    staff_only: ["/_calls/people/*"],
+    staff: [copy admin, copy clerk],
+    staff_only: ["/_calls/people/*", "/_calls/office/*"],
     refused: [(signed_out, "/_calls/account/my_name"), (clerk, only_for_admins)],
-    leavers: [(leaver, admin.new_call(Server.people.set_disabled(leaver_id, true)))],
+    leavers: [(leaver, admin.new_call(Server.office.move_out(as_listed("left-{name}"))))],
   }
 }

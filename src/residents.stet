@@ -1,17 +1,53 @@
-// What a resident does to get into their unit.
+// What a resident does to get into their unit, and how a household lets a newcomer in.
+import calls
 import server/backend { User }
 import ../share/tower { Unit }
 import ./access
 import ./account
-import ./state { Resident, State }
+import ./state { Resident, Standing, State }
 
-pub data Me { name: Text, unit: Unit? }
+pub data Me { name: Text, tower_name: Text, unit: Unit?, standing: Standing? }
 
 export query me(user: User, db: State) -> Me {
-  Me { name: account.name_of(db, user.id), unit: access.own_residence(db, user)?.unit }
+  residence = access.own_residence(db, user)
+  Me {
+    name: account.name_of(db, user.id),
+    tower_name: db.tower.name,
+    unit: residence?.unit,
+    standing: residence?.standing,
+  }
 }
 
 // Tells the office where the user lives. That gives them no access to the unit.
 export mutation ask_for(user: User, edit db: State, unit: Unit) {
-  db.residents.put(user.id, Resident { unit })
+  if db.home_of(user.id) is some(home) {
+    fail calls.invalid("You live in {home}. To move, ask the office to move you out first.")
+  }
+
+  check_in_tower(db, unit)
+  db.residents.put(user.id, Resident { unit, standing: :asked })
+}
+
+pub fn check_in_tower(db: State, unit: Unit) {
+  if not db.tower.has(unit) {
+    fail calls.invalid("The tower has no unit {unit}.", field: "unit")
+  }
+}
+
+pub data Newcomer { key id: Text, name: Text }
+
+export query newcomers(user: User, db: State) -> List<Newcomer> {
+  ids = access.newcomers(db, access.member(db, user))
+  ids.map(id => Newcomer { id, name: account.name_of(db, id) })
+}
+
+export mutation let_in(user: User, edit db: State, id: Text) {
+  member = access.member(db, user)
+  access.check_is_newcomer(db, member, id)
+  db.residents.put(id, Resident { unit: member.unit, standing: :settled })
+}
+
+export mutation turn_away(user: User, edit db: State, id: Text) {
+  access.check_is_newcomer(db, access.member(db, user), id)
+  db.residents.remove(id)
 }

@@ -1,25 +1,65 @@
-// What the server saves, and the rules that it follows. Rows are held in memory, and each change is
-// synced to a log on disk before the reply is sent.
+// What the server saves. Rows are held in memory, and each change is synced to a log on disk before
+// the reply is sent. rules.stet has the rules that every change has to follow.
 import server/members
+import server/private_rows { Private }
 import server/saved_state
 import server/store
-import ../share/tower { Unit }
+import ../share/tower { Tower, Unit }
 import ./roles { Role }
+import ./rules
 
 // A form shows the message that follows each `where`.
 pub type UserName = Text
   where not it.is_blank() and it.char_count() <= 100, "Enter a name of up to 100 characters."
 
-// The unit that someone says they live in.
-pub data Resident { unit: Unit }
+pub type Standing =
+  | asked     // They say that they live in the unit.
+  | assigned  // A manager agrees, but the unit's household hasn't let them in yet.
+  | settled   // They're a member of its household.
+
+pub data Resident { unit: Unit, standing: Standing }
+
+pub data ResidentIndexes { settled: store.Index<Unit>, assigned: store.Index<Unit> }
+
+pub ResidentIndexes is store.Indexes<Text, Resident> {
+  fn add_keys(edit self, _id: Text, resident: Resident) {
+    match resident.standing {
+      :settled => @settled.add(resident.unit)
+      :assigned => @assigned.add(resident.unit)
+      :asked => {}
+    }
+  }
+}
+
+pub data Household { moved_in: Moment }
 
 pub type State {
-  // By user id. Show these to others, and not email addresses.
+  pub tower: Tower = Tower { name: "Our tower", floors: 15, units_per_floor: 4 },
+
+  // These two are by user id, so nobody can live in two units.
   pub names: store.Table<Text, UserName> = store.Table(),
-  pub residents: store.Table<Text, Resident> = store.Table(),  // by user id
+  pub residents: store.Table<Text, Resident, store.InMemory, ResidentIndexes> = store.Table(),
+
+  // By unit. It has a row for as long as anyone is settled there.
+  pub households: store.Table<Unit, Private<Household>> = store.Table(),
 }
 
 pub State is store.Tables
+
+// The unit whose household this user is a member of.
+pub fn State.home_of(self, user_id: Str) -> Unit? {
+  // The rules and the code both call this, so only this claim would notice a mistake in it.
+  claim if @residents.row(user_id) is some(saved) and saved.standing is :settled {
+    result == some(saved.unit)
+  } else {
+    result is none
+  }
+
+  resident = try @residents.get(user_id)
+  if resident.standing is :settled { resident.unit } else { none }
+}
+
+pub fn State.member_count(self, unit: Unit) -> Int { @residents.count_by(it => it.settled, unit) }
 
 pub const database = saved_state.Database<State>.new()
 
@@ -28,30 +68,48 @@ pub const store_options: saved_state.Options = saved_state.Options {
   members: members.Options {
     token_transport: :cookie,
     names: :confirmed_emails,
-    // So that an admin who leaves can be removed by another. Any admin can then demote or disable
-    // the rest, so say that in your README.
-    top_role: Role.admin.rank(),
+    top_role: Role.admin.rank(),  // So that an admin who leaves can be removed by another.
   },
 }
 
 pub State is saved_state.Stored {
   keeps_members = true
   keeps_jobs = true
-  staff_role = Role.staff.rank()  // The lowest rank for an export that takes `Staff`.
+  staff_role = Role.manager.rank()  // The lowest rank for an export that takes `Staff`.
 
   // This runs after every change, whichever mutation, job or sign-up made it. If a rule is broken,
-  // nothing is saved. To add a rule, copy one of these, and test it in state.tests.
+  // nothing is saved. Each `proved require` has `stet prove` show that no change ever breaks one.
   fn rules(before: State, after: State, edit tx: saved_state.Tx) {
-    // A new table won't compile until it's listed here. Give it a rule, or write `name: _`.
-    State { names, residents } = after
+    // A new table won't compile until it's listed here, as a reminder to give it a rule.
+    State { tower, names, residents: _, households: _ } = after
+    is_manager = tx.role >= Role.manager.rank()
 
-    only_own_name = names.all_changes(before.names, (member_id, _, _) => member_id == tx.user_id)
-    tx.guard_rule(
-      "only staff can set someone else's name",
-      only_own_name or tx.role >= Role.staff.rank(),
+    only_own_name = names.all_changes(before.names, (id, _, _) => id == tx.user_id)
+    tx.guard_rule("only a manager can set someone else's name", is_manager or only_own_name)
+
+    kept_tower =
+      tx.keeps_rule("only a manager changes the tower", is_manager or tower == before.tower)
+    proved require kept_tower
+
+    kept_assigning = tx.keeps_rule(
+      "only a manager assigns a unit, or moves someone out",
+      is_manager or rules.only_asks_or_answers(before, after, tx.user_id),
     )
+    proved require kept_assigning
 
-    only_own_unit = residents.all_changes(before.residents, (id, _, _) => id == tx.user_id)
-    tx.guard_rule("nobody says where someone else lives", only_own_unit)
+    kept_joining = tx.keeps_rule(
+      "nobody joins a household unless one of its members lets them in",
+      rules.joins_only_if_let_in(before, after, tx.user_id),
+    )
+    proved require kept_joining
+  }
+
+  // These are true of all the rows, and a new release tests them on the rows that it starts with.
+  fn invariants(before: State, after: State, edit checks: saved_state.Checks) {
+    checks.guard_rule("every household is in the tower", rules.fits_tower(before, after))
+    checks.guard_rule(
+      "a unit has a household just when someone is settled there",
+      rules.households_have_members(before, after),
+    )
   }
 }

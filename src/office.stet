@@ -1,0 +1,88 @@
+// What managers do: describe the tower, assign residents to its units, and move them out. Nothing
+// here looks inside a household's hours or agreements.
+import calls { Edit, Seen }
+import server/backend { Now, Staff }
+import server/private_rows { Private }
+import ../share/tower { Tower, Unit }
+import ./account
+import ./residents
+import ./state { database, Household, Resident, Standing, State }
+
+// Someone who lives in a unit, or is waiting for its household to let them in. Moving the last
+// member out erases the household, so that's part of what a manager decides on.
+pub data Occupant { key id: Text, name: Text, unit: Unit, standing: Standing, is_last: Bool }
+
+// Someone who has no unit. `asked_for` is the one that they say is theirs.
+pub data Applicant { key id: Text, name: Text, email: Text, asked_for: Unit? }
+
+pub data Directory { tower: Tower, occupants: List<Occupant>, applicants: List<Applicant> }
+
+export query directory(_: Staff) -> Directory {
+  db = database.state()
+  var found = Directory { tower: db.tower, occupants: [], applicants: [] }
+  for member in database.members().list().items {
+    if occupant(db, member.id) is some(person) {
+      found.occupants.push(person)
+    } else if not member.disabled {
+      found.applicants.push(Applicant {
+        id: member.id,
+        name: account.name_of(db, member.id),
+        email: member.name,
+        asked_for: db.residents.get(member.id)?.unit,
+      })
+    }
+  }
+
+  found
+}
+
+// Someone who was waiting to join a household that has since left isn't an occupant. They're back
+// in the office's queue, so that a manager confirms them as the unit's new household.
+fn occupant(db: State, id: Str) -> Occupant? {
+  Resident { unit, standing } = try db.residents.get(id)
+  if standing is :asked or not db.households.has(unit) { return none }
+  is_last = standing is :settled and db.member_count(unit) == 1
+  Occupant { id, name: account.name_of(db, id), unit, standing, is_last }
+}
+
+// allow(mass-assignment): A manager sets every part of the tower.
+export mutation set_tower(_: Staff, edit db: State, change: Edit<Tower>) -> Tower {
+  changed = change.over(db.tower)
+  if db.households.all().keys().first_where(unit => not changed.has(unit)) is some(unit) {
+    fail calls.invalid("That would leave out unit {unit}, where someone lives.")
+  }
+
+  db.tower = changed
+  db.tower
+}
+
+// The first person in a unit starts its household. Anyone after them waits for it to let them in.
+export mutation assign(_: Staff, edit db: State, now: Now, id: Text, unit: Unit) -> Standing {
+  name = db.names.get(id) else fail calls.not_found("That account has been removed.")
+  if db.home_of(id) is some(home) {
+    fail calls.invalid("{name} already lives in {home}. Move them out first.")
+  }
+
+  residents.check_in_tower(db, unit)
+  standing: Standing = if db.households.has(unit) { :assigned } else { :settled }
+  if standing is :settled {
+    db.households.insert(unit, Private("{unit}", Household { moved_in: now }))
+  }
+
+  db.residents.put(id, Resident { unit, standing })
+  standing
+}
+
+export mutation move_out(_: Staff, edit db: State, seen: Seen<Occupant>) {
+  id = seen.value.id
+  current = occupant(db, id) else fail calls.not_found("They've already been moved out.")
+  seen.check_unchanged(current)
+  remove_resident(edit db, id)
+}
+
+// If they were the last member of a household, that goes too, so the next one starts with nothing.
+pub fn remove_resident(edit db: State, id: Str) {
+  home = db.home_of(id)
+  db.residents.remove(id)
+  if home is some(unit) and db.member_count(unit) == 0 { db.households.remove(unit) }
+}

@@ -1,0 +1,106 @@
+import tasks
+import server/scenarios { TestClient }
+import ./account { joined, signed_in }
+import ./main { play }
+import ./people { id_of }
+
+// Has someone join, and the admin assign them to `unit`.
+pub fn moved_in(name: Str, unit: Unit) -> TestClient {
+  (resident, admin) = (joined(name), signed_in("admin"))
+  _ = admin.send(Server.office.assign(id_of(admin, name), unit))
+  resident
+}
+
+// Has someone move in with `member`, who lets them in.
+pub fn housemate(name: Str, member: TestClient) -> TestClient {
+  newcomer = moved_in(name, member.send(Server.residents.me()).unit else panic("no unit"))
+  member.send(Server.residents.let_in(id_of(signed_in("admin"), name)))
+  newcomer
+}
+
+pub fn as_listed(name: Str) -> Seen<Occupant> {
+  occupants = signed_in("admin").send(Server.office.directory()).occupants
+  Seen.of(occupants.first_where(it => it.name == name) else panic("not listed"))
+}
+
+pub fn move_away(name: Str) {
+  signed_in("admin").send(Server.office.move_out(as_listed(name)))
+}
+
+fn standing_of(resident: TestClient) -> Standing? { resident.send(Server.residents.me()).standing }
+
+test "the first person in a unit is settled, and the next waits to be let in" with scenarios {
+  play(() => {
+    (ann, bo, cy) = (moved_in("ann", 1203), moved_in("bo", 1203), moved_in("cy", 1303))
+    expect standing_of(ann) == :settled and standing_of(bo) == :assigned
+    [waiting] = ann.send(Server.residents.newcomers()) else panic("only Bo is waiting")
+    expect bo.send(Server.residents.let_in(waiting.id)) fails e and e.kind is :forbidden
+    expect cy.send(Server.residents.let_in(waiting.id)) fails e and e.kind is :not_found
+    expect cy.send(Server.residents.turn_away(waiting.id)) fails e and e.kind is :not_found
+    ann.send(Server.residents.let_in(waiting.id))
+    expect standing_of(bo) == :settled
+    expect ann.send(Server.residents.turn_away(waiting.id)) fails e and e.kind is :not_found
+  })
+}
+
+test "nobody lives in two units, or in one that the tower doesn't have" with scenarios {
+  play(() => {
+    (ann, _, admin) = (moved_in("ann", 1203), joined("bo"), signed_in("admin"))
+    expect admin.send(Server.office.assign(id_of(admin, "ann"), 1303)) fails e
+      and e.message == "ann already lives in 1203. Move them out first."
+    expect ann.send(Server.residents.ask_for(1303)) fails e
+      and e.message.contains("You live in 1203")
+    expect admin.send(Server.office.assign(id_of(admin, "bo"), 1205)) fails e
+      and e.message == "The tower has no unit 1205."
+
+    was = admin.send(Server.office.directory()).tower
+    expect admin.send(Server.office.set_tower(Edit.of(was, Tower { ..was, floors: 11 }))) fails e
+      and e.message == "That would leave out unit 1203, where someone lives."
+    _ = admin.send(Server.office.set_tower(Edit.of(was, Tower { ..was, floors: 12 })))
+  })
+}
+
+test "two people who are assigned an empty unit at once don't both start a household"
+    with scenarios {
+  play(() => {
+    simulate(only: [], () => {
+      (_, _, admin) = (joined("ann"), joined("bo"), signed_in("admin"))
+      ids = [id_of(admin, "ann"), id_of(admin, "bo")]
+      standings = tasks.map_index(2, i => admin.send(Server.office.assign(ids[i], 1203)))
+      expect standings.has(:settled) and standings.has(:assigned)
+    })
+  })
+}
+
+test "a screen that's behind can't move out someone who has become the last member" with scenarios {
+  play(() => {
+    ann = moved_in("ann", 1203)
+    _ = housemate("bo", ann)
+    one_of_two = as_listed("ann")
+    move_away("bo")
+    expect signed_in("admin").send(Server.office.move_out(one_of_two)) fails e
+      and e.code == "changed_elsewhere"
+    expect standing_of(ann) == :settled
+  })
+}
+
+test "someone who was waiting on a household that has left is back in the queue" with scenarios {
+  play(() => {
+    (_, bo, admin) = (moved_in("ann", 1203), moved_in("bo", 1203), signed_in("admin"))
+    move_away("ann")
+    queue = admin.send(Server.office.directory()).applicants.filter(it => it.asked_for == 1203)
+    expect queue.map(it => it.name) == ["bo"]
+    _ = admin.send(Server.office.assign(queue[0].id, 1203))
+    expect standing_of(bo) == :settled
+  })
+}
+
+test "withdrawing an invitation frees the unit that it was assigned" with scenarios {
+  play(() => {
+    admin = signed_in("admin")
+    admin.send(Server.people.invite("ann", "ann@example.com", :resident))
+    _ = admin.send(Server.office.assign(id_of(admin, "ann"), 1203))
+    admin.send(Server.people.withdraw(id_of(admin, "ann")))
+    expect standing_of(moved_in("bo", 1203)) == :settled
+  })
+}
