@@ -3,9 +3,12 @@
 import calls
 import server/backend { User }
 import ../share/tower { Unit }
+import ./roles { Role }
 import ./state { Resident, State }
 
-pub fn own_residence(db: State, user: User) -> Resident? { db.residents.get(user.id) }
+pub fn is_manager(user: User) -> Bool { user.role >= Role.manager.rank() }
+
+pub fn own_residence(db: State, user: User) -> Resident? { db.residence_of(user.id) }
 
 // A member of the household in `unit`. Only this module can make one, so an export can't skip the
 // check, or ask as someone else.

@@ -57,7 +57,7 @@ fn set_up_users(name: Str) -> Customer {
     people: [user],
     staff: [copy admin, copy clerk],
     staff_only: ["/_calls/people/*", "/_calls/office/*"],
-    refused: [(signed_out, "/_calls/account/my_name"), (clerk, only_for_admins)],
+    refused: [(signed_out, "/_calls/residents/me"), (clerk, only_for_admins)],
     leavers: [(leaver, admin.new_call(Server.office.move_out(as_listed("left-{name}"))))],
   }
 }

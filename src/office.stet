@@ -36,11 +36,9 @@ export query directory(_: Staff) -> Directory {
   found
 }
 
-// Someone who was waiting to join a household that has since left isn't an occupant. They're back
-// in the office's queue, so that a manager confirms them as the unit's new household.
 fn occupant(db: State, id: Str) -> Occupant? {
-  Resident { unit, standing } = try db.residents.get(id)
-  if standing is :asked or not db.households.has(unit) { return none }
+  Resident { unit, standing } = try db.residence_of(id)
+  if standing is :asked { return none }
   is_last = standing is :settled and db.member_count(unit) == 1
   Occupant { id, name: account.name_of(db, id), unit, standing, is_last }
 }

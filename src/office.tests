@@ -1,4 +1,5 @@
 import tasks
+import test_tabs { css }
 import server/scenarios { TestClient }
 import ./account { joined, signed_in }
 import ./main { play }
@@ -89,7 +90,7 @@ test "someone who was waiting on a household that has left is back in the queue"
     (_, bo, admin) = (moved_in("ann", 1203), moved_in("bo", 1203), signed_in("admin"))
     move_away("ann")
     queue = admin.send(Server.office.directory()).applicants.filter(it => it.asked_for == 1203)
-    expect queue.map(it => it.name) == ["bo"]
+    expect queue.map(it => it.name) == ["bo"] and standing_of(bo) == :asked
     _ = admin.send(Server.office.assign(queue[0].id, 1203))
     expect standing_of(bo) == :settled
   })
@@ -102,5 +103,45 @@ test "withdrawing an invitation frees the unit that it was assigned" with scenar
     _ = admin.send(Server.office.assign(id_of(admin, "ann"), 1203))
     admin.send(Server.people.withdraw(id_of(admin, "ann")))
     expect standing_of(moved_in("bo", 1203)) == :settled
+  })
+}
+
+// ## Through the page
+
+test "a manager sizes the tower, assigns the queue, and sees who lives where"
+    with scenarios, test_tabs {
+  play(() => {
+    joined("ann").send(Server.residents.ask_for(201))
+    joined("bo").send(Server.residents.ask_for(202))
+    tab = signed_in("admin").open_tab("/office")
+    tab.click("Edit the tower")
+    tab.type("Floors", "2")
+    tab.type("Units on each floor", "3")
+    tab.click("Save")
+    tab.click("Assign ann")
+    tab.type("Unit for bo", "301")
+    tab.click("Assign bo")
+    expect tab.is_visible("The tower has no unit 301.")
+    tab.type("Unit for bo", "201")
+    tab.click("Assign bo")
+
+    expect tab.texts(css(".window")) == ["201 ann +1", "202", "203", "101", "102", "103"]
+    expect tab.texts(css(".stats dd")) == ["1 of 6", "1", "1"]
+    expect tab.count(css(".queue li")) == 0
+  })
+}
+
+test "a manager moves a household out of a unit, and another in" with scenarios, test_tabs {
+  play(() => {
+    (ann, bo) = (moved_in("ann", 1203), joined("bo"))
+    tab = signed_in("admin").open_tab("/office")
+    tab.click("Unit 1203, ann")
+    tab.click("Move ann out")
+    expect tab.has_text(css("dialog.confirm"), "its hours and any agreements will be erased")
+    tab.click(css("dialog.confirm button", text: "Move out"))
+    tab.type("Add someone", "bo (bo@example.com)")
+    tab.click("Assign")
+    expect standing_of(ann) is none and standing_of(bo) == :settled
+    expect not bo.open_tab("/office").is_visible("Edit the tower")
   })
 }

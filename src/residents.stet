@@ -6,12 +6,13 @@ import ./access
 import ./account
 import ./state { Resident, Standing, State }
 
-pub data Me { name: Text, tower_name: Text, unit: Unit?, standing: Standing? }
+pub data Me { name: Text, is_manager: Bool, tower_name: Text, unit: Unit?, standing: Standing? }
 
 export query me(user: User, db: State) -> Me {
   residence = access.own_residence(db, user)
   Me {
     name: account.name_of(db, user.id),
+    is_manager: access.is_manager(user),
     tower_name: db.tower.name,
     unit: residence?.unit,
     standing: residence?.standing,

@@ -1,7 +1,8 @@
-import test_tabs { open_tab }
+import test_tabs { becomes_true, css, open_tab }
 import server/scenarios
 import ./account { join_by_form }
 import ./main { play }
+import ./office { moved_in }
 
 test "a newcomer joins, and tells the office where they live" with scenarios, test_tabs {
   play(() => {
@@ -12,6 +13,23 @@ test "a newcomer joins, and tells the office where they live" with scenarios, te
     expect tab.is_visible("Enter a unit's number, such as 1203.")
     tab.type("Your unit", "1203")
     tab.click("Tell the office")
-    expect tab.is_visible("You've told the office that you live in 1203.")
+    expect tab.has_text(css("main"), "You've told the office that you live in 1203.")
+  })
+}
+
+test "a household lets one newcomer in, and turns another away" with scenarios, test_tabs {
+  play(() => {
+    ann = moved_in("ann", 1203).open_tab("/")
+    (bo, cy) = (moved_in("bo", 1203).open_tab("/"), moved_in("cy", 1203).open_tab("/"))
+    expect bo.has_text(css("main"), "Someone who already lives there now has to let you in.")
+    expect becomes_true(5s, () => ann.is_visible("Let cy in"))
+    ann.click("Let bo in")
+    ann.click("cy doesn't live here")
+    ann.click("Turn away")
+    expect becomes_true(5s, () => bo.texts(css("h1")) == ["Unit 1203"])
+    expect becomes_true(
+      5s,
+      () => cy.has_text(css("main"), "Which unit of Our tower do you live in?"),
+    )
   })
 }

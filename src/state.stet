@@ -59,6 +59,12 @@ pub fn State.home_of(self, user_id: Str) -> Unit? {
   if resident.standing is :settled { resident.unit } else { none }
 }
 
+// If the household that someone was waiting to join has left, they're back in the office's queue.
+pub fn State.residence_of(self, user_id: Str) -> Resident? {
+  resident = try @residents.get(user_id)
+  if @households.has(resident.unit) { resident } else { Resident { ..resident, standing: :asked } }
+}
+
 pub fn State.member_count(self, unit: Unit) -> Int { @residents.count_by(it => it.settled, unit) }
 
 pub const database = saved_state.Database<State>.new()

@@ -34,6 +34,12 @@ pub view Shell(children: view()) in Layout {
       <a class="brand" href="/"><Icon name={icons.building}/>"Upstairs, Downstairs"</a>
       <nav>
         <a href="/" aria-current={current("")}><Icon name={icons.house}/>"Home"</a>
+        if @me.is_manager {
+          <a href="/office" aria-current={current("office")}>
+            <Icon name={icons.key_round}/>"Office"
+          </a>
+          <a href="/people" aria-current={current("people")}><Icon name={icons.users}/>"People"</a>
+        }
       </nav>
       <div class="row">
         <a href="/account">{@me.name}</a>
