@@ -2,9 +2,10 @@
 // test the user themselves.
 import calls
 import server/backend { User }
+import server/private_rows
 import ../share/tower { Unit }
 import ./roles { Role }
-import ./state { Resident, State }
+import ./state { Household, Resident, State }
 
 pub fn is_manager(user: User) -> Bool { user.role >= Role.manager.rank() }
 
@@ -31,4 +32,17 @@ pub fn check_is_newcomer(db: State, member: Member, id: Str) {
   if db.residents.get(id) != Resident { unit: member.unit, standing: :assigned } {
     fail calls.not_found("They're no longer waiting to join your household.")
   }
+}
+
+pub fn own_household(db: State, member: Member) -> Household {
+  household(db, member, member.unit) else panic("a member's unit has a household")
+}
+
+// Returns none if nobody lives in the unit, or if this member may not see its household.
+pub fn household(db: State, member: Member, unit: Unit) -> Household? {
+  claim if result is not none { unit == member.unit }
+
+  if unit != member.unit { return none }
+  stored = try db.households.get(unit)
+  stored.read(private_rows.read_as("{unit}"))
 }

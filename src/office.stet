@@ -2,7 +2,6 @@
 // here looks inside a household's hours or agreements.
 import calls { Edit, Seen }
 import server/backend { Now, Staff }
-import server/private_rows { Private }
 import ../share/tower { Tower, Unit }
 import ./account
 import ./residents
@@ -63,9 +62,7 @@ export mutation assign(_: Staff, edit db: State, now: Now, id: Text, unit: Unit)
 
   residents.check_in_tower(db, unit)
   standing: Standing = if db.households.has(unit) { :assigned } else { :settled }
-  if standing is :settled {
-    db.households.insert(unit, Private("{unit}", Household { moved_in: now }))
-  }
+  if standing is :settled { db.put_household(unit, Household { moved_in: now }) }
 
   db.residents.put(id, Resident { unit, standing })
   standing

@@ -1,5 +1,6 @@
 // The tests behind the rules in state.stet. Each compares the State before a change with the State
 // after it, and looks only at the rows that changed.
+import server/private_rows { Private }
 import ./state { Resident, State }
 import ../share/tower { Unit }
 
@@ -28,6 +29,14 @@ pub fn joins_only_if_let_in(before: State, after: State, user_id: Str) -> Bool {
   })
 }
 
+// A manager starts a household, so it has to start with no hours marked.
+pub fn only_members_edit(before: State, after: State, user_id: Str) -> Bool {
+  after.households.all_changes(before.households, (unit, was, now) => {
+    stored = now else return true
+    if was is none { opened(stored).marks.is_empty() } else { before.home_of(user_id) == unit }
+  })
+}
+
 pub fn fits_tower(before: State, after: State) -> Bool {
   if after.tower != before.tower {
     return after.households.all().keys().all(unit => after.tower.has(unit))
@@ -49,4 +58,9 @@ pub fn households_have_members(before: State, after: State) -> Bool {
 
 fn is_consistent(db: State, unit: Unit) -> Bool {
   db.households.has(unit) == (db.member_count(unit) > 0)
+}
+
+// The rules judge every household's rows. main.stet keeps any other code from reaching this.
+fn opened<T: Copy + Owned>(stored: Private<T>) -> T {
+  stored.read(private_rows.read_as(stored.owner)) else panic("an owner can read their own row")
 }

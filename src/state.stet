@@ -4,6 +4,7 @@ import server/members
 import server/private_rows { Private }
 import server/saved_state
 import server/store
+import ../share/marks { Marks }
 import ../share/tower { Tower, Unit }
 import ./roles { Role }
 import ./rules
@@ -31,7 +32,9 @@ pub ResidentIndexes is store.Indexes<Text, Resident> {
   }
 }
 
-pub data Household { moved_in: Moment }
+pub type Introduction = Text where it.char_count() <= 300, "Keep this to 300 characters."
+
+pub data Household { moved_in: Moment, introduction: Introduction = "", marks: Marks = Marks {} }
 
 pub type State {
   pub tower: Tower = Tower { name: "Our tower", floors: 15, units_per_floor: 4 },
@@ -66,6 +69,10 @@ pub fn State.residence_of(self, user_id: Str) -> Resident? {
 }
 
 pub fn State.member_count(self, unit: Unit) -> Int { @residents.count_by(it => it.settled, unit) }
+
+pub fn State.put_household(edit self, unit: Unit, take household: Household) {
+  @households.put(unit, Private("{unit}", household))
+}
 
 pub const database = saved_state.Database<State>.new()
 
@@ -108,6 +115,12 @@ pub State is saved_state.Stored {
       rules.joins_only_if_let_in(before, after, tx.user_id),
     )
     proved require kept_joining
+
+    kept_own_hours = tx.keeps_rule(
+      "only a household's own members change its hours",
+      rules.only_members_edit(before, after, tx.user_id),
+    )
+    proved require kept_own_hours
   }
 
   // These are true of all the rows, and a new release tests them on the rows that it starts with.

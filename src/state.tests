@@ -15,7 +15,7 @@ fn place(edit db: State, id: Str, unit: Unit, standing: Standing) {
 
 fn move_in(edit db: State, id: Str, unit: Unit) {
   place(edit db, id, unit, :settled)
-  db.households.put(unit, Private("{unit}", Household { moved_in: Moment.epoch() }))
+  db.put_household(unit, Household { moved_in: Moment.epoch() })
 }
 
 // Returns the rule that stops `user_id` from making this edit, or "" if none does.
@@ -61,4 +61,15 @@ test "a unit has a household just when someone is settled there" {
   expect broken_by("manager", db => db.residents.remove("bo")).contains(rule)
   expect broken_by("manager", db => db.households.remove(1303)).contains(rule)
   expect broken_by("manager", db => place(edit db, "ed", 501, :settled)).contains(rule)
+}
+
+test "only a household's own members change its hours" {
+  marked = Household { moved_in: Moment.epoch(), marks: Marks { can_keep_quiet: Set.of([9]) } }
+  expect broken_by("ann", db => db.put_household(1203, marked)) == ""
+  expect broken_by(each("bo", "di", "manager"), db => db.put_household(1203, marked))
+    .contains("change its hours")
+  expect broken_by("manager", db => {
+    place(edit db, "ed", 501, :settled)
+    db.put_household(501, marked)
+  }).contains("change its hours")
 }

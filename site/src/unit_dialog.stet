@@ -69,6 +69,7 @@ view AssignForm(unit: Unit, applicants: List<Applicant>) {
     announce_assignment(name, await Server.office.assign(id, unit))
   }
 
+  // allow(unchecked-edit): The field starts empty, and the server refuses anyone who has a unit.
   <form
     class="row"
     on.submit={

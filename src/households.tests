@@ -1,0 +1,53 @@
+import server/scenarios { TestClient, kill, start }
+import ../share/week { hours_on }
+import ./account { joined }
+import ./main { play }
+import ./office { housemate, move_away, moved_in }
+import ./residents
+
+pub fn set_marks(member: TestClient, marks: Marks) {
+  was = member.send(Server.households.profile())
+  _ = member.send(Server.households.save(Edit.of(was, Profile { ..was, marks })))
+}
+
+pub fn marks_of(member: TestClient) -> Marks { member.send(Server.households.profile()).marks }
+
+fn sleeping_in() -> Marks { Marks { need_quiet: hours_on([:sunday], 8, 11) } }
+
+test "a household shares its hours, which last through a restart but not a move" with scenarios {
+  play(() => {
+    ann = moved_in("ann", 1203)
+    bo = housemate("bo", ann)
+    set_marks(ann, sleeping_in())
+    kill()
+    start([])
+    move_away("ann")
+    expect marks_of(bo) == sleeping_in()
+    move_away("bo")
+    expect marks_of(moved_in("cy", 1203)).is_empty()
+  })
+}
+
+test "only its members read or change a household's hours" with scenarios {
+  play(() => {
+    (_, waiting, asking) = (moved_in("ann", 1203), moved_in("bo", 1203), joined("cy"))
+    asking.send(Server.residents.ask_for(1203))
+    blank = Profile { introduction: "", marks: Marks {} }
+    for outsider in [waiting, asking] {
+      expect outsider.send(Server.households.profile()) fails e and e.kind is :forbidden
+      expect outsider.send(Server.households.save(Edit.of(blank, blank))) fails e
+        and e.message == "You aren't part of a household yet."
+    }
+  })
+}
+
+test "hours that contradict each other, or aren't in a week, are refused" with scenarios {
+  play(() => {
+    ann = moved_in("ann", 1203)
+    blank = ann.send(Server.households.profile())
+    valid = Marks { need_quiet: Set.of([77]), noise_is_fine: Set.of([99]) }
+    call = Server.households.save(Edit.of(blank, Profile { ..blank, marks: valid }))
+    expect ann.post(call.path, call.body.replace("99", each("77", "168", "-1"))).status() == 400
+    expect ann.post(call.path, call.body).status() == 200
+  })
+}
