@@ -20,6 +20,16 @@ h2 { font-family: var(--font-heading); font-size: 1.35rem }
 form.row > div input { width: 100% }
 .queue form { flex-wrap: nowrap; max-width: 9rem }
 
+/* A color means the same on every screen: indigo is quiet that you need or get, green is quiet that
+   you keep, and amber is noise. */
+.tone-quiet { --fill: light-dark(#4549a8, #6469d6); --ink: #fff; --soft: light-dark(#ecedfb, #272a52) }
+.tone-hush { --fill: light-dark(#a6dbc6, #2c7a62); --ink: light-dark(#0d4433, #eafff7); --soft: light-dark(#e6f5ef, #1a352d) }
+.tone-practice { --fill: light-dark(#ffd27a, #e0ac4a); --ink: #46300a; --soft: light-dark(#fff4dc, #3b2f18) }
+.swatch, .fill { display: grid; place-items: center; background: var(--fill); color: var(--ink) }
+.swatch { flex: none; width: 1.9rem; height: 1.9rem; border-radius: 50% }
+.fill { flex: 1; min-width: 0 }
+.fill svg { width: .85rem; height: .85rem }
+
 .welcome { width: 100%; max-width: 30rem; margin-inline: auto }
 .knock p { flex: 1 1 20rem }
 

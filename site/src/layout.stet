@@ -34,6 +34,11 @@ pub view Shell(children: view()) in Layout {
       <a class="brand" href="/"><Icon name={icons.building}/>"Upstairs, Downstairs"</a>
       <nav>
         <a href="/" aria-current={current("")}><Icon name={icons.house}/>"Home"</a>
+        if @me.standing == :settled {
+          <a href="/hours" aria-current={current("hours")}>
+            <Icon name={icons.calendar_days}/>"Our hours"
+          </a>
+        }
         if @me.is_manager {
           <a href="/office" aria-current={current("office")}>
             <Icon name={icons.key_round}/>"Office"

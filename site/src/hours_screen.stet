@@ -1,0 +1,126 @@
+// Where a household marks its week, and introduces itself.
+import editing { Draft }
+import form_state
+import icons { Icon }
+import router
+import widgets/toasts
+import ../../share/marks { Mark, Marks }
+import ../../share/week { Day, Hour, describe, hours_on }
+import ../../src/households
+import ./layout { Shell }
+import ./mark_styles { MarkIcon, MarkedHour, style_of }
+import ./week_picker { Stroke, WeekPicker }
+
+view HoursScreen() at "/hours" in Shell {
+  live profile = await Server.households.profile()
+  var draft = Draft.of(@profile)
+  var brush = Mark.need_quiet
+  live marks = @draft.marks.value() else Marks {}
+  live is_unsaved = form_state.is_dirty("hours")
+
+  task guard_unsaved_hours {
+    run while @is_unsaved
+
+    await router.ask_before_leaving("Leave without saving your hours?")
+  }
+
+  fn paint(stroke: Stroke) {
+    Stroke { hours, is_on } = stroke
+    @draft.marks.set(
+      if is_on { @marks.adding(@brush, hours) } else { @marks.removing(@brush, hours) }
+    )
+  }
+
+  <title>"Our hours"</title>
+  <hgroup>
+    <h1>"Our hours"</h1>
+    <p>
+      "Pick a mark, then click or drag over your usual week. Only the households directly above and below you can see it."
+    </p>
+  </hgroup>
+  <form
+    id="hours"
+    class="hours-form"
+    edits={edit @draft}
+    key={1}
+    on.submit={
+      await Server.households.save(form)
+      toasts.show("Your hours are saved.", kind: :success)
+    }
+  >
+    <div class="brushes" role="group" aria-label="Mark to draw with">
+      for mark in Mark.all {
+        <Brush
+          mark={mark}
+          hours={@marks.hours(mark)}
+          aria-pressed={mark == @brush}
+          on.click={@brush = mark}
+        />
+      }
+    </div>
+    <div class="card stack canvas" form-part={edit @draft.marks}>
+      <Shortcuts chosen={@marks.hours(@brush)} on.stroke={paint(value)}/>
+      <WeekPicker
+        id="marks"
+        label={style_of(@brush).label}
+        chosen={@marks.hours(@brush)}
+        available={hours_on(Day.all, 0, 24)}
+        on.stroke={paint(value)}
+      >
+        view cell(hour) { <MarkedHour marks={@marks} hour={hour}/> }
+      </WeekPicker>
+    </div>
+    <label class="introduction">
+      "A hello to your neighbors"
+      <textarea
+        rows="3"
+        placeholder="We're a family of three, and our daughter is learning the piano."
+        value={edit @draft.introduction}
+      ></textarea>
+    </label>
+    <div class="row save-bar">
+      <button class="primary">"Save our hours"</button>
+      <span class="muted" role="status">
+        if @is_unsaved { "Not saved yet" }
+      </span>
+    </div>
+  </form>
+}
+
+view Brush(mark: Mark, hours: Set<Hour>, ...button) {
+  <button type="button" class="plain brush" aria-label={style_of(mark).label} ...>
+    <MarkIcon mark={mark}/>
+    <b>{style_of(mark).label}</b>
+    <span class="count">{hours.size.with_noun("hour", "hours")}</span>
+    <small>
+      {if hours.is_empty() { Text(style_of(mark).hint) } else { describe(hours).join("\n") }}
+    </small>
+  </button>
+}
+
+fn common_times() -> List<(Text, Set<Hour>)> {
+  (weekdays, weekend) = (Day.all[..5], Day.all[5..])
+  [
+    ("Nights", hours_on(Day.all, 0, 7).union(hours_on(Day.all, 22, 24))),
+    ("Office hours", hours_on(weekdays, 9, 18)),
+    ("Weekday evenings", hours_on(weekdays, 19, 22)),
+    ("Weekend mornings", hours_on(weekend, 7, 11)),
+  ]
+}
+
+view Shortcuts(chosen: Set<Hour>, on.stroke: Stroke) {
+  <div class="row" role="group" aria-label="Common times">
+    for (label, hours) in common_times() key label {
+      is_on = chosen.has_all(hours)
+      <button
+        type="button"
+        class="small"
+        aria-pressed={is_on}
+        on.click={on.stroke(Stroke { hours, is_on: not is_on })}
+      >
+        <Icon name={if is_on { icons.check } else { icons.plus }}/>
+        {label}
+      </button>
+    }
+  </div>
+}
