@@ -1,0 +1,79 @@
+fn sunday_morning() -> Set<Hour> { hours_on([:sunday], 8, 11) }
+
+// A family who practice the piano, and have no need of quiet themselves.
+pub fn pianists() -> Marks {
+  Marks { can_keep_quiet: hours_on([:saturday, :sunday], 6, 12) }
+}
+
+// A household that sleeps in on Sunday, and is out on Wednesday and Thursday.
+pub fn sleepers() -> Marks {
+  Marks { need_quiet: sunday_morning(), noise_is_fine: hours_on([:wednesday, :thursday], 9, 19) }
+}
+
+// What those two are offered, with the pianists upstairs.
+pub fn sunday_for(day: Day) -> Terms {
+  Terms {
+    for_upstairs: Share { practice: hours_on([day], 16, 19) },
+    for_downstairs: Share { quiet: sunday_morning() },
+  }
+}
+
+test "a quiet Sunday morning is traded for an afternoon's practice" {
+  expect suggest(pianists(), sleepers(), []) == sunday_for(:wednesday)
+  expect suggest(pianists(), sleepers(), [sunday_for(:wednesday)]) == sunday_for(:thursday)
+  expect suggest(sleepers(), pianists(), [])?.for_upstairs == Share { quiet: sunday_morning() }
+}
+
+test "quiet is traded for quiet where it can be, even in the same hours" {
+  late = hours_on([:monday], 21, 24)
+  both = Marks { need_quiet: late, can_keep_quiet: late, noise_is_fine: hours_on([:friday], 9, 21) }
+  expect suggest(both, both, [])
+    == Terms { for_upstairs: Share { quiet: late }, for_downstairs: Share { quiet: late } }
+}
+
+test "a trade is only as long as the shorter side allows" {
+  one_hour = Marks { ..sleepers(), noise_is_fine: hours_on([:friday], 20, 24) }
+  expect suggest(pianists(), one_hour, []) == Terms {
+    for_upstairs: Share { practice: hours_on([:friday], 20, 21) },
+    for_downstairs: Share { quiet: hours_on([:sunday], 8, 9) },
+  }
+}
+
+test "nothing is suggested if only one household would gain, or neither needs quiet" {
+  expect suggest(Marks {}, Marks {}, []) is none
+  expect suggest(pianists(), Marks { need_quiet: sunday_morning() }, []) is none
+  easygoing = Marks { noise_is_fine: hours_on(Day.all, 0, 24) }
+  expect suggest(easygoing, easygoing, []) is none
+}
+
+test "declining every suggestion comes to an end" {
+  always = Marks { need_quiet: hours_on(Day.all, 0, 24), can_keep_quiet: hours_on(Day.all, 0, 24) }
+  var passed = List<Terms>()
+  while suggest(always, always, passed) is some(terms) { passed.push(terms) }
+  expect passed.size == most_suggestions
+}
+
+// The hours are drawn from one day, so that two households' marks often meet.
+data Stroke { is_upstairs: Bool, mark: marks.Mark, hour: week.HourOfDay }
+
+test "a trade is found whenever one hour each way would make one" (strokes: List<Stroke>) {
+  var upstairs = Marks {}, downstairs = Marks {}
+  for stroke in strokes {
+    edit side = if stroke.is_upstairs { upstairs } else { downstairs }
+    side = side.adding(stroke.mark, Set.of([Day.sunday.at(stroke.hour)]))
+  }
+
+  (quiet_up, quiet_down) = (gets_quiet(upstairs, downstairs), gets_quiet(downstairs, upstairs))
+  is_possible = (quiet_up and (quiet_down or gets_practice(downstairs, upstairs)))
+    or (quiet_down and gets_practice(upstairs, downstairs))
+  expect (suggest(upstairs, downstairs, []) is not none) == is_possible
+}
+
+fn gets_quiet(receiver: Marks, giver: Marks) -> Bool {
+  receiver.need_quiet.any(hour => giver.can_keep_quiet.has(hour))
+}
+
+fn gets_practice(receiver: Marks, giver: Marks) -> Bool {
+  usable = hours_on(Day.all, 9, 21).difference(receiver.need_quiet.union(receiver.can_keep_quiet))
+  usable.has_any(giver.noise_is_fine)
+}
