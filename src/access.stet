@@ -2,10 +2,16 @@
 // test the user themselves.
 import calls
 import server/backend { User }
-import server/private_rows
-import ../share/tower { Unit }
+import server/private_rows { Private }
+import ../share/pairs { Pair, is_directly_above, pair_with }
+import ../share/terms { Side, Terms }
+import ../share/tower { Unit, floor_of, line_of }
+import ./account
 import ./roles { Role }
 import ./state { Household, Resident, State }
+import ./talks { Talks }
+
+// ## People
 
 pub fn is_manager(user: User) -> Bool { user.role >= Role.manager.rank() }
 
@@ -34,15 +40,78 @@ pub fn check_is_newcomer(db: State, member: Member, id: Str) {
   }
 }
 
+// ## Households
+
 pub fn own_household(db: State, member: Member) -> Household {
   household(db, member, member.unit) else panic("a member's unit has a household")
 }
 
+// A household is visible to itself, and to those directly above and below it.
+fn may_see(member: Member, unit: Unit) -> Bool {
+  unit == member.unit
+    or is_directly_above(unit, member.unit)
+    or is_directly_above(member.unit, unit)
+}
+
 // Returns none if nobody lives in the unit, or if this member may not see its household.
 pub fn household(db: State, member: Member, unit: Unit) -> Household? {
-  claim if result is not none { unit == member.unit }
+  claim if result is not none {
+    line_of(unit) == line_of(member.unit) and -1 <= floor_of(unit) - floor_of(member.unit) <= 1
+  }
 
-  if unit != member.unit { return none }
+  if not may_see(member, unit) { return none }
   stored = try db.households.get(unit)
   stored.read(private_rows.read_as("{unit}"))
+}
+
+pub fn names_in(db: State, member: Member, unit: Unit) -> List<Text> {
+  if not may_see(member, unit) { return [] }
+  db.residents.all_with_key(it => it.settled, unit).keys().map(id => account.name_of(db, id))
+}
+
+// ## Between two households
+
+// A member's right to see and act on the talks and the agreement of a pair, in which they live on
+// `side`.
+pub type Link { pub readonly member: Member, pub readonly pair: Pair, pub readonly side: Side }
+  claim @pair.unit(@side) == @member.unit
+
+pub fn Link.neighbor(self) -> Unit { @pair.unit(@side.other()) }
+
+// Returns none if there's no household on the other side.
+pub fn link(db: State, member: Member, side: Side) -> Link? {
+  pair = try pair_with(member.unit, side)
+  if not db.households.has(pair.upstairs) or not db.households.has(pair.downstairs) { return none }
+  Link { member, pair, side }
+}
+
+pub fn link_to(db: State, user: User, neighbor: Unit) -> Link {
+  claim if succeeds {
+    db.home_of(user.id) == result.member.unit and result.neighbor() == neighbor
+  }
+
+  asker = member(db, user)
+  side: Side = if neighbor < asker.unit { :upstairs } else { :downstairs }
+  if link(db, asker, side) is some(found) and found.neighbor() == neighbor { return found }
+  fail calls.not_found("There's no household in {neighbor} that's directly above or below you.")
+}
+
+pub fn household_in(db: State, between: Link, side: Side) -> Household {
+  household(db, between.member, between.pair.unit(side)) else panic("both units have households")
+}
+
+pub fn talks_of(db: State, between: Link) -> Talks {
+  open_shared(between, db.talks.get(between.pair.key()) else return Talks {})
+}
+
+// The terms have no hours if there's no agreement.
+pub fn agreement_of(db: State, between: Link) -> Terms {
+  open_shared(between, db.agreements.get(between.pair.key()) else return Terms {})
+}
+
+pub fn open_shared<T: Copy + Owned>(between: Link, stored: Private<T>) -> T {
+  claim stored.owner == state.owner_of(between.pair)
+
+  stored.read(private_rows.read_as(state.owner_of(between.pair)))
+    else panic("a pair's rows are saved under its own key")
 }

@@ -3,10 +3,13 @@ import server/scenarios { anonymous }
 import server/two_worlds
 import ../share/tower { Unit }
 import ./account { joined, signed_in }
+import ./households { set_marks }
 import ./main { play }
+import ./matching { pianists, sleepers }
 import ./office { as_listed, housemate, moved_in }
 import ./people { invited }
 import ./residents
+import ./trades { accepts, declines }
 
 // This fails if a user can see or change what's another's, or use what's only for staff. It finds
 // each export by itself, so keep it when you replace the example. If the app is meant to share
@@ -53,8 +56,13 @@ fn set_up_users(name: Str) -> Customer {
   (clerk, _) = invited("clerk-{name}", :manager)
   leaver = housemate("left-{name}", user)
   _ = moved_in("new-{name}", unit)
+  above = moved_in("above-{name}", unit + 100)
+  set_marks(above, pianists())
+  set_marks(user, sleepers())
+  declines(user, unit + 100)
+  accepts(user, unit + 100)
   Customer {
-    people: [user],
+    people: [user, above],
     staff: [copy admin, copy clerk],
     staff_only: ["/_calls/people/*", "/_calls/office/*"],
     refused: [(signed_out, "/_calls/residents/me"), (clerk, only_for_admins)],

@@ -4,6 +4,7 @@ import server/backend { User }
 import ../share/marks { Marks }
 import ./access
 import ./state { Household, State }
+import ./trades
 
 pub type Introduction = state.Introduction
 
@@ -23,5 +24,13 @@ export mutation save(user: User, edit db: State, change: Edit<Profile>) -> Profi
   saved = access.own_household(db, member)
   Profile { introduction, marks } = change.over(profile_of(saved))
   db.put_household(member.unit, Household { ..saved, introduction, marks })
+  if access.link(db, member, :upstairs) is some(below) {
+    trades.drop_if_not_offered(edit db, below)
+  }
+
+  if access.link(db, member, :downstairs) is some(above) {
+    trades.drop_if_not_offered(edit db, above)
+  }
+
   Profile { introduction, marks }
 }

@@ -17,8 +17,13 @@ import ./people
 import ./routes
 import ./state { database }
 
-// Only these can look inside a private row. Those in access.stet each claim whom they show it to.
-claim never uses private_rows.read_as except [access.household, state.State.rules]
+// Only these can look inside a private row. Those in access.stet need a Member or a Link, which
+// say whom they may show it to.
+claim never uses private_rows.read_as except [
+  access.household,
+  access.open_shared,
+  state.State.rules,
+]
 
 fn main() {
   system.private_file_modes()  // so that this machine's other users can't read what it saves

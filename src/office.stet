@@ -57,6 +57,7 @@ export mutation set_tower(_: Staff, edit db: State, change: Edit<Tower>) -> Towe
 export mutation assign(_: Staff, edit db: State, now: Now, id: Text, unit: Unit) -> Standing {
   name = db.names.get(id) else fail calls.not_found("That account has been removed.")
   if db.home_of(id) is some(home) {
+    if home == unit { return :settled }  // Another manager got there first.
     fail calls.invalid("{name} already lives in {home}. Move them out first.")
   }
 
@@ -79,5 +80,5 @@ export mutation move_out(_: Staff, edit db: State, seen: Seen<Occupant>) {
 pub fn remove_resident(edit db: State, id: Str) {
   home = db.home_of(id)
   db.residents.remove(id)
-  if home is some(unit) and db.member_count(unit) == 0 { db.households.remove(unit) }
+  if home is some(unit) and db.member_count(unit) == 0 { db.erase_household(unit) }
 }

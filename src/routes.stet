@@ -5,10 +5,12 @@ import ./account
 import ./account_mail
 import ./residents
 import ./households
+import ./neighbors
 import ./office
 import ./people
 import ./reset
 import ./state { database }
+import ./trades
 
 // To keep one user from filling the server, add `calls_per_tenant` (`stet doc OVERLOAD`).
 pub fn config() -> http.Config {
@@ -22,9 +24,11 @@ pub fn add(edit router: backend.Router) {
   account.add_routes(edit router)
   residents.add_routes(edit router)
   households.add_routes(edit router)
+  neighbors.add_routes(edit router)
   office.add_routes(edit router)
   people.add_routes(edit router)
   reset.add_routes(edit router)
+  trades.add_routes(edit router)
   backend.add_sign_out(edit router, database)
   router.background(() => account_mail.send_codes(database))
   router.background(() => account_mail.send_links(database))

@@ -2,6 +2,9 @@
 // after it, and looks only at the rows that changed.
 import server/private_rows { Private }
 import ./state { Resident, State }
+import ./talks { Proposal, Talks }
+import ../share/pairs { is_directly_above, pair_with }
+import ../share/terms { Side, Terms }
 import ../share/tower { Unit }
 
 // All that an ordinary resident can do about where people live is ask for a unit of their own, or
@@ -35,6 +38,73 @@ pub fn only_members_edit(before: State, after: State, user_id: Str) -> Bool {
     stored = now else return true
     if was is none { opened(stored).marks.is_empty() } else { before.home_of(user_id) == unit }
   })
+}
+
+// A pair's rows also go when either household does, so the next one there can't inherit them.
+pub fn joins_vertical_neighbors(before: State, after: State) -> Bool {
+  after.talks.all_changes(before.talks, (key, _, now) => now is none or are_neighbors(after, key))
+    and after.agreements.all_changes(before.agreements, (key, _, now) => {
+      now is none or are_neighbors(after, key)
+    })
+    and after.households.all_changes(before.households, (unit, _, now) => {
+      now is not none
+        or for_both_sides(unit, key => not after.talks.has(key) and not after.agreements.has(key))
+    })
+}
+
+// This can be broken by a new proposal, or by a household that changes its hours under an old one.
+pub fn uses_offered_hours(before: State, after: State) -> Bool {
+  after.talks.all_changes(before.talks, (key, _, _) => is_proposal_offered(after, key))
+    and after.households.all_changes(before.households, (unit, was, _) => {
+      was is none or for_both_sides(unit, key => is_proposal_offered(after, key))
+    })
+}
+
+fn is_proposal_offered(db: State, key: (Unit, Unit)) -> Bool {
+  proposal = proposal_in(db.talks.get(key)) else return true
+
+  // Talks that lack a household are left to `joins_vertical_neighbors`, which forbids them.
+  upstairs = db.households.get(key.0) else return true
+  downstairs = db.households.get(key.1) else return true
+  proposal.terms.is_offered_by(opened(upstairs).marks, opened(downstairs).marks)
+}
+
+// Only the two households take part in their talks, and each accepts only for itself.
+pub fn speaks_for_itself(before: State, after: State, user_id: Str) -> Bool {
+  after.talks.all_changes(before.talks, (key, was, now) => {
+    if now is none { return not are_neighbors(after, key) }
+    side = side_of(before, user_id, key) else return false
+    proposal = proposal_in(now) else return true
+    proposal.accepted_by == side or proposal == proposal_in(was)
+  })
+}
+
+// An agreement changes only when one household takes up terms that the other had already accepted.
+// Moving out is the one other way to end it.
+pub fn has_consent(before: State, after: State, user_id: Str) -> Bool {
+  after.agreements.all_changes(before.agreements, (key, _, now) => {
+    agreed = now else return not are_neighbors(after, key)
+    proposal = proposal_in(before.talks.get(key)) else return false
+    proposal.terms == opened(agreed)
+      and side_of(before, user_id, key) == proposal.accepted_by.other()
+  })
+}
+
+fn side_of(db: State, user_id: Str, key: (Unit, Unit)) -> Side? {
+  home = try db.home_of(user_id)
+  if home == key.0 { :upstairs } else if home == key.1 { :downstairs } else { none }
+}
+
+fn proposal_in(row: Private<Talks>?) -> Proposal? { opened(try row).proposal }
+
+fn are_neighbors(db: State, key: (Unit, Unit)) -> Bool {
+  is_directly_above(key.0, key.1) and db.households.has(key.0) and db.households.has(key.1)
+}
+
+// Tests the keys of a unit's pairs with the units below and above it.
+fn for_both_sides(unit: Unit, holds: fn((Unit, Unit)) -> Bool) -> Bool {
+  (pair_with(unit, :upstairs) is not some(below) or holds(below.key()))
+    and (pair_with(unit, :downstairs) is not some(above) or holds(above.key()))
 }
 
 pub fn fits_tower(before: State, after: State) -> Bool {

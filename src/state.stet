@@ -5,9 +5,12 @@ import server/private_rows { Private }
 import server/saved_state
 import server/store
 import ../share/marks { Marks }
+import ../share/pairs { Pair, pair_with }
+import ../share/terms { Terms }
 import ../share/tower { Tower, Unit }
 import ./roles { Role }
 import ./rules
+import ./talks { Talks }
 
 // A form shows the message that follows each `where`.
 pub type UserName = Text
@@ -45,6 +48,10 @@ pub type State {
 
   // By unit. It has a row for as long as anyone is settled there.
   pub households: store.Table<Unit, Private<Household>> = store.Table(),
+
+  // These two are by the unit upstairs and the unit downstairs.
+  pub talks: store.Table<(Unit, Unit), Private<Talks>> = store.Table(),
+  pub agreements: store.Table<(Unit, Unit), Private<Terms>> = store.Table(),
 }
 
 pub State is store.Tables
@@ -74,6 +81,28 @@ pub fn State.put_household(edit self, unit: Unit, take household: Household) {
   @households.put(unit, Private("{unit}", household))
 }
 
+pub fn State.erase_household(edit self, unit: Unit) {
+  @households.remove(unit)
+  if pair_with(unit, :upstairs) is some(below) { @erase_pair(below) }
+  if pair_with(unit, :downstairs) is some(above) { @erase_pair(above) }
+}
+
+fn State.erase_pair(edit self, pair: Pair) {
+  @talks.remove(pair.key())
+  @agreements.remove(pair.key())
+}
+
+// Two households own their talks and their agreement together.
+pub fn owner_of(pair: Pair) -> Text { "{pair.upstairs}/{pair.downstairs}" }
+
+pub fn State.put_talks(edit self, pair: Pair, take changed: Talks) {
+  @talks.put(pair.key(), Private(owner_of(pair), changed))
+}
+
+pub fn State.put_agreement(edit self, pair: Pair, take terms: Terms) {
+  @agreements.put(pair.key(), Private(owner_of(pair), terms))
+}
+
 pub const database = saved_state.Database<State>.new()
 
 // Users sign in with an email address that they've shown is theirs. Their session is in a cookie.
@@ -94,7 +123,7 @@ pub State is saved_state.Stored {
   // nothing is saved. Each `proved require` has `stet prove` show that no change ever breaks one.
   fn rules(before: State, after: State, edit tx: saved_state.Tx) {
     // A new table won't compile until it's listed here, as a reminder to give it a rule.
-    State { tower, names, residents: _, households: _ } = after
+    State { tower, names, residents: _, households: _, talks: _, agreements: _ } = after
     is_manager = tx.role >= Role.manager.rank()
 
     only_own_name = names.all_changes(before.names, (id, _, _) => id == tx.user_id)
@@ -121,6 +150,30 @@ pub State is saved_state.Stored {
       rules.only_members_edit(before, after, tx.user_id),
     )
     proved require kept_own_hours
+
+    kept_vertical = tx.keeps_rule(
+      "a trade joins only two households that are directly above and below each other",
+      rules.joins_vertical_neighbors(before, after),
+    )
+    proved require kept_vertical
+
+    kept_offered = tx.keeps_rule(
+      "a proposal uses only hours that have been offered",
+      rules.uses_offered_hours(before, after),
+    )
+    proved require kept_offered
+
+    kept_own_voice = tx.keeps_rule(
+      "nobody accepts or declines for another household",
+      rules.speaks_for_itself(before, after, tx.user_id),
+    )
+    proved require kept_own_voice
+
+    kept_consent = tx.keeps_rule(
+      "an agreement changes only when both households have accepted",
+      rules.has_consent(before, after, tx.user_id),
+    )
+    proved require kept_consent
   }
 
   // These are true of all the rows, and a new release tests them on the rows that it starts with.

@@ -1,12 +1,28 @@
 // These tests break each rule on purpose. The mutations never do, so nothing else would notice if
 // a rule were weakened or removed.
+import ../share/terms { Side }
+import ./matching { pianists, sleepers, sunday_for }
 
-// Ann lives in 1203, Bo above her and Cy below. Di is waiting for Ann to let her in.
+// Ann lives in 1203, Bo above her and Cy below. Di is waiting for Ann to let her in. Bo has
+// accepted a trade with Ann, and Ann has an agreement with Cy.
 fn sample_state() -> State {
   var sample = State {}
   for (id, unit) in [("ann", 1203), ("bo", 1303), ("cy", 1103)] { move_in(edit sample, id, unit) }
   place(edit sample, "di", 1203, :assigned)
+  sample.put_household(1303, with_marks(pianists()))
+  sample.put_household(1203, with_marks(sleepers()))
+  propose(edit sample, bo_and_ann, sunday_for(:wednesday), :upstairs)
+  sample.put_agreement(ann_and_cy, sunday_for(:monday))
   sample
+}
+
+const bo_and_ann = Pair { upstairs: 1303, downstairs: 1203 }
+const ann_and_cy = Pair { upstairs: 1203, downstairs: 1103 }
+
+fn with_marks(marks: Marks) -> Household { Household { moved_in: Moment.epoch(), marks } }
+
+fn propose(edit db: State, pair: Pair, terms: Terms, accepted_by: Side) {
+  db.put_talks(pair, Talks { proposal: talks.Proposal { terms, accepted_by, note: "" } })
 }
 
 fn place(edit db: State, id: Str, unit: Unit, standing: Standing) {
@@ -58,13 +74,13 @@ test "nobody joins a household unless one of its members lets them in" {
 
 test "a unit has a household just when someone is settled there" {
   rule = "just when someone is settled"
-  expect broken_by("manager", db => db.residents.remove("bo")).contains(rule)
-  expect broken_by("manager", db => db.households.remove(1303)).contains(rule)
+  expect broken_by("manager", db => db.residents.remove("cy")).contains(rule)
+  expect broken_by("manager", db => db.erase_household(1303)).contains(rule)
   expect broken_by("manager", db => place(edit db, "ed", 501, :settled)).contains(rule)
 }
 
 test "only a household's own members change its hours" {
-  marked = Household { moved_in: Moment.epoch(), marks: Marks { can_keep_quiet: Set.of([9]) } }
+  marked = with_marks(sleepers().adding(:can_keep_quiet, Set.of([9])))
   expect broken_by("ann", db => db.put_household(1203, marked)) == ""
   expect broken_by(each("bo", "di", "manager"), db => db.put_household(1203, marked))
     .contains("change its hours")
@@ -72,4 +88,51 @@ test "only a household's own members change its hours" {
     place(edit db, "ed", 501, :settled)
     db.put_household(501, marked)
   }).contains("change its hours")
+}
+
+test "a trade joins only two households that are directly above and below each other" {
+  rule = "directly above and below"
+  expect broken_by("bo", db => db.talks.put((1303, 1103), Private("", Talks {}))).contains(rule)
+  expect broken_by("bo", db => db.talks.put((1403, 1303), Private("", Talks {}))).contains(rule)
+  expect broken_by("bo", db => db.agreements.put((1103, 1303), Private("", Terms {})))
+    .contains(rule)
+
+  (id, unit) = each(("bo", 1303), ("cy", 1103))
+  expect broken_by("manager", db => {
+    db.residents.remove(id)
+    db.households.remove(unit)
+  }).contains(rule)
+}
+
+test "a proposal uses only hours that have been offered" {
+  rule = "have been offered"
+  expect broken_by("bo", db => propose(edit db, bo_and_ann, sunday_for(:thursday), :upstairs)) == ""
+  expect broken_by("bo", db => propose(edit db, bo_and_ann, sunday_for(:friday), :upstairs))
+    .contains(rule)
+  expect broken_by("bo", db => db.put_household(1303, with_marks(Marks {}))).contains(rule)
+  expect broken_by("ann", db => db.put_household(1203, with_marks(Marks {}))).contains(rule)
+}
+
+test "nobody accepts or declines for another household" {
+  rule = "for another household"
+  expect broken_by("bo", db => propose(edit db, bo_and_ann, sunday_for(:thursday), :downstairs))
+    .contains(rule)
+  expect broken_by("ann", db => propose(edit db, bo_and_ann, sunday_for(:thursday), :upstairs))
+    .contains(rule)
+  expect broken_by(each("cy", "di", "manager"), db => db.put_talks(bo_and_ann, Talks {}))
+    .contains(rule)
+  expect broken_by("manager", db => db.talks.remove(bo_and_ann.key())).contains(rule)
+}
+
+test "an agreement changes only when both households have accepted" {
+  rule = "both households have accepted"
+  expect broken_by("ann", db => db.put_agreement(bo_and_ann, sunday_for(:wednesday))) == ""
+  expect broken_by("ann", db => db.put_agreement(bo_and_ann, sunday_for(:thursday))).contains(rule)
+  expect broken_by(each("bo", "cy", "di", "manager"), db => {
+    db.put_agreement(bo_and_ann, sunday_for(:wednesday))
+  }).contains(rule)
+
+  expect broken_by("ann", db => db.put_agreement(ann_and_cy, Terms {})).contains(rule)
+  expect broken_by(each("ann", "manager"), db => db.agreements.remove(ann_and_cy.key()))
+    .contains(rule)
 }

@@ -1,0 +1,30 @@
+// Two units that share a floor and a ceiling. Only these can trade.
+import ./terms { Side }
+import ./tower { Unit, floor_of, line_of }
+
+pub fn is_directly_above(upper: Unit, lower: Unit) -> Bool {
+  claim result == (floor_of(upper) == floor_of(lower) + 1 and line_of(upper) == line_of(lower))
+
+  upper == lower + 100
+}
+
+pub data Pair { upstairs: Unit, downstairs: Unit } where is_directly_above(upstairs, downstairs)
+
+// The pair in which `unit` is on this side. There's none below the first floor.
+pub fn pair_with(unit: Unit, side: Side) -> Pair? {
+  if side is :upstairs {
+    Pair { upstairs: unit, downstairs: try Unit.of(unit - 100) }
+  } else {
+    Pair { upstairs: try Unit.of(unit + 100), downstairs: unit }
+  }
+}
+
+pub fn Pair.unit(self, side: Side) -> Unit {
+  if side is :upstairs { @upstairs } else { @downstairs }
+}
+
+pub fn Pair.key(self) -> (Unit, Unit) { (@upstairs, @downstairs) }
+
+expect pair_with(1203, :upstairs) == Pair { upstairs: 1203, downstairs: 1103 }
+expect pair_with(903, :downstairs) == Pair { upstairs: 1003, downstairs: 903 }
+expect pair_with(101, :upstairs) is none and pair_with(9901, :downstairs) is none

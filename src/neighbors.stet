@@ -1,0 +1,70 @@
+// What a household sees of the ones above and below it.
+import server/backend { User }
+import ../share/marks { Marks }
+import ../share/terms { Side, Terms }
+import ../share/tower { Unit }
+import ./access { Link }
+import ./matching
+import ./state { State }
+
+// What a household is deciding on when it accepts, declines or proposes. It leaves out who has
+// accepted, so that two households who accept at the same time both succeed. `moved_in` tells the
+// neighbor from an earlier household in the same unit.
+pub data Situation { neighbor: Unit, moved_in: Moment, agreed: Terms, open: Terms? }
+
+pub fn situation(db: State, link: Link) -> Situation {
+  Situation {
+    neighbor: link.neighbor(),
+    moved_in: access.household_in(db, link, link.side.other()).moved_in,
+    agreed: access.agreement_of(db, link),
+    open: open_terms(db, link),
+  }
+}
+
+// The terms that await an answer. The app only suggests some while there's no agreement.
+fn open_terms(db: State, link: Link) -> Terms? {
+  ours = access.talks_of(db, link)
+  if ours.proposal is some(proposal) { return proposal.terms }
+  if not access.agreement_of(db, link).is_empty() { return none }
+  matching.suggest(marks_of(db, link, :upstairs), marks_of(db, link, :downstairs), ours.passed)
+}
+
+pub fn marks_of(db: State, link: Link, side: Side) -> Marks {
+  access.household_in(db, link, side).marks
+}
+
+// Who has yet to accept the open terms.
+pub type Awaiting = both | us | them
+
+pub data Neighbor {
+  key unit: Unit,
+  our_side: Side,
+  names: List<Text>,
+  introduction: Text,
+  marks: Marks,
+  situation: Situation,
+  awaiting: Awaiting,
+  note: Text,
+}
+
+fn neighbor(db: State, link: Link) -> Neighbor {
+  theirs = access.household_in(db, link, link.side.other())
+  proposal = access.talks_of(db, link).proposal
+  Neighbor {
+    unit: link.neighbor(),
+    our_side: link.side,
+    names: access.names_in(db, link.member, link.neighbor()),
+    introduction: theirs.introduction,
+    marks: theirs.marks,
+    situation: situation(db, link),
+    awaiting: match proposal {
+      some(open) => if open.accepted_by == link.side { :them } else { :us }
+      none => :both
+    },
+    note: proposal?.note else "",
+  }
+}
+
+export query one(user: User, db: State, unit: Unit) -> Neighbor {
+  neighbor(db, access.link_to(db, user, unit))
+}

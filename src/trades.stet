@@ -1,0 +1,66 @@
+// Accepting and declining trades. Each call says what its sender was looking at, so nobody agrees
+// to terms that they haven't seen.
+import calls { Seen }
+import server/backend { User }
+import ../share/terms { Terms }
+import ./access { Link }
+import ./neighbors { Situation, marks_of }
+import ./state { State }
+import ./talks { Note }
+
+// allow(mass-assignment): What was seen is only compared.
+export mutation accept(user: User, edit db: State, seen: Seen<Situation>) {
+  link = link_as_seen(db, user, seen)
+  terms = open_terms(seen)
+  if access.talks_of(db, link).proposal?.accepted_by == link.side { return }
+  record_acceptance(edit db, link, terms, "")
+}
+
+// allow(mass-assignment): What was seen is only compared.
+export mutation decline(user: User, edit db: State, seen: Seen<Situation>) {
+  link = link_as_seen(db, user, seen)
+  var ours = access.talks_of(db, link)
+  ours.decline(open_terms(seen))
+  db.put_talks(link.pair, ours)
+}
+
+fn link_as_seen(db: State, user: User, seen: Seen<Situation>) -> Link {
+  link = access.link_to(db, user, seen.value.neighbor)
+  seen.check_unchanged(
+    neighbors.situation(db, link),
+    "This trade has changed since you saw it, so nothing was sent. Please look again.",
+  )
+
+  link
+}
+
+fn open_terms(seen: Seen<Situation>) -> Terms {
+  seen.value.open else fail calls.invalid("There's no proposal to answer.")
+}
+
+fn record_acceptance(edit db: State, link: Link, terms: Terms, note: Note) {
+  if not is_offered(db, link, terms) {
+    fail calls.invalid("A trade can only use hours that the giving household has offered.")
+  }
+
+  var ours = access.talks_of(db, link)
+  if ours.accept(link.side, terms, note) {
+    ours.pass_over(access.agreement_of(db, link))
+    db.put_agreement(link.pair, terms)
+  }
+
+  db.put_talks(link.pair, ours)
+}
+
+// Once a household stops offering an hour, no open proposal may use it.
+pub fn drop_if_not_offered(edit db: State, link: Link) {
+  var ours = access.talks_of(db, link)
+  terms = ours.proposal?.terms else return
+  if is_offered(db, link, terms) { return }
+  ours.lapse()
+  db.put_talks(link.pair, ours)
+}
+
+fn is_offered(db: State, link: Link, terms: Terms) -> Bool {
+  terms.is_offered_by(marks_of(db, link, :upstairs), marks_of(db, link, :downstairs))
+}

@@ -1,0 +1,177 @@
+import tasks
+import server/scenarios { TestClient, kill, start }
+import ../share/marks { Marks }
+import ../share/tower { Unit }
+import ../share/week { hours_on }
+import ./account { signed_in }
+import ./households { set_marks }
+import ./main { play }
+import ./matching { pianists, sleepers, sunday_for }
+import ./neighbors { Neighbor }
+import ./office { housemate, move_away, moved_in }
+
+// Bo in 1303 plays the piano, and Ann in 1203 sleeps in. They're offered `sunday_for(:wednesday)`.
+pub fn bo_and_ann() -> (TestClient, TestClient) {
+  (bo, ann) = (moved_in("bo", 1303), moved_in("ann", 1203))
+  set_marks(bo, pianists())
+  set_marks(ann, sleepers())
+  (bo, ann)
+}
+
+// The same two, once both have accepted that.
+pub fn bo_and_ann_agreed() -> (TestClient, TestClient) {
+  (bo, ann) = bo_and_ann()
+  accepts(bo, 1203)
+  accepts(ann, 1303)
+  (bo, ann)
+}
+
+pub fn looks_at(member: TestClient, unit: Unit) -> Neighbor {
+  member.send(Server.neighbors.one(unit))
+}
+
+pub fn sees(member: TestClient, unit: Unit) -> Seen<Situation> {
+  Seen.of(looks_at(member, unit).situation)
+}
+
+pub fn accepts(member: TestClient, unit: Unit) {
+  member.send(Server.trades.accept(sees(member, unit)))
+}
+
+pub fn declines(member: TestClient, unit: Unit) {
+  member.send(Server.trades.decline(sees(member, unit)))
+}
+
+pub fn agreed(member: TestClient, unit: Unit) -> Terms { looks_at(member, unit).situation.agreed }
+
+pub fn open(member: TestClient, unit: Unit) -> Terms? { looks_at(member, unit).situation.open }
+
+test "a suggestion becomes an agreement once both households accept" with scenarios {
+  play(() => {
+    (bo, ann) = bo_and_ann()
+    expect open(bo, 1203) == sunday_for(:wednesday) and open(ann, 1303) == sunday_for(:wednesday)
+    accepts(bo, 1203)
+    expect looks_at(bo, 1203).awaiting is :them and looks_at(ann, 1303).awaiting is :us
+    expect agreed(bo, 1203).is_empty()
+    kill()
+    start([])
+    accepts(ann, 1303)
+    expect agreed(bo, 1203) == sunday_for(:wednesday) and open(bo, 1203) is none
+    expect ann.send(Server.trades.decline(sees(ann, 1303))) fails e
+      and e.message == "There's no proposal to answer."
+  })
+}
+
+test "two members of one household don't count as both households" with scenarios {
+  play(() => {
+    (bo, ann) = bo_and_ann()
+    accepts(bo, 1203)
+    accepts(bo, 1203)
+    accepts(housemate("cy", bo), 1203)
+    expect agreed(ann, 1303).is_empty()
+  })
+}
+
+test "declining or withdrawing brings the next suggestion, to both households" with scenarios {
+  play(() => {
+    (bo, ann) = bo_and_ann()
+    accepts(bo, 1203)
+    as_it_was = sees(ann, 1303)
+    if each(true, false) { declines(ann, 1303) } else { declines(bo, 1203) }
+    expect open(bo, 1203) == sunday_for(:thursday) and looks_at(bo, 1203).awaiting is :both
+    expect ann.send(Server.trades.accept(as_it_was)) fails e and e.message.contains("has changed")
+    expect agreed(ann, 1303).is_empty()
+  })
+}
+
+test "two households who accept at the same moment reach an agreement" with scenarios {
+  play(() => {
+    (bo, ann) = bo_and_ann()
+    presses = [(copy bo, sees(bo, 1203)), (copy ann, sees(ann, 1303))]
+    simulate(only: [], () => {
+      _ = tasks.map_index(2, i => presses[i].0.send(Server.trades.accept(presses[i].1)))
+    })
+
+    expect agreed(bo, 1203) == sunday_for(:wednesday)
+  })
+}
+
+test "of an acceptance and a withdrawal that cross, exactly one counts" with scenarios {
+  play(() => {
+    (bo, ann) = bo_and_ann()
+    accepts(bo, 1203)
+    presses = [
+      (copy ann, Server.trades.accept(sees(ann, 1303))),
+      (copy bo, Server.trades.decline(sees(bo, 1203))),
+    ]
+    worked = simulate(only: [], () => {
+      tasks.map_index(2, i => presses[i].0.post_call(presses[i].1).status() == 200)
+    })
+
+    expect worked[0] != worked[1] and agreed(bo, 1203).is_empty() == worked[1]
+  })
+}
+
+test "an acceptance is saved once, even if the server crashes or its disk fails" with scenarios {
+  play(() => {
+    (bo, ann) = bo_and_ann()
+    accepts(bo, 1203)
+    (same_call, seen) = (ann.with_header("idempotency-key", "yes"), sees(ann, 1303))
+    _ = simulate(() => same_call.post_call(Server.trades.accept(seen)))
+    same_call.send(Server.trades.accept(seen))
+    expect agreed(bo, 1203) == sunday_for(:wednesday) and open(bo, 1203) is none
+  })
+}
+
+test "a proposal lapses once either household stops offering one of its hours" with scenarios {
+  play(() => {
+    (bo, ann) = bo_and_ann()
+    accepts(bo, 1203)
+    as_it_was = sees(ann, 1303)
+    set_marks(bo, pianists().removing(:can_keep_quiet, hours_on([:saturday], 0, 24)))
+    expect looks_at(ann, 1303).awaiting is :us
+
+    if each(true, false) {
+      set_marks(bo, pianists().removing(:can_keep_quiet, hours_on([:sunday], 10, 11)))
+    } else {
+      set_marks(ann, sleepers().removing(:noise_is_fine, hours_on([:wednesday], 18, 19)))
+    }
+
+    expect looks_at(ann, 1303).awaiting is :both
+    expect ann.send(Server.trades.accept(as_it_was)) fails e and e.message.contains("has changed")
+  })
+}
+
+test "an agreement outlasts a change of hours, but not a move" with scenarios {
+  play(() => {
+    (bo, ann) = bo_and_ann_agreed()
+    set_marks(bo, Marks {})
+    expect agreed(ann, 1303) == sunday_for(:wednesday)
+
+    (leaver, unit, other_unit, stayer) = if each(true, false) {
+      ("bo", 1303, 1203, ann)
+    } else {
+      ("ann", 1203, 1303, bo)
+    }
+
+    move_away(leaver)
+    expect looks_at(signed_in(leaver), other_unit) fails e and e.kind is :forbidden
+    expect looks_at(stayer, unit) fails e and e.kind is :not_found
+    expect agreed(moved_in("cy", unit), other_unit).is_empty() and agreed(stayer, unit).is_empty()
+  })
+}
+
+test "a household that's beside, diagonal or two floors away can't see or answer" with scenarios {
+  play(() => {
+    (bo, _) = bo_and_ann()
+    seen = sees(bo, 1203)
+    for i, unit in [1202, 1304, 1403, 1003] {
+      stranger = moved_in("stranger{i}", unit)
+      expect looks_at(stranger, 1203) fails e and e.kind is :not_found
+      expect stranger.send(Server.trades.accept(seen)) fails e and e.kind is :not_found
+      expect stranger.send(Server.trades.decline(seen)) fails e and e.kind is :not_found
+    }
+
+    expect signed_in("admin").send(Server.trades.accept(seen)) fails e and e.kind is :forbidden
+  })
+}
