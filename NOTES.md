@@ -29,4 +29,6 @@ Who sees what:
 - An hour can be both "could keep quiet" and one of the other two marks. It can't be both "need quiet" and "noise is fine".
 - Changing your hours never changes an agreement. If you stop offering an hour that's in an open proposal, the proposal lapses.
 - Two households have one open proposal at a time. Making one counts as accepting it, and replaces the one before.
+- The app suggests a trade only while there's no agreement, and doesn't repeat one that was lately declined or ended.
+- Two households' history keeps their last 50 steps.
 - When the last member of a household moves out, its hours and agreements are erased.

@@ -5,11 +5,11 @@ import ../share/tower { Unit }
 import ./account { joined, signed_in }
 import ./households { set_marks }
 import ./main { play }
-import ./matching { pianists, sleepers }
+import ./matching { pianists, sleepers, sunday_for }
 import ./office { as_listed, housemate, moved_in }
 import ./people { invited }
 import ./residents
-import ./trades { accepts, declines }
+import ./trades { declines, proposes }
 
 // This fails if a user can see or change what's another's, or use what's only for staff. It finds
 // each export by itself, so keep it when you replace the example. If the app is meant to share
@@ -60,7 +60,7 @@ fn set_up_users(name: Str) -> Customer {
   set_marks(above, pianists())
   set_marks(user, sleepers())
   declines(user, unit + 100)
-  accepts(user, unit + 100)
+  proposes(above, unit, sunday_for(:wednesday), "From {name}")
   Customer {
     people: [user, above],
     staff: [copy admin, copy clerk],

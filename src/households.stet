@@ -1,6 +1,6 @@
 // A household's own hours, and how it introduces itself to its neighbors.
 import calls { Edit }
-import server/backend { User }
+import server/backend { Now, User }
 import ../share/marks { Marks }
 import ./access
 import ./state { Household, State }
@@ -19,17 +19,17 @@ export query profile(user: User, db: State) -> Profile {
 }
 
 // allow(mass-assignment): A household sets all of its own marks.
-export mutation save(user: User, edit db: State, change: Edit<Profile>) -> Profile {
+export mutation save(user: User, edit db: State, now: Now, change: Edit<Profile>) -> Profile {
   member = access.member(db, user)
   saved = access.own_household(db, member)
   Profile { introduction, marks } = change.over(profile_of(saved))
   db.put_household(member.unit, Household { ..saved, introduction, marks })
   if access.link(db, member, :upstairs) is some(below) {
-    trades.drop_if_not_offered(edit db, below)
+    trades.drop_if_not_offered(edit db, below, now)
   }
 
   if access.link(db, member, :downstairs) is some(above) {
-    trades.drop_if_not_offered(edit db, above)
+    trades.drop_if_not_offered(edit db, above, now)
   }
 
   Profile { introduction, marks }

@@ -6,6 +6,7 @@ import ../share/tower { Unit }
 import ./access { Link }
 import ./matching
 import ./state { State }
+import ./talks { Step }
 
 // What a household is deciding on when it accepts, declines or proposes. It leaves out who has
 // accepted, so that two households who accept at the same time both succeed. `moved_in` tells the
@@ -67,4 +68,18 @@ fn neighbor(db: State, link: Link) -> Neighbor {
 
 export query one(user: User, db: State, unit: Unit) -> Neighbor {
   neighbor(db, access.link_to(db, user, unit))
+}
+
+pub data Entry { at: Moment, is_ours: Bool, step: Step, terms: Terms, note: Text }
+
+// The newest comes first.
+export query history(user: User, db: State, unit: Unit) -> List<Entry> {
+  link = access.link_to(db, user, unit)
+  access.talks_of(db, link).history.reversed().map(event => Entry {
+    at: event.at,
+    is_ours: event.side == link.side,
+    step: event.step,
+    terms: event.terms,
+    note: event.note,
+  })
 }

@@ -8,32 +8,55 @@ pub type Note = Text where it.char_count() <= 300, "Keep the note to 300 charact
 // saved until someone accepts it.
 pub data Proposal { terms: Terms, accepted_by: Side, note: Note }
 
+// A lapse is put down to the household whose change of hours caused it.
+pub type Step = accepted | proposed | agreed | declined | withdrew | lapsed
+
+pub data Event { at: Moment, side: Side, step: Step, terms: Terms, note: Note = "" }
+
+const events_kept = 50
+
 // `passed` has the latest terms that were turned down or replaced, so that the app doesn't suggest
 // them again.
-pub data Talks { proposal: Proposal? = none, passed: List<Terms> = [] }
+pub data Talks { proposal: Proposal? = none, passed: List<Terms> = [], history: List<Event> = [] }
 
-// Records that `side` accepts these terms, and returns true if the other side already has.
+// Records that the event's side accepts its terms, and returns true if the other side already has.
 // Otherwise they become the open proposal.
-pub fn Talks.accept(edit self, side: Side, terms: Terms, note: Note) -> Bool {
-  claim result == (old @proposal is some(open) and open.terms == terms and open.accepted_by != side)
+pub fn Talks.accept(edit self, event: Event) -> Bool {
+  claim result
+    == (old @proposal is some(open)
+      and open.terms == event.terms
+      and open.accepted_by != event.side)
 
+  Event { side, terms, note, .. } = event
   if @proposal is some(open) and open.terms == terms and open.accepted_by == side.other() {
     @proposal = none
+    @record(Event { ..event, step: :agreed })
     return true
   }
 
   @proposal = Proposal { terms, accepted_by: side, note }
+  @record(event)
   false
 }
 
 // Either household can turn down the open terms, even one that had accepted them.
-pub fn Talks.decline(edit self, terms: Terms) {
+pub fn Talks.decline(edit self, side: Side, terms: Terms, at: Moment) {
+  step: Step = if @proposal?.accepted_by == side { :withdrew } else { :declined }
+  @record(Event { at, side, step, terms })
   @pass_over(terms)
   @proposal = none
 }
 
 // Drops the open proposal, which nobody has turned down.
-pub fn Talks.lapse(edit self) { @proposal = none }
+pub fn Talks.lapse(edit self, side: Side, at: Moment) {
+  proposal = @proposal.take() else return
+  @record(Event { at, side, step: :lapsed, terms: proposal.terms })
+}
+
+fn Talks.record(edit self, event: Event) {
+  @history.push(event)
+  if @history.size > events_kept { _ = @history.remove(0) }
+}
 
 pub fn Talks.pass_over(edit self, terms: Terms) {
   if terms.is_empty() or @passed.has(terms) { return }

@@ -1,27 +1,52 @@
-// Accepting and declining trades. Each call says what its sender was looking at, so nobody agrees
-// to terms that they haven't seen.
+// Accepting, declining and proposing trades. Each call says what its sender was looking at, so
+// nobody agrees to terms that they haven't seen.
 import calls { Seen }
-import server/backend { User }
+import server/backend { Now, User }
 import ../share/terms { Terms }
 import ./access { Link }
 import ./neighbors { Situation, marks_of }
 import ./state { State }
-import ./talks { Note }
+import ./talks { Event, Note }
 
 // allow(mass-assignment): What was seen is only compared.
-export mutation accept(user: User, edit db: State, seen: Seen<Situation>) {
+export mutation accept(user: User, edit db: State, now: Now, seen: Seen<Situation>) {
   link = link_as_seen(db, user, seen)
   terms = open_terms(seen)
   if access.talks_of(db, link).proposal?.accepted_by == link.side { return }
-  record_acceptance(edit db, link, terms, "")
+  record_acceptance(edit db, link, Event { at: now, side: link.side, step: :accepted, terms })
 }
 
 // allow(mass-assignment): What was seen is only compared.
-export mutation decline(user: User, edit db: State, seen: Seen<Situation>) {
+export mutation decline(user: User, edit db: State, now: Now, seen: Seen<Situation>) {
   link = link_as_seen(db, user, seen)
   var ours = access.talks_of(db, link)
-  ours.decline(open_terms(seen))
+  ours.decline(link.side, open_terms(seen), now)
   db.put_talks(link.pair, ours)
+}
+
+// Puts a household's own terms in place of the open ones. To propose ending an agreement, send
+// terms that have no hours.
+// allow(mass-assignment): A household chooses every part of what it proposes.
+export mutation propose(
+  user: User,
+  edit db: State,
+  now: Now,
+  seen: Seen<Situation>,
+  terms: Terms,
+  note: Note,
+) {
+  link = link_as_seen(db, user, seen)
+  if terms == seen.value.agreed {
+    fail calls.invalid(
+      if terms.is_empty() {
+        "Choose some hours first."
+      } else {
+        "That's what you've already agreed."
+      }
+    )
+  }
+
+  record_acceptance(edit db, link, Event { at: now, side: link.side, step: :proposed, terms, note })
 }
 
 fn link_as_seen(db: State, user: User, seen: Seen<Situation>) -> Link {
@@ -38,26 +63,26 @@ fn open_terms(seen: Seen<Situation>) -> Terms {
   seen.value.open else fail calls.invalid("There's no proposal to answer.")
 }
 
-fn record_acceptance(edit db: State, link: Link, terms: Terms, note: Note) {
-  if not is_offered(db, link, terms) {
+fn record_acceptance(edit db: State, link: Link, event: Event) {
+  if not is_offered(db, link, event.terms) {
     fail calls.invalid("A trade can only use hours that the giving household has offered.")
   }
 
   var ours = access.talks_of(db, link)
-  if ours.accept(link.side, terms, note) {
+  if ours.accept(event) {
     ours.pass_over(access.agreement_of(db, link))
-    db.put_agreement(link.pair, terms)
+    db.put_agreement(link.pair, event.terms)
   }
 
   db.put_talks(link.pair, ours)
 }
 
 // Once a household stops offering an hour, no open proposal may use it.
-pub fn drop_if_not_offered(edit db: State, link: Link) {
+pub fn drop_if_not_offered(edit db: State, link: Link, now: Moment) {
   var ours = access.talks_of(db, link)
   terms = ours.proposal?.terms else return
   if is_offered(db, link, terms) { return }
-  ours.lapse()
+  ours.lapse(link.side, now)
   db.put_talks(link.pair, ours)
 }
 

@@ -42,6 +42,10 @@ pub fn declines(member: TestClient, unit: Unit) {
   member.send(Server.trades.decline(sees(member, unit)))
 }
 
+pub fn proposes(member: TestClient, unit: Unit, terms: Terms, note: Note = "") {
+  member.send(Server.trades.propose(sees(member, unit), terms, note))
+}
+
 pub fn agreed(member: TestClient, unit: Unit) -> Terms { looks_at(member, unit).situation.agreed }
 
 pub fn open(member: TestClient, unit: Unit) -> Terms? { looks_at(member, unit).situation.open }
@@ -169,9 +173,78 @@ test "a household that's beside, diagonal or two floors away can't see or answer
       stranger = moved_in("stranger{i}", unit)
       expect looks_at(stranger, 1203) fails e and e.kind is :not_found
       expect stranger.send(Server.trades.accept(seen)) fails e and e.kind is :not_found
+      expect stranger.send(Server.neighbors.history(1203)) fails e and e.kind is :not_found
+      expect stranger.send(Server.trades.propose(seen, sunday_for(:thursday), "")) fails e
+        and e.kind is :not_found
       expect stranger.send(Server.trades.decline(seen)) fails e and e.kind is :not_found
     }
 
     expect signed_in("admin").send(Server.trades.accept(seen)) fails e and e.kind is :forbidden
+  })
+}
+
+// ## Proposing and revising
+
+test "a revision, or an end, takes effect only when the other household accepts" with scenarios {
+  play(() => {
+    (bo, ann) = bo_and_ann_agreed()
+    revised = each(sunday_for(:thursday), Terms {})
+    proposes(bo, 1203, revised)
+    proposes(bo, 1203, revised)
+    expect agreed(ann, 1303) == sunday_for(:wednesday)
+    declines(ann, 1303)
+    expect agreed(ann, 1303) == sunday_for(:wednesday) and open(ann, 1303) is none
+    proposes(bo, 1203, revised)
+    accepts(ann, 1303)
+    expect agreed(bo, 1203) == revised and open(bo, 1203) != sunday_for(:wednesday)
+  })
+}
+
+test "an acceptance doesn't carry over to terms that have replaced it" with scenarios {
+  play(() => {
+    (bo, ann) = bo_and_ann()
+    accepts(bo, 1203)
+    as_it_was = sees(bo, 1203)
+    proposes(ann, 1303, sunday_for(:thursday))
+    expect agreed(bo, 1203).is_empty() and looks_at(bo, 1203).awaiting is :us
+    expect bo.send(Server.trades.accept(as_it_was)) fails e and e.message.contains("has changed")
+    expect bo.send(Server.trades.propose(as_it_was, sunday_for(:wednesday), "")) fails e
+      and e.message.contains("has changed")
+  })
+}
+
+test "a proposal is refused if it's unequal, not offered, or changes nothing" with scenarios {
+  play(() => {
+    (bo, ann) = bo_and_ann()
+    expect proposes(bo, 1203, Terms {}) fails e and e.message == "Choose some hours first."
+    expect proposes(bo, 1203, sunday_for(:friday)) fails e and e.message.contains("has offered")
+
+    // Hour 88 is Thursday at 16:00. Terms can't be unequal, so this edits the request.
+    call = Server.trades.propose(sees(bo, 1203), sunday_for(:thursday), "")
+    expect bo.post(call.path, call.body.replace("[88,", each("[87,88,", "["))).status() == 400
+    expect bo.post(call.path, call.body).status() == 200
+
+    accepts(ann, 1303)
+    expect proposes(ann, 1303, sunday_for(:thursday)) fails e
+      and e.message.contains("already agreed")
+  })
+}
+
+test "the history tells each household who did what" with scenarios {
+  play(() => {
+    (bo, ann) = bo_and_ann()
+    declines(ann, 1303)
+    accepts(bo, 1203)
+    declines(bo, 1203)
+    proposes(bo, 1203, sunday_for(:wednesday), "Please?")
+    accepts(ann, 1303)
+    proposes(bo, 1203, sunday_for(:thursday))
+    set_marks(ann, Marks {})
+
+    history = ann.send(Server.neighbors.history(1303))
+    expect history.map(it => it.step)
+      == [:lapsed, :proposed, :agreed, :proposed, :withdrew, :accepted, :declined]
+    expect history.map(it => it.is_ours) == [true, false, true, false, false, false, true]
+    expect history[3].note == "Please?"
   })
 }
