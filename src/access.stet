@@ -21,6 +21,8 @@ pub fn own_residence(db: State, user: User) -> Resident? { db.residence_of(user.
 // check, or ask as someone else.
 pub check Member { pub readonly unit: Unit }
 
+pub fn is_member(db: State, user: User) -> Bool { db.home_of(user.id) is not none }
+
 pub fn member(db: State, user: User) -> Member {
   claim succeeds == (db.home_of(user.id) is not none)
   claim if succeeds { db.home_of(user.id) == result.unit }

@@ -1,9 +1,10 @@
 // What a household sees of the ones above and below it.
 import server/backend { User }
 import ../share/marks { Marks }
+import ../share/pairs { pair_with }
 import ../share/terms { Side, Terms }
 import ../share/tower { Unit }
-import ./access { Link }
+import ./access { Link, Member }
 import ./matching
 import ./state { State }
 import ./talks { Step }
@@ -68,6 +69,31 @@ fn neighbor(db: State, link: Link) -> Neighbor {
 
 export query one(user: User, db: State, unit: Unit) -> Neighbor {
   neighbor(db, access.link_to(db, user, unit))
+}
+
+// What's on the other side of a ceiling or a floor.
+pub type Beyond = no_unit | empty(Unit) | lived_in(Neighbor)
+
+pub data Home { unit: Unit, names: List<Text>, marks: Marks, above: Beyond, below: Beyond }
+
+// Returns none for someone who isn't part of a household yet.
+export query home(user: User, db: State) -> Home? {
+  if not access.is_member(db, user) { return none }
+  member = access.member(db, user)
+  Home {
+    unit: member.unit,
+    names: access.names_in(db, member, member.unit),
+    marks: access.own_household(db, member).marks,
+    above: beyond(db, member, our_side: :downstairs),
+    below: beyond(db, member, our_side: :upstairs),
+  }
+}
+
+fn beyond(db: State, member: Member, our_side: Side) -> Beyond {
+  if access.link(db, member, our_side) is some(link) { return :lived_in(neighbor(db, link)) }
+  pair = pair_with(member.unit, our_side) else return :no_unit
+  unit = pair.unit(our_side.other())
+  if db.tower.has(unit) { :empty(unit) } else { :no_unit }
 }
 
 pub data Entry { at: Moment, is_ours: Bool, step: Step, terms: Terms, note: Text }

@@ -1,15 +1,55 @@
-// The first screen.
+// The first screen is a slice of the tower: the household, and the units above and below it.
+import locale
+import ../../share/marks { Marks }
+import ../../src/neighbors { Beyond, Home }
 import ../../src/residents
 import ./layout { Shell }
+import ./neighbor_room { NeighborRoom }
 import ./welcome { Newcomers, Welcome }
 
 view HomeScreen() at "/" in Shell {
   live me = await Server.residents.me()
+  live home = await Server.neighbors.home()
 
-  if @me.standing == :settled and @me.unit is some(unit) {
-    <h1>"Unit {unit}"</h1>
+  if @home is some(home) {
+    <h1 class="sr-only">"Unit {home.unit}"</h1>
     <Newcomers/>
+    <div class="home">
+      <div class="slice">
+        <Room beyond={home.above} our_marks={home.marks} class="room above"/>
+        <OurRoom home={home}/>
+        <Room beyond={home.below} our_marks={home.marks} class="room below"/>
+      </div>
+    </div>
   } else {
     <Welcome me={@me}/>
   }
+}
+
+view Room(beyond: Beyond, our_marks: Marks, ...article) {
+  if beyond is :no_unit { return }
+
+  <article class.unlit={beyond is :empty(_)} ...>
+    if beyond is :empty(unit) {
+      <p>"Nobody in {unit} has joined yet. They'll appear here when they do."</p>
+    }
+    if beyond is :lived_in(neighbor) {
+      <NeighborRoom neighbor={neighbor} our_marks={our_marks}/>
+    }
+  </article>
+}
+
+view OurRoom(home: Home) {
+  <article class="room ours">
+    <hgroup>
+      <h2>"Your home, {home.unit}"</h2>
+      <p>{locale.list(home.names)}</p>
+    </hgroup>
+    if home.marks.is_empty() {
+      <div class="row">
+        <p>"Start by saying when you need quiet, and what you could offer."</p>
+        <a class="button primary end" href="/hours">"Mark your hours"</a>
+      </div>
+    }
+  </article>
 }

@@ -1,0 +1,97 @@
+// One neighbor on the first screen: who they are, what's agreed, and what there is to answer.
+import calls
+import locale
+import widgets/toasts
+import ../../share/marks { Marks }
+import ../../share/terms { Terms }
+import ../../src/neighbors { Neighbor }
+import ../../src/trades
+import ./trade_summary { TradeSummary }
+
+pub view NeighborRoom(neighbor: Neighbor, our_marks: Marks) {
+  live agreed = neighbor.situation.agreed
+  live decision = calls.deciding_on(neighbor.situation)
+
+  <hgroup>
+    <h2>
+      "{if neighbor.our_side is :downstairs { "Upstairs" } else { "Downstairs" }}, {neighbor.unit}"
+    </h2>
+    <p>{locale.list(neighbor.names)}</p>
+  </hgroup>
+  if not neighbor.introduction.is_blank() { <p class="hello">"“{neighbor.introduction}”"</p> }
+  if not @agreed.is_empty() {
+    <div class="stack agreement">
+      <h3><span class="status success">"Your agreement, every week"</span></h3>
+      <TradeSummary terms={@agreed} our_side={neighbor.our_side} neighbor={neighbor.unit}/>
+    </div>
+  }
+  if neighbor.situation.open is some(terms) {
+    <OpenProposal
+      neighbor={neighbor}
+      terms={terms}
+      on.accept={
+        await Server.trades.accept(@decision.seen)
+        toasts.show("You've accepted.", kind: :success)
+      }
+      on.decline={await Server.trades.decline(@decision.seen)}
+    />
+  } else if @agreed.is_empty() {
+    <p class="muted">{why_no_trade(neighbor, our_marks)}</p>
+  }
+}
+
+view OpenProposal(neighbor: Neighbor, terms: Terms, on.accept, on.decline) {
+  <div class="stack proposal" class.our-turn={neighbor.awaiting is not :them}>
+    <header class="row">
+      <h3>{title_of(neighbor, terms)}</h3>
+      match neighbor.awaiting {
+        :both => <span class="badge end">"Neither has answered"</span>
+        :us => <span class="badge warning end">"{neighbor.unit} has accepted"</span>
+        :them => <span class="badge end">"Waiting for {neighbor.unit}"</span>
+      }
+    </header>
+    if not neighbor.note.is_blank() { <p class="hello">"“{neighbor.note}”"</p> }
+    if not terms.is_empty() {
+      <TradeSummary terms={terms} our_side={neighbor.our_side} neighbor={neighbor.unit}/>
+    }
+    if not neighbor.situation.agreed.is_empty() {
+      <p class="muted">"Your agreement stands as it is unless you both accept this."</p>
+    }
+    <div class="row">
+      if neighbor.awaiting is :them {
+        <button aria-label="Withdraw from {neighbor.unit}" on.click={await on.decline()}>
+          "Withdraw"
+        </button>
+      } else {
+        <button
+          class="primary"
+          aria-label="Accept with {neighbor.unit}"
+          on.click={await on.accept()}
+        >
+          "Accept"
+        </button>
+        <button aria-label="Decline with {neighbor.unit}" on.click={await on.decline()}>
+          "Decline"
+        </button>
+      }
+    </div>
+  </div>
+}
+
+fn title_of(neighbor: Neighbor, terms: Terms) -> Str {
+  if terms.is_empty() { return "A proposal to end your agreement" }
+  if not neighbor.situation.agreed.is_empty() { return "A proposed revision" }
+  if neighbor.awaiting is :both { "A trade you might both like" } else { "A proposed trade" }
+}
+
+fn why_no_trade(neighbor: Neighbor, our_marks: Marks) -> Str {
+  if our_marks.is_empty() {
+    return "Once you've marked your hours, we'll look for a trade."
+  }
+
+  if neighbor.marks.is_empty() {
+    return "They haven't marked their hours yet. A trade will appear here once one fits."
+  }
+
+  "We have no trade to suggest. Offering more hours may turn one up."
+}

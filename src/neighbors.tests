@@ -1,0 +1,97 @@
+// The first screen, as each household sees it.
+import test_tabs { becomes_true, css, wait }
+import server/scenarios
+import ./main { play }
+import ./matching { sunday_for }
+import ./office { housemate, moved_in }
+import ./trades { accepts, agreed, bo_and_ann, bo_and_ann_agreed, declines, proposes }
+
+test "each household reads the same trade from its own side, and accepts it"
+    with scenarios, test_tabs {
+  play(() => {
+    (bo, ann) = bo_and_ann()
+    _ = housemate("cy", bo)
+    (upper, lower) = (bo.open_tab("/"), ann.open_tab("/"))
+    expect lower.texts(css(".above hgroup")) == ["Upstairs, 1303 bo and cy"]
+    expect lower.texts(css(".above .gets"))
+      == ["You get 3 hours Sunday 08:00–11:00 1303 keeps quiet for you"]
+    expect lower.texts(css(".above .gives"))
+      == ["You give 3 hours Wednesday 16:00–19:00 1303 can make noise"]
+    expect upper.texts(css(".below .gets"))
+      == ["You get 3 hours Wednesday 16:00–19:00 You can make noise, and 1203 won't mind"]
+    expect upper.texts(css(".below .gives"))
+      == ["You give 3 hours Sunday 08:00–11:00 You keep quiet for 1203"]
+
+    upper.click("Accept with 1203")
+    expect upper.is_visible("Waiting for 1203") and not upper.is_visible("Accept with 1203")
+    expect becomes_true(5s, () => lower.is_visible("1303 has accepted"))
+    lower.click("Accept with 1303")
+    expect becomes_true(5s, () => upper.is_visible("Your agreement, every week"))
+    expect upper.count(css(".proposal")) == 0
+  })
+}
+
+test "a revision is shown beside the agreement, which stands if it's declined"
+    with scenarios, test_tabs {
+  play(() => {
+    (bo, ann) = bo_and_ann_agreed()
+    proposes(bo, 1203, sunday_for(:thursday), "Lessons have moved.")
+    tab = ann.open_tab("/")
+    expect tab.texts(css(".agreement .gives b")) == ["Wednesday 16:00–19:00"]
+    expect tab.texts(css(".proposal .gives b")) == ["Thursday 16:00–19:00"]
+    expect tab.is_visible("A proposed revision") and tab.is_visible("“Lessons have moved.”")
+    tab.click("Decline with 1303")
+    expect tab.texts(css(".gives b")) == ["Wednesday 16:00–19:00"]
+  })
+}
+
+test "Accept is stopped once if the terms changed while the screen was open"
+    with scenarios, test_tabs {
+  play(() => {
+    (bo, ann) = bo_and_ann()
+    tab = ann.open_tab("/")
+    proposes(bo, 1203, sunday_for(:thursday))
+    expect becomes_true(5s, () => tab.is_visible("Thursday 16:00–19:00"))
+    tab.click("Accept with 1303")
+    expect tab.has_text(css("body"), "has changed since") and agreed(ann, 1303).is_empty()
+    tab.click("Accept with 1303")
+    expect agreed(ann, 1303) == sunday_for(:thursday)
+  })
+}
+
+test "an acceptance that arrives after a withdrawal is refused, in words"
+    with scenarios, test_tabs {
+  play(() => {
+    (bo, ann) = bo_and_ann()
+    accepts(bo, 1203)
+    tab = ann.open_tab("/")
+    tab.set_network(:late_request(2s))
+    tab.click("Accept with 1303")
+    declines(bo, 1203)
+    expect becomes_true(
+      9s,
+      () => tab.has_text(css("body"), "This trade has changed since you saw it"),
+    )
+    expect agreed(ann, 1303).is_empty()
+  })
+}
+
+test "one press of Decline turns down one trade, whatever the network does"
+    with scenarios, test_tabs {
+  play(() => {
+    tab = bo_and_ann().1.open_tab("/")
+    tab.set_network(each(:lost_request(1), :lost_reply(1), :repeat(5s)))
+    tab.click("Decline with 1303")
+    wait(45s)
+    expect tab.texts(css(".proposal .gives b")) == ["Thursday 16:00–19:00"]
+  })
+}
+
+test "an empty unit is shown, but none beyond the roof or the ground" with scenarios, test_tabs {
+  play(() => {
+    (top, bottom) = (moved_in("ann", 1501).open_tab("/"), moved_in("bo", 104).open_tab("/"))
+    expect top.count(css(".above")) == 0 and top.has_text(css(".below"), "Nobody in 1401")
+    expect bottom.count(css(".below")) == 0 and bottom.has_text(css(".above"), "Nobody in 204")
+    expect top.is_visible("Mark your hours")
+  })
+}
