@@ -31,6 +31,25 @@ form.row > div input { width: 100% }
 .fill { flex: 1; min-width: 0 }
 .fill svg { width: .85rem; height: .85rem }
 
+.offered { background: color-mix(in srgb, var(--fill) 30%, var(--card)); color: var(--foreground) }
+
+/* A form that's built around a WeekPicker. */
+.week-form {
+  display: grid;
+  grid-template: "brushes canvas" auto "finish canvas" 1fr / 21rem minmax(0, 1fr);
+  gap: 1.25rem 2rem;
+  align-items: start;
+  max-width: none;
+}
+.brushes { grid-area: brushes; display: grid; gap: .5rem }
+.canvas { grid-area: canvas }
+.finish { grid-area: finish }
+@media (width < 56rem) {
+  .week-form { display: flex; flex-direction: column; align-items: stretch }
+  .brushes { grid-auto-flow: column; grid-auto-columns: 1fr }
+  .canvas { padding: .75rem .5rem }
+}
+
 .welcome { width: 100%; max-width: 30rem; margin-inline: auto }
 .knock p { flex: 1 1 20rem }
 .hello { font-family: var(--font-heading); font-size: 1.1rem; font-style: italic; overflow-wrap: anywhere }

@@ -1,10 +1,13 @@
-// The first screen, as each household sees it.
+// The first screen, and the one for proposing, as each household sees them.
 import test_tabs { becomes_true, css, wait }
 import server/scenarios
+import ../share/terms { Share }
+import ../share/week { hours_on }
+import ./households { set_marks }
 import ./main { play }
-import ./matching { sunday_for }
+import ./matching { pianists, sunday_for }
 import ./office { housemate, moved_in }
-import ./trades { accepts, agreed, bo_and_ann, bo_and_ann_agreed, declines, proposes }
+import ./trades { accepts, agreed, bo_and_ann, bo_and_ann_agreed, declines, looks_at, proposes }
 
 test "each household reads the same trade from its own side, and accepts it"
     with scenarios, test_tabs {
@@ -93,5 +96,73 @@ test "an empty unit is shown, but none beyond the roof or the ground" with scena
     expect top.count(css(".above")) == 0 and top.has_text(css(".below"), "Nobody in 1401")
     expect bottom.count(css(".below")) == 0 and bottom.has_text(css(".above"), "Nobody in 204")
     expect top.is_visible("Mark your hours")
+  })
+}
+
+// ## Proposing
+
+test "a household picks other hours, and can't send them until both sides are even"
+    with scenarios, test_tabs {
+  play(() => {
+    (bo, ann) = bo_and_ann()
+    tab = bo.open_tab("/")
+    tab.click("Choose other hours with 1203")
+    expect tab.texts(css(".brush .count")) == ["0 hours", "3 hours", "3 hours", "0 hours"]
+    tab.click("Practice you get")
+    tab.click("Thursday 18:00")
+    expect tab.has_text(css(".balance"), "You get 4 hours and give 3.")
+    expect tab.is_disabled("Send to 1203") and tab.is_disabled("Friday 18:00")
+
+    tab.click("Quiet you give")
+    expect tab.count(css(".offered")) == 9
+    tab.click("Sunday 11:00")
+    expect tab.is_visible("An even trade: 4 hours each.")
+    tab.type("A note, if you like", "There's a recital soon.")
+    tab.click("Send to 1203")
+
+    received = looks_at(ann, 1303)
+    expect tab.address() == "/" and received.note == "There's a recital soon."
+    expect received.situation.open == Terms {
+      for_upstairs: Share {
+        practice: hours_on([:wednesday], 16, 19).union(hours_on([:thursday], 18, 19)),
+      },
+      for_downstairs: Share { quiet: hours_on([:sunday], 8, 12) },
+    }
+  })
+}
+
+test "an hour that's chosen for practice can't be chosen for quiet too" with scenarios, test_tabs {
+  play(() => {
+    (bo, _) = bo_and_ann_agreed()
+    set_marks(bo, pianists().adding(:can_keep_quiet, hours_on([:wednesday], 15, 17)))
+    tab = bo.open_tab("/propose/1203")
+    tab.click("Quiet you give")
+    expect tab.is_enabled("Wednesday 15:00") and tab.is_disabled("Wednesday 16:00")
+  })
+}
+
+test "a revision starts without the hours that are no longer offered" with scenarios, test_tabs {
+  play(() => {
+    (bo, ann) = bo_and_ann_agreed()
+    set_marks(bo, pianists().removing(:can_keep_quiet, hours_on([:sunday], 10, 12)))
+    tab = ann.open_tab("/")
+    tab.click("Propose a change with 1303")
+    expect tab.is_visible("Some hours are no longer offered, so they've been left out.")
+    expect tab.has_text(css(".balance"), "You get 2 hours and give 3.")
+  })
+}
+
+test "one household proposes an end, and the other accepts it" with scenarios, test_tabs {
+  play(() => {
+    (bo, ann) = bo_and_ann_agreed()
+    upper = bo.open_tab("/propose/1203")
+    upper.click("Propose ending it")
+    upper.click("Propose it")
+    lower = ann.open_tab("/")
+    expect lower.is_visible("A proposal to end your agreement") and not agreed(bo, 1203).is_empty()
+    lower.click("Accept with 1303")
+    expect lower.count(css(".agreement")) == 0 and agreed(bo, 1203).is_empty()
+    lower.visit("/propose/1204")
+    expect lower.is_visible("There's no household in 1204 that's directly above or below you.")
   })
 }

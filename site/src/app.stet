@@ -8,6 +8,7 @@ import ./home_screen
 import ./hours_screen
 import ./office_screen
 import ./people_screen
+import ./propose_screen
 import ./reset_screens
 import ./sign_in { SignInForm }
 

@@ -7,6 +7,7 @@ import widgets/toasts
 import ../../share/marks { Mark, Marks }
 import ../../share/week { Day, Hour, describe, hours_on }
 import ../../src/households
+import ./brush { Brush }
 import ./layout { Shell }
 import ./mark_styles { MarkIcon, MarkedHour, style_of }
 import ./week_picker { Stroke, WeekPicker }
@@ -40,7 +41,7 @@ view HoursScreen() at "/hours" in Shell {
   </hgroup>
   <form
     id="hours"
-    class="hours-form"
+    class="week-form"
     edits={edit @draft}
     key={1}
     on.submit={
@@ -51,11 +52,14 @@ view HoursScreen() at "/hours" in Shell {
     <div class="brushes" role="group" aria-label="Mark to draw with">
       for mark in Mark.all {
         <Brush
-          mark={mark}
+          label={style_of(mark).label}
+          hint={style_of(mark).hint}
           hours={@marks.hours(mark)}
           aria-pressed={mark == @brush}
           on.click={@brush = mark}
-        />
+        >
+          <MarkIcon mark={mark}/>
+        </Brush>
       }
     </div>
     <div class="card stack canvas" form-part={edit @draft.marks}>
@@ -70,32 +74,23 @@ view HoursScreen() at "/hours" in Shell {
         view cell(hour) { <MarkedHour marks={@marks} hour={hour}/> }
       </WeekPicker>
     </div>
-    <label class="introduction">
-      "A hello to your neighbors"
-      <textarea
-        rows="3"
-        placeholder="We're a family of three, and our daughter is learning the piano."
-        value={edit @draft.introduction}
-      ></textarea>
-    </label>
-    <div class="row save-bar">
-      <button class="primary">"Save our hours"</button>
-      <span class="muted" role="status">
-        if @is_unsaved { "Not saved yet" }
-      </span>
+    <div class="stack finish">
+      <label>
+        "A hello to your neighbors"
+        <textarea
+          rows="3"
+          placeholder="We're a family of three, and our daughter is learning the piano."
+          value={edit @draft.introduction}
+        ></textarea>
+      </label>
+      <div class="row">
+        <button class="primary">"Save our hours"</button>
+        <span class="muted" role="status">
+          if @is_unsaved { "Not saved yet" }
+        </span>
+      </div>
     </div>
   </form>
-}
-
-view Brush(mark: Mark, hours: Set<Hour>, ...button) {
-  <button type="button" class="plain brush" aria-label={style_of(mark).label} ...>
-    <MarkIcon mark={mark}/>
-    <b>{style_of(mark).label}</b>
-    <span class="count">{hours.size.with_noun("hour", "hours")}</span>
-    <small>
-      {if hours.is_empty() { Text(style_of(mark).hint) } else { describe(hours).join("\n") }}
-    </small>
-  </button>
 }
 
 fn common_times() -> List<(Text, Set<Hour>)> {

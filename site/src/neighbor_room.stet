@@ -4,6 +4,7 @@ import locale
 import widgets/toasts
 import ../../share/marks { Marks }
 import ../../share/terms { Terms }
+import ../../share/tower { Unit }
 import ../../src/neighbors { Neighbor }
 import ../../src/trades
 import ./trade_summary { TradeSummary }
@@ -37,6 +38,11 @@ pub view NeighborRoom(neighbor: Neighbor, our_marks: Marks) {
     />
   } else if @agreed.is_empty() {
     <p class="muted">{why_no_trade(neighbor, our_marks)}</p>
+    if not our_marks.is_empty() and not neighbor.marks.is_empty() {
+      <div class="row"><ProposeLink unit={neighbor.unit} label="Propose your own"/></div>
+    }
+  } else {
+    <div class="row"><ProposeLink unit={neighbor.unit} label="Propose a change"/></div>
   }
 }
 
@@ -74,8 +80,13 @@ view OpenProposal(neighbor: Neighbor, terms: Terms, on.accept, on.decline) {
           "Decline"
         </button>
       }
+      <ProposeLink unit={neighbor.unit} label="Choose other hours"/>
     </div>
   </div>
+}
+
+view ProposeLink(unit: Unit, label: Str) {
+  <a class="button" href="/propose/{unit}" aria-label="{label} with {unit}">{label}</a>
 }
 
 fn title_of(neighbor: Neighbor, terms: Terms) -> Str {

@@ -4,11 +4,11 @@ import ../../share/terms { Side, Terms }
 import ../../share/tower { Unit }
 import ../../share/week { Hour, describe }
 
-pub table Part   | tone: Literal {
-  our_quiet      | "tone-quiet"
-  our_practice   | "tone-practice"
-  their_quiet    | "tone-hush"
-  their_practice | "tone-their-noise"
+pub table Part   | label: Str          | tone: Literal {
+  our_quiet      | "Quiet you get"     | "tone-quiet"
+  our_practice   | "Practice you get"  | "tone-practice"
+  their_quiet    | "Quiet you give"    | "tone-hush"
+  their_practice | "Practice you give" | "tone-their-noise"
 }
 
 pub fn Part.hours(self, terms: Terms, our_side: Side) -> Set<Hour> {

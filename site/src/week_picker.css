@@ -13,7 +13,7 @@
   font-variant-numeric: tabular-nums;
 }
 .week-picker .hour { display: flex; gap: 0; align-items: stretch; overflow: hidden; background: var(--secondary) }
-.week-picker .hour[aria-disabled=true] { opacity: .5; cursor: default }
+.week-picker .hour[aria-disabled=true] { background: var(--muted); opacity: 1; cursor: default }
 .week-picker .hour:not([aria-disabled=true]):hover,
 .week-picker .dragged { outline: 2px solid var(--foreground); outline-offset: -1px }
 .day:hover, .time:hover { background: var(--accent) }

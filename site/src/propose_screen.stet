@@ -1,0 +1,159 @@
+// Where a household puts together a trade of its own, or a revision.
+import calls
+import icons { Icon }
+import router
+import widgets/dialog
+import widgets/toasts
+import ../../share/terms { Terms }
+import ../../share/tower { Unit }
+import ../../share/week { Hour }
+import ../../src/households
+import ../../src/neighbors { Neighbor }
+import ../../src/talks { Note }
+import ../../src/trades
+import ./brush { Brush }
+import ./layout { Shell }
+import ./sketch { Sketch }
+import ./trade_summary { Part, PartIcon }
+import ./week_picker { WeekPicker, starts_run }
+
+view ProposeScreen(unit: Unit) at "/propose/{unit}" in Shell {
+  live neighbor = await Server.neighbors.one(unit)
+  live profile = await Server.households.profile()
+  var drawn = Sketch.of(starting_terms(@neighbor), @neighbor.our_side)
+  var part = Part.our_quiet
+  live decision = calls.deciding_on(@neighbor.situation)
+  live is_revision = not @neighbor.situation.agreed.is_empty()
+  live offers = Sketch.of_offers(@profile.marks, @neighbor.marks)
+  live sketch = @drawn.within(@offers)
+  live available = @sketch.available(@part, @offers)
+  live needed = match @part {
+    :our_quiet => @profile.marks.need_quiet
+    :their_quiet => @neighbor.marks.need_quiet
+    :our_practice | :their_practice => Set<Hour>()
+  }
+
+  fn send(terms: Terms, note: Note) {
+    await Server.trades.propose(@decision.seen, terms, note)
+    toasts.show("Sent to {unit}.", kind: :success)
+    router.push("/")
+  }
+
+  fn propose_ending() {
+    detail = "It stays in force until {unit} accepts too."
+    if await dialog.confirm("Propose ending your agreement?", detail, accept: "Propose it") {
+      await send(Terms {}, "")
+    }
+  }
+
+  <title>"A trade with {unit}"</title>
+  <header>
+    <hgroup>
+      <h1>
+        if @is_revision { "Revise your agreement with {unit}" } else { "Propose a trade to {unit}" }
+      </h1>
+      <p>
+        "Choose from the hours that each of you has offered. Nothing changes until {unit} accepts."
+      </p>
+    </hgroup>
+    if @is_revision {
+      <button on.click={await propose_ending()}>"Propose ending it"</button>
+    }
+  </header>
+  if @sketch != @drawn {
+    <p class="alert warning">"Some hours are no longer offered, so they've been left out."</p>
+  }
+  <form
+    class="week-form"
+    on.submit={if @sketch.terms(@neighbor.our_side) is some(terms) { await send(terms, form) }}
+  >
+    <div class="brushes" role="group" aria-label="Part of the trade to choose">
+      for choice in Part.all {
+        <Brush
+          label={choice.label}
+          hint="{@offers.hours(choice).size.with_noun("hour", "hours")} on offer"
+          hours={@sketch.hours(choice)}
+          aria-pressed={choice == @part}
+          on.click={@part = choice}
+        >
+          <span class="swatch {choice.tone}"><PartIcon part={choice}/></span>
+        </Brush>
+      }
+    </div>
+    <div class="card stack canvas">
+      <p class="muted">{guidance(@part, unit, @offers.hours(@part))}</p>
+      <WeekPicker
+        id="trade"
+        label={@part.label}
+        chosen={@sketch.hours(@part)}
+        available={@available}
+        on.stroke={
+          @drawn = @sketch
+          @drawn.set(@part, value.hours, value.is_on)
+        }
+      >
+        view cell(hour) {
+          <ChosenParts sketch={@sketch} hour={hour}/>
+          if @available.has(hour) and not @sketch.hours(@part).has(hour) {
+            <span class="fill offered {@part.tone}">
+              if @needed.has(hour) { <Icon name={icons.star}/> }
+            </span>
+          }
+        }
+      </WeekPicker>
+    </div>
+    <div class="stack finish">
+      <Balance got={@sketch.hours_got()} given={@sketch.hours_given()}/>
+      <label>"A note, if you like" <textarea name="note" rows="2"></textarea></label>
+      <div class="row">
+        <button class="primary" disabled={@sketch.terms(@neighbor.our_side) is none}>
+          "Send to {unit}"
+        </button>
+        <button type="button" class="ghost" on.click={router.push("/")}>"Cancel"</button>
+      </div>
+    </div>
+  </form>
+}
+
+fn starting_terms(neighbor: Neighbor) -> Terms {
+  if neighbor.situation.open is some(terms) and not terms.is_empty() { return terms }
+  neighbor.situation.agreed
+}
+
+fn guidance(part: Part, unit: Unit, offered: Set<Hour>) -> Text {
+  match (part, offered.is_empty()) {
+    (:our_quiet | :our_practice, true) => "{unit} hasn't offered any hours like this."
+    (_, true) => "You haven't offered any hours like this. You can add some in Our hours."
+    (:our_quiet, _) =>
+      "{unit} could keep quiet in the tinted hours. A star is one when you need it."
+    (:their_quiet, _) =>
+      "You could keep quiet in the tinted hours. A star is one when {unit} needs it."
+    (:our_practice, _) => "{unit} wouldn't mind noise in the tinted hours."
+    (:their_practice, _) => "You wouldn't mind noise in the tinted hours."
+  }
+}
+
+view ChosenParts(sketch: Sketch, hour: Hour) {
+  for part in Part.all if sketch.hours(part).has(hour) {
+    <span class="fill {part.tone}">
+      if starts_run(sketch.hours(part), hour) { <PartIcon part={part}/> }
+    </span>
+  }
+}
+
+view Balance(got: Int, given: Int) {
+  <p
+    class="alert balance"
+    class.success={got == given and got > 0}
+    class.warning={got != given}
+    role="status"
+  >
+    if got != given {
+      "You get {got.with_noun("hour", "hours")} and give {given}. Add or remove hours until those match."
+    } else if got == 0 {
+      "Choose some hours to get, and as many to give."
+    } else {
+      "An even trade: {got.with_noun("hour", "hours")} each."
+    }
+  </p>
+}
