@@ -22,6 +22,21 @@ pub fn day_of(hour: Hour) -> Day { Day.all[hour / 24] }
 
 pub fn time_of(hour: Hour) -> HourOfDay { hour % 24 }
 
+const ms_per_hour = 3_600_000
+
+// Seoul is nine hours ahead of UTC all year, and Moments count from a Thursday.
+pub fn hour_at(moment: Moment) -> Hour {
+  (moment.ms().floor_div(ms_per_hour) + 9 + Day.thursday.at(0)).floor_mod(hours_in_week)
+}
+
+// The start of `hour`, in the week that `moment` is in.
+pub fn start_in_week_of(moment: Moment, hour: Hour) -> Moment {
+  past_the_hour = Duration.from_ms(moment.ms().floor_mod(ms_per_hour))
+  moment - past_the_hour + 1h * (hour - hour_at(moment))
+}
+
+pub fn hours_after(hour: Hour, count: Size) -> Hour { (hour + count) % hours_in_week }
+
 // The hours from `from` o'clock up to `to` o'clock, on each of these days.
 pub fn hours_on(days: [Day], from: HourOfDay, to: Int) -> Set<Hour> {
   require to <= 24

@@ -31,7 +31,7 @@ form.row > div input { width: 100% }
 .fill { flex: 1; min-width: 0 }
 .fill svg { width: .85rem; height: .85rem }
 
-.offered { background: color-mix(in srgb, var(--fill) 30%, var(--card)); color: var(--foreground) }
+.offered { background: color-mix(in srgb, var(--fill) 30%, var(--card)); color: var(--foreground); box-shadow: inset 0 0 0 1px var(--fill) }
 
 /* A form that's built around a WeekPicker. */
 .week-form {

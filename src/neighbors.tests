@@ -1,11 +1,11 @@
 // The first screen, and the one for proposing, as each household sees them.
 import test_tabs { becomes_true, css, wait }
-import server/scenarios
+import server/scenarios { TestClient }
 import ../share/terms { Share }
-import ../share/week { hours_on }
+import ../share/week { Hour, hours_on }
 import ./households { set_marks }
 import ./main { play }
-import ./matching { pianists, sunday_for }
+import ./matching { pianists, sleepers, sunday_for }
 import ./office { housemate, moved_in }
 import ./trades { accepts, agreed, bo_and_ann, bo_and_ann_agreed, declines, looks_at, proposes }
 
@@ -96,6 +96,62 @@ test "an empty unit is shown, but none beyond the roof or the ground" with scena
     expect top.count(css(".above")) == 0 and top.has_text(css(".below"), "Nobody in 1401")
     expect bottom.count(css(".below")) == 0 and bottom.has_text(css(".above"), "Nobody in 204")
     expect top.is_visible("Mark your hours")
+  })
+}
+
+// ## The agreed week
+
+// Ann has agreed with Bo above her, and trades Monday's last hour and Tuesday's first for quiet on
+// Saturday with Cy below. A scene starts on Monday at 18:00 in Seoul.
+fn ann_with_two_agreements() -> TestClient {
+  ((_, ann), cy) = (bo_and_ann_agreed(), moved_in("cy", 1103))
+  (midnight, saturday) = (Set<Hour>.of([23, 24]), hours_on([:saturday], 9, 11))
+  set_marks(ann, sleepers().adding(:can_keep_quiet, midnight))
+  set_marks(cy, pianists())
+  proposes(cy, 1203, Terms {
+    for_upstairs: Share { quiet: saturday },
+    for_downstairs: Share { quiet: midnight },
+  })
+
+  accepts(ann, 1103)
+  ann
+}
+
+test "the reminder follows Seoul's clock, across midnight" with scenarios, test_tabs {
+  play(() => {
+    tab = ann_with_two_agreements().open_tab("/")
+    expect tab.texts(css(".reminder")) == ["Next, today at 23:00 You keep quiet for 1103"]
+    wait(5h + 1m)
+    expect becomes_true(1m, () => tab.count(css(".reminder")) == 2)
+    expect tab.texts(css(".reminder")) == [
+      "Right now, until tomorrow at 01:00 You keep quiet for 1103",
+      "Next, Wednesday at 16:00 1303 can make noise",
+    ]
+  })
+}
+
+test "the calendar and its file have both agreements' hours" with scenarios, test_tabs {
+  play(() => {
+    tab = ann_with_two_agreements().open_tab("/")
+    expect tab.count(css(".calendar .fill")) == 10
+
+    // Each row of the calendar has eight elements, and the first row has the days' names.
+    for (row, column, title) in [
+      (23, 1, "Monday 23:00: You keep quiet for 1103"),
+      (16, 3, "Wednesday 16:00: 1303 can make noise"),
+      (10, 6, "Saturday 10:00: 1103 keeps quiet for you"),
+      (8, 7, "Sunday 08:00: 1303 keeps quiet for you"),
+    ] {
+      cell = css(".calendar > :nth-child({(row + 1) * 8 + column + 1}) .fill")
+      expect tab.attribute(cell, "title") == title
+    }
+
+    tab.click("Add to your calendar")
+    file = tab.downloads()[0].text()
+    expect file.lines().count(line => line.starts_with("BEGIN:VEVENT")) == 5
+    expect file.contains(
+      "DTSTART:20270306T230000Z\r\nDURATION:PT3H\r\nRRULE:FREQ=WEEKLY\r\nSUMMARY:1303 keeps quiet"
+    )
   })
 }
 

@@ -3,6 +3,7 @@
 /* The gaps between the rooms are the tower's floors and walls. */
 .slice { display: grid; gap: 10px; padding: 10px; border-radius: var(--radius); background: var(--wall) }
 .room { display: grid; gap: .9rem; padding: 1.1rem 1.25rem; border-radius: 4px; background: var(--card) }
+.room > :global(*), .room :global(p) { margin-block: 0 }
 .ours { background: light-dark(#fff1cf, #3d3320) }
 .unlit { background: var(--window); color: var(--window-ink) }
 

@@ -3,6 +3,7 @@ import locale
 import ../../share/marks { Marks }
 import ../../src/neighbors { Beyond, Home }
 import ../../src/residents
+import ./agreed_week { AgreedWeek, RightNow }
 import ./layout { Shell }
 import ./neighbor_room { NeighborRoom }
 import ./welcome { Newcomers, Welcome }
@@ -20,6 +21,7 @@ view HomeScreen() at "/" in Shell {
         <OurRoom home={home}/>
         <Room beyond={home.below} our_marks={home.marks} class="room below"/>
       </div>
+      <AgreedWeek home={home}/>
     </div>
   } else {
     <Welcome me={@me}/>
@@ -51,5 +53,6 @@ view OurRoom(home: Home) {
         <a class="button primary end" href="/hours">"Mark your hours"</a>
       </div>
     }
+    <RightNow home={home}/>
   </article>
 }
