@@ -31,4 +31,5 @@ Who sees what:
 - Two households have one open proposal at a time. Making one counts as accepting it, and replaces the one before.
 - The app suggests a trade only while there's no agreement, and doesn't repeat one that was lately declined or ended.
 - Two households' history keeps their last 50 steps.
+- Agreements with the two neighbors are independent. If they conflict, only the household in the middle is warned, and it isn't stopped.
 - When the last member of a household moves out, its hours and agreements are erased.

@@ -155,6 +155,50 @@ test "the calendar and its file have both agreements' hours" with scenarios, tes
   })
 }
 
+test "a household is warned, and nobody else, when its two neighbors' hours conflict"
+    with scenarios, test_tabs {
+  play(() => {
+    ((bo, ann), cy) = (bo_and_ann_agreed(), moved_in("cy", 1403))
+    set_marks(bo, pianists().adding(:can_keep_quiet, hours_on([:wednesday], 17, 18)))
+    set_marks(cy, Marks {
+      need_quiet: hours_on([:wednesday], 17, 19),
+      noise_is_fine: hours_on([:friday], 9, 10),
+    })
+
+    tab = bo.open_tab("/")
+    expect tab.texts(css(".caution"))
+      == ["You'd keep quiet in practice hours that you have from 1203: Wednesday 17:00–18:00."]
+    expect cy.open_tab("/").count(css(".caution")) == 0
+
+    tab.click("Accept with 1403")
+    accepts(cy, 1303)
+    tab.visit("/propose/1203")
+    expect tab.texts(css(".caution")) == [
+      "You've promised 1403 quiet in some of your practice hours: Wednesday 17:00–18:00.",
+      "1403 needs quiet in some of your practice hours: Wednesday 18:00–19:00.",
+    ]
+
+    set_marks(ann, Marks {})
+    expect ann.open_tab("/").has_text(css(".caution"), "Your hours no longer offer all of this.")
+  })
+}
+
+test "the history lists each step, newest first" with scenarios, test_tabs {
+  play(() => {
+    (bo, ann) = bo_and_ann_agreed()
+    proposes(bo, 1203, Terms {})
+    declines(ann, 1303)
+    tab = ann.open_tab("/")
+    tab.click("History with 1303")
+    expect tab.texts(css(".entry summary b")) == [
+      "You declined",
+      "1303 proposed an end",
+      "You accepted, and it took effect",
+      "1303 accepted a suggestion",
+    ]
+  })
+}
+
 // ## Proposing
 
 test "a household picks other hours, and can't send them until both sides are even"

@@ -1,6 +1,5 @@
 // The first screen is a slice of the tower: the household, and the units above and below it.
 import locale
-import ../../share/marks { Marks }
 import ../../src/neighbors { Beyond, Home }
 import ../../src/residents
 import ./agreed_week { AgreedWeek, RightNow }
@@ -17,9 +16,9 @@ view HomeScreen() at "/" in Shell {
     <Newcomers/>
     <div class="home">
       <div class="slice">
-        <Room beyond={home.above} our_marks={home.marks} class="room above"/>
+        <Room beyond={home.above} home={home} class="room above"/>
         <OurRoom home={home}/>
-        <Room beyond={home.below} our_marks={home.marks} class="room below"/>
+        <Room beyond={home.below} home={home} class="room below"/>
       </div>
       <AgreedWeek home={home}/>
     </div>
@@ -28,7 +27,7 @@ view HomeScreen() at "/" in Shell {
   }
 }
 
-view Room(beyond: Beyond, our_marks: Marks, ...article) {
+view Room(beyond: Beyond, home: Home, ...article) {
   if beyond is :no_unit { return }
 
   <article class.unlit={beyond is :empty(_)} ...>
@@ -36,7 +35,7 @@ view Room(beyond: Beyond, our_marks: Marks, ...article) {
       <p>"Nobody in {unit} has joined yet. They'll appear here when they do."</p>
     }
     if beyond is :lived_in(neighbor) {
-      <NeighborRoom neighbor={neighbor} our_marks={our_marks}/>
+      <NeighborRoom neighbor={neighbor} home={home}/>
     }
   </article>
 }

@@ -1,34 +1,46 @@
 // One neighbor on the first screen: who they are, what's agreed, and what there is to answer.
 import calls
+import icons { Icon }
 import locale
 import widgets/toasts
 import ../../share/marks { Marks }
 import ../../share/terms { Terms }
 import ../../share/tower { Unit }
-import ../../src/neighbors { Neighbor }
+import ../../src/neighbors { Home, Neighbor }
 import ../../src/trades
+import ./cautions { Cautions }
+import ./history_sheet { HistorySheet }
 import ./trade_summary { TradeSummary }
 
-pub view NeighborRoom(neighbor: Neighbor, our_marks: Marks) {
+pub view NeighborRoom(neighbor: Neighbor, home: Home) {
   live agreed = neighbor.situation.agreed
   live decision = calls.deciding_on(neighbor.situation)
+  var is_showing_history = false
 
-  <hgroup>
-    <h2>
-      "{if neighbor.our_side is :downstairs { "Upstairs" } else { "Downstairs" }}, {neighbor.unit}"
-    </h2>
-    <p>{locale.list(neighbor.names)}</p>
-  </hgroup>
-  if not neighbor.introduction.is_blank() { <p class="hello">"“{neighbor.introduction}”"</p> }
-  if not @agreed.is_empty() {
-    <div class="stack agreement">
-      <h3><span class="status success">"Your agreement, every week"</span></h3>
-      <TradeSummary terms={@agreed} our_side={neighbor.our_side} neighbor={neighbor.unit}/>
-    </div>
+  <header class="row">
+    <hgroup>
+      <h2>
+        "{if neighbor.our_side is :downstairs { "Upstairs" } else { "Downstairs" }}, {neighbor.unit}"
+      </h2>
+      <p>{locale.list(neighbor.names)}</p>
+    </hgroup>
+    <button
+      class="ghost small end"
+      aria-label="History with {neighbor.unit}"
+      on.click={@is_showing_history = true}
+    >
+      <Icon name={icons.history}/>"History"
+    </button>
+  </header>
+  if @is_showing_history {
+    <HistorySheet neighbor={neighbor} on.close={@is_showing_history = false}/>
   }
+  if not neighbor.introduction.is_blank() { <p class="hello">"“{neighbor.introduction}”"</p> }
+  if not @agreed.is_empty() { <Agreement neighbor={neighbor} our_marks={home.marks}/> }
   if neighbor.situation.open is some(terms) {
     <OpenProposal
       neighbor={neighbor}
+      home={home}
       terms={terms}
       on.accept={
         await Server.trades.accept(@decision.seen)
@@ -37,8 +49,8 @@ pub view NeighborRoom(neighbor: Neighbor, our_marks: Marks) {
       on.decline={await Server.trades.decline(@decision.seen)}
     />
   } else if @agreed.is_empty() {
-    <p class="muted">{why_no_trade(neighbor, our_marks)}</p>
-    if not our_marks.is_empty() and not neighbor.marks.is_empty() {
+    <p class="muted">{why_no_trade(neighbor, home.marks)}</p>
+    if not home.marks.is_empty() and not neighbor.marks.is_empty() {
       <div class="row"><ProposeLink unit={neighbor.unit} label="Propose your own"/></div>
     }
   } else {
@@ -46,7 +58,21 @@ pub view NeighborRoom(neighbor: Neighbor, our_marks: Marks) {
   }
 }
 
-view OpenProposal(neighbor: Neighbor, terms: Terms, on.accept, on.decline) {
+view Agreement(neighbor: Neighbor, our_marks: Marks) {
+  live terms = neighbor.situation.agreed
+
+  <div class="stack agreement">
+    <h3><span class="status success">"Your agreement, every week"</span></h3>
+    <TradeSummary terms={@terms} our_side={neighbor.our_side} neighbor={neighbor.unit}/>
+    if not @terms.share(neighbor.our_side.other()).is_offered_by(our_marks) {
+      <p class="alert warning caution">
+        "Your hours no longer offer all of this. It still stands until you both accept a change."
+      </p>
+    }
+  </div>
+}
+
+view OpenProposal(neighbor: Neighbor, home: Home, terms: Terms, on.accept, on.decline) {
   <div class="stack proposal" class.our-turn={neighbor.awaiting is not :them}>
     <header class="row">
       <h3>{title_of(neighbor, terms)}</h3>
@@ -60,6 +86,7 @@ view OpenProposal(neighbor: Neighbor, terms: Terms, on.accept, on.decline) {
     if not terms.is_empty() {
       <TradeSummary terms={terms} our_side={neighbor.our_side} neighbor={neighbor.unit}/>
     }
+    <Cautions home={home} neighbor={neighbor} terms={terms}/>
     if not neighbor.situation.agreed.is_empty() {
       <p class="muted">"Your agreement stands as it is unless you both accept this."</p>
     }

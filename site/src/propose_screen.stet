@@ -12,6 +12,7 @@ import ../../src/neighbors { Neighbor }
 import ../../src/talks { Note }
 import ../../src/trades
 import ./brush { Brush }
+import ./cautions { Cautions }
 import ./layout { Shell }
 import ./sketch { Sketch }
 import ./trade_summary { Part, PartIcon }
@@ -20,6 +21,7 @@ import ./week_picker { WeekPicker, starts_run }
 view ProposeScreen(unit: Unit) at "/propose/{unit}" in Shell {
   live neighbor = await Server.neighbors.one(unit)
   live profile = await Server.households.profile()
+  live home = await Server.neighbors.home()
   var drawn = Sketch.of(starting_terms(@neighbor), @neighbor.our_side)
   var part = Part.our_quiet
   live decision = calls.deciding_on(@neighbor.situation)
@@ -63,6 +65,8 @@ view ProposeScreen(unit: Unit) at "/propose/{unit}" in Shell {
   if @sketch != @drawn {
     <p class="alert warning">"Some hours are no longer offered, so they've been left out."</p>
   }
+
+  // allow(unchecked-edit): The note starts empty, and the Seen covers the terms that this replaces.
   <form
     class="week-form"
     on.submit={if @sketch.terms(@neighbor.our_side) is some(terms) { await send(terms, form) }}
@@ -104,6 +108,9 @@ view ProposeScreen(unit: Unit) at "/propose/{unit}" in Shell {
     </div>
     <div class="stack finish">
       <Balance got={@sketch.hours_got()} given={@sketch.hours_given()}/>
+      if @home is some(home) and @sketch.terms(@neighbor.our_side) is some(terms) {
+        <Cautions home={home} neighbor={@neighbor} terms={terms}/>
+      }
       <label>"A note, if you like" <textarea name="note" rows="2"></textarea></label>
       <div class="row">
         <button class="primary" disabled={@sketch.terms(@neighbor.our_side) is none}>
