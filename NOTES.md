@@ -32,4 +32,5 @@ Who sees what:
 - The app suggests a trade only while there's no agreement, and doesn't repeat one that was lately declined or ended.
 - Two households' history keeps their last 50 steps.
 - Agreements with the two neighbors are independent. If they conflict, only the household in the middle is warned, and it isn't stopped.
+- A household is mailed when its neighbor accepts or proposes, but not again within a day unless it has answered. The mail names no unit and no hours.
 - When the last member of a household moves out, its hours and agreements are erased.

@@ -66,9 +66,13 @@ pub fn household(db: State, member: Member, unit: Unit) -> Household? {
   stored.read(private_rows.read_as("{unit}"))
 }
 
-pub fn names_in(db: State, member: Member, unit: Unit) -> List<Text> {
+pub fn ids_in(db: State, member: Member, unit: Unit) -> List<Text> {
   if not may_see(member, unit) { return [] }
-  db.residents.all_with_key(it => it.settled, unit).keys().map(id => account.name_of(db, id))
+  db.residents.all_with_key(it => it.settled, unit).keys()
+}
+
+pub fn names_in(db: State, member: Member, unit: Unit) -> List<Text> {
+  ids_in(db, member, unit).map(id => account.name_of(db, id))
 }
 
 // ## Between two households

@@ -53,6 +53,13 @@ pub fn Talks.lapse(edit self, side: Side, at: Moment) {
   @record(Event { at, side, step: :lapsed, terms: proposal.terms })
 }
 
+// Whether `side` has put terms to the other household in the last day, and had no word since.
+pub fn Talks.has_just_asked(self, side: Side, now: Moment) -> Bool {
+  latest = @history.last_where(event => event.side != side or event.step is :accepted | :proposed)
+    else return false
+  latest.side == side and now - latest.at < 24h
+}
+
 fn Talks.record(edit self, event: Event) {
   @history.push(event)
   if @history.size > events_kept { _ = @history.remove(0) }

@@ -1,19 +1,25 @@
 // Accepting, declining and proposing trades. Each call says what its sender was looking at, so
 // nobody agrees to terms that they haven't seen.
 import calls { Seen }
-import server/backend { Now, User }
+import server/backend { Now, Tx, User }
 import ../share/terms { Terms }
 import ./access { Link }
 import ./neighbors { Situation, marks_of }
+import ./nudges
 import ./state { State }
 import ./talks { Event, Note }
 
 // allow(mass-assignment): What was seen is only compared.
-export mutation accept(user: User, edit db: State, now: Now, seen: Seen<Situation>) {
+export mutation accept(user: User, edit db: State, edit tx: Tx, now: Now, seen: Seen<Situation>) {
   link = link_as_seen(db, user, seen)
   terms = open_terms(seen)
   if access.talks_of(db, link).proposal?.accepted_by == link.side { return }
-  record_acceptance(edit db, link, Event { at: now, side: link.side, step: :accepted, terms })
+  record_acceptance(edit db, edit tx, link, Event {
+    at: now,
+    side: link.side,
+    step: :accepted,
+    terms,
+  })
 }
 
 // allow(mass-assignment): What was seen is only compared.
@@ -30,6 +36,7 @@ export mutation decline(user: User, edit db: State, now: Now, seen: Seen<Situati
 export mutation propose(
   user: User,
   edit db: State,
+  edit tx: Tx,
   now: Now,
   seen: Seen<Situation>,
   terms: Terms,
@@ -46,7 +53,13 @@ export mutation propose(
     )
   }
 
-  record_acceptance(edit db, link, Event { at: now, side: link.side, step: :proposed, terms, note })
+  record_acceptance(edit db, edit tx, link, Event {
+    at: now,
+    side: link.side,
+    step: :proposed,
+    terms,
+    note,
+  })
 }
 
 fn link_as_seen(db: State, user: User, seen: Seen<Situation>) -> Link {
@@ -63,12 +76,16 @@ fn open_terms(seen: Seen<Situation>) -> Terms {
   seen.value.open else fail calls.invalid("There's no proposal to answer.")
 }
 
-fn record_acceptance(edit db: State, link: Link, event: Event) {
+fn record_acceptance(edit db: State, edit tx: Tx, link: Link, event: Event) {
   if not is_offered(db, link, event.terms) {
     fail calls.invalid("A trade can only use hours that the giving household has offered.")
   }
 
   var ours = access.talks_of(db, link)
+  if not ours.has_just_asked(link.side, event.at) {
+    nudges.add(edit tx, access.ids_in(db, link.member, link.neighbor()))
+  }
+
   if ours.accept(event) {
     ours.pass_over(access.agreement_of(db, link))
     db.put_agreement(link.pair, event.terms)
