@@ -1,19 +1,19 @@
+import calls { Edit }
 import server/access_test { Customer }
 import server/scenarios { anonymous }
 import server/two_worlds
 import ../share/tower { Unit }
 import ./account { joined, signed_in }
-import ./households { set_marks }
+import ./households { Profile, set_marks }
 import ./main { play }
 import ./matching { pianists, sleepers, sunday_for }
 import ./office { as_listed, housemate, moved_in }
 import ./people { invited }
 import ./residents
-import ./trades { declines, proposes }
+import ./trades { accepts, bo_and_ann, declines, proposes, sees }
 
-// This fails if a user can see or change what's another's, or use what's only for staff. It finds
-// each export by itself, so keep it when you replace the example. If the app is meant to share
-// something, list that here.
+// This fails if a user can see or change what's another's, or use what's only for managers. It
+// finds each export by itself. Here a "customer" is a pair of neighbors, far from the other pair.
 test "each route keeps users apart" with scenarios {
   set_time_limit(5m)
   access_test.run(play, set_up_users, [
@@ -22,10 +22,9 @@ test "each route keeps users apart" with scenarios {
   ])
 }
 
-// The test above lets a `:shared` route send anything. This one plays a scene twice, changing only
-// a secret, and fails if any route then sends an outsider something different. Copy it for each
-// thing that your app hides, such as a private title or a bid.
-test "only staff can tell what a member's email address is" with scenarios {
+// Each of the next three plays a scene twice, changing only a secret, and fails if any route then
+// sends an outsider something different.
+test "only a manager can tell what a resident's email address is" with scenarios {
   set_time_limit(5m)
   two_worlds.run(play, worlds => {
     (admin, (bo, _)) = (signed_in("admin"), invited("bo"))
@@ -36,6 +35,41 @@ test "only staff can tell what a member's email address is" with scenarios {
       () => admin.post_call(Server.people.invite("Ann", "ann@example.com", :resident)),
       () => admin.post_call(Server.people.invite("Ann", "amy@example.com", :resident)),
     )
+  })
+}
+
+test "nobody else can tell that two households have an agreement" with scenarios {
+  set_time_limit(5m)
+  two_worlds.run(play, worlds => {
+    (bo, ann) = bo_and_ann()
+    (below, waiting, admin) = (moved_in("cy", 1103), moved_in("di", 1203), signed_in("admin"))
+    set_marks(below, pianists())
+    _ = worlds.secretly(owner: ann, outsiders: [copy below, waiting, copy admin], () => {
+      proposes(bo, 1203, sunday_for(:thursday), "Between us")
+      ann.post_call(Server.trades.accept(sees(ann, 1303)))
+    })
+
+    declines(below, 1203)
+    accepts(below, 1203)
+    admin.send(Server.office.move_out(as_listed("di")))
+    admin.send(Server.residents.ask_for(1203))
+  })
+}
+
+test "nobody but its vertical neighbors can tell what a household has marked" with scenarios {
+  set_time_limit(5m)
+  two_worlds.run(play, worlds => {
+    (ann, beside, further) = (moved_in("ann", 1203), moved_in("bo", 1202), moved_in("cy", 1403))
+    set_marks(moved_in("di", 1303), pianists())
+    set_marks(further, sleepers())
+    blank = ann.send(Server.households.profile())
+    change = Edit.of(blank, Profile { introduction: "We sleep late.", marks: sleepers() })
+    admin = signed_in("admin")
+    _ = worlds.secretly(owner: ann, outsiders: [beside, further, copy admin], () => {
+      ann.post_call(Server.households.save(change))
+    })
+
+    admin.send(Server.residents.ask_for(1203))
   })
 }
 

@@ -112,8 +112,8 @@ pub fn fits_tower(before: State, after: State) -> Bool {
     return after.households.all().keys().all(unit => after.tower.has(unit))
   }
 
-  after.households.all_changes(before.households, (unit, _, now) => {
-    now is none or after.tower.has(unit)
+  after.households.all_changes(before.households, (unit, was, _) => {
+    was is not none or after.tower.has(unit)
   })
 }
 

@@ -178,7 +178,10 @@ pub State is saved_state.Stored {
 
   // These are true of all the rows, and a new release tests them on the rows that it starts with.
   fn invariants(before: State, after: State, edit checks: saved_state.Checks) {
-    checks.guard_rule("every household is in the tower", rules.fits_tower(before, after))
+    kept_in_tower =
+      checks.keeps_rule("every household is in the tower", rules.fits_tower(before, after))
+    proved require kept_in_tower
+
     checks.guard_rule(
       "a unit has a household just when someone is settled there",
       rules.households_have_members(before, after),
