@@ -1,28 +1,28 @@
-// The page. Each screen is a view with an address. To add one, write it in a file of its own and
-// import that file here.
+// The page. Each screen is a view with an address, in one of the files that's imported here.
 import calls { CallError }
 import site
-import ./layout { Lobby }
 import ./account_screen
+import ./front_door { FrontDoor }
 import ./home_screen
 import ./hours_screen
+import ./layout { Layout }
 import ./office_screen
 import ./people_screen
 import ./propose_screen
 import ./reset_screens
-import ./sign_in { SignInForm }
 
-// The page's settings, which an ordinary app leaves as they are.
 const config = site.Config {}
 
 // This takes a screen's place if there's no such address, or if a query that the screen awaits is
 // refused.
-view ErrorPage(error: CallError) at else in Lobby {
+view ErrorPage(error: CallError) at else in Layout {
   // If a session has just ended, the layout is already offering a sign-in.
   if error.kind is :signed_out and not Server.session_ended {
-    <SignInForm/>
+    <FrontDoor/>
   } else {
-    <h1>{error.message}</h1>
-    <a href="/">"Go to the first screen"</a>
+    <main class="flow narrow">
+      <h1>{error.message}</h1>
+      <a href="/">"Go to the first screen"</a>
+    </main>
   }
 }
