@@ -23,6 +23,7 @@ Trades:
 Who sees what:
 - An agreement, its proposals and its history are visible only to its two households. That leaves out managers, the neighbor on the other side, and whoever moves in next.
 - A household's hours, names and introduction are visible only to itself and the households directly above and below. Managers also see who lives where.
+- An email address is visible only to managers, and to a household that its owner is waiting to join.
 
 ## Other rules
 - Hours repeat every week, start on the hour, and are in Seoul's time on any device.

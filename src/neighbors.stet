@@ -74,7 +74,14 @@ export query one(user: User, db: State, unit: Unit) -> Neighbor {
 // What's on the other side of a ceiling or a floor.
 pub type Beyond = no_unit | empty(Unit) | lived_in(Neighbor)
 
-pub data Home { unit: Unit, names: List<Text>, marks: Marks, above: Beyond, below: Beyond }
+pub data Home {
+  unit: Unit,
+  names: List<Text>,
+  marks: Marks,
+  has_newcomers: Bool,
+  above: Beyond,
+  below: Beyond,
+}
 
 // Returns none for someone who isn't part of a household yet.
 export query home(user: User, db: State) -> Home? {
@@ -84,6 +91,7 @@ export query home(user: User, db: State) -> Home? {
     unit: member.unit,
     names: access.names_in(db, member, member.unit),
     marks: access.own_household(db, member).marks,
+    has_newcomers: not access.newcomers(db, member).is_empty(),
     above: beyond(db, member, our_side: :downstairs),
     below: beyond(db, member, our_side: :upstairs),
   }

@@ -4,7 +4,7 @@ import server/backend { User }
 import ../share/tower { Unit }
 import ./access
 import ./account
-import ./state { Resident, Standing, State }
+import ./state { database, Resident, Standing, State }
 
 pub data Me { name: Text, is_manager: Bool, tower_name: Text, unit: Unit?, standing: Standing? }
 
@@ -35,11 +35,16 @@ pub fn check_in_tower(db: State, unit: Unit) {
   }
 }
 
-pub data Newcomer { key id: Text, name: Text }
+// Anyone can choose any name, so the household is shown the address that they've confirmed too.
+pub data Newcomer { key id: Text, name: Text, email: Text }
 
-export query newcomers(user: User, db: State) -> List<Newcomer> {
-  ids = access.newcomers(db, access.member(db, user))
-  ids.map(id => Newcomer { id, name: account.name_of(db, id) })
+export query newcomers(user: User) -> List<Newcomer> {
+  (db, accounts) = (database.state(), database.members())
+  access.newcomers(db, access.member(db, user)).map(id => Newcomer {
+    id,
+    name: account.name_of(db, id),
+    email: accounts.get(id)?.name else "",
+  })
 }
 
 export mutation let_in(user: User, edit db: State, id: Text) {

@@ -23,6 +23,7 @@ test "a household lets one newcomer in, and turns another away" with scenarios, 
     (bo, cy) = (moved_in("bo", 1203).open_tab("/"), moved_in("cy", 1203).open_tab("/"))
     expect bo.has_text(css("main"), "Someone who already lives there now has to let you in.")
     expect becomes_true(5s, () => ann.is_visible("Let cy in"))
+    expect ann.has_text(css(".knock"), "Does bo (bo@example.com) live with you?")
     ann.click("Let bo in")
     ann.click("cy doesn't live here")
     ann.click("Turn away")

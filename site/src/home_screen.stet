@@ -13,7 +13,7 @@ view HomeScreen() at "/" in Shell {
 
   if @home is some(home) {
     <h1 class="sr-only">"Unit {home.unit}"</h1>
-    <Newcomers/>
+    if home.has_newcomers { <Newcomers/> }
     <div class="home">
       <div class="slice">
         <Room beyond={home.above} home={home} class="room above"/>

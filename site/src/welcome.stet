@@ -51,7 +51,7 @@ view Knock(person: Newcomer) {
   <div class="card row knock">
     <Icon name={icons.door_open}/>
     <p>
-      <b>"Does {person.name} live with you? "</b>
+      <b>"Does {person.name} ({person.email}) live with you? "</b>
       "The office has assigned them to your unit. If you let them in, they can see your agreements and answer for you."
     </p>
     <button
