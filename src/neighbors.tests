@@ -231,6 +231,24 @@ test "a household picks other hours, and can't send them until both sides are ev
   })
 }
 
+test "the household downstairs sees stars where it needs quiet, and sends a shorter trade"
+    with scenarios, test_tabs {
+  play(() => {
+    (bo, ann) = bo_and_ann()
+    tab = ann.open_tab("/propose/1303")
+    tab.click("Sunday 10:00")
+    expect tab.count(css(".offered svg")) == 1
+    expect tab.count(css("[aria-label='Sunday 10:00'] .offered svg")) == 1
+    tab.click("Practice you give")
+    tab.click("Wednesday 18:00")
+    tab.click("Send to 1303")
+    expect looks_at(bo, 1203).situation.open == Terms {
+      for_upstairs: Share { practice: hours_on([:wednesday], 16, 18) },
+      for_downstairs: Share { quiet: hours_on([:sunday], 8, 10) },
+    }
+  })
+}
+
 test "an hour that's chosen for practice can't be chosen for quiet too" with scenarios, test_tabs {
   play(() => {
     (bo, _) = bo_and_ann_agreed()

@@ -1,39 +1,27 @@
 // Where a household puts together a trade of its own, or a revision.
 import calls
-import icons { Icon }
 import router
 import widgets/dialog
 import widgets/toasts
 import ../../share/terms { Terms }
 import ../../share/tower { Unit }
-import ../../share/week { Hour }
 import ../../src/households
 import ../../src/neighbors { Neighbor }
 import ../../src/talks { Note }
 import ../../src/trades
-import ./brush { Brush }
 import ./cautions { Cautions }
 import ./layout { Shell }
 import ./sketch { Sketch }
-import ./trade_summary { Part, PartIcon }
-import ./week_picker { WeekPicker, starts_run }
+import ./trade_picker { TradePicker }
 
 view ProposeScreen(unit: Unit) at "/propose/{unit}" in Shell {
   live neighbor = await Server.neighbors.one(unit)
   live profile = await Server.households.profile()
   live home = await Server.neighbors.home()
   var drawn = Sketch.of(starting_terms(@neighbor), @neighbor.our_side)
-  var part = Part.our_quiet
   live decision = calls.deciding_on(@neighbor.situation)
   live is_revision = not @neighbor.situation.agreed.is_empty()
-  live offers = Sketch.of_offers(@profile.marks, @neighbor.marks)
-  live sketch = @drawn.within(@offers)
-  live available = @sketch.available(@part, @offers)
-  live needed = match @part {
-    :our_quiet => @profile.marks.need_quiet
-    :their_quiet => @neighbor.marks.need_quiet
-    :our_practice | :their_practice => Set<Hour>()
-  }
+  live sketch = @drawn.within(Sketch.of_offers(@profile.marks, @neighbor.marks))
 
   fn send(terms: Terms, note: Note) {
     await Server.trades.propose(@decision.seen, terms, note)
@@ -71,41 +59,12 @@ view ProposeScreen(unit: Unit) at "/propose/{unit}" in Shell {
     class="week-form"
     on.submit={if @sketch.terms(@neighbor.our_side) is some(terms) { await send(terms, form) }}
   >
-    <div class="brushes" role="group" aria-label="Part of the trade to choose">
-      for choice in Part.all {
-        <Brush
-          label={choice.label}
-          hint="{@offers.hours(choice).size.with_noun("hour", "hours")} on offer"
-          hours={@sketch.hours(choice)}
-          aria-pressed={choice == @part}
-          on.click={@part = choice}
-        >
-          <span class="swatch {choice.tone}"><PartIcon part={choice}/></span>
-        </Brush>
-      }
-    </div>
-    <div class="card stack canvas">
-      <p class="muted">{guidance(@part, unit, @offers.hours(@part))}</p>
-      <WeekPicker
-        id="trade"
-        label={@part.label}
-        chosen={@sketch.hours(@part)}
-        available={@available}
-        on.stroke={
-          @drawn = @sketch
-          @drawn.set(@part, value.hours, value.is_on)
-        }
-      >
-        view cell(hour) {
-          <ChosenParts sketch={@sketch} hour={hour}/>
-          if @available.has(hour) and not @sketch.hours(@part).has(hour) {
-            <span class="fill offered {@part.tone}">
-              if @needed.has(hour) { <Icon name={icons.star}/> }
-            </span>
-          }
-        }
-      </WeekPicker>
-    </div>
+    <TradePicker
+      sketch={@sketch}
+      our_marks={@profile.marks}
+      neighbor={@neighbor}
+      on.draw={@drawn = value}
+    />
     <div class="stack finish">
       <Balance got={@sketch.hours_got()} given={@sketch.hours_given()}/>
       if @home is some(home) and @sketch.terms(@neighbor.our_side) is some(terms) {
@@ -125,27 +84,6 @@ view ProposeScreen(unit: Unit) at "/propose/{unit}" in Shell {
 fn starting_terms(neighbor: Neighbor) -> Terms {
   if neighbor.situation.open is some(terms) and not terms.is_empty() { return terms }
   neighbor.situation.agreed
-}
-
-fn guidance(part: Part, unit: Unit, offered: Set<Hour>) -> Text {
-  match (part, offered.is_empty()) {
-    (:our_quiet | :our_practice, true) => "{unit} hasn't offered any hours like this."
-    (_, true) => "You haven't offered any hours like this. You can add some in Our hours."
-    (:our_quiet, _) =>
-      "{unit} could keep quiet in the tinted hours. A star is one when you need it."
-    (:their_quiet, _) =>
-      "You could keep quiet in the tinted hours. A star is one when {unit} needs it."
-    (:our_practice, _) => "{unit} wouldn't mind noise in the tinted hours."
-    (:their_practice, _) => "You wouldn't mind noise in the tinted hours."
-  }
-}
-
-view ChosenParts(sketch: Sketch, hour: Hour) {
-  for part in Part.all if sketch.hours(part).has(hour) {
-    <span class="fill {part.tone}">
-      if starts_run(sketch.hours(part), hour) { <PartIcon part={part}/> }
-    </span>
-  }
 }
 
 view Balance(got: Int, given: Int) {
