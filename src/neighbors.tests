@@ -99,6 +99,26 @@ test "an empty unit is shown, but none beyond the roof or the ground" with scena
   })
 }
 
+test "a neighbor's hello is shown, with the reason that there's no trade yet"
+    with scenarios, test_tabs {
+  play(() => {
+    (bo, ann) = (moved_in("bo", 1303), moved_in("ann", 1203))
+    set_marks(ann, sleepers())
+    upper = bo.open_tab("/hours")
+    upper.type("A hello to your neighbors", "Sorry about the scales.")
+    upper.click("Save our hours")
+    upper.click("Home")
+    expect upper.has_text(css(".below"), "Once you've marked your hours")
+
+    lower = ann.open_tab("/")
+    expect lower.is_visible("“Sorry about the scales.”")
+    expect lower.has_text(css(".above"), "They haven't marked their hours yet.")
+    set_marks(bo, sleepers())
+    expect becomes_true(5s, () => lower.has_text(css(".above"), "We have no trade to suggest."))
+    expect lower.is_visible("Propose your own with 1303")
+  })
+}
+
 // ## The agreed week
 
 // Ann has agreed with Bo above her, and trades Monday's last hour and Tuesday's first for quiet on
@@ -145,6 +165,10 @@ test "the calendar and its file have both agreements' hours" with scenarios, tes
       cell = css(".calendar > :nth-child({(row + 1) * 8 + column + 1}) .fill")
       expect tab.attribute(cell, "title") == title
     }
+
+    expect tab.count(css(".calendar > :nth-child({19 * 8 + 2}).now")) == 1
+    expect tab.texts(css(".legend li:has(.up)"))
+      == ["1303 keeps quiet for you", "1303 can make noise"]
 
     tab.click("Add to your calendar")
     file = tab.downloads()[0].text()
@@ -196,6 +220,9 @@ test "the history lists each step, newest first" with scenarios, test_tabs {
       "You accepted, and it took effect",
       "1303 accepted a suggestion",
     ]
+
+    tab.click(css(".entry:last-of-type summary"))
+    expect tab.texts(css(".entry:last-of-type .gets b")) == ["Sunday 08:00–11:00"]
   })
 }
 

@@ -131,6 +131,15 @@ test "a manager sizes the tower, assigns the queue, and sees who lives where"
   })
 }
 
+test "two people in one unit count as one household" with scenarios, test_tabs {
+  play(() => {
+    _ = housemate("bo", moved_in("ann", 1203))
+    tab = signed_in("admin").open_tab("/office")
+    expect tab.texts(css(".stats dd")) == ["1 of 60", "2", "0"]
+    expect tab.texts(css(".lit")) == ["1203 ann, bo"]
+  })
+}
+
 test "a manager moves a household out of a unit, and another in" with scenarios, test_tabs {
   play(() => {
     (ann, bo) = (moved_in("ann", 1203), joined("bo"))

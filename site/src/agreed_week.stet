@@ -111,5 +111,9 @@ view AgreedHour(hour: Hour, all: List<Commitment>) {
 // The arrow tells the two neighbors' hours apart, since they share their colors.
 view Symbols(commitment: Commitment) {
   <PartIcon part={commitment.part}/>
-  <Icon name={if commitment.is_above { icons.arrow_up } else { icons.arrow_down }}/>
+  if commitment.is_above {
+    <Icon name={icons.arrow_up} class="up"/>
+  } else {
+    <Icon name={icons.arrow_down} class="down"/>
+  }
 }
