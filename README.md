@@ -25,6 +25,7 @@ These proofs trust Stet's store and sign-in, and an app that refused everything 
 `stet test` covers the rest, with scenes in which several people use the real page and server:
 - That a suggestion is found when one exists, which one comes first, and that accepting it really saves the agreement.
 - That the other routes give away no agreement, and that only vertical neighbors see a household's hours.
+- Which units a tower of a given size has, and that a withdrawn proposal is gone.
 - That a unit has a household just when it has a member, which is also checked at each save.
 - Screens that are out of date, answers that cross, lost replies, crashes and restarts.
 - The mail, and everything on the page.

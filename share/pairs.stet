@@ -12,6 +12,9 @@ pub data Pair { upstairs: Unit, downstairs: Unit } where is_directly_above(upsta
 
 // The pair in which `unit` is on this side. There's none below the first floor.
 pub fn pair_with(unit: Unit, side: Side) -> Pair? {
+  // The rules and the code both find a unit's pairs by this, so it mustn't miss one.
+  claim every pair: Pair { (result == pair) == (pair.unit(side) == unit) }
+
   if side is :upstairs {
     Pair { upstairs: unit, downstairs: try Unit.of(unit - 100) }
   } else {
