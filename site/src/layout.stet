@@ -47,7 +47,7 @@ pub view Shell(children: view()) in Layout {
         }
       </nav>
       <div class="row">
-        <a href="/account">{@me.name}</a>
+        <a class="own-name" href="/account">{@me.name}</a>
         <button class="ghost small" on.click={Server.sign_out("/")}>"Sign out"</button>
       </div>
     </header>
