@@ -1,5 +1,5 @@
 import test_tabs { css }
-import server/scenarios { TestClient, kill, start }
+import server/scenarios { TestClient, kill, start, wait }
 import ../share/week { hours_on }
 import ./account { joined }
 import ./main { play }
@@ -95,5 +95,24 @@ test "a save doesn't overwrite a housemate's hours without asking" with scenario
     tab.click("Save our hours")
     expect marks_of(ann) == sleeping_in()
     expect tab.is_visible("Keep mine")
+  })
+}
+
+test "a housemate's save that contradicts the draft doesn't blank the week"
+    with scenarios, test_tabs {
+  play(() => {
+    ann = moved_in("ann", 1203)
+    (bo, tab) = (housemate("bo", ann), ann.open_tab("/hours"))
+    tab.click("Sunday 07:00")
+    set_marks(bo, Marks { noise_is_fine: hours_on([:sunday], 7, 10) })
+    wait(5s)
+    expect tab.texts(css(".brush .count")) == ["1 hour", "0 hours", "2 hours"]
+
+    // The first press only asks whose hours to keep.
+    tab.click("Save our hours")
+    tab.click("Keep mine")
+    tab.click("Save our hours")
+    expect marks_of(ann)
+      == Marks { need_quiet: hours_on([:sunday], 7, 8), noise_is_fine: hours_on([:sunday], 8, 10) }
   })
 }

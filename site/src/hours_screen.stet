@@ -16,13 +16,19 @@ view HoursScreen() at "/hours" in Shell {
   live profile = await Server.households.profile()
   var draft = Draft.of(@profile)
   var brush = Mark.need_quiet
-  live marks = @draft.marks.value() else Marks {}
+  live marks = marks_in(@draft.marks)
   live is_unsaved = form_state.is_dirty("hours")
 
   task guard_unsaved_hours {
     run while @is_unsaved
 
     await router.ask_before_leaving("Leave without saving your hours?")
+  }
+
+  task settle_contradictions {
+    run while @draft.marks.value() is none
+
+    @draft.marks.set(@marks)
   }
 
   fn paint(stroke: Stroke) {
@@ -91,6 +97,15 @@ view HoursScreen() at "/hours" in Shell {
       </div>
     </div>
   </form>
+}
+
+// A housemate's save is merged into the draft one mark at a time, so an hour can end up with two
+// that contradict each other. Needing quiet wins.
+fn marks_in(draft: Draft<Marks>) -> Marks {
+  Marks {
+    can_keep_quiet: draft.can_keep_quiet.value() else Set(),
+    noise_is_fine: draft.noise_is_fine.value() else Set(),
+  }.adding(:need_quiet, draft.need_quiet.value() else Set())
 }
 
 fn common_times() -> List<(Text, Set<Hour>)> {
