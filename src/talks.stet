@@ -26,6 +26,10 @@ pub fn Talks.accept(edit self, event: Event) -> Bool {
     == (old @proposal is some(open)
       and open.terms == event.terms
       and open.accepted_by != event.side)
+  claim result == (@proposal is none)
+  claim if @proposal is some(made) {
+    identical(made.terms, event.terms) and made.accepted_by == event.side
+  }
 
   Event { side, terms, note, .. } = event
   if @proposal is some(open) and open.terms == terms and open.accepted_by == side.other() {
@@ -61,11 +65,15 @@ pub fn Talks.has_just_asked(self, side: Side, now: Moment) -> Bool {
 }
 
 fn Talks.record(edit self, event: Event) {
+  claim identical(@proposal, old @proposal)
+
   @history.push(event)
   if @history.size > events_kept { _ = @history.remove(0) }
 }
 
 pub fn Talks.pass_over(edit self, terms: Terms) {
+  claim identical(@proposal, old @proposal)
+
   if terms.is_empty() or @passed.has(terms) { return }
   @passed.push(terms)
   if @passed.size > 2 * matching.most_suggestions { _ = @passed.remove(0) }
