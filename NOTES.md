@@ -17,7 +17,8 @@ Trades:
 - A proposal gives each household the same number of hours.
 - A proposal uses only hours that the giving household has offered.
 - No trade has a household both keep quiet and practice in the same hour.
-- Nobody accepts for another household.
+- Nobody accepts or declines for another household.
+- Each step in two households' talks is added to their history, under the household that took it. No step is ever rewritten, and only the last 50 are kept.
 - An agreement begins, changes or ends only when both households have accepted the same terms. The one exception is that it ends when either moves out.
 
 Who sees what:
@@ -31,7 +32,6 @@ Who sees what:
 - Changing your hours never changes an agreement. If you stop offering an hour that's in an open proposal, the proposal lapses.
 - Two households have one open proposal at a time. Making one counts as accepting it, and replaces the one before.
 - The app suggests a trade only while there's no agreement, and doesn't repeat one that was lately declined or ended.
-- Two households' history keeps their last 50 steps.
 - Agreements with the two neighbors are independent. If they conflict, only the household in the middle is warned, and it isn't stopped.
 - A household is mailed when its neighbor accepts or proposes, but not again within a day unless it has answered. The mail names no unit and no hours.
 - When the last member of a household moves out, its hours and agreements are erased.

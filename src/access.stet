@@ -107,11 +107,15 @@ pub fn household_in(db: State, between: Link, side: Side) -> Household {
 }
 
 pub fn talks_of(db: State, between: Link) -> Talks {
+  claim identical(result, db.talks_between(between.pair))
+
   open_shared(between, db.talks.get(between.pair.key()) else return Talks {})
 }
 
 // The terms have no hours if there's no agreement.
 pub fn agreement_of(db: State, between: Link) -> Terms {
+  claim identical(result, db.agreement_between(between.pair))
+
   open_shared(between, db.agreements.get(between.pair.key()) else return Terms {})
 }
 

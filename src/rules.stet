@@ -2,7 +2,7 @@
 // after it, and looks only at the rows that changed.
 import server/private_rows { Private }
 import ./state { Resident, State }
-import ./talks { Proposal, Talks }
+import ./talks { Event, Talks }
 import ../share/pairs { is_directly_above, pair_with }
 import ../share/terms { Side, Terms }
 import ../share/tower { Unit }
@@ -61,7 +61,7 @@ pub fn uses_offered_hours(before: State, after: State) -> Bool {
 }
 
 fn is_proposal_offered(db: State, key: (Unit, Unit)) -> Bool {
-  proposal = proposal_in(db.talks.get(key)) else return true
+  proposal = talks_in(db.talks.get(key)).proposal else return true
 
   // Talks that lack a household are left to `joins_vertical_neighbors`, which forbids them.
   upstairs = db.households.get(key.0) else return true
@@ -74,9 +74,29 @@ pub fn speaks_for_itself(before: State, after: State, user_id: Str) -> Bool {
   after.talks.all_changes(before.talks, (key, was, now) => {
     if now is none { return not are_neighbors(after, key) }
     side = side_of(before, user_id, key) else return false
-    proposal = proposal_in(now) else return true
-    proposal.accepted_by == side or proposal == proposal_in(was)
+    proposal = talks_in(now).proposal else return true
+    proposal.accepted_by == side or proposal == talks_in(was).proposal
   })
+}
+
+// Each change to the talks adds one step to their history, under the side of whoever made it.
+pub fn adds_own_step(before: State, after: State, user_id: Str, at: Moment) -> Bool {
+  after.talks.all_changes(before.talks, (key, was, now) => {
+    if now is none { return true }
+    newest = added_step(talks_in(was), talks_in(now)) else return false
+    side_of(before, user_id, key) == newest.side and newest.at == at
+  })
+}
+
+// Returns none unless the earlier steps are as they were, less the oldest once there are 50.
+fn added_step(was: Talks, now: Talks) -> Event? {
+  claim every event: Event {
+    if now.has_added(event, was) { identical(result, some(event)) }
+  }
+
+  newest = try now.history.last()
+  kept = was.history[if was.history.size < 50 { 0 } else { 1 }..]
+  if now.history[..now.history.size - 1] == kept { newest } else { none }
 }
 
 // An agreement changes only when one household takes up terms that the other had already accepted.
@@ -84,7 +104,7 @@ pub fn speaks_for_itself(before: State, after: State, user_id: Str) -> Bool {
 pub fn has_consent(before: State, after: State, user_id: Str) -> Bool {
   after.agreements.all_changes(before.agreements, (key, _, now) => {
     agreed = now else return not are_neighbors(after, key)
-    proposal = proposal_in(before.talks.get(key)) else return false
+    proposal = talks_in(before.talks.get(key)).proposal else return false
     proposal.terms == opened(agreed)
       and side_of(before, user_id, key) == proposal.accepted_by.other()
   })
@@ -95,7 +115,7 @@ fn side_of(db: State, user_id: Str, key: (Unit, Unit)) -> Side? {
   if home == key.0 { :upstairs } else if home == key.1 { :downstairs } else { none }
 }
 
-fn proposal_in(row: Private<Talks>?) -> Proposal? { opened(try row).proposal }
+fn talks_in(row: Private<Talks>?) -> Talks { opened(row else return Talks {}) }
 
 fn are_neighbors(db: State, key: (Unit, Unit)) -> Bool {
   is_directly_above(key.0, key.1) and db.households.has(key.0) and db.households.has(key.1)

@@ -95,6 +95,20 @@ fn State.erase_pair(edit self, pair: Pair) {
 // Two households own their talks and their agreement together.
 pub fn owner_of(pair: Pair) -> Text { "{pair.upstairs}/{pair.downstairs}" }
 
+// These two are for claims, which may look inside any row.
+pub spec fn State.talks_between(self, pair: Pair) -> Talks {
+  contents(@talks.row(pair.key())) else Talks {}
+}
+
+pub spec fn State.agreement_between(self, pair: Pair) -> Terms {
+  contents(@agreements.row(pair.key())) else Terms {}
+}
+
+spec fn contents<T: Copy + Owned>(row: Private<T>?) -> T? {
+  stored = try row
+  stored.read(private_rows.read_as(stored.owner))
+}
+
 pub fn State.put_talks(edit self, pair: Pair, take changed: Talks) {
   @talks.put(pair.key(), Private(owner_of(pair), changed))
 }
@@ -174,6 +188,12 @@ pub State is saved_state.Stored {
       rules.has_consent(before, after, tx.user_id),
     )
     proved require kept_consent
+
+    kept_history = tx.keeps_rule(
+      "a household only adds its own step to the history",
+      rules.adds_own_step(before, after, tx.user_id, tx.now),
+    )
+    proved require kept_history
   }
 
   // These are true of all the rows, and a new release tests them on the rows that it starts with.

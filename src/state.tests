@@ -2,6 +2,7 @@
 // a rule were weakened or removed.
 import ../share/terms { Side }
 import ./matching { pianists, sleepers, sunday_for }
+import ./talks { Event, Step }
 
 // Ann lives in 1203, Bo above her and Cy below. Di is waiting for Ann to let her in. Bo has
 // accepted a trade with Ann, and Ann has an agreement with Cy.
@@ -11,7 +12,7 @@ fn sample_state() -> State {
   place(edit sample, "di", 1203, :assigned)
   sample.put_household(1303, with_marks(pianists()))
   sample.put_household(1203, with_marks(sleepers()))
-  propose(edit sample, bo_and_ann, sunday_for(:wednesday), :upstairs)
+  propose(edit sample, sunday_for(:wednesday), :upstairs)
   sample.put_agreement(ann_and_cy, sunday_for(:monday))
   sample
 }
@@ -21,8 +22,26 @@ const ann_and_cy = Pair { upstairs: 1203, downstairs: 1103 }
 
 fn with_marks(marks: Marks) -> Household { Household { moved_in: Moment.epoch(), marks } }
 
-fn propose(edit db: State, pair: Pair, terms: Terms, accepted_by: Side) {
-  db.put_talks(pair, Talks { proposal: talks.Proposal { terms, accepted_by, note: "" } })
+fn event(side: Side, step: Step, terms: Terms = sunday_for(:wednesday)) -> Event {
+  Event { at: Moment.epoch(), side, step, terms }
+}
+
+// Edits the talks between Bo and Ann.
+fn edit_talks(edit db: State, change: fn(edit Talks)) {
+  var changed = Talks {}
+  if db.talks.get(bo_and_ann.key()) is some(stored) {
+    changed = stored.read(private_rows.read_as(stored.owner)) else panic("it's the owner's")
+  }
+
+  change(edit changed)
+  db.put_talks(bo_and_ann, changed)
+}
+
+fn propose(edit db: State, terms: Terms, accepted_by: Side) {
+  edit_talks(edit db, it => {
+    it.proposal = talks.Proposal { terms, accepted_by, note: "" }
+    it.history.push(event(accepted_by, :proposed, terms))
+  })
 }
 
 fn place(edit db: State, id: Str, unit: Unit, standing: Standing) {
@@ -36,8 +55,11 @@ fn move_in(edit db: State, id: Str, unit: Unit) {
 
 // Returns the rule that stops `user_id` from making this edit, or "" if none does.
 fn broken_by(user_id: Str, make_edit: fn(edit State)) -> Text {
+  broken_from(sample_state(), user_id, make_edit)
+}
+
+fn broken_from(before: State, user_id: Str, make_edit: fn(edit State)) -> Text {
   role: Role = if user_id == "manager" { :manager } else { :resident }
-  before = sample_state()
   var after = copy before, tx = saved_state.fake_tx(user_id, Moment.epoch(), role.rank())
   make_edit(edit after)
   saved_state.run_rules(before, after, edit tx)
@@ -106,19 +128,16 @@ test "a trade joins only two households that are directly above and below each o
 
 test "a proposal uses only hours that have been offered" {
   rule = "have been offered"
-  expect broken_by("bo", db => propose(edit db, bo_and_ann, sunday_for(:thursday), :upstairs)) == ""
-  expect broken_by("bo", db => propose(edit db, bo_and_ann, sunday_for(:friday), :upstairs))
-    .contains(rule)
+  expect broken_by("bo", db => propose(edit db, sunday_for(:thursday), :upstairs)) == ""
+  expect broken_by("bo", db => propose(edit db, sunday_for(:friday), :upstairs)).contains(rule)
   expect broken_by("bo", db => db.put_household(1303, with_marks(Marks {}))).contains(rule)
   expect broken_by("ann", db => db.put_household(1203, with_marks(Marks {}))).contains(rule)
 }
 
 test "nobody accepts or declines for another household" {
   rule = "for another household"
-  expect broken_by("bo", db => propose(edit db, bo_and_ann, sunday_for(:thursday), :downstairs))
-    .contains(rule)
-  expect broken_by("ann", db => propose(edit db, bo_and_ann, sunday_for(:thursday), :upstairs))
-    .contains(rule)
+  expect broken_by("bo", db => propose(edit db, sunday_for(:thursday), :downstairs)).contains(rule)
+  expect broken_by("ann", db => propose(edit db, sunday_for(:thursday), :upstairs)).contains(rule)
   expect broken_by(each("cy", "di", "manager"), db => db.put_talks(bo_and_ann, Talks {}))
     .contains(rule)
   expect broken_by("manager", db => db.talks.remove(bo_and_ann.key())).contains(rule)
@@ -135,4 +154,42 @@ test "an agreement changes only when both households have accepted" {
   expect broken_by("ann", db => db.put_agreement(ann_and_cy, Terms {})).contains(rule)
   expect broken_by(each("ann", "manager"), db => db.agreements.remove(ann_and_cy.key()))
     .contains(rule)
+}
+
+// Ann declines what Bo has proposed, and then tampers with the history.
+fn broken_by_declining(before: State, tamper: fn(edit List<Event>)) -> Text {
+  broken_from(before, "ann", db => edit_talks(edit db, it => {
+    it.decline(:downstairs, sunday_for(:wednesday), Moment.epoch())
+    tamper(edit it.history)
+  }))
+}
+
+test "a household only adds its own step to the history" {
+  (rule, sample) = ("adds its own step", sample_state())
+  expect broken_by_declining(sample, _ => {}) == ""
+  expect broken_by_declining(sample, it => { it[1] = event(:upstairs, :withdrew) }).contains(rule)
+  expect broken_by_declining(sample, it => { it[1].at += 1h }).contains(rule)
+  expect broken_by_declining(sample, it => it.insert(1, event(:upstairs, :accepted))).contains(rule)
+  expect broken_by_declining(sample, it => it.truncate(each(0, 1))).contains(rule)
+}
+
+test "no earlier step is rewritten or removed" {
+  (rule, sample) = ("adds its own step", sample_state())
+  expect broken_by_declining(sample, it => { it[0].note = "I take it back." }).contains(rule)
+  expect broken_by_declining(sample, it => { it[0].terms = sunday_for(:thursday) }).contains(rule)
+  expect broken_by_declining(sample, it => { it[0].side = :downstairs }).contains(rule)
+  expect broken_by_declining(sample, it => { _ = it.remove(0) }).contains(rule)
+}
+
+test "the oldest step goes just when a history has 50" {
+  (rule, size) = ("adds its own step", each(49, 50))
+  var long = sample_state()
+  edit_talks(edit long, it => {
+    it.history = List.filled_by(size, i => Event { ..event(:upstairs, :proposed), note: "{i}" })
+  })
+
+  expect broken_by_declining(long, it => { expect it.size == 50 and it[48].note == "{size - 1}" })
+    == ""
+  expect broken_by_declining(long, it => { _ = it.remove(0) }).contains(rule)
+  expect broken_by_declining(long, it => it.insert(0, event(:upstairs, :proposed))).contains(rule)
 }

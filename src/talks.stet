@@ -31,6 +31,8 @@ pub fn Talks.accept(edit self, event: Event) -> Bool {
     identical(made.terms, event.terms) and made.accepted_by == event.side
   }
 
+  claim @has_added(if result { Event { ..event, step: :agreed } } else { event }, old self)
+
   Event { side, terms, note, .. } = event
   if @proposal is some(open) and open.terms == terms and open.accepted_by == side.other() {
     @proposal = none
@@ -45,6 +47,13 @@ pub fn Talks.accept(edit self, event: Event) -> Bool {
 
 // Either household can turn down the open terms, even one that had accepted them.
 pub fn Talks.decline(edit self, side: Side, terms: Terms, at: Moment) {
+  spec is_own = old @proposal?.accepted_by == side
+  claim @proposal is none
+  claim @has_added(
+    Event { at, side, step: if is_own { :withdrew } else { :declined }, terms },
+    old self,
+  )
+
   step: Step = if @proposal?.accepted_by == side { :withdrew } else { :declined }
   @record(Event { at, side, step, terms })
   @pass_over(terms)
@@ -53,6 +62,11 @@ pub fn Talks.decline(edit self, side: Side, terms: Terms, at: Moment) {
 
 // Drops the open proposal, which nobody has turned down.
 pub fn Talks.lapse(edit self, side: Side, at: Moment) {
+  claim @proposal is none
+  claim if old @proposal is some(open) {
+    @has_added(Event { at, side, step: :lapsed, terms: open.terms }, old self)
+  }
+
   proposal = @proposal.take() else return
   @record(Event { at, side, step: :lapsed, terms: proposal.terms })
 }
@@ -64,15 +78,23 @@ pub fn Talks.has_just_asked(self, side: Side, now: Moment) -> Bool {
   latest.side == side and now - latest.at < 24h
 }
 
+// Whether the history is that of `was` and then `event`, less its oldest step if it was full.
+pub spec fn Talks.has_added(self, event: Event, was: Talks) -> Bool {
+  opaque
+
+  kept = if was.history.size < events_kept { was.history[..] } else { was.history[1..] }
+  identical(@history, kept + [event])
+}
+
 fn Talks.record(edit self, event: Event) {
-  claim identical(@proposal, old @proposal)
+  claim identical(@proposal, old @proposal) and @has_added(event, old self)
 
   @history.push(event)
   if @history.size > events_kept { _ = @history.remove(0) }
 }
 
 pub fn Talks.pass_over(edit self, terms: Terms) {
-  claim identical(@proposal, old @proposal)
+  claim identical(@proposal, old @proposal) and identical(@history, old @history)
 
   if terms.is_empty() or @passed.has(terms) { return }
   @passed.push(terms)

@@ -63,6 +63,8 @@ export mutation propose(
 }
 
 fn link_as_seen(db: State, user: User, seen: Seen<Situation>) -> Link {
+  claim if succeeds { db.home_of(user.id) == result.pair.unit(result.side) }
+
   link = access.link_to(db, user, seen.value.neighbor)
   seen.check_unchanged(
     neighbors.situation(db, link),
@@ -77,6 +79,12 @@ fn open_terms(seen: Seen<Situation>) -> Terms {
 }
 
 fn record_acceptance(edit db: State, edit tx: Tx, link: Link, event: Event) {
+  spec was = (old db).talks_between(link.pair)
+  claim if succeeds {
+    now = db.talks_between(link.pair)
+    now.has_added(if now.proposal is none { Event { ..event, step: :agreed } } else { event }, was)
+  }
+
   if not is_offered(db, link, event.terms) {
     fail calls.invalid("A trade can only use hours that the giving household has offered.")
   }
@@ -96,6 +104,16 @@ fn record_acceptance(edit db: State, edit tx: Tx, link: Link, event: Event) {
 
 // Once a household stops offering an hour, no open proposal may use it.
 pub fn drop_if_not_offered(edit db: State, link: Link, now: Moment) {
+  spec was = (old db).talks_between(link.pair)
+  claim if was.proposal is some(open) and not is_offered(old db, link, open.terms) {
+    left = db.talks_between(link.pair)
+    left.proposal is none
+      and left.has_added(Event { at: now, side: link.side, step: :lapsed, terms: open.terms }, was)
+      and db.talks.differs_only_at((old db).talks, link.pair.key())
+  } else {
+    identical(db, old db)
+  }
+
   var ours = access.talks_of(db, link)
   terms = ours.proposal?.terms else return
   if is_offered(db, link, terms) { return }
