@@ -20,6 +20,7 @@ Trades:
 - Nobody accepts or declines for another household.
 - Each step in two households' talks is added to their history, under the household that took it. No step is ever rewritten, and only the last 50 are kept.
 - An agreement begins, changes or ends only when both households have accepted the same terms. The one exception is that it ends when either moves out.
+- The second acceptance makes the terms the agreement, and closes the proposal. One that's declined or withdrawn is gone.
 
 Who sees what:
 - An agreement, its proposals and its history are visible only to its two households. That leaves out managers, the neighbor on the other side, and whoever moves in next.

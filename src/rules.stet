@@ -2,7 +2,7 @@
 // after it, and looks only at the rows that changed.
 import server/private_rows { Private }
 import ./state { Resident, State }
-import ./talks { Event, Talks }
+import ./talks { Event, Proposal, Talks }
 import ../share/pairs { is_directly_above, pair_with }
 import ../share/terms { Side, Terms }
 import ../share/tower { Unit }
@@ -97,6 +97,29 @@ fn added_step(was: Talks, now: Talks) -> Event? {
   newest = try now.history.last()
   kept = was.history[if was.history.size < 50 { 0 } else { 1 }..]
   if now.history[..now.history.size - 1] == kept { newest } else { none }
+}
+
+// What happened to the proposal and the agreement is what the newest step says. So an acceptance
+// can't be recorded without taking effect, and an agreement can't change unrecorded.
+pub fn steps_take_effect(before: State, after: State) -> Bool {
+  after.talks.all_changes(before.talks, (key, was, now) => {
+    now is none or took_effect(talks_in(was).proposal, talks_in(now), after.agreements.get(key))
+  })
+    and after.agreements.all_changes(before.agreements, (key, _, now) => {
+      now is none or talks_in(after.talks.get(key)).history.last()?.step == :agreed
+    })
+}
+
+fn took_effect(was_open: Proposal?, now: Talks, agreement: Private<Terms>?) -> Bool {
+  Event { side, step, terms, .. } = now.history.last() else return false
+  match step {
+    :accepted | :proposed =>
+      now.proposal is some(made) and made.accepted_by == side and made.terms == terms
+    :agreed => now.proposal is none and agreement is some(saved) and opened(saved) == terms
+    :declined => now.proposal is none and was_open?.accepted_by != side
+    :withdrew => now.proposal is none and was_open?.accepted_by == side
+    :lapsed => now.proposal is none and was_open is not none
+  }
 }
 
 // An agreement changes only when one household takes up terms that the other had already accepted.

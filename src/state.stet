@@ -194,6 +194,12 @@ pub State is saved_state.Stored {
       rules.adds_own_step(before, after, tx.user_id, tx.now),
     )
     proved require kept_history
+
+    kept_effect = tx.keeps_rule(
+      "each step does what the history says it did",
+      rules.steps_take_effect(before, after),
+    )
+    proved require kept_effect
   }
 
   // These are true of all the rows, and a new release tests them on the rows that it starts with.

@@ -44,6 +44,12 @@ fn propose(edit db: State, terms: Terms, accepted_by: Side) {
   })
 }
 
+// Ann takes up what Bo has accepted.
+fn agree(edit db: State) {
+  edit_talks(edit db, it => { _ = it.accept(event(:downstairs, :accepted)) })
+  db.put_agreement(bo_and_ann, sunday_for(:wednesday))
+}
+
 fn place(edit db: State, id: Str, unit: Unit, standing: Standing) {
   db.residents.put(id, Resident { unit, standing })
 }
@@ -145,7 +151,7 @@ test "nobody accepts or declines for another household" {
 
 test "an agreement changes only when both households have accepted" {
   rule = "both households have accepted"
-  expect broken_by("ann", db => db.put_agreement(bo_and_ann, sunday_for(:wednesday))) == ""
+  expect broken_by("ann", db => agree(edit db)) == ""
   expect broken_by("ann", db => db.put_agreement(bo_and_ann, sunday_for(:thursday))).contains(rule)
   expect broken_by(each("bo", "cy", "di", "manager"), db => {
     db.put_agreement(bo_and_ann, sunday_for(:wednesday))
@@ -192,4 +198,44 @@ test "the oldest step goes just when a history has 50" {
     == ""
   expect broken_by_declining(long, it => { _ = it.remove(0) }).contains(rule)
   expect broken_by_declining(long, it => it.insert(0, event(:upstairs, :proposed))).contains(rule)
+}
+
+test "a second acceptance has to save the terms, close the proposal and be recorded" {
+  rule = "what the history says"
+  expect broken_by("ann", db => {
+    edit_talks(edit db, it => { _ = it.accept(event(:downstairs, :accepted)) })
+  }).contains(rule)
+
+  expect broken_by("ann", db => db.put_agreement(bo_and_ann, sunday_for(:wednesday))).contains(rule)
+  expect broken_by("ann", db => {
+    db.put_agreement(bo_and_ann, sunday_for(:wednesday))
+    edit_talks(edit db, it => it.history.push(event(:downstairs, :agreed)))
+  }).contains(rule)
+
+  expect broken_by("ann", db => {
+    agree(edit db)
+    edit_talks(edit db, it => {
+      it.history[1] =
+        each(event(:downstairs, :declined), event(:downstairs, :agreed, sunday_for(:thursday)))
+    })
+  }).contains(rule)
+}
+
+// The proposal is Bo's, so he can withdraw it and Ann can decline it.
+test "a proposal that's declined, withdrawn or lapsed is gone, and no other step drops it" {
+  (id, side) = each(("bo", Side.upstairs), ("ann", Side.downstairs))
+  (step, is_dropped) = (each(Step.all), each(true, false))
+  broken = broken_by(id, db => edit_talks(edit db, it => {
+    it.history.push(event(side, step))
+    if is_dropped { it.proposal = none }
+  }))
+
+  is_fair = match (id, is_dropped) {
+    ("bo", true) => step is :withdrew | :lapsed
+    ("bo", false) => step is :accepted | :proposed
+    (_, true) => step is :declined | :lapsed
+    (_, false) => false
+  }
+
+  expect if is_fair { broken == "" } else { broken.contains("what the history says") }
 }

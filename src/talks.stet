@@ -82,6 +82,8 @@ pub fn Talks.has_just_asked(self, side: Side, now: Moment) -> Bool {
 pub spec fn Talks.has_added(self, event: Event, was: Talks) -> Bool {
   opaque
 
+  claim if result { identical(@history.last(), some(event)) }
+
   kept = if was.history.size < events_kept { was.history[..] } else { was.history[1..] }
   identical(@history, kept + [event])
 }

@@ -2,12 +2,13 @@
 // nobody agrees to terms that they haven't seen.
 import calls { Seen }
 import server/backend { Now, Tx, User }
+import ../share/pairs { Pair }
 import ../share/terms { Terms }
 import ./access { Link }
 import ./neighbors { Situation, marks_of }
 import ./nudges
 import ./state { State }
-import ./talks { Event, Note }
+import ./talks { Event, Note, Proposal }
 
 // allow(mass-assignment): What was seen is only compared.
 export mutation accept(user: User, edit db: State, edit tx: Tx, now: Now, seen: Seen<Situation>) {
@@ -78,12 +79,28 @@ fn open_terms(seen: Seen<Situation>) -> Terms {
   seen.value.open else fail calls.invalid("There's no proposal to answer.")
 }
 
-fn record_acceptance(edit db: State, edit tx: Tx, link: Link, event: Event) {
-  spec was = (old db).talks_between(link.pair)
-  claim if succeeds {
-    now = db.talks_between(link.pair)
-    now.has_added(if now.proposal is none { Event { ..event, step: :agreed } } else { event }, was)
+// If the other household had accepted the event's terms, they're now the agreement and nothing is
+// left open. Otherwise they're the open proposal, and the agreement is as it was.
+spec fn is_accepted(before: State, after: State, pair: Pair, event: Event) -> Bool {
+  (was, now) = (before.talks_between(pair), after.talks_between(pair))
+  Event { side, terms, note, .. } = event
+  if was.proposal is some(open) and open.terms == terms and open.accepted_by != side {
+    identical(after.agreement_between(pair), terms)
+      and after.agreements.has(pair.key())
+      and after.agreements.differs_only_at(before.agreements, pair.key())
+      and now.proposal is none
+      and now.has_added(Event { ..event, step: :agreed }, was)
+  } else {
+    identical(after.agreements, before.agreements)
+      and identical(now.proposal, some(Proposal { terms, accepted_by: side, note }))
+      and now.has_added(event, was)
   }
+}
+
+fn record_acceptance(edit db: State, edit tx: Tx, link: Link, event: Event) {
+  claim succeeds == is_offered(old db, link, event.terms)
+  claim if succeeds { is_accepted(old db, db, link.pair, event) }
+  claim if succeeds { db.talks.differs_only_at((old db).talks, link.pair.key()) }
 
   if not is_offered(db, link, event.terms) {
     fail calls.invalid("A trade can only use hours that the giving household has offered.")
