@@ -96,6 +96,14 @@ pub fn link_to(db: State, user: User, neighbor: Unit) -> Link {
     db.home_of(user.id) == result.member.unit and result.neighbor() == neighbor
   }
 
+  claim every pair: Pair {
+    every side: Side {
+      if db.is_neighbor_in(user.id, pair, side) and pair.unit(side.other()) == neighbor {
+        succeeds and result.pair == pair and result.side == side
+      }
+    }
+  }
+
   asker = member(db, user)
   side: Side = if neighbor < asker.unit { :upstairs } else { :downstairs }
   if link(db, asker, side) is some(found) and found.neighbor() == neighbor { return found }
@@ -103,6 +111,8 @@ pub fn link_to(db: State, user: User, neighbor: Unit) -> Link {
 }
 
 pub fn household_in(db: State, between: Link, side: Side) -> Household {
+  claim identical(result.marks, db.marks_in(between.pair.unit(side)))
+
   household(db, between.member, between.pair.unit(side)) else panic("both units have households")
 }
 

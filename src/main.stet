@@ -14,8 +14,9 @@ import server/private_rows
 import server/saved_state
 import ./access
 import ./people
+import ./progress  // so that its claims are proved
 import ./routes
-import ./secrecy  // so that its claim is proved
+import ./secrecy  // so that its claims are proved
 import ./state { database }
 
 // Only these can look inside a private row. Those in access.stet need a Member or a Link, which

@@ -15,6 +15,12 @@ import ./talks { Step }
 pub data Situation { neighbor: Unit, moved_in: Moment, agreed: Terms, open: Terms? }
 
 pub fn situation(db: State, link: Link) -> Situation {
+  claim result.neighbor == link.neighbor()
+  claim identical(result.agreed, db.agreement_between(link.pair))
+  claim if db.talks_between(link.pair).proposal is some(open) {
+    identical(result.open, some(open.terms))
+  }
+
   Situation {
     neighbor: link.neighbor(),
     moved_in: access.household_in(db, link, link.side.other()).moved_in,
@@ -68,6 +74,10 @@ fn neighbor(db: State, link: Link) -> Neighbor {
 }
 
 export query one(user: User, db: State, unit: Unit) -> Neighbor {
+  claim if access.link_to(db, user, unit) returns link {
+    succeeds and identical(result.situation, situation(db, link))
+  }
+
   neighbor(db, access.link_to(db, user, unit))
 }
 

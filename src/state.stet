@@ -6,7 +6,7 @@ import server/saved_state
 import server/store
 import ../share/marks { Marks }
 import ../share/pairs { Pair, pair_with }
-import ../share/terms { Terms }
+import ../share/terms { Side, Terms }
 import ../share/tower { Tower, Unit }
 import ./roles { Role }
 import ./rules
@@ -95,7 +95,23 @@ fn State.erase_pair(edit self, pair: Pair) {
 // Two households own their talks and their agreement together.
 pub fn owner_of(pair: Pair) -> Text { "{pair.upstairs}/{pair.downstairs}" }
 
-// These two are for claims, which may look inside any row.
+// Whether the user lives on this side of a pair in which both units have households.
+pub spec fn State.is_neighbor_in(self, user_id: Str, pair: Pair, side: Side) -> Bool {
+  @home_of(user_id) == pair.unit(side)
+    and @households.has(pair.upstairs)
+    and @households.has(pair.downstairs)
+}
+
+// Whether each of the pair offers all that these terms ask of it.
+pub spec fn State.offers(self, pair: Pair, terms: Terms) -> Bool {
+  terms.is_offered_by(@marks_in(pair.upstairs), @marks_in(pair.downstairs))
+}
+
+// These three are for claims, which may look inside any row.
+pub spec fn State.marks_in(self, unit: Unit) -> Marks {
+  contents(@households.row(unit))?.marks else Marks {}
+}
+
 pub spec fn State.talks_between(self, pair: Pair) -> Talks {
   contents(@talks.row(pair.key())) else Talks {}
 }

@@ -12,6 +12,17 @@ import ./talks { Event, Note, Proposal }
 
 // allow(mass-assignment): What was seen is only compared.
 export mutation accept(user: User, edit db: State, edit tx: Tx, now: Now, seen: Seen<Situation>) {
+  claim if link_as_seen(old db, user, seen) returns link and seen.value.open is some(terms) {
+    if (old db).talks_between(link.pair).proposal?.accepted_by == link.side {
+      succeeds and identical(db, old db)
+    } else if (old db).offers(link.pair, terms) {
+      event = Event { at: now, side: link.side, step: :accepted, terms }
+      succeeds and is_accepted(old db, db, link.pair, event)
+    } else {
+      fails
+    }
+  }
+
   link = link_as_seen(db, user, seen)
   terms = open_terms(seen)
   if access.talks_of(db, link).proposal?.accepted_by == link.side { return }
@@ -25,6 +36,12 @@ export mutation accept(user: User, edit db: State, edit tx: Tx, now: Now, seen: 
 
 // allow(mass-assignment): What was seen is only compared.
 export mutation decline(user: User, edit db: State, now: Now, seen: Seen<Situation>) {
+  claim if link_as_seen(old db, user, seen) returns link and seen.value.open is not none {
+    succeeds and db.talks_between(link.pair).proposal is none
+  }
+
+  claim identical(db.agreements, (old db).agreements)
+
   link = link_as_seen(db, user, seen)
   var ours = access.talks_of(db, link)
   ours.decline(link.side, open_terms(seen), now)
@@ -43,6 +60,12 @@ export mutation propose(
   terms: Terms,
   note: Note,
 ) {
+  claim if link_as_seen(old db, user, seen) returns link {
+    event = Event { at: now, side: link.side, step: :proposed, terms, note }
+    succeeds == (terms != seen.value.agreed and (old db).offers(link.pair, terms))
+      and (fails or is_accepted(old db, db, link.pair, event))
+  }
+
   link = link_as_seen(db, user, seen)
   if terms == seen.value.agreed {
     fail calls.invalid(
@@ -65,6 +88,11 @@ export mutation propose(
 
 fn link_as_seen(db: State, user: User, seen: Seen<Situation>) -> Link {
   claim if succeeds { db.home_of(user.id) == result.pair.unit(result.side) }
+  claim if access.link_to(db, user, seen.value.neighbor) returns link {
+    if identical(seen, Seen.of(neighbors.situation(db, link))) {
+      succeeds and identical(result, link)
+    }
+  }
 
   link = access.link_to(db, user, seen.value.neighbor)
   seen.check_unchanged(
@@ -98,7 +126,7 @@ spec fn is_accepted(before: State, after: State, pair: Pair, event: Event) -> Bo
 }
 
 fn record_acceptance(edit db: State, edit tx: Tx, link: Link, event: Event) {
-  claim succeeds == is_offered(old db, link, event.terms)
+  claim succeeds == (old db).offers(link.pair, event.terms)
   claim if succeeds { is_accepted(old db, db, link.pair, event) }
   claim if succeeds { db.talks.differs_only_at((old db).talks, link.pair.key()) }
 
@@ -122,7 +150,7 @@ fn record_acceptance(edit db: State, edit tx: Tx, link: Link, event: Event) {
 // Once a household stops offering an hour, no open proposal may use it.
 pub fn drop_if_not_offered(edit db: State, link: Link, now: Moment) {
   spec was = (old db).talks_between(link.pair)
-  claim if was.proposal is some(open) and not is_offered(old db, link, open.terms) {
+  claim if was.proposal is some(open) and not (old db).offers(link.pair, open.terms) {
     left = db.talks_between(link.pair)
     left.proposal is none
       and left.has_added(Event { at: now, side: link.side, step: :lapsed, terms: open.terms }, was)
@@ -139,5 +167,7 @@ pub fn drop_if_not_offered(edit db: State, link: Link, now: Moment) {
 }
 
 fn is_offered(db: State, link: Link, terms: Terms) -> Bool {
+  claim result == db.offers(link.pair, terms)
+
   terms.is_offered_by(marks_of(db, link, :upstairs), marks_of(db, link, :downstairs))
 }

@@ -1,0 +1,70 @@
+// Proofs that the trades go through, which nothing calls. The rules in state.stet would all be kept
+// by an app that refused everything. Each of these looks at a neighbor as the page does, sends back
+// what it was shown, and claims that the call succeeds and what it saves.
+import calls { Seen }
+import server/backend { Now, Tx, User }
+import ../share/pairs { Pair }
+import ../share/terms { Side, Terms }
+import ./neighbors
+import ./state { State }
+import ./talks { Note }
+import ./trades
+
+fn look(db: State, user: User, pair: Pair, side: Side) -> Seen<neighbors.Situation> {
+  Seen.of(neighbors.one(user, db, pair.unit(side.other())).situation)
+}
+
+pub fn second_acceptance_makes_the_agreement(
+  edit db: State,
+  edit tx: Tx,
+  user: User,
+  now: Now,
+  pair: Pair,
+  side: Side,
+) {
+  claim if (old db).is_neighbor_in(user.id, pair, side)
+      and (old db).talks_between(pair).proposal is some(open)
+      and open.accepted_by != side
+      and (old db).offers(pair, open.terms) {
+    succeeds
+      and db.agreement_between(pair) == open.terms
+      and db.talks_between(pair).proposal is none
+  }
+
+  trades.accept(user, edit db, edit tx, now, look(db, user, pair, side))
+}
+
+pub fn declined_proposal_is_gone(edit db: State, user: User, now: Now, pair: Pair, side: Side) {
+  claim if (old db).is_neighbor_in(user.id, pair, side)
+      and (old db).talks_between(pair).proposal is not none {
+    succeeds
+      and db.talks_between(pair).proposal is none
+      and identical(db.agreements, (old db).agreements)
+  }
+
+  trades.decline(user, edit db, now, look(db, user, pair, side))
+}
+
+pub fn offered_terms_can_be_proposed(
+  edit db: State,
+  edit tx: Tx,
+  user: User,
+  now: Now,
+  pair: Pair,
+  side: Side,
+  terms: Terms,
+  note: Note,
+) {
+  claim if (old db).is_neighbor_in(user.id, pair, side)
+      and (old db).offers(pair, terms)
+      and terms != (old db).agreement_between(pair) {
+    succeeds
+      and if db.talks_between(pair).proposal is some(made) {
+        made.terms == terms and made.accepted_by == side
+      } else {
+        db.agreement_between(pair) == terms
+      }
+  }
+
+  trades.propose(user, edit db, edit tx, now, look(db, user, pair, side), terms, note)
+}
