@@ -20,6 +20,13 @@ pub fn floor_of(unit: Unit) -> Int { unit / 100 }
 pub fn line_of(unit: Unit) -> Int { unit % 100 }
 
 pub fn Tower.has(self, unit: Unit) -> Bool {
+  // The rules and the code both ask this, so only this claim would notice a mistake in it.
+  claim every floor in 1..=99 {
+    every line in 1..=99 {
+      if unit == 100 * floor + line { result == (floor <= @floors and line <= @units_per_floor) }
+    }
+  }
+
   floor_of(unit) <= @floors and line_of(unit) <= @units_per_floor
 }
 

@@ -40,10 +40,25 @@ pub fn hours_after(hour: Hour, count: Size) -> Hour { (hour + count) % hours_in_
 // The hours from `from` o'clock up to `to` o'clock, on each of these days.
 pub fn hours_on(days: [Day], from: HourOfDay, to: Int) -> Set<Hour> {
   require to <= 24
+  claim every hour: Hour {
+    result.has(hour) == (days.has(day_of(hour)) and from <= time_of(hour) < to)
+  }
+
+  claim if days.size == 1 and from <= to { result.size == to - from }
 
   var hours = Set<Hour>()
-  for day in days {
-    for of_day in from..to { hours.add(day.at(of_day)) }
+  for done, day in days {
+    invariant if done <= 1 and from <= to { hours.size == done * (to - from) }
+    invariant if done == 0 { hours.size == 0 }
+
+    for of_day in from..to {
+      invariant if done == 0 { hours.size == of_day - from }
+      invariant if done == 0 {
+        every hour in hours { hour < day.at(from) + of_day - from }
+      }
+
+      hours.add(day.at(of_day))
+    }
   }
 
   hours

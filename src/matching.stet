@@ -6,6 +6,8 @@ import ../share/week { Day, Hour, day_of, hours_on, time_of }
 
 const longest_stretch = 3  // in hours
 
+type Length = Int where 1 <= it <= longest_stretch
+
 // How many stretches of each length are considered for each household.
 const choices = 3
 
@@ -22,10 +24,31 @@ pub fn suggest(upstairs: Marks, downstairs: Marks, passed: [Terms]) -> Terms? {
       and is_harmless(terms.for_downstairs, downstairs, upstairs)
   }
 
+  claim if passed.is_empty() and allow_a_trade(upstairs, downstairs) { result is not none }
+  claim never panics
+
   trades = possible_trades(welcome(upstairs, downstairs), welcome(downstairs, upstairs))
   trades
     .filter(terms => has_quiet(terms) and not passed.has(terms))
     .min_by(terms => -worth(terms.for_upstairs) - worth(terms.for_downstairs))
+}
+
+// Whether one household could have an hour of quiet, and the other an hour of quiet or of practice.
+pub spec fn allow_a_trade(a: Marks, b: Marks) -> Bool {
+  (could_have_quiet(a, b) and (could_have_quiet(b, a) or could_practice(b, a)))
+    or (could_have_quiet(b, a) and could_practice(a, b))
+}
+
+spec fn could_have_quiet(receiver: Marks, giver: Marks) -> Bool {
+  any hour in receiver.need_quiet { giver.can_keep_quiet.has(hour) }
+}
+
+spec fn could_practice(receiver: Marks, giver: Marks) -> Bool {
+  any hour in giver.noise_is_fine {
+    9 <= hour % 24 < 21
+      and not receiver.need_quiet.has(hour)
+      and not receiver.can_keep_quiet.has(hour)
+  }
 }
 
 // Nobody is paid in quiet that they didn't ask for, or told to practice when either household needs
@@ -41,6 +64,8 @@ spec fn is_harmless(share: Share, receiver: Marks, giver: Marks) -> Bool {
 // offers to keep quiet isn't one for practice, since they may have promised it to the other side.
 fn welcome(receiver: Marks, giver: Marks) -> Share {
   claim result.is_offered_by(giver) and is_harmless(result, receiver, giver)
+  claim if could_have_quiet(receiver, giver) { not result.quiet.is_empty() }
+  claim if could_practice(receiver, giver) { not result.practice.is_empty() }
 
   Share {
     quiet: receiver.need_quiet.intersection(giver.can_keep_quiet),
@@ -57,6 +82,13 @@ fn possible_trades(for_upstairs: Share, for_downstairs: Share) -> List<Terms> {
     for_upstairs.covers(terms.for_upstairs) and for_downstairs.covers(terms.for_downstairs)
   }
 
+  // The first trade swaps each household's best single hour, which is a quiet one if it has any.
+  claim if for_upstairs.size() > 0
+      and for_downstairs.size() > 0
+      and (for_upstairs.quiet.size > 0 or for_downstairs.quiet.size > 0) {
+    result.size > 0 and has_quiet(result[0])
+  }
+
   var trades = List<Terms>()
   for length in 1..=longest_stretch {
     downstairs_choices = best_stretches(for_downstairs, length)
@@ -71,23 +103,62 @@ fn possible_trades(for_upstairs: Share, for_downstairs: Share) -> List<Terms> {
 }
 
 // No two are on the same day, so that a trade which is declined isn't followed by its near twin.
-fn best_stretches(usable: Share, length: Int) -> List<Share> {
-  claim every stretch in result { usable.covers(stretch) }
+fn best_stretches(usable: Share, length: Length) -> List<Share> {
+  claim every stretch in result { usable.covers(stretch) and stretch.size() == length }
+  claim if length == 1 and usable.size() > 0 { result.size > 0 }
+  claim if length == 1 and usable.quiet.size > 0 { result[0].quiet.size > 0 }
 
-  var best = Day.all.filter_map(day => {
-    stretches_on(day, length)
-      .filter(stretch => usable.covers(stretch))
-      .min_by(stretch => -worth(stretch))
-  })
+  var best = Day.all.filter_map(day => best_on(day, usable, length))
+  prove if length == 1 and usable.quiet.size > 0 {
+    best_on(day_of(usable.quiet.key_at(0)), usable, length) is some(stretch) and worth(stretch) > 3
+  }
+
+  prove if length == 1 and usable.quiet.size > 0 {
+    any stretch in best { worth(stretch) > 3 }
+  }
 
   best.sort_by(stretch => -worth(stretch))
+  prove if length == 1 and usable.quiet.size > 0 {
+    any stretch in best { worth(stretch) > 3 }
+  }
+
+  prove every stretch in best { worth(stretch) <= worth(best[0]) }
   best.truncate(choices)
   best
 }
 
-fn stretches_on(day: Day, length: Int) -> List<Share> {
+fn best_on(day: Day, usable: Share, length: Length) -> Share? {
+  claim if result is some(stretch) { usable.covers(stretch) and stretch.size() == length }
+  claim every hour in usable.practice {
+    if length == 1 and day_of(hour) == day { result is not none }
+  }
+
+  claim every hour in usable.quiet {
+    if length == 1 and day_of(hour) == day { result is some(stretch) and stretch.quiet.size > 0 }
+  }
+
+  all = stretches_on(day, length)
+  prove every hour in usable.practice {
+    if length == 1 and day_of(hour) == day { usable.covers(all[2 * time_of(hour) + 1]) }
+  }
+
+  prove every hour in usable.quiet {
+    if length == 1 and day_of(hour) == day {
+      usable.covers(all[2 * time_of(hour)]) and worth(all[2 * time_of(hour)]) > 3
+    }
+  }
+
+  all.filter(stretch => usable.covers(stretch)).min_by(stretch => -worth(stretch))
+}
+
+fn stretches_on(day: Day, length: Length) -> List<Share> {
+  claim every stretch in result { stretch.size() == length }
+  claim if length == 1 { result.size == 48 and are_single_hours(result, day) }
+
   var all = List<Share>()
-  for from in 0..=24 - length {
+  for from in 0..25 - length {
+    invariant all.size == 2 * from and if length == 1 { are_single_hours(all, day) }
+
     hours = hours_on([day], from, from + length)
     all.push(Share { quiet: hours })
     all.push(Share { practice: hours })
@@ -96,12 +167,27 @@ fn stretches_on(day: Day, length: Int) -> List<Share> {
   all
 }
 
+// Whether these are the day's hours from midnight on, each as quiet and then as practice.
+spec fn are_single_hours(stretches: [Share], day: Day) -> Bool {
+  every of_day in 0..min(stretches.size / 2, 24) {
+    is_only(stretches[2 * of_day].quiet, day.at(of_day))
+      and is_only(stretches[2 * of_day + 1].practice, day.at(of_day))
+  }
+}
+
+spec fn is_only(hours: Set<Hour>, only: Hour) -> Bool {
+  hours.size == 1 and every hour in hours { hour == only }
+}
+
 // Two households that only swap practice hours haven't met anyone's need.
 fn has_quiet(terms: Terms) -> Bool {
   not terms.for_upstairs.quiet.is_empty() or not terms.for_downstairs.quiet.is_empty()
 }
 
 fn worth(share: Share) -> Int {
+  // Otherwise practice could crowd out the only quiet hours, and no trade would be suggested.
+  claim if share.size() == 1 { (result > 3) == (share.quiet.size > 0) }
+
   share.quiet.keys().sum(hour => quiet_worth(day_of(hour), time_of(hour)))
     + share.practice.keys().sum(hour => practice_worth(time_of(hour)))
 }

@@ -1,7 +1,7 @@
 // What a household sees of the ones above and below it.
 import server/backend { User }
 import ../share/marks { Marks }
-import ../share/pairs { pair_with }
+import ../share/pairs { Pair, pair_with }
 import ../share/terms { Side, Terms }
 import ../share/tower { Unit }
 import ./access { Link, Member }
@@ -19,7 +19,11 @@ pub fn situation(db: State, link: Link) -> Situation {
   claim identical(result.agreed, db.agreement_between(link.pair))
   claim if db.talks_between(link.pair).proposal is some(open) {
     identical(result.open, some(open.terms))
+  } else if result.open is some(suggested) {
+    db.offers(link.pair, suggested)
   }
+
+  claim if is_due_a_suggestion(db, link.pair) { result.open is not none }
 
   Situation {
     neighbor: link.neighbor(),
@@ -27,6 +31,16 @@ pub fn situation(db: State, link: Link) -> Situation {
     agreed: access.agreement_of(db, link),
     open: open_terms(db, link),
   }
+}
+
+// Whether the pair's hours allow a trade, and they have no proposal or agreement, and have passed
+// over none.
+pub spec fn is_due_a_suggestion(db: State, pair: Pair) -> Bool {
+  ours = db.talks_between(pair)
+  matching.allow_a_trade(db.marks_in(pair.upstairs), db.marks_in(pair.downstairs))
+    and ours.proposal is none
+    and ours.passed.is_empty()
+    and db.agreement_between(pair).is_empty()
 }
 
 // The terms that await an answer. The app only suggests some while there's no agreement.

@@ -14,6 +14,24 @@ fn look(db: State, user: User, pair: Pair, side: Side) -> Seen<neighbors.Situati
   Seen.of(neighbors.one(user, db, pair.unit(side.other())).situation)
 }
 
+pub fn suggestion_is_shown_and_can_be_accepted(
+  edit db: State,
+  edit tx: Tx,
+  user: User,
+  now: Now,
+  pair: Pair,
+  side: Side,
+) {
+  claim if (old db).is_neighbor_in(user.id, pair, side)
+      and neighbors.is_due_a_suggestion(old db, pair) {
+    succeeds
+      and db.talks_between(pair).proposal?.accepted_by == side
+      and identical(db.agreements, (old db).agreements)
+  }
+
+  trades.accept(user, edit db, edit tx, now, look(db, user, pair, side))
+}
+
 pub fn second_acceptance_makes_the_agreement(
   edit db: State,
   edit tx: Tx,
