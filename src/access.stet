@@ -33,6 +33,10 @@ pub fn member(db: State, user: User) -> Member {
 
 // The ids of the people who are waiting for this household to let them in.
 pub fn newcomers(db: State, member: Member) -> List<Text> {
+  claim every id in result {
+    db.residents.row(id) == Resident { unit: member.unit, standing: :assigned }
+  }
+
   db.residents.all_with_key(it => it.assigned, member.unit).keys()
 }
 
@@ -67,6 +71,8 @@ pub fn household(db: State, member: Member, unit: Unit) -> Household? {
 }
 
 pub fn ids_in(db: State, member: Member, unit: Unit) -> List<Text> {
+  claim every id in result { db.home_of(id) == unit }
+
   if not may_see(member, unit) { return [] }
   db.residents.all_with_key(it => it.settled, unit).keys()
 }

@@ -121,7 +121,7 @@ export query home(user: User, db: State) -> Home? {
   }
 }
 
-fn beyond(db: State, member: Member, our_side: Side) -> Beyond {
+pub fn beyond(db: State, member: Member, our_side: Side) -> Beyond {
   if access.link(db, member, our_side) is some(link) { return :lived_in(neighbor(db, link)) }
   pair = pair_with(member.unit, our_side) else return :no_unit
   unit = pair.unit(our_side.other())

@@ -2,6 +2,7 @@
 // here looks inside a household's hours or agreements.
 import calls { Edit, Seen }
 import server/backend { Now, Staff }
+import server/members { Members }
 import ../share/tower { Tower, Unit }
 import ./account
 import ./residents
@@ -16,23 +17,25 @@ pub data Applicant { key id: Text, name: Text, email: Text, asked_for: Unit? }
 
 pub data Directory { tower: Tower, occupants: List<Occupant>, applicants: List<Applicant> }
 
-export query directory(_: Staff) -> Directory {
-  db = database.state()
-  var found = Directory { tower: db.tower, occupants: [], applicants: [] }
-  for member in database.members().list().items {
-    if occupant(db, member.id) is some(person) {
-      found.occupants.push(person)
-    } else if not member.disabled {
-      found.applicants.push(Applicant {
-        id: member.id,
-        name: account.name_of(db, member.id),
-        email: member.name,
-        asked_for: db.residents.get(member.id)?.unit,
-      })
-    }
-  }
+export query directory(_: Staff) -> Directory { directory_of(database.state(), database.members()) }
 
-  found
+pub fn directory_of(db: State, accounts: Members) -> Directory {
+  everyone = accounts.list().items
+  Directory {
+    tower: db.tower,
+    occupants: everyone.filter_map(member => occupant(db, member.id)),
+    applicants: everyone.filter_map(member => applicant(db, member)),
+  }
+}
+
+fn applicant(db: State, member: members.Member) -> Applicant? {
+  if member.disabled or occupant(db, member.id) is not none { return none }
+  Applicant {
+    id: member.id,
+    name: account.name_of(db, member.id),
+    email: member.name,
+    asked_for: db.residents.get(member.id)?.unit,
+  }
 }
 
 fn occupant(db: State, id: Str) -> Occupant? {

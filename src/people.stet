@@ -5,7 +5,7 @@
 // Nothing here sets a password or an address, since whoever can do that can sign in as anyone, and
 // read what's private to them. People choose their own passwords, by a link that's mailed to them.
 import server/backend { After, Staff, Tx }
-import server/members
+import server/members { Members }
 import server/password_reset
 import ./account
 import ./account { UserName }
@@ -38,9 +38,13 @@ pub data Person {
 }
 
 export query list(staff: Staff) -> List<Person> {
-  database.members().list().items.map(member => Person {
+  list_of(database.state(), database.members(), staff)
+}
+
+pub fn list_of(db: State, accounts: Members, staff: Staff) -> List<Person> {
+  accounts.list().items.map(member => Person {
     id: member.id,
-    name: account.name_of(database.state(), member.id),
+    name: account.name_of(db, member.id),
     email: member.name,
     role: roles.with_rank(member.role),
     is_invited: member.invited,

@@ -1,6 +1,7 @@
 // What a resident does to get into their unit, and how a household lets a newcomer in.
 import calls
 import server/backend { User }
+import server/members { Members }
 import ../share/tower { Unit }
 import ./access
 import ./account
@@ -39,7 +40,10 @@ pub fn check_in_tower(db: State, unit: Unit) {
 pub data Newcomer { key id: Text, name: Text, email: Text }
 
 export query newcomers(user: User) -> List<Newcomer> {
-  (db, accounts) = (database.state(), database.members())
+  newcomers_of(database.state(), database.members(), user)
+}
+
+pub fn newcomers_of(db: State, accounts: Members, user: User) -> List<Newcomer> {
   access.newcomers(db, access.member(db, user)).map(id => Newcomer {
     id,
     name: account.name_of(db, id),

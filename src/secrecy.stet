@@ -1,44 +1,154 @@
-// A proof that agreements are secret, which nothing calls. It answers each query that reads talks
-// or agreements, replaces those of any pair that the user isn't in, and answers it again.
-import server/backend { User }
-import server/private_rows { Private }
-import ../share/terms { Terms }
+// Proofs that secrets are kept, which nothing calls. Each takes two worlds that differ only in one
+// secret, makes the same call in both, and claims that an outsider is told the same.
+import server/backend { Staff, User }
+import server/members { Members }
+import ../share/pairs { Pair }
+import ../share/terms { Side }
 import ../share/tower { Unit }
+import ./access { Member }
+import ./households
 import ./neighbors
+import ./office
+import ./people
+import ./residents
 import ./state { State }
-import ./talks { Talks }
+
+pub type Secret =
+  | trade(Pair)          // Their agreement, proposal and history, or that they have any.
+  | household(Unit)      // Its hours and introduction, and the trades that could reflect those.
+  | name(user_id: Text)  // What one person is called.
+
+spec fn Secret.covers_pair(self, key: (Unit, Unit)) -> Bool {
+  match self {
+    :trade(pair) => key == pair.key()
+    :household(unit) => key.0 == unit or key.1 == unit
+    :name(_) => false
+  }
+}
+
+spec fn differ_only_in(secret: Secret, a: State, b: State) -> Bool {
+  // A new table won't compile until it's listed here.
+  State { tower, names, residents, households, talks, agreements } = a
+  identical(tower, b.tower)
+    and identical(residents, b.residents)
+    and (every id: Text {
+      names.has(id) == b.names.has(id)
+        and (secret == :name(id) or identical(names.row(id), b.names.row(id)))
+    })
+    and (every unit: Unit {
+      households.has(unit) == b.households.has(unit)
+        and (secret == :household(unit) or identical(households.row(unit), b.households.row(unit)))
+    })
+    and (every key: (Unit, Unit) {
+      secret.covers_pair(key)
+        or (identical(talks.row(key), b.talks.row(key))
+          and identical(agreements.row(key), b.agreements.row(key)))
+    })
+}
+
+pub type Worlds { secret: Secret, a: State, b: State }
+  claim differ_only_in(@secret, @a, @b)
+
+// This doesn't call access.stet, or a mistake there would change the rule along with the code.
+spec fn Worlds.is_kept_from(self, user: User) -> Bool {
+  home = @a.home_of(user.id)
+  match @secret {
+    :trade(pair) => home != pair.upstairs and home != pair.downstairs
+    :household(unit) => not is_near(home, unit)
+    :name(id) => id != user.id and match @a.residents.row(id) {
+      some(named) if named.standing is :settled => not is_near(home, named.unit)
+      some(named) if named.standing is :assigned => home != named.unit
+      else => true
+    }
+  }
+}
+
+spec fn is_near(home: Unit?, unit: Unit) -> Bool {
+  home is some(own) and (own == unit or own == unit + 100 or own == unit - 100)
+}
+
+// The office's own routes may show names, and nothing else, wherever the manager lives.
+spec fn Worlds.is_kept_from_office(self) -> Bool { @secret is not :name(_) }
 
 // A refusal could give a secret away too, so it's compared as a reply is.
 type Outcome<T, E> = replied(T) | refused(E)
 
-fn outcome<T, E>(query: fn() -> T fails E) -> Outcome<T, E> {
-  :replied(query() catch refusal { return :refused(refusal) })
+fn outcome<T, E>(call: fn() -> T fails E) -> Outcome<T, E> {
+  :replied(call() catch refusal { return :refused(refusal) })
 }
 
-pub fn other_pairs_make_no_difference(
-  edit db: State,
-  user: User,
-  asked: Unit,
-  pair: (Unit, Unit),
-  take other_talks: Private<Talks>,
-  take other_agreement: Private<Terms>,
-) -> ProofOnly<Bool> fails nothing {
+// ## Queries
+
+fn Worlds.answer_alike<T, E>(self, query: fn(State) -> T fails E) -> ProofOnly<Bool> {
+  (first, second) = (outcome(() => query(@a)), outcome(() => query(@b)))
+  proof_only(identical(first, second))
+}
+
+pub fn me(worlds: Worlds, user: User) -> ProofOnly<Bool> fails nothing {
+  proved require worlds.is_kept_from(user)
   claim result
 
-  if db.home_of(user.id) is some(unit) and (unit == pair.0 or unit == pair.1) {
-    return proof_only(true)
+  worlds.answer_alike(db => residents.me(user, db))
+}
+
+pub fn newcomers(worlds: Worlds, accounts: Members, user: User) -> ProofOnly<Bool> fails nothing {
+  proved require worlds.is_kept_from(user)
+  claim result
+
+  worlds.answer_alike(db => residents.newcomers_of(db, accounts, user))
+}
+
+pub fn profile(worlds: Worlds, user: User) -> ProofOnly<Bool> fails nothing {
+  proved require worlds.is_kept_from(user)
+  claim result
+
+  worlds.answer_alike(db => households.profile(user, db))
+}
+
+pub fn one(worlds: Worlds, user: User, unit: Unit) -> ProofOnly<Bool> fails nothing {
+  proved require worlds.is_kept_from(user)
+  claim result
+
+  worlds.answer_alike(db => neighbors.one(user, db, unit))
+}
+
+pub fn history(worlds: Worlds, user: User, unit: Unit) -> ProofOnly<Bool> fails nothing {
+  proved require worlds.is_kept_from(user)
+  claim result
+
+  worlds.answer_alike(db => neighbors.history(user, db, unit))
+}
+
+pub fn home(worlds: Worlds, user: User) -> ProofOnly<Bool> fails nothing {
+  proved require worlds.is_kept_from(user)
+  claim result
+
+  if outcome(() => access.member(worlds.a, user)) is :replied(member) {
+    proof beyond_is_alike(worlds, user, member, :upstairs)
+    proof beyond_is_alike(worlds, user, member, :downstairs)
   }
 
-  home = outcome(() => neighbors.home(user, db))
-  one = outcome(() => neighbors.one(user, db, asked))
-  history = outcome(() => neighbors.history(user, db, asked))
+  worlds.answer_alike(db => neighbors.home(user, db))
+}
 
-  db.talks.put(pair, other_talks)
-  db.agreements.put(pair, other_agreement)
-  home_after = outcome(() => neighbors.home(user, db))
-  one_after = outcome(() => neighbors.one(user, db, asked))
-  history_after = outcome(() => neighbors.history(user, db, asked))
-  proof_only(
-    identical(home, home_after) and identical(one, one_after) and identical(history, history_after)
-  )
+proof fn beyond_is_alike(worlds: Worlds, user: User, member: Member, side: Side) {
+  require worlds.is_kept_from(user) and worlds.a.home_of(user.id) == member.unit
+  claim if neighbors.beyond(worlds.a, member, side) returns first
+      and neighbors.beyond(worlds.b, member, side) returns second {
+    identical(first, second)
+  }
+}
+
+pub fn directory(worlds: Worlds, accounts: Members) -> ProofOnly<Bool> fails nothing {
+  proved require worlds.is_kept_from_office()
+  claim result
+
+  worlds.answer_alike(db => office.directory_of(db, accounts))
+}
+
+pub fn list(worlds: Worlds, accounts: Members, staff: Staff) -> ProofOnly<Bool> fails nothing {
+  proved require worlds.is_kept_from_office()
+  claim result
+
+  worlds.answer_alike(db => people.list_of(db, accounts, staff))
 }
