@@ -1,17 +1,20 @@
 // Proofs that secrets are kept, which nothing calls. Each takes two worlds that differ only in one
 // secret, makes the same call in both, and claims that an outsider is told the same.
-import server/backend { Staff, User }
+import calls { Edit, Seen }
+import server/backend { Now, Staff, Tx, User }
 import server/members { Members }
 import ../share/pairs { Pair }
-import ../share/terms { Side }
-import ../share/tower { Unit }
+import ../share/terms { Side, Terms }
+import ../share/tower { Tower, Unit }
 import ./access { Member }
-import ./households
-import ./neighbors
-import ./office
+import ./households { Profile }
+import ./neighbors { Situation }
+import ./office { Occupant }
 import ./people
 import ./residents
 import ./state { State }
+import ./talks { Note }
+import ./trades
 
 pub type Secret =
   | trade(Pair)          // Their agreement, proposal and history, or that they have any.
@@ -151,4 +154,144 @@ pub fn list(worlds: Worlds, accounts: Members, staff: Staff) -> ProofOnly<Bool> 
   claim result
 
   worlds.answer_alike(db => people.list_of(db, accounts, staff))
+}
+
+// ## Mutations
+
+// Whoever makes the call, the worlds still differ only in the secret afterward. So no mutation
+// copies it to where an outsider could find it, and the proofs hold for any series of calls.
+fn Worlds.act_alike<T, E>(
+  self,
+  is_outsider: ProofOnly<Bool>,
+  mutation: fn(edit State) -> T fails E,
+) -> ProofOnly<Bool> {
+  (first, a) = changed(@a, mutation)
+  (second, b) = changed(@b, mutation)
+  proof_only(differ_only_in(@secret, a, b) and if is_outsider { identical(first, second) })
+}
+
+// As in the store, a refusal saves nothing.
+fn changed<T, E>(db: State, mutation: fn(edit State) -> T fails E) -> (Outcome<T, E>, State) {
+  var draft = copy db
+  reply = mutation(edit draft) catch refusal { return (:refused(refusal), copy db) }
+  (:replied(reply), draft)
+}
+
+pub fn ask_for(worlds: Worlds, user: User, unit: Unit) -> ProofOnly<Bool> fails nothing {
+  claim result
+
+  worlds.act_alike(
+    proof_only(worlds.is_kept_from(user)),
+    db => residents.ask_for(user, edit db, unit),
+  )
+}
+
+pub fn let_in(worlds: Worlds, user: User, id: Text) -> ProofOnly<Bool> fails nothing {
+  claim result
+
+  worlds.act_alike(proof_only(worlds.is_kept_from(user)), db => residents.let_in(user, edit db, id))
+}
+
+pub fn turn_away(worlds: Worlds, user: User, id: Text) -> ProofOnly<Bool> fails nothing {
+  claim result
+
+  worlds.act_alike(
+    proof_only(worlds.is_kept_from(user)),
+    db => residents.turn_away(user, edit db, id),
+  )
+}
+
+pub fn save(worlds: Worlds, user: User, now: Now, change: Edit<Profile>) -> ProofOnly<Bool>
+    fails nothing {
+  claim result
+
+  worlds.act_alike(
+    proof_only(worlds.is_kept_from(user)),
+    db => households.save(user, edit db, now, change),
+  )
+}
+
+pub fn accept(worlds: Worlds, user: User, now: Now, seen: Seen<Situation>) -> ProofOnly<Bool>
+    fails nothing {
+  claim result
+
+  is_alike = worlds.act_alike(
+    proof_only(worlds.is_kept_from(user)),
+    db => trades.accept_in(edit db, user, now, seen),
+  )
+
+  prove is_alike by { cases worlds.secret }
+  is_alike
+}
+
+pub fn decline(worlds: Worlds, user: User, now: Now, seen: Seen<Situation>) -> ProofOnly<Bool>
+    fails nothing {
+  claim result
+
+  worlds.act_alike(
+    proof_only(worlds.is_kept_from(user)),
+    db => trades.decline(user, edit db, now, seen),
+  )
+}
+
+pub fn propose(
+  worlds: Worlds,
+  user: User,
+  now: Now,
+  seen: Seen<Situation>,
+  terms: Terms,
+  note: Note,
+) -> ProofOnly<Bool> fails nothing {
+  claim result
+
+  is_alike = worlds.act_alike(
+    proof_only(worlds.is_kept_from(user)),
+    db => trades.propose_in(edit db, user, now, seen, terms, note),
+  )
+
+  prove is_alike by { cases worlds.secret }
+  is_alike
+}
+
+pub fn set_tower(worlds: Worlds, staff: Staff, change: Edit<Tower>) -> ProofOnly<Bool>
+    fails nothing {
+  claim result
+
+  // It walks the households, and finds the same units in both worlds.
+  (a_units, b_units) = (worlds.a.households.all().keys(), worlds.b.households.all().keys())
+  proof same_members_sorted(a_units, b_units, (x, y) => x < y)
+  worlds.act_alike(
+    proof_only(worlds.is_kept_from_office()),
+    db => office.set_tower(staff, edit db, change),
+  )
+}
+
+pub fn assign(worlds: Worlds, staff: Staff, now: Now, id: Text, unit: Unit) -> ProofOnly<Bool>
+    fails nothing {
+  claim result
+
+  worlds.act_alike(
+    proof_only(worlds.is_kept_from_office()),
+    db => office.assign(staff, edit db, now, id, unit),
+  )
+}
+
+pub fn move_out(worlds: Worlds, staff: Staff, seen: Seen<Occupant>) -> ProofOnly<Bool>
+    fails nothing {
+  // A manager who saw another name is asked to look again, so a name can make a difference here.
+  proved require worlds.is_kept_from_office()
+  claim result
+
+  worlds.act_alike(proof_only(true), db => office.move_out(staff, edit db, seen))
+}
+
+pub fn withdraw(worlds: Worlds, staff: Staff, tx: Tx, id: Text) -> ProofOnly<Bool> fails nothing {
+  claim result
+
+  worlds.act_alike(proof_only(worlds.is_kept_from_office()), db => {
+    var draft_tx = copy tx
+
+    // allow(lost-edit): Only the reply and the State are compared.
+    people.withdraw(staff, edit db, edit draft_tx, id)
+  })
 }

@@ -12,6 +12,12 @@ import ./talks { Event, Note, Proposal }
 
 // allow(mass-assignment): What was seen is only compared.
 export mutation accept(user: User, edit db: State, edit tx: Tx, now: Now, seen: Seen<Situation>) {
+  nudges.add(edit tx, accept_in(edit db, user, now, seen))
+}
+
+// This and `propose_in` return the ids of the residents to mail, which lets secrecy.stet cover that
+// too. So keep the two mutations' logic here.
+pub fn accept_in(edit db: State, user: User, now: Now, seen: Seen<Situation>) -> List<Text> {
   claim if link_as_seen(old db, user, seen) returns link and seen.value.open is some(terms) {
     if (old db).talks_between(link.pair).proposal?.accepted_by == link.side {
       succeeds and identical(db, old db)
@@ -25,13 +31,8 @@ export mutation accept(user: User, edit db: State, edit tx: Tx, now: Now, seen: 
 
   link = link_as_seen(db, user, seen)
   terms = open_terms(seen)
-  if access.talks_of(db, link).proposal?.accepted_by == link.side { return }
-  record_acceptance(edit db, edit tx, link, Event {
-    at: now,
-    side: link.side,
-    step: :accepted,
-    terms,
-  })
+  if access.talks_of(db, link).proposal?.accepted_by == link.side { return [] }
+  record_acceptance(edit db, link, Event { at: now, side: link.side, step: :accepted, terms })
 }
 
 // allow(mass-assignment): What was seen is only compared.
@@ -60,6 +61,17 @@ export mutation propose(
   terms: Terms,
   note: Note,
 ) {
+  nudges.add(edit tx, propose_in(edit db, user, now, seen, terms, note))
+}
+
+pub fn propose_in(
+  edit db: State,
+  user: User,
+  now: Now,
+  seen: Seen<Situation>,
+  terms: Terms,
+  note: Note,
+) -> List<Text> {
   claim if link_as_seen(old db, user, seen) returns link {
     event = Event { at: now, side: link.side, step: :proposed, terms, note }
     succeeds == (terms != seen.value.agreed and (old db).offers(link.pair, terms))
@@ -67,27 +79,22 @@ export mutation propose(
   }
 
   link = link_as_seen(db, user, seen)
-  if terms == seen.value.agreed {
-    fail calls.invalid(
-      if terms.is_empty() {
-        "Choose some hours first."
-      } else {
-        "That's what you've already agreed."
-      }
-    )
-  }
+  check_is_change(terms, seen.value.agreed)
+  record_acceptance(edit db, link, Event { at: now, side: link.side, step: :proposed, terms, note })
+}
 
-  record_acceptance(edit db, edit tx, link, Event {
-    at: now,
-    side: link.side,
-    step: :proposed,
-    terms,
-    note,
-  })
+fn check_is_change(terms: Terms, agreed: Terms) {
+  claim fails == (terms == agreed)
+
+  if terms != agreed { return }
+  fail calls.invalid(
+    if terms.is_empty() { "Choose some hours first." } else { "That's what you've already agreed." }
+  )
 }
 
 fn link_as_seen(db: State, user: User, seen: Seen<Situation>) -> Link {
   claim if succeeds { db.home_of(user.id) == result.pair.unit(result.side) }
+  claim if succeeds { seen.value == neighbors.situation(db, result) }
   claim if access.link_to(db, user, seen.value.neighbor) returns link {
     if identical(seen, Seen.of(neighbors.situation(db, link))) {
       succeeds and identical(result, link)
@@ -110,6 +117,8 @@ fn open_terms(seen: Seen<Situation>) -> Terms {
 // If the other household had accepted the event's terms, they're now the agreement and nothing is
 // left open. Otherwise they're the open proposal, and the agreement is as it was.
 spec fn is_accepted(before: State, after: State, pair: Pair, event: Event) -> Bool {
+  opaque
+
   (was, now) = (before.talks_between(pair), after.talks_between(pair))
   Event { side, terms, note, .. } = event
   if was.proposal is some(open) and open.terms == terms and open.accepted_by != side {
@@ -125,7 +134,8 @@ spec fn is_accepted(before: State, after: State, pair: Pair, event: Event) -> Bo
   }
 }
 
-fn record_acceptance(edit db: State, edit tx: Tx, link: Link, event: Event) {
+// Returns the ids of the residents to mail.
+fn record_acceptance(edit db: State, link: Link, event: Event) -> List<Text> {
   claim succeeds == (old db).offers(link.pair, event.terms)
   claim if succeeds { is_accepted(old db, db, link.pair, event) }
   claim if succeeds { db.talks.differs_only_at((old db).talks, link.pair.key()) }
@@ -135,16 +145,21 @@ fn record_acceptance(edit db: State, edit tx: Tx, link: Link, event: Event) {
   }
 
   var ours = access.talks_of(db, link)
-  if not ours.has_just_asked(link.side, event.at) {
-    nudges.add(edit tx, access.ids_in(db, link.member, link.neighbor()))
-  }
-
+  to_mail = residents_to_mail(db, link, event.at)
   if ours.accept(event) {
     ours.pass_over(access.agreement_of(db, link))
     db.put_agreement(link.pair, event.terms)
   }
 
   db.put_talks(link.pair, ours)
+  to_mail
+}
+
+fn residents_to_mail(db: State, link: Link, now: Moment) -> List<Text> {
+  claim every id in result { db.home_of(id) == link.neighbor() }
+
+  if access.talks_of(db, link).has_just_asked(link.side, now) { return [] }
+  access.ids_in(db, link.member, link.neighbor())
 }
 
 // Once a household stops offering an hour, no open proposal may use it.
