@@ -1,14 +1,16 @@
 import calls { Edit }
 import server/access_test { Customer }
-import server/scenarios { anonymous }
+import server/scenarios { TestClient, anonymous, checkpoint }
 import server/two_worlds
 import ../share/tower { Unit }
-import ./account { joined, signed_in }
+import ./account { joined, mailed_code, signed_in }
 import ./households { Profile, set_marks }
 import ./main { play }
 import ./matching { pianists, sleepers, sunday_for }
+import ./neighbors
 import ./office { as_listed, housemate, moved_in }
 import ./people { invited }
+import ./reset
 import ./residents
 import ./trades { accepts, bo_and_ann, declines, proposes, sees }
 
@@ -22,7 +24,7 @@ test "each route keeps users apart" with scenarios {
   ])
 }
 
-// Each of the next three plays a scene twice, changing only a secret, and fails if any route then
+// Each of the next four plays a scene twice, changing only a secret, and fails if any route then
 // sends an outsider something different.
 test "only a manager can tell what a resident's email address is" with scenarios {
   set_time_limit(5m)
@@ -38,19 +40,42 @@ test "only a manager can tell what a resident's email address is" with scenarios
   })
 }
 
+test "only the household that someone is waiting to join is shown their address" with scenarios {
+  set_time_limit(5m)
+  two_worlds.run(play, worlds => {
+    (ann, above, also_waiting) = (moved_in("ann", 1203), moved_in("bo", 1303), moved_in("cy", 1203))
+    (asking, admin) = (joined("ed"), signed_in("admin"))
+    outsiders = [above, also_waiting, copy asking]
+    _ = worlds.secretly_either(
+      owner: ann,
+      outsiders,
+      () => admin.post_call(Server.people.invite("Di", "di@example.com", :resident)),
+      () => admin.post_call(Server.people.invite("Di", "dee@example.com", :resident)),
+    )
+
+    queue = admin.send(Server.office.directory()).applicants
+    di = queue.first_where(it => it.name == "Di") else panic("Di was invited")
+    _ = admin.send(Server.office.assign(di.id, 1203))
+    asking.send(Server.residents.ask_for(1203))
+    reset_passwords(outsiders, housemates_of: ann)
+  })
+}
+
 test "nobody else can tell that two households have an agreement" with scenarios {
   set_time_limit(5m)
   two_worlds.run(play, worlds => {
     (bo, ann) = bo_and_ann()
     (below, waiting, admin) = (moved_in("cy", 1103), moved_in("di", 1203), signed_in("admin"))
     set_marks(below, pianists())
-    _ = worlds.secretly(owner: ann, outsiders: [copy below, waiting, copy admin], () => {
+    outsiders = [copy below, waiting, copy admin]
+    _ = worlds.secretly(owner: ann, outsiders, () => {
       proposes(bo, 1203, sunday_for(:thursday), "Between us")
       ann.post_call(Server.trades.accept(sees(ann, 1303)))
     })
 
     declines(below, 1203)
     accepts(below, 1203)
+    reset_passwords(outsiders, housemates_of: ann)
     admin.send(Server.office.move_out(as_listed("di")))
     admin.send(Server.residents.ask_for(1203))
   })
@@ -65,12 +90,22 @@ test "nobody but its vertical neighbors can tell what a household has marked" wi
     blank = ann.send(Server.households.profile())
     change = Edit.of(blank, Profile { introduction: "We sleep late.", marks: sleepers() })
     admin = signed_in("admin")
-    _ = worlds.secretly(owner: ann, outsiders: [beside, further, copy admin], () => {
-      ann.post_call(Server.households.save(change))
-    })
-
+    outsiders = [beside, further, copy admin]
+    _ = worlds.secretly(owner: ann, outsiders, () => ann.post_call(Server.households.save(change)))
+    reset_passwords(outsiders, housemates_of: ann)
     admin.send(Server.residents.ask_for(1203))
   })
+}
+
+// Each outsider uses a real link, for someone who is in on the secret. Resetting their own password
+// would sign them out, and they'd then be refused everything in both worlds.
+fn reset_passwords(outsiders: [TestClient], housemates_of: TestClient) {
+  for i, outsider in outsiders {
+    _ = housemate("forgetful{i}", housemates_of)
+    since = checkpoint()
+    outsider.send(Server.reset.send_link("forgetful{i}@example.com"))
+    outsider.send(Server.reset.set_password(mailed_code("forgetful{i}", since), "another-password"))
+  }
 }
 
 // List what a lower role may use after `except`, so that a route that's added later is refused too.
@@ -94,6 +129,11 @@ fn set_up_users(name: Str) -> Customer {
   set_marks(above, pianists())
   set_marks(user, sleepers())
   declines(user, unit + 100)
+
+  // The test only tries a leaver on what has worked for them before they leave.
+  _ = housemate("guest-{name}", leaver)
+  _ = leaver.send(Server.neighbors.history(unit + 100))
+  declines(leaver, unit + 100)
   proposes(above, unit, sunday_for(:wednesday), "From {name}")
   Customer {
     people: [user, above],

@@ -44,6 +44,14 @@ export query newcomers(user: User) -> List<Newcomer> {
 }
 
 pub fn newcomers_of(db: State, accounts: Members, user: User) -> List<Newcomer> {
+  claim if succeeds {
+    every shown in result {
+      db.residents.row(shown.id) is some(waiting)
+        and waiting.standing is :assigned
+        and db.home_of(user.id) == waiting.unit
+    }
+  }
+
   access.newcomers(db, access.member(db, user)).map(id => Newcomer {
     id,
     name: account.name_of(db, id),
