@@ -10,7 +10,7 @@ Who may do what:
 - A visitor can only join and sign in. Someone who has no unit yet can only tell the office where they live.
 - Only a manager assigns a resident to a unit, moves them out, or changes the tower. Nobody lives in two units, or in one that the tower doesn't have.
 - Nobody joins a household unless a manager has assigned them to its unit and one of its members has let them in. So a manager can't get in to read its agreements.
-- Only a household's own members change its hours, and any of them can answer for it.
+- Only a household's own members change its hours or its introduction, and any of them can answer for it.
 
 Trades:
 - A proposal joins only two units that are directly above and below each other.

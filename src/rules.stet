@@ -32,11 +32,12 @@ pub fn joins_only_if_let_in(before: State, after: State, user_id: Str) -> Bool {
   })
 }
 
-// A manager starts a household, so it has to start with no hours marked.
+// A manager starts a household, so it has to start with no hours marked and no introduction.
 pub fn only_members_edit(before: State, after: State, user_id: Str) -> Bool {
   after.households.all_changes(before.households, (unit, was, now) => {
     stored = now else return true
-    if was is none { opened(stored).marks.is_empty() } else { before.home_of(user_id) == unit }
+    if was is not none { return before.home_of(user_id) == unit }
+    opened(stored).marks.is_empty() and opened(stored).introduction.is_empty()
   })
 }
 

@@ -77,6 +77,22 @@ pub fn State.residence_of(self, user_id: Str) -> Resident? {
 
 pub fn State.member_count(self, unit: Unit) -> Int { @residents.count_by(it => it.settled, unit) }
 
+// A member who was left behind by their household would be part of the next one in that unit.
+spec fn State.has_members(self) -> Bool {
+  (every id: Text {
+    if @residents.row(id) is some(member) and member.standing is :settled {
+      @households.has(member.unit)
+    }
+  })
+    and (every unit: Unit {
+      if @households.has(unit) {
+        any id: Text { @residents.row(id) == Resident { unit, standing: :settled } }
+      }
+    })
+}
+
+pub proof fn new_state_has_members() { claim State {}.has_members() }
+
 pub fn State.put_household(edit self, unit: Unit, take household: Household) {
   @households.put(unit, Private("{unit}", household))
 }
@@ -157,7 +173,9 @@ pub State is saved_state.Stored {
     is_manager = tx.role >= Role.manager.rank()
 
     only_own_name = names.all_changes(before.names, (id, _, _) => id == tx.user_id)
-    tx.guard_rule("only a manager can set someone else's name", is_manager or only_own_name)
+    kept_names =
+      tx.keeps_rule("only a manager can set someone else's name", is_manager or only_own_name)
+    proved require kept_names
 
     kept_tower =
       tx.keeps_rule("only a manager changes the tower", is_manager or tower == before.tower)
@@ -216,6 +234,11 @@ pub State is saved_state.Stored {
       rules.steps_take_effect(before, after),
     )
     proved require kept_effect
+
+    // `invariants` checks this one, so that a release also tests the rows that it starts with.
+    if not tx.skips_proof {
+      proved require if before.has_members() { after.has_members() }
+    }
   }
 
   // These are true of all the rows, and a new release tests them on the rows that it starts with.

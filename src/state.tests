@@ -114,7 +114,7 @@ test "only a household's own members change its hours" {
     .contains("change its hours")
   expect broken_by("manager", db => {
     place(edit db, "ed", 501, :settled)
-    db.put_household(501, marked)
+    db.put_household(501, each(marked, Household { ..with_marks(Marks {}), introduction: "Hi" }))
   }).contains("change its hours")
 }
 
