@@ -1,6 +1,8 @@
 import server/scenarios { Checkpoint, checkpoint, last_as_reply, wait }
+import ../share/week { hours_on }
+import ./households { set_marks }
 import ./main { play }
-import ./matching { sunday_for }
+import ./matching { sleepers, sunday_for }
 import ./office { housemate }
 import ./trades { accepts, bo_and_ann, declines, proposes }
 
@@ -40,5 +42,39 @@ test "a household that keeps proposing doesn't flood its neighbor" with scenario
     declines(ann, 1303)
     proposes(bo, 1203, sunday_for(:wednesday))
     expect mails_to("ann", since) == 3
+  })
+}
+
+test "a revision isn't mailed within a day of the mail about the agreement" with scenarios {
+  play(() => {
+    (bo, ann) = bo_and_ann()
+    accepts(ann, 1303)
+    since = checkpoint()
+    accepts(bo, 1203)
+    expect mails_to("ann", since) == 1
+    proposes(bo, 1203, sunday_for(:thursday))
+    expect mails_to("ann", since) == 1
+  })
+}
+
+test "the day is counted from the last mail, and not from the last proposal" with scenarios {
+  play(() => {
+    ((bo, _), since) = (bo_and_ann(), checkpoint())
+    for expected in [1, 1, 2] {
+      proposes(bo, 1203, sunday_for(:thursday))
+      expect mails_to("ann", since) == expected
+      wait(13h)
+    }
+  })
+}
+
+test "a change of hours that makes a proposal lapse isn't an answer" with scenarios {
+  play(() => {
+    ((bo, ann), since) = (bo_and_ann(), checkpoint())
+    proposes(bo, 1203, sunday_for(:thursday))
+    expect mails_to("ann", since) == 1
+    set_marks(ann, sleepers().removing(:noise_is_fine, hours_on([:thursday], 0, 24)))
+    proposes(bo, 1203, sunday_for(:wednesday))
+    expect mails_to("ann", since) == 1
   })
 }

@@ -6,7 +6,7 @@ import server/members { Members }
 import ../share/pairs { Pair }
 import ../share/terms { Side, Terms }
 import ../share/tower { Tower, Unit }
-import ./access { Member }
+import ./access { Link, Member }
 import ./households { Profile }
 import ./neighbors { Situation }
 import ./office { Occupant }
@@ -211,17 +211,26 @@ pub fn save(worlds: Worlds, user: User, now: Now, change: Edit<Profile>) -> Proo
   )
 }
 
+// This and `propose` spell out `act_alike`, since their proofs need steps.
 pub fn accept(worlds: Worlds, user: User, now: Now, seen: Seen<Situation>) -> ProofOnly<Bool>
     fails nothing {
   claim result
 
-  is_alike = worlds.act_alike(
-    proof_only(worlds.is_kept_from(user)),
-    db => trades.accept_in(edit db, user, now, seen),
-  )
+  (first, a) = changed(worlds.a, db => trades.accept_in(edit db, user, now, seen))
+  (second, b) = changed(worlds.b, db => trades.accept_in(edit db, user, now, seen))
+  prove if worlds.is_kept_from(user) { identical(first, second) }
+  if outcome(() => access.link_to(worlds.a, user, seen.value.neighbor)) is :replied(link) {
+    prove worlds.secret.covers_pair(link.pair.key())
+      or (first is :refused(_)) == (second is :refused(_))
+    prove differ_only_in(worlds.secret, a, b)
+  } else {
+    prove identical(a, worlds.a) and identical(b, worlds.b)
+  }
 
-  prove is_alike by { cases worlds.secret }
-  is_alike
+  proof_only(
+    differ_only_in(worlds.secret, a, b)
+      and if worlds.is_kept_from(user) { identical(first, second) }
+  )
 }
 
 pub fn decline(worlds: Worlds, user: User, now: Now, seen: Seen<Situation>) -> ProofOnly<Bool>
@@ -244,13 +253,29 @@ pub fn propose(
 ) -> ProofOnly<Bool> fails nothing {
   claim result
 
-  is_alike = worlds.act_alike(
-    proof_only(worlds.is_kept_from(user)),
-    db => trades.propose_in(edit db, user, now, seen, terms, note),
-  )
+  (first, a) = changed(worlds.a, db => trades.propose_in(edit db, user, now, seen, terms, note))
+  (second, b) = changed(worlds.b, db => trades.propose_in(edit db, user, now, seen, terms, note))
+  prove if worlds.is_kept_from(user) { identical(first, second) }
+  if outcome(() => access.link_to(worlds.a, user, seen.value.neighbor)) is :replied(link) {
+    prove worlds.secret.covers_pair(link.pair.key())
+      or (first is :refused(_)) == (second is :refused(_))
+    prove differ_only_in(worlds.secret, a, b)
+  } else {
+    prove identical(a, worlds.a) and identical(b, worlds.b)
+  }
 
-  prove is_alike by { cases worlds.secret }
-  is_alike
+  proof_only(
+    differ_only_in(worlds.secret, a, b)
+      and if worlds.is_kept_from(user) { identical(first, second) }
+  )
+}
+
+// Who is mailed about an outsider's own step.
+pub fn mail(worlds: Worlds, user: User, link: Link) -> ProofOnly<Bool> fails nothing {
+  proved require worlds.is_kept_from(user) and worlds.a.home_of(user.id) == link.member.unit
+  claim result
+
+  worlds.answer_alike(db => trades.residents_to_mail(db, link))
 }
 
 pub fn set_tower(worlds: Worlds, staff: Staff, change: Edit<Tower>) -> ProofOnly<Bool>

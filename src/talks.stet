@@ -45,6 +45,13 @@ pub fn Talks.accept(edit self, event: Event) -> Bool {
   false
 }
 
+// The talks after `accept`. If that ends in a new agreement, what was `agreed` is passed over.
+pub fn Talks.after_accepting(self, event: Event, agreed: Terms) -> Talks {
+  var next = copy self
+  if next.accept(event) { next.pass_over(agreed) }
+  next
+}
+
 // Either household can turn down the open terms, even one that had accepted them.
 pub fn Talks.decline(edit self, side: Side, terms: Terms, at: Moment) {
   spec is_own = old @proposal?.accepted_by == side
@@ -71,11 +78,24 @@ pub fn Talks.lapse(edit self, side: Side, at: Moment) {
   @record(Event { at, side, step: :lapsed, terms: proposal.terms })
 }
 
-// Whether `side` has put terms to the other household in the last day, and had no word since.
-pub fn Talks.has_just_asked(self, side: Side, now: Moment) -> Bool {
-  latest = @history.last_where(event => event.side != side or event.step is :accepted | :proposed)
-    else return false
-  latest.side == side and now - latest.at < 24h
+// Whether the newest step is one to mail the other household about. After a mail about `side`, it
+// gets no other for a day, unless it answers. Mail isn't recorded, so this goes over the history.
+pub fn Talks.is_news_from(self, side: Side) -> Bool {
+  // A full history may have lost the last mail, so until an answer, any step might have been one.
+  var is_unsure = @history.size >= events_kept
+  var mailed_at = if is_unsure { some(@history[0].at) } else { none }, is_news = false
+  for event in @history {
+    if event.side != side and event.step is not :lapsed {
+      is_unsure = false
+      mailed_at = none
+    }
+
+    is_asking = event.side == side and event.step is :accepted | :proposed | :agreed
+    is_news = is_asking and (mailed_at is not some(at) or event.at - at >= 24h)
+    if is_news or (is_asking and is_unsure) { mailed_at = event.at }
+  }
+
+  is_news
 }
 
 // Whether the history is that of `was` and then `event`, less its oldest step if it was full.
@@ -95,7 +115,7 @@ fn Talks.record(edit self, event: Event) {
   if @history.size > events_kept { _ = @history.remove(0) }
 }
 
-pub fn Talks.pass_over(edit self, terms: Terms) {
+fn Talks.pass_over(edit self, terms: Terms) {
   claim identical(@proposal, old @proposal) and identical(@history, old @history)
 
   if terms.is_empty() or @passed.has(terms) { return }

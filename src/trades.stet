@@ -2,6 +2,7 @@
 // nobody agrees to terms that they haven't seen.
 import calls { Seen }
 import server/backend { Now, Tx, User }
+import server/private_rows { Private }
 import ../share/pairs { Pair }
 import ../share/terms { Terms }
 import ./access { Link }
@@ -12,12 +13,6 @@ import ./talks { Event, Note, Proposal }
 
 // allow(mass-assignment): What was seen is only compared.
 export mutation accept(user: User, edit db: State, edit tx: Tx, now: Now, seen: Seen<Situation>) {
-  nudges.add(edit tx, accept_in(edit db, user, now, seen))
-}
-
-// This and `propose_in` return the ids of the residents to mail, which lets secrecy.stet cover that
-// too. So keep the two mutations' logic here.
-pub fn accept_in(edit db: State, user: User, now: Now, seen: Seen<Situation>) -> List<Text> {
   claim if link_as_seen(old db, user, seen) returns link and seen.value.open is some(terms) {
     if (old db).talks_between(link.pair).proposal?.accepted_by == link.side {
       succeeds and identical(db, old db)
@@ -29,10 +24,31 @@ pub fn accept_in(edit db: State, user: User, now: Now, seen: Seen<Situation>) ->
     }
   }
 
+  link = accept_in(edit db, user, now, seen) else return
+  nudges.add(edit tx, residents_to_mail(db, link))
+}
+
+// This and `propose_in` are all of their mutations but the mail, and are what secrecy.stet calls.
+// It returns none if this household had already accepted.
+pub fn accept_in(edit db: State, user: User, now: Now, seen: Seen<Situation>) -> Link? {
+  claim if succeeds {
+    if result is some(link) {
+      seen.value.open is some(terms) and is_saved(old db, db, link.pair, Event {
+        at: now,
+        side: link.side,
+        step: :accepted,
+        terms,
+      })
+    } else {
+      identical(db, old db)
+    }
+  }
+
   link = link_as_seen(db, user, seen)
   terms = open_terms(seen)
-  if access.talks_of(db, link).proposal?.accepted_by == link.side { return [] }
+  if access.talks_of(db, link).proposal?.accepted_by == link.side { return none }
   record_acceptance(edit db, link, Event { at: now, side: link.side, step: :accepted, terms })
+  link
 }
 
 // allow(mass-assignment): What was seen is only compared.
@@ -61,7 +77,14 @@ export mutation propose(
   terms: Terms,
   note: Note,
 ) {
-  nudges.add(edit tx, propose_in(edit db, user, now, seen, terms, note))
+  claim if link_as_seen(old db, user, seen) returns link {
+    event = Event { at: now, side: link.side, step: :proposed, terms, note }
+    succeeds == (terms != seen.value.agreed and (old db).offers(link.pair, terms))
+      and (fails or is_accepted(old db, db, link.pair, event))
+  }
+
+  link = propose_in(edit db, user, now, seen, terms, note)
+  nudges.add(edit tx, residents_to_mail(db, link))
 }
 
 pub fn propose_in(
@@ -71,16 +94,21 @@ pub fn propose_in(
   seen: Seen<Situation>,
   terms: Terms,
   note: Note,
-) -> List<Text> {
-  claim if link_as_seen(old db, user, seen) returns link {
-    event = Event { at: now, side: link.side, step: :proposed, terms, note }
-    succeeds == (terms != seen.value.agreed and (old db).offers(link.pair, terms))
-      and (fails or is_accepted(old db, db, link.pair, event))
+) -> Link {
+  claim if succeeds {
+    is_saved(old db, db, result.pair, Event {
+      at: now,
+      side: result.side,
+      step: :proposed,
+      terms,
+      note,
+    })
   }
 
   link = link_as_seen(db, user, seen)
   check_is_change(terms, seen.value.agreed)
   record_acceptance(edit db, link, Event { at: now, side: link.side, step: :proposed, terms, note })
+  link
 }
 
 fn check_is_change(terms: Terms, agreed: Terms) {
@@ -134,31 +162,39 @@ spec fn is_accepted(before: State, after: State, pair: Pair, event: Event) -> Bo
   }
 }
 
-// Returns the ids of the residents to mail.
-fn record_acceptance(edit db: State, link: Link, event: Event) -> List<Text> {
+// Exactly which rows that leaves, so that secrecy.stet can tell that no others play a part.
+spec fn is_saved(before: State, after: State, pair: Pair, event: Event) -> Bool {
+  (key, owner) = (pair.key(), state.owner_of(pair))
+  ours = before.talks_between(pair).after_accepting(event, before.agreement_between(pair))
+  identical(after, State { ..before, talks: after.talks, agreements: after.agreements })
+    and after.talks.differs_only_at(before.talks, key)
+    and identical(after.talks.row(key), some(Private(owner, ours)))
+    and if ours.proposal is none {
+      after.agreements.differs_only_at(before.agreements, key)
+        and identical(after.agreements.row(key), some(Private(owner, event.terms)))
+    } else {
+      identical(after.agreements, before.agreements)
+    }
+}
+
+fn record_acceptance(edit db: State, link: Link, event: Event) {
   claim succeeds == (old db).offers(link.pair, event.terms)
   claim if succeeds { is_accepted(old db, db, link.pair, event) }
-  claim if succeeds { db.talks.differs_only_at((old db).talks, link.pair.key()) }
+  claim if succeeds { is_saved(old db, db, link.pair, event) }
 
   if not is_offered(db, link, event.terms) {
     fail calls.invalid("A trade can only use hours that the giving household has offered.")
   }
 
-  var ours = access.talks_of(db, link)
-  to_mail = residents_to_mail(db, link, event.at)
-  if ours.accept(event) {
-    ours.pass_over(access.agreement_of(db, link))
-    db.put_agreement(link.pair, event.terms)
-  }
-
+  ours = access.talks_of(db, link).after_accepting(event, access.agreement_of(db, link))
+  if ours.proposal is none { db.put_agreement(link.pair, event.terms) }
   db.put_talks(link.pair, ours)
-  to_mail
 }
 
-fn residents_to_mail(db: State, link: Link, now: Moment) -> List<Text> {
+pub fn residents_to_mail(db: State, link: Link) -> List<Text> {
   claim every id in result { db.home_of(id) == link.neighbor() }
 
-  if access.talks_of(db, link).has_just_asked(link.side, now) { return [] }
+  if not access.talks_of(db, link).is_news_from(link.side) { return [] }
   access.ids_in(db, link.member, link.neighbor())
 }
 

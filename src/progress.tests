@@ -1,0 +1,213 @@
+// Compares the server with a plain model of three households, one above another. The model is
+// written from NOTES.md, and takes only the app's suggestions from the server.
+import server/scenarios { Checkpoint, TestClient, checkpoint, kill, start, wait }
+import ../share/marks { Marks }
+import ../share/terms { Share }
+import ../share/tower { Unit }
+import ../share/week { Hour }
+import ./households { set_marks }
+import ./main { play }
+import ./neighbors { Awaiting }
+import ./office { move_away, moved_in }
+import ./talks { Step }
+import ./trades { accepts, declines, looks_at, proposes }
+
+table Floor | unit: Unit {
+  top       | 1303
+  middle    | 1203
+  bottom    | 1103
+}
+
+// Who acts, and toward whom.
+table Way     | from: Floor | to: Floor | pair: Size {
+  top_down    | :top        | :middle   | 0
+  middle_up   | :middle     | :top      | 0
+  middle_down | :middle     | :bottom   | 1
+  bottom_up   | :bottom     | :middle   | 1
+}
+
+// The hours in which both households would keep quiet. An end has none.
+type Offer = early | both | end
+
+table Offer.hours(self) -> Set<Hour> {
+  :early => Set.of([8])
+  :both  => Set.of([8, 9])
+  :end   => Set()
+}
+
+type Action =
+  | accept(Way)
+  | decline(Way)
+  | propose(Way, Offer)
+  | offer(Floor, Offer)
+  | move(Floor)
+  | half_a_day
+  | crash
+
+type Actions = List<Action> where it.size <= 14
+
+data Entry { by: Floor, step: Step, terms: Terms }
+
+data ModelPair {
+  agreed: Terms = Terms {},
+  open: (Floor, Terms)? = none,
+  turned_down: List<Terms> = [],
+  history: List<Entry> = [],
+
+  // For each household that's been mailed and hasn't answered, the hours since then.
+  mailed: Map<Floor, Int> = Map(),
+}
+
+data ModelHome { name: Text, client: TestClient, offered: Offer = :both, mails: Int = 0 }
+data Model { homes: List<ModelHome>, pairs: List<ModelPair> = [ModelPair {}, ModelPair {}] }
+
+fn terms_of(offer: Offer) -> Terms {
+  share = Share { quiet: offer.hours() }
+  Terms { for_upstairs: share, for_downstairs: share }
+}
+
+fn marks_for(offer: Offer) -> Marks {
+  Marks { need_quiet: Set.of([8, 9]), can_keep_quiet: offer.hours() }
+}
+
+fn new_home(name: Str, floor: Floor) -> ModelHome {
+  client = moved_in(name, floor.unit)
+  set_marks(client, marks_for(:both))
+  ModelHome { name, client }
+}
+
+fn Model.is_offered(self, way: Way, terms: Terms) -> Bool {
+  (upper, lower) = (@homes[way.pair].offered, @homes[way.pair + 1].offered)
+  terms.for_upstairs.quiet.all(hour => lower.hours().has(hour))
+    and terms.for_downstairs.quiet.all(hour => upper.hours().has(hour))
+}
+
+fn Model.say_yes(edit self, way: Way, step: Step, terms: Terms) {
+  edit pair = @pairs[way.pair]
+  is_second = pair.open == (way.to, terms)
+  pair.history.push(Entry { by: way.from, step: if is_second { :agreed } else { step }, terms })
+  pair.open = if is_second { none } else { (way.from, terms) }
+  if is_second { pair.turned_down.push(replace(edit pair.agreed, terms)) }
+
+  _ = pair.mailed.swap_remove(way.from)
+  if (pair.mailed.get(way.to) else 24) >= 24 {
+    pair.mailed[way.to] = 0
+    @homes[Int(way.to)].mails += 1
+  }
+}
+
+fn Model.answer(edit self, way: Way, is_yes: Bool) {
+  (client, unit) = (copy @homes[Int(way.from)].client, way.to.unit)
+  terms = looks_at(client, unit).situation.open else {
+    expect accepts(client, unit) fails e and e.message == "There's no proposal to answer."
+    expect declines(client, unit) fails e and e.message == "There's no proposal to answer."
+    return
+  }
+
+  is_own = @pairs[way.pair].open?.0 == way.from
+  if is_yes {
+    accepts(client, unit)
+    if not is_own { @say_yes(way, :accepted, terms) }
+    return
+  }
+
+  declines(client, unit)
+  edit pair = @pairs[way.pair]
+  pair.history.push(Entry { by: way.from, step: if is_own { :withdrew } else { :declined }, terms })
+  pair.open = none
+  pair.turned_down.push(terms)
+  _ = pair.mailed.swap_remove(way.from)
+}
+
+fn Model.propose(edit self, way: Way, terms: Terms) {
+  client = copy @homes[Int(way.from)].client
+  if terms == @pairs[way.pair].agreed or not @is_offered(way, terms) {
+    expect proposes(client, way.to.unit, terms) fails e and e.kind is :invalid
+    return
+  }
+
+  proposes(client, way.to.unit, terms)
+  @say_yes(way, :proposed, terms)
+}
+
+fn Model.offer(edit self, floor: Floor, offer: Offer) {
+  set_marks(@homes[Int(floor)].client, marks_for(offer))
+  @homes[Int(floor)].offered = offer
+  for way in Way.all.filter(it => it.from == floor) {
+    (_, terms) = copy @pairs[way.pair].open else continue
+    if @is_offered(way, terms) { continue }
+    @pairs[way.pair].open = none
+    @pairs[way.pair].history.push(Entry { by: floor, step: :lapsed, terms })
+  }
+}
+
+fn Model.move(edit self, floor: Floor) {
+  name = copy @homes[Int(floor)].name
+  move_away(name)
+  @homes[Int(floor)] = new_home("{name}x", floor)
+  for way in Way.all.filter(it => it.from == floor) { @pairs[way.pair] = ModelPair {} }
+}
+
+fn Model.act(edit self, action: Action) {
+  match action {
+    :accept(way) => @answer(way, is_yes: true)
+    :decline(way) => @answer(way, is_yes: false)
+    :propose(way, offer) => @propose(way, terms_of(offer))
+    :offer(floor, offer) => @offer(floor, offer)
+    :move(floor) => @move(floor)
+    :half_a_day => {
+      wait(12h)
+      for edit pair in @pairs {
+        for _, edit hours in pair.mailed { hours += 12 }
+      }
+    }
+    :crash => {
+      kill()
+      start([])
+    }
+  }
+}
+
+fn Model.compare(self, way: Way, since: Checkpoint) {
+  (home, pair) = (@homes[Int(way.from)], @pairs[way.pair])
+  shown = looks_at(home.client, way.to.unit)
+  expect shown.situation.agreed == pair.agreed
+  if pair.open is some((by, terms)) {
+    expect shown.situation.open == terms
+    expect shown.awaiting == if by == way.from { Awaiting.them } else { Awaiting.us }
+  } else {
+    expect shown.awaiting is :both
+    if shown.situation.open is some(suggested) {
+      expect pair.agreed.is_empty() and @is_offered(way, suggested)
+      expect not pair.turned_down.has(suggested)
+    }
+  }
+
+  history = home.client.send(Server.neighbors.history(way.to.unit)).reversed()
+  expect history.map(it => Entry {
+    by: if it.is_ours { way.from } else { way.to },
+    step: it.step,
+    terms: it.terms,
+  }) == pair.history
+
+  expect since.outgoing_calls("MAIL {home.name}@example.com")
+      .count(mail => mail.contains("A neighbor has something"))
+    == home.mails
+}
+
+fn follows_the_model(actions: [Action]) {
+  play(() => {
+    since = checkpoint()
+    var model = Model { homes: Floor.all.map(floor => new_home(floor.name, floor)) }
+    for action in actions {
+      model.act(action)
+      wait(10s)  // for the mail
+      for way in Way.all { model.compare(way, since) }
+    }
+  })
+}
+
+test "three households' trades and mail follow a plain model" (actions: Actions) with scenarios {
+  set_time_limit(2m)
+  follows_the_model(actions)
+}

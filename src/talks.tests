@@ -1,0 +1,31 @@
+// Upstairs takes one step after another, and this returns the times of those that are mailed.
+fn mailed_times(edit talks: Talks, gap: Duration, steps: [Step]) -> List<Moment> {
+  var times = List<Moment>()
+  for step in steps {
+    at = (talks.history.last()?.at else Moment.epoch()) + gap
+    talks.record(Event { at, side: :upstairs, step, terms: Terms {} })
+    if talks.is_news_from(:upstairs) { times.push(at) }
+  }
+
+  times
+}
+
+test "a household that overflows the history still can't mail twice in a day" {
+  (gap, between_proposals) = (each(1m, 29m, 30m, 1h), each(0, 1, 49, 60))
+  steps = List.filled_by(200, i => {
+    if i % (between_proposals + 1) == 0 { Step.proposed } else { Step.declined }
+  })
+
+  var talks = Talks {}
+  times = mailed_times(edit talks, gap, steps)
+  expect times[0] == Moment.epoch() + gap
+  for i in 1..times.size { expect times[i] - times[i - 1] >= 24h }
+}
+
+test "with a full history, mail starts again after an answer, or a day with no proposal" {
+  var talks = Talks {}
+  expect mailed_times(edit talks, 1m, List.filled(60, Step.proposed)).size == 1
+  expect mailed_times(edit talks, 24h, [:proposed]).size == 1
+  talks.decline(:downstairs, Terms {}, talks.history[49].at)
+  expect mailed_times(edit talks, 13h, [:proposed, :proposed, :proposed]).size == 2
+}
