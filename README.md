@@ -7,34 +7,52 @@ A web app for a Seoul apartment tower. Each household marks the hours when it ne
 Open http://127.0.0.1:8081, sign in as that admin, and describe the tower in the Office. Residents join with a code that's mailed to them, which `stet run` prints, and say where they live. A manager then assigns them. Admins appoint managers, and can demote or disable each other. It needs Node 22.15 or later, and starts with no settings too, though nobody can then assign a unit.
 
 ## What's proved
-`stet prove` shows these for every mutation, and they're checked again at each save:
+**No change breaks these rules.** `stet prove` shows them for every mutation, none may skip its proof, and they're checked again at each save:
 - A proposal or an agreement joins only two households that are directly above and below each other. Both are erased when either household leaves.
 - A proposal uses only hours that the giving household offers, even after either changes its hours.
-- Nobody accepts for another household. An agreement begins, changes or ends only when one household takes up the terms that the other has accepted, or when one leaves.
-- Only a household's members change its hours, or let someone join it.
-- Only a manager assigns a unit, moves someone out or changes the tower, and every household is in the tower.
+- Nobody accepts or declines for another household. An agreement begins, changes or ends only when one household takes up the terms that the other has accepted, or when one leaves.
+- Each change to two households' talks adds one step to their history, with its time and the household that made it. Earlier steps stay as they were, apart from the oldest of 50.
+- That step is what happened. A second acceptance saves the terms and closes the proposal, and a proposal that's declined, withdrawn or has lapsed is gone.
+- Only a household's members change its hours or introduction, or let someone join it. A unit has a household just when it has a member.
+- Only a manager assigns a unit, moves someone out, changes the tower or sets another person's name. Every household is in the tower.
 
-It also shows that:
+**Trades are fair, and go through** (share/terms.stet, src/matching.stet and src/progress.stet):
 - Any trade gives each household the same number of hours, and has nobody both keep quiet and practice in one hour. Terms that break this can't be built, or read from a request.
 - A suggestion gives a household only quiet that it asked for. It puts practice only between 09:00 and 21:00, and never in an hour when either of the two needs quiet.
-- The three queries in src/neighbors.stet give the same reply, or refusal, whatever another pair of households has proposed or agreed.
+- Two households with no proposal or agreement, who have passed over nothing, are shown a suggestion whenever their hours allow one, as NOTES.md defines that. Either can accept it.
+- A member who answers what they were just shown isn't refused. They can accept the neighbor's proposal, which becomes the agreement. They can decline or withdraw one, or propose any offered terms other than those already agreed.
 
-These proofs trust Stet's store and sign-in, and an app that refused everything would pass them.
+**Secrets are kept** (src/secrecy.stet). Each of these makes no difference to the reply or the refusal that anyone else gets, from a query or a mutation:
+
+| The secret | Who may know it |
+|-|-|
+| Two households' agreement, proposal and history, or that they have any | Their members |
+| A household's hours and introduction | Its members, and those directly above and below |
+| A person's name | Themselves, managers, their household and its vertical neighbors, and a household that they're waiting to join |
+
+No mutation copies a secret to where an outsider could find it, whoever calls it. The office's routes reveal neither of the first two, even to a manager who lives there. A household's list of newcomers has only the people who are waiting to join it, and the mail about a step goes only to the other household.
+
+**Where the proofs stop:**
+- They trust Stet's store and sign-in. They're about calls that return, and say nothing of timing or panics, except that the search for a suggestion never panics.
+- The rules are proved of changes, and not of rows that an earlier release saved. A new release tests those only for being in the tower and having members.
+- The proofs of secrecy leave out nine exports about accounts, which test/secrecy.sh lists. That script fails if any other has no proof.
+- Three queries also read the accounts, and two mutations also queue mail. For those, the proofs of secrecy call the function that does the rest, and the line or two around it are only tested.
+- Which units are lived in isn't treated as a secret. Moving someone out may depend on their name, since a manager who saw another is asked to look again.
 
 ## What's only tested
 `stet test` covers the rest, with scenes in which several people use the real page and server:
-- That a suggestion is found when one exists, which one comes first, and that accepting it really saves the agreement.
-- That the other routes give away no agreement, and that only vertical neighbors see a household's hours.
-- Which units a tower of a given size has, and that a withdrawn proposal is gone.
-- That a unit has a household just when it has a member, which is also checked at each save.
+- Which suggestion comes first, what follows one that's been passed over, and that a declined one isn't repeated.
+- How the history and who has yet to answer are shown to each side, and when mail is sent. src/progress.tests compares those with a plain model of three households, on generated steps.
+- That valid requests other than trades are accepted, such as saving hours or assigning a unit.
+- That email addresses stay private, that joining, signing in, resetting a password and managing accounts give nothing away, and that a visitor or someone who has moved out can use nothing. src/access.tests tries every route for these.
 - Screens that are out of date, answers that cross, lost replies, crashes and restarts.
-- The mail, and everything on the page.
+- The mail's text, and everything on the page.
 
-Whoever runs the server can read its data folder, which isn't encrypted. A manager can move a whole household out, which erases its agreements without showing them.
+Whoever runs the server can read its data folder, which isn't encrypted. A manager can move a whole household out, which erases its agreements without showing them. A manager can also move into an empty unit, and then sees the hours of those above and below it, as any neighbor does.
 
 ## Finding your way
 - share/ has the week, the marks and the terms of a trade, which the page and the server both use.
-- src/ is the server. state.stet has what's saved and names the rules, rules.stet tests them, access.stet says who may see what, and matching.stet finds a trade.
+- src/ is the server. state.stet has what's saved and names the rules, rules.stet tests them, access.stet says who may see what, and matching.stet finds a trade. progress.stet and secrecy.stet hold only proofs.
 - site/src/ is the page, which starts in app.stet. Its tests are the scenes in src/.
 
 The page uses Stet's look, dialogs, toasts, menus, combobox and data table. The week's grid and the tower are drawn by hand, since extra/data_table and its grid are for records in rows, and these are pictures to paint on or point at. The choice of mark is a row of toggles and not widgets/tabs, since every mark stays in view on the one grid.
