@@ -9,7 +9,7 @@ import ./access { Link }
 import ./neighbors { Situation, marks_of }
 import ./nudges
 import ./state { State }
-import ./talks { Event, Note, Proposal }
+import ./talks { Event, Note, Proposal, Step }
 
 // allow(mass-assignment): What was seen is only compared.
 export mutation accept(user: User, edit db: State, edit tx: Tx, now: Now, seen: Seen<Situation>) {
@@ -53,16 +53,8 @@ pub fn accept_in(edit db: State, user: User, now: Now, seen: Seen<Situation>) ->
 
 // allow(mass-assignment): What was seen is only compared.
 export mutation decline(user: User, edit db: State, now: Now, seen: Seen<Situation>) {
-  claim if link_as_seen(old db, user, seen) returns link and seen.value.open is not none {
-    succeeds and db.talks_between(link.pair).proposal is none
-  }
-
-  claim identical(db.agreements, (old db).agreements)
-
   link = link_as_seen(db, user, seen)
-  var ours = access.talks_of(db, link)
-  ours.decline(link.side, open_terms(seen), now)
-  db.put_talks(link.pair, ours)
+  record_refusal(edit db, link, open_terms(seen), now)
 }
 
 // Puts a household's own terms in place of the open ones. To propose ending an agreement, send
@@ -188,6 +180,19 @@ fn record_acceptance(edit db: State, link: Link, event: Event) {
 
   ours = access.talks_of(db, link).after_accepting(event, access.agreement_of(db, link))
   if ours.proposal is none { db.put_agreement(link.pair, event.terms) }
+  db.put_talks(link.pair, ours)
+}
+
+fn record_refusal(edit db: State, link: Link, terms: Terms, at: Moment) {
+  spec was = (old db).talks_between(link.pair)
+  spec step = if was.proposal?.accepted_by == link.side { Step.withdrew } else { Step.declined }
+  claim db.talks_between(link.pair).proposal is none
+  claim db.talks_between(link.pair).has_added(Event { at, side: link.side, step, terms }, was)
+  claim db.talks.differs_only_at((old db).talks, link.pair.key())
+  claim identical(db, State { ..old db, talks: db.talks })
+
+  var ours = access.talks_of(db, link)
+  ours.decline(link.side, terms, at)
   db.put_talks(link.pair, ours)
 }
 
