@@ -44,7 +44,7 @@ No mutation copies a secret to where an outsider could find it, whoever calls it
 - Which suggestion comes first, what follows one that's been passed over, and that a declined one isn't repeated.
 - How the history and who has yet to answer are shown to each side, and when mail is sent. src/progress.tests compares those with a plain model of three households, on generated steps.
 - That valid requests other than trades are accepted, such as saving hours or assigning a unit.
-- That email addresses stay private, that joining, signing in, resetting a password and managing accounts give nothing away, and that a visitor or someone who has moved out can use nothing. src/access.tests tries every route for these.
+- That email addresses stay private, that joining, signing in, resetting a password and managing accounts give nothing away, that a visitor can do nothing else, and that someone who has moved out loses their household's data. src/access.tests tries every route for these.
 - Screens that are out of date, answers that cross, lost replies, crashes and restarts.
 - The mail's text, and everything on the page.
 

@@ -114,6 +114,11 @@ const only_for_admins = """
   /_calls/people/set_disabled
   """
 
+const not_for_visitors = """
+  /_calls/* except /_calls/account/join /_calls/account/sign_in /_calls/reset/* /_calls/session
+  /_calls/sign_out
+  """
+
 // This is called for each of two users, on one server. If the test can't make an export work, it
 // prints a line to add here, and a release waits for that.
 fn set_up_users(name: Str) -> Customer {
@@ -139,7 +144,11 @@ fn set_up_users(name: Str) -> Customer {
     people: [user, above],
     staff: [copy admin, copy clerk],
     staff_only: ["/_calls/people/*", "/_calls/office/*"],
-    refused: [(signed_out, "/_calls/residents/me"), (clerk, only_for_admins)],
+    refused: [
+      (signed_out, "/_calls/residents/me"),
+      (anonymous(), not_for_visitors),
+      (clerk, only_for_admins),
+    ],
     leavers: [(leaver, admin.new_call(Server.office.move_out(as_listed("left-{name}"))))],
   }
 }
