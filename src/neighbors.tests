@@ -207,6 +207,33 @@ test "a household is warned, and nobody else, when its two neighbors' hours conf
   })
 }
 
+test "a household that accepts two conflicting trades before either neighbor has is warned"
+    with scenarios, test_tabs {
+  play(() => {
+    ((bo, ann), cy) = (bo_and_ann(), moved_in("cy", 1403))
+    set_marks(bo, pianists().adding(:can_keep_quiet, hours_on([:wednesday], 17, 18)))
+    set_marks(cy, Marks {
+      need_quiet: hours_on([:wednesday], 17, 18),
+      noise_is_fine: hours_on([:friday], 9, 10),
+    })
+
+    proposes(bo, 1203, sunday_for(:wednesday))
+    tab = bo.open_tab("/")
+    expect tab.texts(css(".above .caution"))
+      == ["You'd keep quiet in practice hours that you've asked 1203 for: Wednesday 17:00–18:00."]
+
+    tab.click("Accept with 1403")
+    expect tab.texts(css(".below .caution"))
+      == ["You've offered 1403 quiet in some of your practice hours: Wednesday 17:00–18:00."]
+
+    accepts(ann, 1303)
+    accepts(cy, 1303)
+    expect becomes_true(5s, () => tab.count(css(".agreement")) == 2)
+    expect tab.texts(css(".caution"))
+      == ["You've promised 1403 quiet in some of your practice hours: Wednesday 17:00–18:00."]
+  })
+}
+
 test "the history lists each step, newest first" with scenarios, test_tabs {
   play(() => {
     (bo, ann) = bo_and_ann_agreed()
