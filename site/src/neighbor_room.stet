@@ -8,7 +8,7 @@ import ../../share/terms { Terms }
 import ../../share/tower { Unit }
 import ../../src/neighbors { Home, Neighbor }
 import ../../src/trades
-import ./cautions { Cautions }
+import ./cautions { AgreementCautions, ProposalCautions }
 import ./history_sheet { HistorySheet }
 import ./trade_summary { TradeSummary }
 
@@ -36,7 +36,7 @@ pub view NeighborRoom(neighbor: Neighbor, home: Home) {
     <HistorySheet neighbor={neighbor} on.close={@is_showing_history = false}/>
   }
   if not neighbor.introduction.is_blank() { <p class="hello">"“{neighbor.introduction}”"</p> }
-  if not @agreed.is_empty() { <Agreement neighbor={neighbor} our_marks={home.marks}/> }
+  if not @agreed.is_empty() { <Agreement neighbor={neighbor} home={home}/> }
   if neighbor.situation.open is some(terms) {
     <OpenProposal
       neighbor={neighbor}
@@ -58,13 +58,14 @@ pub view NeighborRoom(neighbor: Neighbor, home: Home) {
   }
 }
 
-view Agreement(neighbor: Neighbor, our_marks: Marks) {
+view Agreement(neighbor: Neighbor, home: Home) {
   live terms = neighbor.situation.agreed
 
   <div class="stack agreement">
     <h3><span class="status success">"Your agreement, every week"</span></h3>
     <TradeSummary terms={@terms} our_side={neighbor.our_side} neighbor={neighbor.unit}/>
-    if not @terms.share(neighbor.our_side.other()).is_offered_by(our_marks) {
+    <AgreementCautions home={home} neighbor={neighbor}/>
+    if not @terms.share(neighbor.our_side.other()).is_offered_by(home.marks) {
       <p class="alert warning caution">
         "Your hours no longer offer all of this. It still stands until you both accept a change."
       </p>
@@ -86,7 +87,7 @@ view OpenProposal(neighbor: Neighbor, home: Home, terms: Terms, on.accept, on.de
     if not terms.is_empty() {
       <TradeSummary terms={terms} our_side={neighbor.our_side} neighbor={neighbor.unit}/>
     }
-    <Cautions home={home} neighbor={neighbor} terms={terms}/>
+    <ProposalCautions home={home} neighbor={neighbor} terms={terms}/>
     if not neighbor.situation.agreed.is_empty() {
       <p class="muted">"Your agreement stands as it is unless you both accept this."</p>
     }

@@ -9,7 +9,7 @@ import ../../src/households
 import ../../src/neighbors { Neighbor }
 import ../../src/talks { Note }
 import ../../src/trades
-import ./cautions { Cautions }
+import ./cautions { ProposalCautions }
 import ./layout { Shell }
 import ./sketch { Sketch }
 import ./trade_picker { TradePicker }
@@ -68,7 +68,7 @@ view ProposeScreen(unit: Unit) at "/propose/{unit}" in Shell {
     <div class="stack finish">
       <Balance got={@sketch.hours_got()} given={@sketch.hours_given()}/>
       if @home is some(home) and @sketch.terms(@neighbor.our_side) is some(terms) {
-        <Cautions home={home} neighbor={@neighbor} terms={terms}/>
+        <ProposalCautions home={home} neighbor={@neighbor} terms={terms}/>
       }
       <label>"A note, if you like" <textarea name="note" rows="2"></textarea></label>
       <div class="row">
