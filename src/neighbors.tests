@@ -338,3 +338,17 @@ test "one household proposes an end, and the other accepts it" with scenarios, t
     expect lower.is_visible("There's no household in 1204 that's directly above or below you.")
   })
 }
+
+test "terms that the neighbor has accepted are offered to accept, and not to send"
+    with scenarios, test_tabs {
+  play(() => {
+    (bo, ann) = bo_and_ann()
+    accepts(bo, 1203)
+    tab = ann.open_tab("/")
+    tab.click("Choose other hours with 1303")
+    expect not tab.has_text(css("main"), "Nothing changes until 1303 accepts.")
+    expect tab.is_visible("1303 has accepted these hours, so they take effect as soon as you do.")
+    tab.click("Accept")
+    expect tab.is_visible("You've accepted.") and agreed(bo, 1203) == sunday_for(:wednesday)
+  })
+}
