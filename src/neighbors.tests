@@ -352,3 +352,43 @@ test "terms that the neighbor has accepted are offered to accept, and not to sen
     expect tab.is_visible("You've accepted.") and agreed(bo, 1203) == sunday_for(:wednesday)
   })
 }
+
+// What's open when Ann comes to the screen, and what she does there.
+type Waiting = nothing | her_terms | his_terms | his_end
+type Press = same_hours | fewer_hours | ending
+
+test "the propose screen says beforehand whether a press will change the agreement"
+    with scenarios, test_tabs {
+  set_time_limit(2m)
+  (has_agreement, waiting, press) = (each(true, false), each(Waiting.all), each(Press.all))
+  if not has_agreement and (waiting is :his_end or press is :ending) { return }
+  play(() => {
+    (bo, ann) = if has_agreement { bo_and_ann_agreed() } else { bo_and_ann() }
+    match waiting {
+      :nothing => {}
+      :her_terms => proposes(ann, 1303, sunday_for(:thursday))
+      :his_terms => proposes(bo, 1203, sunday_for(:thursday))
+      :his_end => proposes(bo, 1203, Terms {})
+    }
+
+    (tab, before) = (ann.open_tab("/propose/1303"), agreed(ann, 1303))
+    if press is :fewer_hours {
+      tab.click("Sunday 10:00")
+      tab.click("Practice you give")
+      tab.click(css(".hour[aria-pressed=true][aria-label$='18:00']"))
+    }
+
+    if press is :ending { tab.click(css("main > header button")) }
+    (place, button) = if press is :ending {
+      ("dialog.confirm", "dialog.confirm button.primary")
+    } else {
+      ("main", ".finish button.primary")
+    }
+
+    says_it_waits = tab.has_text(css(place), "until 1303 accepts")
+    says_accept = tab.has_text(css(button), "Accept")
+    tab.click(css(button))
+    is_changed = agreed(ann, 1303) != before
+    expect says_it_waits != is_changed and says_accept == is_changed
+  })
+}
