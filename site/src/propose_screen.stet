@@ -22,10 +22,13 @@ view ProposeScreen(unit: Unit) at "/propose/{unit}" in Shell {
   live decision = calls.deciding_on(@neighbor.situation)
   live is_revision = not @neighbor.situation.agreed.is_empty()
   live sketch = @drawn.within(Sketch.of_offers(@profile.marks, @neighbor.marks))
+  live is_accepting =
+    @sketch.terms(@neighbor.our_side) is some(terms) and has_accepted(@neighbor, terms)
 
   fn send(terms: Terms, note: Note) {
+    news: Text = if has_accepted(@neighbor, terms) { "You've accepted." } else { "Sent to {unit}." }
     await Server.trades.propose(@decision.seen, terms, note)
-    toasts.show("Sent to {unit}.", kind: :success)
+    toasts.show(news, kind: :success)
     router.push("/")
   }
 
@@ -36,17 +39,24 @@ view ProposeScreen(unit: Unit) at "/propose/{unit}" in Shell {
     }
   }
 
+  fn accept_ending() {
+    detail = "{unit} has proposed this, so it ends now."
+    if await dialog.confirm("End your agreement?", detail, accept: "Accept") {
+      await send(Terms {}, "")
+    }
+  }
+
   <title>"A trade with {unit}"</title>
   <header>
     <hgroup>
       <h1>
         if @is_revision { "Revise your agreement with {unit}" } else { "Propose a trade to {unit}" }
       </h1>
-      <p>
-        "Choose from the hours that each of you has offered. Nothing changes until {unit} accepts."
-      </p>
+      <p>"Choose from the hours that each of you has offered."</p>
     </hgroup>
-    if @is_revision {
+    if has_accepted(@neighbor, Terms {}) {
+      <button on.click={await accept_ending()}>"Accept ending it"</button>
+    } else if @is_revision {
       <button on.click={await propose_ending()}>"Propose ending it"</button>
     }
   </header>
@@ -71,14 +81,24 @@ view ProposeScreen(unit: Unit) at "/propose/{unit}" in Shell {
         <ProposalCautions home={home} neighbor={@neighbor} terms={terms}/>
       }
       <label>"A note, if you like" <textarea name="note" rows="2"></textarea></label>
+      if @is_accepting {
+        <p>"{unit} has accepted these hours, so they take effect as soon as you do."</p>
+      } else {
+        <p class="muted">"Nothing changes until {unit} accepts."</p>
+      }
       <div class="row">
         <button class="primary" disabled={@sketch.terms(@neighbor.our_side) is none}>
-          "Send to {unit}"
+          if @is_accepting { "Accept" } else { "Send to {unit}" }
         </button>
         <button type="button" class="ghost" on.click={router.push("/")}>"Cancel"</button>
       </div>
     </div>
   </form>
+}
+
+// To propose terms that the neighbor has accepted is to accept them too, which takes effect at once.
+fn has_accepted(neighbor: Neighbor, terms: Terms) -> Bool {
+  neighbor.awaiting is :us and neighbor.situation.open == terms
 }
 
 fn starting_terms(neighbor: Neighbor) -> Terms {
