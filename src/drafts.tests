@@ -1,6 +1,6 @@
 // What someone has drawn on the week, and hasn't sent yet.
-import test_tabs { css, wait }
-import server/scenarios
+import test_tabs { BrowserTab, css, wait }
+import server/scenarios { TestClient }
 import ./main { play }
 import ./trades { bo_and_ann }
 
@@ -23,5 +23,50 @@ test "unsaved hours are still there after a reload" with scenarios, test_tabs {
     wait(2s)
     tab.reload()
     expect tab.texts(css(".brush .count")) == ["1 hour", "12 hours", "0 hours"]
+  })
+}
+
+table Screen | path: Str       | brush: Str         | text_field: Str {
+  hours      | "/hours"        | "We need quiet"    | "A hello to your neighbors"
+  propose    | "/propose/1203" | "Practice you get" | "A note, if you like"
+}
+
+type Detour = reload | link_and_back | link_and_return | closed_tab
+
+// On the propose screen, this swaps one hour of practice for another.
+fn draw_on(screen: Screen, member: TestClient) -> BrowserTab {
+  tab = member.open_tab(screen.path)
+  tab.click(screen.brush)
+  tab.click("Wednesday 18:00")
+  tab.click("Thursday 18:00")
+  tab.type(screen.text_field, "There's a recital soon.")
+  wait(2s)
+  tab
+}
+
+fn work_on(screen: Screen, tab: BrowserTab) -> (List<Text>, Text) {
+  (tab.texts(css(".brush small")), tab.value(screen.text_field))
+}
+
+test "however someone leaves a week that they're drawing, it's there when they come back"
+    with scenarios, test_tabs {
+  (screen, detour) = (each(Screen.all), each(Detour.all))
+  play(() => {
+    (bo, _) = bo_and_ann()
+    var tab = draw_on(screen, bo)
+    drawn = work_on(screen, tab)
+    tab.set_allowed(:dialogs, true)
+    if detour is :link_and_back | :link_and_return { tab.click("Home") }
+    match detour {
+      :reload => tab.reload()
+      :link_and_back => tab.back()
+      :link_and_return => tab.click(css("a[href='{screen.path}']"))
+      :closed_tab => {
+        tab.close()
+        tab = bo.open_tab(screen.path)
+      }
+    }
+
+    expect work_on(screen, tab) == drawn
   })
 }
