@@ -31,6 +31,7 @@ Who sees what:
 ## Other rules
 - Hours repeat every week, start on the hour, and are in Seoul's time on any device.
 - An hour can be both "could keep quiet" and one of the other two marks. It can't be both "need quiet" and "noise is fine".
+- Hours and trades that are drawn but not sent stay on the device, until they're sent, discarded or signed out of.
 - Changing your hours never changes an agreement. If you stop offering an hour that's in an open proposal, the proposal lapses.
 - Two households have one open proposal at a time. Making one counts as accepting it, and replaces the one before. Proposing what the neighbor has accepted makes it the agreement, so the page calls that accepting.
 - The app suggests a trade only while there's no agreement, and doesn't repeat one that was lately declined or ended.

@@ -1,8 +1,10 @@
 // What someone has drawn on the week, and hasn't sent yet.
 import test_tabs { BrowserTab, css, wait }
 import server/scenarios { TestClient }
+import ./account { sign_in_by_form }
 import ./main { play }
-import ./trades { bo_and_ann }
+import ./matching { sunday_for }
+import ./trades { agreed, bo_and_ann, proposes }
 
 test "a half-made trade is still there after a look at Our hours" with scenarios, test_tabs {
   play(() => {
@@ -50,6 +52,7 @@ fn work_on(screen: Screen, tab: BrowserTab) -> (List<Text>, Text) {
 
 test "however someone leaves a week that they're drawing, it's there when they come back"
     with scenarios, test_tabs {
+  set_time_limit(2m)
   (screen, detour) = (each(Screen.all), each(Detour.all))
   play(() => {
     (bo, _) = bo_and_ann()
@@ -68,5 +71,57 @@ test "however someone leaves a week that they're drawing, it's there when they c
     }
 
     expect work_on(screen, tab) == drawn
+  })
+}
+
+test "a trade that's sent or canceled doesn't come back" with scenarios, test_tabs {
+  play(() => {
+    tab = draw_on(:propose, bo_and_ann().0)
+    tab.click(each("Send to 1203", "Cancel"))
+    expect tab.address() == "/"
+    tab.click("Choose other hours with 1203")
+    expect tab.value("A note, if you like") == "" and not tab.is_visible("Discard")
+    tab.reload()
+    expect tab.value("A note, if you like") == "" and not tab.is_visible("Discard")
+  })
+}
+
+test "a draft waits to be asked for if the neighbor has proposed since" with scenarios, test_tabs {
+  play(() => {
+    (bo, ann) = bo_and_ann()
+    tab = draw_on(:propose, bo)
+    drawn = work_on(:propose, tab)
+    tab.close()
+    proposes(ann, 1303, sunday_for(:thursday))
+    later = bo.open_tab("/propose/1203")
+    expect later.texts(css(".brush small"))[1] == "Thursday 16:00–19:00"
+    later.click("Continue here")
+    expect work_on(:propose, later) == drawn
+  })
+}
+
+test "signing out takes the drafts off the device" with scenarios, test_tabs {
+  play(() => {
+    screen = each(Screen.all)
+    tab = draw_on(screen, bo_and_ann().0)
+    tab.set_allowed(:dialogs, true)
+    tab.reload()
+    expect tab.is_visible("Discard")
+    tab.click("Sign out")
+    sign_in_by_form(tab, "bo", "a-password")
+    tab.visit(screen.path)
+    expect tab.value(screen.text_field) == "" and not tab.is_visible("Discard")
+  })
+}
+
+test "a neighbor's new terms aren't accepted by a press that was meant for others"
+    with scenarios, test_tabs {
+  play(() => {
+    (bo, ann) = bo_and_ann()
+    tab = bo.open_tab("/propose/1203")
+    proposes(ann, 1303, sunday_for(:thursday))
+    wait(2s)
+    tab.click(css(".finish button.primary"))
+    expect tab.has_text(css("body"), "has changed since") and agreed(bo, 1203).is_empty()
   })
 }

@@ -11,7 +11,8 @@ import ./people_screen
 import ./propose_screen
 import ./reset_screens
 
-const config = site.Config {}
+// A draft holds a household's hours or trade, and the device may be shared.
+const config = site.Config { erase_unsent_at_sign_out: true }
 
 // This takes a screen's place if there's no such address, or if a query that the screen awaits is
 // refused.

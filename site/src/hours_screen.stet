@@ -1,4 +1,5 @@
 // Where a household marks its week, and introduces itself.
+import drafts
 import editing { Draft }
 import form_state
 import icons { Icon }
@@ -89,6 +90,7 @@ view HoursScreen() at "/hours" in Shell {
           value={edit @draft.introduction}
         ></textarea>
       </label>
+      <drafts.Autosave name="hours"/>
       <div class="row">
         <button class="primary">"Save our hours"</button>
         <span class="muted" role="status">

@@ -1,5 +1,7 @@
 // Where a household puts together a trade of its own, or a revision.
 import calls
+import drafts
+import editing { Draft }
 import router
 import widgets/dialog
 import widgets/toasts
@@ -14,11 +16,16 @@ import ./layout { Shell }
 import ./sketch { Sketch }
 import ./trade_picker { TradePicker }
 
+data Unsent { sketch: Sketch, note: Note = "" }
+
 view ProposeScreen(unit: Unit) at "/propose/{unit}" in Shell {
   live neighbor = await Server.neighbors.one(unit)
   live profile = await Server.households.profile()
   live home = await Server.neighbors.home()
-  var drawn = Sketch.of(starting_terms(@neighbor), @neighbor.our_side)
+  var draft = Draft<Unsent>.blank().preset((edit new) => {
+    new.sketch.set(Sketch.of(starting_terms(@neighbor), @neighbor.our_side))
+  })
+  live drawn = @draft.sketch.value() else panic("any hours make a Sketch")
   live decision = calls.deciding_on(@neighbor.situation)
   live is_revision = not @neighbor.situation.agreed.is_empty()
   live sketch = @drawn.within(Sketch.of_offers(@profile.marks, @neighbor.marks))
@@ -30,6 +37,11 @@ view ProposeScreen(unit: Unit) at "/propose/{unit}" in Shell {
     await Server.trades.propose(@decision.seen, terms, note)
     toasts.show(news, kind: :success)
     router.push("/")
+  }
+
+  fn send_sketch(unsent: Unsent) {
+    terms = @sketch.terms(@neighbor.our_side) else panic("Send is disabled until the trade is even")
+    await send(terms, unsent.note)
   }
 
   fn propose_ending() {
@@ -64,23 +76,28 @@ view ProposeScreen(unit: Unit) at "/propose/{unit}" in Shell {
     <p class="alert warning">"Some hours are no longer offered, so they've been left out."</p>
   }
 
-  // allow(unchecked-edit): The note starts empty, and the Seen covers the terms that this replaces.
   <form
     class="week-form"
-    on.submit={if @sketch.terms(@neighbor.our_side) is some(terms) { await send(terms, form) }}
+    edits={edit @draft}
+    key={unit}
+    on.submit={
+      await send_sketch(form)
+      form.reset()
+    }
   >
     <TradePicker
       sketch={@sketch}
       our_marks={@profile.marks}
       neighbor={@neighbor}
-      on.draw={@drawn = value}
+      on.draw={@draft.sketch.set(value)}
     />
     <div class="stack finish">
       <Balance got={@sketch.hours_got()} given={@sketch.hours_given()}/>
       if @home is some(home) and @sketch.terms(@neighbor.our_side) is some(terms) {
         <ProposalCautions home={home} neighbor={@neighbor} terms={terms}/>
       }
-      <label>"A note, if you like" <textarea name="note" rows="2"></textarea></label>
+      <label>"A note, if you like" <textarea rows="2" value={edit @draft.note}></textarea></label>
+      <drafts.Autosave name="trade"/>
       if @is_accepting {
         <p>"{unit} has accepted these hours, so they take effect as soon as you do."</p>
       } else {
@@ -90,7 +107,7 @@ view ProposeScreen(unit: Unit) at "/propose/{unit}" in Shell {
         <button class="primary" disabled={@sketch.terms(@neighbor.our_side) is none}>
           if @is_accepting { "Accept" } else { "Send to {unit}" }
         </button>
-        <button type="button" class="ghost" on.click={router.push("/")}>"Cancel"</button>
+        <button type="button" class="ghost" on.click={form.reset(); router.push("/")}>"Cancel"</button>
       </div>
     </div>
   </form>
