@@ -1,6 +1,7 @@
 import tasks
 import server/scenarios { TestClient, kill, start }
 import ../share/marks { Marks }
+import ../share/terms { Share }
 import ../share/tower { Unit }
 import ../share/week { hours_on }
 import ./account { signed_in }
@@ -85,6 +86,33 @@ test "declining or withdrawing brings the next suggestion, to both households" w
     expect open(bo, 1203) == sunday_for(:thursday) and looks_at(bo, 1203).awaiting is :both
     expect ann.send(Server.trades.accept(as_it_was)) fails e and e.message.contains("has changed")
     expect agreed(ann, 1303).is_empty()
+  })
+}
+
+test "a trade that's just been declined again isn't suggested, however long ago the first time was"
+    with scenarios {
+  play(() => {
+    (bo, ann) = bo_and_ann()
+    for terms in [sunday_for(:wednesday)] + one_hour_trades()[..53] {
+      proposes(bo, 1203, terms)
+      declines(ann, 1303)
+    }
+
+    for terms in [sunday_for(:wednesday), one_hour_trades()[53]] {
+      proposes(bo, 1203, terms)
+      declines(ann, 1303)
+    }
+
+    expect open(ann, 1303) == sunday_for(:thursday)
+  })
+}
+
+fn one_hour_trades() -> List<Terms> {
+  pianists().can_keep_quiet.keys().flat_map(quiet => {
+    sleepers().noise_is_fine.keys().map(practice => Terms {
+      for_upstairs: Share { practice: Set.of([practice]) },
+      for_downstairs: Share { quiet: Set.of([quiet]) },
+    })
   })
 }
 
