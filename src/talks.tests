@@ -1,3 +1,5 @@
+import ../share/terms { Share }
+
 // Upstairs takes one step after another, and this returns the times of those that are mailed.
 fn mailed_times(edit talks: Talks, gap: Duration, steps: [Step]) -> List<Moment> {
   var times = List<Moment>()
@@ -28,4 +30,34 @@ test "with a full history, mail starts again after an answer, or a day with no p
   expect mailed_times(edit talks, 24h, [:proposed]).size == 1
   talks.decline(:downstairs, Terms {}, talks.history[49].at)
   expect mailed_times(edit talks, 13h, [:proposed, :proposed, :proposed]).size == 2
+}
+
+type TradeNumber = Int where 0 <= it < 60
+
+fn numbered(number: TradeNumber) -> Terms {
+  share = Share { quiet: Set.of([number]) }
+  Terms { for_upstairs: share, for_downstairs: share }
+}
+
+// Each of `later` is declined, or else is an agreement that's ended.
+test "the last 54 trades to be declined or ended are remembered" (
+  later: List<(TradeNumber, Bool)>,
+) {
+  var talks = Talks {}, latest = Deque<TradeNumber>()
+  for (number, is_declined) in List.filled_by(54, i => (TradeNumber(i), true)) + later {
+    if is_declined {
+      talks.decline(:upstairs, numbered(number), Moment.epoch())
+    } else {
+      for side in Side.all {
+        ending = Event { at: Moment.epoch(), side, step: :proposed, terms: Terms {} }
+        talks = talks.after_accepting(ending, agreed: numbered(number))
+      }
+    }
+
+    latest.push_back(number)
+    if latest.size > 54 { _ = latest.pop_front() }
+  }
+
+  for number in latest { expect talks.passed.has(numbered(number)) }
+  expect talks.passed.size <= 54
 }
