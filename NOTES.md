@@ -34,7 +34,7 @@ Who sees what:
 - Hours and trades that are drawn but not sent stay on the device, until they're sent, discarded or signed out of.
 - Changing your hours never changes an agreement. If you stop offering an hour that's in an open proposal, the proposal lapses.
 - Two households have one open proposal at a time. Making one counts as accepting it, and replaces the one before. Proposing what the neighbor has accepted makes it the agreement, so the page calls that accepting.
-- The app suggests a trade only while there's no agreement, and doesn't repeat one that was lately declined or ended.
+- The app suggests a trade only while there's no agreement, and doesn't repeat any of the last 54 that were declined, withdrawn, revised or ended.
 - Agreements with the two neighbors are independent. If they conflict, only the household in the middle is warned, and it isn't stopped. It's warned from when it has accepted either one, for as long as they conflict.
 - A household is mailed when its neighbor accepts or proposes, but not again within a day unless it has answered. A change of hours isn't an answer. If none of the last 50 steps is one, the day counts from the last proposal. The mail names no unit and no hours.
 - Someone who was waiting on a household that has left goes back to the office's queue. If a new household moves in first, they wait on that one.

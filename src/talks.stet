@@ -118,7 +118,8 @@ fn Talks.record(edit self, event: Event) {
 fn Talks.pass_over(edit self, terms: Terms) {
   claim identical(@proposal, old @proposal) and identical(@history, old @history)
 
-  if terms.is_empty() or @passed.has(terms) { return }
+  if terms.is_empty() { return }
+  @passed.retain(earlier => earlier != terms)
   @passed.push(terms)
   if @passed.size > 2 * matching.most_suggestions { _ = @passed.remove(0) }
 }
