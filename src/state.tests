@@ -239,3 +239,41 @@ test "a proposal that's declined, withdrawn or lapsed is gone, and no other step
 
   expect if is_fair { broken == "" } else { broken.contains("what the history says") }
 }
+
+test "a step that closes a proposal names that proposal's terms" {
+  (id, side, step) =
+    each(("bo", Side.upstairs, Step.withdrew), ("ann", Side.downstairs, Step.declined))
+  expect broken_by(id, db => edit_talks(edit db, it => {
+    it.history.push(event(side, step, sunday_for(:thursday)))
+    it.proposal = none
+  })).contains("what the history says")
+}
+
+test "a second acceptance can't be saved as a first one" {
+  expect broken_by("ann", db => propose(edit db, sunday_for(:wednesday), :downstairs))
+    .contains("what the history says")
+}
+
+test "a household can't record an acceptance of terms that weren't open" {
+  var agreed = sample_state()
+  agree(edit agreed)
+  if each(true, false) { propose(edit agreed, sunday_for(:thursday), :upstairs) }
+  expect broken_from(agreed, "ann", db => edit_talks(edit db, it => {
+    it.history.push(event(:downstairs, :agreed))
+    it.proposal = none
+  })).contains("what the history says")
+}
+
+test "a proposal lapses only if one of its hours is no longer offered" {
+  (is_still_offered, terms) = (each(true, false), sunday_for(each(:wednesday, :thursday)))
+  broken = broken_by("ann", db => {
+    if not is_still_offered { db.put_household(1203, with_marks(Marks {})) }
+    edit_talks(edit db, it => {
+      it.history.push(event(:downstairs, :lapsed, terms))
+      it.proposal = none
+    })
+  })
+
+  is_fair = not is_still_offered and terms == sunday_for(:wednesday)
+  expect if is_fair { broken == "" } else { broken.contains("what the history says") }
+}
