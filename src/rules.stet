@@ -63,11 +63,14 @@ pub fn uses_offered_hours(before: State, after: State) -> Bool {
 
 fn is_proposal_offered(db: State, key: (Unit, Unit)) -> Bool {
   proposal = talks_in(db.talks.get(key)).proposal else return true
+  are_offered(db, key, proposal.terms)
+}
 
+fn are_offered(db: State, key: (Unit, Unit), terms: Terms) -> Bool {
   // Talks that lack a household are left to `joins_vertical_neighbors`, which forbids them.
   upstairs = db.households.get(key.0) else return true
   downstairs = db.households.get(key.1) else return true
-  proposal.terms.is_offered_by(opened(upstairs).marks, opened(downstairs).marks)
+  terms.is_offered_by(opened(upstairs).marks, opened(downstairs).marks)
 }
 
 // Only the two households take part in their talks, and each accepts only for itself.
@@ -104,22 +107,28 @@ fn added_step(was: Talks, now: Talks) -> Event? {
 // can't be recorded without taking effect, and an agreement can't change unrecorded.
 pub fn steps_take_effect(before: State, after: State) -> Bool {
   after.talks.all_changes(before.talks, (key, was, now) => {
-    now is none or took_effect(talks_in(was).proposal, talks_in(now), after.agreements.get(key))
+    now is none or took_effect(talks_in(was).proposal, after, key)
   })
     and after.agreements.all_changes(before.agreements, (key, _, now) => {
       now is none or talks_in(after.talks.get(key)).history.last()?.step == :agreed
     })
 }
 
-fn took_effect(was_open: Proposal?, now: Talks, agreement: Private<Terms>?) -> Bool {
+fn took_effect(was_open: Proposal?, after: State, key: (Unit, Unit)) -> Bool {
+  now = talks_in(after.talks.get(key))
   Event { side, step, terms, .. } = now.history.last() else return false
+
+  // Who had accepted this step's terms.
+  accepted_by = if was_open is some(open) and open.terms == terms { some(open.accepted_by) } else { none }
   match step {
     :accepted | :proposed =>
-      now.proposal is some(made) and made.accepted_by == side and made.terms == terms
-    :agreed => now.proposal is none and agreement is some(saved) and opened(saved) == terms
-    :declined => now.proposal is none and was_open?.accepted_by != side
-    :withdrew => now.proposal is none and was_open?.accepted_by == side
-    :lapsed => now.proposal is none and was_open is not none
+      accepted_by != side.other()
+        and now.proposal is some(made) and made.accepted_by == side and made.terms == terms
+    :agreed => accepted_by == side.other()
+      and now.proposal is none and after.agreements.get(key) is some(saved) and opened(saved) == terms
+    :declined => now.proposal is none and (was_open is none or accepted_by == side.other())
+    :withdrew => now.proposal is none and accepted_by == side
+    :lapsed => now.proposal is none and accepted_by is not none and not are_offered(after, key, terms)
   }
 }
 

@@ -222,7 +222,7 @@ test "a second acceptance has to save the terms, close the proposal and be recor
 }
 
 // The proposal is Bo's, so he can withdraw it and Ann can decline it.
-test "a proposal that's declined, withdrawn or lapsed is gone, and no other step drops it" {
+test "a proposal that's declined or withdrawn is gone, and no other step drops one that's offered" {
   (id, side) = each(("bo", Side.upstairs), ("ann", Side.downstairs))
   (step, is_dropped) = (each(Step.all), each(true, false))
   broken = broken_by(id, db => edit_talks(edit db, it => {
@@ -231,9 +231,9 @@ test "a proposal that's declined, withdrawn or lapsed is gone, and no other step
   }))
 
   is_fair = match (id, is_dropped) {
-    ("bo", true) => step is :withdrew | :lapsed
+    ("bo", true) => step is :withdrew
     ("bo", false) => step is :accepted | :proposed
-    (_, true) => step is :declined | :lapsed
+    (_, true) => step is :declined
     (_, false) => false
   }
 
