@@ -53,7 +53,7 @@ spec fn could_practice(receiver: Marks, giver: Marks) -> Bool {
 
 // Nobody is paid in quiet that they didn't ask for, or told to practice when either household needs
 // quiet, or at night.
-spec fn is_harmless(share: Share, receiver: Marks, giver: Marks) -> Bool {
+pub spec fn is_harmless(share: Share, receiver: Marks, giver: Marks) -> Bool {
   (every hour in share.quiet { receiver.need_quiet.has(hour) })
     and (every hour in share.practice {
       not giver.need_quiet.has(hour) and not receiver.need_quiet.has(hour) and 9 <= hour % 24 < 21

@@ -20,7 +20,7 @@ pub fn situation(db: State, link: Link) -> Situation {
   claim if db.talks_between(link.pair).proposal is some(open) {
     identical(result.open, some(open.terms))
   } else if result.open is some(suggested) {
-    db.offers(link.pair, suggested)
+    db.offers(link.pair, suggested) and may_suggest(db, link.pair, suggested)
   }
 
   claim if is_due_a_suggestion(db, link.pair) { result.open is not none }
@@ -40,6 +40,15 @@ pub spec fn is_due_a_suggestion(db: State, pair: Pair) -> Bool {
   matching.allow_a_trade(db.marks_in(pair.upstairs), db.marks_in(pair.downstairs))
     and ours.proposal is none
     and ours.passed.is_empty()
+    and db.agreement_between(pair).is_empty()
+}
+
+// What `matching.suggest` claims, of the pair's own hours and talks.
+spec fn may_suggest(db: State, pair: Pair, terms: Terms) -> Bool {
+  (upstairs, downstairs) = (db.marks_in(pair.upstairs), db.marks_in(pair.downstairs))
+  matching.is_harmless(terms.for_upstairs, upstairs, downstairs)
+    and matching.is_harmless(terms.for_downstairs, downstairs, upstairs)
+    and not db.talks_between(pair).passed.has(terms)
     and db.agreement_between(pair).is_empty()
 }
 

@@ -14,6 +14,22 @@ fn look(db: State, user: User, pair: Pair, side: Side) -> Seen<neighbors.Situati
   Seen.of(neighbors.one(user, db, pair.unit(side.other())).situation)
 }
 
+// The first screen has its own query, and it's where people accept and decline.
+pub fn first_screen_shows_the_same(
+  db: State,
+  user: User,
+  pair: Pair,
+  side: Side,
+) -> ProofOnly<Bool> {
+  proved require db.is_neighbor_in(user.id, pair, side)
+  claim succeeds and result
+
+  home = neighbors.home(user, db) else return proof_only(false)
+  beyond = if side is :upstairs { home.below } else { home.above }
+  neighbor = neighbors.one(user, db, pair.unit(side.other()))
+  proof_only(beyond is :lived_in(shown) and identical(shown, neighbor))
+}
+
 pub fn suggestion_is_shown_and_can_be_accepted(
   edit db: State,
   edit tx: Tx,

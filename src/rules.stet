@@ -119,16 +119,25 @@ fn took_effect(was_open: Proposal?, after: State, key: (Unit, Unit)) -> Bool {
   Event { side, step, terms, .. } = now.history.last() else return false
 
   // Who had accepted this step's terms.
-  accepted_by = if was_open is some(open) and open.terms == terms { some(open.accepted_by) } else { none }
+  accepted_by = if was_open is some(open) and open.terms == terms {
+    some(open.accepted_by)
+  } else {
+    none
+  }
+
   match step {
-    :accepted | :proposed =>
-      accepted_by != side.other()
-        and now.proposal is some(made) and made.accepted_by == side and made.terms == terms
+    :accepted | :proposed => accepted_by != side.other()
+      and now.proposal is some(made)
+      and made.accepted_by == side
+      and made.terms == terms
     :agreed => accepted_by == side.other()
-      and now.proposal is none and after.agreements.get(key) is some(saved) and opened(saved) == terms
+      and now.proposal is none
+      and after.agreements.get(key) is some(saved)
+      and opened(saved) == terms
     :declined => now.proposal is none and (was_open is none or accepted_by == side.other())
     :withdrew => now.proposal is none and accepted_by == side
-    :lapsed => now.proposal is none and accepted_by is not none and not are_offered(after, key, terms)
+    :lapsed =>
+      now.proposal is none and accepted_by is not none and not are_offered(after, key, terms)
   }
 }
 

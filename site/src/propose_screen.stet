@@ -25,6 +25,7 @@ view ProposeScreen(unit: Unit) at "/propose/{unit}" in Shell {
   var draft = Draft<Unsent>.blank().preset((edit new) => {
     new.sketch.set(Sketch.of(starting_terms(@neighbor), @neighbor.our_side))
   })
+
   live drawn = @draft.sketch.value() else panic("any hours make a Sketch")
   live decision = calls.deciding_on(@neighbor.situation)
   live is_revision = not @neighbor.situation.agreed.is_empty()
@@ -107,13 +108,23 @@ view ProposeScreen(unit: Unit) at "/propose/{unit}" in Shell {
         <button class="primary" disabled={@sketch.terms(@neighbor.our_side) is none}>
           if @is_accepting { "Accept" } else { "Send to {unit}" }
         </button>
-        <button type="button" class="ghost" on.click={form.reset(); router.push("/")}>"Cancel"</button>
+        <button
+          type="button"
+          class="ghost"
+          on.click={
+            form.reset()
+            router.push("/")
+          }
+        >
+          "Cancel"
+        </button>
       </div>
     </div>
   </form>
 }
 
-// To propose terms that the neighbor has accepted is to accept them too, which takes effect at once.
+// To propose terms that the neighbor has accepted is to accept them too, which takes effect at
+// once.
 fn has_accepted(neighbor: Neighbor, terms: Terms) -> Bool {
   neighbor.awaiting is :us and neighbor.situation.open == terms
 }
