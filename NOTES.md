@@ -1,15 +1,22 @@
 # Notes
 
 ## Open questions
+- **How far is a manager trusted?** The brief lets the manager say who lives where, and the app takes their word. That lets a dishonest one do three things:
+  - **Read a household's agreements,** by moving into its unit first and then letting the real residents in. They see the extra name on their first screen, but aren't asked, and can't remove it. A second account can have any name, even one that looks blank. The alternative is to show a newcomer the members' addresses, and have them agree to join.
+  - **Read a household's hours,** by moving into an empty unit above or below it, or emptying one, and out again. Its neighbors are told nothing.
+  - **End their own agreement alone,** by moving themselves out and back in, which also erases its history. Stopping a manager from assigning themselves wouldn't stop the first two, since they can invite a second account. The alternative for all three is to have a second manager confirm each move.
+- **Should a household be mailed when its neighbor moves out?** It isn't, so it may go on keeping an agreement that has ended until it next looks.
+- **Should the step that made the agreement be kept for good?** Only the last 50 steps are, so one household can push it out by proposing 50 times. The agreement itself stays.
+- **Should someone who was waiting on a household that has left wait on the next one?** They do, which suits a family that's assigned before the old one is moved out. But if they belonged with the old one, strangers are shown their name and address. The alternative is for the office to assign them again.
 - **Can one household end an agreement by itself?** The brief says that a revision needs both, and ending is the largest revision there is. So ending needs both too, unless one of them moves out.
 - **When does a household want to practice?** The brief's three marks don't say. The app picks daytime hours that the neighbor doesn't mind, and either household can propose others.
-- **Does the tower skip a floor number,** as some skip the 4th? It's taken not to, so 403 is directly above 303.
+- **Does the tower skip a floor number,** as some skip the 4th? It's taken not to, so 403 is directly above 303. It's also taken to have at most 99 floors, of 12 units each.
 
 ## Rules that always hold
 Who may do what:
 - A visitor can only join and sign in. Someone who has no unit yet can only tell the office where they live.
 - Only a manager assigns a resident to a unit, moves them out, or changes the tower. Nobody lives in two units, or in one that the tower doesn't have.
-- Nobody joins a household unless a manager has assigned them to its unit and one of its members has let them in. So a manager can't get in to read its agreements.
+- The first person whom a manager assigns to a unit starts its household. Nobody else joins it unless a manager has assigned them too and one of its members has let them in. So a manager can't get into a household that's already there.
 - Only a household's own members change its hours or its introduction, and any of them can answer for it.
 
 Trades:
@@ -24,7 +31,7 @@ Trades:
 - The second acceptance makes the terms the agreement, and closes the proposal. One that's declined or withdrawn is gone.
 
 Who sees what:
-- An agreement, its proposals and its history are visible only to its two households. That leaves out managers, the neighbor on the other side, and whoever moves in next.
+- An agreement, its proposals and its history are visible only to its two households. That leaves out managers who aren't members of either, the neighbor on the other side, and whoever moves in next.
 - A household's hours, names and introduction are visible only to itself and the households directly above and below. Managers also see who lives where.
 - An email address is visible only to managers, and to a household that its owner is waiting to join.
 

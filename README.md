@@ -12,15 +12,16 @@ Open http://127.0.0.1:8081, sign in as that admin, and describe the tower in the
 - A proposal uses only hours that the giving household offers, even after either changes its hours.
 - Nobody accepts or declines for another household. An agreement begins, changes or ends only when one household takes up the terms that the other has accepted, or when one leaves.
 - Each change to two households' talks adds one step to their history, with its time and the household that made it. Earlier steps stay as they were, apart from the oldest of 50.
-- That step is what happened. A second acceptance saves the terms and closes the proposal, and a proposal that's declined, withdrawn or has lapsed is gone.
+- That step is what happened. A second acceptance saves the terms and closes the proposal. A proposal that's declined, withdrawn or has lapsed is gone, and the step names its terms. One lapses only if an hour of it is no longer offered.
 - Only a household's members change its hours or introduction, or let someone join it. A unit has a household just when it has a member.
 - Only a manager assigns a unit, moves someone out, changes the tower or sets another person's name. Every household is in the tower.
 
 **Trades are fair, and go through** (share/terms.stet, src/matching.stet and src/progress.stet):
 - Any trade gives each household the same number of hours, and has nobody both keep quiet and practice in one hour. Terms that break this can't be built, or read from a request.
-- A suggestion gives a household only quiet that it asked for. It puts practice only between 09:00 and 21:00, and never in an hour when either of the two needs quiet.
+- A suggestion gives a household only quiet that it asked for. It puts practice only between 09:00 and 21:00, and never in an hour when either of the two needs quiet. None is shown while they have an agreement, or if it's among those that they're recorded as passing over.
 - Two households with no proposal or agreement, who have passed over nothing, are shown a suggestion whenever their hours allow one, as NOTES.md defines that. Either can accept it.
 - A member who answers what they were just shown isn't refused. They can accept the neighbor's proposal, which becomes the agreement. They can decline or withdraw one, or propose any offered terms other than those already agreed.
+- The server gives the first screen and the screen for proposing the same view of each neighbor.
 
 **Secrets are kept** (src/secrecy.stet). Each of these makes no difference to the reply or the refusal that anyone else gets, from a query or a mutation:
 
@@ -41,14 +42,14 @@ No mutation copies a secret to where an outsider could find it, whoever calls it
 
 ## What's only tested
 `stet test` covers the rest, with scenes in which several people use the real page and server:
-- Which suggestion comes first, what follows one that's been passed over, and that a declined one isn't repeated.
+- Which suggestion comes first, what follows one that's been passed over, and that the trades which were lately declined or ended are recorded as passed over.
 - How the history and who has yet to answer are shown to each side, and when mail is sent. src/progress.tests compares those with a plain model of three households, on generated steps.
 - That valid requests other than trades are accepted, such as saving hours or assigning a unit.
 - That email addresses stay private, that joining, signing in, resetting a password and managing accounts give nothing away, that a visitor can do nothing else, and that someone who has moved out loses their household's data. src/access.tests tries every route for these.
 - Screens that are out of date, answers that cross, lost replies, crashes and restarts.
-- The mail's text, and everything on the page.
+- The mail's text, and everything on the page. That includes the warning of a conflict between two trades, which buttons say that they accept, and that a drawn week outlasts a reload.
 
-Whoever runs the server can read its data folder, which isn't encrypted. A manager can move a whole household out, which erases its agreements without showing them. A manager can also move into an empty unit, and then sees the hours of those above and below it, as any neighbor does.
+Whoever runs the server can read its data folder, which isn't encrypted. The proofs take a household to be whoever the office has put in it, so they don't protect residents from a manager who lies about that. One who moves into a unit before its residents do can read their agreements, one who moves into an empty unit sees its neighbors' hours, and moving a household out ends its agreements. NOTES.md asks the owner about these.
 
 ## Finding your way
 - share/ has the week, the marks and the terms of a trade, which the page and the server both use.

@@ -66,7 +66,7 @@ view Figures(directory: Directory) {
 view QueueRow(person: Applicant) {
   <li>
     <div>{person.name}<small>{person.email}</small></div>
-    // allow(unchecked-edit): The field only suggests a unit, and the server refuses if they have one.
+    // allow(unchecked-edit): The field only suggests a unit, and a member of another is refused.
     <form
       class="row"
       key={person.asked_for}

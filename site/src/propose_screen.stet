@@ -16,6 +16,7 @@ import ./layout { Shell }
 import ./sketch { Sketch }
 import ./trade_picker { TradePicker }
 
+// What the form keeps on the device. Only the hours that are still offered are shown or sent.
 data Unsent { sketch: Sketch, note: Note = "" }
 
 view ProposeScreen(unit: Unit) at "/propose/{unit}" in Shell {
@@ -123,8 +124,7 @@ view ProposeScreen(unit: Unit) at "/propose/{unit}" in Shell {
   </form>
 }
 
-// To propose terms that the neighbor has accepted is to accept them too, which takes effect at
-// once.
+// Proposing terms that the neighbor has accepted makes them the agreement at once.
 fn has_accepted(neighbor: Neighbor, terms: Terms) -> Bool {
   neighbor.awaiting is :us and neighbor.situation.open == terms
 }

@@ -69,7 +69,7 @@ view AssignForm(unit: Unit, applicants: List<Applicant>) {
     announce_assignment(name, await Server.office.assign(id, unit))
   }
 
-  // allow(unchecked-edit): The field starts empty, and the server refuses anyone who has a unit.
+  // allow(unchecked-edit): The field starts empty, and the server refuses a member of another.
   <form
     class="row"
     on.submit={
