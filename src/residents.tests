@@ -3,6 +3,19 @@ import server/scenarios
 import ./account { join_by_form }
 import ./main { play }
 import ./office { moved_in }
+import ./people { id_of, invited }
+import ./neighbors
+
+test "a manager can't put a resident in her own household unasked" with scenarios {
+  play(() => {
+    (mia, mia_id) = invited("mia", :manager)
+    _ = mia.send(Server.office.assign(mia_id, 1203))
+    ann = moved_in("ann", 1203)
+    mia.send(Server.residents.let_in(id_of(mia, "ann")))
+    expect ann.send(Server.neighbors.home()) is none
+    expect mia.send(Server.neighbors.home())?.names == ["mia"]
+  })
+}
 
 test "a newcomer joins, and tells the office where they live" with scenarios, test_tabs {
   play(() => {
