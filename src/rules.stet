@@ -32,6 +32,17 @@ pub fn joins_only_if_let_in(before: State, after: State, user_id: Str) -> Bool {
   })
 }
 
+// This binds managers too, or one could move in first and read the real residents' agreements.
+pub fn joins_only_by_own_choice(before: State, after: State, user_id: Str) -> Bool {
+  after.residents.all_changes(before.residents, (id, was, now) => {
+    resident = now else return true
+    resident.standing is not :settled
+      or was == resident
+      or not before.households.has(resident.unit)
+      or id == user_id
+  })
+}
+
 // A manager starts a household, so it has to start with no hours marked and no introduction.
 pub fn only_members_edit(before: State, after: State, user_id: Str) -> Bool {
   after.households.all_changes(before.households, (unit, was, now) => {

@@ -193,6 +193,12 @@ pub State is saved_state.Stored {
     )
     proved require kept_joining
 
+    kept_own_choice = tx.keeps_rule(
+      "nobody joins a household unless they say yes themselves",
+      rules.joins_only_by_own_choice(before, after, tx.user_id),
+    )
+    proved require kept_own_choice
+
     kept_own_hours = tx.keeps_rule(
       "only a household's own members change its hours",
       rules.only_members_edit(before, after, tx.user_id),
