@@ -14,9 +14,9 @@
 
 ## Rules that always hold
 Who may do what:
-- A visitor can only join and sign in. Someone who has no unit yet can only tell the office where they live.
+- A visitor can only join and sign in. Someone who isn't a member yet can only tell the office where they live, and answer a household that has let them in.
 - Only a manager assigns a resident to a unit, moves them out, or changes the tower. Nobody lives in two units, or in one that the tower doesn't have.
-- The first person whom a manager assigns to a unit starts its household. Nobody else joins it unless a manager has assigned them too and one of its members has let them in. So a manager can't get into a household that's already there.
+- The first person whom a manager assigns to a unit starts its household. Nobody else joins it unless a manager has assigned them too, one of its members has let them in, and they themselves have then said yes to its present members. So a manager can't get into a household that's already there, or put anyone in one.
 - Only a household's own members change its hours or its introduction, and any of them can answer for it.
 
 Trades:
@@ -33,7 +33,8 @@ Trades:
 Who sees what:
 - An agreement, its proposals and its history are visible only to its two households. That leaves out managers who aren't members of either, the neighbor on the other side, and whoever moves in next.
 - A household's hours, names and introduction are visible only to itself and the households directly above and below. Managers also see who lives where.
-- An email address is visible only to managers, and to a household that its owner is waiting to join.
+- A newcomer is shown each member's name and email address only while the household has let them in and awaits their answer. They see nothing else of it, and don't count as a member.
+- Apart from that, an email address is visible only to managers, and to a household that its owner is waiting to join.
 
 ## Other rules
 - Hours repeat every week, start on the hour, and are in Seoul's time on any device.
@@ -44,5 +45,7 @@ Who sees what:
 - The app suggests a trade only while there's no agreement, and doesn't repeat any of the last 54 that were declined, withdrawn, revised or ended.
 - Agreements with the two neighbors are independent. If they conflict, only the household in the middle is warned, and it isn't stopped. It's warned from when it has accepted either one, for as long as they conflict.
 - A household is mailed when its neighbor accepts or proposes, but not again within a day unless it has answered. A change of hours isn't an answer. If none of the last 50 steps is one, the day counts from the last proposal. The mail names no unit and no hours.
+- A newcomer's yes is refused if the members have changed since they were shown. Their no always counts: it sends them back to the office's queue, and uses up the household's yes. So does telling the office a unit, but being assigned the same unit twice doesn't.
+- A household sees whom it has let in, and can turn them away until they say yes.
 - Someone who was waiting on a household that has left goes back to the office's queue. If a new household moves in first, they wait on that one.
 - When the last member of a household moves out, its hours and agreements are erased.

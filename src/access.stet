@@ -31,19 +31,35 @@ pub fn member(db: State, user: User) -> Member {
   Member { unit }
 }
 
-// The ids of the people who are waiting for this household to let them in.
+// The ids of the people who are waiting to join this household, let in or not.
 pub fn newcomers(db: State, member: Member) -> List<Text> {
   claim every id in result {
-    db.residents.row(id) == Resident { unit: member.unit, standing: :assigned }
+    db.residents.row(id) is some(newcomer)
+      and newcomer.unit == member.unit
+      and newcomer.is_waiting()
   }
 
-  db.residents.all_with_key(it => it.assigned, member.unit).keys()
+  db.residents.all_with_key(it => it.waiting, member.unit).keys()
 }
 
 pub fn check_is_newcomer(db: State, member: Member, id: Str) {
-  if db.residents.get(id) != Resident { unit: member.unit, standing: :assigned } {
-    fail calls.not_found("They're no longer waiting to join your household.")
+  if db.residents.get(id) is some(found) and found.unit == member.unit and found.is_waiting() {
+    return
   }
+
+  fail calls.not_found("They're no longer waiting to join your household.")
+}
+
+// A household's members, which is what a newcomer says yes to.
+pub data Roster { unit: Unit, member_ids: List<Text> }
+
+// Fails unless the household in `unit` has let this user in, and is waiting for their answer.
+pub fn roster(db: State, user: User, unit: Unit) -> Roster {
+  if db.residence_of(user.id) != Resident { unit, standing: :let_in } {
+    fail calls.not_found("No household in {unit} is waiting for your answer.")
+  }
+
+  Roster { unit, member_ids: db.residents.all_with_key(it => it.settled, unit).keys() }
 }
 
 // ## Households

@@ -8,8 +8,8 @@ import ./households { Profile, set_marks }
 import ./main { play }
 import ./matching { pianists, sleepers, sunday_for }
 import ./neighbors
-import ./office { as_listed, housemate, moved_in }
-import ./people { invited }
+import ./office { as_listed, housemate, let_in_by, moved_in }
+import ./people { id_of, invited }
 import ./reset
 import ./residents
 import ./trades { accepts, bo_and_ann, declines, proposes, sees }
@@ -21,6 +21,7 @@ test "each route keeps users apart" with scenarios {
   access_test.run(play, set_up_users, [
     :shared("/_calls/account/join"),
     :shared("/_calls/reset/*"),
+    :outlives_removal("/_calls/residents/ask_for"),  // Anyone with no unit may ask for any.
   ])
 }
 
@@ -123,25 +124,30 @@ const not_for_visitors = """
 // prints a line to add here, and a release waits for that.
 fn set_up_users(name: Str) -> Customer {
   unit: Unit = if name == access_test.names[0] { 301 } else { 902 }
-  moved_in(name, unit).send(Server.account.change_password("a-password", "a-password"))
+  leaver = moved_in("left-{name}", unit)
+  housemate(name, leaver).send(Server.account.change_password("a-password", "a-password"))
   (user, signed_out, admin) = (signed_in(name), joined("old-{name}"), signed_in("admin"))
   signed_out.send(Server.residents.ask_for(unit))
   expect signed_out.post("/_calls/sign_out", "").status() == 204
-  (clerk, _) = invited("clerk-{name}", :manager)
-  leaver = housemate("left-{name}", user)
   _ = moved_in("new-{name}", unit)
+  undecided = let_in_by("undecided-{name}", user)
+  undecided.send(Server.residents.say_no(unit))
+  undecided.send(Server.residents.ask_for(unit))
+  _ = admin.send(Server.office.assign(id_of(admin, "undecided-{name}"), unit))
+  user.send(Server.residents.let_in(id_of(admin, "undecided-{name}")))
   above = moved_in("above-{name}", unit + 100)
   set_marks(above, pianists())
   set_marks(user, sleepers())
   declines(user, unit + 100)
 
   // The test only tries a leaver on what has worked for them before they leave.
-  _ = housemate("guest-{name}", leaver)
+  guest = housemate("guest-{name}", leaver)
   _ = leaver.send(Server.neighbors.history(unit + 100))
   declines(leaver, unit + 100)
   proposes(above, unit, sunday_for(:wednesday), "From {name}")
+  (clerk, _) = invited("clerk-{name}", :manager)
   Customer {
-    people: [user, above],
+    people: [user, above, guest, undecided],
     staff: [copy admin, copy clerk],
     staff_only: ["/_calls/people/*", "/_calls/office/*"],
     refused: [

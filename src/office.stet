@@ -8,7 +8,7 @@ import ./account
 import ./residents
 import ./state { database, Household, Resident, Standing, State }
 
-// Someone who lives in a unit, or is waiting for its household to let them in. Moving the last
+// Someone who lives in a unit, or is waiting to join its household. Moving the last
 // member out erases the household, so that's part of what a manager decides on.
 pub data Occupant { key id: Text, name: Text, unit: Unit, standing: Standing, is_last: Bool }
 
@@ -56,13 +56,16 @@ export mutation set_tower(_: Staff, edit db: State, change: Edit<Tower>) -> Towe
   db.tower
 }
 
-// The first person in a unit starts its household. Anyone after them waits for it to let them in.
+// The first person in a unit starts its household. Anyone after them waits to join it.
 export mutation assign(_: Staff, edit db: State, now: Now, id: Text, unit: Unit) -> Standing {
   name = db.names.get(id) else fail calls.not_found("That account has been removed.")
   if db.home_of(id) is some(home) {
     if home == unit { return :settled }  // Another manager got there first.
     fail calls.invalid("{name} already lives in {home}. Move them out first.")
   }
+
+  // Assigning someone twice doesn't undo the household's yes.
+  if db.residence_of(id) == Resident { unit, standing: :let_in } { return :let_in }
 
   residents.check_in_tower(db, unit)
   standing: Standing = if db.households.has(unit) { :assigned } else { :settled }

@@ -1,6 +1,7 @@
 import tasks
 import test_tabs { css }
 import server/scenarios { TestClient }
+import ./access { Roster }
 import ./account { joined, signed_in }
 import ./main { play }
 import ./people { id_of }
@@ -12,10 +13,21 @@ pub fn moved_in(name: Str, unit: Unit) -> TestClient {
   resident
 }
 
-// Has someone move in with `member`, who lets them in.
-pub fn housemate(name: Str, member: TestClient) -> TestClient {
-  newcomer = moved_in(name, member.send(Server.residents.me()).unit else panic("no unit"))
+// Has someone assigned to the unit of `member`, who lets them in. They have yet to answer.
+pub fn let_in_by(name: Str, member: TestClient) -> TestClient {
+  newcomer = moved_in(name, unit_of(member))
   member.send(Server.residents.let_in(id_of(signed_in("admin"), name)))
+  newcomer
+}
+
+pub fn sees_hosts(newcomer: TestClient) -> Seen<Roster> {
+  Seen.of(newcomer.send(Server.residents.hosts(unit_of(newcomer))).roster)
+}
+
+// Has someone move in with `member`, once both have said yes.
+pub fn housemate(name: Str, member: TestClient) -> TestClient {
+  newcomer = let_in_by(name, member)
+  newcomer.send(Server.residents.say_yes(sees_hosts(newcomer)))
   newcomer
 }
 
@@ -28,17 +40,26 @@ pub fn move_away(name: Str) {
   signed_in("admin").send(Server.office.move_out(as_listed(name)))
 }
 
-fn standing_of(resident: TestClient) -> Standing? { resident.send(Server.residents.me()).standing }
+fn unit_of(resident: TestClient) -> Unit {
+  resident.send(Server.residents.me()).unit else panic("no unit")
+}
+
+pub fn standing_of(resident: TestClient) -> Standing? {
+  resident.send(Server.residents.me()).standing
+}
 
 test "the first person in a unit is settled, and the next waits to be let in" with scenarios {
   play(() => {
     (ann, bo, cy) = (moved_in("ann", 1203), moved_in("bo", 1203), moved_in("cy", 1303))
     expect standing_of(ann) == :settled and standing_of(bo) == :assigned
-    [waiting] = ann.send(Server.residents.newcomers()) else panic("only Bo is waiting")
+    [newcomer] = ann.send(Server.residents.newcomers()) else panic("only Bo is waiting")
+    waiting = newcomer.contact
     expect bo.send(Server.residents.let_in(waiting.id)) fails e and e.kind is :forbidden
     expect cy.send(Server.residents.let_in(waiting.id)) fails e and e.kind is :not_found
     expect cy.send(Server.residents.turn_away(waiting.id)) fails e and e.kind is :not_found
     ann.send(Server.residents.let_in(waiting.id))
+    expect standing_of(bo) == :let_in
+    bo.send(Server.residents.say_yes(sees_hosts(bo)))
     expect standing_of(bo) == :settled
     expect ann.send(Server.residents.turn_away(waiting.id)) fails e and e.kind is :not_found
   })

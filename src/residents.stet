@@ -1,9 +1,9 @@
-// What a resident does to get into their unit, and how a household lets a newcomer in.
-import calls
+// How a resident asks for their unit, and how a household and a newcomer answer each other.
+import calls { Seen }
 import server/backend { User }
 import server/members { Members }
 import ../share/tower { Unit }
-import ./access
+import ./access { Roster }
 import ./account
 import ./state { database, Resident, Standing, State }
 
@@ -36,8 +36,16 @@ pub fn check_in_tower(db: State, unit: Unit) {
   }
 }
 
-// Anyone can choose any name, so the household is shown the address that they've confirmed too.
-pub data Newcomer { key id: Text, name: Text, email: Text }
+// Anyone can choose any name, so each side is shown the other's email address too.
+pub data Contact { key id: Text, name: Text, email: Text }
+
+fn contact(db: State, accounts: Members, id: Str) -> Contact {
+  Contact { id, name: account.name_of(db, id), email: accounts.get(id)?.name else "" }
+}
+
+// ## The household answers first
+
+pub data Newcomer { contact: Contact, is_let_in: Bool }
 
 export query newcomers(user: User) -> List<Newcomer> {
   newcomers_of(database.state(), database.members(), user)
@@ -46,26 +54,53 @@ export query newcomers(user: User) -> List<Newcomer> {
 pub fn newcomers_of(db: State, accounts: Members, user: User) -> List<Newcomer> {
   claim if succeeds {
     every shown in result {
-      db.residents.row(shown.id) is some(waiting)
-        and waiting.standing is :assigned
+      db.residents.row(shown.contact.id) is some(waiting)
+        and waiting.standing is :assigned | :let_in
         and db.home_of(user.id) == waiting.unit
     }
   }
 
   access.newcomers(db, access.member(db, user)).map(id => Newcomer {
-    id,
-    name: account.name_of(db, id),
-    email: accounts.get(id)?.name else "",
+    contact: contact(db, accounts, id),
+    is_let_in: db.residents.get(id)?.standing == :let_in,
   })
 }
 
 export mutation let_in(user: User, edit db: State, id: Text) {
   member = access.member(db, user)
   access.check_is_newcomer(db, member, id)
-  db.residents.put(id, Resident { unit: member.unit, standing: :settled })
+  db.residents.put(id, Resident { unit: member.unit, standing: :let_in })
 }
 
 export mutation turn_away(user: User, edit db: State, id: Text) {
   access.check_is_newcomer(db, access.member(db, user), id)
   db.residents.remove(id)
+}
+
+// ## Then the newcomer does
+
+// All that a newcomer sees of the household that has let them in.
+pub data Hosts { roster: Roster, members: List<Contact> }
+
+export query hosts(user: User, unit: Unit) -> Hosts {
+  hosts_of(database.state(), database.members(), user, unit)
+}
+
+pub fn hosts_of(db: State, accounts: Members, user: User, unit: Unit) -> Hosts {
+  roster = access.roster(db, user, unit)
+  members = roster.member_ids.map(id => contact(db, accounts, id))
+  Hosts { roster, members }
+}
+
+// allow(mass-assignment): What was seen is only compared.
+export mutation say_yes(user: User, edit db: State, seen: Seen<Roster>) {
+  roster = access.roster(db, user, seen.value.unit)
+  seen.check_unchanged(roster, "The household's members have changed. Please look again.")
+  db.residents.put(user.id, Resident { unit: roster.unit, standing: :settled })
+}
+
+// A no counts even if the members have changed, since it gives nobody anything.
+export mutation say_no(user: User, edit db: State, unit: Unit) {
+  _ = access.roster(db, user, unit)
+  db.residents.put(user.id, Resident { unit, standing: :asked })
 }

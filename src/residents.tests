@@ -40,6 +40,8 @@ test "a household lets one newcomer in, and turns another away" with scenarios, 
     ann.click("Let bo in")
     ann.click("cy doesn't live here")
     ann.click("Turn away")
+    expect becomes_true(5s, () => bo.is_visible("Yes, I live with them"))
+    bo.click("Yes, I live with them")
     expect becomes_true(5s, () => bo.texts(css("h1")) == ["Unit 1203"])
     expect becomes_true(
       5s,

@@ -7,28 +7,33 @@ import ../share/pairs { is_directly_above, pair_with }
 import ../share/terms { Side, Terms }
 import ../share/tower { Unit }
 
-// All that an ordinary resident can do about where people live is ask for a unit of their own, or
-// answer someone who is waiting to join their household.
+// All that an ordinary resident can do about where people live is ask for a unit of their own, join
+// a household that has let them in, or answer someone who is waiting to join theirs.
 pub fn only_asks_or_answers(before: State, after: State, user_id: Str) -> Bool {
   after.residents.all_changes(before.residents, (id, was, now) => {
     is_asking = id == user_id and was?.standing != :settled and now?.standing == :asked
-    is_answering = was is some(waiting)
-      and waiting.standing is :assigned
-      and before.home_of(user_id) == waiting.unit
-      and (now is none or now == Resident { unit: waiting.unit, standing: :settled })
+    Resident { unit, standing } = was else return is_asking
+    is_joining = id == user_id
+      and standing is :let_in
+      and now == Resident { unit, standing: :settled }
+    is_answering = standing is :assigned | :let_in
+      and before.home_of(user_id) == unit
+      and (now is none or now == Resident { unit, standing: :let_in })
 
-    is_asking or is_answering
+    is_asking or is_joining or is_answering
   })
 }
 
 // This binds managers too, or one could read any agreement by moving in with its household.
 pub fn joins_only_if_let_in(before: State, after: State, user_id: Str) -> Bool {
   after.residents.all_changes(before.residents, (_, was, now) => {
-    resident = now else return true
-    resident.standing is not :settled
-      or was == resident
-      or not before.households.has(resident.unit)
-      or before.home_of(user_id) == resident.unit
+    if was == now { return true }
+    Resident { unit, standing } = now else return true
+    match standing {
+      :asked | :assigned => true
+      :let_in => was == Resident { unit, standing: :assigned } and before.home_of(user_id) == unit
+      :settled => was == Resident { unit, standing: :let_in } or not before.households.has(unit)
+    }
   })
 }
 

@@ -19,17 +19,20 @@ pub type UserName = Text
 pub type Standing =
   | asked     // They say that they live in the unit.
   | assigned  // A manager agrees, but the unit's household hasn't let them in yet.
+  | let_in    // The household has, but they haven't said that they live with it.
   | settled   // They're a member of its household.
 
 pub data Resident { unit: Unit, standing: Standing }
 
-pub data ResidentIndexes { settled: store.Index<Unit>, assigned: store.Index<Unit> }
+pub fn Resident.is_waiting(self) -> Bool { @standing is :assigned | :let_in }
+
+pub data ResidentIndexes { settled: store.Index<Unit>, waiting: store.Index<Unit> }
 
 pub ResidentIndexes is store.Indexes<Text, Resident> {
   fn add_keys(edit self, _id: Text, resident: Resident) {
     match resident.standing {
       :settled => @settled.add(resident.unit)
-      :assigned => @assigned.add(resident.unit)
+      :assigned | :let_in => @waiting.add(resident.unit)
       :asked => {}
     }
   }

@@ -4,12 +4,13 @@ import ../share/terms { Side }
 import ./matching { pianists, sleepers, sunday_for }
 import ./talks { Event, Step }
 
-// Ann lives in 1203, Bo above her and Cy below. Di is waiting for Ann to let her in. Bo has
-// accepted a trade with Ann, and Ann has an agreement with Cy.
+// Ann lives in 1203, Bo above her and Cy below. Di is waiting for Ann to let her in, and Ann has
+// let in Fay. Bo has accepted a trade with Ann, and Ann has an agreement with Cy.
 fn sample_state() -> State {
   var sample = State {}
   for (id, unit) in [("ann", 1203), ("bo", 1303), ("cy", 1103)] { move_in(edit sample, id, unit) }
   place(edit sample, "di", 1203, :assigned)
+  place(edit sample, "fay", 1203, :let_in)
   sample.put_household(1303, with_marks(pianists()))
   sample.put_household(1203, with_marks(sleepers()))
   propose(edit sample, sunday_for(:wednesday), :upstairs)
@@ -91,13 +92,24 @@ test "only a manager assigns a unit, or moves someone out" {
   expect broken_by("ed", db => move_in(edit db, "ed", 501)).contains(rule)
   expect broken_by("ed", db => place(edit db, "ed", 1203, :assigned)).contains(rule)
   expect broken_by("ann", db => place(edit db, "ed", 1203, :settled)).contains(rule)
-  expect broken_by("bo", db => db.residents.remove("di")).contains(rule)
+  expect broken_by("ann", db => place(edit db, "ed", 1203, :let_in)).contains(rule)
+  expect broken_by("fay", db => place(edit db, "fay", 1303, :settled)).contains(rule)
+  expect broken_by("bo", db => db.residents.remove(each("di", "fay"))).contains(rule)
 }
 
 test "nobody joins a household unless one of its members lets them in" {
-  expect broken_by("ann", db => place(edit db, "di", 1203, :settled)) == ""
-  expect broken_by("manager", db => place(edit db, each("di", "manager"), 1203, :settled))
+  expect broken_by("ann", db => place(edit db, "di", 1203, :let_in)) == ""
+  standing: Standing = each(:let_in, :settled)
+  expect broken_by("di", db => place(edit db, "di", 1203, standing)) != ""
+  expect broken_by("manager", db => place(edit db, each("di", "manager"), 1203, standing))
     .contains("lets them in")
+  expect broken_by("manager", db => place(edit db, "fay", 1303, standing)).contains("lets them in")
+}
+
+test "nobody joins a household unless they say yes themselves" {
+  expect broken_by("fay", db => place(edit db, "fay", 1203, :settled)) == ""
+  expect broken_by("ann", db => place(edit db, "fay", 1203, :settled)) != ""
+  expect broken_by("manager", db => place(edit db, "fay", 1203, :settled)).contains("themselves")
 }
 
 test "a unit has a household just when someone is settled there" {

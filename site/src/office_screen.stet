@@ -57,7 +57,7 @@ view Figures(directory: Directory) {
     <div><dt>"Units with a household"</dt><dd>"{@households} of {@units}"</dd></div>
     <div><dt>"Residents"</dt><dd>"{@settled.size}"</dd></div>
     <div>
-      <dt>"Waiting to be let in"</dt>
+      <dt>"Waiting to join"</dt>
       <dd>"{directory.occupants.size - @settled.size}"</dd>
     </div>
   </dl>

@@ -24,7 +24,7 @@ pub view UnitDialog(unit: Unit, directory: Directory, on.close) {
       <AssignForm unit={unit} applicants={directory.applicants}/>
       if not @occupants.is_empty() {
         <small class="muted">
-          "Anyone you add waits for this household to let them in. If a new household is moving in, move the old one out first."
+          "Anyone you add joins this household only once both have said yes. If a new household is moving in, move the old one out first."
         </small>
       }
     </div>
@@ -43,6 +43,7 @@ view OccupantRow(person: Occupant) {
     <div>
       {person.name}
       if person.standing is :assigned { <small>"Waiting for the household to let them in"</small> }
+      if person.standing is :let_in { <small>"Let in, and has yet to answer"</small> }
     </div>
     <button
       aria-label="Move {person.name} out"
@@ -94,6 +95,8 @@ view AssignForm(unit: Unit, applicants: List<Applicant>) {
 pub fn announce_assignment(name: Str, standing: Standing) {
   if standing is :settled {
     toasts.show("{name} has moved in.", kind: :success)
+  } else if standing is :let_in {
+    toasts.show("{name} has already been let in, and has yet to answer.")
   } else {
     toasts.show("{name} is assigned, and now waits for the household to let them in.")
   }
