@@ -1,10 +1,28 @@
+import tasks
 import test_tabs { becomes_true, css, open_tab }
-import server/scenarios
-import ./account { join_by_form }
+import server/scenarios { TestClient, kill, start, wait }
+import ./account { join_by_form, signed_in }
+import ./households
 import ./main { play }
-import ./office { moved_in }
-import ./people { id_of, invited }
+import ./matching { sunday_for }
 import ./neighbors
+import ./office { housemate, let_in_by, move_away, moved_in, sees_hosts, standing_of }
+import ./people { id_of, invited }
+import ./trades { agreed, bo_and_ann_agreed, looks_at, sees }
+
+// Everyone in these tests lives in 1203, or is waiting to.
+fn shown_to(newcomer: TestClient) -> List<Text> {
+  newcomer.send(Server.residents.hosts(1203)).members.map(it => "{it.name} {it.email}")
+}
+
+fn names_at_home(member: TestClient) -> List<Text>? { member.send(Server.neighbors.home())?.names }
+
+fn id(name: Str) -> Text { id_of(signed_in("admin"), name) }
+
+fn queue() -> List<Text> {
+  applicants = signed_in("admin").send(Server.office.directory()).applicants
+  applicants.filter(it => it.asked_for == 1203).map(it => it.name)
+}
 
 test "a manager can't put a resident in her own household unasked" with scenarios {
   play(() => {
@@ -16,6 +34,110 @@ test "a manager can't put a resident in her own household unasked" with scenario
     expect mia.send(Server.neighbors.home())?.names == ["mia"]
   })
 }
+
+test "a newcomer sees the members only once let in, and a no uses up the household's yes"
+    with scenarios {
+  play(() => {
+    (mia, mia_id) = invited("mia", :manager)
+    _ = mia.send(Server.office.assign(mia_id, 1203))
+    (ann, _) = (moved_in("ann", 1203), moved_in("bo", 1303))
+    expect shown_to(ann) fails e and e.kind is :not_found
+    mia.send(Server.residents.let_in(id("ann")))
+    expect shown_to(ann) == ["mia mia@example.com"]
+    expect ann.send(Server.households.profile()) fails e and e.kind is :forbidden
+    expect looks_at(ann, 1303) fails e and e.kind is :forbidden
+
+    seen = sees_hosts(ann)
+    ann.send(Server.residents.say_no(1203))
+    expect queue() == ["ann"] and names_at_home(mia) == ["mia"]
+    expect mia.send(Server.office.assign(id("ann"), 1203)) is :assigned
+    expect ann.send(Server.residents.say_yes(seen)) fails e and e.kind is :not_found
+    mia.send(Server.residents.let_in(id("ann")))
+    ann.send(Server.residents.say_yes(seen))
+    expect names_at_home(ann) == ["mia", "ann"]
+  })
+}
+
+test "someone who has been let in isn't a member until they say yes themselves" with scenarios {
+  play(() => {
+    ((bo, ann), admin) = (bo_and_ann_agreed(), signed_in("admin"))
+    cy = let_in_by("cy", ann)
+    expect agreed(cy, 1303) fails e and e.kind is :forbidden
+    expect cy.send(Server.trades.decline(sees(ann, 1303))) fails e and e.kind is :forbidden
+    expect each(ann, admin).send(Server.residents.say_yes(sees_hosts(cy))) fails e
+      and e.kind is :not_found
+    ann.send(Server.residents.let_in(id("cy")))
+    expect admin.send(Server.office.assign(id("cy"), 1203)) is :let_in
+    expect looks_at(bo, 1203).names == ["ann"]
+
+    kill()
+    start([])
+    cy.send(Server.residents.say_yes(sees_hosts(cy)))
+    expect agreed(cy, 1303) == sunday_for(:wednesday) and looks_at(bo, 1203).names == ["ann", "cy"]
+  })
+}
+
+test "a yes is refused once another has joined, or the household has turned them away"
+    with scenarios {
+  play(() => {
+    ann = moved_in("ann", 1203)
+    (cy, di) = (let_in_by("cy", ann), let_in_by("di", ann))
+    expect shown_to(cy) == ["ann ann@example.com"] and shown_to(di) == ["ann ann@example.com"]
+    ann_alone = sees_hosts(cy)
+    di.send(Server.residents.say_yes(sees_hosts(di)))
+    expect cy.send(Server.residents.say_yes(ann_alone)) fails e and e.code == "changed_elsewhere"
+    expect shown_to(cy) == ["ann ann@example.com", "di di@example.com"]
+
+    both = sees_hosts(cy)
+    di.send(Server.residents.turn_away(id("cy")))
+    expect shown_to(cy) fails e and e.kind is :not_found
+    expect cy.send(Server.residents.say_yes(both)) fails e and e.kind is :not_found
+  })
+}
+
+test "a yes is refused once a member has left, or been replaced, but a no still counts"
+    with scenarios {
+  play(() => {
+    ann = moved_in("ann", 1203)
+    (_, cy) = (housemate("bo", ann), let_in_by("cy", ann))
+    seen = sees_hosts(cy)
+    move_away("bo")
+    if each(true, false) { _ = housemate("di", ann) }
+    expect cy.send(Server.residents.say_yes(seen)) fails e and e.code == "changed_elsewhere"
+    expect cy.send(Server.residents.say_no(1303)) fails e and e.kind is :not_found
+    cy.send(Server.residents.say_no(1203))
+    expect queue() == ["cy"]
+  })
+}
+
+test "someone who has been moved out can't see the members, or say yes again" with scenarios {
+  play(() => {
+    cy = let_in_by("cy", moved_in("ann", 1203))
+    seen = sees_hosts(cy)
+    if each(true, false) { cy.send(Server.residents.say_yes(seen)) }
+    move_away("cy")
+    expect shown_to(cy) fails e and e.kind is :not_found
+    expect cy.send(Server.residents.say_yes(seen)) fails e and e.kind is :not_found
+  })
+}
+
+test "of a yes that crosses another yes or a turning away, exactly one counts" with scenarios {
+  play(() => {
+    ann = moved_in("ann", 1203)
+    (cy, di) = (let_in_by("cy", ann), let_in_by("di", ann))
+    presses = [
+      cy.new_call(Server.residents.say_yes(sees_hosts(cy))),
+      each(
+        di.new_call(Server.residents.say_yes(sees_hosts(di))),
+        ann.new_call(Server.residents.turn_away(id("cy"))),
+      ),
+    ]
+    worked = simulate(only: [], () => tasks.map_index(2, i => presses[i].send().status() == 200))
+    expect worked[0] != worked[1] and (standing_of(cy) == :settled) == worked[0]
+  })
+}
+
+// ## Through the page
 
 test "a newcomer joins, and tells the office where they live" with scenarios, test_tabs {
   play(() => {
@@ -47,5 +169,52 @@ test "a household lets one newcomer in, and turns another away" with scenarios, 
       5s,
       () => cy.has_text(css("main"), "Which unit of Our tower do you live in?"),
     )
+  })
+}
+
+test "a newcomer is shown who they'd live with, and is stopped once if that changes"
+    with scenarios, test_tabs {
+  play(() => {
+    ann = moved_in("ann", 1203)
+    (tab, is_behind) = (let_in_by("cy", ann).open_tab("/"), each(true, false))
+    expect tab.texts(css(".hosts li")) == ["ann ann@example.com"]
+    expect tab.has_text(
+      css(".hosts"),
+      "these people will see your agreements and can answer for you",
+    )
+    if is_behind { tab.set_network(:offline) }
+    _ = housemate("di", ann)
+    wait(5s)
+    tab.set_network(:ok)
+    tab.click("Yes, I live with them")
+    expect tab.texts(css(".hosts li")) == ["ann ann@example.com", "di di@example.com"]
+    expect names_at_home(ann) == ["ann", "di"]
+    tab.click("Yes, I live with them")
+    expect tab.has_text(css(".ours"), "ann, cy, and di")
+  })
+}
+
+test "the household and the office see who has yet to answer, until either side says no"
+    with scenarios, test_tabs {
+  play(() => {
+    member = moved_in("ann", 1203)
+    (cy, ann) = (let_in_by("cy", member).open_tab("/"), member.open_tab("/"))
+    expect ann.has_text(css(".knock"), "Waiting for cy (cy@example.com) to answer.")
+    expect not ann.is_visible("Let cy in")
+    office = signed_in("admin").open_tab("/office")
+    expect office.texts(css(".stats dd")) == ["1 of 60", "1", "1"]
+    office.click("Unit 1203, ann")
+    expect office.texts(css("dialog .list small")) == ["Let in, and has yet to answer"]
+
+    if each(true, false) {
+      cy.click("No, I don't")
+      expect becomes_true(5s, () => office.count(css(".queue li")) == 1)
+    } else {
+      ann.click("Turn cy away")
+      ann.click("Turn away")
+    }
+
+    expect becomes_true(5s, () => ann.count(css(".knock")) == 0)
+    expect becomes_true(5s, () => not cy.screen().contains("ann@example.com"))
   })
 }
