@@ -6,7 +6,7 @@ import ./households
 import ./main { play }
 import ./matching { sunday_for }
 import ./neighbors
-import ./office { housemate, let_in_by, move_away, moved_in, sees_hosts, standing_of }
+import ./office { as_listed, housemate, let_in_by, move_away, moved_in, sees_hosts, standing_of }
 import ./people { id_of, invited }
 import ./trades { agreed, bo_and_ann_agreed, looks_at, sees }
 
@@ -134,6 +134,28 @@ test "of a yes that crosses another yes or a turning away, exactly one counts" w
     ]
     worked = simulate(only: [], () => tasks.map_index(2, i => presses[i].send().status() == 200))
     expect worked[0] != worked[1] and (standing_of(cy) == :settled) == worked[0]
+  })
+}
+
+test "those who waited on one household aren't handed to the next" with scenarios {
+  play(() => {
+    ann = moved_in("ann", 1203)
+    (cy, ed) = (moved_in("cy", 1203), let_in_by("ed", ann))
+    ann_alone = sees_hosts(ed)
+    expect as_listed("ann").value.is_last
+    move_away("ann")
+    expect queue() == ["cy", "ed"]
+    expect ed.send(Server.residents.say_yes(ann_alone)) fails e and e.kind is :not_found
+
+    di = moved_in("di", 1203)
+    expect di.send(Server.residents.newcomers()).is_empty()
+    expect di.send(Server.residents.let_in(id(each("cy", "ed")))) fails e and e.kind is :not_found
+    expect queue() == ["cy", "ed"] and standing_of(cy) == :asked
+    expect shown_to(ed) fails e and e.kind is :not_found
+
+    _ = signed_in("admin").send(Server.office.assign(id("cy"), 1203))
+    expect di.send(Server.residents.newcomers()).map(it => (it.contact.name, it.is_let_in))
+      == [("cy", false)]
   })
 }
 
