@@ -48,6 +48,13 @@ pub fn joins_only_by_own_choice(before: State, after: State, user_id: Str) -> Bo
   })
 }
 
+// An assignment is for the household that's there when it's made, so a new one inherits none.
+pub fn starts_with_nobody_waiting(before: State, after: State) -> Bool {
+  after.households.all_changes(before.households, (unit, was, _) => {
+    was is not none or after.residents.count_by(it => it.waiting, unit) == 0
+  })
+}
+
 // A manager starts a household, so it has to start with no hours marked and no introduction.
 pub fn only_members_edit(before: State, after: State, user_id: Str) -> Bool {
   after.households.all_changes(before.households, (unit, was, now) => {

@@ -202,6 +202,12 @@ pub State is saved_state.Stored {
     )
     proved require kept_own_choice
 
+    kept_waiting = tx.keeps_rule(
+      "a household starts with nobody waiting to join it",
+      rules.starts_with_nobody_waiting(before, after),
+    )
+    proved require kept_waiting
+
     kept_own_hours = tx.keeps_rule(
       "only a household's own members change its hours",
       rules.only_members_edit(before, after, tx.user_id),

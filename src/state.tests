@@ -112,6 +112,17 @@ test "nobody joins a household unless they say yes themselves" {
   expect broken_by("manager", db => place(edit db, "fay", 1203, :settled)).contains("themselves")
 }
 
+test "a household starts with nobody waiting to join it" {
+  var vacated = sample_state()
+  place(edit vacated, "gus", 501, each(:assigned, :let_in))
+  expect broken_from(vacated, "manager", db => move_in(edit db, "ed", 501))
+    .contains("nobody waiting")
+  expect broken_from(vacated, "manager", db => {
+    place(edit db, "gus", 501, :asked)
+    move_in(edit db, "ed", 501)
+  }) == ""
+}
+
 test "a unit has a household just when someone is settled there" {
   rule = "just when someone is settled"
   expect broken_by("manager", db => db.residents.remove("cy")).contains(rule)
