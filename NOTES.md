@@ -7,7 +7,6 @@
   - **End their own agreement alone,** by moving themselves out and back in, which also erases its history. Stopping a manager from assigning themselves wouldn't stop the first two, since they can invite a second account. The alternative for all three is to have a second manager confirm each move.
 - **Should a household be mailed when its neighbor moves out?** It isn't, so it may go on keeping an agreement that has ended until it next looks.
 - **Should the step that made the agreement be kept for good?** Only the last 50 steps are, so one household can push it out by proposing 50 times. The agreement itself stays.
-- **Should someone who was waiting on a household that has left wait on the next one?** They do, which suits a family that's assigned before the old one is moved out. But if they belonged with the old one, strangers are shown their name and address. The alternative is for the office to assign them again.
 - **Can one household end an agreement by itself?** The brief says that a revision needs both, and ending is the largest revision there is. So ending needs both too, unless one of them moves out.
 - **When does a household want to practice?** The brief's three marks don't say. The app picks daytime hours that the neighbor doesn't mind, and either household can propose others.
 - **Does the tower skip a floor number,** as some skip the 4th? It's taken not to, so 403 is directly above 303. It's also taken to have at most 99 floors, of 12 units each.
@@ -16,7 +15,7 @@
 Who may do what:
 - A visitor can only join and sign in. Someone who isn't a member yet can only tell the office where they live, and answer a household that has let them in.
 - Only a manager assigns a resident to a unit, moves them out, or changes the tower. Nobody lives in two units, or in one that the tower doesn't have.
-- The first person whom a manager assigns to a unit starts its household. Nobody else joins it unless a manager has assigned them too, one of its members has let them in, and they themselves have then said yes to its present members. So a manager can't get into a household that's already there, or put anyone in one.
+- The first person whom a manager assigns to a unit starts its household. Nobody else joins it unless a manager has assigned them while it was there, one of its members has let them in, and they themselves have then said yes to its present members. So a manager can't get into a household that's already there, or put anyone in one.
 - Only a household's own members change its hours or its introduction, and any of them can answer for it.
 
 Trades:
@@ -47,5 +46,5 @@ Who sees what:
 - A household is mailed when its neighbor accepts or proposes, but not again within a day unless it has answered. A change of hours isn't an answer. If none of the last 50 steps is one, the day counts from the last proposal. The mail names no unit and no hours.
 - A newcomer's yes is refused if the members have changed since they were shown. Their no always counts: it sends them back to the office's queue, and uses up the household's yes. So does telling the office a unit, but being assigned the same unit twice doesn't.
 - A household sees whom it has let in, and can turn them away until they say yes.
-- Someone who was waiting on a household that has left goes back to the office's queue. If a new household moves in first, they wait on that one.
+- When a household goes, everyone who was waiting on it, let in or not, is back in the office's queue. They stay there until a manager assigns them again.
 - When the last member of a household moves out, its hours and agreements are erased.

@@ -6,7 +6,7 @@ import server/members { Members }
 import ../share/tower { Tower, Unit }
 import ./account
 import ./residents
-import ./state { database, Household, Resident, Standing, State }
+import ./state { database, Resident, Standing, State }
 
 // Someone who lives in a unit, or is waiting to join its household. Moving the last
 // member out erases the household, so that's part of what a manager decides on.
@@ -69,7 +69,7 @@ export mutation assign(_: Staff, edit db: State, now: Now, id: Text, unit: Unit)
 
   residents.check_in_tower(db, unit)
   standing: Standing = if db.households.has(unit) { :assigned } else { :settled }
-  if standing is :settled { db.put_household(unit, Household { moved_in: now }) }
+  if standing is :settled { db.start_household(unit, now) }
 
   db.residents.put(id, Resident { unit, standing })
   standing

@@ -73,6 +73,7 @@ pub fn State.home_of(self, user_id: Str) -> Unit? {
 }
 
 // If the household that someone was waiting to join has left, they're back in the office's queue.
+// Their row only says so once the next household starts.
 pub fn State.residence_of(self, user_id: Str) -> Resident? {
   resident = try @residents.get(user_id)
   if @households.has(resident.unit) { resident } else { Resident { ..resident, standing: :asked } }
@@ -98,6 +99,15 @@ pub proof fn new_state_has_members() { claim State {}.has_members() }
 
 pub fn State.put_household(edit self, unit: Unit, take household: Household) {
   @households.put(unit, Private("{unit}", household))
+}
+
+// Whoever was waiting on the last household here stays in the office's queue.
+pub fn State.start_household(edit self, unit: Unit, moved_in: Moment) {
+  for id in @residents.all_with_key(it => it.waiting, unit).keys() {
+    @residents.put(id, Resident { unit, standing: :asked })
+  }
+
+  @put_household(unit, Household { moved_in })
 }
 
 pub fn State.erase_household(edit self, unit: Unit) {
