@@ -2,8 +2,8 @@ import server/scenarios { Checkpoint, checkpoint, last_as_reply, wait }
 import ../share/week { hours_on }
 import ./households { set_marks }
 import ./main { play }
-import ./matching { sleepers, sunday_for }
-import ./office { housemate }
+import ./matching { pianists, sleepers, sunday_for }
+import ./office { housemate, move_away, moved_in }
 import ./trades { accepts, bo_and_ann, declines, proposes }
 
 // Gives the queue time to run first.
@@ -76,5 +76,26 @@ test "a change of hours that makes a proposal lapse isn't an answer" with scenar
     set_marks(ann, sleepers().removing(:noise_is_fine, hours_on([:thursday], 0, 24)))
     proposes(bo, 1203, sunday_for(:wednesday))
     expect mails_to("ann", since) == 1
+  })
+}
+
+test "a household is mailed when a move ends its agreement, even within a day of its last mail"
+    with scenarios {
+  play(() => {
+    (bo, ann) = bo_and_ann()
+    (_, gus) = (housemate("fay", bo), moved_in("gus", 1103))
+    set_marks(gus, pianists())
+    accepts(gus, 1203)
+    accepts(bo, 1203)
+    since = checkpoint()
+    accepts(ann, 1303)
+    wait(1h)
+    expect mails_to("bo", since) == 1 and mails_to("fay", since) == 1
+
+    move_away("ann")
+    expect mails_to("bo", since) == 2 and mails_to("fay", since) == 2
+    expect mails_to("gus", since) == 0
+    mails = since.outgoing_calls("MAIL bo@example.com")
+    expect last_as_reply(mails).body == last_as_reply(mails[..1]).body
   })
 }
