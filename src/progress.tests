@@ -145,7 +145,10 @@ fn Model.move(edit self, floor: Floor) {
   name = copy @homes[Int(floor)].name
   move_away(name)
   @homes[Int(floor)] = new_home("{name}x", floor)
-  for way in Way.all.filter(it => it.from == floor) { @pairs[way.pair] = ModelPair {} }
+  for way in Way.all.filter(it => it.from == floor) {
+    if not @pairs[way.pair].agreed.is_empty() { @homes[Int(way.to)].mails += 1 }
+    @pairs[way.pair] = ModelPair {}
+  }
 }
 
 fn Model.act(edit self, action: Action) {
@@ -210,4 +213,17 @@ fn follows_the_model(actions: [Action]) {
 test "three households' trades and mail follow a plain model" (actions: Actions) with scenarios {
   set_time_limit(2m)
   follows_the_model(actions)
+}
+
+// Generated steps seldom get as far as a move that ends two agreements.
+test "a move follows the model at every stage of both pairs' talks" with scenarios {
+  set_time_limit(2m)
+  above: List<Action> = [
+    :propose(:top_down, :both),
+    :accept(:middle_up),
+    :propose(:middle_up, :end),
+    :accept(:top_down),
+  ]
+  below: List<Action> = [:propose(:bottom_up, :early), :accept(:middle_down)]
+  follows_the_model(above[..each(0..=4)] + below[..each(0, 2)] + [Action.move(each(Floor.all))])
 }
