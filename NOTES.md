@@ -5,7 +5,6 @@
   - **Read a household's agreements,** by moving into its unit first and then letting the real residents in. They see the extra name on their first screen, but aren't asked, and can't remove it. A second account can have any name, even one that looks blank. The alternative is to show a newcomer the members' addresses, and have them agree to join.
   - **Read a household's hours,** by moving into an empty unit above or below it, or emptying one, and out again. Its neighbors are told nothing.
   - **End their own agreement alone,** by moving themselves out and back in, which also erases its history. Stopping a manager from assigning themselves wouldn't stop the first two, since they can invite a second account. The alternative for all three is to have a second manager confirm each move.
-- **Should a household be mailed when its neighbor moves out?** It isn't, so it may go on keeping an agreement that has ended until it next looks.
 - **Should the step that made the agreement be kept for good?** Only the last 50 steps are, so one household can push it out by proposing 50 times. The agreement itself stays.
 - **Can one household end an agreement by itself?** The brief says that a revision needs both, and ending is the largest revision there is. So ending needs both too, unless one of them moves out.
 - **When does a household want to practice?** The brief's three marks don't say. The app picks daytime hours that the neighbor doesn't mind, and either household can propose others.
@@ -47,4 +46,4 @@ Who sees what:
 - A newcomer's yes is refused if the members have changed since they were shown. Their no always counts: it sends them back to the office's queue, and uses up the household's yes. So does telling the office a unit, but being assigned the same unit twice doesn't.
 - A household sees whom it has let in, and can turn them away until they say yes.
 - When a household goes, everyone who was waiting on it, let in or not, is back in the office's queue. They stay there until a manager assigns them again.
-- When the last member of a household moves out, its hours and agreements are erased.
+- When the last member of a household moves out, its hours and agreements are erased. The members of each neighbor that had an agreement with it get the usual mail, even if they've had one that day.

@@ -59,7 +59,7 @@ pub fn roster(db: State, user: User, unit: Unit) -> Roster {
     fail calls.not_found("No household in {unit} is waiting for your answer.")
   }
 
-  Roster { unit, member_ids: db.residents.all_with_key(it => it.settled, unit).keys() }
+  Roster { unit, member_ids: db.member_ids(unit) }
 }
 
 // ## Households
@@ -90,7 +90,7 @@ pub fn ids_in(db: State, member: Member, unit: Unit) -> List<Text> {
   claim every id in result { db.home_of(id) == unit }
 
   if not may_see(member, unit) { return [] }
-  db.residents.all_with_key(it => it.settled, unit).keys()
+  db.member_ids(unit)
 }
 
 pub fn names_in(db: State, member: Member, unit: Unit) -> List<Text> {
@@ -149,6 +149,13 @@ pub fn agreement_of(db: State, between: Link) -> Terms {
   claim identical(result, db.agreement_between(between.pair))
 
   open_shared(between, db.agreements.get(between.pair.key()) else return Terms {})
+}
+
+// The neighbor that has an agreement with the household in `unit`, when that's on `side`. This is
+// only for telling them of a move, and mustn't affect what the office is sent.
+pub fn partner(db: State, unit: Unit, side: Side) -> Unit? {
+  between = try link(db, Member { unit }, side)
+  if agreement_of(db, between).is_empty() { none } else { between.neighbor() }
 }
 
 pub fn open_shared<T: Copy + Owned>(between: Link, stored: Private<T>) -> T {

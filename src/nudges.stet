@@ -12,10 +12,16 @@ data Nudges {}
 
 Nudges is jobs.Queue { name = "nudges" }
 
+// Skips anyone whose last mail is still on its way.
 pub fn add(edit tx: Tx, resident_ids: [Text]) {
   for id in resident_ids {
     if Nudges {}.count_for(tx, id) == 0 { Nudges {}.add(edit tx, id, id) }
   }
+}
+
+// Skips nobody, since a mail that's on its way may have been read already.
+pub fn add_always(edit tx: Tx, resident_ids: [Text]) {
+  for id in resident_ids { Nudges {}.add(edit tx, id, id) }
 }
 
 // Sends them until the server stops. account_mail.stet logs what's wrong with the settings.

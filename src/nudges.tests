@@ -1,4 +1,4 @@
-import server/scenarios { Checkpoint, checkpoint, last_as_reply, wait }
+import server/scenarios { Checkpoint, checkpoint, last_as_reply, set_peer, wait }
 import ../share/week { hours_on }
 import ./households { set_marks }
 import ./main { play }
@@ -97,5 +97,20 @@ test "a household is mailed when a move ends its agreement, even within a day of
     expect mails_to("gus", since) == 0
     mails = since.outgoing_calls("MAIL bo@example.com")
     expect last_as_reply(mails).body == last_as_reply(mails[..1]).body
+  })
+}
+
+test "a move is mailed even while the relay has yet to confirm the mail before it" with scenarios {
+  play(() => {
+    (bo, ann) = bo_and_ann()
+    accepts(bo, 1203)
+    wait(10s)
+    since = checkpoint()
+    set_peer("smtp", :slow(5s))
+    accepts(ann, 1303)
+    wait(1s)
+    move_away("ann")
+    wait(2m)
+    expect mails_to("bo", since) == 2
   })
 }

@@ -1,10 +1,13 @@
 // What managers do: describe the tower, assign residents to its units, and move them out. Nothing
-// here looks inside a household's hours or agreements.
+// that they're sent depends on a household's hours or agreements.
 import calls { Edit, Seen }
-import server/backend { Now, Staff }
+import server/backend { Now, Staff, Tx }
 import server/members { Members }
+import ../share/terms { Side }
 import ../share/tower { Tower, Unit }
+import ./access
 import ./account
+import ./nudges
 import ./residents
 import ./state { database, Resident, Standing, State }
 
@@ -75,16 +78,25 @@ export mutation assign(_: Staff, edit db: State, now: Now, id: Text, unit: Unit)
   standing
 }
 
-export mutation move_out(_: Staff, edit db: State, seen: Seen<Occupant>) {
+export mutation move_out(_: Staff, edit db: State, edit tx: Tx, seen: Seen<Occupant>) {
   id = seen.value.id
   current = occupant(db, id) else fail calls.not_found("They've already been moved out.")
   seen.check_unchanged(current)
-  remove_resident(edit db, id)
+  remove_resident(edit db, edit tx, id)
 }
 
 // If they were the last member of a household, that goes too, so the next one starts with nothing.
-pub fn remove_resident(edit db: State, id: Str) {
+pub fn remove_resident(edit db: State, edit tx: Tx, id: Str) {
   home = db.home_of(id)
   db.residents.remove(id)
-  if home is some(unit) and db.member_count(unit) == 0 { db.erase_household(unit) }
+  unit = home else return
+  if db.member_count(unit) > 0 { return }
+  tell_partner(db, edit tx, unit, :upstairs)
+  tell_partner(db, edit tx, unit, :downstairs)
+  db.erase_household(unit)
+}
+
+fn tell_partner(db: State, edit tx: Tx, leaving: Unit, side: Side) {
+  partner = access.partner(db, leaving, side) else return
+  nudges.add_always(edit tx, db.member_ids(partner))
 }

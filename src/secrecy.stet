@@ -301,13 +301,18 @@ pub fn assign(worlds: Worlds, staff: Staff, now: Now, id: Text, unit: Unit) -> P
   )
 }
 
-pub fn move_out(worlds: Worlds, staff: Staff, seen: Seen<Occupant>) -> ProofOnly<Bool>
+pub fn move_out(worlds: Worlds, staff: Staff, tx: Tx, seen: Seen<Occupant>) -> ProofOnly<Bool>
     fails nothing {
   // A manager who saw another name is asked to look again, so a name can make a difference here.
   proved require worlds.is_kept_from_office()
   claim result
 
-  worlds.act_alike(proof_only(true), db => office.move_out(staff, edit db, seen))
+  worlds.act_alike(proof_only(true), db => {
+    var draft_tx = copy tx
+
+    // allow(lost-edit): Only the reply and the State are compared.
+    office.move_out(staff, edit db, edit draft_tx, seen)
+  })
 }
 
 pub fn withdraw(worlds: Worlds, staff: Staff, tx: Tx, id: Text) -> ProofOnly<Bool> fails nothing {

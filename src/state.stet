@@ -79,6 +79,10 @@ pub fn State.residence_of(self, user_id: Str) -> Resident? {
   if @households.has(resident.unit) { resident } else { Resident { ..resident, standing: :asked } }
 }
 
+pub fn State.member_ids(self, unit: Unit) -> List<Text> {
+  @residents.all_with_key(it => it.settled, unit).keys()
+}
+
 pub fn State.member_count(self, unit: Unit) -> Int { @residents.count_by(it => it.settled, unit) }
 
 // A member who was left behind by their household would be part of the next one in that unit.
