@@ -30,6 +30,7 @@ Trades:
 
 Who sees what:
 - An agreement, its proposals and its history are visible only to its two households. That leaves out managers who aren't members of either, the neighbor on the other side, and whoever moves in next.
+- Only the household that stays learns that a move ended an agreement. The office and the next household see the same whether or not there was one.
 - A household's hours, names and introduction are visible only to itself and the households directly above and below. Managers also see who lives where.
 - A newcomer is shown each member's name and email address only while the household has let them in and awaits their answer. They see nothing else of it, and don't count as a member.
 - Apart from that, an email address is visible only to managers, and to a household that its owner is waiting to join.
@@ -46,4 +47,6 @@ Who sees what:
 - A newcomer's yes is refused if the members have changed since they were shown. Their no always counts: it sends them back to the office's queue, and uses up the household's yes. So does telling the office a unit, but being assigned the same unit twice doesn't.
 - A household sees whom it has let in, and can turn them away until they say yes.
 - When a household goes, everyone who was waiting on it, let in or not, is back in the office's queue. They stay there until a manager assigns them again.
-- When the last member of a household moves out, its hours and agreements are erased. The members of each neighbor that had an agreement with it get the usual mail, even if they've had one that day.
+- When the last member of a household moves out, its hours, agreements and notices are erased. The members of each neighbor that had an agreement with it get the usual mail, even if they've had one that day.
+- That neighbor's first screen has a notice with the unit and the date in Seoul, and no person or hours. It stays until any member dismisses it for them all, even once a new household is there. There's one for each unit, the latest.
+- Withdrawing someone's invitation moves them out. Disabling their account doesn't, so it ends no agreement.

@@ -1,4 +1,5 @@
 // The hours of a week, which repeats. They're in Seoul's time, wherever the reader is.
+import time
 
 pub const hours_in_week = 168
 
@@ -28,6 +29,8 @@ const ms_per_hour = 3_600_000
 pub fn hour_at(moment: Moment) -> Hour {
   (moment.ms().floor_div(ms_per_hour) + 9 + Day.thursday.at(0)).floor_mod(hours_in_week)
 }
+
+pub fn date_at(moment: Moment) -> time.Date { time.date(moment + 9h) }
 
 // The start of `hour`, in the week that `moment` is in.
 pub fn start_in_week_of(moment: Moment, hour: Hour) -> Moment {

@@ -25,3 +25,8 @@ test "Seoul's week begins at 15:00 UTC on Sunday" {
   expect hour_at(before) == Day.sunday.at(23) and hour_at(before + 1s) == 0
   expect start_in_week_of(before + 40h, Day.sunday.at(8)) == time.parse("2027-03-06T23:00:00Z")
 }
+
+test "Seoul's date changes at 15:00 UTC" {
+  before = time.parse("2027-01-09T14:59:59Z") else panic("that's a time")
+  expect "{date_at(before)}" == "2027-01-09" and "{date_at(before + 1s)}" == "2027-01-10"
+}

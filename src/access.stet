@@ -97,6 +97,11 @@ pub fn names_in(db: State, member: Member, unit: Unit) -> List<Text> {
   ids_in(db, member, unit).map(id => account.name_of(db, id))
 }
 
+// When a move last ended this household's agreement with `unit`, unless that's been dismissed.
+pub fn notice_about(db: State, member: Member, unit: Unit) -> Moment? {
+  db.notices.get((member.unit, unit))
+}
+
 // ## Between two households
 
 // A member's right to see and act on the talks and the agreement of a pair, in which they live on

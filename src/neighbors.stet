@@ -1,4 +1,5 @@
 // What a household sees of the ones above and below it.
+import calls { Seen }
 import server/backend { User }
 import ../share/marks { Marks }
 import ../share/pairs { Pair, pair_with }
@@ -107,11 +108,29 @@ export query one(user: User, db: State, unit: Unit) -> Neighbor {
 // What's on the other side of a ceiling or a floor.
 pub type Beyond = no_unit | empty(Unit) | lived_in(Neighbor)
 
+// Says that the agreement with `unit` ended because its household moved out.
+pub data Notice { key unit: Unit, at: Moment }
+
+fn notice(db: State, member: Member, our_side: Side) -> Notice? {
+  unit = (try pair_with(member.unit, our_side)).unit(our_side.other())
+  Notice { unit, at: try access.notice_about(db, member, unit) }
+}
+
+// This is for the whole household, so another member may have done it already.
+// allow(mass-assignment): What was seen is only compared.
+export mutation dismiss(user: User, edit db: State, seen: Seen<Notice>) {
+  (member, unit) = (access.member(db, user), seen.value.unit)
+  at = access.notice_about(db, member, unit) else return
+  seen.check_unchanged(Notice { unit, at }, "There's a newer notice. Please look again.")
+  db.notices.remove((member.unit, unit))
+}
+
 pub data Home {
   unit: Unit,
   names: List<Text>,
   marks: Marks,
   has_newcomers: Bool,
+  notices: List<Notice>,
   above: Beyond,
   below: Beyond,
 }
@@ -125,6 +144,7 @@ export query home(user: User, db: State) -> Home? {
     names: access.names_in(db, member, member.unit),
     marks: access.own_household(db, member).marks,
     has_newcomers: not access.newcomers(db, member).is_empty(),
+    notices: [Side.downstairs, :upstairs].filter_map(side => notice(db, member, side)),
     above: beyond(db, member, our_side: :downstairs),
     below: beyond(db, member, our_side: :upstairs),
   }

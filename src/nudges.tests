@@ -7,7 +7,7 @@ import ./office { housemate, move_away, moved_in }
 import ./trades { accepts, bo_and_ann, declines, proposes }
 
 // Gives the queue time to run first.
-fn mails_to(name: Str, since: Checkpoint) -> Int {
+pub fn mails_to(name: Str, since: Checkpoint) -> Int {
   wait(10s)
   since.outgoing_calls("MAIL {name}@example.com").size
 }

@@ -78,25 +78,26 @@ export mutation assign(_: Staff, edit db: State, now: Now, id: Text, unit: Unit)
   standing
 }
 
-export mutation move_out(_: Staff, edit db: State, edit tx: Tx, seen: Seen<Occupant>) {
+export mutation move_out(_: Staff, edit db: State, edit tx: Tx, now: Now, seen: Seen<Occupant>) {
   id = seen.value.id
   current = occupant(db, id) else fail calls.not_found("They've already been moved out.")
   seen.check_unchanged(current)
-  remove_resident(edit db, edit tx, id)
+  remove_resident(edit db, edit tx, id, now)
 }
 
 // If they were the last member of a household, that goes too, so the next one starts with nothing.
-pub fn remove_resident(edit db: State, edit tx: Tx, id: Str) {
+pub fn remove_resident(edit db: State, edit tx: Tx, id: Str, now: Moment) {
   home = db.home_of(id)
   db.residents.remove(id)
   unit = home else return
   if db.member_count(unit) > 0 { return }
-  tell_partner(db, edit tx, unit, :upstairs)
-  tell_partner(db, edit tx, unit, :downstairs)
+  tell_partner(edit db, edit tx, unit, :upstairs, now)
+  tell_partner(edit db, edit tx, unit, :downstairs, now)
   db.erase_household(unit)
 }
 
-fn tell_partner(db: State, edit tx: Tx, leaving: Unit, side: Side) {
+fn tell_partner(edit db: State, edit tx: Tx, leaving: Unit, side: Side, now: Moment) {
   partner = access.partner(db, leaving, side) else return
+  db.notices.put((partner, leaving), now)
   nudges.add_always(edit tx, db.member_ids(partner))
 }

@@ -4,7 +4,7 @@
 //
 // Nothing here sets a password or an address, since whoever can do that can sign in as anyone, and
 // read what's private to them. People choose their own passwords, by a link that's mailed to them.
-import server/backend { After, Staff, Tx }
+import server/backend { After, Now, Staff, Tx }
 import server/members { Members }
 import server/password_reset
 import ./account
@@ -74,9 +74,9 @@ Invitation is backend.Change {
 }
 
 // Removes someone who hasn't accepted, which ends their link and frees their address.
-export mutation withdraw(staff: Staff, edit db: State, edit tx: Tx, id: Text) {
+export mutation withdraw(staff: Staff, edit db: State, edit tx: Tx, now: Now, id: Text) {
   members.withdraw_invitation(edit tx, id, members.as_staff(staff), database)
-  office.remove_resident(edit db, edit tx, id)
+  office.remove_resident(edit db, edit tx, id, now)
   db.names.remove(id)
 }
 

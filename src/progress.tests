@@ -7,7 +7,7 @@ import ../share/tower { Unit }
 import ../share/week { Hour }
 import ./households { set_marks }
 import ./main { play }
-import ./neighbors { Awaiting }
+import ./neighbors { Awaiting, Notice }
 import ./office { move_away, moved_in }
 import ./talks { Step }
 import ./trades { accepts, declines, looks_at, proposes }
@@ -41,6 +41,7 @@ type Action =
   | propose(Way, Offer)
   | offer(Floor, Offer)
   | move(Floor)
+  | dismiss(Way)
   | half_a_day
   | crash
 
@@ -58,7 +59,14 @@ data ModelPair {
   mailed: Map<Floor, Int> = Map(),
 }
 
-data ModelHome { name: Text, client: TestClient, offered: Offer = :both, mails: Int = 0 }
+data ModelHome {
+  name: Text,
+  client: TestClient,
+  offered: Offer = :both,
+  mails: Int = 0,
+  notices: Set<Unit> = Set(),
+}
+
 data Model { homes: List<ModelHome>, pairs: List<ModelPair> = [ModelPair {}, ModelPair {}] }
 
 fn terms_of(offer: Offer) -> Terms {
@@ -146,9 +154,24 @@ fn Model.move(edit self, floor: Floor) {
   move_away(name)
   @homes[Int(floor)] = new_home("{name}x", floor)
   for way in Way.all.filter(it => it.from == floor) {
-    if not @pairs[way.pair].agreed.is_empty() { @homes[Int(way.to)].mails += 1 }
+    if not @pairs[way.pair].agreed.is_empty() {
+      @homes[Int(way.to)].mails += 1
+      @homes[Int(way.to)].notices.add(floor.unit)
+    }
+
     @pairs[way.pair] = ModelPair {}
   }
+}
+
+fn notice_for(home: ModelHome, way: Way) -> Notice? {
+  (try home.client.send(Server.neighbors.home())).notices.first_where(it => it.unit == way.to.unit)
+}
+
+fn Model.dismiss(edit self, way: Way) {
+  edit home = @homes[Int(way.from)]
+  notice = notice_for(home, way) else return
+  home.client.send(Server.neighbors.dismiss(Seen.of(notice)))
+  _ = home.notices.swap_remove(way.to.unit)
 }
 
 fn Model.act(edit self, action: Action) {
@@ -158,6 +181,7 @@ fn Model.act(edit self, action: Action) {
     :propose(way, offer) => @propose(way, terms_of(offer))
     :offer(floor, offer) => @offer(floor, offer)
     :move(floor) => @move(floor)
+    :dismiss(way) => @dismiss(way)
     :half_a_day => {
       wait(12h)
       for edit pair in @pairs {
@@ -175,6 +199,7 @@ fn Model.compare(self, way: Way, since: Checkpoint) {
   (home, pair) = (@homes[Int(way.from)], @pairs[way.pair])
   shown = looks_at(home.client, way.to.unit)
   expect shown.situation.agreed == pair.agreed
+  expect (notice_for(home, way) is not none) == home.notices.has(way.to.unit)
   if pair.open is some((by, terms)) {
     expect shown.situation.open == terms
     expect shown.awaiting == if by == way.from { Awaiting.them } else { Awaiting.us }

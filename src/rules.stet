@@ -175,6 +175,43 @@ pub fn has_consent(before: State, after: State, user_id: Str) -> Bool {
   })
 }
 
+// An agreement's row only goes at a move. One that both households have ended has no hours.
+pub fn notices_follow_moves(before: State, after: State, at: Moment) -> Bool {
+  after.agreements.all_changes(before.agreements, (key, _, now) => {
+    now is not none
+      or not has_agreement(before, key)
+      or (is_told(after, key.0, key.1, at) and is_told(after, key.1, key.0, at))
+  })
+    and after.notices.all_changes(before.notices, (key, _, now) => {
+      (stayed, left) = key
+      now is none
+        or (now == at
+          and has_agreement(before, (max(stayed, left), min(stayed, left)))
+          and after.households.has(stayed)
+          and not after.households.has(left))
+    })
+}
+
+fn has_agreement(db: State, key: (Unit, Unit)) -> Bool {
+  are_neighbors(db, key) and db.agreements.get(key) is some(saved) and not opened(saved).is_empty()
+}
+
+fn is_told(after: State, unit: Unit, about: Unit, at: Moment) -> Bool {
+  not after.households.has(unit) or after.notices.get((unit, about)) == at
+}
+
+// A notice has to go with its household, or the next one there would learn of the agreement.
+pub fn notices_stay(before: State, after: State, user_id: Str) -> Bool {
+  after.notices.all_changes(before.notices, (key, _, now) => {
+    now is not none or before.home_of(user_id) == key.0 or not after.households.has(key.0)
+  })
+    and after.households.all_changes(before.households, (unit, _, now) => {
+      now is not none or for_both_sides(unit, key => {
+        not after.notices.has((unit, if key.0 == unit { key.1 } else { key.0 }))
+      })
+    })
+}
+
 fn side_of(db: State, user_id: Str, key: (Unit, Unit)) -> Side? {
   home = try db.home_of(user_id)
   if home == key.0 { :upstairs } else if home == key.1 { :downstairs } else { none }

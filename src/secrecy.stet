@@ -29,9 +29,14 @@ spec fn Secret.covers_pair(self, key: (Unit, Unit)) -> Bool {
   }
 }
 
+// A notice says that there was an agreement, so it's part of that secret.
+spec fn Secret.covers_notice(self, key: (Unit, Unit)) -> Bool {
+  @covers_pair(key) or @covers_pair((key.1, key.0))
+}
+
 spec fn differ_only_in(secret: Secret, a: State, b: State) -> Bool {
   // A new table won't compile until it's listed here.
-  State { tower, names, residents, households, talks, agreements } = a
+  State { tower, names, residents, households, talks, agreements, notices } = a
   identical(tower, b.tower)
     and identical(residents, b.residents)
     and (every id: Text {
@@ -46,6 +51,9 @@ spec fn differ_only_in(secret: Secret, a: State, b: State) -> Bool {
       secret.covers_pair(key)
         or (identical(talks.row(key), b.talks.row(key))
           and identical(agreements.row(key), b.agreements.row(key)))
+    })
+    and (every key: (Unit, Unit) {
+      secret.covers_notice(key) or identical(notices.row(key), b.notices.row(key))
     })
 }
 
@@ -301,8 +309,13 @@ pub fn assign(worlds: Worlds, staff: Staff, now: Now, id: Text, unit: Unit) -> P
   )
 }
 
-pub fn move_out(worlds: Worlds, staff: Staff, tx: Tx, seen: Seen<Occupant>) -> ProofOnly<Bool>
-    fails nothing {
+pub fn move_out(
+  worlds: Worlds,
+  staff: Staff,
+  tx: Tx,
+  now: Now,
+  seen: Seen<Occupant>,
+) -> ProofOnly<Bool> fails nothing {
   // A manager who saw another name is asked to look again, so a name can make a difference here.
   proved require worlds.is_kept_from_office()
   claim result
@@ -311,17 +324,18 @@ pub fn move_out(worlds: Worlds, staff: Staff, tx: Tx, seen: Seen<Occupant>) -> P
     var draft_tx = copy tx
 
     // allow(lost-edit): Only the reply and the State are compared.
-    office.move_out(staff, edit db, edit draft_tx, seen)
+    office.move_out(staff, edit db, edit draft_tx, now, seen)
   })
 }
 
-pub fn withdraw(worlds: Worlds, staff: Staff, tx: Tx, id: Text) -> ProofOnly<Bool> fails nothing {
+pub fn withdraw(worlds: Worlds, staff: Staff, tx: Tx, now: Now, id: Text) -> ProofOnly<Bool>
+    fails nothing {
   claim result
 
   worlds.act_alike(proof_only(worlds.is_kept_from_office()), db => {
     var draft_tx = copy tx
 
     // allow(lost-edit): Only the reply and the State are compared.
-    people.withdraw(staff, edit db, edit draft_tx, id)
+    people.withdraw(staff, edit db, edit draft_tx, now, id)
   })
 }

@@ -55,6 +55,9 @@ pub type State {
   // These two are by the unit upstairs and the unit downstairs.
   pub talks: store.Table<(Unit, Unit), Private<Talks>> = store.Table(),
   pub agreements: store.Table<(Unit, Unit), Private<Terms>> = store.Table(),
+
+  // When a move ended an agreement, by the unit that stayed and the one that was left.
+  pub notices: store.Table<(Unit, Unit), Moment> = store.Table(),
 }
 
 pub State is store.Tables
@@ -116,13 +119,15 @@ pub fn State.start_household(edit self, unit: Unit, moved_in: Moment) {
 
 pub fn State.erase_household(edit self, unit: Unit) {
   @households.remove(unit)
-  if pair_with(unit, :upstairs) is some(below) { @erase_pair(below) }
-  if pair_with(unit, :downstairs) is some(above) { @erase_pair(above) }
+  @erase_side(unit, :upstairs)
+  @erase_side(unit, :downstairs)
 }
 
-fn State.erase_pair(edit self, pair: Pair) {
+fn State.erase_side(edit self, unit: Unit, side: Side) {
+  pair = pair_with(unit, side) else return
   @talks.remove(pair.key())
   @agreements.remove(pair.key())
+  @notices.remove((unit, pair.unit(side.other())))
 }
 
 // Two households own their talks and their agreement together.
@@ -186,7 +191,7 @@ pub State is saved_state.Stored {
   // nothing is saved. Each `proved require` has `stet prove` show that no change ever breaks one.
   fn rules(before: State, after: State, edit tx: saved_state.Tx) {
     // A new table won't compile until it's listed here, as a reminder to give it a rule.
-    State { tower, names, residents: _, households: _, talks: _, agreements: _ } = after
+    State { tower, names, residents: _, households: _, talks: _, agreements: _, notices: _ } = after
     is_manager = tx.role >= Role.manager.rank()
 
     only_own_name = names.all_changes(before.names, (id, _, _) => id == tx.user_id)
@@ -263,6 +268,18 @@ pub State is saved_state.Stored {
       rules.steps_take_effect(before, after),
     )
     proved require kept_effect
+
+    kept_told = tx.keeps_rule(
+      "a household gets a notice just when a move ends its agreement",
+      rules.notices_follow_moves(before, after, tx.now),
+    )
+    proved require kept_told
+
+    kept_notices = tx.keeps_rule(
+      "a notice stays until its household dismisses it or leaves",
+      rules.notices_stay(before, after, tx.user_id),
+    )
+    proved require kept_notices
 
     // `invariants` checks this one, so that a release also tests the rows that it starts with.
     if not tx.skips_proof {

@@ -185,6 +185,46 @@ test "an agreement changes only when both households have accepted" {
     .contains(rule)
 }
 
+// Cy moves out, and Ann is told.
+fn cy_leaves(edit db: State) {
+  db.residents.remove("cy")
+  db.erase_household(1103)
+  db.notices.put((1203, 1103), Moment.epoch())
+}
+
+test "a household gets a notice just when a move ends its agreement" {
+  rule = "just when a move ends"
+  expect broken_by("manager", db => cy_leaves(edit db)) == ""
+  expect broken_by("manager", db => {
+    cy_leaves(edit db)
+    match each(0..4) {
+      0 => db.notices.remove((1203, 1103))
+      1 => db.notices.put((1203, 1103), Moment.epoch() + 1h)
+      2 => db.notices.put((1103, 1203), Moment.epoch())
+      else => db.notices.put((1303, 1103), Moment.epoch())
+    }
+  }).contains(rule)
+
+  expect broken_by("manager", db => db.notices.put((1203, 1103), Moment.epoch())).contains(rule)
+  var ended = sample_state()
+  ended.put_agreement(ann_and_cy, Terms {})
+  expect broken_from(ended, "manager", db => cy_leaves(edit db)).contains(rule)
+}
+
+test "a notice stays until its household dismisses it or leaves" {
+  rule = "dismisses it or leaves"
+  var told = sample_state()
+  told.notices.put((1303, 1403), Moment.epoch())
+  expect broken_from(told, "bo", db => db.notices.remove((1303, 1403))) == ""
+  expect broken_from(told, each("ann", "manager"), db => db.notices.remove((1303, 1403)))
+    .contains(rule)
+  expect broken_from(told, "manager", db => {
+    db.residents.remove("bo")
+    db.erase_household(1303)
+    db.notices.put((1303, 1403), Moment.epoch())
+  }).contains(rule)
+}
+
 // Ann declines what Bo has proposed, and then tampers with the history.
 fn broken_by_declining(before: State, tamper: fn(edit List<Event>)) -> Text {
   broken_from(before, "ann", db => edit_talks(edit db, it => {

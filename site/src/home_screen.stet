@@ -1,6 +1,8 @@
 // The first screen is a slice of the tower: the household, and the units above and below it.
+import calls
 import locale
-import ../../src/neighbors { Beyond, Home }
+import ../../share/week
+import ../../src/neighbors { Beyond, Home, Notice }
 import ../../src/residents
 import ./agreed_week { AgreedWeek, RightNow }
 import ./layout { Shell }
@@ -13,6 +15,7 @@ view HomeScreen() at "/" in Shell {
 
   if @home is some(home) {
     <h1 class="sr-only">"Unit {home.unit}"</h1>
+    for notice in home.notices { <MoveNotice notice={notice}/> }
     if home.has_newcomers { <Newcomers/> }
     <div class="home">
       <div class="slice">
@@ -25,6 +28,22 @@ view HomeScreen() at "/" in Shell {
   } else {
     <Welcome me={@me}/>
   }
+}
+
+view MoveNotice(notice: Notice) {
+  live decision = calls.deciding_on(notice)
+
+  <div class="alert warning row notice" role="status">
+    <p>
+      "Your agreement with {notice.unit} ended on {locale.date(week.date_at(notice.at), :long)}, because that household moved out."
+    </p>
+    <button
+      aria-label="Dismiss the notice about {notice.unit}"
+      on.click={await Server.neighbors.dismiss(@decision.seen)}
+    >
+      "Dismiss for all of us"
+    </button>
+  </div>
 }
 
 view Room(beyond: Beyond, home: Home, ...article) {
