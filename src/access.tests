@@ -25,7 +25,7 @@ test "each route keeps users apart" with scenarios {
   ])
 }
 
-// Each of the next four plays a scene twice, changing only a secret, and fails if any route then
+// Each of the next six plays a scene twice, changing only a secret, and fails if any route then
 // sends an outsider something different.
 test "only a manager can tell what a resident's email address is" with scenarios {
   set_time_limit(5m)
@@ -59,6 +59,46 @@ test "only the household that someone is waiting to join is shown their address"
     _ = admin.send(Server.office.assign(di.id, 1203))
     asking.send(Server.residents.ask_for(1203))
     reset_passwords(outsiders, housemates_of: ann)
+  })
+}
+
+test "a member's address is kept from newcomers whom their household hasn't let in" with scenarios {
+  set_time_limit(5m)
+  two_worlds.run(play, worlds => {
+    (above, waiting, admin) = (moved_in("bo", 1303), joined("cy"), signed_in("admin"))
+    asking = joined("fay")
+    outsiders = [copy above, waiting, let_in_by("ed", above), copy asking]
+    _ = worlds.secretly_either(
+      owner: admin,
+      outsiders,
+      () => admin.post_call(Server.people.invite("Di", "di@example.com", :resident)),
+      () => admin.post_call(Server.people.invite("Di", "dee@example.com", :resident)),
+    )
+
+    queue = admin.send(Server.office.directory()).applicants
+    di = queue.first_where(it => it.name == "Di") else panic("Di was invited")
+    for id in [copy di.id, id_of(admin, "cy")] { _ = admin.send(Server.office.assign(id, 1203)) }
+    asking.send(Server.residents.ask_for(1203))
+    reset_passwords(outsiders, housemates_of: above)
+  })
+}
+
+test "neither the office nor the next household can tell that a move ended an agreement"
+    with scenarios {
+  set_time_limit(5m)
+  two_worlds.run(play, worlds => {
+    ((bo, ann), next, admin) = (bo_and_ann(), joined("di"), signed_in("admin"))
+    outsiders = [copy next, copy admin]
+    _ = worlds.secretly(owner: bo, outsiders, () => {
+      accepts(ann, 1303)
+      bo.post_call(Server.trades.accept(sees(bo, 1203)))
+    })
+
+    admin.send(Server.office.move_out(as_listed("ann")))
+    _ = admin.send(Server.office.assign(id_of(admin, "di"), 1203))
+    _ = next.send(Server.neighbors.history(1303))
+    reset_passwords(outsiders, housemates_of: bo)
+    admin.send(Server.residents.ask_for(1303))
   })
 }
 
