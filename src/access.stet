@@ -34,19 +34,14 @@ pub fn member(db: State, user: User) -> Member {
 // The ids of the people who are waiting to join this household, let in or not.
 pub fn newcomers(db: State, member: Member) -> List<Text> {
   claim every id in result {
-    db.residents.row(id) is some(newcomer)
-      and newcomer.unit == member.unit
-      and newcomer.is_waiting()
+    db.residents.row(id) is some(newcomer) and newcomer.is_waiting_for(member.unit)
   }
 
   db.residents.all_with_key(it => it.waiting, member.unit).keys()
 }
 
 pub fn check_is_newcomer(db: State, member: Member, id: Str) {
-  if db.residents.get(id) is some(found) and found.unit == member.unit and found.is_waiting() {
-    return
-  }
-
+  if db.residents.get(id) is some(found) and found.is_waiting_for(member.unit) { return }
   fail calls.not_found("They're no longer waiting to join your household.")
 }
 
@@ -55,6 +50,11 @@ pub data Roster { unit: Unit, member_ids: List<Text> }
 
 // Fails unless the household in `unit` has let this user in, and is waiting for their answer.
 pub fn roster(db: State, user: User, unit: Unit) -> Roster {
+  claim succeeds == (db.residence_of(user.id) == Resident { unit, standing: :let_in })
+  claim if succeeds {
+    identical(result, Roster { unit, member_ids: db.member_ids(unit) })
+  }
+
   if db.residence_of(user.id) != Resident { unit, standing: :let_in } {
     fail calls.not_found("No household in {unit} is waiting for your answer.")
   }
@@ -159,6 +159,13 @@ pub fn agreement_of(db: State, between: Link) -> Terms {
 // The neighbor that has an agreement with the household in `unit`, when that's on `side`. This is
 // only for telling them of a move, and mustn't affect what the office is sent.
 pub fn partner(db: State, unit: Unit, side: Side) -> Unit? {
+  claim if pair_with(unit, side) is some(pair)
+      and db.has_agreement(pair.upstairs, pair.downstairs) {
+    result == pair.unit(side.other())
+  } else {
+    result is none
+  }
+
   between = try link(db, Member { unit }, side)
   if agreement_of(db, between).is_empty() { none } else { between.neighbor() }
 }

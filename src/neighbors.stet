@@ -111,6 +111,12 @@ pub type Beyond = no_unit | empty(Unit) | lived_in(Neighbor)
 // Says that the agreement with `unit` ended because its household moved out.
 pub data Notice { key unit: Unit, at: Moment }
 
+pub fn notices(db: State, member: Member) -> List<Notice> {
+  [notice(db, member, our_side: :downstairs), notice(db, member, our_side: :upstairs)].filter_map(
+    it => it
+  )
+}
+
 fn notice(db: State, member: Member, our_side: Side) -> Notice? {
   unit = (try pair_with(member.unit, our_side)).unit(our_side.other())
   Notice { unit, at: try access.notice_about(db, member, unit) }
@@ -144,7 +150,7 @@ export query home(user: User, db: State) -> Home? {
     names: access.names_in(db, member, member.unit),
     marks: access.own_household(db, member).marks,
     has_newcomers: not access.newcomers(db, member).is_empty(),
-    notices: [Side.downstairs, :upstairs].filter_map(side => notice(db, member, side)),
+    notices: notices(db, member),
     above: beyond(db, member, our_side: :downstairs),
     below: beyond(db, member, our_side: :upstairs),
   }

@@ -3,7 +3,7 @@
 import calls { Edit, Seen }
 import server/backend { Now, Staff, Tx }
 import server/members { Members }
-import ../share/terms { Side }
+import ../share/pairs { is_directly_above }
 import ../share/tower { Tower, Unit }
 import ./access
 import ./account
@@ -82,22 +82,60 @@ export mutation move_out(_: Staff, edit db: State, edit tx: Tx, now: Now, seen: 
   id = seen.value.id
   current = occupant(db, id) else fail calls.not_found("They've already been moved out.")
   seen.check_unchanged(current)
-  remove_resident(edit db, edit tx, id, now)
+  nudges.add_always(edit tx, remove_resident(edit db, id, now))
 }
 
 // If they were the last member of a household, that goes too, so the next one starts with nothing.
-pub fn remove_resident(edit db: State, edit tx: Tx, id: Str, now: Moment) {
+// It returns the ids of the people to mail about that.
+pub fn remove_resident(edit db: State, id: Str, now: Moment) -> List<Text> {
   home = db.home_of(id)
   db.residents.remove(id)
-  unit = home else return
-  if db.member_count(unit) > 0 { return }
-  tell_partner(edit db, edit tx, unit, :upstairs, now)
-  tell_partner(edit db, edit tx, unit, :downstairs, now)
-  db.erase_household(unit)
+  unit = home else return []
+  if db.member_count(unit) > 0 { return [] }
+  end_household(edit db, unit, now)
 }
 
-fn tell_partner(edit db: State, edit tx: Tx, leaving: Unit, side: Side, now: Moment) {
-  partner = access.partner(db, leaving, side) else return
-  db.notices.put((partner, leaving), now)
-  nudges.add_always(edit tx, db.member_ids(partner))
+// Each neighbor that had an agreement with it gets a notice, and their members are to be mailed.
+fn end_household(edit db: State, unit: Unit, now: Moment) -> List<Text> {
+  claim is_ended(old db, db, unit, now)
+  claim every id: Text {
+    result.has(id) == (db.home_of(id) is some(home) and (old db).has_agreement(home, unit))
+  }
+
+  (below, above) = (access.partner(db, unit, :upstairs), access.partner(db, unit, :downstairs))
+  db.erase_household(unit)
+  leave_notice(edit db, below, unit, now) + leave_notice(edit db, above, unit, now)
+}
+
+fn leave_notice(edit db: State, partner: Unit?, left: Unit, now: Moment) -> List<Text> {
+  stayed = partner else return []
+  db.notices.put((stayed, left), now)
+  db.member_ids(stayed)
+}
+
+// Exactly which rows that leaves, so that secrecy.stet can tell that no others play a part.
+spec fn is_ended(before: State, after: State, unit: Unit, now: Moment) -> Bool {
+  identical(after.tower, before.tower)
+    and identical(after.names, before.names)
+    and identical(after.residents, before.residents)
+    and after.households.differs_only_at(before.households, unit)
+    and not after.households.has(unit)
+    and (every key: (Unit, Unit) {
+      if is_directly_above(key.0, key.1) and (key.0 == unit or key.1 == unit) {
+        not after.talks.has(key) and not after.agreements.has(key)
+      } else {
+        identical(after.talks.row(key), before.talks.row(key))
+          and identical(after.agreements.row(key), before.agreements.row(key))
+      }
+    })
+    and (every key: (Unit, Unit) {
+      after.notices.row(key)
+        == if key.0 == unit and (key.1 == unit + 100 or key.1 == unit - 100) {
+          none
+        } else if key.1 == unit and before.has_agreement(key.0, unit) {
+          some(now)
+        } else {
+          before.notices.row(key)
+        }
+    })
 }

@@ -10,6 +10,7 @@ import server/password_reset
 import ./account
 import ./account { UserName }
 import ./account_mail
+import ./nudges
 import ./office
 import ./roles
 import ./roles { Role }
@@ -76,7 +77,7 @@ Invitation is backend.Change {
 // Removes someone who hasn't accepted, which ends their link and frees their address.
 export mutation withdraw(staff: Staff, edit db: State, edit tx: Tx, now: Now, id: Text) {
   members.withdraw_invitation(edit tx, id, members.as_staff(staff), database)
-  office.remove_resident(edit db, edit tx, id, now)
+  nudges.add_always(edit tx, office.remove_resident(edit db, id, now))
   db.names.remove(id)
 }
 

@@ -1,12 +1,15 @@
-// Proofs that the trades go through, which nothing calls. The rules in state.stet would all be kept
-// by an app that refused everything. Each of these looks at a neighbor as the page does, sends back
+// Proofs that trades and moves go through, which nothing calls. The rules in state.stet would all
+// be kept by an app that refused everything. Each of these asks what the page does, sends back
 // what it was shown, and claims that the call succeeds and what it saves.
 import calls { Seen }
 import server/backend { Now, Tx, User }
+import server/members { Members }
 import ../share/pairs { Pair }
 import ../share/terms { Side, Terms }
+import ../share/tower { Unit }
 import ./neighbors
-import ./state { State }
+import ./residents
+import ./state { Resident, State }
 import ./talks { Note }
 import ./trades
 
@@ -101,4 +104,18 @@ pub fn offered_terms_can_be_proposed(
   }
 
   trades.propose(user, edit db, edit tx, now, look(db, user, pair, side), terms, note)
+}
+
+pub fn yes_to_the_members_shown_makes_a_member(
+  edit db: State,
+  accounts: Members,
+  user: User,
+  unit: Unit,
+) {
+  claim if (old db).residents.row(user.id) == Resident { unit, standing: :let_in }
+      and (old db).households.has(unit) {
+    succeeds and db.home_of(user.id) == unit
+  }
+
+  residents.say_yes(user, edit db, Seen.of(residents.hosts_of(db, accounts, user, unit).roster))
 }

@@ -87,6 +87,13 @@ export query hosts(user: User, unit: Unit) -> Hosts {
 }
 
 pub fn hosts_of(db: State, accounts: Members, user: User, unit: Unit) -> Hosts {
+  claim succeeds == (db.residence_of(user.id) == Resident { unit, standing: :let_in })
+  claim if succeeds {
+    every id: Text {
+      result.members.any(it => it.id == id) == (db.home_of(id) == unit)
+    }
+  }
+
   roster = access.roster(db, user, unit)
   members = roster.member_ids.map(id => contact(db, accounts, id))
   Hosts { roster, members }
@@ -94,6 +101,12 @@ pub fn hosts_of(db: State, accounts: Members, user: User, unit: Unit) -> Hosts {
 
 // allow(mass-assignment): What was seen is only compared.
 export mutation say_yes(user: User, edit db: State, seen: Seen<Roster>) {
+  claim if succeeds {
+    every id: Text {
+      seen.value.member_ids.has(id) == ((old db).home_of(id) == seen.value.unit)
+    }
+  }
+
   roster = access.roster(db, user, seen.value.unit)
   seen.check_unchanged(roster, "The household's members have changed. Please look again.")
   db.residents.put(user.id, Resident { unit: roster.unit, standing: :settled })

@@ -6,32 +6,36 @@ import server/members { Members }
 import ../share/pairs { Pair }
 import ../share/terms { Side, Terms }
 import ../share/tower { Tower, Unit }
-import ./access { Link, Member }
+import ./access { Link, Member, Roster }
 import ./households { Profile }
-import ./neighbors { Situation }
+import ./neighbors { Notice, Situation }
 import ./office { Occupant }
 import ./people
 import ./residents
-import ./state { State }
+import ./state { Resident, State }
 import ./talks { Note }
 import ./trades
 
 pub type Secret =
   | trade(Pair)          // Their agreement, proposal and history, or that they have any.
   | household(Unit)      // Its hours and introduction, and the trades that could reflect those.
+  | notices(Unit)        // Which of its agreements a move has ended, and when.
   | name(user_id: Text)  // What one person is called.
 
 spec fn Secret.covers_pair(self, key: (Unit, Unit)) -> Bool {
   match self {
     :trade(pair) => key == pair.key()
     :household(unit) => key.0 == unit or key.1 == unit
-    :name(_) => false
+    :notices(_) | :name(_) => false
   }
 }
 
-// A notice says that there was an agreement, so it's part of that secret.
+// A notice says that there was an agreement, so it's part of that secret too.
 spec fn Secret.covers_notice(self, key: (Unit, Unit)) -> Bool {
-  @covers_pair(key) or @covers_pair((key.1, key.0))
+  (stayed, left) = key
+  self == :notices(stayed)
+    or (stayed == left + 100 and @covers_pair((stayed, left)))
+    or (left == stayed + 100 and @covers_pair((left, stayed)))
 }
 
 spec fn differ_only_in(secret: Secret, a: State, b: State) -> Bool {
@@ -66,9 +70,11 @@ spec fn Worlds.is_kept_from(self, user: User) -> Bool {
   match @secret {
     :trade(pair) => home != pair.upstairs and home != pair.downstairs
     :household(unit) => not is_near(home, unit)
+    :notices(unit) => home != unit
     :name(id) => id != user.id and match @a.residents.row(id) {
       some(named) if named.standing is :settled => not is_near(home, named.unit)
-      some(named) if named.standing is :assigned => home != named.unit
+        and @a.residents.row(user.id) != Resident { unit: named.unit, standing: :let_in }
+      some(named) if named.standing is :assigned | :let_in => home != named.unit
       else => true
     }
   }
@@ -109,6 +115,14 @@ pub fn newcomers(worlds: Worlds, accounts: Members, user: User) -> ProofOnly<Boo
   worlds.answer_alike(db => residents.newcomers_of(db, accounts, user))
 }
 
+pub fn hosts(worlds: Worlds, accounts: Members, user: User, unit: Unit) -> ProofOnly<Bool>
+    fails nothing {
+  proved require worlds.is_kept_from(user)
+  claim result
+
+  worlds.answer_alike(db => residents.hosts_of(db, accounts, user, unit))
+}
+
 pub fn profile(worlds: Worlds, user: User) -> ProofOnly<Bool> fails nothing {
   proved require worlds.is_kept_from(user)
   claim result
@@ -137,6 +151,7 @@ pub fn home(worlds: Worlds, user: User) -> ProofOnly<Bool> fails nothing {
   if outcome(() => access.member(worlds.a, user)) is :replied(member) {
     proof beyond_is_alike(worlds, user, member, :upstairs)
     proof beyond_is_alike(worlds, user, member, :downstairs)
+    proof notices_are_alike(worlds, user, member)
   }
 
   worlds.answer_alike(db => neighbors.home(user, db))
@@ -146,6 +161,14 @@ proof fn beyond_is_alike(worlds: Worlds, user: User, member: Member, side: Side)
   require worlds.is_kept_from(user) and worlds.a.home_of(user.id) == member.unit
   claim if neighbors.beyond(worlds.a, member, side) returns first
       and neighbors.beyond(worlds.b, member, side) returns second {
+    identical(first, second)
+  }
+}
+
+proof fn notices_are_alike(worlds: Worlds, user: User, member: Member) {
+  require worlds.is_kept_from(user) and worlds.a.home_of(user.id) == member.unit
+  claim if neighbors.notices(worlds.a, member) returns first
+      and neighbors.notices(worlds.b, member) returns second {
     identical(first, second)
   }
 }
@@ -206,6 +229,27 @@ pub fn turn_away(worlds: Worlds, user: User, id: Text) -> ProofOnly<Bool> fails 
   worlds.act_alike(
     proof_only(worlds.is_kept_from(user)),
     db => residents.turn_away(user, edit db, id),
+  )
+}
+
+pub fn say_yes(worlds: Worlds, user: User, seen: Seen<Roster>) -> ProofOnly<Bool> fails nothing {
+  claim result
+
+  worlds.act_alike(proof_only(true), db => residents.say_yes(user, edit db, seen))
+}
+
+pub fn say_no(worlds: Worlds, user: User, unit: Unit) -> ProofOnly<Bool> fails nothing {
+  claim result
+
+  worlds.act_alike(proof_only(true), db => residents.say_no(user, edit db, unit))
+}
+
+pub fn dismiss(worlds: Worlds, user: User, seen: Seen<Notice>) -> ProofOnly<Bool> fails nothing {
+  claim result
+
+  worlds.act_alike(
+    proof_only(worlds.is_kept_from(user)),
+    db => neighbors.dismiss(user, edit db, seen),
   )
 }
 
@@ -320,6 +364,7 @@ pub fn move_out(
   proved require worlds.is_kept_from_office()
   claim result
 
+  proof removal_is_alike(worlds, seen.value.id, now)
   worlds.act_alike(proof_only(true), db => {
     var draft_tx = copy tx
 
@@ -332,10 +377,42 @@ pub fn withdraw(worlds: Worlds, staff: Staff, tx: Tx, now: Now, id: Text) -> Pro
     fails nothing {
   claim result
 
+  proof removal_is_alike(worlds, id, now)
   worlds.act_alike(proof_only(worlds.is_kept_from_office()), db => {
     var draft_tx = copy tx
 
     // allow(lost-edit): Only the reply and the State are compared.
     people.withdraw(staff, edit db, edit draft_tx, now, id)
   })
+}
+
+proof fn removal_is_alike(worlds: Worlds, id: Str, now: Now) {
+  claim if without_resident(worlds.a, id, now) returns a
+      and without_resident(worlds.b, id, now) returns b {
+    differ_only_in(worlds.secret, a, b)
+  }
+}
+
+// Once one of a pair has gone, all that's left of their trade is the other's notice. So it's then
+// kept from the next household too.
+pub fn move_leaves_only_a_notice(
+  worlds: Worlds,
+  now: Now,
+  id: Text,
+  pair: Pair,
+  side: Side,
+) -> ProofOnly<Bool> {
+  proved require worlds.secret == :trade(pair) and worlds.a.households.has(pair.unit(side))
+  claim result
+
+  (a, b) = (without_resident(worlds.a, id, now), without_resident(worlds.b, id, now))
+  proof_only(
+    a.households.has(pair.unit(side)) or differ_only_in(:notices(pair.unit(side.other())), a, b)
+  )
+}
+
+fn without_resident(db: State, id: Str, now: Now) -> State {
+  var draft = copy db
+  _ = office.remove_resident(edit draft, id, now)
+  draft
 }

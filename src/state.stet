@@ -24,7 +24,9 @@ pub type Standing =
 
 pub data Resident { unit: Unit, standing: Standing }
 
-pub fn Resident.is_waiting(self) -> Bool { @standing is :assigned | :let_in }
+pub fn Resident.is_waiting_for(self, unit: Unit) -> Bool {
+  @unit == unit and @standing is :assigned | :let_in
+}
 
 pub data ResidentIndexes { settled: store.Index<Unit>, waiting: store.Index<Unit> }
 
@@ -38,6 +40,8 @@ pub ResidentIndexes is store.Indexes<Text, Resident> {
   }
 }
 
+pub type Residents = store.Table<Text, Resident, store.InMemory, ResidentIndexes>
+
 pub type Introduction = Text where it.char_count() <= 300, "Keep this to 300 characters."
 
 pub data Household { moved_in: Moment, introduction: Introduction = "", marks: Marks = Marks {} }
@@ -47,7 +51,7 @@ pub type State {
 
   // These two are by user id, so nobody can live in two units.
   pub names: store.Table<Text, UserName> = store.Table(),
-  pub residents: store.Table<Text, Resident, store.InMemory, ResidentIndexes> = store.Table(),
+  pub residents: Residents = store.Table(),
 
   // By unit. It has a row for as long as anyone is settled there.
   pub households: store.Table<Unit, Private<Household>> = store.Table(),
@@ -110,11 +114,28 @@ pub fn State.put_household(edit self, unit: Unit, take household: Household) {
 
 // Whoever was waiting on the last household here stays in the office's queue.
 pub fn State.start_household(edit self, unit: Unit, moved_in: Moment) {
-  for id in @residents.all_with_key(it => it.waiting, unit).keys() {
-    @residents.put(id, Resident { unit, standing: :asked })
+  send_back_to_queue(edit @residents, unit)
+  @put_household(unit, Household { moved_in })
+}
+
+fn send_back_to_queue(edit residents: Residents, unit: Unit) {
+  spec asked = Resident { unit, standing: :asked }
+  claim every id: Text {
+    was = (old residents).row(id)
+    residents.row(id) == if was is some(it) and it.is_waiting_for(unit) { some(asked) } else { was }
   }
 
-  @put_household(unit, Household { moved_in })
+  claim residents.count_by(it => it.waiting, unit) == 0
+
+  ids = residents.all_with_key(it => it.waiting, unit).keys()
+  for done, id in ids {
+    invariant every other: Text {
+      residents.row(other)
+        == if ids[..done].has(other) { some(asked) } else { (old residents).row(other) }
+    }
+
+    residents.put(id, Resident { unit, standing: :asked })
+  }
 }
 
 pub fn State.erase_household(edit self, unit: Unit) {
@@ -143,6 +164,15 @@ pub spec fn State.is_neighbor_in(self, user_id: Str, pair: Pair, side: Side) -> 
 // Whether each of the pair offers all that these terms ask of it.
 pub spec fn State.offers(self, pair: Pair, terms: Terms) -> Bool {
   terms.is_offered_by(@marks_in(pair.upstairs), @marks_in(pair.downstairs))
+}
+
+pub spec fn State.has_agreement(self, one: Unit, other: Unit) -> Bool {
+  (one == other + 100 or other == one + 100)
+    and @households.has(one)
+    and @households.has(other)
+    and contents(@agreements.row(if one > other { (one, other) } else { (other, one) }))
+      is some(terms)
+    and not terms.is_empty()
 }
 
 // These three are for claims, which may look inside any row.
