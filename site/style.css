@@ -52,7 +52,9 @@ form.row > div input { width: 100% }
 
 .welcome { width: 100%; max-width: 30rem; margin-inline: auto }
 .knock p, .notice p { flex: 1 1 20rem }
-.knock p, .hosts li div, hgroup, .welcome h1 { min-width: 0; overflow-wrap: anywhere }
+.knock p, hgroup, .welcome h1 { min-width: 0; overflow-wrap: anywhere }
+/* An address that was cut short could pass for a housemate's. */
+.hosts small { white-space: normal; overflow-wrap: anywhere }
 .own-name { max-width: min(14rem, 22vw); overflow: hidden; text-overflow: ellipsis; white-space: nowrap }
 .hello { font-family: var(--font-heading); font-size: 1.1rem; font-style: italic; overflow-wrap: anywhere }
 
