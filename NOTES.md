@@ -1,19 +1,12 @@
 # Notes
 
 ## Open questions
-- **How far is a manager trusted?** The brief lets the manager say who lives where, and the app takes their word. That lets a dishonest one do three things:
-  - **Read a household's agreements,** by moving into its unit first and then letting the real residents in. They see the extra name on their first screen, but aren't asked, and can't remove it. A second account can have any name, even one that looks blank. The alternative is to show a newcomer the members' addresses, and have them agree to join.
-  - **Read a household's hours,** by moving into an empty unit above or below it, or emptying one, and out again. Its neighbors are told nothing.
-  - **End their own agreement alone,** by moving themselves out and back in, which also erases its history. Stopping a manager from assigning themselves wouldn't stop the first two, since they can invite a second account. The alternative for all three is to have a second manager confirm each move.
-- **Should the step that made the agreement be kept for good?** Only the last 50 steps are, so one household can push it out by proposing 50 times. The agreement itself stays.
-- **Can one household end an agreement by itself?** The brief says that a revision needs both, and ending is the largest revision there is. So ending needs both too, unless one of them moves out.
-- **When does a household want to practice?** The brief's three marks don't say. The app picks daytime hours that the neighbor doesn't mind, and either household can propose others.
-- **Does the tower skip a floor number,** as some skip the 4th? It's taken not to, so 403 is directly above 303. It's also taken to have at most 99 floors, of 12 units each.
+- **Should those who were already waiting, in data from before newcomers were asked, be assigned again?** That data doesn't say when they were assigned, so one who had already been handed to the next household can't be told from one who was assigned to it. Both go on waiting, and join only if both sides say yes. Those whose unit was empty are in the queue. The alternative is to send them all back to it once.
 
 ## Rules that always hold
 Who may do what:
 - A visitor can only join and sign in. Someone who isn't a member yet can only tell the office where they live, and answer a household that has let them in.
-- Only a manager assigns a resident to a unit, moves them out, or changes the tower. Nobody lives in two units, or in one that the tower doesn't have.
+- Only a manager assigns a resident to a unit, moves them out, or changes the tower. Managers are trusted to say who lives where. Nobody lives in two units, or in one that the tower doesn't have.
 - The first person whom a manager assigns to a unit starts its household. Nobody else joins it unless a manager has assigned them while it was there, one of its members has let them in, and they themselves have then said yes to its present members. So a manager can't get into a household that's already there, or put anyone in one.
 - Only a household's own members change its hours or its introduction, and any of them can answer for it.
 
@@ -36,12 +29,14 @@ Who sees what:
 - Apart from that, an email address is visible only to managers, and to a household that its owner is waiting to join.
 
 ## Other rules
+- The tower has at most 99 floors, of 12 units each. It skips no floor number, so 403 is directly above 303.
 - Hours repeat every week, start on the hour, and are in Seoul's time on any device.
 - An hour can be both "could keep quiet" and one of the other two marks. It can't be both "need quiet" and "noise is fine".
 - Hours and trades that are drawn but not sent stay on the device, until they're sent, discarded or signed out of.
 - Changing your hours never changes an agreement. If you stop offering an hour that's in an open proposal, the proposal lapses.
 - Two households have one open proposal at a time. Making one counts as accepting it, and replaces the one before. Proposing what the neighbor has accepted makes it the agreement, so the page calls that accepting.
 - The app suggests a trade only while there's no agreement, and doesn't repeat any of the last 54 that were declined, withdrawn, revised or ended.
+- The app picks the practice hours that it suggests, and either household can propose others.
 - Agreements with the two neighbors are independent. If they conflict, only the household in the middle is warned, and it isn't stopped. It's warned from when it has accepted either one, for as long as they conflict.
 - A household is mailed when its neighbor accepts or proposes, but not again within a day unless it has answered. A change of hours isn't an answer. If none of the last 50 steps is one, the day counts from the last proposal. The mail names no unit and no hours.
 - A newcomer's yes is refused if the members have changed since they were shown. Their no always counts: it sends them back to the office's queue, and uses up the household's yes. So does telling the office a unit, but being assigned the same unit twice doesn't.

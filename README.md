@@ -1,10 +1,10 @@
 # Upstairs, Downstairs
 
-A web app for a Seoul apartment tower. Each household marks the hours when it needs quiet, could keep quiet, or wouldn't mind noise. The app then suggests a trade to the households directly above and below each other, such as a quiet Sunday morning for an afternoon of piano practice. They accept it, decline it or propose their own. [NOTES.md](NOTES.md) has the rules, and the open questions.
+A web app for a Seoul apartment tower. Each household marks the hours when it needs quiet, could keep quiet, or wouldn't mind noise. The app then suggests a trade to the households directly above and below each other, such as a quiet Sunday morning for an afternoon of piano practice. They accept it, decline it or propose their own. [NOTES.md](NOTES.md) has the rules, and an open question.
 
     ADMIN_EMAIL=you@example.com ADMIN_PASSWORD=a-long-password stet run --watch
 
-Open http://127.0.0.1:8081, sign in as that admin, and describe the tower in the Office. Residents join with a code that's mailed to them, which `stet run` prints, and say where they live. A manager then assigns them. Admins appoint managers, and can demote or disable each other. It needs Node 22.15 or later, and starts with no settings too, though nobody can then assign a unit.
+Open http://127.0.0.1:8081, sign in as that admin, and describe the tower in the Office. Residents join with a code that's mailed to them, which `stet run` prints, and say where they live. A manager then assigns them. If a household already lives there, it and the newcomer both have to say yes. Admins appoint managers, and can demote or disable each other. It needs Node 22.15 or later, and starts with no settings too, though nobody can then assign a unit.
 
 ## What's proved
 **No change breaks these rules.** `stet prove` shows them for every mutation, none may skip its proof, and they're checked again at each save:
@@ -13,7 +13,9 @@ Open http://127.0.0.1:8081, sign in as that admin, and describe the tower in the
 - Nobody accepts or declines for another household. An agreement begins, changes or ends only when one household takes up the terms that the other has accepted, or when one leaves.
 - Each change to two households' talks adds one step to their history, with its time and the household that made it. Earlier steps stay as they were, apart from the oldest of 50.
 - That step is what happened. A second acceptance saves the terms and closes the proposal. A proposal that's declined, withdrawn or has lapsed is gone, and the step names its terms. One lapses only if an hour of it is no longer offered.
-- Only a household's members change its hours or introduction, or let someone join it. A unit has a household just when it has a member.
+- Only a household's members change its hours or introduction. A unit has a household just when it has a member.
+- Someone joins an existing household only after a manager has assigned them, then one of its members has let them in, and then by a call of their own. A household starts with nobody waiting to join it.
+- A household gets a notice, with the time, just when its neighbor's move ends their agreement. Only its members can dismiss that, and it's erased with the household.
 - Only a manager assigns a unit, moves someone out, changes the tower or sets another person's name. Every household is in the tower.
 
 **Trades are fair, and go through** (share/terms.stet, src/matching.stet and src/progress.stet):
@@ -23,33 +25,47 @@ Open http://127.0.0.1:8081, sign in as that admin, and describe the tower in the
 - A member who answers what they were just shown isn't refused. They can accept the neighbor's proposal, which becomes the agreement. They can decline or withdraw one, or propose any offered terms other than those already agreed.
 - The server gives the first screen and the screen for proposing the same view of each neighbor.
 
+**Moves are agreed to, and told of** (src/residents.stet, src/office.stet and src/progress.stet):
+- A newcomer is sent a list of a household's members just while it has let them in, and that has every member and nobody else. Their yes counts only if it names exactly the present members, and a yes to the list that they were just sent makes them a member.
+- When a household goes, the people picked to be mailed are exactly the members of the neighbors that had an agreement with it. Sending the mail is only tested.
+
 **Secrets are kept** (src/secrecy.stet). Each of these makes no difference to the reply or the refusal that anyone else gets, from a query or a mutation:
 
 | The secret | Who may know it |
 |-|-|
 | Two households' agreement, proposal and history, or that they have any | Their members |
 | A household's hours and introduction | Its members, and those directly above and below |
-| A person's name | Themselves, managers, their household and its vertical neighbors, and a household that they're waiting to join |
+| A household's notices, or that it has any | Its members |
+| A person's name | Themselves, managers, their household and its vertical neighbors, a newcomer whom it has let in, and a household that they're waiting to join |
 
-No mutation copies a secret to where an outsider could find it, whoever calls it. The office's routes reveal neither of the first two, even to a manager who lives there. A household's list of newcomers has only the people who are waiting to join it, and the mail about a step goes only to the other household.
+No mutation copies a secret to where an outsider could find it, whoever calls it. The office's routes reveal none of the first three, even to a manager who lives there. Once one of two households has gone, all that's left of their trade is the other's notice, so the next household learns nothing of it. A household's list of newcomers has only the people who are waiting to join it, and the mail about a step goes only to the other household.
 
 **Where the proofs stop:**
 - They trust Stet's store and sign-in. They're about calls that return, and say nothing of timing or panics, except that the search for a suggestion never panics.
 - The rules are proved of changes, and not of rows that an earlier release saved. A new release tests those only for being in the tower and having members.
 - The proofs of secrecy leave out nine exports about accounts, which test/secrecy.sh lists. That script fails if any other has no proof.
-- Three queries also read the accounts, and two mutations also queue mail. For those, the proofs of secrecy call the function that does the rest, and the line or two around it are only tested.
+- Four queries also read the accounts, and accepting and proposing also queue mail. For those, the proofs of secrecy call the function that does the rest, and the line or two around it are only tested.
 - Which units are lived in isn't treated as a secret. Moving someone out may depend on their name, since a manager who saw another is asked to look again.
 
 ## What's only tested
 `stet test` covers the rest, with scenes in which several people use the real page and server:
 - Which suggestion comes first, what follows one that's been passed over, and that the trades which were lately declined or ended are recorded as passed over.
 - How the history and who has yet to answer are shown to each side, and when mail is sent. src/progress.tests compares those with a plain model of three households, on generated steps.
-- That valid requests other than trades are accepted, such as saving hours or assigning a unit.
+- What a newcomer's no does, what each side is shown while they wait, and the office's queue. src/moves.tests compares who lives where, and who is shown whom, with a plain model.
+- That valid requests other than trades and a newcomer's yes are accepted, such as saving hours, assigning a unit or dismissing a notice.
 - That email addresses stay private, that joining, signing in, resetting a password and managing accounts give nothing away, that a visitor can do nothing else, and that someone who has moved out loses their household's data. src/access.tests tries every route for these.
 - Screens that are out of date, answers that cross, lost replies, crashes and restarts.
-- The mail's text, and everything on the page. That includes the warning of a conflict between two trades, which buttons say that they accept, and that a drawn week outlasts a reload.
+- The mail's text, and everything on the page. That includes the warning of a conflict between two trades, which buttons say that they accept, a notice's words and date, and that a drawn week outlasts a reload.
 
-Whoever runs the server can read its data folder, which isn't encrypted. The proofs take a household to be whoever the office has put in it, so they don't protect residents from a manager who lies about that. One who moves into a unit before its residents do can read their agreements, one who moves into an empty unit sees its neighbors' hours, and moving a household out ends its agreements. NOTES.md asks the owner about these.
+Withdrawing an invitation can end an agreement only in data from before newcomers were asked, since someone who hasn't signed in can't say yes. No test covers that mail, which was tried by hand.
+
+## What a manager is trusted with
+Managers say who lives where, and nothing protects residents from one who lies about that. Such a manager can:
+- **Read a household's hours,** by moving into an empty unit above or below it, or emptying one. They can trade with it from there too.
+- **End any agreement,** and erase its history, by moving one of its households out. They can end their own alone, by moving out and back in. The neighbor is told that the household moved out.
+- **Read a resident's agreements, if the resident says yes to living with them,** by moving into the unit first. They can do it from a second account with any name, so the resident is shown its address too. Anyone who was a member before newcomers were asked still is.
+
+Whoever runs the server can read its data folder, which isn't encrypted.
 
 ## Finding your way
 - share/ has the week, the marks and the terms of a trade, which the page and the server both use.
@@ -64,6 +80,6 @@ Stet's pages are experimental, and `stet doc KNOWN.pages` lists their known bugs
 For a hosting service, run `stet release --verify --target x86_64-linux-gnu` and then `stet deploy docker`, which adds a Dockerfile and out/backup. Ship everything in out/, and give it these settings. `stet doc DEPLOY BACKUPS` has the rest.
 - HOST=0.0.0.0 serves other machines, and PORT is 8080 by default. HOSTS lists the names that people call it by, separated by commas, such as notes.example.com or a router's nas.lan or nas.fritz.box. The server refuses any other, apart from an address or a local name such as localhost.
 - STET_BEHIND_PROXY=https says that a proxy in front of it handles TLS. With no proxy, as on a local network, set it to `none`. Passwords and cookies then travel unencrypted.
-- DATA is the folder that it saves in, which has to be on a disk that lasts. After the first start, set DATA_THERE=1, so that it won't start empty if that disk is missing. Back it up with `out/backup --from FOLDER --to NEW_FOLDER`, and never with cp.
+- DATA is the folder that it saves in, which has to be on a disk that lasts. After the first start, set DATA_THERE=1, so that it won't start empty if that disk is missing. Back it up with `out/backup --from FOLDER --to NEW_FOLDER`, and never with cp. Do that before an upgrade, since an earlier release may refuse what a later one has saved.
 - ADMIN_EMAIL and ADMIN_PASSWORD add an admin. Use an address that's yours, since its mail can reset the password. If no admin can sign in, a new address adds another.
 - SMTP is the mail relay's HOST:PORT, and SMTP_LOGIN is user:password@HOST if it needs a login. MAIL_FROM is the sender's address, and SITE_URL is where a mail's links lead.
