@@ -112,9 +112,9 @@ pub type Beyond = no_unit | empty(Unit) | lived_in(Neighbor)
 pub data Notice { key unit: Unit, at: Moment }
 
 pub fn notices(db: State, member: Member) -> List<Notice> {
-  [notice(db, member, our_side: :downstairs), notice(db, member, our_side: :upstairs)].filter_map(
-    it => it
-  )
+  above = notice(db, member, our_side: :downstairs)
+  below = notice(db, member, our_side: :upstairs)
+  [above, below].filter_map(it => it)
 }
 
 fn notice(db: State, member: Member, our_side: Side) -> Notice? {
