@@ -1,7 +1,7 @@
 # Notes
 
 ## Open questions
-- **Should those who were already waiting, in data from before newcomers were asked, be assigned again?** That data doesn't say when they were assigned, so one who had already been handed to the next household can't be told from one who was assigned to it. Both go on waiting, and join only if both sides say yes. Those whose unit was empty are in the queue. The alternative is to send them all back to it once.
+None.
 
 ## Rules that always hold
 Who may do what:
@@ -15,7 +15,9 @@ Trades:
 - A proposal gives each household the same number of hours.
 - A proposal uses only hours that the giving household has offered.
 - No trade has a household both keep quiet and practice in the same hour.
+- Two households with no proposal or agreement are shown their plan, if they have one that they haven't passed over.
 - Two households that have no agreement, and have passed over no suggestion, get one if their hours allow it. They do if one can have an hour of quiet that it needs, and the other an hour of quiet or of practice. Practice is suggested only from 09:00 to 21:00, in an hour when its receiver neither needs quiet nor offers it.
+- A household with wishes is never suggested practice outside them, or more in a day than its daily number.
 - Nobody accepts or declines for another household.
 - Each step in two households' talks is added to their history, under the household that took it. No step is ever rewritten, and only the last 50 are kept.
 - An agreement begins, changes or ends only when both households have accepted the same terms. The one exception is that it ends when either moves out.
@@ -24,24 +26,35 @@ Trades:
 Who sees what:
 - An agreement, its proposals and its history are visible only to its two households. That leaves out managers who aren't members of either, the neighbor on the other side, and whoever moves in next.
 - Only the household that stays learns that a move ended an agreement. The office and the next household see the same whether or not there was one.
-- A household's hours, names and introduction are visible only to itself and the households directly above and below. Managers also see who lives where.
+- A household's hours, names and introduction are visible only to itself and the households directly above and below. Its wishes and daily number are part of its hours. Managers also see who lives where.
+- Nothing that one neighbor is shown depends on the household on our other side, except a proposal that we send ourselves.
 - A newcomer is shown each member's name and email address only while the household has let them in and awaits their answer. They see nothing else of it, and don't count as a member.
 - Apart from that, an email address is visible only to managers, and to a household that its owner is waiting to join.
 
 ## Other rules
 - The tower has at most 99 floors, of 12 units each. It skips no floor number, so 403 is directly above 303.
 - Hours repeat every week, start on the hour, and are in Seoul's time on any device.
-- An hour can be both "could keep quiet" and one of the other two marks. It can't be both "need quiet" and "noise is fine".
+- An hour can be both "could keep quiet" and either "need quiet" or "noise is fine". It can't be both of those two.
+- A wish is an hour marked "We'd like to practice", between 09:00 and 21:00. It can share its hour only with "noise is fine". A new mark replaces any that it can't share with.
+- The daily number is from 1 to 4, and starts at 1. It has no effect without wishes, and doesn't count as having marked something.
+- If a housemate's save contradicts hours that are drawn but not saved, "need quiet" wins over "noise is fine", and either quiet mark wins over a wish.
+- Each neighbor's first screen gives a household's wishes and daily number in words. The screen for proposing stars the wished hours that are on offer. Wishes don't limit what anyone proposes, and removing one lapses nothing.
 - Hours and trades that are drawn but not sent stay on the device, until they're sent, discarded or signed out of.
 - Changing your hours never changes an agreement. If you stop offering an hour that's in an open proposal, the proposal lapses.
 - Two households have one open proposal at a time. Making one counts as accepting it, and replaces the one before. Proposing what the neighbor has accepted makes it the agreement, so the page calls that accepting.
 - The app suggests a trade only while there's no agreement, and doesn't repeat any of the last 54 that were declined, withdrawn, revised or ended.
-- The app picks the practice hours that it suggests, and either household can propose others.
+- The first suggestion is the two households' plan. Each has a list of hours that it could get:
+  1. Practice. Each day, it's the longest unbroken stretch, up to its daily number, of wished hours when the other says noise is fine. The earliest wins a tie. Each stretch's first hour is listed, Monday to Sunday, then each second hour, and so on.
+  2. Quiet that it needs and the other could keep: Saturday and Sunday 08:00–12:00, then other hours between 07:00 and 23:00, then the rest. Within each group the earliest comes first, from Monday 00:00.
+- The plan's size is the larger of their two counts of practice hours, cut to the length of the shorter list. Each gets that many from the top of its list. Size zero means no plan. A plan may swap only practice.
+- If there's no plan, or it's been passed over, a suggestion swaps one stretch of up to 3 hours for another. For a household without wishes, the app picks the practice hours. Either household can propose others.
+- For a household with wishes, the screen for proposing has "Fill in our practice plan", also during an agreement. It replaces what's drawn with the plan, passed over or not, from only the wishes that our other neighbor also marks "noise is fine". All count if there's no such neighbor, or it has marked nothing. If that gives us no practice, the screen says so and keeps the drawing. It sends nothing.
+- A household with wishes and a neighbor reads "4 of your 10 practice hours a week are untroubled" on its first screen, and nobody else does. The second figure counts wished hours, at most the daily number each day. The first counts likewise those that are agreed as its practice with every household directly above and below.
 - Agreements with the two neighbors are independent. If they conflict, only the household in the middle is warned, and it isn't stopped. It's warned from when it has accepted either one, for as long as they conflict.
 - A household is mailed when its neighbor accepts or proposes, but not again within a day unless it has answered. A change of hours isn't an answer. If none of the last 50 steps is one, the day counts from the last proposal. The mail names no unit and no hours.
 - A newcomer's yes is refused if the members have changed since they were shown. Their no always counts: it sends them back to the office's queue, and uses up the household's yes. So does telling the office a unit, but being assigned the same unit twice doesn't.
 - A household sees whom it has let in, and can turn them away until they say yes.
-- When a household goes, everyone who was waiting on it, let in or not, is back in the office's queue. They stay there until a manager assigns them again.
+- When a household goes, everyone who was waiting on it, let in or not, is back in the office's queue. They stay there until a manager assigns them again. Those who were already waiting in data from before newcomers were asked go on waiting.
 - When the last member of a household moves out, its hours, agreements and notices are erased. The members of each neighbor that had an agreement with it get the usual mail, even if they've had one that day.
 - That neighbor's first screen has a notice with the unit and the date in Seoul, and no person or hours. It stays until any member dismisses it for them all, even once a new household is there. There's one for each unit, the latest.
 - Withdrawing someone's invitation moves them out. Disabling their account doesn't, so it ends no agreement.

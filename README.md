@@ -1,6 +1,6 @@
 # Upstairs, Downstairs
 
-A web app for a Seoul apartment tower. Each household marks the hours when it needs quiet, could keep quiet, or wouldn't mind noise. The app then suggests a trade to the households directly above and below each other, such as a quiet Sunday morning for an afternoon of piano practice. They accept it, decline it or propose their own. [NOTES.md](NOTES.md) has the rules, and an open question.
+A web app for a Seoul apartment tower. Each household marks the hours when it needs quiet, could keep quiet, or wouldn't mind noise. The app then suggests a trade to the households directly above and below each other, such as a quiet Sunday morning for an afternoon of piano practice. They accept it, decline it or propose their own. [NOTES.md](NOTES.md) has the rules.
 
     ADMIN_EMAIL=you@example.com ADMIN_PASSWORD=a-long-password stet run --watch
 
