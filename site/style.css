@@ -21,11 +21,13 @@ form.row > div input { width: 100% }
 .queue form { flex-wrap: nowrap; max-width: 9rem }
 
 /* A color means the same on every screen: indigo is quiet that you need or get, green is quiet that
-   you keep, amber is welcome noise, and clay is a neighbor's practice. */
+   you keep, amber is welcome noise, clay is a neighbor's practice, and magenta is a wish to practice. */
 .tone-quiet { --fill: light-dark(#4549a8, #6469d6); --ink: #fff; --soft: light-dark(#ecedfb, #272a52) }
 .tone-hush { --fill: light-dark(#a6dbc6, #2c7a62); --ink: light-dark(#0d4433, #eafff7); --soft: light-dark(#e6f5ef, #1a352d) }
 .tone-practice { --fill: light-dark(#ffd27a, #e0ac4a); --ink: #46300a; --soft: light-dark(#fff4dc, #3b2f18) }
 .tone-their-noise { --fill: light-dark(#f6cfc4, #9a5847); --ink: light-dark(#62200f, #fff1ec); --soft: light-dark(#fdeeea, #3a2420) }
+/* It's striped, since not everyone can tell magenta from indigo. */
+.tone-wish { --fill: repeating-linear-gradient(135deg, #c9368f 0 5px, #8c1760 5px 8px); --ink: #fff }
 .swatch, .fill { display: grid; place-items: center; background: var(--fill); color: var(--ink) }
 .swatch { flex: none; width: 1.9rem; height: 1.9rem; border-radius: 50% }
 .fill { flex: 1; min-width: 0 }

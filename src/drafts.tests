@@ -24,7 +24,7 @@ test "unsaved hours are still there after a reload" with scenarios, test_tabs {
     tab.click("Monday 07:00")
     wait(2s)
     tab.reload()
-    expect tab.texts(css(".brush .count")) == ["1 hour", "12 hours", "0 hours"]
+    expect tab.texts(css(".brush .count")) == ["1 hour", "12 hours", "0 hours", "0 hours"]
   })
 }
 

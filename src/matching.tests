@@ -60,7 +60,8 @@ test "a trade is found whenever one hour each way would make one" (strokes: List
   var upstairs = Marks {}, downstairs = Marks {}
   for stroke in strokes {
     edit side = if stroke.is_upstairs { upstairs } else { downstairs }
-    side = side.adding(stroke.mark, Set.of([Day.sunday.at(stroke.hour)]))
+    hours = Set.of([Day.sunday.at(stroke.hour)])
+    side = side.adding(stroke.mark, hours.intersection(stroke.mark.allowed_hours()))
   }
 
   (quiet_up, quiet_down) = (gets_quiet(upstairs, downstairs), gets_quiet(downstairs, upstairs))

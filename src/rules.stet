@@ -3,6 +3,7 @@
 import server/private_rows { Private }
 import ./state { Resident, State }
 import ./talks { Event, Proposal, Talks }
+import ../share/marks { Marks }
 import ../share/pairs { is_directly_above, pair_with }
 import ../share/terms { Side, Terms }
 import ../share/tower { Unit }
@@ -60,7 +61,7 @@ pub fn only_members_edit(before: State, after: State, user_id: Str) -> Bool {
   after.households.all_changes(before.households, (unit, was, now) => {
     stored = now else return true
     if was is not none { return before.home_of(user_id) == unit }
-    opened(stored).marks.is_empty() and opened(stored).introduction.is_empty()
+    opened(stored).marks == Marks {} and opened(stored).introduction.is_empty()
   })
 }
 

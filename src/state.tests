@@ -137,7 +137,8 @@ test "only a household's own members change its hours" {
     .contains("change its hours")
   expect broken_by("manager", db => {
     place(edit db, "ed", 501, :settled)
-    db.put_household(501, each(marked, Household { ..with_marks(Marks {}), introduction: "Hi" }))
+    introduced = Household { ..with_marks(Marks {}), introduction: "Hi" }
+    db.put_household(501, each(marked, introduced, with_marks(Marks { daily_number: 2 })))
   }).contains("change its hours")
 }
 

@@ -70,18 +70,29 @@ view HoursScreen() at "/hours" in Shell {
       }
     </div>
     <div class="card stack canvas" form-part={edit @draft.marks}>
-      <Shortcuts chosen={@marks.hours(@brush)} on.stroke={paint(value)}/>
+      <Shortcuts
+        chosen={@marks.hours(@brush)}
+        allowed={@brush.allowed_hours()}
+        on.stroke={paint(value)}
+      />
       <WeekPicker
         id="marks"
         label={style_of(@brush).label}
         chosen={@marks.hours(@brush)}
-        available={hours_on(Day.all, 0, 24)}
+        available={@brush.allowed_hours()}
         on.stroke={paint(value)}
       >
         view cell(hour) { <MarkedHour marks={@marks} hour={hour}/> }
       </WeekPicker>
     </div>
     <div class="stack finish">
+      <label>
+        "Hours of practice a day"
+        <select value={edit @draft.marks.daily_number}>
+          for number in 1..=4 { <option value="{number}">"{number}"</option> }
+        </select>
+        <small>"If you'd like to practice, the app suggests no more than this."</small>
+      </label>
       <label>
         "A hello to your neighbors"
         <textarea
@@ -102,12 +113,15 @@ view HoursScreen() at "/hours" in Shell {
 }
 
 // A housemate's save is merged into the draft one mark at a time, so an hour can end up with two
-// that contradict each other. Needing quiet wins.
+// that contradict each other. Needing quiet wins, and an offer of quiet wins over a wish.
 fn marks_in(draft: Draft<Marks>) -> Marks {
   Marks {
-    can_keep_quiet: draft.can_keep_quiet.value() else Set(),
     noise_is_fine: draft.noise_is_fine.value() else Set(),
-  }.adding(:need_quiet, draft.need_quiet.value() else Set())
+    wishes: draft.wishes.value() else Set(),
+    daily_number: draft.daily_number.value() else panic("each choice is a daily number"),
+  }
+    .adding(:can_keep_quiet, draft.can_keep_quiet.value() else Set())
+    .adding(:need_quiet, draft.need_quiet.value() else Set())
 }
 
 fn common_times() -> List<(Text, Set<Hour>)> {
@@ -120,9 +134,11 @@ fn common_times() -> List<(Text, Set<Hour>)> {
   ]
 }
 
-view Shortcuts(chosen: Set<Hour>, on.stroke: Stroke) {
+view Shortcuts(chosen: Set<Hour>, allowed: Set<Hour>, on.stroke: Stroke) {
   <div class="row" role="group" aria-label="Common times">
-    for (label, hours) in common_times() key label {
+    for (label, times) in common_times() key label {
+      hours = times.intersection(allowed)
+      if hours.is_empty() { continue }
       is_on = chosen.has_all(hours)
       <button
         type="button"

@@ -1,4 +1,4 @@
-// How the three marks look and read, wherever they're shown.
+// How the four marks look and read, wherever they're shown.
 import icons { Icon }
 import ../../share/marks { Mark, Marks }
 import ../../share/week { Hour }
@@ -23,6 +23,11 @@ pub fn style_of(mark: Mark) -> MarkStyle {
       hint: "You're out, or just wouldn't mind",
       tone: "tone-practice",
     }
+    :wish => MarkStyle {
+      label: "We'd like to practice",
+      hint: "Any hours from 09:00 to 21:00",
+      tone: "tone-wish",
+    }
   }
 }
 
@@ -31,6 +36,7 @@ view Symbol(mark: Mark) {
     :need_quiet => <Icon name={icons.moon}/>
     :can_keep_quiet => <Icon name={icons.feather}/>
     :noise_is_fine => <Icon name={icons.music}/>
+    :wish => <Icon name={icons.piano}/>
   }
 }
 
