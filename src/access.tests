@@ -2,6 +2,7 @@ import calls { Edit }
 import server/access_test { Customer }
 import server/scenarios { TestClient, anonymous, checkpoint }
 import server/two_worlds
+import ../share/marks { Marks }
 import ../share/tower { Unit }
 import ./account { joined, mailed_code, signed_in }
 import ./households { Profile, set_marks }
@@ -129,7 +130,8 @@ test "nobody but its vertical neighbors can tell what a household has marked" wi
     set_marks(moved_in("di", 1303), pianists())
     set_marks(further, sleepers())
     blank = ann.send(Server.households.profile())
-    change = Edit.of(blank, Profile { introduction: "We sleep late.", marks: sleepers() })
+    marks = Marks { ..sleepers(), wishes: Set.of([15, 16]), daily_number: 2 }
+    change = Edit.of(blank, Profile { introduction: "We sleep late.", marks })
     admin = signed_in("admin")
     outsiders = [beside, further, copy admin]
     _ = worlds.secretly(owner: ann, outsiders, () => ann.post_call(Server.households.save(change)))

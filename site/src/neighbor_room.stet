@@ -6,10 +6,12 @@ import widgets/toasts
 import ../../share/marks { Marks }
 import ../../share/terms { Terms }
 import ../../share/tower { Unit }
+import ../../share/week { describe }
 import ../../src/neighbors { Home, Neighbor }
 import ../../src/trades
 import ./cautions { AgreementCautions, ProposalCautions }
 import ./history_sheet { HistorySheet }
+import ./mark_styles { MarkIcon }
 import ./trade_summary { TradeSummary }
 
 pub view NeighborRoom(neighbor: Neighbor, home: Home) {
@@ -36,6 +38,7 @@ pub view NeighborRoom(neighbor: Neighbor, home: Home) {
     <HistorySheet neighbor={neighbor} on.close={@is_showing_history = false}/>
   }
   if not neighbor.introduction.is_blank() { <p class="hello">"“{neighbor.introduction}”"</p> }
+  if neighbor.marks.has_wishes() { <Wishes marks={neighbor.marks}/> }
   if not @agreed.is_empty() { <Agreement neighbor={neighbor} home={home}/> }
   if neighbor.situation.open is some(terms) {
     <OpenProposal
@@ -56,6 +59,15 @@ pub view NeighborRoom(neighbor: Neighbor, home: Home) {
   } else {
     <div class="row"><ProposeLink unit={neighbor.unit} label="Propose a change"/></div>
   }
+}
+
+view Wishes(marks: Marks) {
+  <div class="wishes">
+    <MarkIcon mark={:wish}/>
+    <p>
+      "They'd like to practice {marks.daily_number.with_noun("hour", "hours")} a day, within these times: {describe(marks.wishes).join("; ")}."
+    </p>
+  </div>
 }
 
 view Agreement(neighbor: Neighbor, home: Home) {

@@ -13,10 +13,11 @@ pub view TradePicker(sketch: Sketch, our_marks: Marks, neighbor: Neighbor, on.dr
   var part = Part.our_quiet
   live offers = Sketch.of_offers(our_marks, neighbor.marks)
   live available = sketch.available(@part, @offers)
-  live needed = match @part {
+  live wanted = match @part {
     :our_quiet => our_marks.need_quiet
     :their_quiet => neighbor.marks.need_quiet
-    :our_practice | :their_practice => Set<Hour>()
+    :our_practice => our_marks.wishes
+    :their_practice => neighbor.marks.wishes
   }
 
   fn paint(stroke: Stroke) {
@@ -39,7 +40,7 @@ pub view TradePicker(sketch: Sketch, our_marks: Marks, neighbor: Neighbor, on.dr
     }
   </div>
   <div class="card stack canvas">
-    <p class="muted">{guidance(@part, neighbor.unit, @offers.hours(@part))}</p>
+    <p class="muted">{guidance(@part, neighbor.unit, @offers.hours(@part), @wanted)}</p>
     <WeekPicker
       id="trade"
       label={@part.label}
@@ -51,7 +52,7 @@ pub view TradePicker(sketch: Sketch, our_marks: Marks, neighbor: Neighbor, on.dr
         <ChosenParts sketch={sketch} hour={hour}/>
         if @available.has(hour) and not sketch.hours(@part).has(hour) {
           <span class="fill offered {@part.tone}">
-            if @needed.has(hour) { <Icon name={icons.star}/> }
+            if @wanted.has(hour) { <Icon name={icons.star}/> }
           </span>
         }
       }
@@ -59,7 +60,7 @@ pub view TradePicker(sketch: Sketch, our_marks: Marks, neighbor: Neighbor, on.dr
   </div>
 }
 
-fn guidance(part: Part, unit: Unit, offered: Set<Hour>) -> Text {
+fn guidance(part: Part, unit: Unit, offered: Set<Hour>, wanted: Set<Hour>) -> Text {
   match (part, offered.is_empty()) {
     (:our_quiet | :our_practice, true) => "{unit} hasn't offered any hours like this."
     (_, true) => "You haven't offered any hours like this. You can add some in Our hours."
@@ -67,6 +68,10 @@ fn guidance(part: Part, unit: Unit, offered: Set<Hour>) -> Text {
       "{unit} could keep quiet in the tinted hours. A star is one when you need it."
     (:their_quiet, _) =>
       "You could keep quiet in the tinted hours. A star is one when {unit} needs it."
+    (:our_practice, _) if not wanted.is_empty() =>
+      "{unit} wouldn't mind noise in the tinted hours. A star is one when you'd like to practice."
+    (:their_practice, _) if not wanted.is_empty() =>
+      "You wouldn't mind noise in the tinted hours. A star is one when {unit} would like to practice."
     (:our_practice, _) => "{unit} wouldn't mind noise in the tinted hours."
     (:their_practice, _) => "You wouldn't mind noise in the tinted hours."
   }
