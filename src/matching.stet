@@ -24,12 +24,22 @@ pub fn suggest(upstairs: Marks, downstairs: Marks, passed: [Terms]) -> Terms? {
       and is_harmless(terms.for_downstairs, downstairs, upstairs)
   }
 
+  claim if result is some(terms) {
+    keeps_to_wishes(terms.for_upstairs, upstairs)
+      and keeps_to_wishes(terms.for_downstairs, downstairs)
+  }
+
   claim if passed.is_empty() and allow_a_trade(upstairs, downstairs) { result is not none }
   claim never panics
 
   trades = possible_trades(welcome(upstairs, downstairs), welcome(downstairs, upstairs))
   trades
-    .filter(terms => has_quiet(terms) and not passed.has(terms))
+    .filter(terms => {
+      has_quiet(terms)
+        and fits_in_a_day(terms.for_upstairs, upstairs)
+        and fits_in_a_day(terms.for_downstairs, downstairs)
+        and not passed.has(terms)
+    })
     .min_by(terms => -worth(terms.for_upstairs) - worth(terms.for_downstairs))
 }
 
@@ -48,6 +58,7 @@ spec fn could_practice(receiver: Marks, giver: Marks) -> Bool {
     9 <= hour % 24 < 21
       and not receiver.need_quiet.has(hour)
       and not receiver.can_keep_quiet.has(hour)
+      and (receiver.wishes.is_empty() or receiver.wishes.has(hour))
   }
 }
 
@@ -60,10 +71,20 @@ pub spec fn is_harmless(share: Share, receiver: Marks, giver: Marks) -> Bool {
     })
 }
 
+// A household that has wishes practices only in them, and on no day for more than its daily number.
+pub spec fn keeps_to_wishes(share: Share, receiver: Marks) -> Bool {
+  receiver.wishes.is_empty()
+    or ((every hour in share.practice { receiver.wishes.has(hour) })
+      and (every day in 0..7 {
+        share.practice.count(hour => hour / 24 == day) <= receiver.daily_number
+      }))
+}
+
 // All the hours that the giver has offered and the receiver could use. An hour that the receiver
 // offers to keep quiet isn't one for practice, since they may have promised it to the other side.
 fn welcome(receiver: Marks, giver: Marks) -> Share {
   claim result.is_offered_by(giver) and is_harmless(result, receiver, giver)
+  claim receiver.wishes.is_empty() or receiver.wishes.has_all(result.practice)
   claim if could_have_quiet(receiver, giver) { not result.quiet.is_empty() }
   claim if could_practice(receiver, giver) { not result.practice.is_empty() }
 
@@ -73,6 +94,7 @@ fn welcome(receiver: Marks, giver: Marks) -> Share {
       9 <= time_of(hour) < 21
         and not receiver.need_quiet.has(hour)
         and not receiver.can_keep_quiet.has(hour)
+        and (not receiver.has_wishes() or receiver.wishes.has(hour))
     }),
   }
 }
@@ -86,7 +108,7 @@ fn possible_trades(for_upstairs: Share, for_downstairs: Share) -> List<Terms> {
   claim if for_upstairs.size() > 0
       and for_downstairs.size() > 0
       and (for_upstairs.quiet.size > 0 or for_downstairs.quiet.size > 0) {
-    result.size > 0 and has_quiet(result[0])
+    result.size > 0 and has_quiet(result[0]) and result[0].for_upstairs.size() == 1
   }
 
   var trades = List<Terms>()
@@ -184,6 +206,10 @@ fn has_quiet(terms: Terms) -> Bool {
   not terms.for_upstairs.quiet.is_empty() or not terms.for_downstairs.quiet.is_empty()
 }
 
+fn fits_in_a_day(stretch: Share, receiver: Marks) -> Bool {
+  not receiver.has_wishes() or stretch.practice.size <= receiver.daily_number
+}
+
 fn worth(share: Share) -> Int {
   // Otherwise practice could crowd out the only quiet hours, and no trade would be suggested.
   claim if share.size() == 1 { (result > 3) == (share.quiet.size > 0) }
@@ -193,7 +219,7 @@ fn worth(share: Share) -> Int {
 }
 
 // Quiet is worth most when the tower is otherwise noisy. Any is worth more than a practice hour,
-// which the household hasn't asked for.
+// which the household may not have asked for.
 table quiet_worth(day: Day, of_day: Int) -> Int {
   :saturday or :sunday | 8..=11 => 8
   _                    | 7..=22 => 6

@@ -53,6 +53,24 @@ test "declining every suggestion comes to an end" {
   expect passed.size == most_suggestions
 }
 
+test "a daily number limits wished practice, but not quiet or a household with no wishes" {
+  expect suggest(Marks { ..pianists(), daily_number: each(1, 2, 4) }, sleepers(), [])
+    == sunday_for(:wednesday)
+
+  (wished, late) = (hours_on([:thursday], 10, 14), hours_on([:monday], 21, 24))
+  wishing = Marks { ..pianists(), need_quiet: late, wishes: wished, daily_number: 2 }
+  below = Marks { ..sleepers(), can_keep_quiet: late }
+  var passed = List<Terms>()
+  while suggest(wishing, below, passed) is some(terms) { passed.push(terms) }
+  expect passed.any(terms => terms.for_upstairs.quiet == late)
+  expect passed.map(terms => terms.for_upstairs.practice.size).max() == 2
+  expect passed.all(terms => wished.has_all(terms.for_upstairs.practice))
+}
+
+test "a household with wishes isn't suggested other practice, even if that leaves no trade" {
+  expect suggest(Marks { ..pianists(), wishes: hours_on([:friday], 9, 21) }, sleepers(), []) is none
+}
+
 // The hours are drawn from one day, so that two households' marks often meet.
 data Stroke { is_upstairs: Bool, mark: marks.Mark, hour: week.HourOfDay }
 
@@ -76,5 +94,5 @@ fn gets_quiet(receiver: Marks, giver: Marks) -> Bool {
 
 fn gets_practice(receiver: Marks, giver: Marks) -> Bool {
   usable = hours_on(Day.all, 9, 21).difference(receiver.need_quiet.union(receiver.can_keep_quiet))
-  usable.has_any(giver.noise_is_fine)
+  (if receiver.wishes.is_empty() { usable } else { receiver.wishes }).has_any(giver.noise_is_fine)
 }

@@ -49,6 +49,8 @@ spec fn may_suggest(db: State, pair: Pair, terms: Terms) -> Bool {
   (upstairs, downstairs) = (db.marks_in(pair.upstairs), db.marks_in(pair.downstairs))
   matching.is_harmless(terms.for_upstairs, upstairs, downstairs)
     and matching.is_harmless(terms.for_downstairs, downstairs, upstairs)
+    and matching.keeps_to_wishes(terms.for_upstairs, upstairs)
+    and matching.keeps_to_wishes(terms.for_downstairs, downstairs)
     and not db.talks_between(pair).passed.has(terms)
     and db.agreement_between(pair).is_empty()
 }
