@@ -2,29 +2,12 @@
 import test_tabs { css }
 import server/scenarios { TestClient }
 import ../share/marks { Marks }
+import ../share/plan { anns_hours, bos_hours, weekdays, weekend }
 import ../share/tower { Unit }
-import ../share/week { Day, Hour, HourOfDay, hours_on }
+import ../share/week { hours_on }
 import ./households { set_marks }
 import ./main { play }
 import ./office { moved_in }
-
-fn weekdays(from: HourOfDay, to: Int) -> Set<Hour> { hours_on(Day.all[..5], from, to) }
-
-fn weekend(from: HourOfDay, to: Int) -> Set<Hour> { hours_on(Day.all[5..], from, to) }
-
-fn nights() -> Set<Hour> { hours_on(Day.all, 0, 7).union(hours_on(Day.all, 22, 24)) }
-
-fn bos_hours() -> Marks {
-  Marks {
-    can_keep_quiet: nights().union(weekend(7, 12)),
-    wishes: weekdays(15, 20),
-    daily_number: 2,
-  }
-}
-
-fn anns_hours() -> Marks {
-  Marks { need_quiet: nights().union(weekend(7, 11)), noise_is_fine: weekdays(9, 19) }
-}
 
 fn household(name: Str, unit: Unit, marks: Marks) -> TestClient {
   member = moved_in(name, unit)
