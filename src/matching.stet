@@ -1,6 +1,8 @@
-// Finds a trade that two households would both welcome. A suggestion swaps one stretch of hours for
-// another, since that's easy to read and to remember. They can add to it by hand.
+// Finds a trade that two households would both welcome. Their practice plan comes first. Any other
+// suggestion swaps one stretch of hours for another, since that's easy to read and to remember.
+// They can add to it by hand.
 import ../share/marks { Marks }
+import ../share/plan { plan_for }
 import ../share/terms { Share, Terms }
 import ../share/week { Day, Hour, day_of, hours_on, time_of }
 
@@ -11,6 +13,7 @@ type Length = Int where 1 <= it <= longest_stretch
 // How many stretches of each length are considered for each household.
 const choices = 3
 
+// This doesn't count the plan.
 pub const most_suggestions = longest_stretch * choices * choices
 
 // Returns the best trade that isn't among those that they've `passed` over.
@@ -30,8 +33,10 @@ pub fn suggest(upstairs: Marks, downstairs: Marks, passed: [Terms]) -> Terms? {
   }
 
   claim if passed.is_empty() and allow_a_trade(upstairs, downstairs) { result is not none }
+  claim if plan_for(upstairs, downstairs) is some(plan) and not passed.has(plan) { result == plan }
   claim never panics
 
+  if plan_for(upstairs, downstairs) is some(plan) and not passed.has(plan) { return plan }
   trades = possible_trades(welcome(upstairs, downstairs), welcome(downstairs, upstairs))
   trades
     .filter(terms => {
@@ -201,7 +206,7 @@ spec fn is_only(hours: Set<Hour>, only: Hour) -> Bool {
   hours.size == 1 and every hour in hours { hour == only }
 }
 
-// Two households that only swap practice hours haven't met anyone's need.
+// Outside a plan, two households that only swap practice hours may have met nobody's need.
 fn has_quiet(terms: Terms) -> Bool {
   not terms.for_upstairs.quiet.is_empty() or not terms.for_downstairs.quiet.is_empty()
 }

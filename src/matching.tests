@@ -53,6 +53,13 @@ test "declining every suggestion comes to an end" {
   expect passed.size == most_suggestions
 }
 
+test "a plan that only swaps practice is suggested, and nothing follows it" {
+  keen = Marks { wishes: hours_on([:monday], 9, 12), noise_is_fine: hours_on([:monday], 9, 12) }
+  share = Share { practice: hours_on([:monday], 9, 10) }
+  plan = Terms { for_upstairs: share, for_downstairs: share }
+  expect suggest(keen, keen, []) == plan and suggest(keen, keen, [plan]) is none
+}
+
 test "a daily number limits wished practice, but not quiet or a household with no wishes" {
   expect suggest(Marks { ..pianists(), daily_number: each(1, 2, 4) }, sleepers(), [])
     == sunday_for(:wednesday)
@@ -85,7 +92,8 @@ test "a trade is found whenever one hour each way would make one" (strokes: List
   (quiet_up, quiet_down) = (gets_quiet(upstairs, downstairs), gets_quiet(downstairs, upstairs))
   is_possible = (quiet_up and (quiet_down or gets_practice(downstairs, upstairs)))
     or (quiet_down and gets_practice(upstairs, downstairs))
-  expect (suggest(upstairs, downstairs, []) is not none) == is_possible
+  has_plan = plan_for(upstairs, downstairs) is not none
+  expect (suggest(upstairs, downstairs, []) is not none) == (is_possible or has_plan)
 }
 
 fn gets_quiet(receiver: Marks, giver: Marks) -> Bool {

@@ -2,12 +2,15 @@
 import test_tabs { css }
 import server/scenarios { TestClient }
 import ../share/marks { Marks }
-import ../share/plan { anns_hours, bos_hours, weekdays, weekend }
+import ../share/plan { anns_hours, bos_hours, practice_for_quiet, their_plan, weekdays, weekend }
+import ../share/terms { Terms }
 import ../share/tower { Unit }
-import ../share/week { hours_on }
+import ../share/week { hours_on, spans }
 import ./households { set_marks }
 import ./main { play }
 import ./office { moved_in }
+import ./trades { accepts, agreed, declines, looks_at, open, proposes }
+import ./neighbors
 
 fn household(name: Str, unit: Unit, marks: Marks) -> TestClient {
   member = moved_in(name, unit)
@@ -49,6 +52,90 @@ test "each side's screen for proposing stars the wished hours that are on offer"
       expect tab.count(css(".offered")) == 50 and tab.count(css(".offered svg")) == 20
       expect tab.count(css("[aria-label='Friday 18:00'] .offered svg")) == 1
       expect tab.has_text(css(".canvas"), "like to practice.")
+    }
+  })
+}
+
+// ## The plan as a suggestion
+
+test "both households are suggested their plan, and accept it" with scenarios, test_tabs {
+  play(() => {
+    (bo, ann) = bo_and_ann()
+    (upper, lower) = (bo.open_tab("/"), ann.open_tab("/"))
+    expect upper.texts(css(".below .gets"))
+      == ["You get 10 hours Mon–Fri 15:00–17:00 You can make noise, and 1203 won't mind"]
+    expect lower.texts(css(".above .gets"))
+      == ["You get 10 hours Mon–Thu 22:00–23:00 Sat, Sun 08:00–11:00 1303 keeps quiet for you"]
+
+    upper.click("Accept with 1203")
+    lower.click("Accept with 1303")
+    expect agreed(bo, 1203) == their_plan()
+    set_marks(bo, Marks { ..bos_hours(), daily_number: 1 })
+    expect open(bo, 1203) is none
+  })
+}
+
+test "after a plan is declined, suggestions keep to the wishes, and a proposal needn't"
+    with scenarios {
+  play(() => {
+    (bo, ann) = bo_and_ann()
+    set_marks(ann, Marks { ..anns_hours(), need_quiet: weekend(8, 11) })
+    plan = practice_for_quiet(weekdays(15, 16).union(hours_on([:monday], 16, 17)), weekend(8, 11))
+    expect open(ann, 1303) == plan
+    declines(ann, 1303)
+
+    var later = 0
+    while open(bo, 1203) is some(terms) {
+      practice = terms.for_upstairs.practice
+      expect spans(practice).size == 1 and practice.size <= 2 and weekdays(15, 20).has_all(practice)
+      declines(ann, 1303)
+      later += 1
+    }
+
+    // One hour or two, on any of three weekdays, for quiet on either morning.
+    expect later == 12
+    by_hand = practice_for_quiet(hours_on([:monday], 9, 12), hours_on([:sunday], 8, 11))
+    proposes(bo, 1203, by_hand)
+    expect open(ann, 1303) == by_hand
+  })
+}
+
+test "a plan that's been withdrawn or ended isn't suggested again, but a new one is"
+    with scenarios {
+  play(() => {
+    (bo, ann) = bo_and_ann()
+    accepts(bo, 1203)
+    if each(true, false) {
+      declines(bo, 1203)
+    } else {
+      accepts(ann, 1303)
+      proposes(bo, 1203, Terms {})
+      accepts(ann, 1303)
+    }
+
+    expect open(ann, 1303)?.for_upstairs.size() == 2
+    set_marks(bo, Marks { ..bos_hours(), daily_number: 1 })
+    expect open(ann, 1303)?.for_upstairs.practice == weekdays(15, 16)
+  })
+}
+
+test "an accepted plan outlasts a wish that's removed, but not an offer that a wish replaces"
+    with scenarios {
+  is_agreed = each(false, true)
+  play(() => {
+    (bo, ann) = bo_and_ann()
+    accepts(ann, 1303)
+    no_friday = bos_hours().removing(:wish, hours_on([:friday], 0, 24))
+    set_marks(bo, no_friday)
+    expect open(bo, 1203) == their_plan() and looks_at(bo, 1203).awaiting is :us
+
+    if is_agreed { accepts(bo, 1203) }
+    set_marks(bo, no_friday.adding(:wish, hours_on([:saturday], 10, 11)))
+    step = ann.send(Server.neighbors.history(1303))[0].step
+    if is_agreed {
+      expect step is :agreed and agreed(ann, 1303) == their_plan()
+    } else {
+      expect step is :lapsed and looks_at(ann, 1303).awaiting is :both
     }
   })
 }
