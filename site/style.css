@@ -30,6 +30,7 @@ form.row > div input { width: 100% }
 .tone-wish { --fill: repeating-linear-gradient(135deg, #c9368f 0 5px, #8c1760 5px 8px); --ink: #fff }
 .swatch, .fill { display: grid; place-items: center; background: var(--fill); color: var(--ink) }
 .swatch { flex: none; width: 1.9rem; height: 1.9rem; border-radius: 50% }
+.beside-swatch { display: flex; gap: .65rem; align-items: center }
 .fill { flex: 1; min-width: 0 }
 .fill svg { width: .85rem; height: .85rem }
 

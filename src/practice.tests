@@ -2,10 +2,12 @@
 import test_tabs { css }
 import server/scenarios { TestClient }
 import ../share/marks { Marks }
-import ../share/plan { anns_hours, bos_hours, practice_for_quiet, their_plan, weekdays, weekend }
-import ../share/terms { Terms }
+import ../share/plan {
+  anns_hours, bos_hours, practice_for_quiet, nights, their_plan, weekdays, weekend,
+}
+import ../share/terms { Share, Terms }
 import ../share/tower { Unit }
-import ../share/week { hours_on, spans }
+import ../share/week { Day, hours_on, spans }
 import ./households { set_marks }
 import ./main { play }
 import ./office { moved_in }
@@ -70,6 +72,7 @@ test "both households are suggested their plan, and accept it" with scenarios, t
     upper.click("Accept with 1203")
     lower.click("Accept with 1303")
     expect agreed(bo, 1203) == their_plan()
+    expect untroubled(bo) == ["10 of your 10 practice hours a week are untroubled"]
     set_marks(bo, Marks { ..bos_hours(), daily_number: 1 })
     expect open(bo, 1203) is none
   })
@@ -137,5 +140,57 @@ test "an accepted plan outlasts a wish that's removed, but not an offer that a w
     } else {
       expect step is :lapsed and looks_at(ann, 1303).awaiting is :both
     }
+  })
+}
+
+// ## Both neighbors hear the piano
+
+fn untroubled(member: TestClient) -> List<Text> { member.open_tab("/").texts(css(".untroubled")) }
+
+fn gus_above() -> TestClient {
+  household("gus", 1403, Marks {
+    need_quiet: nights(),
+    noise_is_fine: hours_on(Day.all[..4], 16, 21),
+  })
+}
+
+test "an hour is untroubled once it's agreed with both neighbors, and only its household is told"
+    with scenarios, test_tabs {
+  play(() => {
+    ((bo, ann), gus) = (bo_and_ann(), gus_above())
+    expect open(ann, 1303) == their_plan()
+    expect open(gus, 1303) == Terms {
+      for_upstairs: Share { quiet: hours_on(Day.all, 22, 23).union(hours_on([:monday], 0, 1)) },
+      for_downstairs: Share { practice: hours_on(Day.all[..4], 16, 18) },
+    }
+
+    accepts(bo, 1203)
+    accepts(ann, 1303)
+    accepts(bo, 1403)
+    expect untroubled(bo) == ["0 of your 10 practice hours a week are untroubled"]
+    accepts(gus, 1303)
+    expect untroubled(bo) == ["4 of your 10 practice hours a week are untroubled"]
+    expect untroubled(ann).is_empty() and untroubled(gus).is_empty()
+  })
+}
+
+test "both figures count only wished hours, and at most the daily number of them each day"
+    with scenarios, test_tabs {
+  play(() => {
+    bo = household("bo", 1303, bos_hours())
+    expect untroubled(bo).is_empty()
+    ann = household("ann", 1203, anns_hours())
+    agreed_hours = hours_on([:monday], 15, 19).union(hours_on([:tuesday], 14, 16))
+    proposes(bo, 1203, practice_for_quiet(agreed_hours, weekend(8, 11)))
+    accepts(ann, 1303)
+    expect untroubled(bo) == ["3 of your 10 practice hours a week are untroubled"]
+
+    wishes = hours_on([:tuesday], 15, 16).union(hours_on([:friday], 9, 14))
+    set_marks(bo, Marks { wishes, daily_number: 3 })
+    expect untroubled(bo) == ["1 of your 4 practice hours a week is untroubled"]
+
+    // A neighbor who has marked nothing still hears it.
+    _ = moved_in("gus", 1403)
+    expect untroubled(bo) == ["0 of your 4 practice hours a week are untroubled"]
   })
 }

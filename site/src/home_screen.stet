@@ -7,6 +7,7 @@ import ../../src/residents
 import ./agreed_week { AgreedWeek, RightNow }
 import ./layout { Shell }
 import ./neighbor_room { NeighborRoom }
+import ./practice { UntroubledHours }
 import ./welcome { Newcomers, Welcome }
 
 view HomeScreen() at "/" in Shell {
@@ -71,6 +72,7 @@ view OurRoom(home: Home) {
         <a class="button primary end" href="/hours">"Mark your hours"</a>
       </div>
     }
+    <UntroubledHours home={home}/>
     <RightNow home={home}/>
   </article>
 }

@@ -1,5 +1,4 @@
 h3 { font-size: 1rem }
-.wishes { display: flex; gap: .65rem; align-items: center }
 .agreement, .proposal { --gap: .7rem }
 .proposal { padding: 1rem; border: 1px dashed var(--input); border-radius: var(--radius) }
 .our-turn { border: 1px solid var(--ring) }

@@ -62,7 +62,7 @@ pub view NeighborRoom(neighbor: Neighbor, home: Home) {
 }
 
 view Wishes(marks: Marks) {
-  <div class="wishes">
+  <div class="beside-swatch wishes">
     <MarkIcon mark={:wish}/>
     <p>
       "They'd like to practice {marks.daily_number.with_noun("hour", "hours")} a day, within these times: {describe(marks.wishes).join("; ")}."
