@@ -1,5 +1,5 @@
 // Households that wish to practice. Bo in 1303 does, and Ann is below him in 1203.
-import test_tabs { css }
+import test_tabs { BrowserTab, css, wait }
 import server/scenarios { TestClient }
 import ../share/marks { Marks }
 import ../share/plan {
@@ -10,9 +10,9 @@ import ../share/tower { Unit }
 import ../share/week { Day, hours_on, spans }
 import ./households { set_marks }
 import ./main { play }
-import ./office { moved_in }
+import ./office { move_away, moved_in }
 import ./trades { accepts, agreed, declines, looks_at, open, proposes }
-import ./neighbors
+import ./neighbors { Entry, Home, Neighbor }
 
 fn household(name: Str, unit: Unit, marks: Marks) -> TestClient {
   member = moved_in(name, unit)
@@ -192,5 +192,123 @@ test "both figures count only wished hours, and at most the daily number of them
     // A neighbor who has marked nothing still hears it.
     _ = moved_in("gus", 1403)
     expect untroubled(bo) == ["0 of your 4 practice hours a week are untroubled"]
+  })
+}
+
+const fill_in = "Fill in our practice plan"
+
+fn drawn(tab: BrowserTab) -> List<Text> { tab.texts(css(".brush small")) }
+
+// All that the server tells a neighbor of Bo's.
+fn shown_to(member: TestClient) -> (Home?, Neighbor, List<Entry>) {
+  (
+    member.send(Server.neighbors.home()),
+    member.send(Server.neighbors.one(1303)),
+    member.send(Server.neighbors.history(1303)),
+  )
+}
+
+test "the button draws a plan that suits both neighbors, and neither sees it until it's sent"
+    with scenarios, test_tabs {
+  play(() => {
+    ((bo, ann), gus) = (bo_and_ann(), gus_above())
+    for (neighbor, unit) in [(copy ann, 1203), (copy gus, 1403)] {
+      accepts(bo, unit)
+      accepts(neighbor, 1303)
+    }
+
+    (anns_view, guss_view) = (shown_to(ann), shown_to(gus))
+    tab = bo.open_tab("/propose/1203")
+    tab.click(fill_in)
+    wait(2s)
+    tab.reload()
+    expect drawn(tab)[1..3] == ["Mon–Thu 16:00–18:00", "Mon, Tue 22:00–23:00 Sat, Sun 08:00–11:00"]
+    expect shown_to(ann) == anns_view
+
+    tab.click("Send to 1203")
+    expect open(ann, 1303) == practice_for_quiet(
+      hours_on(Day.all[..4], 16, 18),
+      weekend(8, 11).union(hours_on(Day.all[..2], 22, 23)),
+    )
+
+    expect untroubled(bo) == ["4 of your 10 practice hours a week are untroubled"]
+    accepts(ann, 1303)
+    expect untroubled(bo) == ["8 of your 10 practice hours a week are untroubled"]
+    expect shown_to(gus) == guss_view
+  })
+}
+
+test "if no practice hours fit, the button says so and keeps the drawing"
+    with scenarios, test_tabs {
+  play(() => {
+    (bo, ann) = bo_and_ann()
+    _ = household("gus", 1403, Marks { need_quiet: nights() })
+    expect open(ann, 1303) == their_plan()
+    tab = bo.open_tab("/propose/1203")
+    tab.click("Practice you get")
+    tab.click("Monday 09:00")
+    by_hand = drawn(tab)
+    expect by_hand[1] == "Monday 09:00–10:00 Mon–Fri 15:00–17:00"
+    expect not tab.has_text(css("main"), "No practice hours fit")
+    tab.click(fill_in)
+    expect tab.has_text(css("main"), "No practice hours fit") and drawn(tab) == by_hand
+
+    move_away("gus")
+    wait(5s)
+    tab.click(fill_in)
+    expect drawn(tab)[1..3] == ["Mon–Fri 15:00–17:00", "Mon–Thu 22:00–23:00 Sat, Sun 08:00–11:00"]
+    expect not tab.has_text(css("main"), "No practice hours fit")
+  })
+}
+
+test "a plan that gives only the neighbor practice isn't filled in" with scenarios, test_tabs {
+  play(() => {
+    (_, ann) = bo_and_ann()
+    tab = ann.open_tab("/propose/1303")
+    expect not tab.is_visible(fill_in)
+    set_marks(ann, anns_hours().adding(:wish, weekend(14, 15)))
+    wait(5s)
+    tab.click("Sunday 10:00")
+    by_hand = drawn(tab)
+    tab.click(fill_in)
+    expect tab.has_text(css("main"), "No practice hours fit") and drawn(tab) == by_hand
+  })
+}
+
+test "the button works upward, past a neighbor who has marked nothing, and its plan can be edited"
+    with scenarios, test_tabs {
+  play(() => {
+    (bo, gus) = (household("bo", 1303, bos_hours()), gus_above())
+    _ = household("ann", 1203, Marks { daily_number: each(1, 2) })
+    declines(gus, 1303)
+    tab = bo.open_tab("/propose/1403")
+    tab.click(fill_in)
+    tab.click("Practice you get")
+    tab.click("Thursday 17:00")
+    tab.click("Quiet you give")
+    tab.click("Monday 00:00")
+    tab.click("Send to 1403")
+    expect open(gus, 1303) == Terms {
+      for_upstairs: Share { quiet: hours_on(Day.all, 22, 23) },
+      for_downstairs: Share {
+        practice: hours_on(Day.all[..3], 16, 18).union(hours_on([:thursday], 16, 17)),
+      },
+    }
+  })
+}
+
+test "a neighbor is shown the same while the other side moves in, trades and moves out"
+    with scenarios {
+  play(() => {
+    (bo, ann) = bo_and_ann()
+    if each(false, true) { declines(ann, 1303) }
+    before = shown_to(ann)
+    gus = gus_above()
+    expect shown_to(ann) == before
+    accepts(bo, 1403)
+    accepts(gus, 1303)
+    expect shown_to(ann) == before
+    move_away("gus")
+    expect shown_to(ann) == before
   })
 }

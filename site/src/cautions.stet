@@ -3,7 +3,7 @@
 import ../../share/terms { Terms }
 import ../../share/week { Hour, describe }
 import ../../src/neighbors { Home, Neighbor }
-import ./schedule { neighbors_of }
+import ./schedule { other_than }
 import ./trade_summary { Part }
 
 // For terms that aren't agreed yet. A proposal that we've made to the other neighbor counts too,
@@ -57,10 +57,6 @@ view Caution(text: Str, hours: Set<Hour>) {
   if not hours.is_empty() {
     <p class="alert warning caution">"{text}: {describe(hours).join(", ")}."</p>
   }
-}
-
-fn other_than(neighbor: Neighbor, home: Home) -> Neighbor? {
-  neighbors_of(home).first_where(it => it.unit != neighbor.unit)
 }
 
 // The terms have no hours if nothing of ours awaits their answer.

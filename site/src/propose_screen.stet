@@ -13,6 +13,7 @@ import ../../src/talks { Note }
 import ../../src/trades
 import ./cautions { ProposalCautions }
 import ./layout { Shell }
+import ./practice { FillInPlan }
 import ./sketch { Sketch }
 import ./trade_picker { TradePicker }
 
@@ -74,6 +75,9 @@ view ProposeScreen(unit: Unit) at "/propose/{unit}" in Shell {
       <button on.click={await propose_ending()}>"Propose ending it"</button>
     }
   </header>
+  if @home is some(home) {
+    <FillInPlan home={home} neighbor={@neighbor} on.draw={@draft.sketch.set(value)}/>
+  }
   if @sketch != @drawn {
     <p class="alert warning">"Some hours are no longer offered, so they've been left out."</p>
   }

@@ -13,6 +13,10 @@ pub fn neighbors_of(home: Home) -> List<Neighbor> {
   })
 }
 
+pub fn other_than(neighbor: Neighbor, home: Home) -> Neighbor? {
+  neighbors_of(home).first_where(it => it.unit != neighbor.unit)
+}
+
 pub fn commitments(home: Home) -> List<Commitment> {
   var found = List<Commitment>()
   for neighbor in neighbors_of(home) {
