@@ -16,6 +16,6 @@ small { grid-column: 2 / -1; white-space: pre-line }
 small, .count { color: var(--muted-foreground); font-size: .85rem }
 
 @media (width < 56rem) {
-  .brush { grid-template-columns: 1fr; justify-items: center; padding: .6rem .3rem; font-size: .85rem; text-align: center }
+  .brush { grid-template: auto 1fr auto / 1fr; justify-items: center; padding: .6rem .3rem; font-size: .85rem; text-align: center }
   small { display: none }
 }
