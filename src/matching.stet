@@ -2,7 +2,7 @@
 // suggestion swaps one stretch of hours for another, since that's easy to read and to remember.
 // They can add to it by hand.
 import ../share/marks { Marks }
-import ../share/plan { plan_for }
+import ../share/plan { is_daily, plan_for }
 import ../share/terms { Share, Terms }
 import ../share/week { Day, Hour, day_of, hours_on, time_of }
 
@@ -80,9 +80,7 @@ pub spec fn is_harmless(share: Share, receiver: Marks, giver: Marks) -> Bool {
 pub spec fn keeps_to_wishes(share: Share, receiver: Marks) -> Bool {
   receiver.wishes.is_empty()
     or ((every hour in share.practice { receiver.wishes.has(hour) })
-      and (every day in 0..7 {
-        share.practice.count(hour => hour / 24 == day) <= receiver.daily_number
-      }))
+      and is_daily(share.practice, receiver.daily_number))
 }
 
 // All the hours that the giver has offered and the receiver could use. An hour that the receiver

@@ -3,6 +3,7 @@ import calls { Seen }
 import server/backend { User }
 import ../share/marks { Marks }
 import ../share/pairs { Pair, pair_with }
+import ../share/plan { plan_for }
 import ../share/terms { Side, Terms }
 import ../share/tower { Unit }
 import ./access { Link, Member }
@@ -25,6 +26,11 @@ pub fn situation(db: State, link: Link) -> Situation {
   }
 
   claim if is_due_a_suggestion(db, link.pair) { result.open is not none }
+  claim if plan_for(db.marks_in(link.pair.upstairs), db.marks_in(link.pair.downstairs))
+        is some(plan)
+      and is_open_to(db, link.pair, plan) {
+    result.open == plan
+  }
 
   Situation {
     neighbor: link.neighbor(),
@@ -42,6 +48,12 @@ pub spec fn is_due_a_suggestion(db: State, pair: Pair) -> Bool {
     and ours.proposal is none
     and ours.passed.is_empty()
     and db.agreement_between(pair).is_empty()
+}
+
+// Whether the pair have no proposal or agreement, and haven't passed over these terms.
+pub spec fn is_open_to(db: State, pair: Pair, terms: Terms) -> Bool {
+  ours = db.talks_between(pair)
+  ours.proposal is none and not ours.passed.has(terms) and db.agreement_between(pair).is_empty()
 }
 
 // What `matching.suggest` claims, of the pair's own hours and talks.

@@ -5,6 +5,7 @@ import calls { Seen }
 import server/backend { Now, Tx, User }
 import server/members { Members }
 import ../share/pairs { Pair }
+import ../share/plan { plan_for }
 import ../share/terms { Side, Terms }
 import ../share/tower { Unit }
 import ./neighbors
@@ -46,6 +47,27 @@ pub fn suggestion_is_shown_and_can_be_accepted(
     succeeds
       and db.talks_between(pair).proposal?.accepted_by == side
       and identical(db.agreements, (old db).agreements)
+  }
+
+  trades.accept(user, edit db, edit tx, now, look(db, user, pair, side))
+}
+
+pub fn plan_is_shown_and_can_be_accepted(
+  edit db: State,
+  edit tx: Tx,
+  user: User,
+  now: Now,
+  pair: Pair,
+  side: Side,
+) {
+  claim if (old db).is_neighbor_in(user.id, pair, side)
+      and plan_for((old db).marks_in(pair.upstairs), (old db).marks_in(pair.downstairs))
+        is some(plan)
+      and neighbors.is_open_to(old db, pair, plan) {
+    succeeds
+      and db.talks_between(pair).proposal is some(made)
+      and made.terms == plan
+      and made.accepted_by == side
   }
 
   trades.accept(user, edit db, edit tx, now, look(db, user, pair, side))

@@ -8,7 +8,7 @@ import ../share/terms { Side, Terms }
 import ../share/tower { Tower, Unit }
 import ./access { Link, Member, Roster }
 import ./households { Profile }
-import ./neighbors { Notice, Situation }
+import ./neighbors { Neighbor, Notice, Situation }
 import ./office { Occupant }
 import ./people
 import ./residents
@@ -135,6 +135,27 @@ pub fn one(worlds: Worlds, user: User, unit: Unit) -> ProofOnly<Bool> fails noth
   claim result
 
   worlds.answer_alike(db => neighbors.one(user, db, unit))
+}
+
+// These two worlds have only the pair's own rows in common. So what's suggested to the pair doesn't
+// depend on any other household, or on whether there is one.
+pub fn only_the_pair_counts(
+  a: State,
+  b: State,
+  user: User,
+  pair: Pair,
+  side: Side,
+) -> ProofOnly<Bool> {
+  proved require a.is_neighbor_in(user.id, pair, side) and b.is_neighbor_in(user.id, pair, side)
+  proved require identical(a.households.row(pair.upstairs), b.households.row(pair.upstairs))
+    and identical(a.households.row(pair.downstairs), b.households.row(pair.downstairs))
+    and identical(a.talks.row(pair.key()), b.talks.row(pair.key()))
+    and identical(a.agreements.row(pair.key()), b.agreements.row(pair.key()))
+  claim succeeds and result
+
+  unit = pair.unit(side.other())
+  (first, second) = (neighbors.one(user, a, unit), neighbors.one(user, b, unit))
+  proof_only(identical(first, Neighbor { ..second, names: first.names }))
 }
 
 pub fn history(worlds: Worlds, user: User, unit: Unit) -> ProofOnly<Bool> fails nothing {
