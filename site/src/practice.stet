@@ -1,6 +1,7 @@
 // Both neighbors hear the piano. Only the household in the middle can see them both, so what
 // depends on the two is worked out on its own screen.
 import icons { Icon }
+import ../../share/marks { Marks }
 import ../../share/plan { plan_for }
 import ../../share/week { Day, Hour, day_of }
 import ../../src/neighbors { Home, Neighbor }
@@ -19,6 +20,7 @@ pub view UntroubledHours(home: Home) {
 
   untroubled = hours_a_week(agreed_with_all, home.marks.daily_number)
   wished = hours_a_week(home.marks.wishes, home.marks.daily_number)
+
   <div class="beside-swatch untroubled">
     <MarkIcon mark={:wish}/>
     <p>
@@ -56,9 +58,10 @@ pub view FillInPlan(home: Home, neighbor: Neighbor, on.draw: Sketch) {
 // The plan from only those wishes that the other neighbor wouldn't mind either. It's none unless it
 // gives us practice.
 fn plan_with(neighbor: Neighbor, home: Home) -> Sketch? {
-  var ours = copy home.marks
-  if other_than(neighbor, home) is some(other) and not other.marks.is_empty() {
-    ours = ours.removing(:wish, ours.wishes.difference(other.marks.noise_is_fine))
+  ours = if other_than(neighbor, home) is some(other) and not other.marks.is_empty() {
+    Marks { ..home.marks, wishes: home.marks.wishes.intersection(other.marks.noise_is_fine) }
+  } else {
+    home.marks
   }
 
   terms = match neighbor.our_side {

@@ -70,8 +70,7 @@ fn guidance(part: Part, unit: Unit, offered: Set<Hour>, wanted: Set<Hour>) -> Te
       "You could keep quiet in the tinted hours. A star is one when {unit} needs it."
     (:our_practice, _) if not wanted.is_empty() =>
       "{unit} wouldn't mind noise in the tinted hours. A star is one when you'd like to practice."
-    (:their_practice, _) if not wanted.is_empty() =>
-      "You wouldn't mind noise in the tinted hours. A star is one when {unit} would like to practice."
+    (:their_practice, _) if not wanted.is_empty() => "You wouldn't mind noise in the tinted hours. A star is one when {unit} would like to practice."
     (:our_practice, _) => "{unit} wouldn't mind noise in the tinted hours."
     (:their_practice, _) => "You wouldn't mind noise in the tinted hours."
   }
