@@ -16,7 +16,7 @@ Trades:
 - A proposal uses only hours that the giving household has offered.
 - No trade has a household both keep quiet and practice in the same hour.
 - Two households with no proposal or agreement are shown their plan, if they have one that they haven't passed over.
-- Two households that have no agreement, and have passed over no suggestion, get one if their hours allow it. They do if one can have an hour of quiet that it needs, and the other an hour of quiet or of practice. Practice is suggested only from 09:00 to 21:00, in an hour when its receiver neither needs quiet nor offers it.
+- Two households that have no agreement, and have passed over no suggestion, get one if their hours allow it. They do if one can have an hour of quiet that it needs, and the other an hour of quiet or of practice. Practice is suggested only from 09:00 to 21:00, in an hour when its receiver neither needs quiet nor offers it, and that it wishes if it has any wishes.
 - A household with wishes is never suggested practice outside them, or more in a day than its daily number.
 - Nobody accepts or declines for another household.
 - Each step in two households' talks is added to their history, under the household that took it. No step is ever rewritten, and only the last 50 are kept.

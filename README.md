@@ -1,6 +1,6 @@
 # Upstairs, Downstairs
 
-A web app for a Seoul apartment tower. Each household marks the hours when it needs quiet, could keep quiet, or wouldn't mind noise. The app then suggests a trade to the households directly above and below each other, such as a quiet Sunday morning for an afternoon of piano practice. They accept it, decline it or propose their own. [NOTES.md](NOTES.md) has the rules.
+A web app for a Seoul apartment tower. Each household marks the hours when it needs quiet, could keep quiet, wouldn't mind noise, or would like to practice. The app then suggests a trade to the households directly above and below each other, such as a quiet Sunday morning for an afternoon of piano practice. For a household that wishes to practice, the first suggestion is a plan for the whole week. They accept it, decline it or propose their own. [NOTES.md](NOTES.md) has the rules.
 
     ADMIN_EMAIL=you@example.com ADMIN_PASSWORD=a-long-password stet run --watch
 
@@ -18,9 +18,12 @@ Open http://127.0.0.1:8081, sign in as that admin, and describe the tower in the
 - A household gets a notice, with the time, just when its neighbor's move ends their agreement. Only its members can dismiss that, and it's erased with the household.
 - Only a manager assigns a unit, moves someone out, changes the tower or sets another person's name. Every household is in the tower.
 
-**Trades are fair, and go through** (share/terms.stet, src/matching.stet and src/progress.stet):
+**Trades are fair, and go through** (share/terms.stet, share/plan.stet, src/matching.stet and src/progress.stet):
 - Any trade gives each household the same number of hours, and has nobody both keep quiet and practice in one hour. Terms that break this can't be built, or read from a request.
 - A suggestion gives a household only quiet that it asked for. It puts practice only between 09:00 and 21:00, and never in an hour when either of the two needs quiet. None is shown while they have an agreement, or if it's among those that they're recorded as passing over.
+- A household with wishes is never suggested practice outside them, or more in a day than its daily number.
+- Two households have a plan just when one could have a wished hour, and the other a wished hour or quiet that it needs. It gives at least one of them practice, and has only hours that were asked for and offered. Which hours it picks, and how many, is only tested.
+- Two households with no proposal or agreement are shown their plan, unless they're recorded as passing over it. Either can accept it.
 - Two households with no proposal or agreement, who have passed over nothing, are shown a suggestion whenever their hours allow one, as NOTES.md defines that. Either can accept it.
 - A member who answers what they were just shown isn't refused. They can accept the neighbor's proposal, which becomes the agreement. They can decline or withdraw one, or propose any offered terms other than those already agreed.
 - The server gives the first screen and the screen for proposing the same view of each neighbor.
@@ -34,11 +37,11 @@ Open http://127.0.0.1:8081, sign in as that admin, and describe the tower in the
 | The secret | Who may know it |
 |-|-|
 | Two households' agreement, proposal and history, or that they have any | Their members |
-| A household's hours and introduction | Its members, and those directly above and below |
+| A household's hours, wishes, daily number and introduction | Its members, and those directly above and below |
 | A household's notices, or that it has any | Its members |
 | A person's name | Themselves, managers, their household and its vertical neighbors, a newcomer whom it has let in, and a household that they're waiting to join |
 
-No mutation copies a secret to where an outsider could find it, whoever calls it. The office's routes reveal none of the first three, even to a manager who lives there. Once one of two households has gone, all that's left of their trade is the other's notice, so the next household learns nothing of it. A household's list of newcomers has only the people who are waiting to join it, and the mail about a step goes only to the other household.
+No mutation copies a secret to where an outsider could find it, whoever calls it. The office's routes reveal none of the first three, even to a manager who lives there. Once one of two households has gone, all that's left of their trade is the other's notice, so the next household learns nothing of it. A household's list of newcomers has only the people who are waiting to join it, and the mail about a step goes only to the other household. The hours, suggestion, proposal and agreement that a household is shown of a neighbor come from those two households' rows alone, whoever lives on either's other side.
 
 **Where the proofs stop:**
 - They trust Stet's store and sign-in. They're about calls that return, and say nothing of timing or panics, except that the search for a suggestion never panics.
@@ -49,13 +52,13 @@ No mutation copies a secret to where an outsider could find it, whoever calls it
 
 ## What's only tested
 `stet test` covers the rest, with scenes in which several people use the real page and server:
-- Which suggestion comes first, what follows one that's been passed over, and that the trades which were lately declined or ended are recorded as passed over.
+- The plan's hours and size, which share/plan.tests compares with a plain model. Which other suggestion comes first, what follows one that's been passed over, and that the trades which were lately declined or ended are recorded as passed over.
 - How the history and who has yet to answer are shown to each side, and when mail is sent. src/progress.tests compares those with a plain model of three households, on generated steps.
 - What a newcomer's no does, what each side is shown while they wait, and the office's queue. src/moves.tests compares who lives where, and who is shown whom, with a plain model.
 - That valid requests other than trades and a newcomer's yes are accepted, such as saving hours, assigning a unit or dismissing a notice.
 - That email addresses stay private, that joining, signing in, resetting a password and managing accounts give nothing away, that a visitor can do nothing else, and that someone who has moved out loses their household's data. src/access.tests tries every route for these.
 - Screens that are out of date, answers that cross, lost replies, crashes and restarts.
-- The mail's text, and everything on the page. That includes the warning of a conflict between two trades, which buttons say that they accept, a notice's words and date, and that a drawn week outlasts a reload.
+- The mail's text, and everything on the page. That includes the count of untroubled hours, what "Fill in our practice plan" draws, the warning of a conflict between two trades, which buttons say that they accept, a notice's words and date, and that a drawn week outlasts a reload.
 
 Withdrawing an invitation can end an agreement only in data from before newcomers were asked, since someone who hasn't signed in can't say yes. No test covers that mail, which was tried by hand.
 
@@ -68,7 +71,7 @@ Managers say who lives where, and nothing protects residents from one who lies a
 Whoever runs the server can read its data folder, which isn't encrypted.
 
 ## Finding your way
-- share/ has the week, the marks and the terms of a trade, which the page and the server both use.
+- share/ has the week, the marks, the terms of a trade and the practice plan, which the page and the server both use.
 - src/ is the server. state.stet has what's saved and names the rules, rules.stet tests them, access.stet says who may see what, and matching.stet finds a trade. progress.stet and secrecy.stet hold only proofs.
 - site/src/ is the page, which starts in app.stet. Its tests are the scenes in src/.
 

@@ -28,6 +28,8 @@ pub fn plan_for(upstairs: Marks, downstairs: Marks) -> Terms? {
   (for_upstairs, for_downstairs) = (top_of(up, size), top_of(down, size))
   proof compact_is_daily(for_upstairs.practice, upstairs.daily_number)
   proof compact_is_daily(for_downstairs.practice, downstairs.daily_number)
+
+  // These are what Terms asks for. Nothing clashes, since a wish is never a quiet hour.
   prove for_upstairs.size() == for_downstairs.size()
   prove not for_upstairs.quiet.has_any(for_downstairs.practice)
   prove not for_downstairs.quiet.has_any(for_upstairs.practice)
