@@ -33,12 +33,19 @@ test "only a manager can tell what a resident's email address is" with scenarios
   two_worlds.run(play, worlds => {
     (admin, (bo, _)) = (signed_in("admin"), invited("bo"))
     bo.send(Server.residents.ask_for(1203))
+    outsiders = [bo, anonymous()]
     _ = worlds.secretly_either(
       owner: admin,
-      outsiders: [bo, anonymous()],
+      outsiders,
       () => admin.post_call(Server.people.invite("Ann", "ann@example.com", :resident)),
       () => admin.post_call(Server.people.invite("Ann", "amy@example.com", :resident)),
     )
+
+    // The test can't make up valid hours by itself.
+    blank = Profile { introduction: "", marks: Marks {} }
+    for outsider in outsiders {
+      _ = outsider.post_call(Server.households.save(Edit.of(blank, blank)))
+    }
   })
 }
 
@@ -179,7 +186,7 @@ fn set_up_users(name: Str) -> Customer {
   user.send(Server.residents.let_in(id_of(admin, "undecided-{name}")))
   above = moved_in("above-{name}", unit + 100)
   set_marks(above, pianists())
-  set_marks(user, sleepers())
+  set_marks(user, Marks { ..sleepers(), wishes: Set.of([15, 16]) })
   declines(user, unit + 100)
 
   // The test only tries a leaver on what has worked for them before they leave.
