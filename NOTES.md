@@ -1,7 +1,7 @@
 # Notes
 
 ## Open questions
-None.
+- **Should a second acceptance be undoable?** The ticket offers Undo after any acceptance. But undoing the one that makes, revises or ends an agreement would let one household change it alone, which a rule below forbids. So that step has no Undo, and a slip there takes a new proposal that both accept. Allowing it would need a second exception to that rule.
 
 ## Rules that always hold
 Who may do what:
@@ -18,16 +18,19 @@ Trades:
 - Two households with no proposal or agreement are shown their plan, if they have one that they haven't passed over.
 - Two households that have no agreement, and have passed over no suggestion, get one if their hours allow it. They do if one can have an hour of quiet that it needs, and the other an hour of quiet or of practice. Practice is suggested only from 09:00 to 21:00, in an hour when its receiver neither needs quiet nor offers it, and that it wishes if it has any wishes.
 - A household with wishes is never suggested practice outside them, or more in a day than its daily number.
-- Nobody accepts or declines for another household.
+- Nobody accepts or declines for another household. An undo can only bring back an acceptance that the neighbor gave, and that the undone step had set aside.
 - Each step in two households' talks is added to their history, under the household that took it. No step is ever rewritten, and only the last 50 are kept.
 - An agreement begins, changes or ends only when both households have accepted the same terms. The one exception is that it ends when either moves out.
-- The second acceptance makes the terms the agreement, and closes the proposal. One that's declined or withdrawn is gone.
+- The second acceptance makes the terms the agreement, and closes the proposal. One that's declined or withdrawn is gone, unless that step is undone.
+- Only the household that took a step can undo it, only once, and only while it's the newest and less than 10 minutes old.
+- An undo puts the proposal, and what's been passed over, back as they were just before that step. It never changes an agreement.
 
 Who sees what:
 - An agreement, its proposals and its history are visible only to its two households. That leaves out managers who aren't members of either, the neighbor on the other side, and whoever moves in next.
 - Only the household that stays learns that a move ended an agreement. The office and the next household see the same whether or not there was one.
 - A household's hours, names and introduction are visible only to itself and the households directly above and below. Its wishes and daily number are part of its hours. Managers also see who lives where.
 - Nothing that one neighbor is shown depends on the household on our other side, except a proposal that we send ourselves.
+- An undo makes no difference to what our other neighbor or the office is shown.
 - A newcomer is shown each member's name and email address only while the household has let them in and awaits their answer. They see nothing else of it, and don't count as a member.
 - Apart from that, an email address is visible only to managers, and to a household that its owner is waiting to join.
 
@@ -42,6 +45,10 @@ Who sees what:
 - Hours and trades that are drawn but not sent stay on the device, until they're sent, discarded or signed out of.
 - Changing your hours never changes an agreement. If you stop offering an hour that's in an open proposal, the proposal lapses.
 - Two households have one open proposal at a time. Making one counts as accepting it, and replaces the one before. Proposing what the neighbor has accepted makes it the agreement, so the page calls that accepting.
+- After a household accepts, declines, withdraws or proposes, its first screen says so under that neighbor, with an "Undo" button for any member. The 10 minutes are by the server's clock. A later step between the two, a lapse or a move takes the button away. A screen that still shows it is refused, with the reason.
+- These have no Undo: a second acceptance, an undo, the step before an undo, and a step from before there was Undo. Nor has a step whose undoing would reopen a proposal with an hour that isn't offered now.
+- An undo leaves both households' hours alone. If they've changed since the step, the suggestion that comes back is the one for the new hours.
+- The history keeps an undone step, and adds "You undid that" or "1203 undid that", with the same terms.
 - The app suggests a trade only while there's no agreement, and doesn't repeat any of the last 54 that were declined, withdrawn, revised or ended.
 - The first suggestion is the two households' plan. Each has a list of hours that it could get:
   1. Practice. Each day, it's the longest unbroken stretch, up to its daily number, of wished hours when the other says noise is fine. The earliest wins a tie. Each stretch's first hour is listed, Monday to Sunday, then each second hour, and so on.
@@ -49,9 +56,10 @@ Who sees what:
 - The plan's size is the larger of their two counts of practice hours, cut to the length of the shorter list. Each gets that many from the top of its list. Size zero means no plan. A plan may swap only practice.
 - If there's no plan, or it's been passed over, a suggestion swaps one stretch of up to 3 hours for another. For a household without wishes, the app picks the practice hours. Either household can propose others.
 - For a household with wishes, the screen for proposing has "Fill in our practice plan", also during an agreement. It replaces what's drawn with the plan, passed over or not, from only the wishes that our other neighbor also marks "noise is fine". All count if there's no such neighbor, or it has marked nothing. If that gives us no practice, the screen says so and keeps the drawing. It sends nothing.
-- A household with wishes and a neighbor reads "4 of your 10 practice hours a week are untroubled" on its first screen, and nobody else does. The second figure counts wished hours, at most the daily number each day. The first counts likewise those that are agreed as its practice with every household directly above and below.
+- A household with wishes and a neighbor reads "4 of your 10 practice hours a week are untroubled" on its first screen, and nobody else does. The second figure counts wished hours, at most the daily number each day. The first counts likewise those that are agreed as its practice with every household directly above and below. Under that line are all such hours in words, if there are any, even those beyond the daily number.
 - Agreements with the two neighbors are independent. If they conflict, only the household in the middle is warned, and it isn't stopped. It's warned from when it has accepted either one, for as long as they conflict.
 - A household is mailed when its neighbor accepts or proposes, but not again within a day unless it has answered. A change of hours isn't an answer. If none of the last 50 steps is one, the day counts from the last proposal. The mail names no unit and no hours.
+- An undo sends no mail and recalls none. A step that's been undone still counts as having been mailed, or as an answer.
 - A newcomer's yes is refused if the members have changed since they were shown. Their no always counts: it sends them back to the office's queue, and uses up the household's yes. So does telling the office a unit, but being assigned the same unit twice doesn't.
 - A household sees whom it has let in, and can turn them away until they say yes.
 - When a household goes, everyone who was waiting on it, let in or not, is back in the office's queue. They stay there until a manager assigns them again. Those who were already waiting in data from before newcomers were asked go on waiting.
