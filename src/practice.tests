@@ -147,6 +147,10 @@ test "an accepted plan outlasts a wish that's removed, but not an offer that a w
 
 fn untroubled(member: TestClient) -> List<Text> { member.open_tab("/").texts(css(".untroubled")) }
 
+fn untroubled_hours(member: TestClient) -> List<Text> {
+  member.open_tab("/").texts(css(".untroubled-hours"))
+}
+
 fn gus_above() -> TestClient {
   household("gus", 1403, Marks {
     need_quiet: nights(),
@@ -192,6 +196,25 @@ test "both figures count only wished hours, and at most the daily number of them
     // A neighbor who has marked nothing still hears it.
     _ = moved_in("gus", 1403)
     expect untroubled(bo) == ["0 of your 4 practice hours a week are untroubled"]
+  })
+}
+
+test "every wished hour that's agreed with all the neighbors is named, even beyond the daily number"
+    with scenarios, test_tabs {
+  play(() => {
+    (bo, ann) = bo_and_ann()
+    agreed_hours = hours_on([:monday], 15, 19).union(hours_on([:tuesday], 14, 16))
+    proposes(bo, 1203, practice_for_quiet(agreed_hours, weekend(8, 11)))
+    expect untroubled_hours(bo).is_empty()
+    accepts(ann, 1303)
+    expect untroubled_hours(bo) == ["Monday 15:00–19:00", "Tuesday 15:00–16:00"]
+    expect untroubled_hours(ann).is_empty()
+
+    gus = gus_above()
+    expect untroubled_hours(bo).is_empty()
+    accepts(bo, 1403)
+    accepts(gus, 1303)
+    expect untroubled_hours(bo) == ["Monday 16:00–18:00"]
   })
 }
 

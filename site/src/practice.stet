@@ -3,7 +3,7 @@
 import icons { Icon }
 import ../../share/marks { Marks }
 import ../../share/plan { plan_for }
-import ../../share/week { Day, Hour, day_of }
+import ../../share/week { Day, Hour, day_of, describe }
 import ../../src/neighbors { Home, Neighbor }
 import ./mark_styles { MarkIcon }
 import ./schedule { neighbors_of, other_than }
@@ -21,11 +21,14 @@ pub view UntroubledHours(home: Home) {
   untroubled = hours_a_week(agreed_with_all, home.marks.daily_number)
   wished = hours_a_week(home.marks.wishes, home.marks.daily_number)
 
-  <div class="beside-swatch untroubled">
+  <div class="beside-swatch">
     <MarkIcon mark={:wish}/>
-    <p>
-      "{untroubled} of your {wished.with_noun("practice hour", "practice hours")} a week {if untroubled == 1 or wished == 1 { "is" } else { "are" }} untroubled"
-    </p>
+    <div>
+      <p class="untroubled">
+        "{untroubled} of your {wished.with_noun("practice hour", "practice hours")} a week {if untroubled == 1 or wished == 1 { "is" } else { "are" }} untroubled"
+      </p>
+      for line in describe(agreed_with_all) { <p class="untroubled-hours"><b>{line}</b></p> }
+    </div>
   </div>
 }
 
