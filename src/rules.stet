@@ -2,7 +2,7 @@
 // after it, and looks only at the rows that changed.
 import server/private_rows { Private }
 import ./state { Resident, State }
-import ./talks { Event, Proposal, Talks }
+import ./talks { Event, Proposal, Snapshot, Talks }
 import ../share/marks { Marks }
 import ../share/pairs { is_directly_above, pair_with }
 import ../share/terms { Side, Terms }
@@ -97,13 +97,16 @@ fn are_offered(db: State, key: (Unit, Unit), terms: Terms) -> Bool {
   terms.is_offered_by(opened(upstairs).marks, opened(downstairs).marks)
 }
 
-// Only the two households take part in their talks, and each accepts only for itself.
+// Only the two households take part in their talks, and each accepts only for itself. An undo may
+// bring back the other's acceptance, and `undo_puts_back` tests that it's the one that was there.
 pub fn speaks_for_itself(before: State, after: State, user_id: Str) -> Bool {
   after.talks.all_changes(before.talks, (key, was, now) => {
     if now is none { return not are_neighbors(after, key) }
     side = side_of(before, user_id, key) else return false
     proposal = talks_in(now).proposal else return true
-    proposal.accepted_by == side or proposal == talks_in(was).proposal
+    proposal.accepted_by == side
+      or proposal == talks_in(was).proposal
+      or (is_undo(talks_in(now)) and talks_in(was).before_newest?.proposal == proposal)
   })
 }
 
@@ -162,7 +165,36 @@ fn took_effect(was_open: Proposal?, after: State, key: (Unit, Unit)) -> Bool {
     :withdrew => now.proposal is none and accepted_by == side
     :lapsed =>
       now.proposal is none and accepted_by is not none and not are_offered(after, key, terms)
+    :undid => true  // This is left to `undo_puts_back`.
   }
+}
+
+fn is_undo(ours: Talks) -> Bool { ours.history.last()?.step == :undid }
+
+// An undo is itself the newest step, so it can't be followed by another.
+pub fn undoes_own_newest_step(before: State, after: State, user_id: Str, at: Moment) -> Bool {
+  after.talks.all_changes(before.talks, (key, was, now) => {
+    if not is_undo(talks_in(now)) { return true }
+    undone = talks_in(was).history.last() else return false
+    side_of(before, user_id, key) == undone.side
+      and undone.step is :accepted | :proposed | :declined | :withdrew
+      and at - undone.at < 10m
+  })
+}
+
+// What a step saves for an undo is how things really stood, and an undo restores just that.
+pub fn undo_puts_back(before: State, after: State) -> Bool {
+  after.talks.all_changes(before.talks, (_, old_row, new_row) => {
+    (was, now) = (talks_in(old_row), talks_in(new_row))
+    if is_undo(now) {
+      was.before_newest == Snapshot { proposal: now.proposal, passed: now.passed }
+        and now.history.last()?.terms == was.history.last()?.terms
+        and now.before_newest is none
+    } else {
+      now.before_newest is none
+        or now.before_newest == Snapshot { proposal: was.proposal, passed: was.passed }
+    }
+  })
 }
 
 // An agreement changes only when one household takes up terms that the other had already accepted.

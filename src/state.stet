@@ -299,6 +299,18 @@ pub State is saved_state.Stored {
     )
     proved require kept_effect
 
+    kept_own_undo = tx.keeps_rule(
+      "a household undoes only its own newest step, once, and within 10 minutes",
+      rules.undoes_own_newest_step(before, after, tx.user_id, tx.now),
+    )
+    proved require kept_own_undo
+
+    kept_as_it_was = tx.keeps_rule(
+      "an undo puts the talks back as they were just before that step",
+      rules.undo_puts_back(before, after),
+    )
+    proved require kept_as_it_was
+
     kept_told = tx.keeps_rule(
       "a household gets a notice just when a move ends its agreement",
       rules.notices_follow_moves(before, after, tx.now),

@@ -301,7 +301,8 @@ test "a proposal that's declined or withdrawn is gone, and no other step drops o
     (_, false) => false
   }
 
-  expect if is_fair { broken == "" } else { broken.contains("what the history says") }
+  rule = if step is :undid { "undo" } else { "what the history says" }
+  expect if is_fair { broken == "" } else { broken.contains(rule) }
 }
 
 test "a step that closes a proposal names that proposal's terms" {
@@ -340,4 +341,67 @@ test "a proposal lapses only if one of its hours is no longer offered" {
 
   is_fair = not is_still_offered and terms == sunday_for(:wednesday)
   expect if is_fair { broken == "" } else { broken.contains("what the history says") }
+}
+
+// Ann declined what Bo proposed, `ago` before the change that's being tested.
+fn declined_state(ago: Duration = 0s) -> State {
+  var declined = sample_state()
+  edit_talks(edit declined, it => {
+    it.decline(:downstairs, sunday_for(:wednesday), Moment.epoch() - ago)
+  })
+
+  declined
+}
+
+// Someone undoes the newest step, and then tampers with the talks.
+fn broken_by_undoing(before: State, user_id: Str, tamper: fn(edit Talks)) -> Text {
+  broken_from(before, user_id, db => edit_talks(edit db, it => {
+    it.undo(Moment.epoch())
+    tamper(edit it)
+  }))
+}
+
+test "a household undoes only its own step, and only for 10 minutes" {
+  rule = "undoes only its own newest step"
+  expect broken_by_undoing(declined_state(each(0s, 10m - 1ms)), "ann", _ => {}) == ""
+  expect broken_by_undoing(declined_state(each(10m, 24h)), "ann", _ => {}).contains(rule)
+  expect broken_by_undoing(declined_state(), "bo", it => { it.history[2].side = :upstairs })
+    .contains(rule)
+  expect broken_by_undoing(declined_state(), each("bo", "cy", "di", "manager"), _ => {}) != ""
+}
+
+test "an undo, a lapse or a second acceptance can't be undone" {
+  var before = declined_state()
+  edit_talks(edit before, it => { it.history[1].step = each(:undid, :lapsed, :agreed) })
+  expect broken_by_undoing(before, "ann", _ => {}).contains("undoes only its own newest step")
+}
+
+test "an undo puts back just what was there" {
+  expect broken_by_undoing(declined_state(), "ann", it => match each(0..5) {
+    0 => it.proposal = none
+    1 => it.proposal = talks.Proposal {
+      terms: sunday_for(:wednesday),
+      accepted_by: :downstairs,
+      note: "",
+    }
+    2 => it.passed.push(sunday_for(:wednesday))
+    3 => it.history[2].terms = sunday_for(:thursday)
+    else => it.before_newest = talks.Snapshot { proposal: none, passed: [] }
+  }).contains("back as they were")
+}
+
+test "an undo can't be used to accept for the neighbor" {
+  forged = talks.Proposal { terms: sunday_for(:thursday), accepted_by: :upstairs, note: "" }
+  expect broken_by_undoing(declined_state(), "ann", it => { it.proposal = forged })
+    .contains("for another household")
+  expect broken_by("ann", db => edit_talks(edit db, it => {
+    it.decline(:downstairs, sunday_for(:wednesday), Moment.epoch())
+    it.before_newest = talks.Snapshot { proposal: forged, passed: [] }
+  })).contains("back as they were")
+}
+
+test "an undo can't reopen a proposal whose hours are no longer offered" {
+  var before = declined_state()
+  before.put_household(each(1203, 1303), with_marks(Marks {}))
+  expect broken_by_undoing(before, "ann", _ => {}).contains("have been offered")
 }

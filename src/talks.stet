@@ -9,15 +9,28 @@ pub type Note = Text where it.char_count() <= 300, "Keep the note to 300 charact
 pub data Proposal { terms: Terms, accepted_by: Side, note: Note }
 
 // A lapse is put down to the household whose change of hours caused it.
-pub type Step = accepted | proposed | agreed | declined | withdrew | lapsed
+pub type Step = accepted | proposed | agreed | declined | withdrew | lapsed | undid
 
 pub data Event { at: Moment, side: Side, step: Step, terms: Terms, note: Note = "" }
 
 const events_kept = 50
 
-// `passed` has the latest terms that were turned down or replaced, so that the app doesn't suggest
-// them again.
-pub data Talks { proposal: Proposal? = none, passed: List<Terms> = [], history: List<Event> = [] }
+// What an undo puts back.
+pub data Snapshot { proposal: Proposal?, passed: List<Terms> }
+
+pub data Talks {
+  proposal: Proposal? = none,
+
+  // The latest terms that were turned down or replaced, so that the app doesn't suggest them again.
+  passed: List<Terms> = [],
+  history: List<Event> = [],
+
+  // How things stood just before the newest step. It's none unless that's a kind that can be
+  // undone.
+  before_newest: Snapshot? = none,
+}
+
+fn Talks.snapshot(self) -> Snapshot { Snapshot { proposal: @proposal, passed: @passed } }
 
 // Records that the event's side accepts its terms, and returns true if the other side already has.
 // Otherwise they become the open proposal.
@@ -35,11 +48,13 @@ pub fn Talks.accept(edit self, event: Event) -> Bool {
 
   Event { side, terms, note, .. } = event
   if @proposal is some(open) and open.terms == terms and open.accepted_by == side.other() {
+    @before_newest = none  // It takes both households to change an agreement.
     @proposal = none
     @record(Event { ..event, step: :agreed })
     return true
   }
 
+  @before_newest = @snapshot()
   @proposal = Proposal { terms, accepted_by: side, note }
   @record(event)
   false
@@ -62,6 +77,7 @@ pub fn Talks.decline(edit self, side: Side, terms: Terms, at: Moment) {
   )
 
   step: Step = if @proposal?.accepted_by == side { :withdrew } else { :declined }
+  @before_newest = @snapshot()
   @record(Event { at, side, step, terms })
   @pass_over(terms)
   @proposal = none
@@ -75,7 +91,17 @@ pub fn Talks.lapse(edit self, side: Side, at: Moment) {
   }
 
   proposal = @proposal.take() else return
+  @before_newest = none
   @record(Event { at, side, step: :lapsed, terms: proposal.terms })
+}
+
+// Takes back the newest step, on behalf of the household that took it.
+pub fn Talks.undo(edit self, at: Moment) {
+  Event { side, terms, .. } = copy @history.last() else panic("there's a step to undo")
+  Snapshot { proposal, passed } = @before_newest.take() else panic("the step can be undone")
+  @proposal = proposal
+  @passed = passed
+  @record(Event { at, side, step: :undid, terms })
 }
 
 // Whether the newest step is one to mail the other household about. After a mail about `side`, it

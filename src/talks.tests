@@ -61,3 +61,12 @@ test "the last 54 trades to be declined or ended are remembered" (
   for number in latest { expect talks.passed.has(numbered(number)) }
   expect talks.passed.size <= 54
 }
+
+// The list is full, so a new trade pushes out the oldest, and one that's there moves to the end.
+test "undoing a decline leaves what's passed over exactly as it was" (number: TradeNumber) {
+  var talks = Talks { passed: List.filled_by(54, i => numbered(TradeNumber(i))) }
+  before = copy talks.passed
+  talks.decline(:upstairs, numbered(number), Moment.epoch())
+  talks.undo(Moment.epoch())
+  expect talks.passed == before
+}

@@ -51,5 +51,6 @@ fn headline(entry: Entry, neighbor: Unit) -> Text {
     (:declined, _) => "{who} declined"
     (:withdrew, _) => "{who} withdrew"
     (:lapsed, _) => "{who} changed hours, so the proposal lapsed"
+    (:undid, _) => "{who} undid that"
   }
 }
