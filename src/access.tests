@@ -14,6 +14,7 @@ import ./people { id_of, invited }
 import ./reset
 import ./residents
 import ./trades { accepts, bo_and_ann, declines, proposes, sees }
+import ./undo { undoes }
 
 // This fails if a user can see or change what's another's, or use what's only for managers. It
 // finds each export by itself. Here a "customer" is a pair of neighbors, far from the other pair.
@@ -124,6 +125,8 @@ test "nobody else can tell that two households have an agreement" with scenarios
 
     declines(below, 1203)
     accepts(below, 1203)
+    undoes(below, 1203)
+    accepts(below, 1203)
     reset_passwords(outsiders, housemates_of: ann)
     admin.send(Server.office.move_out(as_listed("di")))
     admin.send(Server.residents.ask_for(1203))
@@ -188,10 +191,14 @@ fn set_up_users(name: Str) -> Customer {
   set_marks(above, pianists())
   set_marks(user, Marks { ..sleepers(), wishes: Set.of([15, 16]) })
   declines(user, unit + 100)
+  undoes(user, unit + 100)
+  declines(user, unit + 100)
 
   // The test only tries a leaver on what has worked for them before they leave.
   guest = housemate("guest-{name}", leaver)
   _ = leaver.send(Server.neighbors.history(unit + 100))
+  declines(leaver, unit + 100)
+  undoes(leaver, unit + 100)
   declines(leaver, unit + 100)
   proposes(above, unit, sunday_for(:wednesday), "From {name}")
   (clerk, _) = invited("clerk-{name}", :manager)

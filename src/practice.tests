@@ -20,7 +20,7 @@ fn household(name: Str, unit: Unit, marks: Marks) -> TestClient {
   member
 }
 
-fn bo_and_ann() -> (TestClient, TestClient) {
+pub fn bo_and_ann() -> (TestClient, TestClient) {
   (household("bo", 1303, bos_hours()), household("ann", 1203, anns_hours()))
 }
 

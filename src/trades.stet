@@ -222,7 +222,7 @@ pub fn drop_if_not_offered(edit db: State, link: Link, now: Moment) {
   db.put_talks(link.pair, ours)
 }
 
-fn is_offered(db: State, link: Link, terms: Terms) -> Bool {
+pub fn is_offered(db: State, link: Link, terms: Terms) -> Bool {
   claim result == db.offers(link.pair, terms)
 
   terms.is_offered_by(marks_of(db, link, :upstairs), marks_of(db, link, :downstairs))

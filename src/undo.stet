@@ -1,0 +1,80 @@
+// Taking back a slip of the thumb.
+import calls { Seen }
+import server/backend { Now, User }
+import ../share/terms { Side, Terms }
+import ../share/tower { Unit }
+import ./access { Link, Member }
+import ./state { State }
+import ./talks { Step }
+import ./trades
+
+const time_to_undo = 10m
+
+// A household's newest step with one neighbor, while that can be undone.
+pub data Undoable { key neighbor: Unit, at: Moment, step: Step, terms: Terms }
+
+// This takes `now`, so a screen that shows it asks again every few seconds. That's why it isn't
+// part of `neighbors.home`, which has to search for suggestions.
+export query available(user: User, db: State, now: Now) -> List<Undoable> {
+  if not access.is_member(db, user) { return [] }
+  member = access.member(db, user)
+  above = available_on(db, member, now, our_side: :downstairs)
+  below = available_on(db, member, now, our_side: :upstairs)
+  [above, below].filter_map(it => it)
+}
+
+pub fn available_on(db: State, member: Member, now: Now, our_side: Side) -> Undoable? {
+  link = try access.link(db, member, our_side)
+  undoable(db, link, now) catch _ { return none }
+}
+
+// allow(mass-assignment): What was seen is only compared.
+export mutation take_back(user: User, edit db: State, now: Now, seen: Seen<Undoable>) {
+  link = access.link_to(db, user, seen.value.neighbor)
+  seen.check_unchanged(
+    undoable(db, link, now),
+    "Your household has taken a newer step, so nothing was undone. Please look again.",
+  )
+
+  var ours = access.talks_of(db, link)
+  ours.undo(now)
+  db.put_talks(link.pair, ours)
+}
+
+// Fails with the reason if this household has nothing to undo.
+fn undoable(db: State, link: Link, now: Now) -> Undoable {
+  (ours, neighbor) = (access.talks_of(db, link), link.neighbor())
+  newest = ours.history.last()
+    else fail calls.invalid("There's nothing to undo with the household that's now in {neighbor}.")
+
+  if newest.step is :lapsed {
+    fail calls.invalid("That can't be undone, since the proposal has lapsed.")
+  }
+
+  if newest.step is :agreed {
+    fail calls.invalid("That can't be undone, since both households have accepted.")
+  }
+
+  if newest.side != link.side {
+    fail calls.invalid("That can't be undone, since {neighbor} has taken the newest step.")
+  }
+
+  if newest.step is :undid {
+    fail calls.invalid("Your household has already undone its newest step.")
+  }
+
+  if now - newest.at >= time_to_undo {
+    fail calls.invalid("That can't be undone, since 10 minutes have passed.")
+  }
+
+  before = ours.before_newest
+    else fail calls.invalid("That can't be undone, since it's from before the app had Undo.")
+
+  if before.proposal is some(proposal) and not trades.is_offered(db, link, proposal.terms) {
+    fail calls.invalid(
+      "That can't be undone, since it would reopen hours that are no longer offered."
+    )
+  }
+
+  Undoable { neighbor, at: newest.at, step: newest.step, terms: newest.terms }
+}

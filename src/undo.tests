@@ -1,0 +1,241 @@
+// Bo in 1303 wishes to practice, and Ann is below him in 1203.
+import tasks
+import server/scenarios { TestClient, checkpoint, kill, start, wait }
+import ../share/marks { Marks }
+import ../share/plan { anns_hours, bos_hours, practice_for_quiet, their_plan }
+import ../share/week { hours_on }
+import ./account { signed_in }
+import ./households { set_marks }
+import ./main { play }
+import ./neighbors { Awaiting }
+import ./nudges { mails_to }
+import ./office { housemate, move_away, moved_in }
+import ./practice { bo_and_ann }
+import ./talks { Note }
+import ./trades { accepts, agreed, declines, looks_at, open, proposes, sees }
+
+pub fn undoable_with(member: TestClient, unit: Unit) -> Undoable? {
+  member.send(Server.undo.available()).first_where(it => it.neighbor == unit)
+}
+
+fn sees_undo(member: TestClient, unit: Unit) -> Seen<Undoable> {
+  Seen.of(undoable_with(member, unit) else panic("there's no Undo"))
+}
+
+pub fn undoes(member: TestClient, unit: Unit) {
+  member.send(Server.undo.take_back(sees_undo(member, unit)))
+}
+
+fn small_trade() -> Terms {
+  practice_for_quiet(hours_on([:monday], 15, 16), hours_on([:sunday], 8, 9))
+}
+
+fn on_the_table(member: TestClient, unit: Unit) -> (Terms?, Awaiting, Note) {
+  shown = looks_at(member, unit)
+  (shown.situation.open, shown.awaiting, shown.note)
+}
+
+// The newest comes first.
+fn steps(member: TestClient, unit: Unit) -> List<Step> {
+  member.send(Server.neighbors.history(unit)).map(it => it.step)
+}
+
+// Expects there to be no button, and one that's still shown to be refused and to change nothing.
+fn is_refused(member: TestClient, seen: Seen<Undoable>, reason: Str) {
+  unit = seen.value.neighbor
+  before = (looks_at(member, unit), steps(member, unit))
+  expect undoable_with(member, unit) is none
+  expect member.send(Server.undo.take_back(seen)) fails e and e.message.contains(reason)
+  expect (looks_at(member, unit), steps(member, unit)) == before
+}
+
+test "only the newest of two declines is undone, and only once" with scenarios {
+  play(() => {
+    (_, ann) = bo_and_ann()
+    declines(ann, 1303)
+    first = sees_undo(ann, 1303)
+    saturday = practice_for_quiet(hours_on([:monday], 16, 18), hours_on([:saturday], 8, 10))
+    expect open(ann, 1303) == saturday
+    declines(ann, 1303)
+    expect ann.send(Server.undo.take_back(first)) fails e and e.message.contains("a newer step")
+
+    second = sees_undo(ann, 1303)
+    undoes(ann, 1303)
+    expect open(ann, 1303) == saturday
+    for seen in [first, second] { is_refused(ann, seen, "already undone") }
+  })
+}
+
+test "a withdrawn proposal is open again with its note, and can be accepted" with scenarios {
+  play(() => {
+    (bo, ann) = bo_and_ann()
+    proposes(bo, 1203, small_trade(), "Just scales")
+    declines(bo, 1203)
+    undoes(bo, 1203)
+    expect on_the_table(ann, 1303) == (some(small_trade()), Awaiting.us, "Just scales")
+    accepts(ann, 1303)
+    expect agreed(bo, 1203) == small_trade()
+  })
+}
+
+test "a neighbor's proposal waits for us again, after we decline it or propose another"
+    with scenarios {
+  play(() => {
+    (bo, ann) = bo_and_ann()
+    proposes(bo, 1203, small_trade(), "Just scales")
+    if each(true, false) { declines(ann, 1303) } else { proposes(ann, 1303, their_plan(), "All?") }
+    undoes(ann, 1303)
+    expect on_the_table(ann, 1303) == (some(small_trade()), Awaiting.us, "Just scales")
+  })
+}
+
+test "a revision comes back when the proposal that replaced it is undone" with scenarios {
+  play(() => {
+    (bo, ann) = bo_and_ann()
+    accepts(bo, 1203)
+    accepts(ann, 1303)
+    wait(24h)
+    proposes(bo, 1203, small_trade(), "Just scales")
+    proposes(bo, 1203, Terms {})
+    undoes(bo, 1203)
+    expect on_the_table(ann, 1303) == (some(small_trade()), Awaiting.us, "Just scales")
+    expect agreed(ann, 1303) == their_plan()
+  })
+}
+
+test "terms that an earlier step passed over stay passed over" with scenarios {
+  play(() => {
+    (bo, ann) = bo_and_ann()
+    declines(ann, 1303)
+    next = open(ann, 1303)
+    proposes(bo, 1203, their_plan())
+    declines(ann, 1303)
+    undoes(ann, 1303)
+
+    // A lapse clears the table, and passes nothing over.
+    set_marks(ann, Marks {})
+    set_marks(ann, anns_hours())
+    expect open(ann, 1303) == next
+  })
+}
+
+test "an acceptance that makes, revises or ends an agreement can't be undone" with scenarios {
+  play(() => {
+    (bo, ann) = bo_and_ann()
+    is_by_proposing = each(true, false)
+    for terms in [their_plan(), small_trade(), Terms {}] {
+      proposes(bo, 1203, terms)
+      his = sees_undo(bo, 1203)
+      if is_by_proposing { proposes(ann, 1303, terms) } else { accepts(ann, 1303) }
+      at = ann.send(Server.neighbors.history(1303))[0].at
+      hers = Seen.of(Undoable { neighbor: 1303, at, step: :agreed, terms })
+      is_refused(ann, hers, "both households have accepted")
+      is_refused(bo, his, "both households have accepted")
+      expect agreed(bo, 1203) == terms
+    }
+  })
+}
+
+test "an undo doesn't reopen a proposal while one of its hours isn't offered" with scenarios {
+  play(() => {
+    (bo, ann) = bo_and_ann()
+    proposes(bo, 1203, small_trade())
+    declines(ann, 1303)
+    seen = sees_undo(ann, 1303)
+    (member, marks) = each((copy bo, bos_hours()), (copy ann, anns_hours()))
+    set_marks(member, Marks {})
+    is_refused(ann, seen, "no longer offered")
+    set_marks(member, marks)
+    undoes(ann, 1303)
+    expect open(ann, 1303) == small_trade()
+  })
+}
+
+test "a lapse takes Undo away, and any other change of hours leaves it" with scenarios {
+  play(() => {
+    (bo, ann) = bo_and_ann()
+    accepts(ann, 1303)
+    seen = sees_undo(ann, 1303)
+    set_marks(bo, Marks { ..bos_hours(), daily_number: 1 })
+    expect undoable_with(ann, 1303) == seen.value
+    set_marks(each(copy bo, copy ann), Marks {})
+    is_refused(ann, seen, "has lapsed")
+    expect undoable_with(bo, 1203) is none
+  })
+}
+
+test "a move takes Undo away, and the next household has none" with scenarios {
+  play(() => {
+    (bo, ann) = bo_and_ann()
+    declines(ann, 1303)
+    seen = sees_undo(ann, 1303)
+    is_ann_leaving = each(true, false)
+    move_away(if is_ann_leaving { "ann" } else { "bo" })
+    expect ann.send(Server.undo.available()).is_empty()
+    expect ann.send(Server.undo.take_back(seen)) fails e and e.message.contains("household")
+
+    next = moved_in("cy", if is_ann_leaving { 1203 } else { 1303 })
+    is_refused(if is_ann_leaving { next } else { ann }, seen, "nothing to undo")
+    expect bo.send(Server.undo.available()).is_empty()
+  })
+}
+
+test "nobody outside the household can undo its step" with scenarios {
+  play(() => {
+    (_, ann) = bo_and_ann()
+    declines(ann, 1303)
+    seen = sees_undo(ann, 1303)
+    for outsider in [moved_in("gus", 1403), moved_in("di", 1203), signed_in("admin")] {
+      expect outsider.send(Server.undo.available()).is_empty()
+      expect outsider.post_call(Server.undo.take_back(seen)).status() != 200
+    }
+
+    expect steps(ann, 1303) == [:declined]
+  })
+}
+
+test "accepting and undoing over and over mails the neighbor once" with scenarios {
+  play(() => {
+    ((bo, _), since) = (bo_and_ann(), checkpoint())
+    for _ in 0..3 {
+      accepts(bo, 1203)
+      undoes(bo, 1203)
+      expect mails_to("ann", since) == 1 and mails_to("bo", since) == 0
+    }
+  })
+}
+
+test "of an undo and the neighbor's acceptance or a housemate's undo that cross, exactly one counts"
+    with scenarios {
+  play(() => {
+    (bo, ann) = bo_and_ann()
+    cy = housemate("cy", bo)
+    proposes(bo, 1203, small_trade())
+    (undo, is_housemate) = (Server.undo.take_back(sees_undo(bo, 1203)), each(true, false))
+    other = if is_housemate {
+      (cy, copy undo)
+    } else {
+      (copy ann, Server.trades.accept(sees(ann, 1303)))
+    }
+
+    presses = [(copy bo, undo), other]
+    worked = simulate(only: [], () => {
+      tasks.map_index(2, i => presses[i].0.post_call(presses[i].1).status() == 200)
+    })
+
+    is_agreed = worked[1] and not is_housemate
+    expect worked[0] != worked[1] and agreed(bo, 1203).is_empty() != is_agreed
+    expect steps(bo, 1203) == [if is_agreed { Step.agreed } else { Step.undid }, :proposed]
+  })
+}
+
+test "an undo is saved once, even if the server crashes or its disk fails" with scenarios {
+  play(() => {
+    (_, ann) = bo_and_ann()
+    declines(ann, 1303)
+    (same_call, seen) = (ann.with_header("idempotency-key", "oops"), sees_undo(ann, 1303))
+    _ = simulate(() => same_call.post_call(Server.undo.take_back(seen)))
+    same_call.send(Server.undo.take_back(seen))
+    expect open(ann, 1303) == their_plan() and steps(ann, 1303) == [:undid, :declined]
+  })
+}
