@@ -54,7 +54,7 @@ form.row > div input { width: 100% }
 }
 
 .welcome { width: 100%; max-width: 30rem; margin-inline: auto }
-.knock p, .notice p { flex: 1 1 20rem }
+.knock p, .notice p, .undo p { flex: 1 1 20rem }
 .knock p, hgroup, .welcome h1 { min-width: 0; overflow-wrap: anywhere }
 /* An address that was cut short could pass for a housemate's. */
 .hosts small { white-space: normal; overflow-wrap: anywhere }

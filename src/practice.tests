@@ -151,7 +151,7 @@ fn untroubled_hours(member: TestClient) -> List<Text> {
   member.open_tab("/").texts(css(".untroubled-hours"))
 }
 
-fn gus_above() -> TestClient {
+pub fn gus_above() -> TestClient {
   household("gus", 1403, Marks {
     need_quiet: nights(),
     noise_is_fine: hours_on(Day.all[..4], 16, 21),
@@ -223,7 +223,7 @@ const fill_in = "Fill in our practice plan"
 fn drawn(tab: BrowserTab) -> List<Text> { tab.texts(css(".brush small")) }
 
 // All that the server tells a neighbor of Bo's.
-fn shown_to(member: TestClient) -> (Home?, Neighbor, List<Entry>) {
+pub fn shown_to(member: TestClient) -> (Home?, Neighbor, List<Entry>) {
   (
     member.send(Server.neighbors.home()),
     member.send(Server.neighbors.one(1303)),

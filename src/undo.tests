@@ -1,5 +1,6 @@
 // Bo in 1303 wishes to practice, and Ann is below him in 1203.
 import tasks
+import test_tabs { BrowserTab, becomes_true, css }
 import server/scenarios { TestClient, checkpoint, kill, start, wait }
 import ../share/marks { Marks }
 import ../share/plan { anns_hours, bos_hours, practice_for_quiet, their_plan }
@@ -10,7 +11,7 @@ import ./main { play }
 import ./neighbors { Awaiting }
 import ./nudges { mails_to }
 import ./office { housemate, move_away, moved_in }
-import ./practice { bo_and_ann }
+import ./practice { bo_and_ann, gus_above, shown_to }
 import ./talks { Note }
 import ./trades { accepts, agreed, declines, looks_at, open, proposes, sees }
 
@@ -237,5 +238,165 @@ test "an undo is saved once, even if the server crashes or its disk fails" with 
     _ = simulate(() => same_call.post_call(Server.undo.take_back(seen)))
     same_call.send(Server.undo.take_back(seen))
     expect open(ann, 1303) == their_plan() and steps(ann, 1303) == [:undid, :declined]
+  })
+}
+
+// ## On the first screen
+
+fn offers(tab: BrowserTab) -> List<Text> { tab.texts(css(".undo p")) }
+
+fn headlines(member: TestClient, unit: Unit) -> List<Text> {
+  tab = member.open_tab("/")
+  tab.click("History with {unit}")
+  tab.texts(css(".entry summary b"))
+}
+
+test "a declined plan comes back nine minutes later, with no mail" with scenarios, test_tabs {
+  play(() => {
+    ((bo, ann), since) = (bo_and_ann(), checkpoint())
+    (upper, lower) = (bo.open_tab("/"), ann.open_tab("/"))
+    expect offers(lower).is_empty()
+    lower.click("Decline with 1303")
+    expect offers(lower) == ["You declined a trade of 10 hours each."]
+    wait(9m)
+    expect offers(upper).is_empty()
+    lower.click("Undo with 1303")
+    wait(5s)
+    for tab in [upper, lower] {
+      expect tab.texts(css(".proposal .gets h4")) == ["You get 10 hours"]
+      expect tab.is_visible("Neither has answered") and offers(tab).is_empty()
+    }
+
+    expect open(bo, 1203) == their_plan()
+    expect headlines(bo, 1203) == ["1203 undid that", "1203 declined"]
+    expect headlines(ann, 1303) == ["You undid that", "You declined"]
+    expect bo.send(Server.neighbors.history(1203)).all(it => it.terms == their_plan())
+    expect mails_to("bo", since) == 0 and mails_to("ann", since) == 0
+  })
+}
+
+test "Undo works straight after a second decline, and isn't offered again"
+    with scenarios, test_tabs {
+  play(() => {
+    tab = bo_and_ann().1.open_tab("/")
+    tab.click("Decline with 1303")
+    wait(1s)
+    tab.click("Decline with 1303")
+    expect offers(tab) == ["You declined a trade of 2 hours each."]
+    tab.set_network(
+      each(:ok, :lost_request(1), :lost_reply(1), :repeat(5s)),
+      only: "/_calls/undo/take_back",
+    )
+    tab.click("Undo with 1303")
+    wait(45s)
+    expect tab.texts(css(".proposal b")) == ["Saturday 08:00–10:00", "Monday 16:00–18:00"]
+    expect offers(tab).is_empty() and not tab.has_text(css("body"), "already undone")
+  })
+}
+
+test "a housemate undoes an acceptance after a restart, and the neighbor can't"
+    with scenarios, test_tabs {
+  play(() => {
+    (bo, ann) = bo_and_ann()
+    cy = housemate("cy", ann)
+    accepts(ann, 1303)
+    expect offers(bo.open_tab("/")).is_empty()
+    hers = sees_undo(ann, 1303).value
+    is_refused(bo, Seen.of(Undoable { ..hers, neighbor: 1203 }), "1203 has taken the newest step")
+
+    kill()
+    start([])
+    wait(2m)
+    tab = cy.open_tab("/")
+    expect offers(tab) == ["You accepted a trade of 10 hours each."]
+    tab.click("Undo with 1303")
+    expect on_the_table(bo, 1203) == (some(their_plan()), Awaiting.both, "")
+    accepts(bo, 1203)
+    expect agreed(bo, 1203).is_empty()
+    accepts(ann, 1303)
+    expect agreed(bo, 1203) == their_plan()
+  })
+}
+
+test "the first screen says what Undo would take back, and has none for an agreement"
+    with scenarios, test_tabs {
+  play(() => {
+    (bo, ann) = bo_and_ann()
+    proposes(bo, 1203, small_trade())
+    expect offers(bo.open_tab("/")) == ["You proposed a trade of 1 hour each."]
+    declines(bo, 1203)
+    expect offers(bo.open_tab("/")) == ["You withdrew from a trade of 1 hour each."]
+    undoes(bo, 1203)
+    accepts(ann, 1303)
+    expect offers(ann.open_tab("/")).is_empty()
+
+    proposes(bo, 1203, Terms {})
+    expect offers(bo.open_tab("/")) == ["You proposed ending your agreement."]
+    declines(bo, 1203)
+    expect offers(bo.open_tab("/")) == ["You withdrew your proposal to end your agreement."]
+    undoes(bo, 1203)
+    declines(ann, 1303)
+    expect offers(ann.open_tab("/")) == ["You declined to end your agreement."]
+  })
+}
+
+test "Undo goes from an open screen after 10 minutes" with scenarios, test_tabs {
+  play(() => {
+    (_, ann) = bo_and_ann()
+    tab = ann.open_tab("/")
+    tab.click("Decline with 1303")
+    seen = sees_undo(ann, 1303)
+    wait(seen.value.at + 10m - 1s - Clock.now())
+    expect tab.is_visible("Undo with 1303") and undoable_with(ann, 1303) == seen.value
+    wait(1s)
+    is_refused(ann, seen, "10 minutes have passed")
+    expect becomes_true(2s, () => not tab.is_visible("Undo with 1303"))
+    expect tab.texts(css(".proposal .gets h4")) == ["You get 2 hours"]
+  })
+}
+
+test "an Undo that arrives after the neighbor's step is refused, in words"
+    with scenarios, test_tabs {
+  play(() => {
+    (bo, ann) = bo_and_ann()
+    tab = ann.open_tab("/")
+    tab.click("Accept with 1303")
+    tab.set_network(:late_request(2s))
+    tab.click("Undo with 1303")
+    proposes(bo, 1203, small_trade(), "Just scales")
+    reason = "That can't be undone, since 1303 has taken the newest step."
+    expect becomes_true(9s, () => tab.has_text(css("body"), reason))
+    wait(3s)
+    expect tab.has_text(css("body"), reason) and offers(tab).is_empty()
+    expect on_the_table(ann, 1303) == (some(small_trade()), Awaiting.us, "Just scales")
+    expect steps(ann, 1303) == [:proposed, :accepted]
+  })
+}
+
+test "each neighbor has its own Undo, which the other and the office don't notice"
+    with scenarios, test_tabs {
+  play(() => {
+    ((bo, ann), gus, admin) = (bo_and_ann(), gus_above(), signed_in("admin"))
+    tab = bo.open_tab("/")
+    tab.click("Decline with 1203")
+    wait(1s)
+    tab.click("Decline with 1403")
+    expect tab.texts(css(".above .undo p")) == ["You declined a trade of 8 hours each."]
+    expect tab.texts(css(".below .undo p")) == ["You declined a trade of 10 hours each."]
+
+    before = (shown_to(gus), admin.send(Server.office.directory()))
+    tab.click("Undo with 1203")
+    expect (shown_to(gus), admin.send(Server.office.directory())) == before
+    wait(1s)
+    tab.click("Undo with 1403")
+    for (neighbor, unit) in [(ann, 1203), (gus, 1403)] {
+      wait(1s)
+      tab.click("Accept with {unit}")
+      accepts(neighbor, 1303)
+    }
+
+    wait(5s)
+    expect tab.texts(css(".untroubled, .untroubled-hours"))
+      == ["4 of your 10 practice hours a week are untroubled", "Mon–Thu 16:00–17:00"]
   })
 }

@@ -4,15 +4,18 @@ import locale
 import ../../share/week
 import ../../src/neighbors { Beyond, Home, Notice }
 import ../../src/residents
+import ../../src/undo { Undoable }
 import ./agreed_week { AgreedWeek, RightNow }
 import ./layout { Shell }
 import ./neighbor_room { NeighborRoom }
 import ./practice { UntroubledHours }
+import ./undo_offer { UndoOffer }
 import ./welcome { Newcomers, Welcome }
 
 view HomeScreen() at "/" in Shell {
   live me = await Server.residents.me()
   live home = await Server.neighbors.home()
+  live undoable = await Server.undo.available()
 
   if @home is some(home) {
     <h1 class="sr-only">"Unit {home.unit}"</h1>
@@ -20,9 +23,9 @@ view HomeScreen() at "/" in Shell {
     if home.has_newcomers { <Newcomers/> }
     <div class="home">
       <div class="slice">
-        <Room beyond={home.above} home={home} class="room above"/>
+        <Room beyond={home.above} home={home} undoable={@undoable} class="room above"/>
         <OurRoom home={home}/>
-        <Room beyond={home.below} home={home} class="room below"/>
+        <Room beyond={home.below} home={home} undoable={@undoable} class="room below"/>
       </div>
       <AgreedWeek home={home}/>
     </div>
@@ -47,7 +50,7 @@ view MoveNotice(notice: Notice) {
   </div>
 }
 
-view Room(beyond: Beyond, home: Home, ...article) {
+view Room(beyond: Beyond, home: Home, undoable: List<Undoable>, ...article) {
   if beyond is :no_unit { return }
 
   <article class.unlit={beyond is :empty(_)} ...>
@@ -56,6 +59,7 @@ view Room(beyond: Beyond, home: Home, ...article) {
     }
     if beyond is :lived_in(neighbor) {
       <NeighborRoom neighbor={neighbor} home={home}/>
+      for step in undoable if step.neighbor == neighbor.unit { <UndoOffer undoable={step}/> }
     }
   </article>
 }
