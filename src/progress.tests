@@ -11,6 +11,7 @@ import ./neighbors { Awaiting, Notice }
 import ./office { move_away, moved_in }
 import ./talks { Step }
 import ./trades { accepts, declines, looks_at, proposes }
+import ./undo { Undoable, undoable_with }
 
 table Floor | unit: Unit {
   top       | 1303
@@ -39,9 +40,11 @@ type Action =
   | accept(Way)
   | decline(Way)
   | propose(Way, Offer)
+  | undo(Way)
   | offer(Floor, Offer)
   | move(Floor)
   | dismiss(Way)
+  | six_minutes
   | half_a_day
   | crash
 
@@ -49,11 +52,15 @@ type Actions = List<Action> where it.size <= 14
 
 data Entry { by: Floor, step: Step, terms: Terms }
 
+// How things stood just before the newest step, and how long ago that was.
+data Earlier { open: (Floor, Terms)?, turned_down: List<Terms>, minutes: Int = 0 }
+
 data ModelPair {
   agreed: Terms = Terms {},
   open: (Floor, Terms)? = none,
   turned_down: List<Terms> = [],
   history: List<Entry> = [],
+  earlier: Earlier? = none,
 
   // For each household that's been mailed and hasn't answered, the hours since then.
   mailed: Map<Floor, Int> = Map(),
@@ -90,6 +97,11 @@ fn Model.is_offered(self, way: Way, terms: Terms) -> Bool {
     and terms.for_downstairs.quiet.all(hour => upper.hours().has(hour))
 }
 
+fn Model.remember(edit self, way: Way) {
+  edit pair = @pairs[way.pair]
+  pair.earlier = Earlier { open: pair.open, turned_down: pair.turned_down }
+}
+
 fn Model.say_yes(edit self, way: Way, step: Step, terms: Terms) {
   edit pair = @pairs[way.pair]
   is_second = pair.open == (way.to, terms)
@@ -115,11 +127,14 @@ fn Model.answer(edit self, way: Way, is_yes: Bool) {
   is_own = @pairs[way.pair].open?.0 == way.from
   if is_yes {
     accepts(client, unit)
-    if not is_own { @say_yes(way, :accepted, terms) }
+    if is_own { return }
+    @remember(way)
+    @say_yes(way, :accepted, terms)
     return
   }
 
   declines(client, unit)
+  @remember(way)
   edit pair = @pairs[way.pair]
   pair.history.push(Entry { by: way.from, step: if is_own { :withdrew } else { :declined }, terms })
   pair.open = none
@@ -134,8 +149,52 @@ fn Model.propose(edit self, way: Way, terms: Terms) {
     return
   }
 
+  @remember(way)
   proposes(client, way.to.unit, terms)
   @say_yes(way, :proposed, terms)
+}
+
+fn Model.can_undo(self, way: Way) -> Bool {
+  pair = @pairs[way.pair]
+  newest = pair.history.last() else return false
+  earlier = pair.earlier else return false
+  newest.by == way.from
+    and newest.step is not (:agreed | :lapsed | :undid)
+    and earlier.minutes < 10
+    and (earlier.open is not some((_, terms)) or @is_offered(way, terms))
+}
+
+// This asks to undo the newest step, whether or not there's a button for it.
+fn Model.undo(edit self, way: Way) {
+  (client, neighbor) = (copy @homes[Int(way.from)].client, way.to.unit)
+  newest = client.send(Server.neighbors.history(neighbor)).first() else return
+  call = Server.undo.take_back(Seen.of(Undoable {
+    neighbor,
+    at: newest.at,
+    step: newest.step,
+    terms: newest.terms,
+  }))
+
+  if not @can_undo(way) {
+    expect client.send(call) fails e and e.kind is :invalid
+    return
+  }
+
+  client.send(call)
+  edit pair = @pairs[way.pair]
+  earlier = pair.earlier.take() else panic("there's a step to undo")
+  pair.history.push(Entry { by: way.from, step: :undid, terms: newest.terms })
+  pair.open = earlier.open
+  pair.turned_down = earlier.turned_down
+}
+
+// This leaves out the 10 seconds after each action, which never add up to four minutes.
+fn Model.pass_time(edit self, minutes: Int) {
+  wait(1m * minutes)
+  for edit pair in @pairs {
+    for _, edit hours in pair.mailed { hours += minutes / 60 }
+    if edit pair.earlier is some(earlier) { earlier.minutes += minutes }
+  }
 }
 
 fn Model.offer(edit self, floor: Floor, offer: Offer) {
@@ -179,15 +238,12 @@ fn Model.act(edit self, action: Action) {
     :accept(way) => @answer(way, is_yes: true)
     :decline(way) => @answer(way, is_yes: false)
     :propose(way, offer) => @propose(way, terms_of(offer))
+    :undo(way) => @undo(way)
     :offer(floor, offer) => @offer(floor, offer)
     :move(floor) => @move(floor)
     :dismiss(way) => @dismiss(way)
-    :half_a_day => {
-      wait(12h)
-      for edit pair in @pairs {
-        for _, edit hours in pair.mailed { hours += 12 }
-      }
-    }
+    :six_minutes => @pass_time(6)
+    :half_a_day => @pass_time(12 * 60)
     :crash => {
       kill()
       start([])
@@ -200,6 +256,7 @@ fn Model.compare(self, way: Way, since: Checkpoint) {
   shown = looks_at(home.client, way.to.unit)
   expect shown.situation.agreed == pair.agreed
   expect (notice_for(home, way) is not none) == home.notices.has(way.to.unit)
+  expect (undoable_with(home.client, way.to.unit) is not none) == @can_undo(way)
   if pair.open is some((by, terms)) {
     expect shown.situation.open == terms
     expect shown.awaiting == if by == way.from { Awaiting.them } else { Awaiting.us }
@@ -251,4 +308,19 @@ test "a move follows the model at every stage of both pairs' talks" with scenari
   ]
   below: List<Action> = [:propose(:bottom_up, :early), :accept(:middle_down)]
   follows_the_model(above[..each(0..=4)] + below[..each(0, 2)] + [Action.move(each(Floor.all))])
+}
+
+// Generated steps seldom undo one that replaced a proposal, or do so after something else.
+test "an undo follows the model, whatever comes between it and the step" with scenarios {
+  set_time_limit(2m)
+  step: Action = each(
+    :decline(:middle_up),
+    :decline(:top_down),
+    :propose(:middle_up, :early),
+    :accept(:middle_up),
+  )
+
+  between: Action = each(:six_minutes, :offer(:top, :early), :decline(:middle_down), :crash)
+  undos: List<Action> = [:undo(:top_down), :undo(:middle_up)]
+  follows_the_model([Action.propose(:top_down, :both), step, :six_minutes, between] + undos + undos)
 }
