@@ -13,6 +13,7 @@ import ./residents
 import ./state { Resident, State }
 import ./talks { Note }
 import ./trades
+import ./undo
 
 fn look(db: State, user: User, pair: Pair, side: Side) -> Seen<neighbors.Situation> {
   Seen.of(neighbors.one(user, db, pair.unit(side.other())).situation)
@@ -126,6 +127,85 @@ pub fn offered_terms_can_be_proposed(
   }
 
   trades.propose(user, edit db, edit tx, now, look(db, user, pair, side), terms, note)
+}
+
+// Whether `after` is `before` and one step by `side`, of a kind that can be undone. The next three
+// proofs show that each such step leaves this true, and the fourth that Undo then works.
+spec fn is_one_step_on(before: State, after: State, pair: Pair, side: Side, at: Moment) -> Bool {
+  ours = after.talks_between(pair)
+  identical(after, State { ..before, talks: after.talks })
+    and identical(ours.before_newest, some(before.talks_between(pair).snapshot()))
+    and ours.history.last() is some(newest)
+    and newest.side == side
+    and newest.at == at
+    and newest.step is :accepted | :proposed | :declined | :withdrew
+}
+
+pub fn decline_can_be_undone(edit db: State, user: User, now: Now, pair: Pair, side: Side) {
+  claim if (old db).is_neighbor_in(user.id, pair, side) and succeeds {
+    is_one_step_on(old db, db, pair, side, now)
+  }
+
+  trades.decline(user, edit db, now, look(db, user, pair, side))
+}
+
+pub fn first_acceptance_can_be_undone(
+  edit db: State,
+  edit tx: Tx,
+  user: User,
+  now: Now,
+  pair: Pair,
+  side: Side,
+) {
+  claim if (old db).is_neighbor_in(user.id, pair, side)
+      and (old db).talks_between(pair).proposal is none
+      and succeeds {
+    is_one_step_on(old db, db, pair, side, now)
+  }
+
+  trades.accept(user, edit db, edit tx, now, look(db, user, pair, side))
+}
+
+// If it leaves no proposal open, it was a second acceptance.
+pub fn proposal_can_be_undone(
+  edit db: State,
+  edit tx: Tx,
+  user: User,
+  now: Now,
+  pair: Pair,
+  side: Side,
+  terms: Terms,
+  note: Note,
+) {
+  claim if (old db).is_neighbor_in(user.id, pair, side) and succeeds {
+    db.talks_between(pair).proposal is none or is_one_step_on(old db, db, pair, side, now)
+  }
+
+  trades.propose(user, edit db, edit tx, now, look(db, user, pair, side), terms, note)
+}
+
+// Any member is offered Undo, and once they press it they're shown just what they were before.
+pub fn undo_is_offered_and_restores(
+  before: State,
+  edit db: State,
+  user: User,
+  at: Moment,
+  now: Now,
+  pair: Pair,
+  side: Side,
+) -> ProofOnly<Bool> {
+  proved require before.is_neighbor_in(user.id, pair, side)
+  proved require is_one_step_on(before, db, pair, side, at) and now - at < 10m
+  proved require before.talks_between(pair).proposal is not some(open)
+    or before.offers(pair, open.terms)
+  claim succeeds and result
+
+  unit = pair.unit(side.other())
+  shown = undo.available(user, db, now).first_where(it => it.neighbor == unit)
+    else return proof_only(false)
+  undo.take_back(user, edit db, now, Seen.of(shown))
+  (first, second) = (neighbors.one(user, before, unit), neighbors.one(user, db, unit))
+  proof_only(identical(first, second))
 }
 
 pub fn yes_to_the_members_shown_makes_a_member(

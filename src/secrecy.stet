@@ -15,6 +15,7 @@ import ./residents
 import ./state { Resident, State }
 import ./talks { Note }
 import ./trades
+import ./undo { Undoable }
 
 pub type Secret =
   | trade(Pair)          // Their agreement, proposal and history, or that they have any.
@@ -194,6 +195,13 @@ proof fn notices_are_alike(worlds: Worlds, user: User, member: Member) {
   }
 }
 
+pub fn available(worlds: Worlds, user: User, now: Now) -> ProofOnly<Bool> fails nothing {
+  proved require worlds.is_kept_from(user)
+  claim result
+
+  worlds.answer_alike(db => undo.available(user, db, now))
+}
+
 pub fn directory(worlds: Worlds, accounts: Members) -> ProofOnly<Bool> fails nothing {
   proved require worlds.is_kept_from_office()
   claim result
@@ -341,6 +349,34 @@ pub fn propose(
     differ_only_in(worlds.secret, a, b)
       and if worlds.is_kept_from(user) { identical(first, second) }
   )
+}
+
+pub fn take_back(worlds: Worlds, user: User, now: Now, seen: Seen<Undoable>) -> ProofOnly<Bool>
+    fails nothing {
+  claim result
+
+  worlds.act_alike(
+    proof_only(worlds.is_kept_from(user)),
+    db => undo.take_back(user, edit db, now, seen),
+  )
+}
+
+// The worlds before and after an undo differ only in that pair's trade. So by the proofs here, the
+// other neighbor and the office are told the same in both.
+pub fn undo_changes_only_the_trade(
+  before: State,
+  user: User,
+  now: Now,
+  seen: Seen<Undoable>,
+  pair: Pair,
+  side: Side,
+) -> ProofOnly<Bool> fails nothing {
+  proved require before.is_neighbor_in(user.id, pair, side)
+    and seen.value.neighbor == pair.unit(side.other())
+  claim result
+
+  (_, after) = changed(before, db => undo.take_back(user, edit db, now, seen))
+  proof_only(differ_only_in(:trade(pair), before, after))
 }
 
 // Who is mailed about an outsider's own step.

@@ -30,7 +30,7 @@ pub data Talks {
   before_newest: Snapshot? = none,
 }
 
-fn Talks.snapshot(self) -> Snapshot { Snapshot { proposal: @proposal, passed: @passed } }
+pub fn Talks.snapshot(self) -> Snapshot { Snapshot { proposal: @proposal, passed: @passed } }
 
 // Records that the event's side accepts its terms, and returns true if the other side already has.
 // Otherwise they become the open proposal.
@@ -44,6 +44,7 @@ pub fn Talks.accept(edit self, event: Event) -> Bool {
     identical(made.terms, event.terms) and made.accepted_by == event.side
   }
 
+  claim identical(@before_newest, if result { none } else { some(old @snapshot()) })
   claim @has_added(if result { Event { ..event, step: :agreed } } else { event }, old self)
 
   Event { side, terms, note, .. } = event
@@ -70,7 +71,7 @@ pub fn Talks.after_accepting(self, event: Event, agreed: Terms) -> Talks {
 // Either household can turn down the open terms, even one that had accepted them.
 pub fn Talks.decline(edit self, side: Side, terms: Terms, at: Moment) {
   spec is_own = old @proposal?.accepted_by == side
-  claim @proposal is none
+  claim @proposal is none and identical(@before_newest, some(old @snapshot()))
   claim @has_added(
     Event { at, side, step: if is_own { :withdrew } else { :declined }, terms },
     old self,
@@ -88,6 +89,7 @@ pub fn Talks.lapse(edit self, side: Side, at: Moment) {
   claim @proposal is none
   claim if old @proposal is some(open) {
     @has_added(Event { at, side, step: :lapsed, terms: open.terms }, old self)
+      and @before_newest is none
   }
 
   proposal = @proposal.take() else return
@@ -97,11 +99,21 @@ pub fn Talks.lapse(edit self, side: Side, at: Moment) {
 
 // Takes back the newest step, on behalf of the household that took it.
 pub fn Talks.undo(edit self, at: Moment) {
+  claim @has_undone(old self, at)
+
   Event { side, terms, .. } = copy @history.last() else panic("there's a step to undo")
   Snapshot { proposal, passed } = @before_newest.take() else panic("the step can be undone")
   @proposal = proposal
   @passed = passed
   @record(Event { at, side, step: :undid, terms })
+}
+
+// Whether things stand as they did before the newest step of `was`, and the history says so.
+pub spec fn Talks.has_undone(self, was: Talks, at: Moment) -> Bool {
+  identical(was.before_newest, some(@snapshot()))
+    and @before_newest is none
+    and was.history.last() is some(undone)
+    and @has_added(Event { at, side: undone.side, step: :undid, terms: undone.terms }, was)
 }
 
 // Whether the newest step is one to mail the other household about. After a mail about `side`, it
@@ -135,14 +147,14 @@ pub spec fn Talks.has_added(self, event: Event, was: Talks) -> Bool {
 }
 
 fn Talks.record(edit self, event: Event) {
-  claim identical(@proposal, old @proposal) and @has_added(event, old self)
+  claim identical(self, Talks { ..old self, history: @history }) and @has_added(event, old self)
 
   @history.push(event)
   if @history.size > events_kept { _ = @history.remove(0) }
 }
 
 fn Talks.pass_over(edit self, terms: Terms) {
-  claim identical(@proposal, old @proposal) and identical(@history, old @history)
+  claim identical(self, Talks { ..old self, passed: @passed })
 
   if terms.is_empty() { return }
   @passed.retain(earlier => earlier != terms)

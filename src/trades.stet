@@ -146,10 +146,12 @@ spec fn is_accepted(before: State, after: State, pair: Pair, event: Event) -> Bo
       and after.agreements.has(pair.key())
       and after.agreements.differs_only_at(before.agreements, pair.key())
       and now.proposal is none
+      and now.before_newest is none
       and now.has_added(Event { ..event, step: :agreed }, was)
   } else {
     identical(after.agreements, before.agreements)
       and identical(now.proposal, some(Proposal { terms, accepted_by: side, note }))
+      and identical(now.before_newest, some(was.snapshot()))
       and now.has_added(event, was)
   }
 }
@@ -187,6 +189,7 @@ fn record_refusal(edit db: State, link: Link, terms: Terms, at: Moment) {
   spec was = (old db).talks_between(link.pair)
   spec step = if was.proposal?.accepted_by == link.side { Step.withdrew } else { Step.declined }
   claim db.talks_between(link.pair).proposal is none
+  claim identical(db.talks_between(link.pair).before_newest, some(was.snapshot()))
   claim db.talks_between(link.pair).has_added(Event { at, side: link.side, step, terms }, was)
   claim db.talks.differs_only_at((old db).talks, link.pair.key())
   claim identical(db, State { ..old db, talks: db.talks })
@@ -209,6 +212,7 @@ pub fn drop_if_not_offered(edit db: State, link: Link, now: Moment) {
   claim if was.proposal is some(open) and not (old db).offers(link.pair, open.terms) {
     left = db.talks_between(link.pair)
     left.proposal is none
+      and left.before_newest is none
       and left.has_added(Event { at: now, side: link.side, step: :lapsed, terms: open.terms }, was)
       and db.talks.differs_only_at((old db).talks, link.pair.key())
   } else {
