@@ -1,6 +1,6 @@
 # Upstairs, Downstairs
 
-A web app for a Seoul apartment tower. Each household marks the hours when it needs quiet, could keep quiet, wouldn't mind noise, or would like to practice. The app then suggests a trade to the households directly above and below each other, such as a quiet Sunday morning for an afternoon of piano practice. For a household that wishes to practice, the first suggestion is a plan for the whole week. They accept it, decline it or propose their own. [NOTES.md](NOTES.md) has the rules.
+A web app for a Seoul apartment tower. Each household marks the hours when it needs quiet, could keep quiet, wouldn't mind noise, or would like to practice. The app then suggests a trade to the households directly above and below each other, such as a quiet Sunday morning for an afternoon of piano practice. For a household that wishes to practice, the first suggestion is a plan for the whole week. They accept it, decline it or propose their own, and have 10 minutes to undo a slip, unless it was the acceptance that settled an agreement. [NOTES.md](NOTES.md) has the rules.
 
     ADMIN_EMAIL=you@example.com ADMIN_PASSWORD=a-long-password stet run --watch
 
@@ -10,9 +10,11 @@ Open http://127.0.0.1:8081, sign in as that admin, and describe the tower in the
 **No change breaks these rules.** `stet prove` shows them for every mutation, none may skip its proof, and they're checked again at each save:
 - A proposal or an agreement joins only two households that are directly above and below each other. Both are erased when either household leaves.
 - A proposal uses only hours that the giving household offers, even after either changes its hours.
-- Nobody accepts or declines for another household. An agreement begins, changes or ends only when one household takes up the terms that the other has accepted, or when one leaves.
+- Nobody accepts or declines for another household, though an undo brings back an acceptance that the undone step had set aside. An agreement begins, changes or ends only when one household takes up the terms that the other has accepted, or when one leaves.
 - Each change to two households' talks adds one step to their history, with its time and the household that made it. Earlier steps stay as they were, apart from the oldest of 50.
 - That step is what happened. A second acceptance saves the terms and closes the proposal. A proposal that's declined, withdrawn or has lapsed is gone, and the step names its terms. One lapses only if an hour of it is no longer offered.
+- Only the household that took a step undoes it, only once, and only while it's the newest and less than 10 minutes old. A second acceptance or a lapse is never undone.
+- An undo puts the proposal, its note and what's passed over back as they were just before that step, and is recorded with that step's terms. It changes no agreement.
 - Only a household's members change its hours or introduction. A unit has a household just when it has a member.
 - Someone joins an existing household only after a manager has assigned them, then one of its members has let them in, and then by a call of their own. A household starts with nobody waiting to join it.
 - A household gets a notice, with the time, just when its neighbor's move ends their agreement. Only its members can dismiss that, and it's erased with the household.
@@ -26,6 +28,7 @@ Open http://127.0.0.1:8081, sign in as that admin, and describe the tower in the
 - Two households with no proposal or agreement are shown their plan, unless they're recorded as passing over it. Either can accept it.
 - Two households with no proposal or agreement, who have passed over nothing, are shown a suggestion whenever their hours allow one, as NOTES.md defines that. Either can accept it.
 - A member who answers what they were just shown isn't refused. They can accept the neighbor's proposal, which becomes the agreement. They can decline or withdraw one, or propose any offered terms other than those already agreed.
+- For 10 minutes after a decline, a withdrawal, or an acceptance or proposal that isn't a second acceptance, the server offers any member an undo, which succeeds. They're then shown that neighbor just as before the step. That's proved if nothing else has changed in between but other pairs' talks, and is otherwise only tested.
 - The server gives the first screen and the screen for proposing the same view of each neighbor.
 
 **Moves are agreed to, and told of** (src/residents.stet, src/office.stet and src/progress.stet):
@@ -41,7 +44,7 @@ Open http://127.0.0.1:8081, sign in as that admin, and describe the tower in the
 | A household's notices, or that it has any | Its members |
 | A person's name | Themselves, managers, their household and its vertical neighbors, a newcomer whom it has let in, and a household that they're waiting to join |
 
-No mutation copies a secret to where an outsider could find it, whoever calls it. The office's routes reveal none of the first three, even to a manager who lives there. Once one of two households has gone, all that's left of their trade is the other's notice, so the next household learns nothing of it. A household's list of newcomers has only the people who are waiting to join it, and the mail about a step goes only to the other household. The hours, suggestion, proposal and agreement that a household is shown of a neighbor come from those two households' rows alone, whoever lives on either's other side.
+No mutation copies a secret to where an outsider could find it, whoever calls it. The office's routes reveal none of the first three, even to a manager who lives there. Once one of two households has gone, all that's left of their trade is the other's notice, so the next household learns nothing of it. A household's list of newcomers has only the people who are waiting to join it, and the mail about a step goes only to the other household. The hours, suggestion, proposal and agreement that a household is shown of a neighbor come from those two households' rows alone, whoever lives on either's other side. An undo changes nothing but the first secret, so the other neighbor and the office are told the same before and after it.
 
 **Where the proofs stop:**
 - They trust Stet's store and sign-in. They're about calls that return, and say nothing of timing or panics, except that the search for a suggestion never panics.
@@ -53,12 +56,12 @@ No mutation copies a secret to where an outsider could find it, whoever calls it
 ## What's only tested
 `stet test` covers the rest, with scenes in which several people use the real page and server:
 - The plan's hours and size, which share/plan.tests compares with a plain model. Which other suggestion comes first, what follows one that's been passed over, and that the trades which were lately declined or ended are recorded as passed over.
-- How the history and who has yet to answer are shown to each side, and when mail is sent. src/progress.tests compares those with a plain model of three households, on generated steps.
+- How the history and who has yet to answer are shown to each side, when Undo stops being offered, and when mail is sent. src/progress.tests compares those with a plain model of three households, on generated steps.
 - What a newcomer's no does, what each side is shown while they wait, and the office's queue. src/moves.tests compares who lives where, and who is shown whom, with a plain model.
 - That valid requests other than trades and a newcomer's yes are accepted, such as saving hours, assigning a unit or dismissing a notice.
 - That email addresses stay private, that joining, signing in, resetting a password and managing accounts give nothing away, that a visitor can do nothing else, and that someone who has moved out loses their household's data. src/access.tests tries every route for these.
 - Screens that are out of date, answers that cross, lost replies, crashes and restarts.
-- The mail's text, and everything on the page. That includes the count of untroubled hours, what "Fill in our practice plan" draws, the warning of a conflict between two trades, which buttons say that they accept, a notice's words and date, and that a drawn week outlasts a reload.
+- The mail's text, and everything on the page. That includes the count of untroubled hours and their times, what Undo says that it would take back or why it's refused, what "Fill in our practice plan" draws, the warning of a conflict between two trades, which buttons say that they accept, a notice's words and date, and that a drawn week outlasts a reload.
 
 Withdrawing an invitation can end an agreement only in data from before newcomers were asked, since someone who hasn't signed in can't say yes. No test covers that mail, which was tried by hand.
 
@@ -72,10 +75,10 @@ Whoever runs the server can read its data folder, which isn't encrypted.
 
 ## Finding your way
 - share/ has the week, the marks, the terms of a trade and the practice plan, which the page and the server both use.
-- src/ is the server. state.stet has what's saved and names the rules, rules.stet tests them, access.stet says who may see what, and matching.stet finds a trade. progress.stet and secrecy.stet hold only proofs.
+- src/ is the server. state.stet has what's saved and names the rules, rules.stet tests them, access.stet says who may see what, matching.stet finds a trade, and undo.stet says when a step can be taken back. progress.stet and secrecy.stet hold only proofs.
 - site/src/ is the page, which starts in app.stet. Its tests are the scenes in src/.
 
-The page uses Stet's look, dialogs, toasts, menus, combobox and data table. The week's grid and the tower are drawn by hand, since extra/data_table and its grid are for records in rows, and these are pictures to paint on or point at. The choice of mark is a row of toggles and not widgets/tabs, since every mark stays in view on the one grid.
+The page uses Stet's look, dialogs, toasts, menus, combobox and data table. The week's grid and the tower are drawn by hand, since extra/data_table and its grid are for records in rows, and these are pictures to paint on or point at. The choice of mark is a row of toggles and not widgets/tabs, since every mark stays in view on the one grid. Undo is on the first screen and not in a toast, since it has to outlast a reload and show on a housemate's device. extra/undo is for a document that's held in the page.
 
 ## Putting it online
 Stet's pages are experimental, and `stet doc KNOWN.pages` lists their known bugs.
