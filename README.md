@@ -7,35 +7,40 @@ A web app for a Seoul apartment tower. Each household marks the hours when it ne
 Open http://127.0.0.1:8081, sign in as that admin, and describe the tower in the Office. Residents join with a code that's mailed to them, which `stet run` prints, and say where they live. A manager then assigns them. If a household already lives there, it and the newcomer both have to say yes. Admins appoint managers, and can demote or disable each other. It needs Node 22.15 or later, and starts with no settings too, though nobody can then assign a unit.
 
 ## What's proved
-**No change breaks these rules.** `stet prove` shows them for every mutation, none may skip its proof, and they're checked again at each save:
+These are proofs about the server. What the page shows and sends is only tested.
+
+A *step* is an acceptance, a proposal, a decline, a withdrawal, a lapse or an undo. A *second acceptance* takes up terms that the neighbor has already accepted. Terms are *passed over* once they've been declined, withdrawn, revised or ended.
+
+**No change breaks these rules.** `stet prove` shows them for every change to the saved data, and they're checked again at each save:
 - A proposal or an agreement joins only two households that are directly above and below each other. Both are erased when either household leaves.
 - A proposal uses only hours that the giving household offers, even after either changes its hours.
 - Nobody accepts or declines for another household, though an undo brings back an acceptance that the undone step had set aside. An agreement begins, changes or ends only when one household takes up the terms that the other has accepted, or when one leaves.
-- Each change to two households' talks adds one step to their history, with its time and the household that made it. Earlier steps stay as they were, apart from the oldest of 50.
-- That step is what happened. A second acceptance saves the terms and closes the proposal. A proposal that's declined, withdrawn or has lapsed is gone, and the step names its terms. One lapses only if an hour of it is no longer offered.
+- Each step is added to the two households' history, with its time and the household that took it. The last 50 are kept, and none is rewritten.
+- The history says what really happened. A second acceptance saves the terms and closes the proposal. A proposal that's declined, withdrawn or has lapsed is gone, and the step names its terms. One lapses only if an hour of it is no longer offered.
 - Only the household that took a step undoes it, only once, and only while it's the newest and less than 10 minutes old. A second acceptance or a lapse is never undone.
 - An undo puts the proposal, its note and what's passed over back as they were just before that step, and is recorded with that step's terms. It changes no agreement.
 - Only a household's members change its hours or introduction. A unit has a household just when it has a member.
-- Someone joins an existing household only after a manager has assigned them, then one of its members has let them in, and then by a call of their own. A household starts with nobody waiting to join it.
-- A household gets a notice, with the time, just when its neighbor's move ends their agreement. Only its members can dismiss that, and it's erased with the household.
+- Someone joins an existing household only after a manager has assigned them, then one of its members has let them in, and then they've said yes themselves. A household starts with nobody waiting to join it.
+- A household gets a notice, with the time, when its neighbor's move ends their agreement, and never otherwise. Only its members can dismiss that, and it's erased with the household.
 - Only a manager assigns a unit, moves someone out, changes the tower or sets another person's name. Every household is in the tower.
 
 **Trades are fair, and go through** (share/terms.stet, share/plan.stet, src/matching.stet and src/progress.stet):
 - Any trade gives each household the same number of hours, and has nobody both keep quiet and practice in one hour. Terms that break this can't be built, or read from a request.
-- A suggestion gives a household only quiet that it asked for. It puts practice only between 09:00 and 21:00, and never in an hour when either of the two needs quiet. None is shown while they have an agreement, or if it's among those that they're recorded as passing over.
+- A suggestion gives a household only quiet that it asked for. It puts practice only between 09:00 and 21:00, and never in an hour when either of the two needs quiet. None is shown while they have an agreement, or if it's on their list of terms passed over.
 - A household with wishes is never suggested practice outside them, or more in a day than its daily number.
-- Two households have a plan just when one could have a wished hour, and the other a wished hour or quiet that it needs. It gives at least one of them practice, and has only hours that were asked for and offered. Which hours it picks, and how many, is only tested.
-- Two households with no proposal or agreement are shown their plan, unless they're recorded as passing over it. Either can accept it.
+- Two households have a practice plan exactly when one could have a wished hour, and the other a wished hour or quiet that it needs. It gives at least one of them practice, and has only hours that were asked for and offered. Which hours it picks, and how many, is only tested.
+- Two households with no proposal or agreement are shown their plan, unless it's on their list of terms passed over. Either can accept it.
 - Two households with no proposal or agreement, who have passed over nothing, are shown a suggestion whenever their hours allow one, as NOTES.md defines that. Either can accept it.
-- A member who answers what they were just shown isn't refused. They can accept the neighbor's proposal, which becomes the agreement. They can decline or withdraw one, or propose any offered terms other than those already agreed.
-- For 10 minutes after a decline, a withdrawal, or an acceptance or proposal that isn't a second acceptance, the server offers any member an undo, which succeeds. They're then shown that neighbor just as before the step. That's proved if nothing else has changed in between but other pairs' talks, and is otherwise only tested.
+- A member whose screen is up to date can accept the neighbor's proposal, which becomes the agreement. They can also decline or withdraw a proposal, or propose any offered terms other than those already agreed. That they can decline the app's own suggestion is only tested.
+- For 10 minutes after a household declines, withdraws, accepts or proposes, any member can undo that, and is then shown the neighbor just as before. There's no Undo for a second acceptance, after a later step or a move, or if it would reopen an hour that's no longer offered. This is proved only while no hours, agreements or residents change anywhere in the tower, and is otherwise only tested.
 - The server gives the first screen and the screen for proposing the same view of each neighbor.
 
 **Moves are agreed to, and told of** (src/residents.stet, src/office.stet and src/progress.stet):
-- A newcomer is sent a list of a household's members just while it has let them in, and that has every member and nobody else. Their yes counts only if it names exactly the present members, and a yes to the list that they were just sent makes them a member.
+- A newcomer can see a list of a household's members only while it has let them in and awaits their answer. The list has every member and nobody else, though the names and addresses on it are only tested.
+- A newcomer's yes makes them a member if their list is up to date, and is refused if it isn't.
 - When a household goes, the people picked to be mailed are exactly the members of the neighbors that had an agreement with it. Sending the mail is only tested.
 
-**Secrets are kept** (src/secrecy.stet). Each of these makes no difference to the reply or the refusal that anyone else gets, from a query or a mutation:
+**Secrets are kept** (src/secrecy.stet). Each of these makes no difference to any reply or refusal that the server gives anyone else:
 
 | The secret | Who may know it |
 |-|-|
@@ -44,12 +49,19 @@ Open http://127.0.0.1:8081, sign in as that admin, and describe the tower in the
 | A household's notices, or that it has any | Its members |
 | A person's name | Themselves, managers, their household and its vertical neighbors, a newcomer whom it has let in, and a household that they're waiting to join |
 
-No mutation copies a secret to where an outsider could find it, whoever calls it. The office's routes reveal none of the first three, even to a manager who lives there. Once one of two households has gone, all that's left of their trade is the other's notice, so the next household learns nothing of it. A household's list of newcomers has only the people who are waiting to join it, and the mail about a step goes only to the other household. The hours, suggestion, proposal and agreement that a household is shown of a neighbor come from those two households' rows alone, whoever lives on either's other side. An undo changes nothing but the first secret, so the other neighbor and the office are told the same before and after it.
+- The server never copies a secret to where an outsider could find it.
+- The office's screens are sent no agreements, hours or notices, even for a manager who lives there.
+- Once one of two households has gone, all that's left of their trade is the other's notice. So the next household learns nothing of it.
+- A household's list of newcomers has only the people who are waiting to join it. The mail about a step goes only to the other household.
+- The hours, suggestion, proposal and agreement that a household is shown of a neighbor depend on no third household.
+- An undo makes no difference to what the other neighbor or the office is shown.
 
 **Where the proofs stop:**
-- They trust Stet's store and sign-in. They're about calls that return, and say nothing of timing or panics, except that the search for a suggestion never panics.
+- They trust Stet's store and sign-in. Who can make someone a manager is only tested.
+- They're about calls that return, and say nothing of timing or panics, except that the search for a suggestion never panics.
 - The rules are proved of changes, and not of rows that an earlier release saved. A new release tests those only for being in the tower and having members.
-- The proofs of secrecy leave out nine exports about accounts, which test/secrecy.sh lists. That script fails if any other has no proof.
+- The proofs don't cover what a household passes on itself. A proposal drawn by "Fill in our practice plan" can show one neighbor some hours when the other wouldn't mind noise.
+- The proofs of secrecy leave out nine calls about accounts, which test/secrecy.sh lists. That script fails if any other has no proof.
 - Four queries also read the accounts, and accepting and proposing also queue mail. For those, the proofs of secrecy call the function that does the rest, and the line or two around it are only tested.
 - Which units are lived in isn't treated as a secret. Moving someone out may depend on their name, since a manager who saw another is asked to look again.
 
@@ -58,7 +70,7 @@ No mutation copies a secret to where an outsider could find it, whoever calls it
 - The plan's hours and size, which share/plan.tests compares with a plain model. Which other suggestion comes first, what follows one that's been passed over, and that the trades which were lately declined or ended are recorded as passed over.
 - How the history and who has yet to answer are shown to each side, when Undo stops being offered, and when mail is sent. src/progress.tests compares those with a plain model of three households, on generated steps.
 - What a newcomer's no does, what each side is shown while they wait, and the office's queue. src/moves.tests compares who lives where, and who is shown whom, with a plain model.
-- That valid requests other than trades and a newcomer's yes are accepted, such as saving hours, assigning a unit or dismissing a notice.
+- That the other valid requests are accepted, such as saving hours, assigning a unit or dismissing a notice.
 - That email addresses stay private, that joining, signing in, resetting a password and managing accounts give nothing away, that a visitor can do nothing else, and that someone who has moved out loses their household's data. src/access.tests tries every route for these.
 - Screens that are out of date, answers that cross, lost replies, crashes and restarts.
 - The mail's text, and everything on the page. That includes the count of untroubled hours and their times, what Undo says that it would take back or why it's refused, what "Fill in our practice plan" draws, the warning of a conflict between two trades, which buttons say that they accept, a notice's words and date, and that a drawn week outlasts a reload.
