@@ -1,10 +1,13 @@
 // "Waiting for a unit", as a manager sees it and works through it.
+import calls { Edit }
 import test_tabs { BrowserTab, css }
-import server/scenarios { TestClient }
-import ../share/tower { Unit }
-import ./account { joined, signed_in }
+import server/scenarios { TestClient, anonymous, checkpoint }
+import ../share/tower { Tower, Unit }
+import ./account { joined, mailed_code, signed_in }
 import ./main { play }
 import ./office
+import ./people { id_of }
+import ./reset
 import ./residents
 
 fn asking(name: Str, unit: Unit) -> TestClient {
@@ -38,4 +41,61 @@ test "a manager reads each unit, name and address whole, and is told which unit 
     tab.click("Assign kim.minsu")
     expect tab.is_visible("kim.minsu has moved in to 1103.")
   })
+}
+
+// The longest name, with nowhere to break it, and one of words.
+table Stranger | name: Str    | mailbox: Str {
+  short        | "Di"         | "di"
+  korean       | "남궁민수 (Namgoong Min-su, the piano teacher)" | "namgoong.minsu.piano.lessons"
+  longest      | longest_name | longest_mailbox
+}
+
+const longest_name: Text = "W".repeat(100)
+const longest_mailbox: Text = "w".repeat(64)
+
+fn Stranger.join(self) -> TestClient {
+  (admin, since) = (signed_in("admin"), checkpoint())
+  admin.send(Server.people.invite(@name, "{@mailbox}@example.com", :resident))
+  anonymous().send(Server.reset.set_password(mailed_code(@mailbox, since), "a-password"))
+  signed_in(@mailbox)
+}
+
+test "whoever is decided on can be read whole, at any width" with scenarios, test_tabs {
+  set_time_limit(5m)
+  (stranger, units_per_floor) =
+    each((Stranger.short, 4), (Stranger.korean, 8), (Stranger.longest, 12))
+  play(() => {
+    (admin, client) = (signed_in("admin"), stranger.join())
+    was = admin.send(Server.office.directory()).tower
+    _ = admin.send(Server.office.set_tower(Edit.of(was, Tower {
+      ..was,
+      floors: 88,
+      units_per_floor,
+    })))
+
+    client.send(Server.residents.ask_for(8804))
+    tab = open_office()
+    expect_whole(tab, ".queue")
+    tab.type("Unit for {stranger.name}", "9904")
+    tab.click("Assign {stranger.name}")
+    expect tab.is_visible("The tower has no unit 9904.")
+    expect_whole(tab, ".queue")
+
+    _ = admin.send(Server.office.assign(id_of(admin, stranger.mailbox), 8804))
+    newcomer = office.let_in_by("cy", client).open_tab("/")
+    expect_whole(newcomer, ".hosts")
+    tab.click("Unit 8804, {stranger.name}")
+    expect_whole(tab, "dialog .list")
+  })
+}
+
+fn expect_whole(tab: BrowserTab, part: Str) {
+  expect tab.is_visible(css(part))
+  var cut_at = List<Int>()
+  for width in 320..=1920 by 64 {
+    tab.resize(width, 800)
+    if not is_whole(tab, part) { cut_at.push(width) }
+  }
+
+  expect cut_at == []
 }
