@@ -36,6 +36,7 @@ Who sees what:
 
 ## Other rules
 - The tower has at most 99 floors, of 12 units each. It skips no floor number, so 403 is directly above 303.
+- Each row of the office's queue shows the whole unit, name and address, at any width from 320 to 1920 pixels. The message after an assignment names the unit.
 - Hours repeat every week, start on the hour, and are in Seoul's time on any device.
 - An hour can be both "could keep quiet" and either "need quiet" or "noise is fine". It can't be both of those two.
 - A wish is an hour marked "We'd like to practice", between 09:00 and 21:00. It can share its hour only with "noise is fine". A new mark replaces any that it can't share with.

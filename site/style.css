@@ -18,7 +18,13 @@
 h1 { font-size: 1.9rem }
 h2 { font-family: var(--font-heading); font-size: 1.35rem }
 form.row > div input { width: 100% }
-.queue form { flex-wrap: nowrap; max-width: 9rem }
+
+/* People are decided on from these lists, and a name or an address that was cut short could pass for
+   another's. */
+.list li > div, .list small { white-space: normal; overflow-wrap: anywhere }
+.queue li { flex-wrap: wrap }
+.queue form, .queue .field-error { flex: 1 1 100%; order: 1 }
+.queue input { flex: none; width: 5.5em }
 
 /* A color means the same on every screen: indigo is quiet that you need or get, green is quiet that
    you keep, amber is welcome noise, clay is a neighbor's practice, and magenta is a wish to practice. */
@@ -56,8 +62,6 @@ form.row > div input { width: 100% }
 .welcome { width: 100%; max-width: 30rem; margin-inline: auto }
 .knock p, .notice p, .undo p { flex: 1 1 20rem }
 .knock p, hgroup, .welcome h1 { min-width: 0; overflow-wrap: anywhere }
-/* An address that was cut short could pass for a housemate's. */
-.hosts small { white-space: normal; overflow-wrap: anywhere }
 .own-name { max-width: min(14rem, 22vw); overflow: hidden; text-overflow: ellipsis; white-space: nowrap }
 .hello { font-family: var(--font-heading); font-size: 1.1rem; font-style: italic; overflow-wrap: anywhere }
 

@@ -39,7 +39,7 @@ test "a manager reads each unit, name and address whole, and is told which unit 
     }
 
     tab.click("Assign kim.minsu")
-    expect tab.is_visible("kim.minsu has moved in to 1103.")
+    expect tab.is_visible("kim.minsu has moved into 1103.")
   })
 }
 
@@ -98,4 +98,19 @@ fn expect_whole(tab: BrowserTab, part: Str) {
   }
 
   expect cut_at == []
+}
+
+test "the message names the unit of someone who has to wait, or is added from the tower"
+    with scenarios, test_tabs {
+  play(() => {
+    _ = (office.moved_in("ann", 1203), asking("bo", 1202), asking("cy", 1202))
+    tab = open_office()
+    tab.type("Unit for bo", "1203")
+    tab.click("Assign bo")
+    expect tab.is_visible("bo is assigned to 1203, and now waits for the household to let them in.")
+    tab.click("Unit 1104, empty")
+    tab.type("Add someone", "cy (cy@example.com)")
+    tab.click(css("dialog button", text: "Assign"))
+    expect tab.is_visible("cy has moved into 1104.")
+  })
 }

@@ -64,27 +64,22 @@ view Figures(directory: Directory) {
 }
 
 view QueueRow(person: Applicant) {
+  fn assign(unit: Unit) {
+    name = person.name
+    announce_assignment(name, unit, await Server.office.assign(person.id, unit))
+  }
+
   <li>
     <div>{person.name}<small>{person.email}</small></div>
     // allow(unchecked-edit): The field only suggests a unit, and a member of another is refused.
-    <form
-      class="row"
-      key={person.asked_for}
-      on.submit={
-        name = person.name
-        announce_assignment(name, await Server.office.assign(person.id, form))
-      }
-    >
-      <div>
-        <input
-          name="unit"
-          aria-label="Unit for {person.name}"
-          inputmode="numeric"
-          size="4"
-          value={person.asked_for}
-          required
-        />
-      </div>
+    <form class="row" key={person.asked_for} on.submit={await assign(form)}>
+      <input
+        name="unit"
+        aria-label="Unit for {person.name}"
+        inputmode="numeric"
+        value={person.asked_for}
+        required
+      />
       <button aria-label="Assign {person.name}">"Assign"</button>
     </form>
   </li>

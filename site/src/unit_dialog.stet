@@ -67,7 +67,7 @@ view AssignForm(unit: Unit, applicants: List<Applicant>) {
 
   fn assign(id: Text) {
     name = applicants.first_where(person => person.id == id)?.name else "They"
-    announce_assignment(name, await Server.office.assign(id, unit))
+    announce_assignment(name, unit, await Server.office.assign(id, unit))
   }
 
   // allow(unchecked-edit): The field starts empty, and the server refuses a member of another.
@@ -92,12 +92,12 @@ view AssignForm(unit: Unit, applicants: List<Applicant>) {
   </form>
 }
 
-pub fn announce_assignment(name: Str, standing: Standing) {
+pub fn announce_assignment(name: Str, unit: Unit, standing: Standing) {
   if standing is :settled {
-    toasts.show("{name} has moved in.", kind: :success)
+    toasts.show("{name} has moved into {unit}.", kind: :success)
   } else if standing is :let_in {
-    toasts.show("{name} has already been let in, and has yet to answer.")
+    toasts.show("{name} has already been let into {unit}, and has yet to answer.")
   } else {
-    toasts.show("{name} is assigned, and now waits for the household to let them in.")
+    toasts.show("{name} is assigned to {unit}, and now waits for the household to let them in.")
   }
 }
