@@ -1,0 +1,66 @@
+// "Right now" and "Next" on the first screen.
+import test_tabs { css }
+import server/scenarios { TestClient, wait }
+import ../share/plan { practice_for_quiet }
+import ../share/terms { Terms }
+import ../share/week { Day, hours_in_week, hours_on }
+import ./main { play }
+import ./practice { bo_and_ann }
+import ./trades { accepts, proposes }
+
+// Waits until this time next comes round in Seoul.
+fn wait_until(day: Day, of_day: Int, past: Duration = 0s) {
+  start = week.start_in_week_of(Clock.now(), day.at(of_day)) + past
+  wait(start - Clock.now() + if start < Clock.now() { 1h * hours_in_week } else { 0s })
+}
+
+fn reminders(member: TestClient) -> List<Text> {
+  tab = member.open_tab("/")
+  shown = tab.texts(css(".reminder"))
+  tab.close()
+  shown
+}
+
+fn agree(bo: TestClient, ann: TestClient, terms: Terms) {
+  proposes(bo, 1203, terms)
+  accepts(ann, 1303)
+}
+
+test "on Saturday morning, what's next is Sunday morning's quiet" with scenarios, test_tabs {
+  play(() => {
+    (bo, ann) = bo_and_ann()
+    agree(bo, ann, plan.their_plan())
+    wait_until(:saturday, 9)
+    expect reminders(bo) == [
+      "Right now, until today at 11:00 You keep quiet for 1203",
+      "Next, tomorrow at 08:00 You keep quiet for 1203",
+    ]
+    expect reminders(ann) == [
+      "Right now, until today at 11:00 1303 keeps quiet for you",
+      "Next, tomorrow at 08:00 1303 keeps quiet for you",
+    ]
+
+    wait_until(:sunday, 9)
+    expect reminders(bo)[1..] == ["Next, tomorrow at 15:00 You can make noise, and 1203 won't mind"]
+  })
+}
+
+test "each night's quiet is next in turn, and midnight doesn't start another stretch"
+    with scenarios, test_tabs {
+  play(() => {
+    (bo, ann) = bo_and_ann()
+    agree(bo, ann, practice_for_quiet(hours_on([:friday], 12, 19), hours_on(Day.all, 22, 23)))
+    wait_until(:monday, 22, past: 30m)
+    expect reminders(bo)[1..] == ["Next, tomorrow at 22:00 You keep quiet for 1203"]
+    wait_until(:thursday, 22, past: 30m)
+    expect reminders(bo)[1..] == ["Next, tomorrow at 12:00 You can make noise, and 1203 won't mind"]
+
+    late = hours_on([:monday], 22, 24).union(hours_on([:tuesday], 0, 2))
+    agree(bo, ann, practice_for_quiet(hours_on([:friday], 12, 16), late))
+    wait_until(:monday, 23, past: 30m)
+    expect reminders(bo) == [
+      "Right now, until tomorrow at 02:00 You keep quiet for 1203",
+      "Next, Friday at 12:00 You can make noise, and 1203 won't mind",
+    ]
+  })
+}
