@@ -3,7 +3,7 @@ import icons { Icon }
 import ../../share/week { Day, Hour, clock, day_of, hour_at, hours_after, time_of }
 import ../../src/neighbors { Home }
 import ./calendar_file
-import ./schedule { Commitment, commitments }
+import ./schedule { Commitment, commitments, upcoming }
 import ./trade_summary { PartIcon }
 import ./week_picker { starts_run }
 
@@ -19,8 +19,6 @@ task follow_the_clock {
 pub view RightNow(home: Home) {
   live all = commitments(home)
   live current = @all.filter(it => it.hours.has(@this_hour))
-  live waiting = @all.filter(it => not it.hours.has(@this_hour))
-  live soonest = @waiting.filter_map(it => it.next_change(@this_hour)).min()
 
   if @all.is_empty() { return }
 
@@ -30,9 +28,9 @@ pub view RightNow(home: Home) {
       until = if wait is some(hours) { ", until {describe_time(@this_hour, hours)}" } else { "" }
       <Reminder commitment={it} when="Right now{until}"/>
     }
-    if @soonest is some(wait) {
-      for it in @waiting if it.next_change(@this_hour) == wait key (it.neighbor, it.part) {
-        <Reminder commitment={it} when="Next, {describe_time(@this_hour, wait)}"/>
+    if upcoming(@all, @this_hour) is some(next) {
+      for it in next.starting key (it.neighbor, it.part) {
+        <Reminder commitment={it} when="Next, {describe_time(@this_hour, next.wait)}"/>
       }
     }
   </div>

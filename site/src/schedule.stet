@@ -42,3 +42,33 @@ pub fn Commitment.next_change(self, now: Hour) -> Size? {
 
   none
 }
+
+// Whether a stretch of these hours starts `wait` hours after `now`. Midnight doesn't break one.
+fn Commitment.starts_in(self, wait: Size, now: Hour) -> Bool {
+  require wait > 0
+
+  @hours.has(hours_after(now, wait)) and not @hours.has(hours_after(now, wait - 1))
+}
+
+// The commitments that have a stretch which starts in `wait` hours.
+pub data Upcoming { wait: Size, starting: List<Commitment> }
+
+// The soonest stretches that haven't begun. There are none if each commitment lasts all week.
+pub fn upcoming(all: List<Commitment>, now: Hour) -> Upcoming? {
+  // Until then, an hour is agreed only if it carries on from the one before.
+  claim every it in all {
+    every wait in 1..(result?.wait else hours_in_week + 1) {
+      if it.hours.has((now + wait) % 168) { it.hours.has((now + wait - 1) % 168) }
+    }
+  }
+
+  claim if result is some(next) {
+    1 <= next.wait <= hours_in_week
+      and not next.starting.is_empty()
+      and next.starting == all.filter(it => it.starts_in(next.wait, now))
+  }
+
+  waiting = all.filter(it => not it.hours.has(now))
+  wait = try waiting.filter_map(it => it.next_change(now)).min()
+  Upcoming { wait, starting: waiting.filter(it => it.next_change(now) == wait) }
+}
