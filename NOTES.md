@@ -24,6 +24,7 @@ Trades:
 - The second acceptance makes the terms the agreement, and closes the proposal. One that's declined or withdrawn is gone, unless that step is undone.
 - Only the household that took a step can undo it, only once, and only while it's the newest and less than 10 minutes old.
 - An undo puts the proposal, and what's been passed over, back as they were just before that step. It never changes an agreement.
+- No agreed stretch starts between now and the time that "Next" gives.
 
 Who sees what:
 - An agreement, its proposals and its history are visible only to its two households. That leaves out managers who aren't members of either, the neighbor on the other side, and whoever moves in next.
@@ -58,6 +59,7 @@ Who sees what:
 - If there's no plan, or it's been passed over, a suggestion swaps one stretch of up to 3 hours for another. For a household without wishes, the app picks the practice hours. Either household can propose others.
 - For a household with wishes, the screen for proposing has "Fill in our practice plan", also during an agreement. It replaces what's drawn with the plan, passed over or not, from only the wishes that our other neighbor also marks "noise is fine". All count if there's no such neighbor, or it has marked nothing. If that gives us no practice, the screen says so and keeps the drawing. It sends nothing.
 - A household with wishes and a neighbor reads "4 of your 10 practice hours a week are untroubled" on its first screen, and nobody else does. The second figure counts wished hours, at most the daily number each day. The first counts likewise those that are agreed as its practice with every household directly above and below. Under that line are all such hours in words, if there are any, even those beyond the daily number.
+- "Next" on the first screen is the soonest stretch of agreed hours that hasn't begun, of any kind and with either neighbor, even a kind that's running now. Stretches that start together are all shown. One that runs past midnight is one stretch.
 - Agreements with the two neighbors are independent. If they conflict, only the household in the middle is warned, and it isn't stopped. It's warned from when it has accepted either one, for as long as they conflict.
 - A household is mailed when its neighbor accepts or proposes, but not again within a day unless it has answered. A change of hours isn't an answer. If none of the last 50 steps is one, the day counts from the last proposal. The mail names no unit and no hours.
 - An undo sends no mail and recalls none. A step that's been undone still counts as having been mailed, or as an answer.

@@ -2,9 +2,12 @@
 import test_tabs { css }
 import server/scenarios { TestClient, wait }
 import ../share/plan { practice_for_quiet }
-import ../share/terms { Terms }
+import ../share/marks { Marks }
+import ../share/terms { Share, Terms }
 import ../share/week { Day, hours_in_week, hours_on }
+import ./households { set_marks }
 import ./main { play }
+import ./office { moved_in }
 import ./practice { bo_and_ann }
 import ./trades { accepts, proposes }
 
@@ -61,6 +64,34 @@ test "each night's quiet is next in turn, and midnight doesn't start another str
     expect reminders(bo) == [
       "Right now, until tomorrow at 02:00 You keep quiet for 1203",
       "Next, Friday at 12:00 You can make noise, and 1203 won't mind",
+    ]
+  })
+}
+
+test "stretches that start together are all next, even a week on and over the week's end"
+    with scenarios, test_tabs {
+  play(() => {
+    (gus, bo, ann) = (moved_in("gus", 1403), moved_in("bo", 1303), moved_in("ann", 1203))
+    late = hours_on([:sunday], 23, 24).union(hours_on([:monday], 0, 2))
+    for member in [copy gus, copy bo, copy ann] {
+      set_marks(member, Marks { can_keep_quiet: late })
+    }
+
+    both_quiet = Terms {
+      for_upstairs: Share { quiet: late },
+      for_downstairs: Share { quiet: late },
+    }
+
+    agree(bo, ann, both_quiet)
+    proposes(bo, 1403, both_quiet)
+    accepts(gus, 1303)
+
+    wait_until(:sunday, 23, past: 30m)
+    expect reminders(bo)[4..] == [
+      "Next, Sunday at 23:00 1403 keeps quiet for you",
+      "Next, Sunday at 23:00 You keep quiet for 1403",
+      "Next, Sunday at 23:00 1203 keeps quiet for you",
+      "Next, Sunday at 23:00 You keep quiet for 1203",
     ]
   })
 }

@@ -68,7 +68,10 @@ pub fn upcoming(all: List<Commitment>, now: Hour) -> Upcoming? {
       and next.starting == all.filter(it => it.starts_in(next.wait, now))
   }
 
-  waiting = all.filter(it => not it.hours.has(now))
-  wait = try waiting.filter_map(it => it.next_change(now)).min()
-  Upcoming { wait, starting: waiting.filter(it => it.next_change(now) == wait) }
+  for wait in 1..=hours_in_week {
+    starting = all.filter(it => it.starts_in(wait, now))
+    if not starting.is_empty() { return Upcoming { wait, starting } }
+  }
+
+  none
 }
