@@ -1,7 +1,7 @@
 // "Waiting for a unit", as a manager sees it and works through it.
 import calls { Edit }
 import test_tabs { BrowserTab, css }
-import server/scenarios { TestClient, anonymous, checkpoint }
+import server/scenarios { TestClient, anonymous, checkpoint, kill, start }
 import ../share/tower { Tower, Unit }
 import ./account { joined, mailed_code, signed_in }
 import ./main { play }
@@ -9,6 +9,7 @@ import ./office
 import ./people { id_of }
 import ./reset
 import ./residents
+import ./neighbors
 
 fn asking(name: Str, unit: Unit) -> TestClient {
   applicant = joined(name)
@@ -112,5 +113,51 @@ test "the message names the unit of someone who has to wait, or is added from th
     tab.type("Add someone", "cy (cy@example.com)")
     tab.click(css("dialog button", text: "Assign"))
     expect tab.is_visible("cy has moved into 1104.")
+  })
+}
+
+// ## Going back to the queue
+
+fn assign_by_id(name: Str, unit: Unit) {
+  admin = signed_in("admin")
+  _ = admin.send(Server.office.assign(id_of(admin, name), unit))
+}
+
+test "someone who says no is back in the queue with the unit that he asked for"
+    with scenarios, test_tabs {
+  play(() => {
+    (ann, cy) = (office.moved_in("ann", 1203), asking("cy", 1202))
+    assign_by_id("cy", 1203)
+    ann.send(Server.residents.let_in(id_of(signed_in("admin"), "cy")))
+    kill()
+    start([])
+    (his, seen) = (cy.open_tab("/"), office.sees_hosts(cy))
+    his.click("No, I don't")
+    expect his.has_text(css("main"), "You've told the office that you live in 1202.")
+    expect open_office().value("Unit for cy") == "1202"
+
+    assign_by_id("cy", 1203)
+    expect cy.send(Server.residents.say_yes(seen)) fails e and e.kind is :not_found
+    ann.send(Server.residents.let_in(id_of(signed_in("admin"), "cy")))
+    cy.send(Server.residents.say_yes(seen))
+  })
+}
+
+test "when a household goes, those who waited on it have their own units again, or none"
+    with scenarios, test_tabs {
+  play(() => {
+    (_, _, ed) = (office.moved_in("ann", 1203), asking("cy", 1202), joined("ed"))
+    for name in ["cy", "ed"] { assign_by_id(name, 1203) }
+    office.move_away("ann")
+    if each(false, true) { _ = office.moved_in("di", 1203) }
+    tab = open_office()
+    expect tab.value("Unit for cy") == "1202" and tab.value("Unit for ed") == ""
+    his = ed.open_tab("/")
+    expect his.has_text(css("main"), "You're waiting for the office to assign you a unit.")
+    expect not his.screen().contains("1203")
+
+    tab.type("Unit for ed", "1104")
+    tab.click("Assign ed")
+    expect ed.send(Server.neighbors.home())?.unit == 1104
   })
 }
