@@ -40,6 +40,8 @@ data Model {
   households: Map<Door, ModelHousehold> = Map(),
   // Someone who has one, and is in no household, is in the queue.
   doors: Map<Person, Door> = Map(),
+  // What each has told the office. Only they add to it.
+  requests: Map<Person, Door> = Map(),
   looked_at: Map<Person, (Door, Set<Person>)> = Map(),
 }
 
@@ -54,6 +56,8 @@ fn Model.standing(self, person: Person) -> Standing? {
   is_let_in = household.waiting.get(person) else return :asked
   if is_let_in { :let_in } else { :assigned }
 }
+
+fn Model.is_in_queue(self, person: Person) -> Bool { @standing(person) == :asked }
 
 fn Model.is_let_in(self, person: Person, door: Door) -> Bool {
   @standing(person) == :let_in and @doors.get(person) == door
@@ -73,6 +77,11 @@ fn Model.remove(edit self, person: Person) {
   @households.retain((_, household) => not household.members.is_empty())
 }
 
+fn Model.forget(edit self, person: Person) {
+  @remove(person)
+  _ = @requests.swap_remove(person)
+}
+
 fn Model.queue(edit self, person: Person, door: Door) {
   @remove(person)
   @doors[person] = door
@@ -82,7 +91,10 @@ fn Model.act(edit self, action: Action) {
   match action {
     :ask(person, door) => {
       reply = @clients[Int(person)].post_call(Server.residents.ask_for(door.unit))
-      if works(reply, @standing(person) != :settled) { @queue(person, door) }
+      if works(reply, @standing(person) != :settled) {
+        @queue(person, door)
+        @requests[person] = door
+      }
     }
     :assign(person, door) => {
       reply = @admin.post_call(Server.office.assign(@ids[Int(person)], door.unit))
@@ -104,7 +116,7 @@ fn Model.act(edit self, action: Action) {
     }
     :turn_away(by, newcomer) => {
       reply = @clients[Int(by)].post_call(Server.residents.turn_away(@ids[Int(newcomer)]))
-      if works(reply, @may_answer(by, newcomer)) { @remove(newcomer) }
+      if works(reply, @may_answer(by, newcomer)) { @forget(newcomer) }
     }
     :look(person) => if @standing(person) == :let_in {
       @looked_at[person] = (@doors[person], @households[@doors[person]].members)
@@ -125,7 +137,7 @@ fn Model.act(edit self, action: Action) {
     }
     :move_out(person) => if @standing(person) is some(:assigned | :let_in | :settled) {
       move_away(person.name)
-      @remove(person)
+      @forget(person)
     }
   }
 }
@@ -138,7 +150,8 @@ fn works(reply: scenarios.Reply, should: Bool) -> Bool {
 fn Model.compare(self, person: Person) {
   client = @clients[Int(person)]
   me = client.send(Server.residents.me())
-  expect me.unit == @doors.get(person)?.unit and me.standing == @standing(person)
+  shown = if @is_in_queue(person) { @requests.get(person) } else { @doors.get(person) }
+  expect me.unit == shown?.unit and me.standing == @standing(person)
   for door in Door.all {
     if @is_let_in(person, door) {
       expect Set.of(client.send(Server.residents.hosts(door.unit)).members.map(it => it.email))
@@ -157,8 +170,17 @@ fn Model.compare(self, person: Person) {
     )
 }
 
-// Ann lives in the lower unit, the others are waiting there, and Cy and Di have been let in.
+fn Model.compare_queue(self) {
+  applicants = @admin.send(Server.office.directory()).applicants
+  expect applicants.filter(it => it.asked_for is not none).map(it => (it.name, it.asked_for))
+    == Person.all.filter(it => @is_in_queue(it)).map(it => (Text(it.name), @requests.get(it)?.unit))
+}
+
+// Ann lives in the lower unit, the others are waiting there, and Cy and Di have been let in. Bo and
+// Cy had asked for the upper one.
 const opening: List<Action> = [
+  :ask(:bo, :upper),
+  :ask(:cy, :upper),
   :assign(:ann, :lower),
   :assign(:bo, :lower),
   :assign(:cy, :lower),
@@ -179,6 +201,7 @@ test "who lives where, and who is shown whom, follow a plain model" (actions: Ac
     for action in actions {
       model.act(action)
       for person in Person.all { model.compare(person) }
+      model.compare_queue()
     }
   })
 }
