@@ -8,6 +8,7 @@ Who may do what:
 - A visitor can only join and sign in. Someone who isn't a member yet can only tell the office where they live, and answer a household that has let them in.
 - Only a manager assigns a resident to a unit, moves them out, or changes the tower. Managers are trusted to say who lives where. Nobody lives in two units, or in one that the tower doesn't have.
 - The first person whom a manager assigns to a unit starts its household. Nobody else joins it unless a manager has assigned them while it was there, one of its members has let them in, and they themselves have then said yes to its present members. So a manager can't get into a household that's already there, or put anyone in one.
+- Nobody is shown as having asked for a unit that they didn't name, apart from those who were in the queue before requests were kept.
 - Only a household's own members change its hours or its introduction, and any of them can answer for it.
 
 Trades:
@@ -66,6 +67,8 @@ Who sees what:
 - A newcomer's yes is refused if the members have changed since they were shown. Their no always counts: it sends them back to the office's queue, and uses up the household's yes. So does telling the office a unit, but being assigned the same unit twice doesn't.
 - A household sees whom it has let in, and can turn them away until they say yes.
 - When a household goes, everyone who was waiting on it, let in or not, is back in the office's queue. They stay there until a manager assigns them again. Those who were already waiting in data from before newcomers were asked go on waiting.
+- Someone who goes back to the queue, by their no or because the household has gone, does so with the unit that they themselves last asked for. If they named none, their field is empty, and their screen says that they're waiting for the office, and names no unit. Being turned away or moved out erases their request.
+- In data from before requests were kept, those who were in the queue keep the unit that was shown, which counts as their request from then on. Those who were waiting on a household count as having named none.
 - When the last member of a household moves out, its hours, agreements and notices are erased. The members of each neighbor that had an agreement with it get the usual mail, even if they've had one that day.
 - That neighbor's first screen has a notice with the unit and the date in Seoul, and no person or hours. It stays until any member dismisses it for them all, even once a new household is there. There's one for each unit, the latest.
 - Withdrawing someone's invitation moves them out. Disabling their account doesn't, so it ends no agreement.

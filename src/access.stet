@@ -50,12 +50,12 @@ pub data Roster { unit: Unit, member_ids: List<Text> }
 
 // Fails unless the household in `unit` has let this user in, and is waiting for their answer.
 pub fn roster(db: State, user: User, unit: Unit) -> Roster {
-  claim succeeds == (db.residence_of(user.id) == Resident { unit, standing: :let_in })
+  claim succeeds == db.is_let_in(user.id, unit)
   claim if succeeds {
     identical(result, Roster { unit, member_ids: db.member_ids(unit) })
   }
 
-  if db.residence_of(user.id) != Resident { unit, standing: :let_in } {
+  if not db.is_let_in(user.id, unit) {
     fail calls.not_found("No household in {unit} is waiting for your answer.")
   }
 

@@ -51,13 +51,16 @@ fn Model.household_of(self, person: Person) -> ModelHousehold? {
 
 fn Model.standing(self, person: Person) -> Standing? {
   if not @doors.has(person) { return none }
-  household = @household_of(person) else return :asked
+  queued: Standing = if @requests.has(person) { :asked } else { :sent_back }
+  household = @household_of(person) else return queued
   if household.members.has(person) { return :settled }
-  is_let_in = household.waiting.get(person) else return :asked
+  is_let_in = household.waiting.get(person) else return queued
   if is_let_in { :let_in } else { :assigned }
 }
 
-fn Model.is_in_queue(self, person: Person) -> Bool { @standing(person) == :asked }
+fn Model.is_in_queue(self, person: Person) -> Bool {
+  @standing(person) is some(:asked | :sent_back)
+}
 
 fn Model.is_let_in(self, person: Person, door: Door) -> Bool {
   @standing(person) == :let_in and @doors.get(person) == door
@@ -172,7 +175,7 @@ fn Model.compare(self, person: Person) {
 
 fn Model.compare_queue(self) {
   applicants = @admin.send(Server.office.directory()).applicants
-  expect applicants.filter(it => it.asked_for is not none).map(it => (it.name, it.asked_for))
+  expect applicants.filter(it => it.is_in_queue).map(it => (it.name, it.asked_for))
     == Person.all.filter(it => @is_in_queue(it)).map(it => (Text(it.name), @requests.get(it)?.unit))
 }
 

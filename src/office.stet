@@ -15,8 +15,9 @@ import ./state { database, Resident, Standing, State }
 // member out erases the household, so that's part of what a manager decides on.
 pub data Occupant { key id: Text, name: Text, unit: Unit, standing: Standing, is_last: Bool }
 
-// Someone who has no unit. `asked_for` is the one that they say is theirs.
-pub data Applicant { key id: Text, name: Text, email: Text, asked_for: Unit? }
+// Someone who has no unit. `asked_for` is the one that they say is theirs. Someone who has been
+// sent back is in the queue even if they've named none.
+pub data Applicant { key id: Text, name: Text, email: Text, is_in_queue: Bool, asked_for: Unit? }
 
 pub data Directory { tower: Tower, occupants: List<Occupant>, applicants: List<Applicant> }
 
@@ -37,13 +38,15 @@ fn applicant(db: State, member: members.Member) -> Applicant? {
     id: member.id,
     name: account.name_of(db, member.id),
     email: member.name,
-    asked_for: db.residents.get(member.id)?.unit,
+    is_in_queue: db.residents.has(member.id),
+    asked_for: db.request_of(member.id),
   }
 }
 
 fn occupant(db: State, id: Str) -> Occupant? {
-  Resident { unit, standing } = try db.residence_of(id)
-  if standing is :asked { return none }
+  resident = try db.residence_of(id)
+  if resident.is_in_queue() { return none }
+  Resident { unit, standing, .. } = resident
   is_last = standing is :settled and db.member_count(unit) == 1
   Occupant { id, name: account.name_of(db, id), unit, standing, is_last }
 }
@@ -68,14 +71,17 @@ export mutation assign(_: Staff, edit db: State, now: Now, id: Text, unit: Unit)
   }
 
   // Assigning someone twice doesn't undo the household's yes.
-  if db.residence_of(id) == Resident { unit, standing: :let_in } { return :let_in }
+  if db.is_let_in(id, unit) { return :let_in }
 
   residents.check_in_tower(db, unit)
-  standing: Standing = if db.households.has(unit) { :assigned } else { :settled }
-  if standing is :settled { db.start_household(unit, now) }
+  if db.households.has(unit) {
+    db.residents.put(id, Resident { unit, standing: :assigned, asked_for: db.request_of(id) })
+    return :assigned
+  }
 
-  db.residents.put(id, Resident { unit, standing })
-  standing
+  db.start_household(unit, now)
+  db.residents.put(id, Resident { unit, standing: :settled })
+  :settled
 }
 
 export mutation move_out(_: Staff, edit db: State, edit tx: Tx, now: Now, seen: Seen<Occupant>) {
@@ -92,6 +98,7 @@ pub fn remove_resident(edit db: State, id: Str, now: Moment) -> List<Text> {
   db.residents.remove(id)
   unit = home else return []
   if db.member_count(unit) > 0 { return [] }
+  db.send_back_to_queue(unit)
   end_household(edit db, unit, now)
 }
 

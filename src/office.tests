@@ -110,8 +110,8 @@ test "someone who was waiting on a household that has left is back in the queue"
   play(() => {
     (_, bo, admin) = (moved_in("ann", 1203), moved_in("bo", 1203), signed_in("admin"))
     move_away("ann")
-    queue = admin.send(Server.office.directory()).applicants.filter(it => it.asked_for == 1203)
-    expect queue.map(it => it.name) == ["bo"] and standing_of(bo) == :asked
+    queue = admin.send(Server.office.directory()).applicants.filter(it => it.is_in_queue)
+    expect queue.map(it => it.name) == ["bo"] and standing_of(bo) == :sent_back
     _ = admin.send(Server.office.assign(queue[0].id, 1203))
     expect standing_of(bo) == :settled
   })

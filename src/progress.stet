@@ -10,7 +10,7 @@ import ../share/terms { Side, Terms }
 import ../share/tower { Unit }
 import ./neighbors
 import ./residents
-import ./state { Resident, State }
+import ./state { State }
 import ./talks { Note }
 import ./trades
 import ./undo
@@ -214,7 +214,8 @@ pub fn yes_to_the_members_shown_makes_a_member(
   user: User,
   unit: Unit,
 ) {
-  claim if (old db).residents.row(user.id) == Resident { unit, standing: :let_in }
+  claim if (old db).residents.row(user.id) is some(newcomer)
+      and newcomer.is_at(unit, :let_in)
       and (old db).households.has(unit) {
     succeeds and db.home_of(user.id) == unit
   }

@@ -15,7 +15,7 @@ export query me(user: User, db: State) -> Me {
     name: account.name_of(db, user.id),
     is_manager: access.is_manager(user),
     tower_name: db.tower.name,
-    unit: residence?.unit,
+    unit: if residence?.standing == :sent_back { none } else { residence?.unit },
     standing: residence?.standing,
   }
 }
@@ -67,9 +67,8 @@ pub fn newcomers_of(db: State, accounts: Members, user: User) -> List<Newcomer> 
 }
 
 export mutation let_in(user: User, edit db: State, id: Text) {
-  member = access.member(db, user)
-  access.check_is_newcomer(db, member, id)
-  db.residents.put(id, Resident { unit: member.unit, standing: :let_in })
+  access.check_is_newcomer(db, access.member(db, user), id)
+  _ = db.residents.update(id, newcomer => { newcomer.standing = :let_in })
 }
 
 export mutation turn_away(user: User, edit db: State, id: Text) {
@@ -87,7 +86,7 @@ export query hosts(user: User, unit: Unit) -> Hosts {
 }
 
 pub fn hosts_of(db: State, accounts: Members, user: User, unit: Unit) -> Hosts {
-  claim succeeds == (db.residence_of(user.id) == Resident { unit, standing: :let_in })
+  claim succeeds == db.is_let_in(user.id, unit)
   claim if succeeds {
     every id: Text {
       result.members.any(it => it.id == id) == (db.home_of(id) == unit)
@@ -115,5 +114,5 @@ export mutation say_yes(user: User, edit db: State, seen: Seen<Roster>) {
 // A no counts even if the members have changed, since it gives nobody anything.
 export mutation say_no(user: User, edit db: State, unit: Unit) {
   _ = access.roster(db, user, unit)
-  db.residents.put(user.id, Resident { unit, standing: :asked })
+  _ = db.residents.update(user.id, newcomer => { newcomer = newcomer.back_in_queue() })
 }

@@ -21,7 +21,7 @@ fn id(name: Str) -> Text { id_of(signed_in("admin"), name) }
 
 fn queue() -> List<Text> {
   applicants = signed_in("admin").send(Server.office.directory()).applicants
-  applicants.filter(it => it.asked_for == 1203).map(it => it.name)
+  applicants.filter(it => it.is_in_queue).map(it => it.name)
 }
 
 test "a manager can't put a resident in her own household unasked" with scenarios {
@@ -150,7 +150,7 @@ test "those who waited on one household aren't handed to the next" with scenario
     di = moved_in("di", 1203)
     expect di.send(Server.residents.newcomers()).is_empty()
     expect di.send(Server.residents.let_in(id(each("cy", "ed")))) fails e and e.kind is :not_found
-    expect queue() == ["cy", "ed"] and standing_of(cy) == :asked
+    expect queue() == ["cy", "ed"] and standing_of(cy) == :sent_back
     expect shown_to(ed) fails e and e.kind is :not_found
 
     _ = signed_in("admin").send(Server.office.assign(id("cy"), 1203))

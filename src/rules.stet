@@ -8,20 +8,21 @@ import ../share/pairs { is_directly_above, pair_with }
 import ../share/terms { Side, Terms }
 import ../share/tower { Unit }
 
-// All that an ordinary resident can do about where people live is ask for a unit of their own, join
-// a household that has let them in, or answer someone who is waiting to join theirs.
+// All that an ordinary resident can do about where people live is ask for a unit of their own, say
+// yes or no to a household that has let them in, or answer someone who is waiting to join theirs.
 pub fn only_asks_or_answers(before: State, after: State, user_id: Str) -> Bool {
   after.residents.all_changes(before.residents, (id, was, now) => {
     is_asking = id == user_id and was?.standing != :settled and now?.standing == :asked
-    Resident { unit, standing } = was else return is_asking
-    is_joining = id == user_id
-      and standing is :let_in
-      and now == Resident { unit, standing: :settled }
-    is_answering = standing is :assigned | :let_in
-      and before.home_of(user_id) == unit
-      and (now is none or now == Resident { unit, standing: :let_in })
+    resident = was else return is_asking
+    is_replying = id == user_id
+      and resident.standing is :let_in
+      and now is some(it)
+      and (it.is_at(resident.unit, :settled) or it.standing is :sent_back)
+    is_answering = resident.standing is :assigned | :let_in
+      and before.home_of(user_id) == resident.unit
+      and (now is none or now == Resident { ..resident, standing: :let_in })
 
-    is_asking or is_joining or is_answering
+    is_asking or is_replying or is_answering
   })
 }
 
@@ -29,11 +30,12 @@ pub fn only_asks_or_answers(before: State, after: State, user_id: Str) -> Bool {
 pub fn joins_only_if_let_in(before: State, after: State, user_id: Str) -> Bool {
   after.residents.all_changes(before.residents, (_, was, now) => {
     if was == now { return true }
-    Resident { unit, standing } = now else return true
+    Resident { unit, standing, .. } = now else return true
+    standing_there = if was?.unit == unit { was?.standing } else { none }
     match standing {
-      :asked | :assigned => true
-      :let_in => was == Resident { unit, standing: :assigned } and before.home_of(user_id) == unit
-      :settled => was == Resident { unit, standing: :let_in } or not before.households.has(unit)
+      :asked | :assigned | :sent_back => true
+      :let_in => standing_there == :assigned and before.home_of(user_id) == unit
+      :settled => standing_there == :let_in or not before.households.has(unit)
     }
   })
 }

@@ -12,7 +12,7 @@ import ./neighbors { Neighbor, Notice, Situation }
 import ./office { Occupant }
 import ./people
 import ./residents
-import ./state { Resident, State }
+import ./state { State }
 import ./talks { Note }
 import ./trades
 import ./undo { Undoable }
@@ -74,7 +74,7 @@ spec fn Worlds.is_kept_from(self, user: User) -> Bool {
     :notices(unit) => home != unit
     :name(id) => id != user.id and match @a.residents.row(id) {
       some(named) if named.standing is :settled => not is_near(home, named.unit)
-        and @a.residents.row(user.id) != Resident { unit: named.unit, standing: :let_in }
+        and not (@a.residents.row(user.id) is some(own) and own.is_at(named.unit, :let_in))
       some(named) if named.standing is :assigned | :let_in => home != named.unit
       else => true
     }

@@ -17,12 +17,39 @@ pub type UserName = Text
   where not it.is_blank() and it.char_count() <= 100, "Enter a name of up to 100 characters."
 
 pub type Standing =
-  | asked     // They say that they live in the unit.
-  | assigned  // A manager agrees, but the unit's household hasn't let them in yet.
-  | let_in    // The household has, but they haven't said that they live with it.
-  | settled   // They're a member of its household.
+  | asked      // They say that they live in the unit.
+  | assigned   // A manager agrees, but the unit's household hasn't let them in yet.
+  | let_in     // The household has, but they haven't said that they live with it.
+  | settled    // They're a member of its household.
+  | sent_back  // They no longer wait on the unit, and are in the office's queue with none named.
 
-pub data Resident { unit: Unit, standing: Standing }
+pub data Resident {
+  unit: Unit,
+  standing: Standing,
+  asked_for: Unit? = none,  // While they wait on a household, this keeps their own request.
+}
+
+pub fn Resident.is_at(self, unit: Unit, standing: Standing) -> Bool {
+  @unit == unit and @standing == standing
+}
+
+pub fn Resident.is_in_queue(self) -> Bool { @standing is :asked | :sent_back }
+
+// The unit that they themselves have told the office.
+pub fn Resident.request(self) -> Unit? {
+  if @standing is :asked { @unit } else { @asked_for }
+}
+
+pub fn Resident.back_in_queue(self) -> Resident {
+  unit = @request() else return Resident { ..self, standing: :sent_back }
+  Resident { unit, standing: :asked }
+}
+
+// Earlier releases left a row waiting when its household went, and showed it in the office's queue
+// with that unit. Such a row stays there.
+fn Resident.as_it_stands(self, has_household: Bool) -> Resident {
+  if has_household or @is_in_queue() { self } else { Resident { ..self, standing: :asked } }
+}
 
 pub fn Resident.is_waiting_for(self, unit: Unit) -> Bool {
   @unit == unit and @standing is :assigned | :let_in
@@ -35,7 +62,7 @@ pub ResidentIndexes is store.Indexes<Text, Resident> {
     match resident.standing {
       :settled => @settled.add(resident.unit)
       :assigned | :let_in => @waiting.add(resident.unit)
-      :asked => {}
+      :asked | :sent_back => {}
     }
   }
 }
@@ -79,11 +106,16 @@ pub fn State.home_of(self, user_id: Str) -> Unit? {
   if resident.standing is :settled { resident.unit } else { none }
 }
 
-// If the household that someone was waiting to join has left, they're back in the office's queue.
-// Their row only says so once the next household starts.
 pub fn State.residence_of(self, user_id: Str) -> Resident? {
   resident = try @residents.get(user_id)
-  if @households.has(resident.unit) { resident } else { Resident { ..resident, standing: :asked } }
+  resident.as_it_stands(@households.has(resident.unit))
+}
+
+pub fn State.request_of(self, user_id: Str) -> Unit? { (try @residence_of(user_id)).request() }
+
+// Whether the household in `unit` has let this user in, and is waiting for their answer.
+pub fn State.is_let_in(self, user_id: Str, unit: Unit) -> Bool {
+  @residence_of(user_id) is some(newcomer) and newcomer.is_at(unit, :let_in)
 }
 
 pub fn State.member_ids(self, unit: Unit) -> List<Text> {
@@ -101,7 +133,9 @@ spec fn State.has_members(self) -> Bool {
   })
     and (every unit: Unit {
       if @households.has(unit) {
-        any id: Text { @residents.row(id) == Resident { unit, standing: :settled } }
+        any id: Text {
+          @residents.row(id) is some(member) and member.is_at(unit, :settled)
+        }
       }
     })
 }
@@ -114,15 +148,23 @@ pub fn State.put_household(edit self, unit: Unit, take household: Household) {
 
 // Whoever was waiting on the last household here stays in the office's queue.
 pub fn State.start_household(edit self, unit: Unit, moved_in: Moment) {
-  send_back_to_queue(edit @residents, unit)
+  @send_back_to_queue(unit)
   @put_household(unit, Household { moved_in })
 }
 
-fn send_back_to_queue(edit residents: Residents, unit: Unit) {
-  spec asked = Resident { unit, standing: :asked }
+// Everyone who is waiting on `unit` goes back to the office's queue.
+pub fn State.send_back_to_queue(edit self, unit: Unit) {
+  send_back(edit @residents, unit, @households.has(unit))
+}
+
+fn send_back(edit residents: Residents, unit: Unit, has_household: Bool) {
   claim every id: Text {
-    was = (old residents).row(id)
-    residents.row(id) == if was is some(it) and it.is_waiting_for(unit) { some(asked) } else { was }
+    residents.row(id)
+      == if (old residents).row(id) is some(was) and was.is_waiting_for(unit) {
+        some(was.as_it_stands(has_household).back_in_queue())
+      } else {
+        (old residents).row(id)
+      }
   }
 
   claim residents.count_by(it => it.waiting, unit) == 0
@@ -131,10 +173,14 @@ fn send_back_to_queue(edit residents: Residents, unit: Unit) {
   for done, id in ids {
     invariant every other: Text {
       residents.row(other)
-        == if ids[..done].has(other) { some(asked) } else { (old residents).row(other) }
+        == if (old residents).row(other) is some(was) and ids[..done].has(other) {
+          some(was.as_it_stands(has_household).back_in_queue())
+        } else {
+          (old residents).row(other)
+        }
     }
 
-    residents.put(id, Resident { unit, standing: :asked })
+    _ = residents.update(id, it => { it = it.as_it_stands(has_household).back_in_queue() })
   }
 }
 

@@ -95,6 +95,8 @@ test "only a manager assigns a unit, or moves someone out" {
   expect broken_by("ann", db => place(edit db, "ed", 1203, :let_in)).contains(rule)
   expect broken_by("fay", db => place(edit db, "fay", 1303, :settled)).contains(rule)
   expect broken_by("bo", db => db.residents.remove(each("di", "fay"))).contains(rule)
+  expect broken_by("fay", db => place(edit db, "fay", 1203, :sent_back)) == ""
+  expect broken_by("ann", db => place(edit db, each("ann", "fay"), 1203, :sent_back)).contains(rule)
 }
 
 test "nobody joins a household unless one of its members lets them in" {
@@ -121,6 +123,17 @@ test "a household starts with nobody waiting to join it" {
     place(edit db, "gus", 501, :asked)
     move_in(edit db, "ed", 501)
   }) == ""
+}
+
+// Earlier releases saved no `asked_for`, and left Gus's row as it was when his household went.
+test "in earlier data, the queue keeps its units, and those who were waiting have named none" {
+  var db = sample_state()
+  place(edit db, "ed", 502, :asked)
+  place(edit db, "gus", 501, each(:assigned, :let_in))
+  if each(true, false) { db.start_household(501, Moment.epoch()) }
+  db.send_back_to_queue(1203)
+  expect ["ed", "gus", "di", "fay"].map(id => db.request_of(id)) == [502, 501, none, none]
+  expect ["ed", "gus", "di", "fay"].all(id => db.residence_of(id)?.is_in_queue() == true)
 }
 
 test "a unit has a household just when someone is settled there" {

@@ -10,7 +10,7 @@ import ./unit_dialog { UnitDialog, announce_assignment }
 
 view OfficeScreen() at "/office" in Shell {
   live directory = await Server.office.directory()
-  live queue = @directory.applicants.filter(person => person.asked_for is not none)
+  live queue = @directory.applicants.filter(person => person.is_in_queue)
   var open_unit: Unit? = none
   var is_editing_tower = false
 

@@ -23,6 +23,9 @@ pub view Welcome(me: Me) {
       (some(unit), _) => <p class="alert" role="status">
         "You've told the office that you live in {unit}. You'll meet your neighbors here once a manager confirms it."
       </p>
+      (none, some(:sent_back)) => <p class="alert" role="status">
+        "You're waiting for the office to assign you a unit. You can tell them which one you live in."
+      </p>
       else => <p>
         if me.is_manager {
           "If you live here too, say where."
