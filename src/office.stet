@@ -24,6 +24,8 @@ pub data Directory { tower: Tower, occupants: List<Occupant>, applicants: List<A
 export query directory(_: Staff) -> Directory { directory_of(database.state(), database.members()) }
 
 pub fn directory_of(db: State, accounts: Members) -> Directory {
+  claim every shown in result.applicants { shown.asked_for == db.request_of(shown.id) }
+
   everyone = accounts.list().items
   Directory {
     tower: db.tower,

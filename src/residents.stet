@@ -10,6 +10,10 @@ import ./state { database, Resident, Standing, State }
 pub data Me { name: Text, is_manager: Bool, tower_name: Text, unit: Unit?, standing: Standing? }
 
 export query me(user: User, db: State) -> Me {
+  claim if succeeds and result.standing is some(:asked | :sent_back) {
+    result.unit == db.request_of(user.id)
+  }
+
   residence = access.own_residence(db, user)
   Me {
     name: account.name_of(db, user.id),
@@ -22,6 +26,8 @@ export query me(user: User, db: State) -> Me {
 
 // Tells the office where the user lives. That gives them no access to the unit.
 export mutation ask_for(user: User, edit db: State, unit: Unit) {
+  claim if succeeds { db.request_of(user.id) == unit }
+
   if db.home_of(user.id) is some(home) {
     fail calls.invalid("You live in {home}. To move, ask the office to move you out first.")
   }
@@ -113,6 +119,9 @@ export mutation say_yes(user: User, edit db: State, seen: Seen<Roster>) {
 
 // A no counts even if the members have changed, since it gives nobody anything.
 export mutation say_no(user: User, edit db: State, unit: Unit) {
+  claim db.request_of(user.id) == (old db).request_of(user.id)
+  claim if succeeds { db.residence_of(user.id) is some(own) and own.is_in_queue() }
+
   _ = access.roster(db, user, unit)
   _ = db.residents.update(user.id, newcomer => { newcomer = newcomer.back_in_queue() })
 }

@@ -58,6 +58,21 @@ pub fn starts_with_nobody_waiting(before: State, after: State) -> Bool {
   })
 }
 
+// Nobody else changes which unit someone is shown as asking for, though it's erased once they're
+// settled or removed. A row that was left waiting on an empty unit would be shown as asking for
+// that.
+pub fn requests_are_own(before: State, after: State, user_id: Str) -> Bool {
+  after.residents.all_changes(before.residents, (id, _, now) => {
+    now is none
+      or now?.standing == :settled
+      or id == user_id
+      or after.request_of(id) == before.request_of(id)
+  })
+    and after.households.all_changes(before.households, (unit, _, now) => {
+      now is not none or after.residents.count_by(it => it.waiting, unit) == 0
+    })
+}
+
 // A manager starts a household, so it has to start with no hours marked and no introduction.
 pub fn only_members_edit(before: State, after: State, user_id: Str) -> Bool {
   after.households.all_changes(before.households, (unit, was, now) => {

@@ -37,7 +37,11 @@ pub fn Resident.is_in_queue(self) -> Bool { @standing is :asked | :sent_back }
 
 // The unit that they themselves have told the office.
 pub fn Resident.request(self) -> Unit? {
-  if @standing is :asked { @unit } else { @asked_for }
+  match @standing {
+    :asked => @unit
+    :assigned | :let_in => @asked_for
+    :settled | :sent_back => none
+  }
 }
 
 pub fn Resident.back_in_queue(self) -> Resident {
@@ -302,6 +306,12 @@ pub State is saved_state.Stored {
       rules.starts_with_nobody_waiting(before, after),
     )
     proved require kept_waiting
+
+    kept_requests = tx.keeps_rule(
+      "nobody else changes the unit that someone has asked for",
+      rules.requests_are_own(before, after, tx.user_id),
+    )
+    proved require kept_requests
 
     kept_own_hours = tx.keeps_rule(
       "only a household's own members change its hours",

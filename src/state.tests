@@ -125,6 +125,24 @@ test "a household starts with nobody waiting to join it" {
   }) == ""
 }
 
+test "nobody else changes the unit that someone has asked for" {
+  rule = "has asked for"
+  var before = sample_state()
+  place(edit before, "ed", 502, :asked)
+  assigned = Resident { unit: 1203, standing: :assigned, asked_for: 502 }
+  expect broken_from(before, "ed", db => place(edit db, "ed", 503, :asked)) == ""
+  expect broken_from(before, "manager", db => db.residents.put("ed", assigned)) == ""
+  expect broken_from(before, "manager", db => place(edit db, "ed", 1203, :assigned)).contains(rule)
+  expect broken_by("manager", db => place(edit db, each("di", "ed"), 1203, :asked)).contains(rule)
+
+  place(edit before, "gus", 1103, :assigned)
+  expect broken_from(before, "manager", db => cy_leaves(edit db)).contains(rule)
+  expect broken_from(before, "manager", db => {
+    db.send_back_to_queue(1103)
+    cy_leaves(edit db)
+  }) == ""
+}
+
 // Earlier releases saved no `asked_for`, and left Gus's row as it was when his household went.
 test "in earlier data, the queue keeps its units, and those who were waiting have named none" {
   var db = sample_state()
