@@ -1,11 +1,12 @@
 // "Waiting for a unit", as a manager sees it and works through it.
 import calls { Edit }
-import test_tabs { BrowserTab, css }
+import test_tabs { BrowserTab, css, wait }
 import server/scenarios { TestClient, anonymous, checkpoint, kill, start }
 import ../share/tower { Tower, Unit }
 import ./account { joined, mailed_code, signed_in }
 import ./main { play }
 import ./office
+import ./neighbors
 import ./people { id_of }
 import ./reset
 import ./residents
@@ -159,5 +160,31 @@ test "when a household goes, those who waited on it have their own units again, 
     tab.type("Unit for ed", "1104")
     tab.click("Assign ed")
     expect ed.send(Server.neighbors.home())?.unit == 1104
+  })
+}
+
+// ## A request that changes
+
+fn home_of(person: TestClient) -> Unit? { person.send(Server.neighbors.home())?.unit }
+
+test "Assign is stopped once for someone whose request has changed, and keeps what she typed"
+    with scenarios, test_tabs {
+  (typed, expected) = each((none, 1103), (some("102"), 102), (some("101"), 101))
+  play(() => {
+    (_, zed, di) = (office.moved_in("ann", 1203), asking("zed", 101), asking("di", 901))
+    tab = open_office()
+    if typed is some(text) { tab.type("Unit for zed", text) }
+    zed.send(Server.residents.ask_for(1103))
+    wait(5s)
+    tab.click("Assign di")
+    expect home_of(di) == 901
+
+    tab.click("Assign zed")
+    expect home_of(zed) is none
+    expect zed.send(Server.neighbors.one(1203)) fails e and e.kind is :forbidden
+    expect tab.has_text(css("body"), "zed now asks for 1103")
+    expect tab.value("Unit for zed") == "{expected}"
+    tab.click("Assign zed")
+    expect home_of(zed) == expected
   })
 }
