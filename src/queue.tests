@@ -188,3 +188,105 @@ test "Assign is stopped once for someone whose request has changed, and keeps wh
     expect home_of(zed) == expected
   })
 }
+
+// Each has a line of the tower to themselves, so whoever is assigned is settled.
+table Asker | line: Int {
+  zed       | 1
+  di        | 2
+}
+
+type Floor = Int where 1 <= it <= 3
+
+fn Asker.unit_on(self, floor: Floor) -> Unit { floor * 100 + @line }
+
+type Step =
+  | ask(Asker, Floor)
+  | ask_unseen(Asker, Floor)  // while the manager's screen is offline
+  | enter(Asker, Floor)
+  | press(Asker)
+  | save_tower
+  | leave_open
+
+type Steps = List<Step> where it.size <= 8
+
+// `is_news` says that the request has changed since she saw the row appear, or was last told.
+data ModelRow { client: TestClient, asked: Unit, typed: Unit? = none, is_news: Bool = false }
+
+data Desk { tab: BrowserTab, rows: Map<Asker, ModelRow> }
+
+fn Desk.act(edit self, step: Step) {
+  match step {
+    :ask(who, floor) => {
+      @ask(who, floor)
+      wait(5s)
+    }
+    :ask_unseen(who, floor) => {
+      @tab.set_network(:offline)
+      @ask(who, floor)
+      wait(1s)
+      @tab.set_network(:ok)
+    }
+    :enter(who, floor) => if edit @rows.get(who) is some(row) {
+      @tab.type("Unit for {who.name}", "{who.unit_on(floor)}")
+      row.typed = who.unit_on(floor)
+    }
+    :press(who) => @press(who)
+    :save_tower => {
+      @tab.click("Edit the tower")
+      @tab.click("Save")
+    }
+    :leave_open => wait(11m)
+  }
+}
+
+fn Desk.ask(edit self, who: Asker, floor: Floor) {
+  edit row = @rows.get(who) else return
+  row.client.send(Server.residents.ask_for(who.unit_on(floor)))
+  if row.asked != who.unit_on(floor) { row.is_news = true }
+  row.asked = who.unit_on(floor)
+}
+
+fn Desk.press(edit self, who: Asker) {
+  row = copy @rows.get(who) else return
+  unit = row.typed else row.asked
+  @tab.click("Assign {who.name}")
+  if row.is_news {
+    expect home_of(row.client) is none
+    expect @tab.has_text(css("body"), "{who.name} now asks for {row.asked}")
+    expect @tab.value("Unit for {who.name}") == "{unit}"
+    @rows[who].is_news = false
+  } else {
+    expect home_of(row.client) == unit and @tab.is_visible("{who.name} has moved into {unit}.")
+    _ = @rows.swap_remove(who)
+  }
+}
+
+// Takes the steps, and then has the manager press until everyone is assigned.
+fn work_through(steps: [Step]) {
+  play(() => {
+    rows = Map.of(Asker.all, who => {
+      (who, ModelRow { client: asking(who.name, who.unit_on(1)), asked: who.unit_on(1) })
+    })
+
+    var desk = Desk { tab: open_office(), rows }
+    for step in steps { desk.act(step) }
+    for who in [Asker.di, Asker.zed] {
+      while desk.rows.has(who) { desk.press(who) }
+    }
+  })
+}
+
+test "nobody is assigned a unit but the one that the manager typed, or was last shown or told of" (
+  steps: Steps,
+) with scenarios, test_tabs {
+  set_time_limit(2m)
+  work_through(steps)
+}
+
+test "a change stops one press, whatever comes before or after it" with scenarios, test_tabs {
+  set_time_limit(2m)
+  change: Step = each(:ask(:zed, 2), :ask_unseen(:zed, 2))
+  other: Step =
+    each(:ask(:zed, 1), :ask(:zed, 2), :enter(:zed, 3), :press(:zed), :save_tower, :leave_open)
+  work_through(each([other, change], [change, other], [change, other, :ask(:zed, 3)]))
+}
