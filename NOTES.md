@@ -8,6 +8,7 @@ Who may do what:
 - A visitor can only join and sign in. Someone who isn't a member yet can only tell the office where they live, and answer a household that has let them in.
 - Only a manager assigns a resident to a unit, moves them out, or changes the tower. Managers are trusted to say who lives where. Nobody lives in two units, or in one that the tower doesn't have.
 - The first person whom a manager assigns to a unit starts its household. Nobody else joins it unless a manager has assigned them while it was there, one of its members has let them in, and they themselves have then said yes to its present members. So a manager can't get into a household that's already there, or put anyone in one.
+- Nobody is assigned a unit that the manager didn't get to see or type.
 - Nobody is shown as having asked for a unit that they didn't name, apart from those who were in the queue before requests were kept.
 - Only a household's own members change its hours or its introduction, and any of them can answer for it.
 
@@ -39,6 +40,7 @@ Who sees what:
 ## Other rules
 - The tower has at most 99 floors, of 12 units each. It skips no floor number, so 403 is directly above 303.
 - Each row of the office's queue shows the whole unit, name and address, at any width from 320 to 1920 pixels. The message after an assignment names the unit.
+- If someone's request changes while their row is on a manager's screen, her next press of their "Assign" assigns nothing, and tells her which unit they now ask for. The press after that goes through. That holds however long ago the change was, and even if it's been changed back. A unit that she has typed stays in the field, and other rows aren't held up.
 - Hours repeat every week, start on the hour, and are in Seoul's time on any device.
 - An hour can be both "could keep quiet" and either "need quiet" or "noise is fine". It can't be both of those two.
 - A wish is an hour marked "We'd like to practice", between 09:00 and 21:00. It can share its hour only with "noise is fine". A new mark replaces any that it can't share with.

@@ -17,7 +17,14 @@ pub data Occupant { key id: Text, name: Text, unit: Unit, standing: Standing, is
 
 // Someone who has no unit. `asked_for` is the one that they say is theirs. Someone who has been
 // sent back is in the queue even if they've named none.
-pub data Applicant { key id: Text, name: Text, email: Text, is_in_queue: Bool, asked_for: Unit? }
+pub data Applicant {
+  key id: Text,
+  name: Text,
+  email: Text,
+  is_in_queue: Bool,
+  asked_for: Unit?,
+  revision: Int,
+}
 
 pub data Directory { tower: Tower, occupants: List<Occupant>, applicants: List<Applicant> }
 
@@ -42,6 +49,7 @@ fn applicant(db: State, member: members.Member) -> Applicant? {
     email: member.name,
     is_in_queue: db.residents.has(member.id),
     asked_for: db.request_of(member.id),
+    revision: db.revision_of(member.id),
   }
 }
 
@@ -66,6 +74,10 @@ export mutation set_tower(_: Staff, edit db: State, change: Edit<Tower>) -> Towe
 
 // The first person in a unit starts its household. Anyone after them waits to join it.
 export mutation assign(_: Staff, edit db: State, now: Now, id: Text, unit: Unit) -> Standing {
+  claim if db.households.has(unit) and not (old db).households.has(unit) {
+    db.residents.count_by(it => it.waiting, unit) == 0
+  }
+
   name = db.names.get(id) else fail calls.not_found("That account has been removed.")
   if db.home_of(id) is some(home) {
     if home == unit { return :settled }  // Another manager got there first.
@@ -77,13 +89,55 @@ export mutation assign(_: Staff, edit db: State, now: Now, id: Text, unit: Unit)
 
   residents.check_in_tower(db, unit)
   if db.households.has(unit) {
-    db.residents.put(id, Resident { unit, standing: :assigned, asked_for: db.request_of(id) })
+    (asked_for, revision) = (db.request_of(id), db.revision_of(id))
+    db.residents.put(id, Resident { unit, standing: :assigned, asked_for, revision })
     return :assigned
   }
 
   db.start_household(unit, now)
   db.residents.put(id, Resident { unit, standing: :settled })
   :settled
+}
+
+// Someone's request, as a manager knows it.
+pub data Request { id: Text, asked_for: Unit?, revision: Int }
+
+// A change is a reply and not a refusal, so that the page learns just which request she's told of.
+pub type Confirmation = assigned(Standing) | changed(Request)
+
+// Assigns someone from the queue, unless their request isn't the one that the manager knows of.
+// allow(mass-assignment): What's known is only compared.
+export mutation confirm(
+  staff: Staff,
+  edit db: State,
+  now: Now,
+  known: Request,
+  unit: Unit,
+) -> Confirmation {
+  spec is_known = is_current(old db, known)
+  claim is_known or identical(db, old db)
+  claim if succeeds {
+    match result {
+      :assigned(_) => db.residents.row(known.id)?.unit == unit
+      :changed(told) => not is_known and told.id == known.id and is_current(db, told)
+    }
+  }
+
+  claim if is_known
+      and (old db).names.has(known.id)
+      and (old db).home_of(known.id) is none
+      and (old db).tower.has(unit) {
+    succeeds
+  }
+
+  id = known.id
+  current = Request { id, asked_for: db.request_of(id), revision: db.revision_of(id) }
+  if current != known and db.home_of(id) is none { return :changed(current) }
+  :assigned(assign(staff, edit db, now, id, unit))
+}
+
+spec fn is_current(db: State, request: Request) -> Bool {
+  request.asked_for == db.request_of(request.id) and request.revision == db.revision_of(request.id)
 }
 
 export mutation move_out(_: Staff, edit db: State, edit tx: Tx, now: Now, seen: Seen<Occupant>) {

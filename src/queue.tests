@@ -1,5 +1,6 @@
 // "Waiting for a unit", as a manager sees it and works through it.
 import calls { Edit }
+import tasks
 import test_tabs { BrowserTab, css, wait }
 import server/scenarios { TestClient, anonymous, checkpoint, kill, start }
 import ../share/tower { Tower, Unit }
@@ -155,7 +156,7 @@ test "when a household goes, those who waited on it have their own units again, 
     expect tab.value("Unit for cy") == "1202" and tab.value("Unit for ed") == ""
     his = ed.open_tab("/")
     expect his.has_text(css("main"), "You're waiting for the office to assign you a unit.")
-    expect not his.screen().contains("1203")
+    expect not his.screen().contains("1203") and his.count(css("[placeholder]")) == 0
 
     tab.type("Unit for ed", "1104")
     tab.click("Assign ed")
@@ -189,6 +190,53 @@ test "Assign is stopped once for someone whose request has changed, and keeps wh
   })
 }
 
+test "a double click, or a reply that's lost, doesn't get past the stop" with scenarios, test_tabs {
+  is_double = each(true, false)
+  play(() => {
+    zed = asking("zed", 101)
+    tab = open_office()
+    zed.send(Server.residents.ask_for(1103))
+    wait(5s)
+    if is_double {
+      tab.double_click("Assign zed")
+    } else {
+      tab.set_network(:lost_reply(1))
+      tab.click("Assign zed")
+    }
+
+    wait(10s)
+    expect home_of(zed) is none and tab.has_text(css(".queue"), "zed now asks for 1103")
+  })
+}
+
+test "a press that arrives late can't assign someone who has since been turned away"
+    with scenarios, test_tabs {
+  play(() => {
+    (ann, zed) = (office.moved_in("ann", 1203), asking("zed", 1203))
+    tab = open_office()
+    tab.set_network(:late_request(5s))
+    tab.click("Assign zed")
+    assign_by_id("zed", 1203)
+    ann.send(Server.residents.turn_away(id_of(signed_in("admin"), "zed")))
+    wait(6s)
+    expect tab.has_text(css("body"), "zed no longer asks for a unit")
+    expect office.standing_of(zed) is none
+  })
+}
+
+test "of an assignment and a change of request that cross, exactly one counts" with scenarios {
+  play(() => {
+    (zed, admin) = (asking("zed", 101), signed_in("admin"))
+    known = office.Request { id: id_of(admin, "zed"), asked_for: 101, revision: 1 }
+    presses = [
+      zed.new_call(Server.residents.ask_for(1103)),
+      admin.new_call(Server.office.confirm(known, 101)),
+    ]
+    worked = simulate(only: [], () => tasks.map_index(2, i => presses[i].send().status() == 200))
+    expect home_of(zed) == if worked[0] { none } else { some(101) }
+  })
+}
+
 // Each has a line of the tower to themselves, so whoever is assigned is settled.
 table Asker | line: Int {
   zed       | 1
@@ -204,6 +252,7 @@ type Step =
   | ask_unseen(Asker, Floor)  // while the manager's screen is offline
   | enter(Asker, Floor)
   | press(Asker)
+  | press_and_ask(Asker, Floor)  // The change overtakes the press.
   | save_tower
   | leave_open
 
@@ -231,6 +280,14 @@ fn Desk.act(edit self, step: Step) {
       row.typed = who.unit_on(floor)
     }
     :press(who) => @press(who)
+    :press_and_ask(who, floor) => if @rows.has(who) {
+      @tab.set_network(:late_request(2s))
+      @tab.click("Assign {who.name}")
+      @ask(who, floor)
+      @tab.set_network(:ok)
+      wait(4s)
+      @expect_answer(who)
+    }
     :save_tower => {
       @tab.click("Edit the tower")
       @tab.click("Save")
@@ -247,9 +304,14 @@ fn Desk.ask(edit self, who: Asker, floor: Floor) {
 }
 
 fn Desk.press(edit self, who: Asker) {
-  row = copy @rows.get(who) else return
-  unit = row.typed else row.asked
+  if not @rows.has(who) { return }
   @tab.click("Assign {who.name}")
+  @expect_answer(who)
+}
+
+fn Desk.expect_answer(edit self, who: Asker) {
+  row = copy @rows[who]
+  unit = row.typed else row.asked
   if row.is_news {
     expect home_of(row.client) is none
     expect @tab.has_text(css("body"), "{who.name} now asks for {row.asked}")
@@ -279,13 +341,13 @@ fn work_through(steps: [Step]) {
 test "nobody is assigned a unit but the one that the manager typed, or was last shown or told of" (
   steps: Steps,
 ) with scenarios, test_tabs {
-  set_time_limit(2m)
+  set_time_limit(5m)
   work_through(steps)
 }
 
 test "a change stops one press, whatever comes before or after it" with scenarios, test_tabs {
   set_time_limit(2m)
-  change: Step = each(:ask(:zed, 2), :ask_unseen(:zed, 2))
+  change: Step = each(:ask(:zed, 2), :ask_unseen(:zed, 2), :press_and_ask(:zed, 2))
   other: Step =
     each(:ask(:zed, 1), :ask(:zed, 2), :enter(:zed, 3), :press(:zed), :save_tower, :leave_open)
   work_through(each([other, change], [change, other], [change, other, :ask(:zed, 3)]))

@@ -27,13 +27,18 @@ export query me(user: User, db: State) -> Me {
 // Tells the office where the user lives. That gives them no access to the unit.
 export mutation ask_for(user: User, edit db: State, unit: Unit) {
   claim if succeeds { db.request_of(user.id) == unit }
+  claim if succeeds {
+    (db.revision_of(user.id) > (old db).revision_of(user.id))
+      == ((old db).request_of(user.id) != unit)
+  }
 
   if db.home_of(user.id) is some(home) {
     fail calls.invalid("You live in {home}. To move, ask the office to move you out first.")
   }
 
   check_in_tower(db, unit)
-  db.residents.put(user.id, Resident { unit, standing: :asked })
+  revision = db.revision_of(user.id) + if db.request_of(user.id) == unit { 0 } else { 1 }
+  db.residents.put(user.id, Resident { unit, standing: :asked, revision })
 }
 
 pub fn check_in_tower(db: State, unit: Unit) {

@@ -9,7 +9,7 @@ import ../share/tower { Tower, Unit }
 import ./access { Link, Member, Roster }
 import ./households { Profile }
 import ./neighbors { Neighbor, Notice, Situation }
-import ./office { Occupant }
+import ./office { Occupant, Request }
 import ./people
 import ./residents
 import ./state { State }
@@ -407,6 +407,23 @@ pub fn assign(worlds: Worlds, staff: Staff, now: Now, id: Text, unit: Unit) -> P
   worlds.act_alike(
     proof_only(worlds.is_kept_from_office()),
     db => office.assign(staff, edit db, now, id, unit),
+  )
+}
+
+pub fn confirm(
+  worlds: Worlds,
+  staff: Staff,
+  now: Now,
+  known: Request,
+  unit: Unit,
+) -> ProofOnly<Bool> fails nothing {
+  claim result
+
+  // Once the request is checked, it does what `assign` does.
+  _ = assign(worlds, staff, now, known.id, unit)
+  worlds.act_alike(
+    proof_only(worlds.is_kept_from_office()),
+    db => office.confirm(staff, edit db, now, known, unit),
   )
 }
 

@@ -27,6 +27,7 @@ pub data Resident {
   unit: Unit,
   standing: Standing,
   asked_for: Unit? = none,  // While they wait on a household, this keeps their own request.
+  revision: Int = 0,  // This counts changes of request, so even one that's changed back is noticed.
 }
 
 pub fn Resident.is_at(self, unit: Unit, standing: Standing) -> Bool {
@@ -46,7 +47,7 @@ pub fn Resident.request(self) -> Unit? {
 
 pub fn Resident.back_in_queue(self) -> Resident {
   unit = @request() else return Resident { ..self, standing: :sent_back }
-  Resident { unit, standing: :asked }
+  Resident { unit, standing: :asked, revision: @revision }
 }
 
 // Earlier releases left a row waiting when its household went, and showed it in the office's queue
@@ -116,6 +117,8 @@ pub fn State.residence_of(self, user_id: Str) -> Resident? {
 }
 
 pub fn State.request_of(self, user_id: Str) -> Unit? { (try @residence_of(user_id)).request() }
+
+pub fn State.revision_of(self, user_id: Str) -> Int { @residents.get(user_id)?.revision else 0 }
 
 // Whether the household in `unit` has let this user in, and is waiting for their answer.
 pub fn State.is_let_in(self, user_id: Str, unit: Unit) -> Bool {

@@ -1,9 +1,10 @@
 // The managers' screen. For anyone else its query is refused, and they get the error page.
+import calls
 import editing { Draft }
 import widgets/dialog
 import widgets/toasts
 import ../../share/tower { Tower, Unit }
-import ../../src/office { Applicant, Directory }
+import ../../src/office { Applicant, Directory, Request }
 import ./layout { Field, Shell }
 import ./tower_drawing { TowerDrawing }
 import ./unit_dialog { UnitDialog, announce_assignment }
@@ -64,15 +65,31 @@ view Figures(directory: Directory) {
 }
 
 view QueueRow(person: Applicant) {
+  // The request that the row appeared with, or that the manager was last told of. calls.deciding_on
+  // wouldn't do, since it forgets an old change, and can't say what the change was.
+  var known = Request { id: person.id, asked_for: person.asked_for, revision: person.revision }
+
   fn assign(unit: Unit) {
     name = person.name
-    announce_assignment(name, unit, await Server.office.assign(person.id, unit))
+    match await Server.office.confirm(@known, unit) {
+      :assigned(standing) => announce_assignment(name, unit, standing)
+      :changed(request) => {
+        @known = request
+        news: Text = if request.asked_for is some(asked) {
+          "now asks for {asked}"
+        } else {
+          "no longer asks for a unit"
+        }
+
+        fail calls.invalid("{name} {news}, so nothing was assigned. Please look again.")
+      }
+    }
   }
 
   <li>
     <div>{person.name}<small>{person.email}</small></div>
-    // allow(unchecked-edit): The field only suggests a unit, and a member of another is refused.
-    <form class="row" key={person.asked_for} on.submit={await assign(form)}>
+    // allow(unchecked-edit): The field only suggests a unit, and `confirm` checks the request.
+    <form class="row" on.submit={await assign(form)}>
       <input
         name="unit"
         aria-label="Unit for {person.name}"

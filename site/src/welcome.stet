@@ -39,7 +39,7 @@ pub view Welcome(me: Me) {
         label={if me.unit is none { "Your unit" } else { "Is it another unit?" }}
         name="unit"
         inputmode="numeric"
-        placeholder="Such as 1203"
+        placeholder={if me.standing != :sent_back { "Such as 1203" }}
         required
       />
       <button class.primary={me.unit is none and not me.is_manager}>"Tell the office"</button>
