@@ -2,10 +2,13 @@
 import test_tabs { BrowserTab, css, wait }
 import server/scenarios { TestClient }
 import ../share/plan { their_plan }
+import ../share/terms { Terms }
 import ../share/tower { Unit }
 import ./main { play }
+import ./matching { sunday_for }
+import ./neighbors
 import ./practice { bo_and_ann }
-import ./trades { accepts, agreed, looks_at, open }
+import ./trades { accepts, agreed, bo_and_ann_agreed, looks_at, open, proposes }
 
 const note_field = "A note, if you like"
 
@@ -65,5 +68,74 @@ test "a proposal to end has the same limit on its note" with scenarios, test_tab
     tab.click("Propose ending it")
     answer(tab, "Propose it")
     expect looks_at(ann, 1303).note == "가".repeat(300)
+  })
+}
+
+// Each way to send something from the screen, with what Ann has proposed before Bo opens it.
+table Way     | button: Str         | confirmation: Str? {
+  send        | "Send to 1203"      | none
+  accept      | "Accept"            | none
+  propose_end | "Propose ending it" | "Propose it"
+  accept_end  | "Accept ending it"  | "Accept"
+}
+
+fn Way.prepare(self, bo: TestClient, ann: TestClient) -> BrowserTab {
+  match self {
+    :send => proposes(bo, 1203, sunday_for(:thursday))
+    :accept => proposes(ann, 1303, sunday_for(:thursday))
+    :propose_end => {}
+    :accept_end => proposes(ann, 1303, Terms {})
+  }
+
+  bo.open_tab("/propose/1203")
+}
+
+test "whichever button sends, the note is delivered and leaves the field, or nothing is sent"
+    with scenarios, test_tabs {
+  set_time_limit(2m)
+  (way, note) =
+    (each(Way.all), each("", " <b>미안해요</b> 🎹\nBo", "x".repeat(300), "x".repeat(301)))
+  play(() => {
+    (bo, ann) = bo_and_ann_agreed()
+    tab = way.prepare(bo, ann)
+    before = ann.send(Server.neighbors.history(1303))
+    tab.type(note_field, note)
+    wait(2s)
+    tab.click(way.button)
+    if way.confirmation is some(choice) and tab.is_visible(css("dialog.confirm")) {
+      answer(tab, choice)
+    }
+
+    after = ann.send(Server.neighbors.history(1303))
+    if note.char_count() > 300 {
+      expect after == before and tab.value(note_field) == note
+      expect tab.is_visible("Keep the note to 300 characters.")
+      return
+    }
+
+    expect after[1..] == before and after[0].note == note
+    tab.click(css("a[href='/propose/1203']"))
+    expect tab.value(note_field) == "" and not tab.is_visible("Discard")
+    tab.reload()
+    expect tab.value(note_field) == "" and not tab.is_visible("Discard")
+  })
+}
+
+test "hours that are drawn don't stop a proposal to end, and stay on the device"
+    with scenarios, test_tabs {
+  play(() => {
+    (bo, ann) = bo_and_ann_agreed()
+    tab = bo.open_tab("/propose/1203")
+    tab.click("Practice you get")
+    tab.click("Thursday 18:00")
+    tab.type(note_field, "Sorry")
+    if each(true, false) { wait(2s) }
+    tab.click("Propose ending it")
+    answer(tab, "Propose it")
+    expect open(ann, 1303) == Terms {}
+    if each(true, false) { tab.reload() }
+    tab.click("Choose other hours with 1203")
+    expect tab.has_text(css(".balance"), "You get 4 hours and give 3.")
+    expect tab.value(note_field) == "" and looks_at(ann, 1303).note == "Sorry"
   })
 }
