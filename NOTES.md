@@ -50,6 +50,7 @@ Who sees what:
 - Hours and trades that are drawn but not sent stay on the device, until they're sent, discarded or signed out of.
 - Changing your hours never changes an agreement. If you stop offering an hour that's in an open proposal, the proposal lapses.
 - Two households have one open proposal at a time. Making one counts as accepting it, and replaces the one before. Proposing what the neighbor has accepted makes it the agreement, so the page calls that accepting.
+- The note on the screen for proposing goes with a proposal to end an agreement, as with any other, and has the same limit of 300 characters. One that's typed before "Accept ending it" goes into the history. Once sent, it's gone from the field, though any hours that were drawn stay.
 - After a household accepts, declines, withdraws or proposes, its first screen says so under that neighbor, with an "Undo" button for any member. The 10 minutes are by the server's clock. A later step between the two, a lapse or a move takes the button away. A screen that still shows it is refused, with the reason.
 - These have no Undo: a second acceptance, an undo, the step before an undo, and a step from before there was Undo. Nor has a step whose undoing would reopen a proposal with an hour that isn't offered now.
 - An undo leaves both households' hours alone. If they've changed since the step, the suggestion that comes back is the one for the new hours.

@@ -139,3 +139,24 @@ test "hours that are drawn don't stop a proposal to end, and stay on the device"
     expect tab.value(note_field) == "" and looks_at(ann, 1303).note == "Sorry"
   })
 }
+
+test "the neighbor's new proposal to end is accepted by its own button, and by no other"
+    with scenarios, test_tabs {
+  is_asking = each(true, false)
+  play(() => {
+    (bo, ann) = bo_and_ann_agreed()
+    tab = bo.open_tab("/propose/1203")
+    tab.type(note_field, "Sorry")
+    if is_asking { tab.click("Propose ending it") }
+    proposes(ann, 1303, Terms {})
+    wait(3s)
+    if is_asking {
+      answer(tab, "Propose it")
+      expect tab.has_text(css("body"), "has changed since") and not agreed(bo, 1203).is_empty()
+    }
+
+    tab.click("Accept ending it")
+    answer(tab, "Accept")
+    expect agreed(bo, 1203).is_empty() and newest_note(ann, 1303) == ["“Sorry”"]
+  })
+}

@@ -42,23 +42,36 @@ view ProposeScreen(unit: Unit) at "/propose/{unit}" in Shell {
     router.push("/")
   }
 
-  fn send_sketch(unsent: Unsent) {
+  fn confirm_ending() -> Bool {
+    if has_accepted(@neighbor, Terms {}) {
+      detail = "{unit} has proposed this, so it ends now."
+      return await dialog.confirm("End your agreement?", detail, accept: "Accept")
+    }
+
+    detail = "It stays in force until {unit} accepts too."
+    await dialog.confirm("Propose ending your agreement?", detail, accept: "Propose it")
+  }
+
+  // It runs after the form's submit has ended, which would otherwise erase the drawn hours too.
+  action send_ending(note: Note) {
+    skip if running
+
+    if not await confirm_ending() { return }
+    await send(Terms {}, note)
+    @draft.note.set("")
+  }
+
+  // Every button that sends submits the form, so none can miss the note or its limit. It returns
+  // true once all of the form has been sent.
+  fn submit(unsent: Unsent, is_ending: Bool = false) -> Bool {
+    if is_ending {
+      send_ending(unsent.note)
+      return false
+    }
+
     terms = @sketch.terms(@neighbor.our_side) else panic("Send is disabled until the trade is even")
     await send(terms, unsent.note)
-  }
-
-  fn propose_ending() {
-    detail = "It stays in force until {unit} accepts too."
-    if await dialog.confirm("Propose ending your agreement?", detail, accept: "Propose it") {
-      await send(Terms {}, "")
-    }
-  }
-
-  fn accept_ending() {
-    detail = "{unit} has proposed this, so it ends now."
-    if await dialog.confirm("End your agreement?", detail, accept: "Accept") {
-      await send(Terms {}, "")
-    }
+    true
   }
 
   <title>"A trade with {unit}"</title>
@@ -70,9 +83,9 @@ view ProposeScreen(unit: Unit) at "/propose/{unit}" in Shell {
       <p>"Choose from the hours that each of you has offered."</p>
     </hgroup>
     if has_accepted(@neighbor, Terms {}) {
-      <button on.click={await accept_ending()}>"Accept ending it"</button>
+      <button form="trade" name="is_ending" value="true">"Accept ending it"</button>
     } else if @is_revision {
-      <button on.click={await propose_ending()}>"Propose ending it"</button>
+      <button form="trade" name="is_ending" value="true">"Propose ending it"</button>
     }
   </header>
   if @home is some(home) {
@@ -83,13 +96,11 @@ view ProposeScreen(unit: Unit) at "/propose/{unit}" in Shell {
   }
 
   <form
+    id="trade"
     class="week-form"
     edits={edit @draft}
     key={unit}
-    on.submit={
-      await send_sketch(form)
-      form.reset()
-    }
+    on.submit={if await submit(form) { form.reset() }}
   >
     <TradePicker
       sketch={@sketch}
