@@ -1,7 +1,7 @@
 # Notes
 
 ## Open questions
-- **Should a second acceptance be undoable?** The ticket offers Undo after any acceptance. But undoing the one that makes, revises or ends an agreement would let one household change it alone, which a rule below forbids. So that step has no Undo, and a slip there takes a new proposal that both accept. Allowing it would need a second exception to that rule.
+None.
 
 ## Rules that always hold
 Who may do what:
