@@ -1,7 +1,6 @@
 // The note on the screen for proposing.
 import test_tabs { BrowserTab, css, wait }
 import server/scenarios { TestClient }
-import ../share/plan { their_plan }
 import ../share/terms { Terms }
 import ../share/tower { Unit }
 import ./main { play }

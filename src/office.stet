@@ -150,6 +150,8 @@ export mutation move_out(_: Staff, edit db: State, edit tx: Tx, now: Now, seen: 
 // If they were the last member of a household, that goes too, so the next one starts with nothing.
 // It returns the ids of the people to mail about that.
 pub fn remove_resident(edit db: State, id: Str, now: Moment) -> List<Text> {
+  claim if (old db).has_members() { db.has_members() }
+
   home = db.home_of(id)
   db.residents.remove(id)
   unit = home else return []

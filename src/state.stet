@@ -122,6 +122,13 @@ pub fn State.revision_of(self, user_id: Str) -> Int { @residents.get(user_id)?.r
 
 // Whether the household in `unit` has let this user in, and is waiting for their answer.
 pub fn State.is_let_in(self, user_id: Str, unit: Unit) -> Bool {
+  // Other claims and the code both call this, so only this claim would notice a mistake in it.
+  claim result
+    == (@households.has(unit)
+      and @residents.row(user_id) is some(saved)
+      and saved.unit == unit
+      and saved.standing is :let_in)
+
   @residence_of(user_id) is some(newcomer) and newcomer.is_at(unit, :let_in)
 }
 
@@ -132,7 +139,7 @@ pub fn State.member_ids(self, unit: Unit) -> List<Text> {
 pub fn State.member_count(self, unit: Unit) -> Int { @residents.count_by(it => it.settled, unit) }
 
 // A member who was left behind by their household would be part of the next one in that unit.
-spec fn State.has_members(self) -> Bool {
+pub spec fn State.has_members(self) -> Bool {
   (every id: Text {
     if @residents.row(id) is some(member) and member.standing is :settled {
       @households.has(member.unit)
@@ -161,6 +168,8 @@ pub fn State.start_household(edit self, unit: Unit, moved_in: Moment) {
 
 // Everyone who is waiting on `unit` goes back to the office's queue.
 pub fn State.send_back_to_queue(edit self, unit: Unit) {
+  claim every id: Text { @home_of(id) == (old self).home_of(id) }
+
   send_back(edit @residents, unit, @households.has(unit))
 }
 

@@ -65,7 +65,9 @@ pub fn upcoming(all: List<Commitment>, now: Hour) -> Upcoming? {
   claim if result is some(next) {
     1 <= next.wait <= hours_in_week
       and not next.starting.is_empty()
-      and next.starting == all.filter(it => it.starts_in(next.wait, now))
+      and next.starting == all.filter(it => {
+        it.hours.has((now + next.wait) % 168) and not it.hours.has((now + next.wait - 1) % 168)
+      })
   }
 
   for wait in 1..=hours_in_week {
