@@ -7,7 +7,7 @@ A web app for a Seoul apartment tower. Each household marks the hours when it ne
 Open http://127.0.0.1:8081, sign in as that admin, and describe the tower in the Office. Residents join with a code that's mailed to them, which `stet run` prints, and say where they live. A manager then assigns them. If a household already lives there, it and the newcomer both have to say yes. Admins appoint managers, and can demote or disable each other. It needs Node 22.15 or later, and starts with no settings too, though nobody can then assign a unit.
 
 ## What's proved
-These are proofs about the server. What the page shows and sends is only tested.
+These are proofs about the server, apart from the one about "Next". The rest of what the page shows and sends is only tested.
 
 A *step* is an acceptance, a proposal, a decline, a withdrawal, a lapse or an undo. A *second acceptance* takes up terms that the neighbor has already accepted. Terms are *passed over* once they've been declined, withdrawn, revised or ended.
 
@@ -21,6 +21,7 @@ A *step* is an acceptance, a proposal, a decline, a withdrawal, a lapse or an un
 - An undo puts the proposal, its note and what's passed over back as they were just before that step, and is recorded with that step's terms. It changes no agreement.
 - Only a household's members change its hours or introduction. A unit has a household just when it has a member.
 - Someone joins an existing household only after a manager has assigned them, then one of its members has let them in, and then they've said yes themselves. A household starts with nobody waiting to join it.
+- Nobody else changes which unit someone has asked for, though it's erased once they're settled, turned away or moved out.
 - A household gets a notice, with the time, when its neighbor's move ends their agreement, and never otherwise. Only its members can dismiss that, and it's erased with the household.
 - Only a manager assigns a unit, moves someone out, changes the tower or sets another person's name. Every household is in the tower.
 
@@ -35,7 +36,11 @@ A *step* is an acceptance, a proposal, a decline, a withdrawal, a lapse or an un
 - For 10 minutes after a household declines, withdraws, accepts or proposes, any member can undo that, and is then shown the neighbor just as before. There's no Undo for a second acceptance, after a later step or a move, or if it would reopen an hour that's no longer offered. This is proved only while no hours, agreements or residents change anywhere in the tower, and is otherwise only tested.
 - The server gives the first screen and the screen for proposing the same view of each neighbor.
 
+**"Next" skips nothing** (site/src/schedule.stet). No agreed stretch starts before the hour that it picks, and it lists just those that start then. Gathering the agreed hours, reading the clock and wording the time are only tested.
+
 **Moves are agreed to, and told of** (src/residents.stet, src/office.stet and src/progress.stet):
+- Someone who says no is back in the queue with their own request, or with none if they had none. Wherever they or the office are sent a unit that they've asked for, it's that request.
+- "Assign" in the queue changes nothing if the request that it sends is out of date, and answers with the present one, unless the person has been settled meanwhile. Otherwise it assigns the unit that was sent, if the tower has that. Asking for another unit puts the request out of date, and asking for the same one doesn't. That the page sends the request which the manager has seen, and the unit in her field, is only tested.
 - A newcomer can see a list of a household's members only while it has let them in and awaits their answer. The list has every member and nobody else, though the names and addresses on it are only tested.
 - A newcomer's yes makes them a member if their list is up to date, and is refused if it isn't.
 - When a household goes, the people picked to be mailed are exactly the members of the neighbors that had an agreement with it. Sending the mail is only tested.
@@ -69,11 +74,12 @@ A *step* is an acceptance, a proposal, a decline, a withdrawal, a lapse or an un
 `stet test` covers the rest, with scenes in which several people use the real page and server:
 - The plan's hours and size, which share/plan.tests compares with a plain model. Which other suggestion comes first, what follows one that's been passed over, and that the trades which were lately declined or ended are recorded as passed over.
 - How the history and who has yet to answer are shown to each side, when Undo stops being offered, and when mail is sent. src/progress.tests compares those with a plain model of three households, on generated steps.
-- What a newcomer's no does, what each side is shown while they wait, and the office's queue. src/moves.tests compares who lives where, and who is shown whom, with a plain model.
+- What each side is shown while a newcomer waits, who is in the office's queue, and what's kept of requests in earlier data. src/moves.tests compares who lives where, who asks for what, and who is shown whom, with a plain model.
+- That a change of request stops one press of "Assign", and leaves what the manager typed. src/queue.tests compares that with a plain model, and checks in Chromium that no row is cut off from 320 to 1920 pixels wide.
 - That the other valid requests are accepted, such as saving hours, assigning a unit or dismissing a notice.
 - That email addresses stay private, that joining, signing in, resetting a password and managing accounts give nothing away, that a visitor can do nothing else, and that someone who has moved out loses their household's data. src/access.tests tries every route for these.
 - Screens that are out of date, answers that cross, lost replies, crashes and restarts.
-- The mail's text, and everything on the page. That includes the count of untroubled hours and their times, what Undo says that it would take back or why it's refused, what "Fill in our practice plan" draws, the warning of a conflict between two trades, which buttons say that they accept, a notice's words and date, and that a drawn week outlasts a reload.
+- The mail's text, and everything on the page. That includes the count of untroubled hours and their times, what Undo says that it would take back or why it's refused, what "Fill in our practice plan" draws, the warning of a conflict between two trades, which buttons say that they accept, that a note goes with each kind of proposal, a notice's words and date, and that a drawn week outlasts a reload.
 
 Withdrawing an invitation can end an agreement only in data from before newcomers were asked, since someone who hasn't signed in can't say yes. No test covers that mail, which was tried by hand.
 
