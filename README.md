@@ -40,7 +40,7 @@ A *step* is an acceptance, a proposal, a decline, a withdrawal, a lapse or an un
 
 **Moves are agreed to, and told of** (src/residents.stet, src/office.stet and src/progress.stet):
 - Someone who says no is back in the queue with their own request, or with none if they had none. Wherever they or the office are sent a unit that they've asked for, it's that request.
-- "Assign" in the queue changes nothing if the request that it sends is out of date, and answers with the present one, unless the person has been settled meanwhile. Otherwise it assigns the unit that was sent, if the tower has that. Asking for another unit puts the request out of date, and asking for the same one doesn't. That the page sends the request which the manager has seen, and the unit in her field, is only tested.
+- "Assign" in the queue changes nothing if the request that it sends is out of date, and any change that it reports is the present request. If that's up to date, it assigns the unit that was sent, so long as the tower has it, and the person still has an account and no home. Asking for another unit puts the request out of date, and asking for the same one doesn't. That the page sends the request which the manager has seen, and the unit in her field, is only tested.
 - A newcomer can see a list of a household's members only while it has let them in and awaits their answer. The list has every member and nobody else, though the names and addresses on it are only tested.
 - A newcomer's yes makes them a member if their list is up to date, and is refused if it isn't.
 - When a household goes, the people picked to be mailed are exactly the members of the neighbors that had an agreement with it. Sending the mail is only tested.
@@ -79,7 +79,7 @@ A *step* is an acceptance, a proposal, a decline, a withdrawal, a lapse or an un
 - That the other valid requests are accepted, such as saving hours, assigning a unit or dismissing a notice.
 - That email addresses stay private, that joining, signing in, resetting a password and managing accounts give nothing away, that a visitor can do nothing else, and that someone who has moved out loses their household's data. src/access.tests tries every route for these.
 - Screens that are out of date, answers that cross, lost replies, crashes and restarts.
-- The mail's text, and everything on the page. That includes the count of untroubled hours and their times, what Undo says that it would take back or why it's refused, what "Fill in our practice plan" draws, the warning of a conflict between two trades, which buttons say that they accept, that a note goes with each kind of proposal, a notice's words and date, and that a drawn week outlasts a reload.
+- The mail's text, and everything else on the page. That includes the count of untroubled hours and their times, what Undo says that it would take back or why it's refused, what "Fill in our practice plan" draws, the warning of a conflict between two trades, which buttons say that they accept, that a note goes with each kind of proposal, a notice's words and date, and that a drawn week outlasts a reload.
 
 Withdrawing an invitation can end an agreement only in data from before newcomers were asked, since someone who hasn't signed in can't say yes. No test covers that mail, which was tried by hand.
 
