@@ -4,13 +4,15 @@ import server/scenarios { TestClient, anonymous, checkpoint }
 import server/two_worlds
 import ../share/marks { Marks }
 import ../share/tower { Unit }
-import ./account { joined, mailed_code, signed_in }
+import ./account
+import ./helpers/accounts { id_of, invited, joined, mailed_code, signed_in }
+import ./helpers/moving { as_listed, assigns, housemate, let_in_by, lets_in, moved_in }
 import ./households { Profile, set_marks }
 import ./main { play }
 import ./matching { pianists, sleepers, sunday_for }
 import ./neighbors
-import ./office { as_listed, housemate, let_in_by, moved_in }
-import ./people { id_of, invited }
+import ./office
+import ./people
 import ./reset
 import ./residents
 import ./trades { accepts, bo_and_ann, declines, proposes, sees }
@@ -104,7 +106,7 @@ test "neither the office nor the next household can tell that a move ended an ag
     })
 
     admin.send(Server.office.move_out(as_listed("ann")))
-    _ = admin.send(Server.office.assign(id_of(admin, "di"), 1203))
+    _ = assigns(admin, "di", 1203)
     _ = next.send(Server.neighbors.history(1303))
     reset_passwords(outsiders, housemates_of: bo)
     admin.send(Server.residents.ask_for(1303))
@@ -185,8 +187,8 @@ fn set_up_users(name: Str) -> Customer {
   undecided = let_in_by("undecided-{name}", user)
   undecided.send(Server.residents.say_no(unit))
   undecided.send(Server.residents.ask_for(unit))
-  _ = admin.send(Server.office.assign(id_of(admin, "undecided-{name}"), unit))
-  user.send(Server.residents.let_in(id_of(admin, "undecided-{name}")))
+  _ = assigns(admin, "undecided-{name}", unit)
+  lets_in(user, "undecided-{name}")
   above = moved_in("above-{name}", unit + 100)
   set_marks(above, pianists())
   set_marks(user, Marks { ..sleepers(), wishes: Set.of([15, 16]) })

@@ -6,9 +6,9 @@ import ../share/marks { Marks }
 import ../share/terms { Share, Terms }
 import ../share/tower { Unit }
 import ../share/week { Hour }
+import ./helpers/moving { moved_in }
 import ./households { set_marks }
 import ./main { play }
-import ./office { moved_in }
 import ./trades { accepts, agreed, declines, open, proposes }
 
 // How far a trade has got. The last two also have other terms, which conflict with nothing.

@@ -1,7 +1,7 @@
 // What someone has drawn on the week, and hasn't sent yet.
 import test_tabs { BrowserTab, css, wait }
 import server/scenarios { TestClient }
-import ./account { sign_in_by_form }
+import ./helpers/accounts { sign_in_by_form }
 import ./main { play }
 import ./matching { sunday_for }
 import ./trades { agreed, bo_and_ann, proposes }

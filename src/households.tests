@@ -2,9 +2,9 @@ import test_tabs { css }
 import server/scenarios { TestClient, kill, start, wait }
 import ../share/marks { Mark }
 import ../share/week { hours_on }
-import ./account { joined }
+import ./helpers/accounts { joined }
+import ./helpers/moving { housemate, move_away, moved_in }
 import ./main { play }
-import ./office { housemate, move_away, moved_in }
 import ./residents
 
 pub fn set_marks(member: TestClient, marks: Marks) {

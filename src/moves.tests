@@ -4,10 +4,10 @@ import calls { Seen }
 import server/scenarios { TestClient }
 import ../share/tower { Unit }
 import ./access { Roster }
-import ./account { joined, signed_in }
+import ./helpers/accounts { id_of, joined, signed_in }
+import ./helpers/moving { move_away }
 import ./main { play }
-import ./office { move_away }
-import ./people { id_of }
+import ./office
 import ./residents
 import ./state { Standing }
 

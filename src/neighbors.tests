@@ -3,10 +3,10 @@ import test_tabs { becomes_true, css, wait }
 import server/scenarios { TestClient }
 import ../share/terms { Share }
 import ../share/week { Hour, hours_on }
+import ./helpers/moving { housemate, moved_in }
 import ./households { set_marks }
 import ./main { play }
 import ./matching { pianists, sleepers, sunday_for }
-import ./office { housemate, moved_in }
 import ./trades { accepts, agreed, bo_and_ann, bo_and_ann_agreed, declines, looks_at, proposes }
 
 test "each household reads the same trade from its own side, and accepts it"

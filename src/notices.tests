@@ -4,12 +4,12 @@ import test_tabs { becomes_true, css }
 import time
 import server/scenarios { TestClient, checkpoint, kill, move_clock, start, wait }
 import ../share/tower { Unit }
+import ./helpers/accounts { mails_to }
+import ./helpers/moving { housemate, move_away, moved_in }
 import ./households { set_marks }
 import ./main { play }
 import ./matching { pianists, sleepers, sunday_for }
 import ./neighbors { Notice }
-import ./nudges { mails_to }
-import ./office { housemate, move_away, moved_in }
 import ./trades { accepts, agreed, bo_and_ann_agreed }
 
 fn notices(member: TestClient) -> List<Notice> {

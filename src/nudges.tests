@@ -1,16 +1,11 @@
 import server/scenarios { Checkpoint, checkpoint, last_as_reply, set_peer, wait }
 import ../share/week { hours_on }
+import ./helpers/accounts { mails_to }
+import ./helpers/moving { housemate, move_away, moved_in }
 import ./households { set_marks }
 import ./main { play }
 import ./matching { pianists, sleepers, sunday_for }
-import ./office { housemate, move_away, moved_in }
 import ./trades { accepts, bo_and_ann, declines, proposes }
-
-// Gives the queue time to run first.
-pub fn mails_to(name: Str, since: Checkpoint) -> Int {
-  wait(10s)
-  since.outgoing_calls("MAIL {name}@example.com").size
-}
 
 test "each member of the other household is mailed, with no unit or hours" with scenarios {
   play(() => {

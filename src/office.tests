@@ -1,52 +1,13 @@
 import tasks
 import test_tabs { css }
 import server/scenarios { TestClient }
-import ./access { Roster }
-import ./account { joined, signed_in }
+import ./helpers/accounts { id_of, joined, signed_in }
+import ./helpers/moving {
+  as_listed, asking, assigns, housemate, move_away, moved_in, names_in_queue, sees_hosts,
+  standing_of,
+}
 import ./main { play }
-import ./people { id_of }
-
-// Has someone join, and the admin assign them to `unit`.
-pub fn moved_in(name: Str, unit: Unit) -> TestClient {
-  (resident, admin) = (joined(name), signed_in("admin"))
-  _ = admin.send(Server.office.assign(id_of(admin, name), unit))
-  resident
-}
-
-// Has someone assigned to the unit of `member`, who lets them in. They have yet to answer.
-pub fn let_in_by(name: Str, member: TestClient) -> TestClient {
-  newcomer = moved_in(name, unit_of(member))
-  member.send(Server.residents.let_in(id_of(signed_in("admin"), name)))
-  newcomer
-}
-
-pub fn sees_hosts(newcomer: TestClient) -> Seen<Roster> {
-  Seen.of(newcomer.send(Server.residents.hosts(unit_of(newcomer))).roster)
-}
-
-// Has someone move in with `member`, once both have said yes.
-pub fn housemate(name: Str, member: TestClient) -> TestClient {
-  newcomer = let_in_by(name, member)
-  newcomer.send(Server.residents.say_yes(sees_hosts(newcomer)))
-  newcomer
-}
-
-pub fn as_listed(name: Str) -> Seen<Occupant> {
-  occupants = signed_in("admin").send(Server.office.directory()).occupants
-  Seen.of(occupants.first_where(it => it.name == name) else panic("not listed"))
-}
-
-pub fn move_away(name: Str) {
-  signed_in("admin").send(Server.office.move_out(as_listed(name)))
-}
-
-fn unit_of(resident: TestClient) -> Unit {
-  resident.send(Server.residents.me()).unit else panic("no unit")
-}
-
-pub fn standing_of(resident: TestClient) -> Standing? {
-  resident.send(Server.residents.me()).standing
-}
+import ./people
 
 test "the first person in a unit is settled, and the next waits to be let in" with scenarios {
   play(() => {
@@ -68,12 +29,11 @@ test "the first person in a unit is settled, and the next waits to be let in" wi
 test "nobody lives in two units, or in one that the tower doesn't have" with scenarios {
   play(() => {
     (ann, _, admin) = (moved_in("ann", 1203), joined("bo"), signed_in("admin"))
-    expect admin.send(Server.office.assign(id_of(admin, "ann"), 1303)) fails e
+    expect assigns(admin, "ann", 1303) fails e
       and e.message == "ann already lives in 1203. Move them out first."
     expect ann.send(Server.residents.ask_for(1303)) fails e
       and e.message.contains("You live in 1203")
-    expect admin.send(Server.office.assign(id_of(admin, "bo"), 1205)) fails e
-      and e.message == "The tower has no unit 1205."
+    expect assigns(admin, "bo", 1205) fails e and e.message == "The tower has no unit 1205."
 
     was = admin.send(Server.office.directory()).tower
     expect admin.send(Server.office.set_tower(Edit.of(was, Tower { ..was, floors: 11 }))) fails e
@@ -110,9 +70,8 @@ test "someone who was waiting on a household that has left is back in the queue"
   play(() => {
     (_, bo, admin) = (moved_in("ann", 1203), moved_in("bo", 1203), signed_in("admin"))
     move_away("ann")
-    queue = admin.send(Server.office.directory()).applicants.filter(it => it.is_in_queue)
-    expect queue.map(it => it.name) == ["bo"] and standing_of(bo) == :sent_back
-    _ = admin.send(Server.office.assign(queue[0].id, 1203))
+    expect names_in_queue() == ["bo"] and standing_of(bo) == :sent_back
+    _ = assigns(admin, "bo", 1203)
     expect standing_of(bo) == :settled
   })
 }
@@ -121,7 +80,7 @@ test "withdrawing an invitation frees the unit that it was assigned" with scenar
   play(() => {
     admin = signed_in("admin")
     admin.send(Server.people.invite("ann", "ann@example.com", :resident))
-    _ = admin.send(Server.office.assign(id_of(admin, "ann"), 1203))
+    _ = assigns(admin, "ann", 1203)
     admin.send(Server.people.withdraw(id_of(admin, "ann")))
     expect standing_of(moved_in("bo", 1203)) == :settled
   })
@@ -132,8 +91,7 @@ test "withdrawing an invitation frees the unit that it was assigned" with scenar
 test "a manager sizes the tower, assigns the queue, and sees who lives where"
     with scenarios, test_tabs {
   play(() => {
-    joined("ann").send(Server.residents.ask_for(201))
-    joined("bo").send(Server.residents.ask_for(202))
+    _ = (asking("ann", 201), asking("bo", 202))
     tab = signed_in("admin").open_tab("/office")
     tab.click("Edit the tower")
     tab.type("Floors", "2")

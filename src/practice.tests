@@ -8,11 +8,11 @@ import ../share/plan {
 import ../share/terms { Share, Terms }
 import ../share/tower { Unit }
 import ../share/week { Day, hours_on, spans }
+import ./helpers/moving { move_away, moved_in }
 import ./households { set_marks }
 import ./main { play }
-import ./office { move_away, moved_in }
-import ./trades { accepts, agreed, declines, looks_at, open, proposes }
 import ./neighbors { Entry, Home, Neighbor }
+import ./trades { accepts, agreed, declines, looks_at, open, proposes }
 
 fn household(name: Str, unit: Unit, marks: Marks) -> TestClient {
   member = moved_in(name, unit)

@@ -5,10 +5,10 @@ import ../share/marks { Marks }
 import ../share/terms { Share }
 import ../share/tower { Unit }
 import ../share/week { Hour }
+import ./helpers/moving { move_away, moved_in }
 import ./households { set_marks }
 import ./main { play }
 import ./neighbors { Awaiting, Notice }
-import ./office { move_away, moved_in }
 import ./talks { Step }
 import ./trades { accepts, declines, looks_at, proposes }
 import ./undo { Undoable, undoable_with }

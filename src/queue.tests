@@ -4,20 +4,14 @@ import tasks
 import test_tabs { BrowserTab, css, wait }
 import server/scenarios { TestClient, anonymous, checkpoint, kill, start }
 import ../share/tower { Tower, Unit }
-import ./account { joined, mailed_code, signed_in }
-import ./main { play }
-import ./office
-import ./neighbors
-import ./people { id_of }
-import ./reset
-import ./residents
-import ./neighbors
-
-fn asking(name: Str, unit: Unit) -> TestClient {
-  applicant = joined(name)
-  applicant.send(Server.residents.ask_for(unit))
-  applicant
+import ./helpers/accounts { id_of, invited, joined, signed_in }
+import ./helpers/moving {
+  asking, assigns, let_in_by, lets_in, move_away, moved_in, sees_hosts, standing_of, turns_away,
 }
+import ./main { play }
+import ./neighbors
+import ./office
+import ./residents
 
 fn open_office() -> BrowserTab { signed_in("admin").open_tab("/office") }
 
@@ -56,19 +50,12 @@ table Stranger | name: Str    | mailbox: Str {
 const longest_name: Text = "W".repeat(100)
 const longest_mailbox: Text = "w".repeat(64)
 
-fn Stranger.join(self) -> TestClient {
-  (admin, since) = (signed_in("admin"), checkpoint())
-  admin.send(Server.people.invite(@name, "{@mailbox}@example.com", :resident))
-  anonymous().send(Server.reset.set_password(mailed_code(@mailbox, since), "a-password"))
-  signed_in(@mailbox)
-}
-
 test "whoever is decided on can be read whole, at any width" with scenarios, test_tabs {
   set_time_limit(5m)
   (stranger, units_per_floor) =
     each((Stranger.short, 4), (Stranger.korean, 8), (Stranger.longest, 12))
   play(() => {
-    (admin, client) = (signed_in("admin"), stranger.join())
+    (admin, (client, _)) = (signed_in("admin"), invited(stranger.mailbox, called: stranger.name))
     was = admin.send(Server.office.directory()).tower
     _ = admin.send(Server.office.set_tower(Edit.of(was, Tower {
       ..was,
@@ -84,8 +71,8 @@ test "whoever is decided on can be read whole, at any width" with scenarios, tes
     expect tab.is_visible("The tower has no unit 9904.")
     expect_whole(tab, ".queue")
 
-    _ = admin.send(Server.office.assign(id_of(admin, stranger.mailbox), 8804))
-    newcomer = office.let_in_by("cy", client).open_tab("/")
+    _ = assigns(admin, stranger.mailbox, 8804)
+    newcomer = let_in_by("cy", client).open_tab("/")
     expect_whole(newcomer, ".hosts")
     tab.click("Unit 8804, {stranger.name}")
     expect_whole(tab, "dialog .list")
@@ -106,7 +93,7 @@ fn expect_whole(tab: BrowserTab, part: Str) {
 test "the message names the unit of someone who has to wait, or is added from the tower"
     with scenarios, test_tabs {
   play(() => {
-    _ = (office.moved_in("ann", 1203), asking("bo", 1202), asking("cy", 1202))
+    _ = (moved_in("ann", 1203), asking("bo", 1202), asking("cy", 1202))
     tab = open_office()
     tab.type("Unit for bo", "1203")
     tab.click("Assign bo")
@@ -120,27 +107,22 @@ test "the message names the unit of someone who has to wait, or is added from th
 
 // ## Going back to the queue
 
-fn assign_by_id(name: Str, unit: Unit) {
-  admin = signed_in("admin")
-  _ = admin.send(Server.office.assign(id_of(admin, name), unit))
-}
-
 test "someone who says no is back in the queue with the unit that he asked for"
     with scenarios, test_tabs {
   play(() => {
-    (ann, cy) = (office.moved_in("ann", 1203), asking("cy", 1202))
-    assign_by_id("cy", 1203)
-    ann.send(Server.residents.let_in(id_of(signed_in("admin"), "cy")))
+    (ann, cy) = (moved_in("ann", 1203), asking("cy", 1202))
+    _ = assigns(signed_in("admin"), "cy", 1203)
+    lets_in(ann, "cy")
     kill()
     start([])
-    (his, seen) = (cy.open_tab("/"), office.sees_hosts(cy))
+    (his, seen) = (cy.open_tab("/"), sees_hosts(cy))
     his.click("No, I don't")
     expect his.has_text(css("main"), "You've told the office that you live in 1202.")
     expect open_office().value("Unit for cy") == "1202"
 
-    assign_by_id("cy", 1203)
+    _ = assigns(signed_in("admin"), "cy", 1203)
     expect cy.send(Server.residents.say_yes(seen)) fails e and e.kind is :not_found
-    ann.send(Server.residents.let_in(id_of(signed_in("admin"), "cy")))
+    lets_in(ann, "cy")
     cy.send(Server.residents.say_yes(seen))
   })
 }
@@ -148,10 +130,10 @@ test "someone who says no is back in the queue with the unit that he asked for"
 test "when a household goes, those who waited on it have their own units again, or none"
     with scenarios, test_tabs {
   play(() => {
-    (_, _, ed) = (office.moved_in("ann", 1203), asking("cy", 1202), joined("ed"))
-    for name in ["cy", "ed"] { assign_by_id(name, 1203) }
-    office.move_away("ann")
-    if each(false, true) { _ = office.moved_in("di", 1203) }
+    (_, _, ed) = (moved_in("ann", 1203), asking("cy", 1202), joined("ed"))
+    for name in ["cy", "ed"] { _ = assigns(signed_in("admin"), name, 1203) }
+    move_away("ann")
+    if each(false, true) { _ = moved_in("di", 1203) }
     tab = open_office()
     expect tab.value("Unit for cy") == "1202" and tab.value("Unit for ed") == ""
     his = ed.open_tab("/")
@@ -172,7 +154,7 @@ test "Assign is stopped once for someone whose request has changed, and keeps wh
     with scenarios, test_tabs {
   (typed, expected) = each((none, 1103), (some("102"), 102), (some("101"), 101))
   play(() => {
-    (_, zed, di) = (office.moved_in("ann", 1203), asking("zed", 101), asking("di", 901))
+    (_, zed, di) = (moved_in("ann", 1203), asking("zed", 101), asking("di", 901))
     tab = open_office()
     if typed is some(text) { tab.type("Unit for zed", text) }
     zed.send(Server.residents.ask_for(1103))
@@ -212,15 +194,15 @@ test "a double click, or a reply that's lost, doesn't get past the stop" with sc
 test "a press that arrives late can't assign someone who has since been turned away"
     with scenarios, test_tabs {
   play(() => {
-    (ann, zed) = (office.moved_in("ann", 1203), asking("zed", 1203))
+    (ann, zed) = (moved_in("ann", 1203), asking("zed", 1203))
     tab = open_office()
     tab.set_network(:late_request(5s))
     tab.click("Assign zed")
-    assign_by_id("zed", 1203)
-    ann.send(Server.residents.turn_away(id_of(signed_in("admin"), "zed")))
+    _ = assigns(signed_in("admin"), "zed", 1203)
+    turns_away(ann, "zed")
     wait(6s)
     expect tab.has_text(css("body"), "zed no longer asks for a unit")
-    expect office.standing_of(zed) is none
+    expect standing_of(zed) is none
   })
 }
 

@@ -1,13 +1,13 @@
 // "Right now" and "Next" on the first screen.
 import test_tabs { css }
 import server/scenarios { TestClient, wait }
-import ../share/plan { practice_for_quiet }
 import ../share/marks { Marks }
+import ../share/plan { practice_for_quiet }
 import ../share/terms { Share, Terms }
 import ../share/week { Day, hours_in_week, hours_on }
+import ./helpers/moving { moved_in }
 import ./households { set_marks }
 import ./main { play }
-import ./office { moved_in }
 import ./practice { bo_and_ann }
 import ./trades { accepts, proposes }
 

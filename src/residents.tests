@@ -1,35 +1,30 @@
 import tasks
 import test_tabs { becomes_true, css, open_tab }
 import server/scenarios { TestClient, kill, start, wait }
-import ./account { join_by_form, signed_in }
+import ./helpers/accounts { id_of, invited, join_by_form, signed_in }
+import ./helpers/moving {
+  as_listed, assigns, housemate, let_in_by, lets_in, move_away, moved_in, names_in_queue,
+  sees_hosts, standing_of, turns_away,
+}
 import ./households
 import ./main { play }
 import ./matching { sunday_for }
 import ./neighbors
-import ./office { as_listed, housemate, let_in_by, move_away, moved_in, sees_hosts, standing_of }
-import ./people { id_of, invited }
 import ./trades { agreed, bo_and_ann_agreed, looks_at, sees }
 
 // Everyone in these tests lives in 1203, or is waiting to.
-fn shown_to(newcomer: TestClient) -> List<Text> {
+fn hosts_shown_to(newcomer: TestClient) -> List<Text> {
   newcomer.send(Server.residents.hosts(1203)).members.map(it => "{it.name} {it.email}")
 }
 
 fn names_at_home(member: TestClient) -> List<Text>? { member.send(Server.neighbors.home())?.names }
 
-fn id(name: Str) -> Text { id_of(signed_in("admin"), name) }
-
-fn queue() -> List<Text> {
-  applicants = signed_in("admin").send(Server.office.directory()).applicants
-  applicants.filter(it => it.is_in_queue).map(it => it.name)
-}
-
 test "a manager can't put a resident in her own household unasked" with scenarios {
   play(() => {
-    (mia, mia_id) = invited("mia", :manager)
-    _ = mia.send(Server.office.assign(mia_id, 1203))
+    (mia, _) = invited("mia", :manager)
+    _ = assigns(mia, "mia", 1203)
     ann = moved_in("ann", 1203)
-    mia.send(Server.residents.let_in(id_of(mia, "ann")))
+    lets_in(mia, "ann")
     expect ann.send(Server.neighbors.home()) is none
     expect mia.send(Server.neighbors.home())?.names == ["mia"]
   })
@@ -38,21 +33,21 @@ test "a manager can't put a resident in her own household unasked" with scenario
 test "a newcomer sees the members only once let in, and a no uses up the household's yes"
     with scenarios {
   play(() => {
-    (mia, mia_id) = invited("mia", :manager)
-    _ = mia.send(Server.office.assign(mia_id, 1203))
+    (mia, _) = invited("mia", :manager)
+    _ = assigns(mia, "mia", 1203)
     (ann, _) = (moved_in("ann", 1203), moved_in("bo", 1303))
-    expect shown_to(ann) fails e and e.kind is :not_found
-    mia.send(Server.residents.let_in(id("ann")))
-    expect shown_to(ann) == ["mia mia@example.com"]
+    expect hosts_shown_to(ann) fails e and e.kind is :not_found
+    lets_in(mia, "ann")
+    expect hosts_shown_to(ann) == ["mia mia@example.com"]
     expect ann.send(Server.households.profile()) fails e and e.kind is :forbidden
     expect looks_at(ann, 1303) fails e and e.kind is :forbidden
 
     seen = sees_hosts(ann)
     ann.send(Server.residents.say_no(1203))
-    expect queue() == ["ann"] and names_at_home(mia) == ["mia"]
-    expect mia.send(Server.office.assign(id("ann"), 1203)) is :assigned
+    expect names_in_queue() == ["ann"] and names_at_home(mia) == ["mia"]
+    expect assigns(mia, "ann", 1203) is :assigned
     expect ann.send(Server.residents.say_yes(seen)) fails e and e.kind is :not_found
-    mia.send(Server.residents.let_in(id("ann")))
+    lets_in(mia, "ann")
     ann.send(Server.residents.say_yes(seen))
     expect names_at_home(ann) == ["mia", "ann"]
   })
@@ -66,8 +61,8 @@ test "someone who has been let in isn't a member until they say yes themselves" 
     expect cy.send(Server.trades.decline(sees(ann, 1303))) fails e and e.kind is :forbidden
     expect each(ann, admin).send(Server.residents.say_yes(sees_hosts(cy))) fails e
       and e.kind is :not_found
-    ann.send(Server.residents.let_in(id("cy")))
-    expect admin.send(Server.office.assign(id("cy"), 1203)) is :let_in
+    lets_in(ann, "cy")
+    expect assigns(admin, "cy", 1203) is :let_in
     expect looks_at(bo, 1203).names == ["ann"]
 
     kill()
@@ -82,15 +77,16 @@ test "a yes is refused once another has joined, or the household has turned them
   play(() => {
     ann = moved_in("ann", 1203)
     (cy, di) = (let_in_by("cy", ann), let_in_by("di", ann))
-    expect shown_to(cy) == ["ann ann@example.com"] and shown_to(di) == ["ann ann@example.com"]
+    expect hosts_shown_to(cy) == ["ann ann@example.com"]
+      and hosts_shown_to(di) == ["ann ann@example.com"]
     ann_alone = sees_hosts(cy)
     di.send(Server.residents.say_yes(sees_hosts(di)))
     expect cy.send(Server.residents.say_yes(ann_alone)) fails e and e.code == "changed_elsewhere"
-    expect shown_to(cy) == ["ann ann@example.com", "di di@example.com"]
+    expect hosts_shown_to(cy) == ["ann ann@example.com", "di di@example.com"]
 
     both = sees_hosts(cy)
-    di.send(Server.residents.turn_away(id("cy")))
-    expect shown_to(cy) fails e and e.kind is :not_found
+    turns_away(di, "cy")
+    expect hosts_shown_to(cy) fails e and e.kind is :not_found
     expect cy.send(Server.residents.say_yes(both)) fails e and e.kind is :not_found
   })
 }
@@ -106,7 +102,7 @@ test "a yes is refused once a member has left, or been replaced, but a no still 
     expect cy.send(Server.residents.say_yes(seen)) fails e and e.code == "changed_elsewhere"
     expect cy.send(Server.residents.say_no(1303)) fails e and e.kind is :not_found
     cy.send(Server.residents.say_no(1203))
-    expect queue() == ["cy"]
+    expect names_in_queue() == ["cy"]
   })
 }
 
@@ -116,7 +112,7 @@ test "someone who has been moved out can't see the members, or say yes again" wi
     seen = sees_hosts(cy)
     if each(true, false) { cy.send(Server.residents.say_yes(seen)) }
     move_away("cy")
-    expect shown_to(cy) fails e and e.kind is :not_found
+    expect hosts_shown_to(cy) fails e and e.kind is :not_found
     expect cy.send(Server.residents.say_yes(seen)) fails e and e.kind is :not_found
   })
 }
@@ -129,7 +125,7 @@ test "of a yes that crosses another yes or a turning away, exactly one counts" w
       cy.new_call(Server.residents.say_yes(sees_hosts(cy))),
       each(
         di.new_call(Server.residents.say_yes(sees_hosts(di))),
-        ann.new_call(Server.residents.turn_away(id("cy"))),
+        ann.new_call(Server.residents.turn_away(id_of(signed_in("admin"), "cy"))),
       ),
     ]
     worked = simulate(only: [], () => tasks.map_index(2, i => presses[i].send().status() == 200))
@@ -144,16 +140,16 @@ test "those who waited on one household aren't handed to the next" with scenario
     ann_alone = sees_hosts(ed)
     expect as_listed("ann").value.is_last
     move_away("ann")
-    expect queue() == ["cy", "ed"]
+    expect names_in_queue() == ["cy", "ed"]
     expect ed.send(Server.residents.say_yes(ann_alone)) fails e and e.kind is :not_found
 
     di = moved_in("di", 1203)
     expect di.send(Server.residents.newcomers()).is_empty()
-    expect di.send(Server.residents.let_in(id(each("cy", "ed")))) fails e and e.kind is :not_found
-    expect queue() == ["cy", "ed"] and standing_of(cy) == :sent_back
-    expect shown_to(ed) fails e and e.kind is :not_found
+    expect lets_in(di, each("cy", "ed")) fails e and e.kind is :not_found
+    expect names_in_queue() == ["cy", "ed"] and standing_of(cy) == :sent_back
+    expect hosts_shown_to(ed) fails e and e.kind is :not_found
 
-    _ = signed_in("admin").send(Server.office.assign(id("cy"), 1203))
+    _ = assigns(signed_in("admin"), "cy", 1203)
     expect di.send(Server.residents.newcomers()).map(it => (it.contact.name, it.is_let_in))
       == [("cy", false)]
   })

@@ -4,12 +4,12 @@ import ../share/marks { Marks }
 import ../share/terms { Share }
 import ../share/tower { Unit }
 import ../share/week { hours_on }
-import ./account { signed_in }
+import ./helpers/accounts { signed_in }
+import ./helpers/moving { housemate, move_away, moved_in }
 import ./households { set_marks }
 import ./main { play }
 import ./matching { pianists, sleepers, sunday_for }
 import ./neighbors { Neighbor }
-import ./office { housemate, move_away, moved_in }
 
 // Bo in 1303 plays the piano, and Ann in 1203 sleeps in. They're offered `sunday_for(:wednesday)`.
 pub fn bo_and_ann() -> (TestClient, TestClient) {

@@ -5,12 +5,12 @@ import server/scenarios { TestClient, checkpoint, kill, start, wait }
 import ../share/marks { Marks }
 import ../share/plan { anns_hours, bos_hours, practice_for_quiet, their_plan }
 import ../share/week { hours_on }
-import ./account { signed_in }
+import ./helpers/accounts { mails_to, signed_in }
+import ./helpers/moving { housemate, move_away, moved_in }
 import ./households { set_marks }
 import ./main { play }
 import ./neighbors { Awaiting }
-import ./nudges { mails_to }
-import ./office { housemate, move_away, moved_in }
+import ./office
 import ./practice { bo_and_ann, gus_above, shown_to }
 import ./talks { Note }
 import ./trades { accepts, agreed, declines, looks_at, open, proposes, sees }
