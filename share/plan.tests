@@ -1,33 +1,9 @@
 import random
+import ../src/helpers/sample_hours {
+  anns_hours, bos_hours, nights, practice_for_quiet, their_plan, weekdays, weekend,
+}
 import ./marks { Mark }
 import ./week { HourOfDay }
-
-pub fn weekdays(from: HourOfDay, to: Int) -> Set<Hour> { hours_on(Day.all[..5], from, to) }
-
-pub fn weekend(from: HourOfDay, to: Int) -> Set<Hour> { hours_on(Day.all[5..], from, to) }
-
-pub fn nights() -> Set<Hour> { hours_on(Day.all, 0, 7).union(hours_on(Day.all, 22, 24)) }
-
-// Bo plays the piano, and Ann lives below him.
-pub fn bos_hours() -> Marks {
-  Marks {
-    can_keep_quiet: nights().union(weekend(7, 12)),
-    wishes: weekdays(15, 20),
-    daily_number: 2,
-  }
-}
-
-pub fn anns_hours() -> Marks {
-  Marks { need_quiet: nights().union(weekend(7, 11)), noise_is_fine: weekdays(9, 19) }
-}
-
-pub fn practice_for_quiet(practice: Set<Hour>, quiet: Set<Hour>) -> Terms {
-  Terms { for_upstairs: Share { practice }, for_downstairs: Share { quiet } }
-}
-
-pub fn their_plan() -> Terms {
-  practice_for_quiet(weekdays(15, 17), weekend(8, 11).union(hours_on(Day.all[..4], 22, 23)))
-}
 
 test "daily practice is traded for weekend mornings, and then for evenings" {
   expect plan_for(bos_hours(), anns_hours()) == their_plan()

@@ -6,17 +6,18 @@ import ../share/marks { Marks }
 import ../share/tower { Unit }
 import ./account
 import ./helpers/accounts { id_of, invited, joined, mailed_code, signed_in }
+import ./helpers/casts { bo_and_ann }
 import ./helpers/moving { as_listed, assigns, housemate, let_in_by, lets_in, moved_in }
-import ./households { Profile, set_marks }
+import ./helpers/sample_hours { pianists, sleepers, sunday_for }
+import ./helpers/trading { accepts, declines, proposes, sees, set_marks, undoes }
+import ./households { Profile }
 import ./main { play }
-import ./matching { pianists, sleepers, sunday_for }
 import ./neighbors
 import ./office
 import ./people
 import ./reset
 import ./residents
-import ./trades { accepts, bo_and_ann, declines, proposes, sees }
-import ./undo { undoes }
+import ./trades
 
 // This fails if a user can see or change what's another's, or use what's only for managers. It
 // finds each export by itself. Here a "customer" is a pair of neighbors, far from the other pair.
@@ -98,7 +99,7 @@ test "neither the office nor the next household can tell that a move ended an ag
     with scenarios {
   set_time_limit(5m)
   two_worlds.run(play, worlds => {
-    ((bo, ann), next, admin) = (bo_and_ann(), joined("di"), signed_in("admin"))
+    ((bo, ann), next, admin) = (bo_and_ann(:sunday_trade), joined("di"), signed_in("admin"))
     outsiders = [copy next, copy admin]
     _ = worlds.secretly(owner: bo, outsiders, () => {
       accepts(ann, 1303)
@@ -116,7 +117,7 @@ test "neither the office nor the next household can tell that a move ended an ag
 test "nobody else can tell that two households have an agreement" with scenarios {
   set_time_limit(5m)
   two_worlds.run(play, worlds => {
-    (bo, ann) = bo_and_ann()
+    (bo, ann) = bo_and_ann(:sunday_trade)
     (below, waiting, admin) = (moved_in("cy", 1103), moved_in("di", 1203), signed_in("admin"))
     set_marks(below, pianists())
     outsiders = [copy below, waiting, copy admin]

@@ -6,10 +6,8 @@ import ../share/marks { Marks }
 import ../share/terms { Share, Terms }
 import ../share/tower { Unit }
 import ../share/week { Hour }
-import ./helpers/moving { moved_in }
-import ./households { set_marks }
+import ./helpers/trading { agree_on, agreed, declines, household, open, proposes }
 import ./main { play }
-import ./trades { accepts, agreed, declines, open, proposes }
 
 // How far a trade has got. The last two also have other terms, which conflict with nothing.
 table Stage         | is_shown: Bool | has_bo_accepted: Bool {
@@ -19,12 +17,6 @@ table Stage         | is_shown: Bool | has_bo_accepted: Bool {
   agreed            | true           | true
   bo_revises_to_it  | true           | true
   bo_revises_away   | true           | true
-}
-
-fn offering_three_hours(name: Str, unit: Unit) -> TestClient {
-  (member, hours) = (moved_in(name, unit), Set<Hour>.of([10, 11, 12]))
-  set_marks(member, Marks { can_keep_quiet: hours, noise_is_fine: hours })
-  member
 }
 
 fn trade_with(unit: Unit, bo_gets: Share, bo_gives: Share) -> Terms {
@@ -39,29 +31,23 @@ fn quiet(hour: Hour) -> Share { Share { quiet: Set.of([hour]) } }
 fn practice(hour: Hour) -> Share { Share { practice: Set.of([hour]) } }
 
 fn reach(stage: Stage, bo: TestClient, neighbor: TestClient, unit: Unit, terms: Terms) {
-  agree_on(Terms {}, bo, neighbor, unit)
+  if open(bo, unit) is not none { declines(bo, unit) }
+  if not agreed(bo, unit).is_empty() { agree_on(Terms {}, bo, neighbor) }
   harmless = trade_with(unit, quiet(12), quiet(12))
   match stage {
     :never_proposed => {}
     :awaiting_bo => proposes(neighbor, 1303, terms)
     :awaiting_neighbor => proposes(bo, unit, terms)
-    :agreed => agree_on(terms, bo, neighbor, unit)
+    :agreed => agree_on(terms, bo, neighbor)
     :bo_revises_to_it => {
-      agree_on(harmless, bo, neighbor, unit)
+      agree_on(harmless, bo, neighbor)
       proposes(bo, unit, terms)
     }
     :bo_revises_away => {
-      agree_on(terms, bo, neighbor, unit)
+      agree_on(terms, bo, neighbor)
       proposes(bo, unit, harmless)
     }
   }
-}
-
-fn agree_on(terms: Terms, bo: TestClient, neighbor: TestClient, unit: Unit) {
-  if open(bo, unit) is not none { declines(bo, unit) }
-  if agreed(bo, unit) == terms { return }
-  proposes(bo, unit, terms)
-  accepts(neighbor, 1303)
 }
 
 // Once Bo has accepted one of the two, a single press of his could bind him to both.
@@ -70,8 +56,9 @@ test "the middle household is warned just when it has accepted one of two confli
   set_time_limit(2m)
   (ann_unit, cy_unit) = each((1403, 1203), (1203, 1403))
   play(() => {
-    bo = offering_three_hours("bo", 1303)
-    (ann, cy) = (offering_three_hours("ann", ann_unit), offering_three_hours("cy", cy_unit))
+    marks = Marks { can_keep_quiet: Set.of([10, 11, 12]), noise_is_fine: Set.of([10, 11, 12]) }
+    bo = household("bo", 1303, marks)
+    (ann, cy) = (household("ann", ann_unit, marks), household("cy", cy_unit, marks))
     tab = bo.open_tab("/")
     for with_ann in Stage.all {
       reach(with_ann, bo, ann, ann_unit, trade_with(ann_unit, practice(10), practice(11)))

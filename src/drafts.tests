@@ -2,13 +2,14 @@
 import test_tabs { BrowserTab, css, wait }
 import server/scenarios { TestClient }
 import ./helpers/accounts { sign_in_by_form }
+import ./helpers/casts { bo_and_ann }
+import ./helpers/sample_hours { sunday_for }
+import ./helpers/trading { agreed, proposes }
 import ./main { play }
-import ./matching { sunday_for }
-import ./trades { agreed, bo_and_ann, proposes }
 
 test "a half-made trade is still there after a look at Our hours" with scenarios, test_tabs {
   play(() => {
-    tab = bo_and_ann().0.open_tab("/propose/1203")
+    tab = bo_and_ann(:sunday_trade).0.open_tab("/propose/1203")
     tab.click("Practice you get")
     tab.click("Thursday 18:00")
     tab.click("Our hours")
@@ -20,7 +21,7 @@ test "a half-made trade is still there after a look at Our hours" with scenarios
 
 test "unsaved hours are still there after a reload" with scenarios, test_tabs {
   play(() => {
-    tab = bo_and_ann().0.open_tab("/hours")
+    tab = bo_and_ann(:sunday_trade).0.open_tab("/hours")
     tab.click("Monday 07:00")
     wait(2s)
     tab.reload()
@@ -55,7 +56,7 @@ test "however someone leaves a week that they're drawing, it's there when they c
   set_time_limit(2m)
   (screen, detour) = (each(Screen.all), each(Detour.all))
   play(() => {
-    (bo, _) = bo_and_ann()
+    (bo, _) = bo_and_ann(:sunday_trade)
     var tab = draw_on(screen, bo)
     drawn = work_on(screen, tab)
     tab.set_allowed(:dialogs, true)
@@ -76,7 +77,7 @@ test "however someone leaves a week that they're drawing, it's there when they c
 
 test "a trade that's sent or canceled doesn't come back" with scenarios, test_tabs {
   play(() => {
-    tab = draw_on(:propose, bo_and_ann().0)
+    tab = draw_on(:propose, bo_and_ann(:sunday_trade).0)
     tab.click(each("Send to 1203", "Cancel"))
     expect tab.address() == "/"
     tab.click("Choose other hours with 1203")
@@ -88,7 +89,7 @@ test "a trade that's sent or canceled doesn't come back" with scenarios, test_ta
 
 test "a draft waits to be asked for if the neighbor has proposed since" with scenarios, test_tabs {
   play(() => {
-    (bo, ann) = bo_and_ann()
+    (bo, ann) = bo_and_ann(:sunday_trade)
     tab = draw_on(:propose, bo)
     drawn = work_on(:propose, tab)
     tab.close()
@@ -103,7 +104,7 @@ test "a draft waits to be asked for if the neighbor has proposed since" with sce
 test "signing out takes the drafts off the device" with scenarios, test_tabs {
   play(() => {
     screen = each(Screen.all)
-    tab = draw_on(screen, bo_and_ann().0)
+    tab = draw_on(screen, bo_and_ann(:sunday_trade).0)
     tab.set_allowed(:dialogs, true)
     tab.reload()
     expect tab.is_visible("Discard")
@@ -117,7 +118,7 @@ test "signing out takes the drafts off the device" with scenarios, test_tabs {
 test "a neighbor's new terms aren't accepted by a press that was meant for others"
     with scenarios, test_tabs {
   play(() => {
-    (bo, ann) = bo_and_ann()
+    (bo, ann) = bo_and_ann(:sunday_trade)
     tab = bo.open_tab("/propose/1203")
     proposes(ann, 1303, sunday_for(:thursday))
     wait(2s)

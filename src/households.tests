@@ -4,15 +4,11 @@ import ../share/marks { Mark }
 import ../share/week { hours_on }
 import ./helpers/accounts { joined }
 import ./helpers/moving { housemate, move_away, moved_in }
+import ./helpers/trading { set_marks }
 import ./main { play }
 import ./residents
 
-pub fn set_marks(member: TestClient, marks: Marks) {
-  was = member.send(Server.households.profile())
-  _ = member.send(Server.households.save(Edit.of(was, Profile { ..was, marks })))
-}
-
-pub fn marks_of(member: TestClient) -> Marks { member.send(Server.households.profile()).marks }
+fn marks_of(member: TestClient) -> Marks { member.send(Server.households.profile()).marks }
 
 fn sleeping_in() -> Marks { Marks { need_quiet: hours_on([:sunday], 8, 11) } }
 

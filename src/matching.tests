@@ -1,22 +1,4 @@
-fn sunday_morning() -> Set<Hour> { hours_on([:sunday], 8, 11) }
-
-// A family who practice the piano, and have no need of quiet themselves.
-pub fn pianists() -> Marks {
-  Marks { can_keep_quiet: hours_on([:saturday, :sunday], 6, 12) }
-}
-
-// A household that sleeps in on Sunday, and is out on Wednesday and Thursday.
-pub fn sleepers() -> Marks {
-  Marks { need_quiet: sunday_morning(), noise_is_fine: hours_on([:wednesday, :thursday], 9, 19) }
-}
-
-// What those two are offered, with the pianists upstairs.
-pub fn sunday_for(day: Day) -> Terms {
-  Terms {
-    for_upstairs: Share { practice: hours_on([day], 16, 19) },
-    for_downstairs: Share { quiet: sunday_morning() },
-  }
-}
+import ./helpers/sample_hours { pianists, sleepers, sunday_for, sunday_morning }
 
 test "a quiet Sunday morning is traded for an afternoon's practice" {
   expect suggest(pianists(), sleepers(), []) == sunday_for(:wednesday)

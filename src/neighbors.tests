@@ -3,16 +3,16 @@ import test_tabs { becomes_true, css, wait }
 import server/scenarios { TestClient }
 import ../share/terms { Share }
 import ../share/week { Hour, hours_on }
+import ./helpers/casts { ann_with_two_agreements, bo_and_ann, bo_and_ann_agreed }
 import ./helpers/moving { housemate, moved_in }
-import ./households { set_marks }
+import ./helpers/sample_hours { pianists, sleepers, sunday_for }
+import ./helpers/trading { accepts, agreed, declines, looks_at, proposes, set_marks }
 import ./main { play }
-import ./matching { pianists, sleepers, sunday_for }
-import ./trades { accepts, agreed, bo_and_ann, bo_and_ann_agreed, declines, looks_at, proposes }
 
 test "each household reads the same trade from its own side, and accepts it"
     with scenarios, test_tabs {
   play(() => {
-    (bo, ann) = bo_and_ann()
+    (bo, ann) = bo_and_ann(:sunday_trade)
     _ = housemate("cy", bo)
     (upper, lower) = (bo.open_tab("/"), ann.open_tab("/"))
     expect lower.texts(css(".above hgroup")) == ["Upstairs, 1303 bo and cy"]
@@ -37,7 +37,7 @@ test "each household reads the same trade from its own side, and accepts it"
 test "a revision is shown beside the agreement, which stands if it's declined"
     with scenarios, test_tabs {
   play(() => {
-    (bo, ann) = bo_and_ann_agreed()
+    (bo, ann) = bo_and_ann_agreed(:sunday_trade)
     proposes(bo, 1203, sunday_for(:thursday), "Lessons have moved.")
     tab = ann.open_tab("/")
     expect tab.texts(css(".agreement .gives b")) == ["Wednesday 16:00–19:00"]
@@ -51,7 +51,7 @@ test "a revision is shown beside the agreement, which stands if it's declined"
 test "Accept is stopped once if the terms changed while the screen was open"
     with scenarios, test_tabs {
   play(() => {
-    (bo, ann) = bo_and_ann()
+    (bo, ann) = bo_and_ann(:sunday_trade)
     tab = ann.open_tab("/")
     proposes(bo, 1203, sunday_for(:thursday))
     expect becomes_true(5s, () => tab.is_visible("Thursday 16:00–19:00"))
@@ -65,7 +65,7 @@ test "Accept is stopped once if the terms changed while the screen was open"
 test "an acceptance that arrives after a withdrawal is refused, in words"
     with scenarios, test_tabs {
   play(() => {
-    (bo, ann) = bo_and_ann()
+    (bo, ann) = bo_and_ann(:sunday_trade)
     accepts(bo, 1203)
     tab = ann.open_tab("/")
     tab.set_network(:late_request(2s))
@@ -82,7 +82,7 @@ test "an acceptance that arrives after a withdrawal is refused, in words"
 test "one press of Decline turns down one trade, whatever the network does"
     with scenarios, test_tabs {
   play(() => {
-    tab = bo_and_ann().1.open_tab("/")
+    tab = bo_and_ann(:sunday_trade).1.open_tab("/")
     tab.set_network(each(:lost_request(1), :lost_reply(1), :repeat(5s)))
     tab.click("Decline with 1303")
     wait(45s)
@@ -120,22 +120,6 @@ test "a neighbor's hello is shown, with the reason that there's no trade yet"
 }
 
 // ## The agreed week
-
-// Ann has agreed with Bo above her, and trades Monday's last hour and Tuesday's first for quiet on
-// Saturday with Cy below. A scene starts on Monday at 18:00 in Seoul.
-fn ann_with_two_agreements() -> TestClient {
-  ((_, ann), cy) = (bo_and_ann_agreed(), moved_in("cy", 1103))
-  (midnight, saturday) = (Set<Hour>.of([23, 24]), hours_on([:saturday], 9, 11))
-  set_marks(ann, sleepers().adding(:can_keep_quiet, midnight))
-  set_marks(cy, pianists())
-  proposes(cy, 1203, Terms {
-    for_upstairs: Share { quiet: saturday },
-    for_downstairs: Share { quiet: midnight },
-  })
-
-  accepts(ann, 1103)
-  ann
-}
 
 test "the reminder follows Seoul's clock, across midnight" with scenarios, test_tabs {
   play(() => {
@@ -182,7 +166,7 @@ test "the calendar and its file have both agreements' hours" with scenarios, tes
 test "a household is warned, and nobody else, when its two neighbors' hours conflict"
     with scenarios, test_tabs {
   play(() => {
-    ((bo, ann), cy) = (bo_and_ann_agreed(), moved_in("cy", 1403))
+    ((bo, ann), cy) = (bo_and_ann_agreed(:sunday_trade), moved_in("cy", 1403))
     set_marks(bo, pianists().adding(:can_keep_quiet, hours_on([:wednesday], 17, 18)))
     set_marks(cy, Marks {
       need_quiet: hours_on([:wednesday], 17, 19),
@@ -210,7 +194,7 @@ test "a household is warned, and nobody else, when its two neighbors' hours conf
 test "a household that accepts two conflicting trades before either neighbor has is warned"
     with scenarios, test_tabs {
   play(() => {
-    ((bo, ann), cy) = (bo_and_ann(), moved_in("cy", 1403))
+    ((bo, ann), cy) = (bo_and_ann(:sunday_trade), moved_in("cy", 1403))
     set_marks(bo, pianists().adding(:can_keep_quiet, hours_on([:wednesday], 17, 18)))
     set_marks(cy, Marks {
       need_quiet: hours_on([:wednesday], 17, 18),
@@ -236,7 +220,7 @@ test "a household that accepts two conflicting trades before either neighbor has
 
 test "the history lists each step, newest first" with scenarios, test_tabs {
   play(() => {
-    (bo, ann) = bo_and_ann_agreed()
+    (bo, ann) = bo_and_ann_agreed(:sunday_trade)
     proposes(bo, 1203, Terms {})
     declines(ann, 1303)
     tab = ann.open_tab("/")
@@ -258,7 +242,7 @@ test "the history lists each step, newest first" with scenarios, test_tabs {
 test "a household picks other hours, and can't send them until both sides are even"
     with scenarios, test_tabs {
   play(() => {
-    (bo, ann) = bo_and_ann()
+    (bo, ann) = bo_and_ann(:sunday_trade)
     tab = bo.open_tab("/")
     tab.click("Choose other hours with 1203")
     expect tab.texts(css(".brush .count")) == ["0 hours", "3 hours", "3 hours", "0 hours"]
@@ -288,7 +272,7 @@ test "a household picks other hours, and can't send them until both sides are ev
 test "the household downstairs sees stars where it needs quiet, and sends a shorter trade"
     with scenarios, test_tabs {
   play(() => {
-    (bo, ann) = bo_and_ann()
+    (bo, ann) = bo_and_ann(:sunday_trade)
     tab = ann.open_tab("/propose/1303")
     tab.click("Sunday 10:00")
     expect tab.count(css(".offered svg")) == 1
@@ -305,7 +289,7 @@ test "the household downstairs sees stars where it needs quiet, and sends a shor
 
 test "an hour that's chosen for practice can't be chosen for quiet too" with scenarios, test_tabs {
   play(() => {
-    (bo, _) = bo_and_ann_agreed()
+    (bo, _) = bo_and_ann_agreed(:sunday_trade)
     set_marks(bo, pianists().adding(:can_keep_quiet, hours_on([:wednesday], 15, 17)))
     tab = bo.open_tab("/propose/1203")
     tab.click("Quiet you give")
@@ -315,7 +299,7 @@ test "an hour that's chosen for practice can't be chosen for quiet too" with sce
 
 test "a revision starts without the hours that are no longer offered" with scenarios, test_tabs {
   play(() => {
-    (bo, ann) = bo_and_ann_agreed()
+    (bo, ann) = bo_and_ann_agreed(:sunday_trade)
     set_marks(bo, pianists().removing(:can_keep_quiet, hours_on([:sunday], 10, 12)))
     tab = ann.open_tab("/")
     tab.click("Propose a change with 1303")
@@ -326,7 +310,7 @@ test "a revision starts without the hours that are no longer offered" with scena
 
 test "one household proposes an end, and the other accepts it" with scenarios, test_tabs {
   play(() => {
-    (bo, ann) = bo_and_ann_agreed()
+    (bo, ann) = bo_and_ann_agreed(:sunday_trade)
     upper = bo.open_tab("/propose/1203")
     upper.click("Propose ending it")
     upper.click("Propose it")
@@ -342,7 +326,7 @@ test "one household proposes an end, and the other accepts it" with scenarios, t
 test "terms that the neighbor has accepted are offered to accept, and not to send"
     with scenarios, test_tabs {
   play(() => {
-    (bo, ann) = bo_and_ann()
+    (bo, ann) = bo_and_ann(:sunday_trade)
     accepts(bo, 1203)
     tab = ann.open_tab("/")
     tab.click("Choose other hours with 1303")
@@ -363,7 +347,12 @@ test "the propose screen says beforehand whether a press will change the agreeme
   (has_agreement, waiting, press) = (each(true, false), each(Waiting.all), each(Press.all))
   if not has_agreement and (waiting is :his_end or press is :ending) { return }
   play(() => {
-    (bo, ann) = if has_agreement { bo_and_ann_agreed() } else { bo_and_ann() }
+    (bo, ann) = if has_agreement {
+      bo_and_ann_agreed(:sunday_trade)
+    } else {
+      bo_and_ann(:sunday_trade)
+    }
+
     match waiting {
       :nothing => {}
       :her_terms => proposes(ann, 1303, sunday_for(:thursday))

@@ -3,20 +3,13 @@ import test_tabs { BrowserTab, css, wait }
 import server/scenarios { TestClient }
 import ../share/terms { Terms }
 import ../share/tower { Unit }
+import ./helpers/casts { bo_and_ann_agreed }
+import ./helpers/sample_hours { small_trade }
+import ./helpers/trading { agreed, looks_at, open, proposes }
 import ./main { play }
-import ./matching { sunday_for }
 import ./neighbors
-import ./practice { bo_and_ann }
-import ./trades { accepts, agreed, bo_and_ann_agreed, looks_at, open, proposes }
 
 const note_field = "A note, if you like"
-
-fn with_their_plan() -> (TestClient, TestClient) {
-  (bo, ann) = bo_and_ann()
-  accepts(bo, 1203)
-  accepts(ann, 1303)
-  (bo, ann)
-}
 
 // The note with the newest step, as this member reads it in the history.
 fn newest_note(member: TestClient, unit: Unit) -> List<Text> {
@@ -31,7 +24,7 @@ fn answer(tab: BrowserTab, choice: Str) { tab.click(css("dialog.confirm button",
 test "a note goes with a proposal to end an agreement, and with its acceptance"
     with scenarios, test_tabs {
   play(() => {
-    (bo, ann) = with_their_plan()
+    (bo, ann) = bo_and_ann_agreed(:practice_plan)
     his = bo.open_tab("/propose/1203")
     his.type(note_field, "Sorry, we sold the piano")
     his.click("Propose ending it")
@@ -57,7 +50,7 @@ test "a note goes with a proposal to end an agreement, and with its acceptance"
 
 test "a proposal to end has the same limit on its note" with scenarios, test_tabs {
   play(() => {
-    (bo, ann) = with_their_plan()
+    (bo, ann) = bo_and_ann_agreed(:practice_plan)
     tab = bo.open_tab("/propose/1203")
     tab.type(note_field, "가".repeat(301))
     tab.click("Propose ending it")
@@ -80,8 +73,8 @@ table Way     | button: Str         | confirmation: Str? {
 
 fn Way.prepare(self, bo: TestClient, ann: TestClient) -> BrowserTab {
   match self {
-    :send => proposes(bo, 1203, sunday_for(:thursday))
-    :accept => proposes(ann, 1303, sunday_for(:thursday))
+    :send => proposes(bo, 1203, small_trade())
+    :accept => proposes(ann, 1303, small_trade())
     :propose_end => {}
     :accept_end => proposes(ann, 1303, Terms {})
   }
@@ -95,7 +88,7 @@ test "whichever button sends, the note is delivered and leaves the field, or not
   (way, note) =
     (each(Way.all), each("", " <b>미안해요</b> 🎹\nBo", "x".repeat(300), "x".repeat(301)))
   play(() => {
-    (bo, ann) = bo_and_ann_agreed()
+    (bo, ann) = bo_and_ann_agreed(:practice_plan)
     tab = way.prepare(bo, ann)
     before = ann.send(Server.neighbors.history(1303))
     tab.type(note_field, note)
@@ -123,7 +116,7 @@ test "whichever button sends, the note is delivered and leaves the field, or not
 test "hours that are drawn don't stop a proposal to end, and stay on the device"
     with scenarios, test_tabs {
   play(() => {
-    (bo, ann) = bo_and_ann_agreed()
+    (bo, ann) = bo_and_ann_agreed(:practice_plan)
     tab = bo.open_tab("/propose/1203")
     tab.click("Practice you get")
     tab.click("Thursday 18:00")
@@ -134,7 +127,7 @@ test "hours that are drawn don't stop a proposal to end, and stay on the device"
     expect open(ann, 1303) == Terms {}
     if each(true, false) { tab.reload() }
     tab.click("Choose other hours with 1203")
-    expect tab.has_text(css(".balance"), "You get 4 hours and give 3.")
+    expect tab.has_text(css(".balance"), "You get 11 hours and give 10.")
     expect tab.value(note_field) == "" and looks_at(ann, 1303).note == "Sorry"
   })
 }
@@ -143,7 +136,7 @@ test "the neighbor's new proposal to end is accepted by its own button, and by n
     with scenarios, test_tabs {
   is_asking = each(true, false)
   play(() => {
-    (bo, ann) = bo_and_ann_agreed()
+    (bo, ann) = bo_and_ann_agreed(:practice_plan)
     tab = bo.open_tab("/propose/1203")
     tab.type(note_field, "Sorry")
     if is_asking { tab.click("Propose ending it") }

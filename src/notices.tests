@@ -5,12 +5,12 @@ import time
 import server/scenarios { TestClient, checkpoint, kill, move_clock, start, wait }
 import ../share/tower { Unit }
 import ./helpers/accounts { mails_to }
+import ./helpers/casts { bo_and_ann_agreed }
 import ./helpers/moving { housemate, move_away, moved_in }
-import ./households { set_marks }
+import ./helpers/sample_hours { pianists, sleepers, sunday_for }
+import ./helpers/trading { accepts, agreed, set_marks }
 import ./main { play }
-import ./matching { pianists, sleepers, sunday_for }
 import ./neighbors { Notice }
-import ./trades { accepts, agreed, bo_and_ann_agreed }
 
 fn notices(member: TestClient) -> List<Notice> {
   (member.send(Server.neighbors.home()) else panic("not a member")).notices
@@ -22,7 +22,7 @@ test "a notice gives the unit and Seoul's date, and stays until any member dismi
     with scenarios, test_tabs {
   play(() => {
     move_clock((time.parse("2028-01-09T15:00:00Z") else panic("that's a time")) - Clock.now())
-    (bo, _) = bo_and_ann_agreed()
+    (bo, _) = bo_and_ann_agreed(:sunday_trade)
     (fay, gus) = (housemate("fay", bo), moved_in("gus", 1103))
     set_marks(gus, pianists())
     accepts(gus, 1203)
@@ -47,7 +47,7 @@ test "a notice gives the unit and Seoul's date, and stays until any member dismi
 
 test "only the last member's move is told of, and a notice goes with its household" with scenarios {
   play(() => {
-    (bo, ann) = bo_and_ann_agreed()
+    (bo, ann) = bo_and_ann_agreed(:sunday_trade)
     _ = housemate("cy", ann)
     wait(10s)
     since = checkpoint()
@@ -64,7 +64,7 @@ test "only the last member's move is told of, and a notice goes with its househo
 test "only a later agreement's end replaces a notice, and a screen that's behind can't dismiss it"
     with scenarios {
   play(() => {
-    (bo, _) = bo_and_ann_agreed()
+    (bo, _) = bo_and_ann_agreed(:sunday_trade)
     move_away("ann")
     first = notices(bo)[0]
     wait(1h)
@@ -88,7 +88,7 @@ test "only a later agreement's end replaces a notice, and a screen that's behind
 
 test "a household dismisses one notice at a time, and only its own" with scenarios {
   play(() => {
-    ((_, ann), cy) = (bo_and_ann_agreed(), moved_in("cy", 1103))
+    ((_, ann), cy) = (bo_and_ann_agreed(:sunday_trade), moved_in("cy", 1103))
     set_marks(cy, pianists())
     accepts(cy, 1203)
     accepts(ann, 1103)

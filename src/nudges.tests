@@ -1,15 +1,15 @@
 import server/scenarios { Checkpoint, checkpoint, last_as_reply, set_peer, wait }
 import ../share/week { hours_on }
 import ./helpers/accounts { mails_to }
+import ./helpers/casts { bo_and_ann }
 import ./helpers/moving { housemate, move_away, moved_in }
-import ./households { set_marks }
+import ./helpers/sample_hours { pianists, sleepers, sunday_for }
+import ./helpers/trading { accepts, declines, proposes, set_marks }
 import ./main { play }
-import ./matching { pianists, sleepers, sunday_for }
-import ./trades { accepts, bo_and_ann, declines, proposes }
 
 test "each member of the other household is mailed, with no unit or hours" with scenarios {
   play(() => {
-    (bo, ann) = bo_and_ann()
+    (bo, ann) = bo_and_ann(:sunday_trade)
     _ = housemate("cy", ann)
     since = checkpoint()
     accepts(bo, 1203)
@@ -23,7 +23,7 @@ test "each member of the other household is mailed, with no unit or hours" with 
 
 test "a household that keeps proposing doesn't flood its neighbor" with scenarios {
   play(() => {
-    (bo, ann) = bo_and_ann()
+    (bo, ann) = bo_and_ann(:sunday_trade)
     since = checkpoint()
     for _ in 0..3 {
       proposes(bo, 1203, sunday_for(:thursday))
@@ -42,7 +42,7 @@ test "a household that keeps proposing doesn't flood its neighbor" with scenario
 
 test "a revision isn't mailed within a day of the mail about the agreement" with scenarios {
   play(() => {
-    (bo, ann) = bo_and_ann()
+    (bo, ann) = bo_and_ann(:sunday_trade)
     accepts(ann, 1303)
     since = checkpoint()
     accepts(bo, 1203)
@@ -54,7 +54,7 @@ test "a revision isn't mailed within a day of the mail about the agreement" with
 
 test "the day is counted from the last mail, and not from the last proposal" with scenarios {
   play(() => {
-    ((bo, _), since) = (bo_and_ann(), checkpoint())
+    ((bo, _), since) = (bo_and_ann(:sunday_trade), checkpoint())
     for expected in [1, 1, 2] {
       proposes(bo, 1203, sunday_for(:thursday))
       expect mails_to("ann", since) == expected
@@ -65,7 +65,7 @@ test "the day is counted from the last mail, and not from the last proposal" wit
 
 test "a change of hours that makes a proposal lapse isn't an answer" with scenarios {
   play(() => {
-    ((bo, ann), since) = (bo_and_ann(), checkpoint())
+    ((bo, ann), since) = (bo_and_ann(:sunday_trade), checkpoint())
     proposes(bo, 1203, sunday_for(:thursday))
     expect mails_to("ann", since) == 1
     set_marks(ann, sleepers().removing(:noise_is_fine, hours_on([:thursday], 0, 24)))
@@ -77,7 +77,7 @@ test "a change of hours that makes a proposal lapse isn't an answer" with scenar
 test "a household is mailed when a move ends its agreement, even within a day of its last mail"
     with scenarios {
   play(() => {
-    (bo, ann) = bo_and_ann()
+    (bo, ann) = bo_and_ann(:sunday_trade)
     (_, gus) = (housemate("fay", bo), moved_in("gus", 1103))
     set_marks(gus, pianists())
     accepts(gus, 1203)
@@ -97,7 +97,7 @@ test "a household is mailed when a move ends its agreement, even within a day of
 
 test "a move is mailed even while the relay has yet to confirm the mail before it" with scenarios {
   play(() => {
-    (bo, ann) = bo_and_ann()
+    (bo, ann) = bo_and_ann(:sunday_trade)
     accepts(bo, 1203)
     wait(10s)
     since = checkpoint()

@@ -2,34 +2,27 @@
 import test_tabs { BrowserTab, css, wait }
 import server/scenarios { TestClient }
 import ../share/marks { Marks }
-import ../share/plan {
-  anns_hours, bos_hours, practice_for_quiet, nights, their_plan, weekdays, weekend,
-}
 import ../share/terms { Share, Terms }
-import ../share/tower { Unit }
 import ../share/week { Day, hours_on, spans }
+import ./helpers/casts { bo_and_ann, gus_above }
 import ./helpers/moving { move_away, moved_in }
-import ./households { set_marks }
+import ./helpers/sample_hours {
+  anns_hours, bos_hours, nights, practice_for_quiet, their_plan, weekdays, weekend,
+}
+import ./helpers/trading {
+  accepts, agree_on, agreed, all_shown_of_bo, declines, household, looks_at, open, proposes,
+  set_marks,
+}
 import ./main { play }
 import ./neighbors { Entry, Home, Neighbor }
-import ./trades { accepts, agreed, declines, looks_at, open, proposes }
-
-fn household(name: Str, unit: Unit, marks: Marks) -> TestClient {
-  member = moved_in(name, unit)
-  set_marks(member, marks)
-  member
-}
-
-pub fn bo_and_ann() -> (TestClient, TestClient) {
-  (household("bo", 1303, bos_hours()), household("ann", 1203, anns_hours()))
-}
 
 // ## Wishes
 
 test "both neighbors read a household's wishes, and a daily number alone says nothing"
     with scenarios, test_tabs {
   play(() => {
-    ((bo, ann), gus) = (bo_and_ann(), household("gus", 1403, Marks { daily_number: 3 }))
+    ((bo, ann), gus) =
+      (bo_and_ann(:practice_plan), household("gus", 1403, Marks { daily_number: 3 }))
     expect ann.open_tab("/").texts(css(".above .wishes"))
       == ["They'd like to practice 2 hours a day, within these times: Mon–Fri 15:00–20:00."]
     tab = bo.open_tab("/")
@@ -46,7 +39,7 @@ test "both neighbors read a household's wishes, and a daily number alone says no
 test "each side's screen for proposing stars the wished hours that are on offer"
     with scenarios, test_tabs {
   play(() => {
-    (bo, ann) = bo_and_ann()
+    (bo, ann) = bo_and_ann(:practice_plan)
     set_marks(ann, Marks { noise_is_fine: weekdays(9, 19) })
     for (member, unit, part) in [(bo, 1203, "Practice you get"), (ann, 1303, "Practice you give")] {
       tab = member.open_tab("/propose/{unit}")
@@ -62,7 +55,7 @@ test "each side's screen for proposing stars the wished hours that are on offer"
 
 test "both households are suggested their plan, and accept it" with scenarios, test_tabs {
   play(() => {
-    (bo, ann) = bo_and_ann()
+    (bo, ann) = bo_and_ann(:practice_plan)
     (upper, lower) = (bo.open_tab("/"), ann.open_tab("/"))
     expect upper.texts(css(".below .gets"))
       == ["You get 10 hours Mon–Fri 15:00–17:00 You can make noise, and 1203 won't mind"]
@@ -81,7 +74,7 @@ test "both households are suggested their plan, and accept it" with scenarios, t
 test "after a plan is declined, suggestions keep to the wishes, and a proposal needn't"
     with scenarios {
   play(() => {
-    (bo, ann) = bo_and_ann()
+    (bo, ann) = bo_and_ann(:practice_plan)
     set_marks(ann, Marks { ..anns_hours(), need_quiet: weekend(8, 11) })
     plan = practice_for_quiet(weekdays(15, 16).union(hours_on([:monday], 16, 17)), weekend(8, 11))
     expect open(ann, 1303) == plan
@@ -106,7 +99,7 @@ test "after a plan is declined, suggestions keep to the wishes, and a proposal n
 test "a plan that's been withdrawn or ended isn't suggested again, but a new one is"
     with scenarios {
   play(() => {
-    (bo, ann) = bo_and_ann()
+    (bo, ann) = bo_and_ann(:practice_plan)
     accepts(bo, 1203)
     if each(true, false) {
       declines(bo, 1203)
@@ -126,7 +119,7 @@ test "an accepted plan outlasts a wish that's removed, but not an offer that a w
     with scenarios {
   is_agreed = each(false, true)
   play(() => {
-    (bo, ann) = bo_and_ann()
+    (bo, ann) = bo_and_ann(:practice_plan)
     accepts(ann, 1303)
     no_friday = bos_hours().removing(:wish, hours_on([:friday], 0, 24))
     set_marks(bo, no_friday)
@@ -151,17 +144,10 @@ fn untroubled_hours(member: TestClient) -> List<Text> {
   member.open_tab("/").texts(css(".untroubled-hours"))
 }
 
-pub fn gus_above() -> TestClient {
-  household("gus", 1403, Marks {
-    need_quiet: nights(),
-    noise_is_fine: hours_on(Day.all[..4], 16, 21),
-  })
-}
-
 test "an hour is untroubled once it's agreed with both neighbors, and only its household is told"
     with scenarios, test_tabs {
   play(() => {
-    ((bo, ann), gus) = (bo_and_ann(), gus_above())
+    ((bo, ann), gus) = (bo_and_ann(:practice_plan), gus_above())
     expect open(ann, 1303) == their_plan()
     expect open(gus, 1303) == Terms {
       for_upstairs: Share { quiet: hours_on(Day.all, 22, 23).union(hours_on([:monday], 0, 1)) },
@@ -185,8 +171,7 @@ test "both figures count only wished hours, and at most the daily number of them
     expect untroubled(bo).is_empty()
     ann = household("ann", 1203, anns_hours())
     agreed_hours = hours_on([:monday], 15, 19).union(hours_on([:tuesday], 14, 16))
-    proposes(bo, 1203, practice_for_quiet(agreed_hours, weekend(8, 11)))
-    accepts(ann, 1303)
+    agree_on(practice_for_quiet(agreed_hours, weekend(8, 11)), bo, ann)
     expect untroubled(bo) == ["3 of your 10 practice hours a week are untroubled"]
 
     wishes = hours_on([:tuesday], 15, 16).union(hours_on([:friday], 9, 14))
@@ -202,7 +187,7 @@ test "both figures count only wished hours, and at most the daily number of them
 test "every wished hour that's agreed with all the neighbors is named, even beyond the daily number"
     with scenarios, test_tabs {
   play(() => {
-    (bo, ann) = bo_and_ann()
+    (bo, ann) = bo_and_ann(:practice_plan)
     agreed_hours = hours_on([:monday], 15, 19).union(hours_on([:tuesday], 14, 16))
     proposes(bo, 1203, practice_for_quiet(agreed_hours, weekend(8, 11)))
     expect untroubled_hours(bo).is_empty()
@@ -222,31 +207,22 @@ const fill_in = "Fill in our practice plan"
 
 fn drawn(tab: BrowserTab) -> List<Text> { tab.texts(css(".brush small")) }
 
-// All that the server tells a neighbor of Bo's.
-pub fn shown_to(member: TestClient) -> (Home?, Neighbor, List<Entry>) {
-  (
-    member.send(Server.neighbors.home()),
-    member.send(Server.neighbors.one(1303)),
-    member.send(Server.neighbors.history(1303)),
-  )
-}
-
 test "the button draws a plan that suits both neighbors, and neither sees it until it's sent"
     with scenarios, test_tabs {
   play(() => {
-    ((bo, ann), gus) = (bo_and_ann(), gus_above())
+    ((bo, ann), gus) = (bo_and_ann(:practice_plan), gus_above())
     for (neighbor, unit) in [(copy ann, 1203), (copy gus, 1403)] {
       accepts(bo, unit)
       accepts(neighbor, 1303)
     }
 
-    (anns_view, guss_view) = (shown_to(ann), shown_to(gus))
+    (anns_view, guss_view) = (all_shown_of_bo(ann), all_shown_of_bo(gus))
     tab = bo.open_tab("/propose/1203")
     tab.click(fill_in)
     wait(2s)
     tab.reload()
     expect drawn(tab)[1..3] == ["Mon–Thu 16:00–18:00", "Mon, Tue 22:00–23:00 Sat, Sun 08:00–11:00"]
-    expect shown_to(ann) == anns_view
+    expect all_shown_of_bo(ann) == anns_view
 
     tab.click("Send to 1203")
     expect open(ann, 1303) == practice_for_quiet(
@@ -257,14 +233,14 @@ test "the button draws a plan that suits both neighbors, and neither sees it unt
     expect untroubled(bo) == ["4 of your 10 practice hours a week are untroubled"]
     accepts(ann, 1303)
     expect untroubled(bo) == ["8 of your 10 practice hours a week are untroubled"]
-    expect shown_to(gus) == guss_view
+    expect all_shown_of_bo(gus) == guss_view
   })
 }
 
 test "if no practice hours fit, the button says so and keeps the drawing"
     with scenarios, test_tabs {
   play(() => {
-    (bo, ann) = bo_and_ann()
+    (bo, ann) = bo_and_ann(:practice_plan)
     _ = household("gus", 1403, Marks { need_quiet: nights() })
     expect open(ann, 1303) == their_plan()
     tab = bo.open_tab("/propose/1203")
@@ -286,7 +262,7 @@ test "if no practice hours fit, the button says so and keeps the drawing"
 
 test "a plan that gives only the neighbor practice isn't filled in" with scenarios, test_tabs {
   play(() => {
-    (_, ann) = bo_and_ann()
+    (_, ann) = bo_and_ann(:practice_plan)
     tab = ann.open_tab("/propose/1303")
     expect not tab.is_visible(fill_in)
     set_marks(ann, anns_hours().adding(:wish, weekend(14, 15)))
@@ -323,15 +299,15 @@ test "the button works upward, past a neighbor who has marked nothing, and its p
 test "a neighbor is shown the same while the other side moves in, trades and moves out"
     with scenarios {
   play(() => {
-    (bo, ann) = bo_and_ann()
+    (bo, ann) = bo_and_ann(:practice_plan)
     if each(false, true) { declines(ann, 1303) }
-    before = shown_to(ann)
+    before = all_shown_of_bo(ann)
     gus = gus_above()
-    expect shown_to(ann) == before
+    expect all_shown_of_bo(ann) == before
     accepts(bo, 1403)
     accepts(gus, 1303)
-    expect shown_to(ann) == before
+    expect all_shown_of_bo(ann) == before
     move_away("gus")
-    expect shown_to(ann) == before
+    expect all_shown_of_bo(ann) == before
   })
 }

@@ -5,13 +5,14 @@ import ../share/marks { Marks }
 import ../share/terms { Share }
 import ../share/tower { Unit }
 import ../share/week { Hour }
-import ./helpers/moving { move_away, moved_in }
-import ./households { set_marks }
+import ./helpers/moving { move_away }
+import ./helpers/trading {
+  accepts, declines, household, looks_at, proposes, set_marks, undoable_with,
+}
 import ./main { play }
 import ./neighbors { Awaiting, Notice }
 import ./talks { Step }
-import ./trades { accepts, declines, looks_at, proposes }
-import ./undo { Undoable, undoable_with }
+import ./undo { Undoable }
 
 table Floor | unit: Unit {
   top       | 1303
@@ -86,9 +87,7 @@ fn marks_for(offer: Offer) -> Marks {
 }
 
 fn new_home(name: Str, floor: Floor) -> ModelHome {
-  client = moved_in(name, floor.unit)
-  set_marks(client, marks_for(:both))
-  ModelHome { name, client }
+  ModelHome { name, client: household(name, floor.unit, marks_for(:both)) }
 }
 
 fn Model.is_offered(self, way: Way, terms: Terms) -> Bool {

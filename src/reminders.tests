@@ -2,14 +2,13 @@
 import test_tabs { css }
 import server/scenarios { TestClient, wait }
 import ../share/marks { Marks }
-import ../share/plan { practice_for_quiet }
 import ../share/terms { Share, Terms }
 import ../share/week { Day, hours_in_week, hours_on }
+import ./helpers/casts { bo_and_ann }
 import ./helpers/moving { moved_in }
-import ./households { set_marks }
+import ./helpers/sample_hours { practice_for_quiet, their_plan }
+import ./helpers/trading { agree_on, set_marks }
 import ./main { play }
-import ./practice { bo_and_ann }
-import ./trades { accepts, proposes }
 
 // Waits until this time next comes round in Seoul.
 fn wait_until(day: Day, of_day: Int, past: Duration = 0s) {
@@ -24,15 +23,10 @@ fn reminders(member: TestClient) -> List<Text> {
   shown
 }
 
-fn agree(bo: TestClient, ann: TestClient, terms: Terms) {
-  proposes(bo, 1203, terms)
-  accepts(ann, 1303)
-}
-
 test "on Saturday morning, what's next is Sunday morning's quiet" with scenarios, test_tabs {
   play(() => {
-    (bo, ann) = bo_and_ann()
-    agree(bo, ann, plan.their_plan())
+    (bo, ann) = bo_and_ann(:practice_plan)
+    agree_on(their_plan(), bo, ann)
     wait_until(:saturday, 9)
     expect reminders(bo) == [
       "Right now, until today at 11:00 You keep quiet for 1203",
@@ -51,15 +45,15 @@ test "on Saturday morning, what's next is Sunday morning's quiet" with scenarios
 test "each night's quiet is next in turn, and midnight doesn't start another stretch"
     with scenarios, test_tabs {
   play(() => {
-    (bo, ann) = bo_and_ann()
-    agree(bo, ann, practice_for_quiet(hours_on([:friday], 12, 19), hours_on(Day.all, 22, 23)))
+    (bo, ann) = bo_and_ann(:practice_plan)
+    agree_on(practice_for_quiet(hours_on([:friday], 12, 19), hours_on(Day.all, 22, 23)), bo, ann)
     wait_until(:monday, 22, past: 30m)
     expect reminders(bo)[1..] == ["Next, tomorrow at 22:00 You keep quiet for 1203"]
     wait_until(:thursday, 22, past: 30m)
     expect reminders(bo)[1..] == ["Next, tomorrow at 12:00 You can make noise, and 1203 won't mind"]
 
     late = hours_on([:monday], 22, 24).union(hours_on([:tuesday], 0, 2))
-    agree(bo, ann, practice_for_quiet(hours_on([:friday], 12, 16), late))
+    agree_on(practice_for_quiet(hours_on([:friday], 12, 16), late), bo, ann)
     wait_until(:monday, 23, past: 30m)
     expect reminders(bo) == [
       "Right now, until tomorrow at 02:00 You keep quiet for 1203",
@@ -82,9 +76,8 @@ test "stretches that start together are all next, even a week on and over the we
       for_downstairs: Share { quiet: late },
     }
 
-    agree(bo, ann, both_quiet)
-    proposes(bo, 1403, both_quiet)
-    accepts(gus, 1303)
+    agree_on(both_quiet, bo, ann)
+    agree_on(both_quiet, bo, gus)
 
     wait_until(:sunday, 23, past: 30m)
     expect reminders(bo)[4..] == [

@@ -2,15 +2,17 @@ import tasks
 import test_tabs { becomes_true, css, open_tab }
 import server/scenarios { TestClient, kill, start, wait }
 import ./helpers/accounts { id_of, invited, join_by_form, signed_in }
+import ./helpers/casts { bo_and_ann_agreed }
 import ./helpers/moving {
   as_listed, assigns, housemate, let_in_by, lets_in, move_away, moved_in, names_in_queue,
   sees_hosts, standing_of, turns_away,
 }
+import ./helpers/sample_hours { sunday_for }
+import ./helpers/trading { agreed, looks_at, sees }
 import ./households
 import ./main { play }
-import ./matching { sunday_for }
 import ./neighbors
-import ./trades { agreed, bo_and_ann_agreed, looks_at, sees }
+import ./trades
 
 // Everyone in these tests lives in 1203, or is waiting to.
 fn hosts_shown_to(newcomer: TestClient) -> List<Text> {
@@ -55,7 +57,7 @@ test "a newcomer sees the members only once let in, and a no uses up the househo
 
 test "someone who has been let in isn't a member until they say yes themselves" with scenarios {
   play(() => {
-    ((bo, ann), admin) = (bo_and_ann_agreed(), signed_in("admin"))
+    ((bo, ann), admin) = (bo_and_ann_agreed(:sunday_trade), signed_in("admin"))
     cy = let_in_by("cy", ann)
     expect agreed(cy, 1303) fails e and e.kind is :forbidden
     expect cy.send(Server.trades.decline(sees(ann, 1303))) fails e and e.kind is :forbidden

@@ -1,7 +1,7 @@
 // These tests break each rule on purpose. The mutations never do, so nothing else would notice if
 // a rule were weakened or removed.
 import ../share/terms { Side }
-import ./matching { pianists, sleepers, sunday_for }
+import ./helpers/sample_hours { pianists, sleepers, sunday_for }
 import ./talks { Event, Step }
 
 // Ann lives in 1203, Bo above her and Cy below. Di is waiting for Ann to let her in, and Ann has
@@ -14,12 +14,12 @@ fn sample_state() -> State {
   sample.put_household(1303, with_marks(pianists()))
   sample.put_household(1203, with_marks(sleepers()))
   propose(edit sample, sunday_for(:wednesday), :upstairs)
-  sample.put_agreement(ann_and_cy, sunday_for(:monday))
+  sample.put_agreement(ann_over_cy, sunday_for(:monday))
   sample
 }
 
-const bo_and_ann = Pair { upstairs: 1303, downstairs: 1203 }
-const ann_and_cy = Pair { upstairs: 1203, downstairs: 1103 }
+const bo_over_ann = Pair { upstairs: 1303, downstairs: 1203 }
+const ann_over_cy = Pair { upstairs: 1203, downstairs: 1103 }
 
 fn with_marks(marks: Marks) -> Household { Household { moved_in: Moment.epoch(), marks } }
 
@@ -30,12 +30,12 @@ fn event(side: Side, step: Step, terms: Terms = sunday_for(:wednesday)) -> Event
 // Edits the talks between Bo and Ann.
 fn edit_talks(edit db: State, change: fn(edit Talks)) {
   var changed = Talks {}
-  if db.talks.get(bo_and_ann.key()) is some(stored) {
+  if db.talks.get(bo_over_ann.key()) is some(stored) {
     changed = stored.read(private_rows.read_as(stored.owner)) else panic("it's the owner's")
   }
 
   change(edit changed)
-  db.put_talks(bo_and_ann, changed)
+  db.put_talks(bo_over_ann, changed)
 }
 
 fn propose(edit db: State, terms: Terms, accepted_by: Side) {
@@ -46,9 +46,9 @@ fn propose(edit db: State, terms: Terms, accepted_by: Side) {
 }
 
 // Ann takes up what Bo has accepted.
-fn agree(edit db: State) {
+fn ann_accepts(edit db: State) {
   edit_talks(edit db, it => { _ = it.accept(event(:downstairs, :accepted)) })
-  db.put_agreement(bo_and_ann, sunday_for(:wednesday))
+  db.put_agreement(bo_over_ann, sunday_for(:wednesday))
 }
 
 fn place(edit db: State, id: Str, unit: Unit, standing: Standing) {
@@ -199,21 +199,21 @@ test "nobody accepts or declines for another household" {
   rule = "for another household"
   expect broken_by("bo", db => propose(edit db, sunday_for(:thursday), :downstairs)).contains(rule)
   expect broken_by("ann", db => propose(edit db, sunday_for(:thursday), :upstairs)).contains(rule)
-  expect broken_by(each("cy", "di", "manager"), db => db.put_talks(bo_and_ann, Talks {}))
+  expect broken_by(each("cy", "di", "manager"), db => db.put_talks(bo_over_ann, Talks {}))
     .contains(rule)
-  expect broken_by("manager", db => db.talks.remove(bo_and_ann.key())).contains(rule)
+  expect broken_by("manager", db => db.talks.remove(bo_over_ann.key())).contains(rule)
 }
 
 test "an agreement changes only when both households have accepted" {
   rule = "both households have accepted"
-  expect broken_by("ann", db => agree(edit db)) == ""
-  expect broken_by("ann", db => db.put_agreement(bo_and_ann, sunday_for(:thursday))).contains(rule)
+  expect broken_by("ann", db => ann_accepts(edit db)) == ""
+  expect broken_by("ann", db => db.put_agreement(bo_over_ann, sunday_for(:thursday))).contains(rule)
   expect broken_by(each("bo", "cy", "di", "manager"), db => {
-    db.put_agreement(bo_and_ann, sunday_for(:wednesday))
+    db.put_agreement(bo_over_ann, sunday_for(:wednesday))
   }).contains(rule)
 
-  expect broken_by("ann", db => db.put_agreement(ann_and_cy, Terms {})).contains(rule)
-  expect broken_by(each("ann", "manager"), db => db.agreements.remove(ann_and_cy.key()))
+  expect broken_by("ann", db => db.put_agreement(ann_over_cy, Terms {})).contains(rule)
+  expect broken_by(each("ann", "manager"), db => db.agreements.remove(ann_over_cy.key()))
     .contains(rule)
 }
 
@@ -239,7 +239,7 @@ test "a household gets a notice just when a move ends its agreement" {
 
   expect broken_by("manager", db => db.notices.put((1203, 1103), Moment.epoch())).contains(rule)
   var ended = sample_state()
-  ended.put_agreement(ann_and_cy, Terms {})
+  ended.put_agreement(ann_over_cy, Terms {})
   expect broken_from(ended, "manager", db => cy_leaves(edit db)).contains(rule)
 }
 
@@ -301,14 +301,15 @@ test "a second acceptance has to save the terms, close the proposal and be recor
     edit_talks(edit db, it => { _ = it.accept(event(:downstairs, :accepted)) })
   }).contains(rule)
 
-  expect broken_by("ann", db => db.put_agreement(bo_and_ann, sunday_for(:wednesday))).contains(rule)
+  expect broken_by("ann", db => db.put_agreement(bo_over_ann, sunday_for(:wednesday)))
+    .contains(rule)
   expect broken_by("ann", db => {
-    db.put_agreement(bo_and_ann, sunday_for(:wednesday))
+    db.put_agreement(bo_over_ann, sunday_for(:wednesday))
     edit_talks(edit db, it => it.history.push(event(:downstairs, :agreed)))
   }).contains(rule)
 
   expect broken_by("ann", db => {
-    agree(edit db)
+    ann_accepts(edit db)
     edit_talks(edit db, it => {
       it.history[1] =
         each(event(:downstairs, :declined), event(:downstairs, :agreed, sunday_for(:thursday)))
@@ -352,7 +353,7 @@ test "a second acceptance can't be saved as a first one" {
 
 test "a household can't record an acceptance of terms that weren't open" {
   var agreed = sample_state()
-  agree(edit agreed)
+  ann_accepts(edit agreed)
   if each(true, false) { propose(edit agreed, sunday_for(:thursday), :upstairs) }
   expect broken_from(agreed, "ann", db => edit_talks(edit db, it => {
     it.history.push(event(:downstairs, :agreed))

@@ -2,58 +2,18 @@ import tasks
 import server/scenarios { TestClient, kill, start }
 import ../share/marks { Marks }
 import ../share/terms { Share }
-import ../share/tower { Unit }
 import ../share/week { hours_on }
 import ./helpers/accounts { signed_in }
+import ./helpers/casts { bo_and_ann, bo_and_ann_agreed }
 import ./helpers/moving { housemate, move_away, moved_in }
-import ./households { set_marks }
+import ./helpers/sample_hours { pianists, sleepers, sunday_for }
+import ./helpers/trading { accepts, agreed, declines, looks_at, open, proposes, sees, set_marks }
 import ./main { play }
-import ./matching { pianists, sleepers, sunday_for }
 import ./neighbors { Neighbor }
-
-// Bo in 1303 plays the piano, and Ann in 1203 sleeps in. They're offered `sunday_for(:wednesday)`.
-pub fn bo_and_ann() -> (TestClient, TestClient) {
-  (bo, ann) = (moved_in("bo", 1303), moved_in("ann", 1203))
-  set_marks(bo, pianists())
-  set_marks(ann, sleepers())
-  (bo, ann)
-}
-
-// The same two, once both have accepted that.
-pub fn bo_and_ann_agreed() -> (TestClient, TestClient) {
-  (bo, ann) = bo_and_ann()
-  accepts(bo, 1203)
-  accepts(ann, 1303)
-  (bo, ann)
-}
-
-pub fn looks_at(member: TestClient, unit: Unit) -> Neighbor {
-  member.send(Server.neighbors.one(unit))
-}
-
-pub fn sees(member: TestClient, unit: Unit) -> Seen<Situation> {
-  Seen.of(looks_at(member, unit).situation)
-}
-
-pub fn accepts(member: TestClient, unit: Unit) {
-  member.send(Server.trades.accept(sees(member, unit)))
-}
-
-pub fn declines(member: TestClient, unit: Unit) {
-  member.send(Server.trades.decline(sees(member, unit)))
-}
-
-pub fn proposes(member: TestClient, unit: Unit, terms: Terms, note: Note = "") {
-  member.send(Server.trades.propose(sees(member, unit), terms, note))
-}
-
-pub fn agreed(member: TestClient, unit: Unit) -> Terms { looks_at(member, unit).situation.agreed }
-
-pub fn open(member: TestClient, unit: Unit) -> Terms? { looks_at(member, unit).situation.open }
 
 test "a suggestion becomes an agreement once both households accept" with scenarios {
   play(() => {
-    (bo, ann) = bo_and_ann()
+    (bo, ann) = bo_and_ann(:sunday_trade)
     expect open(bo, 1203) == sunday_for(:wednesday) and open(ann, 1303) == sunday_for(:wednesday)
     accepts(bo, 1203)
     expect looks_at(bo, 1203).awaiting is :them and looks_at(ann, 1303).awaiting is :us
@@ -69,7 +29,7 @@ test "a suggestion becomes an agreement once both households accept" with scenar
 
 test "two members of one household don't count as both households" with scenarios {
   play(() => {
-    (bo, ann) = bo_and_ann()
+    (bo, ann) = bo_and_ann(:sunday_trade)
     accepts(bo, 1203)
     accepts(bo, 1203)
     accepts(housemate("cy", bo), 1203)
@@ -79,7 +39,7 @@ test "two members of one household don't count as both households" with scenario
 
 test "declining or withdrawing brings the next suggestion, to both households" with scenarios {
   play(() => {
-    (bo, ann) = bo_and_ann()
+    (bo, ann) = bo_and_ann(:sunday_trade)
     accepts(bo, 1203)
     as_it_was = sees(ann, 1303)
     if each(true, false) { declines(ann, 1303) } else { declines(bo, 1203) }
@@ -92,7 +52,7 @@ test "declining or withdrawing brings the next suggestion, to both households" w
 test "a trade that's just been declined again isn't suggested, however long ago the first time was"
     with scenarios {
   play(() => {
-    (bo, ann) = bo_and_ann()
+    (bo, ann) = bo_and_ann(:sunday_trade)
     for terms in [sunday_for(:wednesday)] + one_hour_trades()[..53] {
       proposes(bo, 1203, terms)
       declines(ann, 1303)
@@ -118,7 +78,7 @@ fn one_hour_trades() -> List<Terms> {
 
 test "two households who accept at the same moment reach an agreement" with scenarios {
   play(() => {
-    (bo, ann) = bo_and_ann()
+    (bo, ann) = bo_and_ann(:sunday_trade)
     presses = [(copy bo, sees(bo, 1203)), (copy ann, sees(ann, 1303))]
     simulate(only: [], () => {
       _ = tasks.map_index(2, i => presses[i].0.send(Server.trades.accept(presses[i].1)))
@@ -130,7 +90,7 @@ test "two households who accept at the same moment reach an agreement" with scen
 
 test "of an acceptance and a withdrawal that cross, exactly one counts" with scenarios {
   play(() => {
-    (bo, ann) = bo_and_ann()
+    (bo, ann) = bo_and_ann(:sunday_trade)
     accepts(bo, 1203)
     presses = [
       (copy ann, Server.trades.accept(sees(ann, 1303))),
@@ -146,7 +106,7 @@ test "of an acceptance and a withdrawal that cross, exactly one counts" with sce
 
 test "an acceptance is saved once, even if the server crashes or its disk fails" with scenarios {
   play(() => {
-    (bo, ann) = bo_and_ann()
+    (bo, ann) = bo_and_ann(:sunday_trade)
     accepts(bo, 1203)
     (same_call, seen) = (ann.with_header("idempotency-key", "yes"), sees(ann, 1303))
     _ = simulate(() => same_call.post_call(Server.trades.accept(seen)))
@@ -157,7 +117,7 @@ test "an acceptance is saved once, even if the server crashes or its disk fails"
 
 test "a proposal lapses once either household stops offering one of its hours" with scenarios {
   play(() => {
-    (bo, ann) = bo_and_ann()
+    (bo, ann) = bo_and_ann(:sunday_trade)
     accepts(bo, 1203)
     as_it_was = sees(ann, 1303)
     set_marks(bo, pianists().removing(:can_keep_quiet, hours_on([:saturday], 0, 24)))
@@ -176,7 +136,7 @@ test "a proposal lapses once either household stops offering one of its hours" w
 
 test "an agreement outlasts a change of hours, but not a move" with scenarios {
   play(() => {
-    (bo, ann) = bo_and_ann_agreed()
+    (bo, ann) = bo_and_ann_agreed(:sunday_trade)
     set_marks(bo, Marks {})
     expect agreed(ann, 1303) == sunday_for(:wednesday)
 
@@ -195,7 +155,7 @@ test "an agreement outlasts a change of hours, but not a move" with scenarios {
 
 test "a household that's beside, diagonal or two floors away can't see or answer" with scenarios {
   play(() => {
-    (bo, _) = bo_and_ann()
+    (bo, _) = bo_and_ann(:sunday_trade)
     seen = sees(bo, 1203)
     for i, unit in [1202, 1304, 1403, 1003] {
       stranger = moved_in("stranger{i}", unit)
@@ -215,7 +175,7 @@ test "a household that's beside, diagonal or two floors away can't see or answer
 
 test "a revision, or an end, takes effect only when the other household accepts" with scenarios {
   play(() => {
-    (bo, ann) = bo_and_ann_agreed()
+    (bo, ann) = bo_and_ann_agreed(:sunday_trade)
     revised = each(sunday_for(:thursday), Terms {})
     proposes(bo, 1203, revised)
     proposes(bo, 1203, revised)
@@ -230,7 +190,7 @@ test "a revision, or an end, takes effect only when the other household accepts"
 
 test "an acceptance doesn't carry over to terms that have replaced it" with scenarios {
   play(() => {
-    (bo, ann) = bo_and_ann()
+    (bo, ann) = bo_and_ann(:sunday_trade)
     accepts(bo, 1203)
     as_it_was = sees(bo, 1203)
     proposes(ann, 1303, sunday_for(:thursday))
@@ -243,7 +203,7 @@ test "an acceptance doesn't carry over to terms that have replaced it" with scen
 
 test "a proposal is refused if it's unequal, not offered, or changes nothing" with scenarios {
   play(() => {
-    (bo, ann) = bo_and_ann()
+    (bo, ann) = bo_and_ann(:sunday_trade)
     expect proposes(bo, 1203, Terms {}) fails e and e.message == "Choose some hours first."
     expect proposes(bo, 1203, sunday_for(:friday)) fails e and e.message.contains("has offered")
 
@@ -260,7 +220,7 @@ test "a proposal is refused if it's unequal, not offered, or changes nothing" wi
 
 test "the history tells each household who did what" with scenarios {
   play(() => {
-    (bo, ann) = bo_and_ann()
+    (bo, ann) = bo_and_ann(:sunday_trade)
     declines(ann, 1303)
     accepts(bo, 1203)
     declines(bo, 1203)

@@ -3,33 +3,20 @@ import tasks
 import test_tabs { BrowserTab, becomes_true, css }
 import server/scenarios { TestClient, checkpoint, kill, start, wait }
 import ../share/marks { Marks }
-import ../share/plan { anns_hours, bos_hours, practice_for_quiet, their_plan }
 import ../share/week { hours_on }
 import ./helpers/accounts { mails_to, signed_in }
+import ./helpers/casts { bo_and_ann, bo_and_ann_agreed, gus_above }
 import ./helpers/moving { housemate, move_away, moved_in }
-import ./households { set_marks }
+import ./helpers/sample_hours { anns_hours, bos_hours, practice_for_quiet, small_trade, their_plan }
+import ./helpers/trading {
+  accepts, agreed, all_shown_of_bo, declines, headlines, looks_at, open, proposes, sees, sees_undo,
+  set_marks, undoable_with, undoes,
+}
 import ./main { play }
 import ./neighbors { Awaiting }
 import ./office
-import ./practice { bo_and_ann, gus_above, shown_to }
 import ./talks { Note }
-import ./trades { accepts, agreed, declines, looks_at, open, proposes, sees }
-
-pub fn undoable_with(member: TestClient, unit: Unit) -> Undoable? {
-  member.send(Server.undo.available()).first_where(it => it.neighbor == unit)
-}
-
-fn sees_undo(member: TestClient, unit: Unit) -> Seen<Undoable> {
-  Seen.of(undoable_with(member, unit) else panic("there's no Undo"))
-}
-
-pub fn undoes(member: TestClient, unit: Unit) {
-  member.send(Server.undo.take_back(sees_undo(member, unit)))
-}
-
-fn small_trade() -> Terms {
-  practice_for_quiet(hours_on([:monday], 15, 16), hours_on([:sunday], 8, 9))
-}
+import ./trades
 
 fn on_the_table(member: TestClient, unit: Unit) -> (Terms?, Awaiting, Note) {
   shown = looks_at(member, unit)
@@ -52,7 +39,7 @@ fn is_refused(member: TestClient, seen: Seen<Undoable>, reason: Str) {
 
 test "only the newest of two declines is undone, and only once" with scenarios {
   play(() => {
-    (_, ann) = bo_and_ann()
+    (_, ann) = bo_and_ann(:practice_plan)
     declines(ann, 1303)
     first = sees_undo(ann, 1303)
     saturday = practice_for_quiet(hours_on([:monday], 16, 18), hours_on([:saturday], 8, 10))
@@ -69,7 +56,7 @@ test "only the newest of two declines is undone, and only once" with scenarios {
 
 test "a withdrawn proposal is open again with its note, and can be accepted" with scenarios {
   play(() => {
-    (bo, ann) = bo_and_ann()
+    (bo, ann) = bo_and_ann(:practice_plan)
     proposes(bo, 1203, small_trade(), "Just scales")
     declines(bo, 1203)
     undoes(bo, 1203)
@@ -82,7 +69,7 @@ test "a withdrawn proposal is open again with its note, and can be accepted" wit
 test "a neighbor's proposal waits for us again, after we decline it or propose another"
     with scenarios {
   play(() => {
-    (bo, ann) = bo_and_ann()
+    (bo, ann) = bo_and_ann(:practice_plan)
     proposes(bo, 1203, small_trade(), "Just scales")
     if each(true, false) { declines(ann, 1303) } else { proposes(ann, 1303, their_plan(), "All?") }
     undoes(ann, 1303)
@@ -92,9 +79,7 @@ test "a neighbor's proposal waits for us again, after we decline it or propose a
 
 test "a revision comes back when the proposal that replaced it is undone" with scenarios {
   play(() => {
-    (bo, ann) = bo_and_ann()
-    accepts(bo, 1203)
-    accepts(ann, 1303)
+    (bo, ann) = bo_and_ann_agreed(:practice_plan)
     wait(24h)
     proposes(bo, 1203, small_trade(), "Just scales")
     proposes(bo, 1203, Terms {})
@@ -106,7 +91,7 @@ test "a revision comes back when the proposal that replaced it is undone" with s
 
 test "terms that an earlier step passed over stay passed over" with scenarios {
   play(() => {
-    (bo, ann) = bo_and_ann()
+    (bo, ann) = bo_and_ann(:practice_plan)
     declines(ann, 1303)
     next = open(ann, 1303)
     proposes(bo, 1203, their_plan())
@@ -122,7 +107,7 @@ test "terms that an earlier step passed over stay passed over" with scenarios {
 
 test "an acceptance that makes, revises or ends an agreement can't be undone" with scenarios {
   play(() => {
-    (bo, ann) = bo_and_ann()
+    (bo, ann) = bo_and_ann(:practice_plan)
     is_by_proposing = each(true, false)
     for terms in [their_plan(), small_trade(), Terms {}] {
       proposes(bo, 1203, terms)
@@ -139,7 +124,7 @@ test "an acceptance that makes, revises or ends an agreement can't be undone" wi
 
 test "an undo doesn't reopen a proposal while one of its hours isn't offered" with scenarios {
   play(() => {
-    (bo, ann) = bo_and_ann()
+    (bo, ann) = bo_and_ann(:practice_plan)
     proposes(bo, 1203, small_trade())
     declines(ann, 1303)
     seen = sees_undo(ann, 1303)
@@ -154,7 +139,7 @@ test "an undo doesn't reopen a proposal while one of its hours isn't offered" wi
 
 test "a lapse takes Undo away, and any other change of hours leaves it" with scenarios {
   play(() => {
-    (bo, ann) = bo_and_ann()
+    (bo, ann) = bo_and_ann(:practice_plan)
     accepts(ann, 1303)
     seen = sees_undo(ann, 1303)
     set_marks(bo, Marks { ..bos_hours(), daily_number: 1 })
@@ -167,7 +152,7 @@ test "a lapse takes Undo away, and any other change of hours leaves it" with sce
 
 test "a move takes Undo away, and the next household has none" with scenarios {
   play(() => {
-    (bo, ann) = bo_and_ann()
+    (bo, ann) = bo_and_ann(:practice_plan)
     declines(ann, 1303)
     seen = sees_undo(ann, 1303)
     is_ann_leaving = each(true, false)
@@ -183,7 +168,7 @@ test "a move takes Undo away, and the next household has none" with scenarios {
 
 test "nobody outside the household can undo its step" with scenarios {
   play(() => {
-    (_, ann) = bo_and_ann()
+    (_, ann) = bo_and_ann(:practice_plan)
     declines(ann, 1303)
     seen = sees_undo(ann, 1303)
     for outsider in [moved_in("gus", 1403), moved_in("di", 1203), signed_in("admin")] {
@@ -197,7 +182,7 @@ test "nobody outside the household can undo its step" with scenarios {
 
 test "accepting and undoing over and over mails the neighbor once" with scenarios {
   play(() => {
-    ((bo, _), since) = (bo_and_ann(), checkpoint())
+    ((bo, _), since) = (bo_and_ann(:practice_plan), checkpoint())
     for _ in 0..3 {
       accepts(bo, 1203)
       undoes(bo, 1203)
@@ -209,7 +194,7 @@ test "accepting and undoing over and over mails the neighbor once" with scenario
 test "of an undo and the neighbor's acceptance or a housemate's undo that cross, exactly one counts"
     with scenarios {
   play(() => {
-    (bo, ann) = bo_and_ann()
+    (bo, ann) = bo_and_ann(:practice_plan)
     cy = housemate("cy", bo)
     proposes(bo, 1203, small_trade())
     (undo, is_housemate) = (Server.undo.take_back(sees_undo(bo, 1203)), each(true, false))
@@ -232,7 +217,7 @@ test "of an undo and the neighbor's acceptance or a housemate's undo that cross,
 
 test "an undo is saved once, even if the server crashes or its disk fails" with scenarios {
   play(() => {
-    (_, ann) = bo_and_ann()
+    (_, ann) = bo_and_ann(:practice_plan)
     declines(ann, 1303)
     (same_call, seen) = (ann.with_header("idempotency-key", "oops"), sees_undo(ann, 1303))
     _ = simulate(() => same_call.post_call(Server.undo.take_back(seen)))
@@ -245,15 +230,9 @@ test "an undo is saved once, even if the server crashes or its disk fails" with 
 
 fn offers(tab: BrowserTab) -> List<Text> { tab.texts(css(".undo p")) }
 
-fn headlines(member: TestClient, unit: Unit) -> List<Text> {
-  tab = member.open_tab("/")
-  tab.click("History with {unit}")
-  tab.texts(css(".entry summary b"))
-}
-
 test "a declined plan comes back nine minutes later, with no mail" with scenarios, test_tabs {
   play(() => {
-    ((bo, ann), since) = (bo_and_ann(), checkpoint())
+    ((bo, ann), since) = (bo_and_ann(:practice_plan), checkpoint())
     (upper, lower) = (bo.open_tab("/"), ann.open_tab("/"))
     expect offers(lower).is_empty()
     lower.click("Decline with 1303")
@@ -278,7 +257,7 @@ test "a declined plan comes back nine minutes later, with no mail" with scenario
 test "Undo works straight after a second decline, and isn't offered again"
     with scenarios, test_tabs {
   play(() => {
-    tab = bo_and_ann().1.open_tab("/")
+    tab = bo_and_ann(:practice_plan).1.open_tab("/")
     tab.click("Decline with 1303")
     wait(1s)
     tab.click("Decline with 1303")
@@ -297,7 +276,7 @@ test "Undo works straight after a second decline, and isn't offered again"
 test "a housemate undoes an acceptance after a restart, and the neighbor can't"
     with scenarios, test_tabs {
   play(() => {
-    (bo, ann) = bo_and_ann()
+    (bo, ann) = bo_and_ann(:practice_plan)
     cy = housemate("cy", ann)
     accepts(ann, 1303)
     expect offers(bo.open_tab("/")).is_empty()
@@ -321,7 +300,7 @@ test "a housemate undoes an acceptance after a restart, and the neighbor can't"
 test "the first screen says what Undo would take back, and has none for an agreement"
     with scenarios, test_tabs {
   play(() => {
-    (bo, ann) = bo_and_ann()
+    (bo, ann) = bo_and_ann(:practice_plan)
     proposes(bo, 1203, small_trade())
     expect offers(bo.open_tab("/")) == ["You proposed a trade of 1 hour each."]
     declines(bo, 1203)
@@ -342,7 +321,7 @@ test "the first screen says what Undo would take back, and has none for an agree
 
 test "Undo goes from an open screen after 10 minutes" with scenarios, test_tabs {
   play(() => {
-    (_, ann) = bo_and_ann()
+    (_, ann) = bo_and_ann(:practice_plan)
     tab = ann.open_tab("/")
     tab.click("Decline with 1303")
     seen = sees_undo(ann, 1303)
@@ -358,7 +337,7 @@ test "Undo goes from an open screen after 10 minutes" with scenarios, test_tabs 
 test "an Undo that arrives after the neighbor's step is refused, in words"
     with scenarios, test_tabs {
   play(() => {
-    (bo, ann) = bo_and_ann()
+    (bo, ann) = bo_and_ann(:practice_plan)
     tab = ann.open_tab("/")
     tab.click("Accept with 1303")
     tab.set_network(:late_request(2s))
@@ -376,7 +355,7 @@ test "an Undo that arrives after the neighbor's step is refused, in words"
 test "each neighbor has its own Undo, which the other and the office don't notice"
     with scenarios, test_tabs {
   play(() => {
-    ((bo, ann), gus, admin) = (bo_and_ann(), gus_above(), signed_in("admin"))
+    ((bo, ann), gus, admin) = (bo_and_ann(:practice_plan), gus_above(), signed_in("admin"))
     tab = bo.open_tab("/")
     tab.click("Decline with 1203")
     wait(1s)
@@ -384,9 +363,9 @@ test "each neighbor has its own Undo, which the other and the office don't notic
     expect tab.texts(css(".above .undo p")) == ["You declined a trade of 8 hours each."]
     expect tab.texts(css(".below .undo p")) == ["You declined a trade of 10 hours each."]
 
-    before = (shown_to(gus), admin.send(Server.office.directory()))
+    before = (all_shown_of_bo(gus), admin.send(Server.office.directory()))
     tab.click("Undo with 1203")
-    expect (shown_to(gus), admin.send(Server.office.directory())) == before
+    expect (all_shown_of_bo(gus), admin.send(Server.office.directory())) == before
     wait(1s)
     tab.click("Undo with 1403")
     for (neighbor, unit) in [(ann, 1203), (gus, 1403)] {

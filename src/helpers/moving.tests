@@ -60,7 +60,7 @@ pub fn move_away(name: Str) {
   signed_in("admin").send(Server.office.move_out(as_listed(name)))
 }
 
-fn unit_of(resident: TestClient) -> Unit {
+pub fn unit_of(resident: TestClient) -> Unit {
   resident.send(Server.residents.me()).unit else panic("no unit")
 }
 
