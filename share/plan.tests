@@ -3,7 +3,7 @@ import ../src/helpers/sample_hours {
   anns_hours, bos_hours, nights, practice_for_quiet, their_plan, weekdays, weekend,
 }
 import ./marks { Mark }
-import ./week { HourOfDay }
+import ./week
 
 test "daily practice is traded for weekend mornings, and then for evenings" {
   expect plan_for(bos_hours(), anns_hours()) == their_plan()

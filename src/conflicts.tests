@@ -1,13 +1,77 @@
-// Bo in 1303 gets practice from one neighbor, and keeps quiet for the other in the same hour.
-// Nobody needs quiet, so the app suggests nothing.
-import test_tabs { css }
+// The warnings that a household gets when its trades with its two neighbors conflict.
+import test_tabs { becomes_true, css }
 import server/scenarios { TestClient }
 import ../share/marks { Marks }
 import ../share/terms { Share, Terms }
 import ../share/tower { Unit }
-import ../share/week { Hour }
-import ./helpers/trading { agree_on, agreed, declines, household, open, proposes }
+import ../share/week { Hour, hours_on }
+import ./helpers/casts { bo_and_ann, bo_and_ann_agreed }
+import ./helpers/moving { moved_in }
+import ./helpers/sample_hours { pianists, sunday_for }
+import ./helpers/trading {
+  accepts, agree_on, agreed, declines, household, open, proposes, set_marks,
+}
 import ./main { play }
+
+test "a household is warned, and nobody else, when its two neighbors' hours conflict"
+    with scenarios, test_tabs {
+  play(() => {
+    ((bo, ann), cy) = (bo_and_ann_agreed(:sunday_trade), moved_in("cy", 1403))
+    set_marks(bo, pianists().adding(:can_keep_quiet, hours_on([:wednesday], 17, 18)))
+    set_marks(cy, Marks {
+      need_quiet: hours_on([:wednesday], 17, 19),
+      noise_is_fine: hours_on([:friday], 9, 10),
+    })
+
+    tab = bo.open_tab("/")
+    expect tab.texts(css(".caution"))
+      == ["You'd keep quiet in practice hours that you have from 1203: Wednesday 17:00–18:00."]
+    expect cy.open_tab("/").count(css(".caution")) == 0
+
+    tab.click("Accept with 1403")
+    accepts(cy, 1303)
+    tab.visit("/propose/1203")
+    expect tab.texts(css(".caution")) == [
+      "You've promised 1403 quiet in some of your practice hours: Wednesday 17:00–18:00.",
+      "1403 needs quiet in some of your practice hours: Wednesday 18:00–19:00.",
+    ]
+
+    set_marks(ann, Marks {})
+    expect ann.open_tab("/").has_text(css(".caution"), "Your hours no longer offer all of this.")
+  })
+}
+
+test "a household that accepts two conflicting trades before either neighbor has is warned"
+    with scenarios, test_tabs {
+  play(() => {
+    ((bo, ann), cy) = (bo_and_ann(:sunday_trade), moved_in("cy", 1403))
+    set_marks(bo, pianists().adding(:can_keep_quiet, hours_on([:wednesday], 17, 18)))
+    set_marks(cy, Marks {
+      need_quiet: hours_on([:wednesday], 17, 18),
+      noise_is_fine: hours_on([:friday], 9, 10),
+    })
+
+    proposes(bo, 1203, sunday_for(:wednesday))
+    tab = bo.open_tab("/")
+    expect tab.texts(css(".above .caution"))
+      == ["You'd keep quiet in practice hours that you've asked 1203 for: Wednesday 17:00–18:00."]
+
+    tab.click("Accept with 1403")
+    expect tab.texts(css(".below .caution"))
+      == ["You've offered 1403 quiet in some of your practice hours: Wednesday 17:00–18:00."]
+
+    accepts(ann, 1303)
+    accepts(cy, 1303)
+    expect becomes_true(5s, () => tab.count(css(".agreement")) == 2)
+    expect tab.texts(css(".caution"))
+      == ["You've promised 1403 quiet in some of your practice hours: Wednesday 17:00–18:00."]
+  })
+}
+
+// ## At every stage of both trades
+
+// Bo in 1303 gets practice from one neighbor, and keeps quiet for the other in the same hour.
+// Nobody needs quiet, so the app suggests nothing.
 
 // How far a trade has got. The last two also have other terms, which conflict with nothing.
 table Stage         | is_shown: Bool | has_bo_accepted: Bool {

@@ -1,4 +1,4 @@
-import server/scenarios { Checkpoint, checkpoint, last_as_reply, set_peer, wait }
+import server/scenarios { checkpoint, last_as_reply, set_peer, wait }
 import ../share/week { hours_on }
 import ./helpers/accounts { mails_to }
 import ./helpers/casts { bo_and_ann }

@@ -1,6 +1,6 @@
 import tasks
 import test_tabs { css }
-import server/scenarios { TestClient }
+import server/scenarios
 import ./helpers/accounts { id_of, joined, signed_in }
 import ./helpers/moving {
   as_listed, asking, assigns, housemate, move_away, moved_in, names_in_queue, sees_hosts,

@@ -14,7 +14,7 @@ import ./helpers/trading {
   set_marks,
 }
 import ./main { play }
-import ./neighbors { Entry, Home, Neighbor }
+import ./neighbors
 
 // ## Wishes
 

@@ -2,7 +2,7 @@
 import calls { Edit }
 import tasks
 import test_tabs { BrowserTab, css, wait }
-import server/scenarios { TestClient, anonymous, checkpoint, kill, start }
+import server/scenarios { TestClient, kill, start }
 import ../share/tower { Tower, Unit }
 import ./helpers/accounts { id_of, invited, joined, signed_in }
 import ./helpers/moving {

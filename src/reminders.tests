@@ -1,10 +1,10 @@
 // "Right now" and "Next" on the first screen.
 import test_tabs { css }
-import server/scenarios { TestClient, wait }
+import server/scenarios { TestClient, becomes_true, wait }
 import ../share/marks { Marks }
 import ../share/terms { Share, Terms }
 import ../share/week { Day, hours_in_week, hours_on }
-import ./helpers/casts { bo_and_ann }
+import ./helpers/casts { ann_with_two_agreements, bo_and_ann }
 import ./helpers/moving { moved_in }
 import ./helpers/sample_hours { practice_for_quiet, their_plan }
 import ./helpers/trading { agree_on, set_marks }
@@ -21,6 +21,19 @@ fn reminders(member: TestClient) -> List<Text> {
   shown = tab.texts(css(".reminder"))
   tab.close()
   shown
+}
+
+test "the reminder follows Seoul's clock, across midnight" with scenarios, test_tabs {
+  play(() => {
+    tab = ann_with_two_agreements().open_tab("/")
+    expect tab.texts(css(".reminder")) == ["Next, today at 23:00 You keep quiet for 1103"]
+    wait(5h + 1m)
+    expect becomes_true(1m, () => tab.count(css(".reminder")) == 2)
+    expect tab.texts(css(".reminder")) == [
+      "Right now, until tomorrow at 01:00 You keep quiet for 1103",
+      "Next, Wednesday at 16:00 1303 can make noise",
+    ]
+  })
 }
 
 test "on Saturday morning, what's next is Sunday morning's quiet" with scenarios, test_tabs {

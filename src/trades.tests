@@ -1,5 +1,5 @@
 import tasks
-import server/scenarios { TestClient, kill, start }
+import server/scenarios { kill, start }
 import ../share/marks { Marks }
 import ../share/terms { Share }
 import ../share/week { hours_on }
@@ -9,7 +9,7 @@ import ./helpers/moving { housemate, move_away, moved_in }
 import ./helpers/sample_hours { pianists, sleepers, sunday_for }
 import ./helpers/trading { accepts, agreed, declines, looks_at, open, proposes, sees, set_marks }
 import ./main { play }
-import ./neighbors { Neighbor }
+import ./neighbors
 
 test "a suggestion becomes an agreement once both households accept" with scenarios {
   play(() => {

@@ -1,8 +1,9 @@
 // Compares the server with a plain model of three households, one above another. The model is
 // written from NOTES.md, and takes only the app's suggestions from the server.
+import calls { Seen }
 import server/scenarios { Checkpoint, TestClient, checkpoint, kill, start, wait }
 import ../share/marks { Marks }
-import ../share/terms { Share }
+import ../share/terms { Share, Terms }
 import ../share/tower { Unit }
 import ../share/week { Hour }
 import ./helpers/moving { move_away }
