@@ -2,10 +2,11 @@
 import test_tabs { becomes_true, css, wait }
 import server/scenarios
 import ../share/terms
+import ../share/week { hours_on }
 import ./helpers/casts { ann_with_two_agreements, bo_and_ann, bo_and_ann_agreed }
 import ./helpers/moving { housemate, moved_in }
-import ./helpers/sample_hours { sleepers, sunday_for }
-import ./helpers/trading { accepts, agreed, declines, proposes, set_marks }
+import ./helpers/sample_hours { practice_for_quiet, sleepers, sunday_for, sunday_morning }
+import ./helpers/trading { accepts, agreed, declines, household, open, proposes, set_marks }
 import ./main { play }
 
 test "each household reads the same trade from its own side, and accepts it"
@@ -115,6 +116,22 @@ test "a neighbor's hello is shown, with the reason that there's no trade yet"
     set_marks(bo, sleepers())
     expect becomes_true(5s, () => lower.has_text(css(".above"), "We have no trade to suggest."))
     expect lower.is_visible("Propose your own with 1303")
+  })
+}
+
+test "practice is suggested only from 09:00 to 21:00" with scenarios, test_tabs {
+  play(() => {
+    bo = household("bo", 1303, Marks { can_keep_quiet: sunday_morning() })
+    hers = Marks { need_quiet: sunday_morning(), noise_is_fine: hours_on([:monday], 6, 10) }
+    ann = household("ann", 1203, hers)
+    expect bo.open_tab("/").texts(css(".proposal b"))
+      == ["Monday 09:00–10:00", "Sunday 08:00–09:00"]
+    expect open(ann, 1303)
+      == practice_for_quiet(hours_on([:monday], 9, 10), hours_on([:sunday], 8, 9))
+
+    early_and_late = hours_on([:monday], 6, 9).union(hours_on([:monday], 21, 24))
+    set_marks(ann, Marks { ..hers, noise_is_fine: early_and_late })
+    expect bo.open_tab("/").has_text(css(".below"), "We have no trade to suggest.")
   })
 }
 

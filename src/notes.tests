@@ -4,8 +4,8 @@ import server/scenarios { TestClient }
 import ../share/terms { Terms }
 import ../share/tower { Unit }
 import ./helpers/casts { bo_and_ann_agreed }
-import ./helpers/sample_hours { small_trade }
-import ./helpers/trading { agreed, looks_at, open, proposes }
+import ./helpers/sample_hours { small_trade, their_plan }
+import ./helpers/trading { agreed, headlines, looks_at, open, proposes }
 import ./main { play }
 import ./neighbors
 
@@ -45,6 +45,45 @@ test "a note goes with a proposal to end an agreement, and with its acceptance"
     hers.click("Accept ending it")
     answer(hers, "Accept")
     expect agreed(bo, 1203).is_empty() and newest_note(bo, 1203) == ["“No hard feelings”"]
+  })
+}
+
+test "canceling the question about an end keeps the agreement and the note"
+    with scenarios, test_tabs {
+  play(() => {
+    (bo, ann) = bo_and_ann_agreed(:practice_plan)
+    proposes(bo, 1203, Terms {})
+    tab = ann.open_tab("/propose/1303")
+    tab.type(note_field, "Pity")
+    tab.click("Accept ending it")
+    answer(tab, "Cancel")
+    expect agreed(ann, 1303) == their_plan() and tab.value(note_field) == "Pity"
+
+    tab.click("Accept ending it")
+    answer(tab, "Accept")
+    expect headlines(ann, 1303)[0] == "You accepted, and the agreement ended"
+    expect tab.address() == "/" and not tab.is_visible("Undo with 1303")
+  })
+}
+
+test "an undone proposal to end leaves its note in the history, and not in the field"
+    with scenarios, test_tabs {
+  play(() => {
+    (bo, ann) = bo_and_ann_agreed(:practice_plan)
+    his = bo.open_tab("/propose/1203")
+    his.type(note_field, "Sorry")
+    his.click("Propose ending it")
+    answer(his, "Propose it")
+    his.click("Undo with 1203")
+
+    hers = ann.open_tab("/")
+    expect hers.count(css(".agreement")) == 1 and hers.count(css(".proposal")) == 0
+    expect headlines(ann, 1303)[..2] == ["1303 undid that", "1303 proposed an end"]
+    hers.click("History with 1303")
+    hers.click(css(".entry:nth-of-type(2) summary"))
+    expect hers.texts(css(".entry:nth-of-type(2) .hello")) == ["“Sorry”"]
+    his.click("Propose a change with 1203")
+    expect his.value(note_field) == ""
   })
 }
 

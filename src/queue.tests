@@ -12,8 +12,11 @@ import ./main { play }
 import ./neighbors
 import ./office
 import ./residents
+import ./people
 
 fn open_office() -> BrowserTab { signed_in("admin").open_tab("/office") }
+
+fn home_of(person: TestClient) -> Unit? { person.send(Server.neighbors.home())?.unit }
 
 // ## Reading a row
 
@@ -146,9 +149,47 @@ test "when a household goes, those who waited on it have their own units again, 
   })
 }
 
-// ## A request that changes
+test "someone who is assigned two units in turn still goes back with his own request"
+    with scenarios, test_tabs {
+  play(() => {
+    (ann, bo, cy) = (moved_in("ann", 1203), moved_in("bo", 1303), asking("cy", 1202))
+    _ = assigns(signed_in("admin"), "cy", 1203)
+    lets_in(ann, "cy")
+    expect ann.open_tab("/").has_text(css(".knock"), "Waiting for cy")
+    _ = assigns(signed_in("admin"), "cy", 1303)
+    expect ann.open_tab("/").count(css(".knock")) == 0
+    expect ann.send(Server.residents.newcomers()).is_empty()
 
-fn home_of(person: TestClient) -> Unit? { person.send(Server.neighbors.home())?.unit }
+    lets_in(bo, "cy")
+    his = cy.open_tab("/")
+    his.click("No, I don't")
+    expect his.has_text(css("main"), "You've told the office that you live in 1202.")
+    expect open_office().value("Unit for cy") == "1202"
+  })
+}
+
+test "a request outlasts a disabled account, and a tower that no longer has its unit"
+    with scenarios, test_tabs {
+  play(() => {
+    (_, admin) = (asking("cy", 1504), signed_in("admin"))
+    admin.send(Server.people.set_disabled(id_of(admin, "cy"), true))
+    expect open_office().count(css(".queue li")) == 0
+    admin.send(Server.people.set_disabled(id_of(admin, "cy"), false))
+    tab = open_office()
+    expect tab.value("Unit for cy") == "1504"
+
+    tab.click("Edit the tower")
+    tab.type("Floors", "14")
+    tab.click("Save")
+    tab.click("Assign cy")
+    expect tab.is_visible("The tower has no unit 1504.") and tab.value("Unit for cy") == "1504"
+    tab.type("Unit for cy", "1404")
+    tab.click("Assign cy")
+    expect home_of(signed_in("cy")) == 1404
+  })
+}
+
+// ## A request that changes
 
 test "Assign is stopped once for someone whose request has changed, and keeps what she typed"
     with scenarios, test_tabs {
@@ -169,6 +210,25 @@ test "Assign is stopped once for someone whose request has changed, and keeps wh
     expect tab.value("Unit for zed") == "{expected}"
     tab.click("Assign zed")
     expect home_of(zed) == expected
+  })
+}
+
+test "an empty field has to be filled in, and a first request stops one press too"
+    with scenarios, test_tabs {
+  play(() => {
+    (_, ed) = (moved_in("ann", 1203), moved_in("ed", 1203))
+    move_away("ann")
+    tab = open_office()
+    tab.click("Assign ed")
+    expect tab.is_visible("This is required.")
+    ed.send(Server.residents.ask_for(1104))
+    wait(5s)
+    expect tab.value("Unit for ed") == "1104"
+
+    tab.click("Assign ed")
+    expect home_of(ed) is none and tab.has_text(css(".queue"), "ed now asks for 1104")
+    tab.click("Assign ed")
+    expect home_of(ed) == 1104
   })
 }
 

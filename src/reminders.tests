@@ -7,7 +7,7 @@ import ../share/week { Day, hours_in_week, hours_on }
 import ./helpers/casts { ann_with_two_agreements, bo_and_ann }
 import ./helpers/moving { moved_in }
 import ./helpers/sample_hours { practice_for_quiet, their_plan }
-import ./helpers/trading { agree_on, set_marks }
+import ./helpers/trading { agree_on, household, set_marks }
 import ./main { play }
 
 // Waits until this time next comes round in Seoul.
@@ -99,5 +99,16 @@ test "stretches that start together are all next, even a week on and over the we
       "Next, Sunday at 23:00 1203 keeps quiet for you",
       "Next, Sunday at 23:00 You keep quiet for 1203",
     ]
+  })
+}
+
+test "quiet that lasts all week has no end, and nothing is next" with scenarios, test_tabs {
+  play(() => {
+    always = hours_on(Day.all, 0, 24)
+    (marks, share) = (Marks { can_keep_quiet: always }, Share { quiet: always })
+    (bo, ann) = (household("bo", 1303, marks), household("ann", 1203, marks))
+    agree_on(Terms { for_upstairs: share, for_downstairs: share }, bo, ann)
+    expect reminders(bo)
+      == ["Right now 1203 keeps quiet for you", "Right now You keep quiet for 1203"]
   })
 }

@@ -352,6 +352,26 @@ test "an Undo that arrives after the neighbor's step is refused, in words"
   })
 }
 
+test "one save lapses the proposals to both neighbors, and takes away both Undos"
+    with scenarios, test_tabs {
+  play(() => {
+    ((bo, ann), gus) = (bo_and_ann(:practice_plan), gus_above())
+    for unit in [1203, 1403] { accepts(bo, unit) }
+    expect offers(bo.open_tab("/")).size == 2
+    tab = bo.open_tab("/hours")
+    tab.click("We could keep quiet")
+    tab.click("Monday 22:00")
+    tab.click("Save our hours")
+
+    for neighbor in [ann, gus] {
+      expect looks_at(neighbor, 1303).awaiting is :both
+      expect headlines(neighbor, 1303)[0] == "1303 changed hours, so the proposal lapsed"
+    }
+
+    expect offers(bo.open_tab("/")).is_empty()
+  })
+}
+
 test "each neighbor has its own Undo, which the other and the office don't notice"
     with scenarios, test_tabs {
   play(() => {
