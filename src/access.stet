@@ -7,15 +7,16 @@ import ../share/pairs { Pair, is_directly_above, pair_with }
 import ../share/terms { Side, Terms }
 import ../share/tower { Unit, floor_of, line_of }
 import ./account
+import ./residence { Residence }
 import ./roles { Role }
-import ./state { Household, Resident, State }
+import ./state { Household, State }
 import ./talks { Talks }
 
 // ## People
 
 pub fn is_manager(user: User) -> Bool { user.role >= Role.manager.rank() }
 
-pub fn own_residence(db: State, user: User) -> Resident? { db.residence_of(user.id) }
+pub fn own_residence(db: State, user: User) -> Residence { db.residence_of(user.id) }
 
 // A member of the household in `unit`. Only this module can make one, so an export can't skip the
 // check, or ask as someone else.
@@ -41,7 +42,7 @@ pub fn newcomers(db: State, member: Member) -> List<Text> {
 }
 
 pub fn check_is_newcomer(db: State, member: Member, id: Str) {
-  if db.residents.get(id) is some(found) and found.is_waiting_for(member.unit) { return }
+  if db.residence_of(id).place.is_waiting_for(member.unit) { return }
   fail calls.not_found("They're no longer waiting to join your household.")
 }
 

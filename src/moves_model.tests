@@ -8,8 +8,8 @@ import ./helpers/accounts { id_of, joined, signed_in }
 import ./helpers/moving { move_away }
 import ./main { play }
 import ./office
+import ./residence { Standing }
 import ./residents
-import ./state { Standing }
 
 type Person = ann | bo | cy | di
 

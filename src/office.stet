@@ -1,6 +1,7 @@
 // What managers do: describe the tower, assign residents to its units, and move them out. Nothing
 // that they're sent depends on a household's hours or agreements.
 import calls { Edit, Seen }
+import json { Json }
 import server/backend { Now, Staff, Tx }
 import server/members { Members }
 import ../share/pairs { is_directly_above }
@@ -8,8 +9,9 @@ import ../share/tower { Tower, Unit }
 import ./access
 import ./account
 import ./nudges
+import ./residence { Residence, Standing }
 import ./residents
-import ./state { database, Resident, Standing, State }
+import ./state { database, State }
 
 // Someone who lives in a unit, or is waiting to join its household. Moving the last
 // member out erases the household, so that's part of what a manager decides on.
@@ -23,15 +25,18 @@ pub data Applicant {
   email: Text,
   is_in_queue: Bool,
   asked_for: Unit?,
-  revision: Int,
+  request_changes: Int,
 }
+
+// This and Request keep the name that the routes have always used.
+pub Applicant is Json { request_changes as "revision" }
 
 pub data Directory { tower: Tower, occupants: List<Occupant>, applicants: List<Applicant> }
 
 export query directory(_: Staff) -> Directory { directory_of(database.state(), database.members()) }
 
 pub fn directory_of(db: State, accounts: Members) -> Directory {
-  claim every shown in result.applicants { shown.asked_for == db.request_of(shown.id) }
+  claim every shown in result.applicants { shown.asked_for == db.residence_of(shown.id).asked_for }
 
   everyone = accounts.list().items
   Directory {
@@ -42,21 +47,21 @@ pub fn directory_of(db: State, accounts: Members) -> Directory {
 }
 
 fn applicant(db: State, member: members.Member) -> Applicant? {
-  if member.disabled or occupant(db, member.id) is not none { return none }
+  Residence { place, asked_for, request_changes } = db.residence_of(member.id)
+  if member.disabled or place.unit() is not none { return none }
   Applicant {
     id: member.id,
     name: account.name_of(db, member.id),
     email: member.name,
-    is_in_queue: db.residents.has(member.id),
-    asked_for: db.request_of(member.id),
-    revision: db.revision_of(member.id),
+    is_in_queue: place is :in_queue,
+    asked_for,
+    request_changes,
   }
 }
 
 fn occupant(db: State, id: Str) -> Occupant? {
-  resident = try db.residence_of(id)
-  if resident.is_in_queue() { return none }
-  Resident { unit, standing, .. } = resident
+  theirs = db.residence_of(id)
+  (unit, standing) = (try theirs.place.unit(), try theirs.standing())
   is_last = standing is :settled and db.member_count(unit) == 1
   Occupant { id, name: account.name_of(db, id), unit, standing, is_last }
 }
@@ -89,18 +94,19 @@ export mutation assign(_: Staff, edit db: State, now: Now, id: Text, unit: Unit)
 
   residents.check_in_tower(db, unit)
   if db.households.has(unit) {
-    (asked_for, revision) = (db.request_of(id), db.revision_of(id))
-    db.residents.put(id, Resident { unit, standing: :assigned, asked_for, revision })
+    db.move_to(id, :assigned(unit))
     return :assigned
   }
 
   db.start_household(unit, now)
-  db.residents.put(id, Resident { unit, standing: :settled })
+  db.move_to(id, :settled(unit))
   :settled
 }
 
 // Someone's request, as a manager knows it.
-pub data Request { id: Text, asked_for: Unit?, revision: Int }
+pub data Request { id: Text, asked_for: Unit?, request_changes: Int }
+
+pub Request is Json { request_changes as "revision" }
 
 // A change is a reply and not a refusal, so that the page learns just which request she's told of.
 pub type Confirmation = assigned(Standing) | changed(Request)
@@ -131,13 +137,15 @@ export mutation confirm(
   }
 
   id = known.id
-  current = Request { id, asked_for: db.request_of(id), revision: db.revision_of(id) }
-  if current != known and db.home_of(id) is none { return :changed(current) }
+  Residence { place, asked_for, request_changes } = db.residence_of(id)
+  current = Request { id, asked_for, request_changes }
+  if current != known and place is not :settled(_) { return :changed(current) }
   :assigned(assign(staff, edit db, now, id, unit))
 }
 
 spec fn is_current(db: State, request: Request) -> Bool {
-  request.asked_for == db.request_of(request.id) and request.revision == db.revision_of(request.id)
+  saved = db.residence_of(request.id)
+  request.asked_for == saved.asked_for and request.request_changes == saved.request_changes
 }
 
 export mutation move_out(_: Staff, edit db: State, edit tx: Tx, now: Now, seen: Seen<Occupant>) {
@@ -153,7 +161,7 @@ pub fn remove_resident(edit db: State, id: Str, now: Moment) -> List<Text> {
   claim if (old db).has_members() { db.has_members() }
 
   home = db.home_of(id)
-  db.residents.remove(id)
+  db.move_to(id, :nowhere)
   unit = home else return []
   if db.member_count(unit) > 0 { return [] }
   db.send_back_to_queue(unit)

@@ -269,7 +269,7 @@ test "a press that arrives late can't assign someone who has since been turned a
 test "of an assignment and a change of request that cross, exactly one counts" with scenarios {
   play(() => {
     (zed, admin) = (asking("zed", 101), signed_in("admin"))
-    known = office.Request { id: id_of(admin, "zed"), asked_for: 101, revision: 1 }
+    known = office.Request { id: id_of(admin, "zed"), asked_for: 101, request_changes: 1 }
     presses = [
       zed.new_call(Server.residents.ask_for(1103)),
       admin.new_call(Server.office.confirm(known, 101)),

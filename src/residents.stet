@@ -5,40 +5,44 @@ import server/members { Members }
 import ../share/tower { Unit }
 import ./access { Roster }
 import ./account
-import ./state { database, Resident, Standing, State }
+import ./residence { Residence, Standing }
+import ./state { database, State }
 
+// For someone in the queue, `unit` is the one that they've asked for.
 pub data Me { name: Text, is_manager: Bool, tower_name: Text, unit: Unit?, standing: Standing? }
 
 export query me(user: User, db: State) -> Me {
   claim if succeeds and result.standing is some(:asked | :sent_back) {
-    result.unit == db.request_of(user.id)
+    result.unit == db.residence_of(user.id).asked_for
   }
 
-  residence = access.own_residence(db, user)
+  own = access.own_residence(db, user)
   Me {
     name: account.name_of(db, user.id),
     is_manager: access.is_manager(user),
     tower_name: db.tower.name,
-    unit: if residence?.standing == :sent_back { none } else { residence?.unit },
-    standing: residence?.standing,
+    unit: if own.place is :in_queue { own.asked_for } else { own.place.unit() },
+    standing: own.standing(),
   }
 }
 
 // Tells the office where the user lives. That gives them no access to the unit.
 export mutation ask_for(user: User, edit db: State, unit: Unit) {
-  claim if succeeds { db.request_of(user.id) == unit }
+  spec before = (old db).residence_of(user.id)
+  claim if succeeds { db.residence_of(user.id).asked_for == unit }
   claim if succeeds {
-    (db.revision_of(user.id) > (old db).revision_of(user.id))
-      == ((old db).request_of(user.id) != unit)
+    (db.residence_of(user.id).request_changes > before.request_changes)
+      == (before.asked_for != unit)
   }
 
-  if db.home_of(user.id) is some(home) {
+  own = access.own_residence(db, user)
+  if own.place is :settled(home) {
     fail calls.invalid("You live in {home}. To move, ask the office to move you out first.")
   }
 
   check_in_tower(db, unit)
-  revision = db.revision_of(user.id) + if db.request_of(user.id) == unit { 0 } else { 1 }
-  db.residents.put(user.id, Resident { unit, standing: :asked, revision })
+  request_changes = own.request_changes + if own.asked_for == unit { 0 } else { 1 }
+  db.put_residence(user.id, Residence { place: :in_queue, asked_for: unit, request_changes })
 }
 
 pub fn check_in_tower(db: State, unit: Unit) {
@@ -73,18 +77,19 @@ pub fn newcomers_of(db: State, accounts: Members, user: User) -> List<Newcomer> 
 
   access.newcomers(db, access.member(db, user)).map(id => Newcomer {
     contact: contact(db, accounts, id),
-    is_let_in: db.residents.get(id)?.standing == :let_in,
+    is_let_in: db.residence_of(id).place is :let_in(_),
   })
 }
 
 export mutation let_in(user: User, edit db: State, id: Text) {
-  access.check_is_newcomer(db, access.member(db, user), id)
-  _ = db.residents.update(id, newcomer => { newcomer.standing = :let_in })
+  member = access.member(db, user)
+  access.check_is_newcomer(db, member, id)
+  db.move_to(id, :let_in(member.unit))
 }
 
 export mutation turn_away(user: User, edit db: State, id: Text) {
   access.check_is_newcomer(db, access.member(db, user), id)
-  db.residents.remove(id)
+  db.move_to(id, :nowhere)
 }
 
 // ## Then the newcomer does
@@ -119,14 +124,14 @@ export mutation say_yes(user: User, edit db: State, seen: Seen<Roster>) {
 
   roster = access.roster(db, user, seen.value.unit)
   seen.check_unchanged(roster, "The household's members have changed. Please look again.")
-  db.residents.put(user.id, Resident { unit: roster.unit, standing: :settled })
+  db.move_to(user.id, :settled(roster.unit))
 }
 
 // A no counts even if the members have changed, since it gives nobody anything.
 export mutation say_no(user: User, edit db: State, unit: Unit) {
-  claim db.request_of(user.id) == (old db).request_of(user.id)
-  claim if succeeds { db.residence_of(user.id) is some(own) and own.is_in_queue() }
+  claim db.residence_of(user.id).asked_for == (old db).residence_of(user.id).asked_for
+  claim if succeeds { db.residence_of(user.id).place is :in_queue }
 
   _ = access.roster(db, user, unit)
-  _ = db.residents.update(user.id, newcomer => { newcomer = newcomer.back_in_queue() })
+  db.move_to(user.id, :in_queue)
 }

@@ -1,7 +1,8 @@
 // The tests behind the rules in state.stet. Each compares the State before a change with the State
 // after it, and looks only at the rows that changed.
 import server/private_rows { Private }
-import ./state { Resident, State }
+import ./residence { Resident }
+import ./state { State }
 import ./talks { Event, Proposal, Snapshot, Talks }
 import ../share/marks { Marks }
 import ../share/pairs { is_directly_above, pair_with }
@@ -66,7 +67,7 @@ pub fn requests_are_own(before: State, after: State, user_id: Str) -> Bool {
     now is none
       or now?.standing == :settled
       or id == user_id
-      or after.request_of(id) == before.request_of(id)
+      or after.residence_of(id).asked_for == before.residence_of(id).asked_for
   })
     and after.households.all_changes(before.households, (unit, _, now) => {
       now is not none or after.residents.count_by(it => it.waiting, unit) == 0

@@ -8,6 +8,7 @@ import ../share/marks { Marks }
 import ../share/pairs { Pair, pair_with }
 import ../share/terms { Side, Terms }
 import ../share/tower { Tower, Unit }
+import ./residence { Place, Residence, Residents }
 import ./roles { Role }
 import ./rules
 import ./talks { Talks }
@@ -15,64 +16,6 @@ import ./talks { Talks }
 // A form shows the message that follows each `where`.
 pub type UserName = Text
   where not it.is_blank() and it.char_count() <= 100, "Enter a name of up to 100 characters."
-
-pub type Standing =
-  | asked      // They say that they live in the unit.
-  | assigned   // A manager agrees, but the unit's household hasn't let them in yet.
-  | let_in     // The household has, but they haven't said that they live with it.
-  | settled    // They're a member of its household.
-  | sent_back  // They no longer wait on the unit, and are in the office's queue with none named.
-
-pub data Resident {
-  unit: Unit,
-  standing: Standing,
-  asked_for: Unit? = none,  // While they wait on a household, this keeps their own request.
-  revision: Int = 0,  // This counts changes of request, so even one that's changed back is noticed.
-}
-
-pub fn Resident.is_at(self, unit: Unit, standing: Standing) -> Bool {
-  @unit == unit and @standing == standing
-}
-
-pub fn Resident.is_in_queue(self) -> Bool { @standing is :asked | :sent_back }
-
-// The unit that they themselves have told the office.
-pub fn Resident.request(self) -> Unit? {
-  match @standing {
-    :asked => @unit
-    :assigned | :let_in => @asked_for
-    :settled | :sent_back => none
-  }
-}
-
-pub fn Resident.back_in_queue(self) -> Resident {
-  unit = @request() else return Resident { ..self, standing: :sent_back }
-  Resident { unit, standing: :asked, revision: @revision }
-}
-
-// Earlier releases left a row waiting when its household went, and showed it in the office's queue
-// with that unit. Such a row stays there.
-fn Resident.as_it_stands(self, has_household: Bool) -> Resident {
-  if has_household or @is_in_queue() { self } else { Resident { ..self, standing: :asked } }
-}
-
-pub fn Resident.is_waiting_for(self, unit: Unit) -> Bool {
-  @unit == unit and @standing is :assigned | :let_in
-}
-
-pub data ResidentIndexes { settled: store.Index<Unit>, waiting: store.Index<Unit> }
-
-pub ResidentIndexes is store.Indexes<Text, Resident> {
-  fn add_keys(edit self, _id: Text, resident: Resident) {
-    match resident.standing {
-      :settled => @settled.add(resident.unit)
-      :assigned | :let_in => @waiting.add(resident.unit)
-      :asked | :sent_back => {}
-    }
-  }
-}
-
-pub type Residents = store.Table<Text, Resident, store.InMemory, ResidentIndexes>
 
 pub type Introduction = Text where it.char_count() <= 300, "Keep this to 300 characters."
 
@@ -98,6 +41,25 @@ pub type State {
 
 pub State is store.Tables
 
+pub fn State.residence_of(self, user_id: Str) -> Residence {
+  row = @residents.get(user_id) else return Residence {}
+  saved = row.to_residence()
+  @if_left_waiting(saved) else saved
+}
+
+pub fn State.put_residence(edit self, user_id: Str, changed: Residence) {
+  if changed.to_row() is some(row) {
+    @residents.put(user_id, row)
+  } else {
+    @residents.remove(user_id)
+  }
+}
+
+// Their request goes with them, unless they're now settled or nowhere.
+pub fn State.move_to(edit self, user_id: Str, place: Place) {
+  @put_residence(user_id, Residence { ..@residence_of(user_id), place })
+}
+
 // The unit whose household this user is a member of.
 pub fn State.home_of(self, user_id: Str) -> Unit? {
   // The rules and the code both call this, so only this claim would notice a mistake in it.
@@ -107,18 +69,8 @@ pub fn State.home_of(self, user_id: Str) -> Unit? {
     result is none
   }
 
-  resident = try @residents.get(user_id)
-  if resident.standing is :settled { resident.unit } else { none }
+  if @residence_of(user_id).place is :settled(unit) { unit } else { none }
 }
-
-pub fn State.residence_of(self, user_id: Str) -> Resident? {
-  resident = try @residents.get(user_id)
-  resident.as_it_stands(@households.has(resident.unit))
-}
-
-pub fn State.request_of(self, user_id: Str) -> Unit? { (try @residence_of(user_id)).request() }
-
-pub fn State.revision_of(self, user_id: Str) -> Int { @residents.get(user_id)?.revision else 0 }
 
 // Whether the household in `unit` has let this user in, and is waiting for their answer.
 pub fn State.is_let_in(self, user_id: Str, unit: Unit) -> Bool {
@@ -129,7 +81,7 @@ pub fn State.is_let_in(self, user_id: Str, unit: Unit) -> Bool {
       and saved.unit == unit
       and saved.standing is :let_in)
 
-  @residence_of(user_id) is some(newcomer) and newcomer.is_at(unit, :let_in)
+  @residence_of(user_id).place == :let_in(unit)
 }
 
 pub fn State.member_ids(self, unit: Unit) -> List<Text> {
@@ -160,43 +112,39 @@ pub fn State.put_household(edit self, unit: Unit, take household: Household) {
   @households.put(unit, Private("{unit}", household))
 }
 
-// Whoever was waiting on the last household here stays in the office's queue.
 pub fn State.start_household(edit self, unit: Unit, moved_in: Moment) {
-  @send_back_to_queue(unit)
+  @mend_left_waiting(unit)
   @put_household(unit, Household { moved_in })
 }
 
-// Everyone who is waiting on `unit` goes back to the office's queue.
+// Everyone who is waiting on `unit` goes back to the office's queue, and keeps their request.
 pub fn State.send_back_to_queue(edit self, unit: Unit) {
-  claim every id: Text { @home_of(id) == (old self).home_of(id) }
-
-  send_back(edit @residents, unit, @households.has(unit))
-}
-
-fn send_back(edit residents: Residents, unit: Unit, has_household: Bool) {
+  claim identical(self, State { ..old self, residents: @residents })
   claim every id: Text {
-    residents.row(id)
-      == if (old residents).row(id) is some(was) and was.is_waiting_for(unit) {
-        some(was.as_it_stands(has_household).back_in_queue())
+    @residents.row(id)
+      == if (old self).residents.row(id) is some(was) and was.is_waiting_for(unit) {
+        Residence { ..(old self).residence_of(id), place: :in_queue }.to_row()
       } else {
-        (old residents).row(id)
+        (old self).residents.row(id)
       }
   }
 
-  claim residents.count_by(it => it.waiting, unit) == 0
+  claim every id: Text { @home_of(id) == (old self).home_of(id) }
+  claim @residents.count_by(it => it.waiting, unit) == 0
 
-  ids = residents.all_with_key(it => it.waiting, unit).keys()
+  ids = @residents.all_with_key(it => it.waiting, unit).keys()
   for done, id in ids {
+    invariant identical(self, State { ..old self, residents: @residents })
     invariant every other: Text {
-      residents.row(other)
-        == if (old residents).row(other) is some(was) and ids[..done].has(other) {
-          some(was.as_it_stands(has_household).back_in_queue())
+      @residents.row(other)
+        == if ids[..done].has(other) {
+          Residence { ..(old self).residence_of(other), place: :in_queue }.to_row()
         } else {
-          (old residents).row(other)
+          (old self).residents.row(other)
         }
     }
 
-    _ = residents.update(id, it => { it = it.as_it_stands(has_household).back_in_queue() })
+    @move_to(id, :in_queue)
   }
 }
 
@@ -262,6 +210,24 @@ pub fn State.put_talks(edit self, pair: Pair, take changed: Talks) {
 pub fn State.put_agreement(edit self, pair: Pair, take terms: Terms) {
   @agreements.put(pair.key(), Private(owner_of(pair), terms))
 }
+
+// ## Old data
+
+// Earlier releases left people waiting on a household that had gone, and showed them in the
+// office's queue with its unit. They stay there, and that unit counts as their request.
+fn State.if_left_waiting(self, saved: Residence) -> Residence? {
+  if saved.place is (:assigned(unit) | :let_in(unit)) and not @households.has(unit) {
+    Residence { ..saved, place: :in_queue, asked_for: unit }
+  } else {
+    none
+  }
+}
+
+// Saves those people as they're read, or they'd seem to be waiting on the unit's next household.
+// Nobody else waits on an empty unit.
+fn State.mend_left_waiting(edit self, empty_unit: Unit) { @send_back_to_queue(empty_unit) }
+
+// ## The store
 
 pub const database = saved_state.Database<State>.new()
 

@@ -2,6 +2,7 @@
 // a rule were weakened or removed.
 import ../share/terms { Side }
 import ./helpers/sample_hours { pianists, sleepers, sunday_for }
+import ./residence { Resident, Standing }
 import ./talks { Event, Step }
 
 // Ann lives in 1203, Bo above her and Cy below. Di is waiting for Ann to let her in, and Ann has
@@ -150,8 +151,9 @@ test "in earlier data, the queue keeps its units, and those who were waiting hav
   place(edit db, "gus", 501, each(:assigned, :let_in))
   if each(true, false) { db.start_household(501, Moment.epoch()) }
   db.send_back_to_queue(1203)
-  expect ["ed", "gus", "di", "fay"].map(id => db.request_of(id)) == [502, 501, none, none]
-  expect ["ed", "gus", "di", "fay"].all(id => db.residence_of(id)?.is_in_queue() == true)
+  expect ["ed", "gus", "di", "fay"].map(id => db.residence_of(id).asked_for)
+    == [502, 501, none, none]
+  expect ["ed", "gus", "di", "fay"].all(id => db.residence_of(id).place is :in_queue)
 }
 
 test "a unit has a household just when someone is settled there" {

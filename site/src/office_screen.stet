@@ -67,7 +67,11 @@ view Figures(directory: Directory) {
 view QueueRow(person: Applicant) {
   // The request that the row appeared with, or that the manager was last told of. calls.deciding_on
   // wouldn't do, since it forgets an old change, and can't say what the change was.
-  var known = Request { id: person.id, asked_for: person.asked_for, revision: person.revision }
+  var known = Request {
+    id: person.id,
+    asked_for: person.asked_for,
+    request_changes: person.request_changes,
+  }
 
   fn assign(unit: Unit) {
     name = person.name

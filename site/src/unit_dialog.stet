@@ -6,7 +6,7 @@ import widgets/dialog
 import widgets/toasts
 import ../../share/tower { Unit }
 import ../../src/office { Applicant, Directory, Occupant }
-import ../../src/state { Standing }
+import ../../src/residence { Standing }
 
 pub view UnitDialog(unit: Unit, directory: Directory, on.close) {
   live occupants = directory.occupants.filter(person => person.unit == unit)

@@ -4,8 +4,8 @@ import server/scenarios { TestClient }
 import ../../share/tower { Unit }
 import ../access { Roster }
 import ../office { Occupant }
+import ../residence { Standing }
 import ../residents
-import ../state { Standing }
 import ./accounts { id_of, joined, signed_in }
 
 pub fn asking(name: Str, unit: Unit) -> TestClient {
