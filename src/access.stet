@@ -3,7 +3,7 @@
 import calls
 import server/backend { User }
 import server/private_rows { Private }
-import ../share/pairs { Pair, is_directly_above, pair_with }
+import ../share/pairs { Direction, Pair, is_directly_above, pair_with, unit_toward }
 import ../share/terms { Side, Terms }
 import ../share/tower { Unit, floor_of, line_of }
 import ./account
@@ -112,8 +112,9 @@ pub type Link { pub readonly member: Member, pub readonly pair: Pair, pub readon
 
 pub fn Link.neighbor(self) -> Unit { @pair.unit(@side.other()) }
 
-// Returns none if there's no household on the other side.
-pub fn link(db: State, member: Member, side: Side) -> Link? {
+// Returns none if there's no household in that direction.
+pub fn link(db: State, member: Member, direction: Direction) -> Link? {
+  side = direction.our_side
   pair = try pair_with(member.unit, side)
   if not db.households.has(pair.upstairs) or not db.households.has(pair.downstairs) { return none }
   Link { member, pair, side }
@@ -133,8 +134,8 @@ pub fn link_to(db: State, user: User, neighbor: Unit) -> Link {
   }
 
   asker = member(db, user)
-  side: Side = if neighbor < asker.unit { :upstairs } else { :downstairs }
-  if link(db, asker, side) is some(found) and found.neighbor() == neighbor { return found }
+  direction: Direction = if neighbor < asker.unit { :below } else { :above }
+  if link(db, asker, direction) is some(found) and found.neighbor() == neighbor { return found }
   fail calls.not_found("There's no household in {neighbor} that's directly above or below you.")
 }
 
@@ -157,17 +158,16 @@ pub fn agreement_of(db: State, between: Link) -> Terms {
   open_shared(between, db.agreements.get(between.pair.key()) else return Terms {})
 }
 
-// The neighbor that has an agreement with the household in `unit`, when that's on `side`. This is
-// only for telling them of a move, and mustn't affect what the office is sent.
-pub fn partner(db: State, unit: Unit, side: Side) -> Unit? {
-  claim if pair_with(unit, side) is some(pair)
-      and db.has_agreement(pair.upstairs, pair.downstairs) {
-    result == pair.unit(side.other())
+// The neighbor in that direction, if it has an agreement with the household in `unit`. This is only
+// for telling them of a move, and mustn't affect what the office is sent.
+pub fn partner(db: State, unit: Unit, direction: Direction) -> Unit? {
+  claim if unit_toward(unit, direction) is some(neighbor) and db.has_agreement(unit, neighbor) {
+    result == neighbor
   } else {
     result is none
   }
 
-  between = try link(db, Member { unit }, side)
+  between = try link(db, Member { unit }, direction)
   if agreement_of(db, between).is_empty() { none } else { between.neighbor() }
 }
 

@@ -24,11 +24,11 @@ export mutation save(user: User, edit db: State, now: Now, change: Edit<Profile>
   saved = access.own_household(db, member)
   Profile { introduction, marks } = change.over(profile_of(saved))
   db.put_household(member.unit, Household { ..saved, introduction, marks })
-  if access.link(db, member, :upstairs) is some(below) {
+  if access.link(db, member, :below) is some(below) {
     trades.drop_if_not_offered(edit db, below, now)
   }
 
-  if access.link(db, member, :downstairs) is some(above) {
+  if access.link(db, member, :above) is some(above) {
     trades.drop_if_not_offered(edit db, above, now)
   }
 

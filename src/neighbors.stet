@@ -2,7 +2,7 @@
 import calls { Seen }
 import server/backend { User }
 import ../share/marks { Marks }
-import ../share/pairs { Pair, pair_with }
+import ../share/pairs { Direction, Pair, unit_toward }
 import ../share/plan { plan_for }
 import ../share/terms { Side, Terms }
 import ../share/tower { Unit }
@@ -126,13 +126,11 @@ pub type Beyond = no_unit | empty(Unit) | lived_in(Neighbor)
 pub data Notice { key unit: Unit, at: Moment }
 
 pub fn notices(db: State, member: Member) -> List<Notice> {
-  above = notice(db, member, our_side: :downstairs)
-  below = notice(db, member, our_side: :upstairs)
-  [above, below].filter_map(it => it)
+  [notice(db, member, :above), notice(db, member, :below)].filter_map(it => it)
 }
 
-fn notice(db: State, member: Member, our_side: Side) -> Notice? {
-  unit = (try pair_with(member.unit, our_side)).unit(our_side.other())
+fn notice(db: State, member: Member, direction: Direction) -> Notice? {
+  unit = try unit_toward(member.unit, direction)
   Notice { unit, at: try access.notice_about(db, member, unit) }
 }
 
@@ -165,15 +163,14 @@ export query home(user: User, db: State) -> Home? {
     marks: access.own_household(db, member).marks,
     has_newcomers: not access.newcomers(db, member).is_empty(),
     notices: notices(db, member),
-    above: beyond(db, member, our_side: :downstairs),
-    below: beyond(db, member, our_side: :upstairs),
+    above: beyond(db, member, :above),
+    below: beyond(db, member, :below),
   }
 }
 
-pub fn beyond(db: State, member: Member, our_side: Side) -> Beyond {
-  if access.link(db, member, our_side) is some(link) { return :lived_in(neighbor(db, link)) }
-  pair = pair_with(member.unit, our_side) else return :no_unit
-  unit = pair.unit(our_side.other())
+pub fn beyond(db: State, member: Member, direction: Direction) -> Beyond {
+  if access.link(db, member, direction) is some(link) { return :lived_in(neighbor(db, link)) }
+  unit = unit_toward(member.unit, direction) else return :no_unit
   if db.tower.has(unit) { :empty(unit) } else { :no_unit }
 }
 

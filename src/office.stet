@@ -175,7 +175,7 @@ fn end_household(edit db: State, unit: Unit, now: Moment) -> List<Text> {
     result.has(id) == (db.home_of(id) is some(home) and (old db).has_agreement(home, unit))
   }
 
-  (below, above) = (access.partner(db, unit, :upstairs), access.partner(db, unit, :downstairs))
+  (below, above) = (access.partner(db, unit, :below), access.partner(db, unit, :above))
   db.erase_household(unit)
   leave_notice(edit db, below, unit, now) + leave_notice(edit db, above, unit, now)
 }

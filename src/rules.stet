@@ -274,10 +274,10 @@ fn are_neighbors(db: State, key: (Unit, Unit)) -> Bool {
   is_directly_above(key.0, key.1) and db.households.has(key.0) and db.households.has(key.1)
 }
 
-// Tests the keys of a unit's pairs with the units below and above it.
+// Tests the keys of both pairs that a unit is in.
 fn for_both_sides(unit: Unit, holds: fn((Unit, Unit)) -> Bool) -> Bool {
-  (pair_with(unit, :upstairs) is not some(below) or holds(below.key()))
-    and (pair_with(unit, :downstairs) is not some(above) or holds(above.key()))
+  (pair_with(unit, :upstairs) is not some(as_upper) or holds(as_upper.key()))
+    and (pair_with(unit, :downstairs) is not some(as_lower) or holds(as_lower.key()))
 }
 
 pub fn fits_tower(before: State, after: State) -> Bool {

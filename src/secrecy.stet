@@ -3,7 +3,7 @@
 import calls { Edit, Seen }
 import server/backend { Now, Staff, Tx, User }
 import server/members { Members }
-import ../share/pairs { Pair }
+import ../share/pairs { Direction, Pair }
 import ../share/terms { Side, Terms }
 import ../share/tower { Tower, Unit }
 import ./access { Link, Member, Roster }
@@ -171,18 +171,18 @@ pub fn home(worlds: Worlds, user: User) -> ProofOnly<Bool> fails nothing {
   claim result
 
   if outcome(() => access.member(worlds.a, user)) is :replied(member) {
-    proof beyond_is_alike(worlds, user, member, :upstairs)
-    proof beyond_is_alike(worlds, user, member, :downstairs)
+    proof beyond_is_alike(worlds, user, member, :below)
+    proof beyond_is_alike(worlds, user, member, :above)
     proof notices_are_alike(worlds, user, member)
   }
 
   worlds.answer_alike(db => neighbors.home(user, db))
 }
 
-proof fn beyond_is_alike(worlds: Worlds, user: User, member: Member, side: Side) {
+proof fn beyond_is_alike(worlds: Worlds, user: User, member: Member, direction: Direction) {
   require worlds.is_kept_from(user) and worlds.a.home_of(user.id) == member.unit
-  claim if neighbors.beyond(worlds.a, member, side) returns first
-      and neighbors.beyond(worlds.b, member, side) returns second {
+  claim if neighbors.beyond(worlds.a, member, direction) returns first
+      and neighbors.beyond(worlds.b, member, direction) returns second {
     identical(first, second)
   }
 }

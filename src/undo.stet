@@ -1,8 +1,8 @@
 // Taking back a slip of the thumb.
 import calls { Seen }
 import server/backend { Now, User }
-import ../share/pairs { Pair }
-import ../share/terms { Side, Terms }
+import ../share/pairs { Direction, Pair }
+import ../share/terms { Terms }
 import ../share/tower { Unit }
 import ./access { Link, Member }
 import ./state { State }
@@ -25,13 +25,13 @@ export query available(user: User, db: State, now: Now) -> List<Undoable> {
 
   if not access.is_member(db, user) { return [] }
   member = access.member(db, user)
-  above = available_on(db, member, now, our_side: :downstairs)
-  below = available_on(db, member, now, our_side: :upstairs)
+  above = available_toward(db, member, now, :above)
+  below = available_toward(db, member, now, :below)
   [above, below].filter_map(it => it)
 }
 
-fn available_on(db: State, member: Member, now: Now, our_side: Side) -> Undoable? {
-  link = try access.link(db, member, our_side)
+fn available_toward(db: State, member: Member, now: Now, direction: Direction) -> Undoable? {
+  link = try access.link(db, member, direction)
   undoable(db, link, now) catch _ { return none }
 }
 

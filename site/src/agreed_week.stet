@@ -109,7 +109,7 @@ view AgreedHour(hour: Hour, all: List<Commitment>) {
 // The arrow tells the two neighbors' hours apart, since they share their colors.
 view Symbols(commitment: Commitment) {
   <PartIcon part={commitment.part}/>
-  if commitment.is_above {
+  if commitment.direction is :above {
     <Icon name={icons.arrow_up} class="up"/>
   } else {
     <Icon name={icons.arrow_down} class="down"/>

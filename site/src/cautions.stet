@@ -3,7 +3,7 @@
 import ../../share/terms { Terms }
 import ../../share/week { Hour, describe }
 import ../../src/neighbors { Home, Neighbor }
-import ./schedule { other_than }
+import ./neighborhood { other_than }
 import ./trade_summary { Part }
 
 // For terms that aren't agreed yet. A proposal that we've made to the other neighbor counts too,

@@ -12,6 +12,7 @@ import ../../src/trades
 import ./cautions { AgreementCautions, ProposalCautions }
 import ./history_sheet { HistorySheet }
 import ./mark_styles { MarkIcon }
+import ./neighborhood { direction_of }
 import ./trade_summary { TradeSummary }
 
 pub view NeighborRoom(neighbor: Neighbor, home: Home) {
@@ -22,7 +23,7 @@ pub view NeighborRoom(neighbor: Neighbor, home: Home) {
   <header class="row">
     <hgroup>
       <h2>
-        "{if neighbor.our_side is :downstairs { "Upstairs" } else { "Downstairs" }}, {neighbor.unit}"
+        "{if direction_of(neighbor) is :above { "Upstairs" } else { "Downstairs" }}, {neighbor.unit}"
       </h2>
       <p>{locale.list(neighbor.names)}</p>
     </hgroup>

@@ -6,7 +6,7 @@ import ../../share/plan { plan_for }
 import ../../share/week { Day, Hour, day_of, describe }
 import ../../src/neighbors { Home, Neighbor }
 import ./mark_styles { MarkIcon }
-import ./schedule { neighbors_of, other_than }
+import ./neighborhood { neighbors_of, other_than }
 import ./sketch { Sketch }
 
 pub view UntroubledHours(home: Home) {
