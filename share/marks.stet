@@ -4,9 +4,19 @@ import ./week { Day, Hour, hours_on, time_of }
 
 pub type Mark = need_quiet | can_keep_quiet | noise_is_fine | wish
 
+// Practice is wished for and suggested only between these times of day.
+const practice_from = 9
+const practice_until = 21
+
+pub fn is_practice_time(hour: Hour) -> Bool { practice_from <= time_of(hour) < practice_until }
+
 // The hours that can be given this mark.
 pub fn Mark.allowed_hours(self) -> Set<Hour> {
-  if self is :wish { hours_on(Day.all, 9, 21) } else { hours_on(Day.all, 0, 24) }
+  if self is :wish {
+    hours_on(Day.all, practice_from, practice_until)
+  } else {
+    hours_on(Day.all, 0, 24)
+  }
 }
 
 pub type DailyNumber = Int where 1 <= it <= 4, "Choose from 1 to 4 hours a day."

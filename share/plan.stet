@@ -3,6 +3,7 @@
 import ./marks { DailyNumber, Marks }
 import ./terms { Share, Terms }
 import ./week { Day, Hour, day_of, hours_on, time_of }
+import ./worth { quiet_worth }
 
 pub fn plan_for(upstairs: Marks, downstairs: Marks) -> Terms? {
   claim if result is some(terms) {
@@ -138,12 +139,12 @@ fn top_of(listed: Share, size: Size) -> Share {
     quiet: first_by(
       listed.quiet,
       size - practice_size,
-      hour => quiet_group(day_of(hour), time_of(hour)),
+      hour => -quiet_worth(day_of(hour), time_of(hour)),
     ),
   }
 }
 
-// Within a group, the earliest in the week comes first.
+// The lowest group comes first, and within a group, the earliest in the week.
 fn first_by(hours: Set<Hour>, count: Size, group: fn(Hour) -> Int) -> Set<Hour> {
   require count <= hours.size
   claim hours.has_all(result) and result.size == count
@@ -153,10 +154,4 @@ fn first_by(hours: Set<Hour>, count: Size, group: fn(Hour) -> Int) -> Set<Hour> 
 
 fn place_in_day(hour: Hour, hours: Set<Hour>) -> Int {
   hours.count(other => day_of(other) == day_of(hour) and other < hour)
-}
-
-table quiet_group(day: Day, of_day: Int) -> Int {
-  :saturday or :sunday | 8..=11 => 1
-  _                    | 7..=22 => 2
-  _                    | _      => 3
 }

@@ -1,20 +1,21 @@
 // Finds a trade that two households would both welcome. Their practice plan comes first. Any other
 // suggestion swaps one stretch of hours for another, since that's easy to read and to remember.
 // They can add to it by hand.
-import ../share/marks { Marks }
+import ../share/marks { Marks, is_practice_time }
 import ../share/plan { is_daily, plan_for }
 import ../share/terms { Share, Terms }
 import ../share/week { Day, Hour, day_of, hours_on, time_of }
+import ../share/worth { practice_worth, quiet_worth, top_practice_worth }
 
-const longest_stretch = 3  // in hours
+const max_length = 3  // of a stretch, in hours
 
-type Length = Int where 1 <= it <= longest_stretch
+type Length = Int where 1 <= it <= max_length
 
 // How many stretches of each length are considered for each household.
 const choices = 3
 
 // This doesn't count the plan.
-pub const most_suggestions = longest_stretch * choices * choices
+pub const most_suggestions = max_length * choices * choices
 
 // Returns the best trade that isn't among those that they've `passed` over.
 pub fn suggest(upstairs: Marks, downstairs: Marks, passed: [Terms]) -> Terms? {
@@ -94,7 +95,7 @@ fn welcome(receiver: Marks, giver: Marks) -> Share {
   Share {
     quiet: receiver.need_quiet.intersection(giver.can_keep_quiet),
     practice: giver.noise_is_fine.filter(hour => {
-      9 <= time_of(hour) < 21
+      is_practice_time(hour)
         and not receiver.need_quiet.has(hour)
         and not receiver.can_keep_quiet.has(hour)
         and (not receiver.has_wishes() or receiver.wishes.has(hour))
@@ -115,7 +116,7 @@ fn possible_trades(for_upstairs: Share, for_downstairs: Share) -> List<Terms> {
   }
 
   var trades = List<Terms>()
-  for length in 1..=longest_stretch {
+  for length in 1..=max_length {
     downstairs_choices = best_stretches(for_downstairs, length)
     for up in best_stretches(for_upstairs, length) {
       for down in downstairs_choices {
@@ -135,16 +136,17 @@ fn best_stretches(usable: Share, length: Length) -> List<Share> {
 
   var best = Day.all.filter_map(day => best_on(day, usable, length))
   prove if length == 1 and usable.quiet.size > 0 {
-    best_on(day_of(usable.quiet.key_at(0)), usable, length) is some(stretch) and worth(stretch) > 3
+    best_on(day_of(usable.quiet.key_at(0)), usable, length) is some(stretch)
+      and outranks_practice(stretch)
   }
 
   prove if length == 1 and usable.quiet.size > 0 {
-    any stretch in best { worth(stretch) > 3 }
+    any stretch in best { outranks_practice(stretch) }
   }
 
   best.sort_by(stretch => -worth(stretch))
   prove if length == 1 and usable.quiet.size > 0 {
-    any stretch in best { worth(stretch) > 3 }
+    any stretch in best { outranks_practice(stretch) }
   }
 
   prove every stretch in best { worth(stretch) <= worth(best[0]) }
@@ -152,6 +154,7 @@ fn best_stretches(usable: Share, length: Length) -> List<Share> {
   best
 }
 
+// It's a stretch of quiet if the day has one, since that's worth more than any of practice.
 fn best_on(day: Day, usable: Share, length: Length) -> Share? {
   claim if result is some(stretch) { usable.covers(stretch) and stretch.size() == length }
   claim every hour in usable.practice {
@@ -162,46 +165,26 @@ fn best_on(day: Day, usable: Share, length: Length) -> Share? {
     if length == 1 and day_of(hour) == day { result is some(stretch) and stretch.quiet.size > 0 }
   }
 
-  all = stretches_on(day, length)
-  prove every hour in usable.practice {
-    if length == 1 and day_of(hour) == day { usable.covers(all[2 * time_of(hour) + 1]) }
-  }
-
-  prove every hour in usable.quiet {
-    if length == 1 and day_of(hour) == day {
-      usable.covers(all[2 * time_of(hour)]) and worth(all[2 * time_of(hour)]) > 3
-    }
-  }
-
-  all.filter(stretch => usable.covers(stretch)).min_by(stretch => -worth(stretch))
+  quiet = stretches_within(usable.quiet, day, length).map(hours => Share { quiet: hours })
+  if not quiet.is_empty() { return quiet.min_by(stretch => -worth(stretch)) }
+  practice = stretches_within(usable.practice, day, length).map(hours => Share { practice: hours })
+  practice.min_by(stretch => -worth(stretch))
 }
 
-fn stretches_on(day: Day, length: Length) -> List<Share> {
-  claim every stretch in result { stretch.size() == length }
-  claim if length == 1 { result.size == 48 and are_single_hours(result, day) }
+// The day's stretches of this length that have only `usable` hours, the earliest first.
+fn stretches_within(usable: Set<Hour>, day: Day, length: Length) -> List<Set<Hour>> {
+  claim every hours in result { hours.size == length and usable.has_all(hours) }
+  claim every hour in usable {
+    if length == 1 and day_of(hour) == day { not result.is_empty() }
+  }
 
-  var all = List<Share>()
-  for from in 0..25 - length {
-    invariant all.size == 2 * from and if length == 1 { are_single_hours(all, day) }
-
+  var found = List<Set<Hour>>()
+  for from in 0..=24 - length {
     hours = hours_on([day], from, from + length)
-    all.push(Share { quiet: hours })
-    all.push(Share { practice: hours })
+    if usable.has_all(hours) { found.push(hours) }
   }
 
-  all
-}
-
-// Whether these are the day's hours from midnight on, each as quiet and then as practice.
-spec fn are_single_hours(stretches: [Share], day: Day) -> Bool {
-  every of_day in 0..min(stretches.size / 2, 24) {
-    is_only(stretches[2 * of_day].quiet, day.at(of_day))
-      and is_only(stretches[2 * of_day + 1].practice, day.at(of_day))
-  }
-}
-
-spec fn is_only(hours: Set<Hour>, only: Hour) -> Bool {
-  hours.size == 1 and every hour in hours { hour == only }
+  found
 }
 
 // Outside a plan, two households that only swap practice hours may have met nobody's need.
@@ -215,23 +198,10 @@ fn fits_in_a_day(stretch: Share, receiver: Marks) -> Bool {
 
 fn worth(share: Share) -> Int {
   // Otherwise practice could crowd out the only quiet hours, and no trade would be suggested.
-  claim if share.size() == 1 { (result > 3) == (share.quiet.size > 0) }
+  claim if share.size() == 1 { (result > top_practice_worth) == (share.quiet.size > 0) }
 
   share.quiet.keys().sum(hour => quiet_worth(day_of(hour), time_of(hour)))
     + share.practice.keys().sum(hour => practice_worth(time_of(hour)))
 }
 
-// Quiet is worth most when the tower is otherwise noisy. Any is worth more than a practice hour,
-// which the household may not have asked for.
-table quiet_worth(day: Day, of_day: Int) -> Int {
-  :saturday or :sunday | 8..=11 => 8
-  _                    | 7..=22 => 6
-  _                    | _      => 4
-}
-
-// Most people practice after school or work.
-table practice_worth(of_day: Int) -> Int {
-  16..=18 => 3
-  11..=19 => 2
-  else    => 1
-}
+spec fn outranks_practice(single_hour: Share) -> Bool { worth(single_hour) > top_practice_worth }

@@ -15,6 +15,10 @@ pub data Event { at: Moment, side: Side, step: Step, terms: Terms, note: Note = 
 
 const events_kept = 50
 
+// There's room for every suggestion, so that declining them all comes to an end, and for as many
+// again, so that a plan or the households' own proposals don't soon push one out.
+const passed_kept = 2 * matching.most_suggestions
+
 // What an undo puts back.
 pub data Snapshot { proposal: Proposal?, passed: List<Terms> }
 
@@ -159,5 +163,5 @@ fn Talks.pass_over(edit self, terms: Terms) {
   if terms.is_empty() { return }
   @passed.retain(earlier => earlier != terms)
   @passed.push(terms)
-  if @passed.size > 2 * matching.most_suggestions { _ = @passed.remove(0) }
+  if @passed.size > passed_kept { _ = @passed.remove(0) }
 }
