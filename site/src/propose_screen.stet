@@ -3,7 +3,6 @@ import calls
 import drafts
 import editing { Draft }
 import router
-import widgets/dialog
 import widgets/toasts
 import ../../share/terms { Terms }
 import ../../share/tower { Unit }
@@ -12,6 +11,7 @@ import ../../src/neighbors { Neighbor }
 import ../../src/talks { Note }
 import ../../src/trades
 import ./cautions { ProposalCautions }
+import ./ending { EndingButton, confirm_ending, has_proposed_ending }
 import ./layout { Shell }
 import ./practice { FillInPlan }
 import ./sketch { Sketch }
@@ -28,70 +28,36 @@ view ProposeScreen(unit: Unit) at "/propose/{unit}" in Shell {
     new.sketch.set(Sketch.of(starting_terms(@neighbor), @neighbor.our_side))
   })
 
-  live drawn = @draft.sketch.value() else panic("any hours make a Sketch")
   live decision = calls.deciding_on(@neighbor.situation)
-  live is_revision = not @neighbor.situation.agreed.is_empty()
-  live sketch = @drawn.within(Sketch.of_offers(@profile.marks, @neighbor.marks))
-  live is_accepting =
-    @sketch.terms(@neighbor.our_side) is some(terms) and has_accepted(@neighbor, terms)
+  live all_drawn = @draft.sketch.value() else panic("any hours make a Sketch")
+  live still_offered = @all_drawn.within(Sketch.of_offers(@profile.marks, @neighbor.marks))
+  live even_terms = @still_offered.terms(@neighbor.our_side)
 
-  fn send(terms: Terms, note: Note) {
-    news: Text = if has_accepted(@neighbor, terms) { "You've accepted." } else { "Sent to {unit}." }
-    await Server.trades.propose(@decision.seen, terms, note)
-    toasts.show(news, kind: :success)
-    router.push("/")
+  fn send_trade(unsent: Unsent) {
+    terms = @even_terms else panic("Send is disabled until the trade is even")
+    is_accepting = has_accepted(@neighbor, terms)
+    await Server.trades.propose(@decision.seen, terms, unsent.note)
+    announce_and_leave(unit, is_accepting)
   }
 
-  fn confirm_ending() -> Bool {
-    if has_accepted(@neighbor, Terms {}) {
-      detail = "{unit} has proposed this, so it ends now."
-      return await dialog.confirm("End your agreement?", detail, accept: "Accept")
-    }
-
-    detail = "It stays in force until {unit} accepts too."
-    await dialog.confirm("Propose ending your agreement?", detail, accept: "Propose it")
-  }
-
-  // It runs after the form's submit has ended, which would otherwise erase the drawn hours too.
+  // A mutation that the form waits for erases its whole draft. The drawn hours have to stay, so
+  // this is an action, which is given only the note.
   action send_ending(note: Note) {
     skip if running
 
-    if not await confirm_ending() { return }
-    await send(Terms {}, note)
+    if not await confirm_ending(@neighbor) { return }
+    is_accepting = has_proposed_ending(@neighbor)
+    await Server.trades.propose(@decision.seen, Terms {}, note)
+    announce_and_leave(unit, is_accepting)
     @draft.note.set("")
   }
 
-  // Every button that sends submits the form, so none can miss the note or its limit. It returns
-  // true once all of the form has been sent.
-  fn submit(unsent: Unsent, is_ending: Bool = false) -> Bool {
-    if is_ending {
-      send_ending(unsent.note)
-      return false
-    }
-
-    terms = @sketch.terms(@neighbor.our_side) else panic("Send is disabled until the trade is even")
-    await send(terms, unsent.note)
-    true
-  }
-
   <title>"A trade with {unit}"</title>
-  <header>
-    <hgroup>
-      <h1>
-        if @is_revision { "Revise your agreement with {unit}" } else { "Propose a trade to {unit}" }
-      </h1>
-      <p>"Choose from the hours that each of you has offered."</p>
-    </hgroup>
-    if has_accepted(@neighbor, Terms {}) {
-      <button form="trade" name="is_ending" value="true">"Accept ending it"</button>
-    } else if @is_revision {
-      <button form="trade" name="is_ending" value="true">"Propose ending it"</button>
-    }
-  </header>
+  <Heading neighbor={@neighbor}/>
   if @home is some(home) {
     <FillInPlan home={home} neighbor={@neighbor} on.draw={@draft.sketch.set(value)}/>
   }
-  if @sketch != @drawn {
+  if @still_offered != @all_drawn {
     <p class="alert warning">"Some hours are no longer offered, so they've been left out."</p>
   }
 
@@ -100,43 +66,43 @@ view ProposeScreen(unit: Unit) at "/propose/{unit}" in Shell {
     class="week-form"
     edits={edit @draft}
     key={unit}
-    on.submit={if await submit(form) { form.reset() }}
+    on.submit={match press_of(form) {
+      :trade => {
+        await send_trade(form)
+        form.reset()
+      }
+      :ending(note) => send_ending(note)
+    }}
   >
     <TradePicker
-      sketch={@sketch}
+      sketch={@still_offered}
       our_marks={@profile.marks}
       neighbor={@neighbor}
       on.draw={@draft.sketch.set(value)}
     />
     <div class="stack finish">
-      <Balance got={@sketch.hours_got()} given={@sketch.hours_given()}/>
-      if @home is some(home) and @sketch.terms(@neighbor.our_side) is some(terms) {
+      <Balance got={@still_offered.hours_got()} given={@still_offered.hours_given()}/>
+      if @home is some(home) and @even_terms is some(terms) {
         <ProposalCautions home={home} neighbor={@neighbor} terms={terms}/>
       }
       <label>"A note, if you like" <textarea rows="2" value={edit @draft.note}></textarea></label>
       <drafts.Autosave name="trade"/>
-      if @is_accepting {
-        <p>"{unit} has accepted these hours, so they take effect as soon as you do."</p>
-      } else {
-        <p class="muted">"Nothing changes until {unit} accepts."</p>
-      }
-      <div class="row">
-        <button class="primary" disabled={@sketch.terms(@neighbor.our_side) is none}>
-          if @is_accepting { "Accept" } else { "Send to {unit}" }
-        </button>
-        <button
-          type="button"
-          class="ghost"
-          on.click={
-            form.reset()
-            router.push("/")
-          }
-        >
-          "Cancel"
-        </button>
-      </div>
+      <SendOrCancel neighbor={@neighbor} even_terms={@even_terms}/>
     </div>
   </form>
+}
+
+// Which button submitted the form.
+type Press = trade | ending(Note)
+
+fn press_of(unsent: Unsent, is_ending: Bool = false) -> Press {
+  if is_ending { :ending(unsent.note) } else { :trade }
+}
+
+fn announce_and_leave(unit: Unit, is_accepting: Bool) {
+  news: Text = if is_accepting { "You've accepted." } else { "Sent to {unit}." }
+  toasts.show(news, kind: :success)
+  router.push("/")
 }
 
 // Proposing terms that the neighbor has accepted makes them the agreement at once.
@@ -147,6 +113,48 @@ fn has_accepted(neighbor: Neighbor, terms: Terms) -> Bool {
 fn starting_terms(neighbor: Neighbor) -> Terms {
   if neighbor.situation.open is some(terms) and not terms.is_empty() { return terms }
   neighbor.situation.agreed
+}
+
+view Heading(neighbor: Neighbor) {
+  <header>
+    <hgroup>
+      <h1>
+        if neighbor.situation.agreed.is_empty() {
+          "Propose a trade to {neighbor.unit}"
+        } else {
+          "Revise your agreement with {neighbor.unit}"
+        }
+      </h1>
+      <p>"Choose from the hours that each of you has offered."</p>
+    </hgroup>
+    <EndingButton neighbor={neighbor}/>
+  </header>
+}
+
+// `even_terms` is none until both sides of the trade are even.
+view SendOrCancel(neighbor: Neighbor, even_terms: Terms?) {
+  live is_accepting = even_terms is some(terms) and has_accepted(neighbor, terms)
+
+  if @is_accepting {
+    <p>"{neighbor.unit} has accepted these hours, so they take effect as soon as you do."</p>
+  } else {
+    <p class="muted">"Nothing changes until {neighbor.unit} accepts."</p>
+  }
+  <div class="row">
+    <button class="primary" disabled={even_terms is none}>
+      if @is_accepting { "Accept" } else { "Send to {neighbor.unit}" }
+    </button>
+    <button
+      type="button"
+      class="ghost"
+      on.click={
+        form.reset()
+        router.push("/")
+      }
+    >
+      "Cancel"
+    </button>
+  </div>
 }
 
 view Balance(got: Int, given: Int) {
