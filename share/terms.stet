@@ -29,7 +29,7 @@ pub fn Share.is_offered_by(self, giver: Marks) -> Bool {
 }
 
 // Whether one of two households would have to keep quiet in an hour that it gets for practice.
-pub fn do_clash(a: Share, b: Share) -> Bool {
+fn do_clash(a: Share, b: Share) -> Bool {
   a.quiet.has_any(b.practice) or b.quiet.has_any(a.practice)
 }
 

@@ -77,12 +77,17 @@ export mutation set_tower(_: Staff, edit db: State, change: Edit<Tower>) -> Towe
   db.tower
 }
 
-// The first person in a unit starts its household. Anyone after them waits to join it.
+// The route for "Add someone" in a unit's dialog, where the manager picks the unit herself.
 export mutation assign(_: Staff, edit db: State, now: Now, id: Text, unit: Unit) -> Standing {
   claim if db.households.has(unit) and not (old db).households.has(unit) {
     db.residents.count_by(it => it.waiting, unit) == 0
   }
 
+  assign_regardless_of_request(edit db, now, id, unit)
+}
+
+// The first person in a unit starts its household. Anyone after them waits to join it.
+fn assign_regardless_of_request(edit db: State, now: Now, id: Str, unit: Unit) -> Standing {
   name = db.names.get(id) else fail calls.not_found("That account has been removed.")
   if db.home_of(id) is some(home) {
     if home == unit { return :settled }  // Another manager got there first.
@@ -111,10 +116,10 @@ pub Request is Json { request_changes as "revision" }
 // A change is a reply and not a refusal, so that the page learns just which request she's told of.
 pub type Confirmation = assigned(Standing) | changed(Request)
 
-// Assigns someone from the queue, unless their request isn't the one that the manager knows of.
+// The route for "Assign" in the queue, where the unit may be the one that was asked for.
 // allow(mass-assignment): What's known is only compared.
 export mutation confirm(
-  staff: Staff,
+  _: Staff,
   edit db: State,
   now: Now,
   known: Request,
@@ -136,11 +141,20 @@ export mutation confirm(
     succeeds
   }
 
+  assign_unless_request_changed(edit db, now, known, unit)
+}
+
+fn assign_unless_request_changed(
+  edit db: State,
+  now: Now,
+  known: Request,
+  unit: Unit,
+) -> Confirmation {
   id = known.id
   Residence { place, asked_for, request_changes } = db.residence_of(id)
   current = Request { id, asked_for, request_changes }
   if current != known and place is not :settled(_) { return :changed(current) }
-  :assigned(assign(staff, edit db, now, id, unit))
+  :assigned(assign_regardless_of_request(edit db, now, id, unit))
 }
 
 spec fn is_current(db: State, request: Request) -> Bool {

@@ -18,7 +18,7 @@ export mutation accept(user: User, edit db: State, edit tx: Tx, now: Now, seen: 
       succeeds and identical(db, old db)
     } else if (old db).offers(link.pair, terms) {
       event = Event { at: now, side: link.side, step: :accepted, terms }
-      succeeds and is_accepted(old db, db, link.pair, event)
+      succeeds and acceptance_took_effect(old db, db, link.pair, event)
     } else {
       fails
     }
@@ -33,7 +33,7 @@ export mutation accept(user: User, edit db: State, edit tx: Tx, now: Now, seen: 
 pub fn accept_in(edit db: State, user: User, now: Now, seen: Seen<Situation>) -> Link? {
   claim if succeeds {
     if result is some(link) {
-      seen.value.open is some(terms) and is_saved(old db, db, link.pair, Event {
+      seen.value.open is some(terms) and wrote_exact_rows(old db, db, link.pair, Event {
         at: now,
         side: link.side,
         step: :accepted,
@@ -72,7 +72,7 @@ export mutation propose(
   claim if link_as_seen(old db, user, seen) returns link {
     event = Event { at: now, side: link.side, step: :proposed, terms, note }
     succeeds == (terms != seen.value.agreed and (old db).offers(link.pair, terms))
-      and (fails or is_accepted(old db, db, link.pair, event))
+      and (fails or acceptance_took_effect(old db, db, link.pair, event))
   }
 
   link = propose_in(edit db, user, now, seen, terms, note)
@@ -88,7 +88,7 @@ pub fn propose_in(
   note: Note,
 ) -> Link {
   claim if succeeds {
-    is_saved(old db, db, result.pair, Event {
+    wrote_exact_rows(old db, db, result.pair, Event {
       at: now,
       side: result.side,
       step: :proposed,
@@ -136,7 +136,7 @@ fn open_terms(seen: Seen<Situation>) -> Terms {
 
 // If the other household had accepted the event's terms, they're now the agreement and nothing is
 // left open. Otherwise they're the open proposal, and the agreement is as it was.
-spec fn is_accepted(before: State, after: State, pair: Pair, event: Event) -> Bool {
+spec fn acceptance_took_effect(before: State, after: State, pair: Pair, event: Event) -> Bool {
   opaque
 
   (was, now) = (before.talks_between(pair), after.talks_between(pair))
@@ -156,8 +156,9 @@ spec fn is_accepted(before: State, after: State, pair: Pair, event: Event) -> Bo
   }
 }
 
-// Exactly which rows that leaves, so that secrecy.stet can tell that no others play a part.
-spec fn is_saved(before: State, after: State, pair: Pair, event: Event) -> Bool {
+// Exactly which rows an acceptance writes, so that secrecy.stet can tell that no others play a
+// part.
+spec fn wrote_exact_rows(before: State, after: State, pair: Pair, event: Event) -> Bool {
   (key, owner) = (pair.key(), state.owner_of(pair))
   ours = before.talks_between(pair).after_accepting(event, before.agreement_between(pair))
   identical(after, State { ..before, talks: after.talks, agreements: after.agreements })
@@ -173,8 +174,8 @@ spec fn is_saved(before: State, after: State, pair: Pair, event: Event) -> Bool 
 
 fn record_acceptance(edit db: State, link: Link, event: Event) {
   claim succeeds == (old db).offers(link.pair, event.terms)
-  claim if succeeds { is_accepted(old db, db, link.pair, event) }
-  claim if succeeds { is_saved(old db, db, link.pair, event) }
+  claim if succeeds { acceptance_took_effect(old db, db, link.pair, event) }
+  claim if succeeds { wrote_exact_rows(old db, db, link.pair, event) }
 
   if not is_offered(db, link, event.terms) {
     fail calls.invalid("A trade can only use hours that the giving household has offered.")

@@ -24,7 +24,7 @@ pub view RightNow(home: Home) {
 
   <div class="reminders">
     for it in @current key (it.neighbor, it.part) {
-      wait = it.next_change(@this_hour)
+      wait = it.stops_in(@this_hour)
       until = if wait is some(hours) { ", until {describe_time(@this_hour, hours)}" } else { "" }
       <Reminder commitment={it} when="Right now{until}"/>
     }

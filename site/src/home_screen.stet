@@ -8,9 +8,10 @@ import ../../src/undo { Undoable }
 import ./agreed_week { AgreedWeek, RightNow }
 import ./layout { Shell }
 import ./neighbor_room { NeighborRoom }
+import ./newcomers { Newcomers }
 import ./practice { UntroubledHours }
 import ./undo_offer { UndoOffer }
-import ./welcome { Newcomers, Welcome }
+import ./welcome { Welcome }
 
 view HomeScreen() at "/" in Shell {
   live me = await Server.residents.me()

@@ -26,10 +26,10 @@ pub fn commitments(home: Home) -> List<Commitment> {
 
 pub fn Commitment.caption(self) -> Text { @part.caption(@neighbor) }
 
-// How many hours after `now` this next starts or stops. That's none if it lasts all week.
-pub fn Commitment.next_change(self, now: Hour) -> Size? {
+// How many hours after `now` the stretch that's running stops. That's none if it lasts all week.
+pub fn Commitment.stops_in(self, now: Hour) -> Size? {
   for wait in 1..hours_in_week {
-    if @hours.has(hours_after(now, wait)) != @hours.has(now) { return wait }
+    if not @hours.has(hours_after(now, wait)) { return wait }
   }
 
   none

@@ -54,7 +54,7 @@ pub view TradeSummary(terms: Terms, our_side: Side, neighbor: Unit) {
   </div>
 }
 
-pub view PartLine(part: Part, hours: Set<Hour>, neighbor: Unit) {
+view PartLine(part: Part, hours: Set<Hour>, neighbor: Unit) {
   if not hours.is_empty() {
     <div class="part {part.tone}">
       <span class="swatch"><PartIcon part={part}/></span>
