@@ -114,6 +114,10 @@ pub fn Link.neighbor(self) -> Unit { @pair.unit(@side.other()) }
 
 // Returns none if there's no household in that direction.
 pub fn link(db: State, member: Member, direction: Direction) -> Link? {
+  claim if result is some(found) {
+    identical(found.member, member) and found.neighbor() == unit_toward(member.unit, direction)
+  }
+
   side = direction.our_side
   pair = try pair_with(member.unit, side)
   if not db.households.has(pair.upstairs) or not db.households.has(pair.downstairs) { return none }
@@ -124,6 +128,8 @@ pub fn link_to(db: State, user: User, neighbor: Unit) -> Link {
   claim if succeeds {
     db.home_of(user.id) == result.member.unit and result.neighbor() == neighbor
   }
+
+  claim if succeeds { db.is_neighbor_in(user.id, result.pair, result.side) }
 
   claim every pair: Pair {
     every side: Side {

@@ -180,7 +180,12 @@ fn stretches_within(usable: Set<Hour>, day: Day, length: Length) -> List<Set<Hou
 
   var found = List<Set<Hour>>()
   for from in 0..=24 - length {
+    invariant every hour in usable {
+      if length == 1 and day_of(hour) == day and time_of(hour) < from { not found.is_empty() }
+    }
+
     hours = hours_on([day], from, from + length)
+    prove if length == 1 and usable.has(day.at(from)) { usable.has_all(hours) }
     if usable.has_all(hours) { found.push(hours) }
   }
 

@@ -79,15 +79,15 @@ export mutation set_tower(_: Staff, edit db: State, change: Edit<Tower>) -> Towe
 
 // The route for "Add someone" in a unit's dialog, where the manager picks the unit herself.
 export mutation assign(_: Staff, edit db: State, now: Now, id: Text, unit: Unit) -> Standing {
-  claim if db.households.has(unit) and not (old db).households.has(unit) {
-    db.residents.count_by(it => it.waiting, unit) == 0
-  }
-
   assign_regardless_of_request(edit db, now, id, unit)
 }
 
 // The first person in a unit starts its household. Anyone after them waits to join it.
 fn assign_regardless_of_request(edit db: State, now: Now, id: Str, unit: Unit) -> Standing {
+  claim if db.households.has(unit) and not (old db).households.has(unit) {
+    db.residents.count_by(it => it.waiting, unit) == 0
+  }
+
   name = db.names.get(id) else fail calls.not_found("That account has been removed.")
   if db.home_of(id) is some(home) {
     if home == unit { return :settled }  // Another manager got there first.
@@ -103,8 +103,8 @@ fn assign_regardless_of_request(edit db: State, now: Now, id: Str, unit: Unit) -
     return :assigned
   }
 
-  db.start_household(unit, now)
   db.move_to(id, :settled(unit))
+  db.start_household(unit, now)
   :settled
 }
 

@@ -58,30 +58,22 @@ pub data Resident {
 
 pub Resident is store.Row { request_changes as "revision" }
 
-// Every row has a unit, even that of someone who is in the queue with none. Nothing reads this one.
-const unread_unit: Unit = 101
+// Every row has a unit, even that of someone who is in the queue with none. This one means nothing.
+const filler_unit: Unit = 101
 
 pub fn Residence.to_row(self) -> Resident? {
+  Residence { place, asked_for, request_changes } = self
   standing = try @standing()
-  request_changes = @request_changes
-  match @place {
-    :assigned(unit) | :let_in(unit) => Resident {
-      unit,
-      standing,
-      asked_for: @asked_for,
-      request_changes,
-    }
+  match place {
+    :nowhere | :in_queue => Resident { unit: asked_for else filler_unit, standing, request_changes }
+    :assigned(unit) | :let_in(unit) => Resident { unit, standing, asked_for, request_changes }
     :settled(unit) => Resident { unit, standing }
-    :nowhere | :in_queue => Resident {
-      unit: @asked_for else unread_unit,
-      standing,
-      request_changes,
-    }
   }
 }
 
-pub fn Resident.to_residence(self) -> Residence {
-  Resident { unit, standing, asked_for, request_changes } = self
+// `has_household` says whether anyone lives in the row's unit.
+pub fn Resident.to_residence(self, has_household: Bool) -> Residence {
+  Resident { unit, standing, asked_for, request_changes } = @mended(has_household)
   match standing {
     :asked => Residence { place: :in_queue, asked_for: unit, request_changes }
     :sent_back => Residence { place: :in_queue, request_changes }
@@ -92,11 +84,15 @@ pub fn Resident.to_residence(self) -> Residence {
 }
 
 pub proof fn reads_as_saved(saved: Residence) {
-  claim saved.to_row()?.to_residence() == match saved.place {
+  claim saved.to_row()?.to_residence(has_household: true) == match saved.place {
     :nowhere => none
     :settled(_) => some(Residence { place: saved.place })
     else => some(saved)
   }
+}
+
+pub fn Resident.home(self) -> Unit? {
+  if @standing is :settled { @unit } else { none }
 }
 
 // These two are for the rules and the claims, which judge the rows themselves.
@@ -104,7 +100,7 @@ pub fn Resident.is_at(self, unit: Unit, standing: Standing) -> Bool {
   @unit == unit and @standing == standing
 }
 
-pub spec fn Resident.is_waiting_for(self, unit: Unit) -> Bool {
+pub fn Resident.is_waiting_for(self, unit: Unit) -> Bool {
   @unit == unit and @standing is :assigned | :let_in
 }
 
@@ -121,3 +117,51 @@ pub ResidentIndexes is store.Indexes<Text, Resident> {
 }
 
 pub type Residents = store.Table<Text, Resident, store.InMemory, ResidentIndexes>
+
+// Everyone who is waiting on `unit` goes back to the queue, and keeps their request.
+pub fn send_back(edit residents: Residents, unit: Unit, has_household: Bool) {
+  claim every id: Text {
+    residents.row(id)
+      == if (old residents).row(id) is some(was) and was.is_waiting_for(unit) {
+        some(was.back_in_queue(has_household))
+      } else {
+        (old residents).row(id)
+      }
+  }
+
+  claim residents.count_by(it => it.waiting, unit) == 0
+
+  ids = residents.all_with_key(it => it.waiting, unit).keys()
+  for done, id in ids {
+    invariant every other: Text {
+      residents.row(other)
+        == if (old residents).row(other) is some(was) and ids[..done].has(other) {
+          some(was.back_in_queue(has_household))
+        } else {
+          (old residents).row(other)
+        }
+    }
+
+    _ = residents.update(id, it => { it = it.back_in_queue(has_household) })
+  }
+}
+
+fn Resident.back_in_queue(self, has_household: Bool) -> Resident {
+  Residence { ..@to_residence(has_household), place: :in_queue }.to_row()
+    else panic("someone in the queue has a row")
+}
+
+// ## Old data
+
+// Earlier releases left people waiting on a household that had gone, and showed them in the
+// office's queue with its unit. They stay there, and that unit counts as their request.
+fn Resident.mended(self, has_household: Bool) -> Resident {
+  is_left_waiting = @standing is :assigned | :let_in and not has_household
+  if is_left_waiting { Resident { ..self, standing: :asked } } else { self }
+}
+
+// Saves such rows as they're read, before a new household would make them seem to wait for it.
+// Nobody else waits on an empty unit.
+pub fn mend_old_rows(edit residents: Residents, empty_unit: Unit) {
+  send_back(edit residents, empty_unit, has_household: false)
+}

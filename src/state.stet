@@ -43,8 +43,7 @@ pub State is store.Tables
 
 pub fn State.residence_of(self, user_id: Str) -> Residence {
   row = @residents.get(user_id) else return Residence {}
-  saved = row.to_residence()
-  @if_left_waiting(saved) else saved
+  row.to_residence(@households.has(row.unit))
 }
 
 pub fn State.put_residence(edit self, user_id: Str, changed: Residence) {
@@ -60,7 +59,7 @@ pub fn State.move_to(edit self, user_id: Str, place: Place) {
   @put_residence(user_id, Residence { ..@residence_of(user_id), place })
 }
 
-// The unit whose household this user is a member of.
+// The unit whose household this user is a member of. Nearly every call and rule asks just this.
 pub fn State.home_of(self, user_id: Str) -> Unit? {
   // The rules and the code both call this, so only this claim would notice a mistake in it.
   claim if @residents.row(user_id) is some(saved) and saved.standing is :settled {
@@ -69,7 +68,11 @@ pub fn State.home_of(self, user_id: Str) -> Unit? {
     result is none
   }
 
-  if @residence_of(user_id).place is :settled(unit) { unit } else { none }
+  claim every unit: Unit {
+    (result == unit) == (@residence_of(user_id).place == :settled(unit))
+  }
+
+  (try @residents.get(user_id)).home()
 }
 
 // Whether the household in `unit` has let this user in, and is waiting for their answer.
@@ -113,39 +116,16 @@ pub fn State.put_household(edit self, unit: Unit, take household: Household) {
 }
 
 pub fn State.start_household(edit self, unit: Unit, moved_in: Moment) {
-  @mend_left_waiting(unit)
+  claim @residents.count_by(it => it.waiting, unit) == 0
+
+  residence.mend_old_rows(edit @residents, unit)
   @put_household(unit, Household { moved_in })
 }
 
-// Everyone who is waiting on `unit` goes back to the office's queue, and keeps their request.
 pub fn State.send_back_to_queue(edit self, unit: Unit) {
-  claim identical(self, State { ..old self, residents: @residents })
-  claim every id: Text {
-    @residents.row(id)
-      == if (old self).residents.row(id) is some(was) and was.is_waiting_for(unit) {
-        Residence { ..(old self).residence_of(id), place: :in_queue }.to_row()
-      } else {
-        (old self).residents.row(id)
-      }
-  }
-
   claim every id: Text { @home_of(id) == (old self).home_of(id) }
-  claim @residents.count_by(it => it.waiting, unit) == 0
 
-  ids = @residents.all_with_key(it => it.waiting, unit).keys()
-  for done, id in ids {
-    invariant identical(self, State { ..old self, residents: @residents })
-    invariant every other: Text {
-      @residents.row(other)
-        == if ids[..done].has(other) {
-          Residence { ..(old self).residence_of(other), place: :in_queue }.to_row()
-        } else {
-          (old self).residents.row(other)
-        }
-    }
-
-    @move_to(id, :in_queue)
-  }
+  residence.send_back(edit @residents, unit, @households.has(unit))
 }
 
 pub fn State.erase_household(edit self, unit: Unit) {
@@ -210,24 +190,6 @@ pub fn State.put_talks(edit self, pair: Pair, take changed: Talks) {
 pub fn State.put_agreement(edit self, pair: Pair, take terms: Terms) {
   @agreements.put(pair.key(), Private(owner_of(pair), terms))
 }
-
-// ## Old data
-
-// Earlier releases left people waiting on a household that had gone, and showed them in the
-// office's queue with its unit. They stay there, and that unit counts as their request.
-fn State.if_left_waiting(self, saved: Residence) -> Residence? {
-  if saved.place is (:assigned(unit) | :let_in(unit)) and not @households.has(unit) {
-    Residence { ..saved, place: :in_queue, asked_for: unit }
-  } else {
-    none
-  }
-}
-
-// Saves those people as they're read, or they'd seem to be waiting on the unit's next household.
-// Nobody else waits on an empty unit.
-fn State.mend_left_waiting(edit self, empty_unit: Unit) { @send_back_to_queue(empty_unit) }
-
-// ## The store
 
 pub const database = saved_state.Database<State>.new()
 

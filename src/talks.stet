@@ -45,7 +45,7 @@ pub fn Talks.accept(edit self, event: Event) -> Bool {
       and open.accepted_by != event.side)
   claim result == (@proposal is none)
   claim if @proposal is some(made) {
-    identical(made.terms, event.terms) and made.accepted_by == event.side
+    identical(made, Proposal { terms: event.terms, accepted_by: event.side, note: event.note })
   }
 
   claim identical(@before_newest, if result { none } else { some(old @snapshot()) })

@@ -113,7 +113,7 @@ fn check_is_change(terms: Terms, agreed: Terms) {
 }
 
 fn link_as_seen(db: State, user: User, seen: Seen<Situation>) -> Link {
-  claim if succeeds { db.home_of(user.id) == result.pair.unit(result.side) }
+  claim if succeeds { db.is_neighbor_in(user.id, result.pair, result.side) }
   claim if succeeds { seen.value == neighbors.situation(db, result) }
   claim if access.link_to(db, user, seen.value.neighbor) returns link {
     if identical(seen, Seen.of(neighbors.situation(db, link))) {
