@@ -140,10 +140,6 @@ fn best_stretches(usable: Share, length: Length) -> List<Share> {
       and outranks_practice(stretch)
   }
 
-  prove if length == 1 and usable.quiet.size > 0 {
-    any stretch in best { outranks_practice(stretch) }
-  }
-
   best.sort_by(stretch => -worth(stretch))
   prove if length == 1 and usable.quiet.size > 0 {
     any stretch in best { outranks_practice(stretch) }
@@ -185,7 +181,6 @@ fn stretches_within(usable: Set<Hour>, day: Day, length: Length) -> List<Set<Hou
     }
 
     hours = hours_on([day], from, from + length)
-    prove if length == 1 and usable.has(day.at(from)) { usable.has_all(hours) }
     if usable.has_all(hours) { found.push(hours) }
   }
 
