@@ -1,87 +1,55 @@
 # Upstairs, Downstairs
 
-A web app for a Seoul apartment tower. Each household marks the hours when it needs quiet, could keep quiet, wouldn't mind noise, or would like to practice. The app then suggests a trade to the households directly above and below each other, such as a quiet Sunday morning for an afternoon of piano practice. For a household that wishes to practice, the first suggestion is a plan for the whole week. They accept it, decline it or propose their own, and have 10 minutes to undo a slip, unless it was the acceptance that settled an agreement. [NOTES.md](NOTES.md) has the rules.
+In an apartment tower in Seoul, footsteps and piano practice carry between floors. In this web app, each household marks the hours when it needs quiet, could keep quiet, wouldn't mind noise, or would like to practice. The app then suggests an even trade to the households directly above and below each other. They accept it, decline it or propose their own. [NOTES.md](NOTES.md) has the rules, and [AGENTS.md](AGENTS.md) says how to work on the code.
 
-    ADMIN_EMAIL=you@example.com ADMIN_PASSWORD=a-long-password stet run --watch
+## Running it
+You need Stet, and Node 22.15 or later. Start the server, and open http://127.0.0.1:8081.
 
-Open http://127.0.0.1:8081, sign in as that admin, and describe the tower in the Office. Residents join with a code that's mailed to them, which `stet run` prints, and say where they live. A manager then assigns them. If a household already lives there, it and the newcomer both have to say yes. Admins appoint managers, and can demote or disable each other. It needs Node 22.15 or later, and starts with no settings too, though nobody can then assign a unit.
+    ADMIN_EMAIL=admin@example.com ADMIN_PASSWORD=a-long-password stet run --watch
+
+The tower starts empty, with 15 floors of 4 units. These steps take it to an agreement. Press "Sign out" after each one.
+1. Press "Create an account", and join as Bo, with bo@example.com and the password a-long-password. The terminal prints the mail that has his code. Enter 1303 as his unit, and press "Tell the office".
+2. Do the same for Ann, with ann@example.com and unit 1203.
+3. Sign in as admin@example.com, open "Office", and press "Assign" beside each of them.
+4. Sign in as Bo, and open "Our hours". Press "We could keep quiet", "Weekend mornings" and "Save our hours".
+5. Sign in as Ann, and open "Our hours". Press "We need quiet", "Weekend mornings", "Noise is fine", "Office hours" and "Save our hours". "Home" now suggests quiet for her on Saturday 08:00–11:00, and practice for him on Monday 15:00–18:00. Press "Accept".
+6. Sign in as Bo, and press "Accept". Both now see the trade under "Your agreement, every week".
+
+Anyone can create an account, but it shows them no household until they're assigned to one. Admins appoint more managers under "People".
 
 ## What's proved
-These are proofs about the server, apart from the one about "Next". The rest of what the page shows and sends is only tested.
+`stet prove` shows these of the server, for every input:
+- **Trades are fair.** A proposal joins two vertical neighbors, gives each as many hours, and uses only hours that were offered.
+- **Both have to agree.** An agreement begins, changes or ends only when both households accept, or ends when one moves out. Nobody answers for another household, and the history records each step truly.
+- **Undo only takes back a household's own newest step,** within 10 minutes, and never changes an agreement.
+- **Trades go through.** Neighbors who have no trade yet, and have never dropped one, get a suggestion if their hours allow one, as NOTES.md defines that. It keeps to their wishes, and has no practice at night. A member whose screen is up to date can accept, decline or make a valid proposal.
+- **Nobody is slipped into a household.** Joining one that's already there takes a manager, one of its members, and the newcomer's own yes. Only its members change its hours.
+- **Secrets are kept.** No reply tells an outsider anything about two households' trades. None tells anyone but a household and its vertical neighbors about its hours.
 
-A *step* is an acceptance, a proposal, a decline, a withdrawal, a lapse or an undo. A *second acceptance* takes up terms that the neighbor has already accepted. Terms are *passed over* once they've been declined, withdrawn, revised or ended.
+On the page, it's proved that "Next" skips none of the agreed stretches that it's given.
 
-**No change breaks these rules.** `stet prove` shows them for every change to the saved data, and they're checked again at each save:
-- A proposal or an agreement joins only two households that are directly above and below each other. Both are erased when either household leaves.
-- A proposal uses only hours that the giving household offers, even after either changes its hours.
-- Nobody accepts or declines for another household, though an undo brings back an acceptance that the undone step had set aside. An agreement begins, changes or ends only when one household takes up the terms that the other has accepted, or when one leaves.
-- Each step is added to the two households' history, with its time and the household that took it. The last 50 are kept, and none is rewritten.
-- The history says what really happened. A second acceptance saves the terms and closes the proposal. A proposal that's declined, withdrawn or has lapsed is gone, and the step names its terms. One lapses only if an hour of it is no longer offered.
-- Only the household that took a step undoes it, only once, and only while it's the newest and less than 10 minutes old. A second acceptance or a lapse is never undone.
-- An undo puts the proposal, its note and what's passed over back as they were just before that step, and is recorded with that step's terms. It changes no agreement.
-- Only a household's members change its hours or introduction. A unit has a household just when it has a member.
-- Someone joins an existing household only after a manager has assigned them, then one of its members has let them in, and then they've said yes themselves. A household starts with nobody waiting to join it.
-- Nobody else changes which unit someone has asked for, though it's erased once they're settled, turned away or moved out.
-- A household gets a notice, with the time, when its neighbor's move ends their agreement, and never otherwise. Only its members can dismiss that, and it's erased with the household.
-- Only a manager assigns a unit, moves someone out, changes the tower or sets another person's name. Every household is in the tower.
-
-**Trades are fair, and go through** (share/terms.stet, share/plan.stet, src/matching.stet and src/progress.stet):
-- Any trade gives each household the same number of hours, and has nobody both keep quiet and practice in one hour. Terms that break this can't be built, or read from a request.
-- A suggestion gives a household only quiet that it asked for. It puts practice only between 09:00 and 21:00, and never in an hour when either of the two needs quiet. None is shown while they have an agreement, or if it's on their list of terms passed over.
-- A household with wishes is never suggested practice outside them, or more in a day than its daily number.
-- Two households have a practice plan exactly when one could have a wished hour, and the other a wished hour or quiet that it needs. It gives at least one of them practice, and has only hours that were asked for and offered. Which hours it picks, and how many, is only tested.
-- Two households with no proposal or agreement are shown their plan, unless it's on their list of terms passed over. Either can accept it.
-- Two households with no proposal or agreement, who have passed over nothing, are shown a suggestion whenever their hours allow one, as NOTES.md defines that. Either can accept it.
-- A member whose screen is up to date can accept the neighbor's proposal, which becomes the agreement. They can also decline or withdraw a proposal, or propose any offered terms other than those already agreed. That they can decline the app's own suggestion is only tested.
-- For 10 minutes after a household declines, withdraws, accepts or proposes, any member can undo that, and is then shown the neighbor just as before. There's no Undo for a second acceptance, after a later step or a move, or if it would reopen an hour that's no longer offered. This is proved only while no hours, agreements or residents change anywhere in the tower, and is otherwise only tested.
-- The server gives the first screen and the screen for proposing the same view of each neighbor.
-
-**"Next" skips nothing** (site/src/schedule.stet). No agreed stretch starts before the hour that it picks, and it lists just those that start then. Gathering the agreed hours, reading the clock and wording the time are only tested.
-
-**Moves are agreed to, and told of** (src/residents.stet, src/office.stet and src/progress.stet):
-- Someone who says no is back in the queue with their own request, or with none if they had none. Wherever they or the office are sent a unit that they've asked for, it's that request.
-- "Assign" in the queue changes nothing if the request that it sends is out of date, and any change that it reports is the present request. If that's up to date, it assigns the unit that was sent, so long as the tower has it, and the person still has an account and no home. Asking for another unit puts the request out of date, and asking for the same one doesn't. That the page sends the request which the manager has seen, and the unit in her field, is only tested.
-- A newcomer can see a list of a household's members only while it has let them in and awaits their answer. The list has every member and nobody else, though the names and addresses on it are only tested.
-- A newcomer's yes makes them a member if their list is up to date, and is refused if it isn't.
-- When a household goes, the people picked to be mailed are exactly the members of the neighbors that had an agreement with it. Sending the mail is only tested.
-
-**Secrets are kept** (src/secrecy.stet). Each of these makes no difference to any reply or refusal that the server gives anyone else:
-
-| The secret | Who may know it |
-|-|-|
-| Two households' agreement, proposal and history, or that they have any | Their members |
-| A household's hours, wishes, daily number and introduction | Its members, and those directly above and below |
-| A household's notices, or that it has any | Its members |
-| A person's name | Themselves, managers, their household and its vertical neighbors, a newcomer whom it has let in, and a household that they're waiting to join |
-
-- The server never copies a secret to where an outsider could find it.
-- The office's screens are sent no agreements, hours or notices, even for a manager who lives there.
-- Once one of two households has gone, all that's left of their trade is the other's notice. So the next household learns nothing of it.
-- A household's list of newcomers has only the people who are waiting to join it. The mail about a step goes only to the other household.
-- The hours, suggestion, proposal and agreement that a household is shown of a neighbor depend on no third household.
-- An undo makes no difference to what the other neighbor or the office is shown.
-
-**Where the proofs stop:**
-- They trust Stet's store and sign-in. Who can make someone a manager is only tested.
-- They're about calls that return, and say nothing of timing or panics, except that the search for a suggestion never panics.
-- The rules are proved of changes, and not of rows that an earlier release saved. A new release tests those only for being in the tower and having members.
-- The proofs don't cover what a household passes on itself. A proposal drawn by "Fill in our practice plan" can show one neighbor some hours when the other wouldn't mind noise.
-- The proofs of secrecy leave out nine calls about accounts, which test/secrecy.sh lists. That script fails if any other has no proof.
-- Four queries also read the accounts, and accepting and proposing also queue mail. For those, the proofs of secrecy call the function that does the rest, and the line or two around it are only tested.
-- Which units are lived in isn't treated as a secret. Moving someone out may depend on their name, since a manager who saw another is asked to look again.
+The proofs trust Stet's store and sign-in, and the rows that an earlier release saved. They don't cover timing, or a call that panics. The proofs of secrecy leave out the nine calls about accounts that test/secrecy.sh lists, and the line or two with which some other calls read accounts or queue mail.
 
 ## What's only tested
-`stet test` covers the rest, with scenes in which several people use the real page and server:
-- The plan's hours and size, which share/plan.tests compares with a plain model. Which other suggestion comes first, what follows one that's been passed over, and that the trades which were lately declined or ended are recorded as passed over.
-- How the history and who has yet to answer are shown to each side, when Undo stops being offered, and when mail is sent. src/progress.tests compares those with a plain model of three households, on generated steps.
-- What each side is shown while a newcomer waits, who is in the office's queue, and what's kept of requests in earlier data. src/moves.tests compares who lives where, who asks for what, and who is shown whom, with a plain model.
-- That a change of request stops one press of "Assign", and leaves what the manager typed. src/queue.tests compares that with a plain model, and checks in Chromium that no row is cut off from 320 to 1920 pixels wide.
-- That the other valid requests are accepted, such as saving hours, assigning a unit or dismissing a notice.
-- That email addresses stay private, that joining, signing in, resetting a password and managing accounts give nothing away, that a visitor can do nothing else, and that someone who has moved out loses their household's data. src/access.tests tries every route for these.
-- Screens that are out of date, answers that cross, lost replies, crashes and restarts.
-- The mail's text, and everything else on the page. That includes the count of untroubled hours and their times, what Undo says that it would take back or why it's refused, what "Fill in our practice plan" draws, the warning of a conflict between two trades, which buttons say that they accept, that a note goes with each kind of proposal, a notice's words and date, and that a drawn week outlasts a reload.
+`stet test` covers the rest, mostly in scenes where several people use the real page and server:
+- It checks what the page shows and sends, and follows the example above.
+- It checks which hours are suggested, who is in the office's queue, when Undo is offered and when mail is sent, partly by comparing them with plain models.
+- It tries accounts and roles, and tries every route for a leak of an email address.
+- It tries screens that are out of date, answers that cross, lost replies and crashes.
 
-Withdrawing an invitation can end an agreement only in data from before newcomers were asked, since someone who hasn't signed in can't say yes. No test covers that mail, which was tried by hand.
+In data from early releases, withdrawing an invitation can end an agreement. No test covers the mail about that.
+
+## Limits
+- A second acceptance is final, with no question and no Undo. If the neighbor then never answers, only a move ends the agreement.
+- A household can undo its decline and accept, which binds a neighbor who thought that the proposal was gone.
+- A step that's undone still uses up the day's mail, and enough steps push the older ones out of the history.
+- Saving hours can lapse a proposal, with no warning, mail or Undo.
+- A counter-proposal can replace one that its sender never saw. A note can be changed just before it's accepted, and one that's sent with an acceptance is only in the history.
+- A proposal from "Fill in our practice plan" can show one neighbor when the other wouldn't mind noise.
+- Two housemates who edit their hours at once have to choose without seeing each other's, and "Use theirs" may do nothing.
+- A newcomer who is turned away isn't told, and nor is the office.
+- A new calendar file doesn't cancel the events of an old one.
+- A tower can't skip a floor's number, such as 4.
 
 ## What a manager is trusted with
 Managers say who lives where, and nothing protects residents from one who lies about that. Such a manager can:
@@ -90,13 +58,6 @@ Managers say who lives where, and nothing protects residents from one who lies a
 - **Read a resident's agreements, if the resident says yes to living with them,** by moving into the unit first. They can do it from a second account with any name, so the resident is shown its address too. Anyone who was a member before newcomers were asked still is.
 
 Whoever runs the server can read its data folder, which isn't encrypted.
-
-## Finding your way
-- share/ has the week, the marks, the terms of a trade and the practice plan, which the page and the server both use.
-- src/ is the server. state.stet has what's saved and names the rules, rules.stet tests them, access.stet says who may see what, matching.stet finds a trade, and undo.stet says when a step can be taken back. progress.stet and secrecy.stet hold only proofs.
-- site/src/ is the page, which starts in app.stet. Its tests are the scenes in src/.
-
-The page uses Stet's look, dialogs, toasts, menus, combobox and data table. The week's grid and the tower are drawn by hand, since extra/data_table and its grid are for records in rows, and these are pictures to paint on or point at. The choice of mark is a row of toggles and not widgets/tabs, since every mark stays in view on the one grid. Undo is on the first screen and not in a toast, since it has to outlast a reload and show on a housemate's device. extra/undo is for a document that's held in the page.
 
 ## Putting it online
 Stet's pages are experimental, and `stet doc KNOWN.pages` lists their known bugs.
@@ -107,3 +68,6 @@ For a hosting service, run `stet release --verify --target x86_64-linux-gnu` and
 - DATA is the folder that it saves in, which has to be on a disk that lasts. After the first start, set DATA_THERE=1, so that it won't start empty if that disk is missing. Back it up with `out/backup --from FOLDER --to NEW_FOLDER`, and never with cp. Do that before an upgrade, since an earlier release may refuse what a later one has saved.
 - ADMIN_EMAIL and ADMIN_PASSWORD add an admin. Use an address that's yours, since its mail can reset the password. If no admin can sign in, a new address adds another.
 - SMTP is the mail relay's HOST:PORT, and SMTP_LOGIN is user:password@HOST if it needs a login. MAIL_FROM is the sender's address, and SITE_URL is where a mail's links lead.
+
+## The page's parts
+The page uses Stet's look, dialogs, toasts, menus, combobox and data table. The week and the tower are drawn by hand, since they're pictures to paint on or point at, and extra/data_table is for records. The marks are toggles and not tabs, since all of them stay in view. Undo isn't a toast or extra/undo, since it has to outlast a reload and show on a housemate's device.
